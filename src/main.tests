@@ -2,7 +2,7 @@
 import server/access_test { Customer }
 import server/request_search
 import server/scenarios
-import ./scenes { add_employee, first_admin, hire, log_in }
+import ./scenes { add_employee, first_admin, hire, log_in, try_log_in }
 
 fn with_server(scene: fn()) { scenarios.run(main, settings: first_admin, scene) }
 
@@ -14,6 +14,37 @@ test "an admin adds employees, and nobody else does" with scenarios {
     expect add_employee(boss, "ida", "oak", "reporter").status() == 409
     expect add_employee(boss, "bo", "Elm St", "reporter").status() == 400
     expect add_employee(log_in("ida"), "bo", "elm", "reporter").status() == 403
+  })
+}
+
+test "an admin moves, promotes and shuts out others, but can't shut out themselves" with scenarios {
+  with_server(() => {
+    (boss, ann) = (log_in("boss"), hire("ann"))
+    path = "/employees/{ann.get("/me").text_at("id")}"
+    expect boss.patch(path, `{"branch":"oak","role":"admin"}`).status() == 200
+    expect ann.get("/employees").text_at("items.1.branch") == "oak"
+
+    expect ann.patch(path, `{"disabled":true}`).status() == 403
+    expect ann.patch(path, `{"role":"reporter"}`).status() == 403
+    expect boss.patch(path, `{"disabled":true}`).status() == 200
+    expect ann.get("/me").status() == 401
+    expect boss.patch(path, `{"disabled":false}`).status() == 200
+    expect log_in("ann").get("/me").status() == 200
+    expect boss.patch("/employees/nobody", `{"branch":"oak"}`).status() == 404
+  })
+}
+
+test "a password is changed by its owner, or reset by an admin" with scenarios {
+  with_server(() => {
+    ann = hire("ann")
+    path = "/employees/{ann.get("/me").text_at("id")}/password"
+    change = `{"old_password":"ann password","password":"her own secret"}`
+    expect ann.put("/me/password", change).status() == 200
+    expect try_log_in("ann", "ann password").status() == 401
+    expect try_log_in("ann", "her own secret").status() == 200
+
+    expect log_in("boss").put(path, `{"password":"a fresh start"}`).status() == 204
+    expect try_log_in("ann", "a fresh start").status() == 200
   })
 }
 

@@ -1,4 +1,6 @@
 // An employee's own account. Nobody signs up: an admin adds them, in employees.stet.
+import json { Json }
+import server/account { Password }
 import server/http { Anyone, NoLimit, Request, Response, SignedIn }
 import server/members
 import server/verbs { Verbs }
@@ -8,7 +10,10 @@ pub fn add_routes(edit router: http.Router<Text>) {
   router.write("POST /logout", log_out)
 
   // Hashing a password needs a longer time limit.
-  router.with(members.slow, group => { group.write("POST /login", log_in) })
+  router.with(members.slow, group => {
+    group.write("POST /login", log_in)
+    group.write("PUT /me/password", change_password)
+  })
 }
 
 // server/members limits the rate of logins itself.
@@ -18,4 +23,13 @@ fn log_in(_: Anyone<NoLimit>, request: Request) -> Response {
 
 fn log_out(caller: SignedIn<Text>, request: Request) -> Response {
   members.log_out(request, caller, database)
+}
+
+data NewPassword is Json { old_password: Password, password: Password }
+
+// This ends all of the caller's sessions, and the reply has a new token.
+fn change_password(caller: SignedIn<Text>, request: Request, new: NewPassword) -> Response {
+  members.new_password(request, caller, new.old_password, new.password, database, (_, member) => {
+    member.to_response()
+  })
 }
