@@ -1,0 +1,43 @@
+test "every spelling of a North American number gives the same result" {
+  spelling = each(
+    "8005550100",
+    "18005550100",
+    "+18005550100",
+    "(800) 555-0100",
+    "1-800-555-0100",
+    "+1 (800) 555 0100",
+    "800.555.0100",
+    "800 - 555 - 0100",
+    "tel:800-5550100",
+  )
+  expect find_all("Press 2 or call {spelling} 24 hours a day.") == ["+18005550100"]
+}
+
+test "every spelling of an international number gives the same result" {
+  spelling = each("+442079460958", "+44 20 7946 0958", "+44 (0)20 7946-0958", "011 44 20 7946 0958")
+  expect find_all("Call {spelling} 24 hours a day.") == ["+442079460958"]
+}
+
+test "other numbers aren't taken for phone numbers" {
+  other = each(
+    "4111 1111 1111 1111",
+    "2027-01-07 10:30",
+    "$2,500,000,000",
+    "123-45-6789",
+    "97201-1234",
+    "INV8005550100",
+    "0123456789",
+    "800555010012",
+    "+5 points",
+    "555-0100",
+  )
+  expect find_all(other).is_empty()
+}
+
+expect find_all("800-555-0100 888-555-0199") == ["+18005550100", "+18885550199"]
+
+test "a tidied number reads back as itself" (runs: List<(u8, u16)>) {
+  gaps = [" ", "-", " +", ") ", " 011 ", " 1"]
+  text = runs.map(((gap, number)) => "{gaps[Int(gap) % gaps.size]}{number}").join("")
+  for number in find_all(text) { expect find_all(number) == [number] }
+}
