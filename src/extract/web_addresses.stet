@@ -1,0 +1,108 @@
+// Recognizing web addresses, and writing each in one form: its host and path, as in evil.com/login.
+import unicode
+import url
+
+const max_host_bytes = 253
+const max_path_bytes = 1_000  // A detail is a key in the store, so only this much of a path counts.
+
+// Splits text wherever an address would have to end.
+pub fn words(text: Str) -> List<Str> { unicode.split_where(text, ends_address) }
+
+fn ends_address(char: Char) -> Bool {
+  char.is_space()
+    or char is '<' | '>' | '(' | ')' | '[' | ']' | '{' | '}' | '"' | '|' | ',' | ';'
+    or (Int(char) > 127 and unicode.is_punctuation_or_symbol(char))
+}
+
+// Returns the address in a word of a message, unless it's more likely a file's name or a typo.
+pub fn recognize(word: Str) -> Text? {
+  address = try parse(word)
+  if address.is_convincing() { address.tidied() } else { none }
+}
+
+// Tidies a word that's known to be meant as an address.
+pub fn tidy(word: Str) -> Text? { parse(word)?.tidied() }
+
+type Address { has_scheme: Bool, host: Str, port: u16?, path: Str }
+
+fn parse(word: Str) -> Address? {
+  (has_scheme, rest) = match word.cut_text("://") {
+    (scheme, some(after)) if not scheme.has('/') => (true, after)
+    else => (false, word)
+  }
+
+  located = rest.cut('#').0.cut('?').0
+  path_start = located.find_in(slashes) else located.size
+  authority = located[..path_start]
+
+  // Without a scheme, this is an email address. With one, what's before the @ is a decoy.
+  if authority.has('@') and not has_scheme { return none }
+  (host, port) = split_port(trim_symbols(after_last(authority, "@")))
+  if not is_host(host) { return none }
+  Address { has_scheme, host, port, path: located[path_start..] }
+}
+
+const slashes = ascii_set(`/\`)
+
+// Also drops prose that runs into the host, as in "Link:evil.com" or "here...evil.com".
+fn split_port(authority: Str) -> (Str, u16?) {
+  (before, after) = authority.cut_last(':')
+  port = if after?.to_u64() is some(number) { u16.of(number) } else { none }
+  host = if port is none { authority } else { before }
+  (trim_symbols(after_last(after_last(host, ":"), "..")), port)
+}
+
+fn after_last(text: Str, separator: Str) -> Str {
+  var rest = text
+  while rest.cut_text(separator).1 is some(after) { rest = after }
+  rest
+}
+
+pub fn is_word_char(char: Char) -> Bool {
+  unicode.is_letter(char) or unicode.is_digit(char) or unicode.category(char).label.starts_with("M")
+}
+
+pub fn trim_symbols(text: Str) -> Str { unicode.trim_where(text, char => not is_word_char(char)) }
+
+fn is_host(host: Str) -> Bool {
+  1 <= host.size <= max_host_bytes
+    and host.char_list().all(char => is_word_char(char) or char is '.' | '-' | '_')
+}
+
+// With these, or a country's two letters, a bare name such as evil.com counts as an address.
+const common_endings = Set.of(
+  """
+    app bank biz buzz cfd click cloud club com coop cyou dev digital edu email finance fun gov help
+    icu info life link live loan mobi money net online org page pro sbs services shop site space
+    store support tech today top vip website win work world xin xyz
+    """.words()
+    .map(word => Text(word))
+)
+
+fn Address.is_convincing(self) -> Bool {
+  if @has_scheme { return true }
+  labels = @host.split('.').list()
+  if labels.size == 4 and labels.all(label => label.to_u64() is some(0..=255)) { return true }
+
+  ending = @host.cut_last('.').1 else return false
+  if ending.size < 2 or not ending.char_list().all(unicode.is_letter) { return false }
+  starts_sentence = ending[0] is 'A'..='Z' and ending[1] is 'a'..='z'  // as in "locked.To unlock"
+  @path.size > 0
+    or labels[0].equals_no_case_ascii("www")
+    or common_endings.has(ending.lower_ascii())
+    or (ending.size == 2 and not starts_sentence)
+}
+
+const trailing_punctuation = ascii_set("/.!:'*")
+
+// A path keeps its case, since a link shortener's does matter.
+fn Address.tidied(self) -> Text {
+  var host = unicode.name_key(@host)
+  while host.strip_prefix("www.") is some(rest) and rest.has('.') {
+    host = Text(trim_symbols(rest))
+  }
+
+  port = if @port is some(number) and number is not 80 | 443 { ":{number}" } else { "" }
+  path = url.remove_dot_segments(@path.replace(`\`, "/"))
+  "{host}{port}{path.first_bytes(max_path_bytes).trim_end_chars(trailing_punctuation)}"
+}
