@@ -65,7 +65,7 @@ pub fn is_word_char(char: Char) -> Bool {
 pub fn trim_symbols(text: Str) -> Str { unicode.trim_where(text, char => not is_word_char(char)) }
 
 fn is_host(host: Str) -> Bool {
-  1 <= host.size <= max_host_bytes
+  1 <= unicode.name_key(host).size <= max_host_bytes
     and host.char_list().all(char => is_word_char(char) or char is '.' | '-' | '_')
 }
 
@@ -103,6 +103,6 @@ fn Address.tidied(self) -> Text {
   }
 
   port = if @port is some(number) and number is not 80 | 443 { ":{number}" } else { "" }
-  path = url.remove_dot_segments(@path.replace(`\`, "/"))
+  path = url.remove_dot_segments(@path.replace(`\`, "/").replace("%2e", ".").replace("%2E", "."))
   "{host}{port}{path.first_bytes(max_path_bytes).trim_end_chars(trailing_punctuation)}"
 }

@@ -42,3 +42,4 @@ test "other dotted words aren't taken for addresses" {
 expect found_in("www.evil.zip http://3232235777/a") == ["evil.zip", "3232235777/a"]
 expect tidy("evil.zip") == "evil.zip"
 expect tidy("evil.com/{"a".repeat(9_000)}")?.size == 1_008
+expect tidy("{"İ".repeat(100)}.com") is none  // It's too long only once it's in lower case.

@@ -1,0 +1,86 @@
+// The details that link reports: phone numbers, web addresses and senders.
+import json { Json }
+import unicode
+import ./defang { refang }
+import ./extract/phones
+import ./extract/senders
+import ./extract/web_addresses
+
+pub type Kind = phone | web | sender
+pub Kind is Json
+
+// `value` has been tidied, so two spellings of one detail are equal.
+pub data Detail { kind: Kind, value: Text }
+
+pub type DetailKey = (Text, Text)
+
+pub fn Detail.key(self) -> DetailKey { (@kind.name, @value) }
+
+// Returns each detail of a message once. `sender` is who the reporter says it came from.
+pub fn extract(message: Str, sender: Str? = none) -> List<Detail> {
+  text = undisguised(message)
+  var found = List<Detail>(), claimed_senders = senders.header_values(text), contents = copy text
+  if sender is some(given) {
+    claimed_senders.push(undisguised(given))
+    contents.add("\n{undisguised(given)}")
+  }
+
+  for value in claimed_senders.flat_map(claimed => senders.find_all(claimed)) {
+    found.push(Detail { kind: :sender, value })
+  }
+
+  for value in web_addresses.words(contents).filter_map(web_addresses.recognize) {
+    found.push(Detail { kind: :web, value })
+  }
+
+  for value in phones.find_all(without_addresses(contents)) {
+    found.push(Detail { kind: :phone, value })
+  }
+
+  Set.of(found).keys()
+}
+
+// Tidies a detail that an analyst typed, or copied from a reply.
+pub fn tidy(kind: Kind, typed: Str) -> Detail? {
+  text = Text(unicode.trim(undisguised(typed)))
+  value = match kind {
+    :phone => only(phones.find_all(text))
+    :web => web_addresses.tidy(try only(web_addresses.words(text)))
+    :sender => senders.tidy(text)
+  }
+
+  Detail { kind, value: try value }
+}
+
+fn only<T: Copy>(items: [T]) -> T? {
+  if items is [item] { item } else { none }
+}
+
+// Undoes tricks that change a text's bytes but not how it reads, such as invisible characters.
+fn undisguised(text: Str) -> Text {
+  var plain = ""
+  for char in unicode.nfkd(text).chars {
+    if unicode.is_default_ignorable(char) { continue }
+    match char {
+      '\u{2010}'..='\u{2013}' | '\u{2212}' => plain.push('-')
+      '\u{3002}' => plain.push('.')
+      else => plain.push_char(char)
+    }
+  }
+
+  refang(unicode.nfc(plain))
+}
+
+// Blanks out web and email addresses, so that an id inside one isn't taken for a phone number.
+fn without_addresses(text: Str) -> Text {
+  var kept = "", rest = text
+  for word in web_addresses.words(text) {
+    if word == "" { continue }
+    (gap, after) = rest.cut_text(word)
+    kept.add(gap)
+    kept.add(if word.has('@') or web_addresses.recognize(word) is not none { "\n" } else { word })
+    rest = after else panic("a text has its own words, in order")
+  }
+
+  kept
+}

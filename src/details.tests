@@ -1,0 +1,62 @@
+import ./defang { defang }
+
+fn found_in(message: Str, sender: Str? = none) -> List<Text> {
+  extract(message, sender).map(detail => "{detail.kind} {detail.value}")
+}
+
+test "a forwarded email gives its senders, links and numbers, each once" {
+  email = """
+    > From: "MyCU  Fraud-Dept." <Alerts@Evil.com>
+    > Reply-To: <mailto:desk@evil.net>
+    > To: ann@mycu.org
+    Visit https://evil.com/case/2125550123?n=3125550123 or call (800) 555-0100.
+    That's 1-800-555-0100, and evil[.]com/case/2125550123.
+    """
+  expect found_in(email) == [
+    "sender alerts@evil.com",
+    "sender mycu fraud dept",
+    "sender desk@evil.net",
+    "web evil.com/case/2125550123",
+    "phone +18005550100",
+  ]
+}
+
+test "disguises are seen through" {
+  expect found_in("ｅｖｉｌ。com") == ["web evil.com"]
+  expect found_in("ev\u{200b}il.c\u{ad}om") == ["web evil.com"]
+  expect found_in("evil.com/%2e'") == ["web evil.com"]
+  expect found_in("８００\u{2011}555\u{a0}0100") == ["phone +18005550100"]
+}
+
+test "a sender may be a name, a short code or a phone number" {
+  expect found_in("Hi", " CAFÉ  Pay ") == ["sender café pay"]
+  expect found_in("Hi", "22395") == ["sender 22395"]
+  expect found_in("Hi", "+1 (800) 555-0100") == ["phone +18005550100"]
+  expect found_in("Hi", "IRS <800-555-0100>") == ["sender irs", "phone +18005550100"]
+  expect found_in("Hi", each("", "???", "Unknown", "N/A", "No Caller ID")).is_empty()
+}
+
+test "what an analyst types has to be exactly one detail" {
+  expect tidy(:phone, " 800.555.0100 ")?.value == "+18005550100"
+  expect tidy(:web, "https://www.MyCU.org/")?.value == "mycu.org"
+  expect tidy(:phone, each("", "555", "800-555-0100 800-555-0199")) is none
+  expect tidy(:web, each("", "a.com b.com")) is none
+  expect tidy(:sender, each("", "MyCU <a@mycu.org>")) is none
+}
+
+const ascii_pieces = "https://|www.|evil|.com|From: |800|555|0100|44|+| |\n|.|/|:|@|-|_|[|]|(|)|?|'"
+const odd_pieces = "%2e|\\|É|İ|ß|\u{301}|\u{338}|=|\u{200b}|。"
+const pieces = "{ascii_pieces}|{odd_pieces}".split('|').map(piece => Text(piece))
+
+// Otherwise there would be a detail that no analyst could mark harmless.
+test "a detail that's copied from a reply names the same detail" (picks: List<u8>) {
+  text = picks.map(pick => pieces[Int(pick) % pieces.size]).join("")
+  for detail in extract("{text}\nhttp://{text}\nevil.com/{text}", "{text}, a@{text}") {
+    expect tidy(detail.kind, Text(defang(detail.value))) == detail
+  }
+}
+
+test "any text can be searched, and its details fit in a key" (message: Text, sender: Text) {
+  expect extract(message.repeat(40), sender.repeat(40))
+    .all(detail => 1 <= detail.value.size <= 2_000)
+}
