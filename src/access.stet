@@ -1,7 +1,11 @@
 // Who may do what. Handlers don't test the caller themselves.
 import error
+import server/http
 import server/members
+import server/private_rows { Private }
 import server/verbs
+import ./roles { Role }
+import ./state { Submission }
 
 // A handler that takes one of these runs only for a caller with that role, or a higher one.
 pub type Admin = verbs.HasRole<Text, 2>
@@ -11,4 +15,21 @@ pub type Admin = verbs.HasRole<Text, 2>
 pub fn permission_over(admin: Admin, employee: Str) -> members.Permission {
   if employee == admin.caller.id { fail error.forbidden(code: "own_account") }
   members.allowed_by_app()
+}
+
+// Who is asking. The fields are private, so that a handler can't claim to be someone else.
+pub check Viewer { id: Text, rank: Int }
+
+pub fn viewer_for(caller: http.SignedIn<Text>) -> Viewer {
+  claim result.id == caller.id and result.rank == caller.role
+
+  Viewer { id: caller.id, rank: caller.role }
+}
+
+// A pasted message may name a member or an account, so it's only for its reporter and analysts.
+pub fn Viewer.read_submission(self, stored: Private<Submission>) -> Submission? {
+  claim (result is not none) == (stored.owner == @id or @rank >= Role.analyst.rank)
+
+  owner = if @rank >= Role.analyst.rank { stored.owner } else { @id }
+  stored.read(private_rows.read_as(owner))
 }

@@ -8,14 +8,21 @@ import server/auth
 import server/config
 import server/http
 import server/members
+import server/private_rows
 import server/saved_state
+import ./access
 import ./routes/accounts
 import ./routes/employees
+import ./routes/reports
 import ./state { database }
+
+// A saved message can only be read through this one function, whose claim says for whom.
+claim never uses private_rows.read_as except [access.Viewer.read_submission]
 
 fn add_routes(edit router: http.Router<Text>) {
   accounts.add_routes(edit router)
   employees.add_routes(edit router)
+  reports.add_routes(edit router)
   router.health("/healthz", () => true)
 }
 
@@ -30,7 +37,7 @@ fn main() {
   port = settings.port("PORT") else 8080
 
   http_config = http.Config {
-    max_body: 65_536,
+    max_body: 1_000_000,    // This fits the longest message, even if JSON escapes all of it.
     logged_params: ["id"],  // The log shows each write's :id, so it mustn't be a secret.
   }
 

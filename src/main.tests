@@ -2,7 +2,7 @@
 import server/access_test { Customer }
 import server/request_search
 import server/scenarios
-import ./scenes { add_employee, first_admin, hire, log_in, try_log_in }
+import ./scenes { add_employee, first_admin, hire, log_in, report, try_log_in, try_report }
 
 fn with_server(scene: fn()) { scenarios.run(main, settings: first_admin, scene) }
 
@@ -48,9 +48,49 @@ test "a password is changed by its owner, or reset by an admin" with scenarios {
   })
 }
 
+test "a report is shown defanged, with its details, to its reporter and to analysts"
+    with scenarios {
+  with_server(() => {
+    (ann, bo, ida) = (hire("ann"), hire("bo"), hire("ida", role: "analyst"))
+    filed = ann.post("/reports", `{"message":"Pay at https://Evil.com/a","sender":"a@evil.com"}`)
+    expect filed.status() == 201 and filed.text_at("branch") == "elm"
+    expect filed.text_at("message") == "Pay at https[:]//Evil[.]com/a"
+    expect filed.text_at("sender") == "a@evil[.]com"
+    expect filed.json_at("details")
+      == `[{"kind":"sender","value":"a@evil[.]com"},{"kind":"web","value":"evil[.]com/a"}]`
+
+    path = "/reports/{filed.text_at("id")}"
+    expect ann.get(path).body == filed.body and ida.get(path).body == filed.body
+    expect bo.get(path).status() == 404 and bo.get("/reports").int_at("items.size") == 0
+  })
+}
+
+test "my reports come in pages, newest first" with scenarios {
+  with_server(() => {
+    ann = hire("ann")
+    for message in ["one", "two", "three"] { _ = report(ann, message) }
+    first = ann.get("/reports?limit=2")
+    second = ann.get("/reports?limit=2&from={first.text_at("next")}")
+    expect first.text_at("items.0.message") == "three"
+    expect second.text_at("items.0.message") == "one" and second.json_at("next") == "null"
+  })
+}
+
+test "a message that's blank or over a limit is refused" with scenarios {
+  with_server(() => {
+    ann = hire("ann")
+    expect try_report(ann, " \n").status() == 400
+    expect try_report(ann, "a".repeat(100_001)).status() == 400
+    links = List.filled_by(501, i => "evil.com/{i}")
+    expect try_report(ann, links.join(" ")).status() == 422
+    expect try_report(ann, links[1..].join(" ")).status() == 201
+  })
+}
+
 // The searches below treat each reporter as a customer, whose data other reporters mustn't reach.
 fn set_up_reporter(name: Str) -> Customer {
   (reporter, spare) = (hire(name), log_in(name))
+  _ = report(reporter, "Dear {name}, pay at evil.com/{name}")
   Customer {
     people: [reporter],
     staff: [log_in("boss")],

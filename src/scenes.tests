@@ -22,3 +22,12 @@ pub fn hire(name: Str, branch: Str = "elm", role: Str = "reporter") -> TestClien
   expect add_employee(log_in("boss"), name, branch, role).status() == 201
   log_in(name)
 }
+
+pub fn try_report(reporter: TestClient, message: Str) -> Reply {
+  reporter.post("/reports", json.object().put("message", message).finish())
+}
+
+// Returns the new report's id.
+pub fn report(reporter: TestClient, message: Str) -> Text {
+  try_report(reporter, message).text_at("id")
+}

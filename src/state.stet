@@ -1,25 +1,52 @@
 // The stored data, and the rules that every change to it has to pass.
+import server/private_rows { Private }
 import server/saved_state { Tx }
 import server/store
+import ./board { Board }
 import ./roles { Branch, Role }
 
+// What a reporter sent, exactly as they sent it.
+pub data Submission { reporter_name: Text, sender: Text?, message: Text }
+
 pub type State {
-  pub branch_of: store.Table<Text, Branch> = store.Table(),  // by employee
+  pub branch_of: store.Table<Text, Branch> = store.Table(),                 // by employee
+  pub submissions: store.Table<Text, Private<Submission>> = store.Table(),  // by report
+  pub board: Board = Board(),
 }
 
 pub State is store.Tables
 
 pub const database = saved_state.Database<State>.new()
 
+const max_reports_each = 10_000
+
 pub State is saved_state.Stored {
   keeps_members = true
 
   fn rules(before: State, after: State, edit tx: Tx) {
     // A new table won't compile until it's listed here.
-    State { branch_of } = after
+    State { branch_of, submissions, board } = after
 
     placed_by_admin =
       branch_of.all_changes(before.branch_of, (_, _, _) => tx.role >= Role.admin.rank)
     tx.guard_rule("only an admin says where an employee works", placed_by_admin)
+
+    reports_stay = board.reports.all_old_rows(before.board.reports, _ => false)
+      and submissions.all_old_rows(before.submissions, _ => false)
+    tx.guard_rule("a report is never altered or removed", reports_stay)
+
+    true_reporter = board.reports.all_new_values(
+      before.board.reports,
+      it => it.reporter,
+      id => id == tx.user_id,
+    ) and submissions.all_new_values(before.submissions, it => it.owner, id => id == tx.user_id)
+    tx.guard_rule("a report belongs to whoever filed it", true_reporter)
+
+    within_quota = board.reports.count_by(it => it.reporter, tx.user_id) <= max_reports_each
+    tx.guard_rule(
+      "an employee's reports are within the quota",
+      within_quota,
+      message: "You have filed too many reports.",
+    )
   }
 }

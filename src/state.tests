@@ -1,5 +1,6 @@
 // These tests break each rule in `State.rules` on purpose. The routes never do, so nothing else
 // would notice if a rule were weakened or removed.
+import ./board { Report }
 
 // Returns whether the rules let Ann make this edit, if she has this role.
 fn is_allowed(before: State, role: Role, make_edit: fn(edit State)) -> Bool {
@@ -12,4 +13,49 @@ fn is_allowed(before: State, role: Role, make_edit: fn(edit State)) -> Bool {
 test "only an admin says where an employee works" {
   role = each(Role.all)
   expect is_allowed(State {}, role, state => state.branch_of.put("ann", "elm")) == (role == :admin)
+}
+
+fn report_by(reporter: Str) -> Report {
+  Report { reporter, branch: "elm", at: Moment.epoch(), details: [] }
+}
+
+fn submission_by(reporter: Str) -> Private<Submission> {
+  Private(reporter, Submission { reporter_name: reporter, sender: none, message: "Pay now" })
+}
+
+fn with_reports(count: Int) -> State {
+  var state = State {}
+  for number in 0..count {
+    state.submissions.insert("{number}", submission_by("ann"))
+    state.board.file("{number}", report_by("ann"))
+  }
+
+  state
+}
+
+test "a report is never altered or removed" {
+  expect not is_allowed(with_reports(1), :admin, state => state.submissions.remove("0"))
+  expect not is_allowed(with_reports(1), :admin, state => { state.board = Board() })
+}
+
+test "a report belongs to whoever filed it" {
+  expect not is_allowed(State {}, :admin, state => state.board.file("a", report_by("bo")))
+  expect not is_allowed(
+    State {},
+    :admin,
+    state => state.submissions.insert("a", submission_by("bo")),
+  )
+}
+
+test "an employee has at most 10,000 reports" {
+  expect is_allowed(
+    with_reports(9_999),
+    :reporter,
+    state => state.board.file("a", report_by("ann")),
+  )
+  expect not is_allowed(
+    with_reports(10_000),
+    :reporter,
+    state => state.board.file("a", report_by("ann")),
+  )
 }

@@ -1,0 +1,40 @@
+// What replies show. Any text that a reporter or an analyst wrote has to be `Defanged` here.
+import error
+import json { Json }
+import /src/access { Viewer }
+import /src/defang { defang, Defanged }
+import /src/details { Detail, Kind }
+import /src/state { State }
+
+pub data DetailView is Json { kind: Kind, value: Defanged }
+
+pub fn detail_view(detail: Detail) -> DetailView {
+  DetailView { kind: detail.kind, value: defang(detail.value) }
+}
+
+pub data ReportView {
+  id: Text,
+  reporter: Text,
+  branch: Text,
+  reported_at: Moment,
+  sender: Defanged?,
+  message: Defanged,
+  details: List<DetailView>,
+}
+
+pub ReportView is Json { writes_null = true }
+
+// A report that the viewer may not read gets 404, as if it didn't exist.
+pub fn report_view(state: State, viewer: Viewer, id: Str) -> ReportView {
+  submission = error.found(viewer.read_submission(error.found(state.submissions.get(id))))
+  report = state.board.report(id)
+  ReportView {
+    id,
+    reporter: submission.reporter_name,
+    branch: report.branch,
+    reported_at: report.at,
+    sender: submission.sender.map(sender => defang(sender)),
+    message: defang(submission.message),
+    details: report.details.map(detail_view),
+  }
+}
