@@ -1,0 +1,126 @@
+// What happens to verdicts when campaigns join. Nothing here knows why they were linked.
+import json { Json }
+
+pub type Finding = scam | legitimate
+pub Finding is Json
+
+// The verdict that a group's reporters get. Ids of verdicts and reports sort by age.
+pub data Ruling { verdict: Text, finding: Finding }
+
+// Reports that share one verdict, or have none. Its id is that of one of them.
+pub data Group {
+  id: Text,
+  ruling: Ruling?,
+  reports: Int,
+  branches: Set<Text>,
+  first_report: Text,
+  last_report: Text,
+}
+
+pub fn Group.of_report(id: Str, branch: Str) -> Group {
+  Group {
+    id,
+    ruling: none,
+    reports: 1,
+    branches: Set.of([Text(branch)]),
+    first_report: id,
+    last_report: id,
+  }
+}
+
+// A campaign is one group, unless it's disputed. Then each group that had a verdict stays as it
+// was, and the reports that had none wait together in a last group.
+pub data Campaign { groups: List<Group> } where groups.size > 0
+
+pub type Status = unreviewed | scam | legitimate | disputed
+pub Status is Json
+
+fn has_finding(groups: [Group], finding: Finding) -> Bool {
+  groups.any(group => group.ruling?.finding == finding)
+}
+
+fn status_of(groups: [Group]) -> Status {
+  match (has_finding(groups, :scam), has_finding(groups, :legitimate)) {
+    (false, false) => :unreviewed
+    (true, false) => :scam
+    (false, true) => :legitimate
+    (true, true) => :disputed
+  }
+}
+
+pub fn Campaign.status(self) -> Status { status_of(@groups) }
+
+// A campaign is named after its oldest report, so its id doesn't depend on how it came together.
+pub fn Campaign.id(self) -> Text { first_report(@groups) }
+
+pub fn Campaign.last_report(self) -> Text { last_report(@groups) }
+pub fn Campaign.reports(self) -> Int { @groups.sum(group => group.reports) }
+pub fn Campaign.branches(self) -> Set<Text> { branches(@groups) }
+
+fn first_report(groups: [Group]) -> Text {
+  groups.map(group => group.first_report).min() else panic("a campaign has a group")
+}
+
+fn last_report(groups: [Group]) -> Text {
+  groups.map(group => group.last_report).max() else panic("a campaign has a group")
+}
+
+fn branches(groups: [Group]) -> Set<Text> {
+  var all = Set<Text>()
+  for group in groups { all.add_all(group.branches) }
+  all
+}
+
+// Makes one campaign from the groups of several. Any group that's gone from the result was merged
+// into its last one.
+pub fn join(groups: [Group]) -> Campaign {
+  require groups.size > 0
+  spec are_opposed = (any group in groups { group.ruling?.finding == :scam })
+    and (any group in groups { group.ruling?.finding == :legitimate })
+
+  // Opposite verdicts go to an analyst. Meanwhile neither gains or loses a report or a branch.
+  claim (result.status() == :disputed) == are_opposed
+  claim if are_opposed {
+    every group in result.groups { group.ruling is none or groups.has(group) }
+  }
+
+  claim if are_opposed {
+    every group in groups { group.ruling is none or result.groups.has(group) }
+  }
+
+  // Otherwise everyone gets the same verdict, and nobody's is reversed or withdrawn.
+  claim if not are_opposed { result.groups.size == 1 }
+  claim if not are_opposed {
+    every group in groups {
+      group.ruling is none or result.groups[0].ruling?.finding == group.ruling?.finding
+    }
+  }
+
+  // A join never makes a verdict up.
+  claim every joined in result.groups {
+    joined.ruling is none or any group in groups { group.ruling == joined.ruling }
+  }
+
+  if status_of(groups) != :disputed {
+    newest = groups.filter_map(group => group.ruling).max_by(ruling => ruling.verdict)
+    return Campaign { groups: [merged(groups, newest)] }
+  }
+
+  var kept = groups.filter(group => group.ruling is not none)
+  waiting = groups.filter(group => group.ruling is none)
+  if not waiting.is_empty() { kept.push(merged(waiting, none)) }
+  Campaign { groups: kept }
+}
+
+// The largest group lends its id, so that the fewest reports have to move.
+fn merged(groups: [Group], ruling: Ruling?) -> Group {
+  largest = groups.max_by(group => group.reports) else panic("a campaign has a group")
+  Group {
+    id: largest.id,
+    ruling,
+    reports: groups.sum(group => group.reports),
+    branches: branches(groups),
+    first_report: first_report(groups),
+    last_report: last_report(groups),
+  }
+}
