@@ -8,6 +8,7 @@ import ./roles { Role }
 import ./state { Submission }
 
 // A handler that takes one of these runs only for a caller with that role, or a higher one.
+pub type Analyst = verbs.HasRole<Text, 1>
 pub type Admin = verbs.HasRole<Text, 2>
 
 // An admin may manage any other account, so that an admin who leaves can be shut out too. They may

@@ -1,17 +1,42 @@
-// The reports, and the details that were found in each.
-import server/store
-import ./details { Detail }
+// The reports, and the campaigns that their shared details make of them.
+import server/store { InMemory, Index, Table }
+import ./campaign { Campaign, Group, join }
+import ./details { Detail, DetailKey }
 
 pub data Report { reporter: Text, branch: Text, at: Moment, details: List<Detail> }
 
-pub data ReportIndexes { reporter: store.Index<Text> }
+pub data ReportIndexes { reporter: Index<Text>, detail: Index<DetailKey> }
 
 pub ReportIndexes is store.Indexes<Text, Report> {
-  fn add_keys(edit self, _id: Text, report: Report) { @reporter.add(report.reporter) }
+  fn add_keys(edit self, _id: Text, report: Report) {
+    @reporter.add(report.reporter)
+    for detail in report.details { @detail.add(detail.key()) }
+  }
 }
 
+pub data MemberIndexes { group: Index<Text> }
+
+pub MemberIndexes is store.Indexes<Text, Text> {
+  fn add_keys(edit self, _report: Text, group: Text) { @group.add(group) }
+}
+
+// Apart from `group`, these sort by a campaign's last report.
+pub data CampaignIndexes { group: Index<Text>, activity: Index<Text>, status: Index<(Text, Text)> }
+
+pub CampaignIndexes is store.Indexes<Text, Campaign> {
+  fn add_keys(edit self, _id: Text, campaign: Campaign) {
+    for group in campaign.groups { @group.add_unique(group.id) }
+    @activity.add(campaign.last_report())
+    @status.add((campaign.status().name, campaign.last_report()))
+  }
+}
+
+// Only this module edits the tables, so that they stay in step.
 pub type Board {
-  pub readonly reports: store.Table<Text, Report, store.InMemory, ReportIndexes> = store.Table(),
+  pub readonly reports: Table<Text, Report, InMemory, ReportIndexes> = Table(),
+  // These two follow from the tables above.
+  members: Table<Text, Text, InMemory, MemberIndexes> = Table(),  // each report's group
+  pub readonly campaigns: Table<Text, Campaign, InMemory, CampaignIndexes> = Table(),
 }
 
 pub Board is store.Tables
@@ -22,4 +47,75 @@ pub fn Board.report(self, id: Str) -> Report {
   @reports.get(id) else panic("reports are never removed")
 }
 
-pub fn Board.file(edit self, id: Str, take report: Report) { @reports.insert(id, report) }
+fn Board.group_id(self, report: Str) -> Text {
+  @members.get(report) else panic("every report is in a group")
+}
+
+pub fn Board.campaign_of(self, report: Str) -> Campaign {
+  (_, campaign) =
+    @campaigns.find(it => it.group, @group_id(report)) else panic("every group is in a campaign")
+  campaign
+}
+
+pub fn Board.reports_in(self, groups: [Group]) -> List<Text> {
+  groups.flat_map(group => @members.all_with_key(it => it.group, group.id).keys())
+}
+
+// The details that link these groups' reports, with how many have each, the commonest first.
+pub fn Board.shared_details(self, groups: [Group]) -> List<(Detail, Int)> {
+  var counts = Map<Detail, Int>()
+  for id in @reports_in(groups) {
+    for detail in @report(id).details { counts.increment(detail) }
+  }
+
+  var linking = List<(Detail, Int)>()
+  for detail, count in counts {
+    if count > 1 { linking.push((detail, count)) }
+  }
+
+  linking.sorted_by(((detail, count)) => (-count, detail.key()))
+}
+
+// `id` has to sort after every id that the board has been given.
+pub fn Board.file(edit self, id: Str, take report: Report) {
+  @reports.insert(id, report)
+  @place(id)
+}
+
+// Puts a report in a campaign with the earlier ones that share a detail with it.
+fn Board.place(edit self, id: Str) {
+  report = @report(id)
+
+  // The earlier reports with a detail are already together, so the first stands for them all.
+  matches = report.details.flat_map(detail => {
+    @reports.all_with_key(it => it.detail, detail.key()).before(id).limit(1).keys()
+  })
+
+  @members.insert(id, id)
+  @regroup(@take_campaigns(matches) + [Group.of_report(id, report.branch)], join)
+}
+
+// Removes these reports' campaigns, and returns their groups.
+fn Board.take_campaigns(edit self, reports: [Text]) -> List<Group> {
+  var groups = List<Group>()
+  for report in reports {
+    // If there's none, it was taken for an earlier report in the list.
+    (id, campaign) = @campaigns.find(it => it.group, @group_id(report)) else continue
+    @campaigns.remove(id)
+    groups.extend(campaign.groups)
+  }
+
+  groups
+}
+
+// Saves the campaign that `combine` makes, and moves the reports of each group that it merged.
+fn Board.regroup(edit self, groups: [Group], combine: fn([Group]) -> Campaign) {
+  campaign = combine(groups)
+  remaining = Set.of(campaign.groups.map(group => group.id))
+  merged = campaign.groups[campaign.groups.size - 1].id
+  for report in @reports_in(groups.filter(group => not remaining.has(group.id))) {
+    @members.put(report, merged)
+  }
+
+  @campaigns.insert(campaign.id(), campaign)
+}

@@ -12,6 +12,7 @@ import server/private_rows
 import server/saved_state
 import ./access
 import ./routes/accounts
+import ./routes/campaigns
 import ./routes/employees
 import ./routes/reports
 import ./state { database }
@@ -23,6 +24,7 @@ fn add_routes(edit router: http.Router<Text>) {
   accounts.add_routes(edit router)
   employees.add_routes(edit router)
   reports.add_routes(edit router)
+  campaigns.add_routes(edit router)
   router.health("/healthz", () => true)
 }
 

@@ -87,6 +87,29 @@ test "a message that's blank or over a limit is refused" with scenarios {
   })
 }
 
+test "reports that share a detail, however it's spelled, join through a chain" with scenarios {
+  with_server(() => {
+    (ann, bo, ida) = (hire("ann"), hire("bo", "oak"), hire("ida", role: "analyst"))
+    call = report(ann, "Call (800) 555-0100")
+    link = report(bo, "Open https://www.evil.com/pay?victim=1")
+    _ = report(bo, "Call 888-555-0199")
+    expect ida.get("/campaigns").int_at("items.size") == 3
+
+    both = try_report(ann, "Call +18005550100 or open EVIL.com/pay")
+    expect both.text_at("campaign.id") == call and both.int_at("campaign.reports") == 3
+    expect bo.get("/reports/{link}").json_at("campaign.branches") == `["elm","oak"]`
+    expect ida.get("/campaigns?status=unreviewed").text_at("items.0.id") == call
+    expect ida.get("/campaigns").int_at("items.size") == 2
+
+    shown = ida.get("/campaigns/{link}")
+    expect shown.text_at("campaign.id") == call and shown.int_at("shared_details.size") == 2
+    first = ida.get("/campaigns/{call}/reports?limit=2")
+    second = ida.get("/campaigns/{call}/reports?limit=2&from={first.text_at("next")}")
+    expect first.text_at("items.1.id") == link
+    expect second.text_at("items.0.id") == both.text_at("id") and second.json_at("next") == "null"
+  })
+}
+
 // The searches below treat each reporter as a customer, whose data other reporters mustn't reach.
 fn set_up_reporter(name: Str) -> Customer {
   (reporter, spare) = (hire(name), log_in(name))
@@ -94,14 +117,16 @@ fn set_up_reporter(name: Str) -> Customer {
   Customer {
     people: [reporter],
     staff: [log_in("boss")],
-    staff_only: ["/employees/*"],
+    staff_only: ["/employees/*", "/campaigns/*"],
     leavers: [(spare, spare.new_request("POST", "/logout", ""))],
   }
 }
 
 test "each route keeps reporters apart, and out of the staff's routes" with scenarios {
   set_time_limit(5m)
-  access_test.run(with_server, set_up_reporter)
+
+  // A report shows its campaign, which counts other people's reports on purpose.
+  access_test.run(with_server, set_up_reporter, [:shared_reply("GET /reports")])
 }
 
 test "no sequence of requests breaks a rule" (seed: request_search.Seed) with scenarios {

@@ -3,7 +3,7 @@ import json { Json }
 import server/http
 import server/store
 
-pub type PageSize = Int where 1 <= it <= 200
+type PageSize = Int where 1 <= it <= 200
 pub data Wanted is http.Query { from: Text = "", limit: PageSize = 50 }
 
 // `next` is the `from` of the following page, or null on the last one.

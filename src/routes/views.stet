@@ -2,6 +2,8 @@
 import error
 import json { Json }
 import /src/access { Viewer }
+import /src/board { Board }
+import /src/campaign { Campaign, Group, Status }
 import /src/defang { defang, Defanged }
 import /src/details { Detail, Kind }
 import /src/state { State }
@@ -12,6 +14,27 @@ pub fn detail_view(detail: Detail) -> DetailView {
   DetailView { kind: detail.kind, value: defang(detail.value) }
 }
 
+pub data SharedDetail is Json { kind: Kind, value: Defanged, reports: Int }
+
+const max_shared_details = 100
+
+pub fn shared_details(board: Board, groups: [Group]) -> List<SharedDetail> {
+  board.shared_details(groups).first_items(max_shared_details).map(((detail, reports)) => {
+    SharedDetail { kind: detail.kind, value: defang(detail.value), reports }
+  })
+}
+
+pub data CampaignSummary is Json { id: Text, status: Status, reports: Int, branches: List<Text> }
+
+pub fn campaign_summary(campaign: Campaign) -> CampaignSummary {
+  CampaignSummary {
+    id: campaign.id(),
+    status: campaign.status(),
+    reports: campaign.reports(),
+    branches: campaign.branches().keys().sorted(),
+  }
+}
+
 pub data ReportView {
   id: Text,
   reporter: Text,
@@ -20,6 +43,7 @@ pub data ReportView {
   sender: Defanged?,
   message: Defanged,
   details: List<DetailView>,
+  campaign: CampaignSummary,
 }
 
 pub ReportView is Json { writes_null = true }
@@ -36,5 +60,6 @@ pub fn report_view(state: State, viewer: Viewer, id: Str) -> ReportView {
     sender: submission.sender.map(sender => defang(sender)),
     message: defang(submission.message),
     details: report.details.map(detail_view),
+    campaign: campaign_summary(state.board.campaign_of(id)),
   }
 }
