@@ -1,6 +1,6 @@
-// The reports, and the campaigns that their shared details make of them.
+// The reports and verdicts, and the campaigns that shared details make of them.
 import server/store { InMemory, Index, Table }
-import ./campaign { Campaign, Group, join }
+import ./campaign { Campaign, Finding, Group, join, Ruling, settle }
 import ./details { Detail, DetailKey }
 
 pub data Report { reporter: Text, branch: Text, at: Moment, details: List<Detail> }
@@ -12,6 +12,15 @@ pub ReportIndexes is store.Indexes<Text, Report> {
     @reporter.add(report.reporter)
     for detail in report.details { @detail.add(detail.key()) }
   }
+}
+
+// A verdict is posted on the report that the analyst examined, and covers that report's campaign.
+pub data Verdict { report: Text, finding: Finding, advice: Text, analyst: Text, at: Moment }
+
+pub data VerdictIndexes { report: Index<Text> }
+
+pub VerdictIndexes is store.Indexes<Text, Verdict> {
+  fn add_keys(edit self, _id: Text, verdict: Verdict) { @report.add(verdict.report) }
 }
 
 pub data MemberIndexes { group: Index<Text> }
@@ -31,9 +40,11 @@ pub CampaignIndexes is store.Indexes<Text, Campaign> {
   }
 }
 
-// Only this module edits the tables, so that they stay in step.
+// Only this module edits the tables, so that they stay in step. Each new id that it's given has to
+// sort after all the earlier ones.
 pub type Board {
   pub readonly reports: Table<Text, Report, InMemory, ReportIndexes> = Table(),
+  pub readonly verdicts: Table<Text, Verdict, InMemory, VerdictIndexes> = Table(),
   // These two follow from the tables above.
   members: Table<Text, Text, InMemory, MemberIndexes> = Table(),  // each report's group
   pub readonly campaigns: Table<Text, Campaign, InMemory, CampaignIndexes> = Table(),
@@ -47,6 +58,10 @@ pub fn Board.report(self, id: Str) -> Report {
   @reports.get(id) else panic("reports are never removed")
 }
 
+pub fn Board.verdict(self, id: Str) -> Verdict {
+  @verdicts.get(id) else panic("verdicts are never removed")
+}
+
 fn Board.group_id(self, report: Str) -> Text {
   @members.get(report) else panic("every report is in a group")
 }
@@ -55,6 +70,14 @@ pub fn Board.campaign_of(self, report: Str) -> Campaign {
   (_, campaign) =
     @campaigns.find(it => it.group, @group_id(report)) else panic("every group is in a campaign")
   campaign
+}
+
+// The verdict that this report's reporter gets.
+pub fn Board.ruling_for(self, report: Str) -> Ruling? {
+  id = @group_id(report)
+  campaign = @campaign_of(report)
+  group = campaign.groups.first_where(it => it.id == id) else panic("it was found by this group")
+  group.ruling
 }
 
 pub fn Board.reports_in(self, groups: [Group]) -> List<Text> {
@@ -76,10 +99,21 @@ pub fn Board.shared_details(self, groups: [Group]) -> List<(Detail, Int)> {
   linking.sorted_by(((detail, count)) => (-count, detail.key()))
 }
 
-// `id` has to sort after every id that the board has been given.
 pub fn Board.file(edit self, id: Str, take report: Report) {
   @reports.insert(id, report)
   @place(id)
+}
+
+pub fn Board.post_verdict(edit self, id: Str, take verdict: Verdict, overrules: [Text]) {
+  @campaign_of(verdict.report).check_overrules(verdict.finding, overrules)
+  @verdicts.insert(id, verdict)
+  @apply_verdict(id)
+}
+
+fn Board.apply_verdict(edit self, id: Str) {
+  verdict = @verdict(id)
+  ruling = Ruling { verdict: id, finding: verdict.finding }
+  @regroup(@take_campaigns([verdict.report]), groups => settle(groups, ruling))
 }
 
 // Puts a report in a campaign with the earlier ones that share a detail with it.

@@ -112,6 +112,29 @@ pub fn join(groups: [Group]) -> Campaign {
   Campaign { groups: kept }
 }
 
+// Gives every report the one verdict, which ends any dispute.
+pub fn settle(groups: [Group], ruling: Ruling) -> Campaign {
+  require groups.size > 0
+  claim result.groups.size == 1 and result.groups[0].ruling == ruling
+
+  Campaign { groups: [merged(groups, ruling)] }
+}
+
+pub data OppositeVerdict {}
+
+// A campaign can change while an analyst is reading it. So they have to name each verdict that
+// they're reversing, and can't reverse one that they haven't seen.
+pub fn Campaign.check_overrules(self, finding: Finding, overrules: [Text]) {
+  claim fails == any group in @groups {
+    group.ruling is some(ruling) and ruling.finding != finding and not overrules.has(ruling.verdict)
+  }
+
+  for group in @groups {
+    ruling = group.ruling else continue
+    if ruling.finding != finding and not overrules.has(ruling.verdict) { fail OppositeVerdict {} }
+  }
+}
+
 // The largest group lends its id, so that the fewest reports have to move.
 fn merged(groups: [Group], ruling: Ruling?) -> Group {
   largest = groups.max_by(group => group.reports) else panic("a campaign has a group")

@@ -15,6 +15,7 @@ import ./routes/accounts
 import ./routes/campaigns
 import ./routes/employees
 import ./routes/reports
+import ./routes/verdicts
 import ./state { database }
 
 // A saved message can only be read through this one function, whose claim says for whom.
@@ -25,6 +26,7 @@ fn add_routes(edit router: http.Router<Text>) {
   employees.add_routes(edit router)
   reports.add_routes(edit router)
   campaigns.add_routes(edit router)
+  verdicts.add_routes(edit router)
   router.health("/healthz", () => true)
 }
 

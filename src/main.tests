@@ -1,8 +1,12 @@
 // These tests run the real server on a simulated network, disk and clock.
+import tasks
 import server/access_test { Customer }
 import server/request_search
 import server/scenarios
-import ./scenes { add_employee, first_admin, hire, log_in, report, try_log_in, try_report }
+import ./scenes {
+  add_employee, findings, first_admin, hire, judge, log_in, report, try_judge, try_log_in,
+  try_report,
+}
 
 fn with_server(scene: fn()) { scenarios.run(main, settings: first_admin, scene) }
 
@@ -110,6 +114,49 @@ test "reports that share a detail, however it's spelled, join through a chain" w
   })
 }
 
+test "a verdict reaches everyone in the campaign, including those who report it later"
+    with scenarios {
+  with_server(() => {
+    (ann, bo, ida) = (hire("ann"), hire("bo", "oak"), hire("ida", role: "analyst"))
+    (examined, linked, other) =
+      (report(ann, "evil.com"), report(bo, "evil.com"), report(bo, "other.com"))
+    _ = judge(ida, examined, "scam")
+    expect findings(bo, [linked, other]) == ["scam", "none"]
+    expect try_report(bo, "evil.com").text_at("verdict.advice") == "About evil[.]com: scam"
+    expect try_judge(ida, "missing", "scam").status() == 404
+  })
+}
+
+test "opposite verdicts wait for an analyst, and neither spreads meanwhile" with scenarios {
+  with_server(() => {
+    (ann, ida) = (hire("ann"), hire("ida", role: "analyst"))
+    (bad, good) = (report(ann, "evil.com"), report(ann, "survey.com"))
+    _ = judge(ida, bad, "scam")
+    cleared = judge(ida, good, "legitimate")
+    reports = [bad, good, report(ann, "evil.com survey.com"), report(ann, "survey.com")]
+    expect findings(ann, reports) == ["scam", "legitimate", "none", "none"]
+    expect ida.get("/campaigns?status=disputed").text_at("items.0.id") == bad
+    expect ida.get("/campaigns/{bad}").text_at("standing.1.verdict.id") == cleared
+
+    expect try_judge(ida, bad, "scam").text_at("error") == "opposite_verdict"
+    _ = judge(ida, bad, "scam", overrules: [cleared])
+    expect findings(ann, reports) == ["scam", "scam", "scam", "scam"]
+    expect ida.get("/campaigns?status=disputed").int_at("items.size") == 0
+  })
+}
+
+test "of two analysts who post opposite verdicts at once, one is refused" with scenarios {
+  with_server(() => {
+    analysts = [hire("ida", role: "analyst"), hire("joe", role: "analyst")]
+    (id, opposites) = (report(analysts[0], "evil.com"), ["scam", "legitimate"])
+    statuses = simulate(
+      only: [],
+      () => tasks.map_index(2, i => try_judge(analysts[i], id, opposites[i]).status()),
+    )
+    expect statuses.sorted() == [201, 409]
+  })
+}
+
 // The searches below treat each reporter as a customer, whose data other reporters mustn't reach.
 fn set_up_reporter(name: Str) -> Customer {
   (reporter, spare) = (hire(name), log_in(name))
@@ -117,7 +164,7 @@ fn set_up_reporter(name: Str) -> Customer {
   Customer {
     people: [reporter],
     staff: [log_in("boss")],
-    staff_only: ["/employees/*", "/campaigns/*"],
+    staff_only: ["/employees/*", "/campaigns/*", "/reports/:id/verdicts"],
     leavers: [(spare, spare.new_request("POST", "/logout", ""))],
   }
 }

@@ -31,3 +31,26 @@ pub fn try_report(reporter: TestClient, message: Str) -> Reply {
 pub fn report(reporter: TestClient, message: Str) -> Text {
   try_report(reporter, message).text_at("id")
 }
+
+pub fn try_judge(
+  analyst: TestClient,
+  report_id: Str,
+  finding: Str,
+  overrules: [Text] = [],
+) -> Reply {
+  verdict = json.object().put("finding", finding).put("advice", "About evil.com: {finding}")
+  analyst.post("/reports/{report_id}/verdicts", verdict.put("overrules", overrules).finish())
+}
+
+// Returns the new verdict's id.
+pub fn judge(analyst: TestClient, report_id: Str, finding: Str, overrules: [Text] = []) -> Text {
+  try_judge(analyst, report_id, finding, overrules).text_at("id")
+}
+
+// The finding that each report's reporter gets, or "none".
+pub fn findings(reporter: TestClient, report_ids: [Text]) -> List<Text> {
+  report_ids.map(id => {
+    reply = reporter.get("/reports/{id}")
+    if reply.json_at("verdict") == "null" { "none" } else { reply.text_at("verdict.finding") }
+  })
+}

@@ -42,6 +42,13 @@ pub State is saved_state.Stored {
     ) and submissions.all_new_values(before.submissions, it => it.owner, id => id == tx.user_id)
     tx.guard_rule("a report belongs to whoever filed it", true_reporter)
 
+    verdicts_stay = board.verdicts.all_old_rows(before.board.verdicts, _ => false)
+    tx.guard_rule("a verdict is never altered or removed", verdicts_stay)
+
+    is_analyst = tx.role >= Role.analyst.rank
+    judged_by_analyst = board.verdicts.all_changes(before.board.verdicts, (_, _, _) => is_analyst)
+    tx.guard_rule("only an analyst posts a verdict", judged_by_analyst)
+
     within_quota = board.reports.count_by(it => it.reporter, tx.user_id) <= max_reports_each
     tx.guard_rule(
       "an employee's reports are within the quota",

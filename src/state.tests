@@ -1,6 +1,6 @@
 // These tests break each rule in `State.rules` on purpose. The routes never do, so nothing else
 // would notice if a rule were weakened or removed.
-import ./board { Report }
+import ./board { Report, Verdict }
 
 // Returns whether the rules let Ann make this edit, if she has this role.
 fn is_allowed(before: State, role: Role, make_edit: fn(edit State)) -> Bool {
@@ -58,4 +58,28 @@ test "an employee has at most 10,000 reports" {
     :reporter,
     state => state.board.file("a", report_by("ann")),
   )
+}
+
+fn judge(edit state: State) {
+  verdict = Verdict {
+    report: "0",
+    finding: :scam,
+    advice: "Hang up",
+    analyst: "ann",
+    at: Moment.epoch(),
+  }
+
+  state.board.post_verdict("a", verdict, []) catch _ { panic("there's no other verdict") }
+}
+
+test "only an analyst posts a verdict" {
+  role = each(Role.all)
+  expect is_allowed(with_reports(1), role, judge) == (role != :reporter)
+}
+
+test "a verdict is never removed" {
+  var judged = with_reports(1)
+  unjudged = copy judged
+  judge(edit judged)
+  expect not is_allowed(judged, :admin, state => { state.board = copy unjudged.board })
 }

@@ -4,12 +4,13 @@ import json { Json }
 import server/http { Request }
 import server/verbs { Verbs }
 import /src/access { Analyst }
-import /src/board { Board }
-import /src/campaign { Campaign, Status }
+import /src/board { Board, Verdict }
+import /src/campaign { Campaign, Group, Status }
 import /src/state { database }
 import ./paging { Listing, listing, Wanted }
 import ./views {
   campaign_summary, CampaignSummary, report_view, ReportView, shared_details, SharedDetail,
+  verdict_view, VerdictView,
 }
 
 pub fn add_routes(edit router: http.Router<Text>) {
@@ -44,13 +45,27 @@ fn find(board: Board, id: Str) -> Campaign {
   board.campaign_of(id)
 }
 
-data CampaignView is Json { campaign: CampaignSummary, shared_details: List<SharedDetail> }
+// A verdict that's in force, and how many reports have it. Only a dispute has more than one.
+data Standing is Json { verdict: VerdictView, analyst: Text, posted_on: Text, reports: Int }
+
+fn standing(board: Board, group: Group) -> Standing? {
+  id = try group.ruling?.verdict
+  Verdict { analyst, report, .. } = board.verdict(id)
+  Standing { verdict: verdict_view(board, id), analyst, posted_on: report, reports: group.reports }
+}
+
+data CampaignView is Json {
+  campaign: CampaignSummary,
+  standing: List<Standing>,
+  shared_details: List<SharedDetail>,
+}
 
 fn show(_: Analyst, request: Request, id: Str) -> CampaignView {
   database.read(request, state => {
     campaign = find(state.board, id)
     CampaignView {
       campaign: campaign_summary(campaign),
+      standing: campaign.groups.filter_map(group => standing(state.board, group)),
       shared_details: shared_details(state.board, campaign.groups),
     }
   })

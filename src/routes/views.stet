@@ -3,7 +3,7 @@ import error
 import json { Json }
 import /src/access { Viewer }
 import /src/board { Board }
-import /src/campaign { Campaign, Group, Status }
+import /src/campaign { Campaign, Finding, Group, Status }
 import /src/defang { defang, Defanged }
 import /src/details { Detail, Kind }
 import /src/state { State }
@@ -35,6 +35,18 @@ pub fn campaign_summary(campaign: Campaign) -> CampaignSummary {
   }
 }
 
+pub data VerdictView is Json { id: Text, finding: Finding, advice: Defanged, posted_at: Moment }
+
+pub fn verdict_view(board: Board, id: Str) -> VerdictView {
+  verdict = board.verdict(id)
+  VerdictView {
+    id,
+    finding: verdict.finding,
+    advice: defang(verdict.advice),
+    posted_at: verdict.at,
+  }
+}
+
 pub data ReportView {
   id: Text,
   reporter: Text,
@@ -44,6 +56,7 @@ pub data ReportView {
   message: Defanged,
   details: List<DetailView>,
   campaign: CampaignSummary,
+  verdict: VerdictView?,
 }
 
 pub ReportView is Json { writes_null = true }
@@ -61,5 +74,6 @@ pub fn report_view(state: State, viewer: Viewer, id: Str) -> ReportView {
     message: defang(submission.message),
     details: report.details.map(detail_view),
     campaign: campaign_summary(state.board.campaign_of(id)),
+    verdict: state.board.ruling_for(id).map(ruling => verdict_view(state.board, ruling.verdict)),
   }
 }
