@@ -30,13 +30,19 @@ pub MemberIndexes is store.Indexes<Text, Text> {
 }
 
 // Apart from `group`, these sort by a campaign's last report.
-pub data CampaignIndexes { group: Index<Text>, activity: Index<Text>, status: Index<(Text, Text)> }
+pub data CampaignIndexes {
+  group: Index<Text>,
+  activity: Index<Text>,
+  status: Index<(Text, Text)>,
+  warning: Index<Text>,
+}
 
 pub CampaignIndexes is store.Indexes<Text, Campaign> {
   fn add_keys(edit self, _id: Text, campaign: Campaign) {
     for group in campaign.groups { @group.add_unique(group.id) }
     @activity.add(campaign.last_report())
     @status.add((campaign.status().name, campaign.last_report()))
+    if not campaign.widespread_scams().is_empty() { @warning.add(campaign.last_report()) }
   }
 }
 

@@ -57,6 +57,23 @@ pub fn Campaign.last_report(self) -> Text { last_report(@groups) }
 pub fn Campaign.reports(self) -> Int { @groups.sum(group => group.reports) }
 pub fn Campaign.branches(self) -> Set<Text> { branches(@groups) }
 
+const branches_for_warning = 3
+
+// The groups that every branch is warned about.
+pub fn Campaign.widespread_scams(self) -> List<Group> {
+  claim every group in result {
+    @groups.has(group) and group.ruling?.finding == :scam and group.branches.size >= 3
+  }
+
+  claim every group in @groups {
+    if group.ruling?.finding == :scam and group.branches.size >= 3 { result.has(group) }
+  }
+
+  @groups.filter(
+    group => group.ruling?.finding == :scam and group.branches.size >= branches_for_warning
+  )
+}
+
 fn first_report(groups: [Group]) -> Text {
   groups.map(group => group.first_report).min() else panic("a campaign has a group")
 }

@@ -16,6 +16,7 @@ import ./routes/campaigns
 import ./routes/employees
 import ./routes/reports
 import ./routes/verdicts
+import ./routes/warnings
 import ./state { database }
 
 // A saved message can only be read through this one function, whose claim says for whom.
@@ -27,6 +28,7 @@ fn add_routes(edit router: http.Router<Text>) {
   reports.add_routes(edit router)
   campaigns.add_routes(edit router)
   verdicts.add_routes(edit router)
+  warnings.add_routes(edit router)
   router.health("/healthz", () => true)
 }
 

@@ -157,6 +157,31 @@ test "of two analysts who post opposite verdicts at once, one is refused" with s
   })
 }
 
+test "every branch is warned once a confirmed scam has reached three" with scenarios {
+  with_server(() => {
+    (ann, bo, cy) = (hire("ann", "elm"), hire("bo", "oak"), hire("cy", "pine"))
+    (far_away, ida) = (hire("di", "yew"), hire("ida", role: "analyst"))
+    for teller in [ann, bo, cy] { _ = report(teller, "unreviewed.com") }
+    for teller in [ann, bo, cy] { _ = judge(ida, report(teller, "survey.com"), "legitimate") }
+    _ = judge(ida, report(ann, "Mrs Smith, 212-555-0123, go to evil.com"), "scam")
+    for teller in [ann, bo, bo] { _ = report(teller, "evil.com") }
+    expect far_away.get("/warnings").int_at("items.size") == 0
+
+    _ = report(cy, "evil.com")
+    warned = far_away.get("/warnings")
+    expect warned.int_at("items.size") == 1 and not warned.contains("Smith")
+    expect warned.json_at("items.0.branches") == `["elm","oak","pine"]`
+    expect warned.json_at("items.0.shared_details")
+      == `[{"kind":"web","value":"evil[.]com","reports":5}]`
+
+    // A dispute neither takes the warning down nor widens it.
+    _ = report(far_away, "evil.com survey.com")
+    disputed = far_away.get("/warnings")
+    expect disputed.json_at("items.0.is_disputed") == "true"
+    expect disputed.json_at("items.0.branches") == `["elm","oak","pine"]`
+  })
+}
+
 // The searches below treat each reporter as a customer, whose data other reporters mustn't reach.
 fn set_up_reporter(name: Str) -> Customer {
   (reporter, spare) = (hire(name), log_in(name))

@@ -1,0 +1,47 @@
+// The warnings that every branch sees.
+import json { Json }
+import server/http { Request, SignedIn }
+import server/verbs { Verbs }
+import /src/board { Board }
+import /src/campaign { Campaign }
+import /src/state { database }
+import ./paging { Listing, Wanted }
+import ./views { shared_details, SharedDetail, verdict_view, VerdictView }
+
+pub fn add_routes(edit router: http.Router<Text>) { router.read("GET /warnings", list) }
+
+// A warning shows no message, and no detail that only one report has, which could be a member's.
+data Warning is Json {
+  campaign: Text,
+  is_disputed: Bool,
+  verdict: VerdictView,
+  reports: Int,
+  branches: List<Text>,
+  last_reported_at: Moment,
+  shared_details: List<SharedDetail>,
+}
+
+fn warnings_about(board: Board, campaign: Campaign) -> List<Warning> {
+  (id, is_disputed) = (campaign.id(), campaign.status() == :disputed)
+  campaign.widespread_scams().map(group => {
+    ruling = group.ruling else panic("a confirmed scam has a verdict")
+    Warning {
+      campaign: id,
+      is_disputed,
+      verdict: verdict_view(board, ruling.verdict),
+      reports: group.reports,
+      branches: group.branches.keys().sorted(),
+      last_reported_at: board.report(group.last_report).at,
+      shared_details: shared_details(board, [group]),
+    }
+  })
+}
+
+// The campaign that was reported last comes first.
+fn list(_: SignedIn<Text>, request: Request, wanted: Wanted) -> Listing<Warning> {
+  database.read(request, state => {
+    campaigns = state.board.campaigns.all_by(it => it.warning).reversed()
+    page = campaigns.page(wanted.from, wanted.limit, (_, it) => warnings_about(state.board, it))
+    Listing { items: page.items.flat_map(warnings => warnings), next: page.next }
+  })
+}
