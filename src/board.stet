@@ -1,4 +1,8 @@
 // The reports and verdicts, and the campaigns that shared details make of them.
+//
+// Campaigns are built by applying events one at a time, and an event can only join them. To split
+// one, its events are applied again from the start, with the harmless detail left out. Joins and
+// splits run the same code, so a split gives just what there would have been without that detail.
 import server/store { InMemory, Index, Table }
 import ./campaign { Campaign, Finding, Group, join, Ruling, settle }
 import ./details { Detail, DetailKey }
@@ -21,6 +25,15 @@ pub data VerdictIndexes { report: Index<Text> }
 
 pub VerdictIndexes is store.Indexes<Text, Verdict> {
   fn add_keys(edit self, _id: Text, verdict: Verdict) { @report.add(verdict.report) }
+}
+
+// An analyst's word that a detail is harmless.
+pub data Mark { detail: Detail, analyst: Text, at: Moment }
+
+pub data MarkIndexes { detail: Index<DetailKey> }
+
+pub MarkIndexes is store.Indexes<Text, Mark> {
+  fn add_keys(edit self, _id: Text, mark: Mark) { @detail.add_unique(mark.detail.key()) }
 }
 
 pub data MemberIndexes { group: Index<Text> }
@@ -51,6 +64,10 @@ pub CampaignIndexes is store.Indexes<Text, Campaign> {
 pub type Board {
   pub readonly reports: Table<Text, Report, InMemory, ReportIndexes> = Table(),
   pub readonly verdicts: Table<Text, Verdict, InMemory, VerdictIndexes> = Table(),
+  pub readonly marks: Table<Text, Mark, InMemory, MarkIndexes> = Table(),
+  // When each detail's mark was last withdrawn, as an id. The detail links only from then on, or a
+  // verdict that was posted meanwhile would overrule one that its analyst never saw.
+  withdrawals: Table<DetailKey, Text> = Table(),
   // These two follow from the tables above.
   members: Table<Text, Text, InMemory, MemberIndexes> = Table(),  // each report's group
   pub readonly campaigns: Table<Text, Campaign, InMemory, CampaignIndexes> = Table(),
@@ -66,6 +83,23 @@ pub fn Board.report(self, id: Str) -> Report {
 
 pub fn Board.verdict(self, id: Str) -> Verdict {
   @verdicts.get(id) else panic("verdicts are never removed")
+}
+
+pub fn Board.mark_on(self, detail: Detail) -> (Text, Mark)? {
+  @marks.find(it => it.detail, detail.key())
+}
+
+pub fn Board.is_harmless(self, detail: Detail) -> Bool { @mark_on(detail) is not none }
+
+// Whether the detail links reports as of the event with this id.
+fn Board.links_at(self, detail: Detail, event: Str) -> Bool {
+  if @withdrawals.get(detail.key()) is some(withdrawn) and event < withdrawn { return false }
+  not @is_harmless(detail)
+}
+
+// The reports with a detail that links are all in one campaign, so the first stands for the rest.
+fn Board.first_report_with(self, detail: Detail, before: Str) -> Text? {
+  @reports.all_with_key(it => it.detail, detail.key()).before(before).limit(1).keys().first()
 }
 
 fn Board.group_id(self, report: Str) -> Text {
@@ -99,7 +133,7 @@ pub fn Board.shared_details(self, groups: [Group]) -> List<(Detail, Int)> {
 
   var linking = List<(Detail, Int)>()
   for detail, count in counts {
-    if count > 1 { linking.push((detail, count)) }
+    if count > 1 and not @is_harmless(detail) { linking.push((detail, count)) }
   }
 
   linking.sorted_by(((detail, count)) => (-count, detail.key()))
@@ -116,6 +150,54 @@ pub fn Board.post_verdict(edit self, id: Str, take verdict: Verdict, overrules: 
   @apply_verdict(id)
 }
 
+pub fn Board.mark_harmless(edit self, id: Str, take mark: Mark) {
+  affected = @first_report_with(mark.detail, id)
+  @marks.insert(id, mark)
+  if affected is some(report) { @rebuild_campaign_of(report) }
+}
+
+// The detail joins campaigns as a new report would, so this can start a dispute.
+pub fn Board.withdraw_mark(edit self, id: Str, mark: Str) {
+  Mark { detail, .. } = @marks.get(mark) else panic("only a mark that exists is withdrawn")
+  @marks.remove(mark)
+  @withdrawals.put(detail.key(), id)
+  @relink(id, detail)
+}
+
+type Event = filed | judged | relinked(Detail)
+
+fn Board.rebuild_campaign_of(edit self, report: Str) {
+  reports = @reports_in(@take_campaigns([Text(report)]))
+  for id in reports { @members.remove(id) }
+  for (id, event) in @history_of(reports) {
+    match event {
+      :filed => @place(id)
+      :judged => @apply_verdict(id)
+      :relinked(detail) => @relink(id, detail)
+    }
+  }
+}
+
+// All that has happened to these reports, in order.
+fn Board.history_of(self, reports: [Text]) -> List<(Text, Event)> {
+  var events = Map<Text, Event>()
+  for id in reports {
+    events[id] = :filed
+    for verdict in @verdicts.all_with_key(it => it.report, id).keys() { events[verdict] = :judged }
+    for detail in @report(id).details {
+      withdrawn = @withdrawals.get(detail.key()) else continue
+      if not @is_harmless(detail) { events[withdrawn] = :relinked(detail) }
+    }
+  }
+
+  events.map((id, event) => (id, event)).sorted_by(((id, _)) => id)
+}
+
+fn Board.relink(edit self, id: Str, detail: Detail) {
+  reports = @reports.all_with_key(it => it.detail, detail.key()).before(id).keys()
+  if not reports.is_empty() { @regroup(@take_campaigns(reports), join) }
+}
+
 fn Board.apply_verdict(edit self, id: Str) {
   verdict = @verdict(id)
   ruling = Ruling { verdict: id, finding: verdict.finding }
@@ -125,10 +207,8 @@ fn Board.apply_verdict(edit self, id: Str) {
 // Puts a report in a campaign with the earlier ones that share a detail with it.
 fn Board.place(edit self, id: Str) {
   report = @report(id)
-
-  // The earlier reports with a detail are already together, so the first stands for them all.
-  matches = report.details.flat_map(detail => {
-    @reports.all_with_key(it => it.detail, detail.key()).before(id).limit(1).keys()
+  matches = report.details.filter_map(detail => {
+    if @links_at(detail, id) { @first_report_with(detail, id) } else { none }
   })
 
   @members.insert(id, id)

@@ -14,6 +14,7 @@ import ./access
 import ./routes/accounts
 import ./routes/campaigns
 import ./routes/employees
+import ./routes/harmless
 import ./routes/reports
 import ./routes/verdicts
 import ./routes/warnings
@@ -29,6 +30,7 @@ fn add_routes(edit router: http.Router<Text>) {
   campaigns.add_routes(edit router)
   verdicts.add_routes(edit router)
   warnings.add_routes(edit router)
+  harmless.add_routes(edit router)
   router.health("/healthz", () => true)
 }
 

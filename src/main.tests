@@ -4,8 +4,8 @@ import server/access_test { Customer }
 import server/request_search
 import server/scenarios
 import ./scenes {
-  add_employee, findings, first_admin, hire, judge, log_in, report, try_judge, try_log_in,
-  try_report,
+  add_employee, findings, first_admin, hire, judge, log_in, mark_harmless, report, try_judge,
+  try_log_in, try_report,
 }
 
 fn with_server(scene: fn()) { scenarios.run(main, settings: first_admin, scene) }
@@ -60,8 +60,10 @@ test "a report is shown defanged, with its details, to its reporter and to analy
     expect filed.status() == 201 and filed.text_at("branch") == "elm"
     expect filed.text_at("message") == "Pay at https[:]//Evil[.]com/a"
     expect filed.text_at("sender") == "a@evil[.]com"
-    expect filed.json_at("details")
-      == `[{"kind":"sender","value":"a@evil[.]com"},{"kind":"web","value":"evil[.]com/a"}]`
+    expect filed.int_at("details.size") == 2
+    expect filed.json_at("details.0")
+      == `{"kind":"sender","value":"a@evil[.]com","is_harmless":false}`
+    expect filed.json_at("details.1") == `{"kind":"web","value":"evil[.]com/a","is_harmless":false}`
 
     path = "/reports/{filed.text_at("id")}"
     expect ann.get(path).body == filed.body and ida.get(path).body == filed.body
@@ -182,6 +184,46 @@ test "every branch is warned once a confirmed scam has reached three" with scena
   })
 }
 
+test "a harmless detail takes back the verdict and the warning that it spread" with scenarios {
+  with_server(() => {
+    (ann, bo, ida) = (hire("ann", "elm"), hire("bo", "oak"), hire("ida", "pine", "analyst"))
+    reports = [report(ann, "mycu.org"), report(bo, "evil.com mycu.org"), report(ida, "evil.com")]
+    _ = judge(ida, reports[1], "scam")
+    expect ann.get("/warnings").int_at("items.size") == 1
+
+    expect mark_harmless(ida, "web", "https://www.MyCU[.]org/").status() == 201
+    expect findings(ida, reports) == ["none", "scam", "scam"]
+    expect ann.get("/warnings").int_at("items.size") == 0
+    later = try_report(ann, "mycu.org")
+    expect later.int_at("campaign.reports") == 1
+      and later.json_at("details.0.is_harmless") == "true"
+
+    expect mark_harmless(ida, "web", "mycu.org").status() == 200
+    expect mark_harmless(ida, "phone", "mycu.org").status() == 400
+    expect ida.get("/harmless").int_at("items.size") == 1
+  })
+}
+
+test "a split ends a dispute, and withdrawing the mark starts it again" with scenarios {
+  with_server(() => {
+    ida = hire("ida", role: "analyst")
+    mark = mark_harmless(ida, "sender", "MyCU").text_at("id")
+    reports = [report(ida, "From: MyCU\nevil.com"), report(ida, "From: MyCU\nsurvey.com")]
+    _ = judge(ida, reports[0], "scam")
+    cleared = judge(ida, reports[1], "legitimate")
+
+    expect ida.delete("/harmless/{mark}").status() == 204
+    expect ida.delete("/harmless/{mark}").status() == 404
+    expect ida.get("/campaigns?status=disputed").int_at("items.size") == 1
+
+    // Even a verdict that was overruled comes back, since only the link let that happen.
+    if each(false, true) { _ = judge(ida, reports[0], "scam", overrules: [cleared]) }
+    _ = mark_harmless(ida, "sender", "MyCU")
+    expect ida.get("/campaigns?status=disputed").int_at("items.size") == 0
+    expect findings(ida, reports) == ["scam", "legitimate"]
+  })
+}
+
 // The searches below treat each reporter as a customer, whose data other reporters mustn't reach.
 fn set_up_reporter(name: Str) -> Customer {
   (reporter, spare) = (hire(name), log_in(name))
@@ -189,7 +231,7 @@ fn set_up_reporter(name: Str) -> Customer {
   Customer {
     people: [reporter],
     staff: [log_in("boss")],
-    staff_only: ["/employees/*", "/campaigns/*", "/reports/:id/verdicts"],
+    staff_only: ["/employees/*", "/campaigns/*", "/harmless/*", "/reports/:id/verdicts"],
     leavers: [(spare, spare.new_request("POST", "/logout", ""))],
   }
 }

@@ -54,3 +54,7 @@ pub fn findings(reporter: TestClient, report_ids: [Text]) -> List<Text> {
     if reply.json_at("verdict") == "null" { "none" } else { reply.text_at("verdict.finding") }
   })
 }
+
+pub fn mark_harmless(analyst: TestClient, kind: Str, value: Str) -> Reply {
+  analyst.post("/harmless", json.object().put("kind", kind).put("value", value).finish())
+}

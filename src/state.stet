@@ -49,6 +49,9 @@ pub State is saved_state.Stored {
     judged_by_analyst = board.verdicts.all_changes(before.board.verdicts, (_, _, _) => is_analyst)
     tx.guard_rule("only an analyst posts a verdict", judged_by_analyst)
 
+    marked_by_analyst = board.marks.all_changes(before.board.marks, (_, _, _) => is_analyst)
+    tx.guard_rule("only an analyst says what's harmless", marked_by_analyst)
+
     within_quota = board.reports.count_by(it => it.reporter, tx.user_id) <= max_reports_each
     tx.guard_rule(
       "an employee's reports are within the quota",

@@ -1,6 +1,7 @@
 // These tests break each rule in `State.rules` on purpose. The routes never do, so nothing else
 // would notice if a rule were weakened or removed.
-import ./board { Report, Verdict }
+import ./board { Mark, Report, Verdict }
+import ./details { Detail }
 
 // Returns whether the rules let Ann make this edit, if she has this role.
 fn is_allowed(before: State, role: Role, make_edit: fn(edit State)) -> Bool {
@@ -82,4 +83,16 @@ test "a verdict is never removed" {
   unjudged = copy judged
   judge(edit judged)
   expect not is_allowed(judged, :admin, state => { state.board = copy unjudged.board })
+}
+
+test "only an analyst says what's harmless" {
+  role = each(Role.all)
+  mark = Mark {
+    detail: Detail { kind: :web, value: "mycu.org" },
+    analyst: "ann",
+    at: Moment.epoch(),
+  }
+
+  expect is_allowed(State {}, role, state => state.board.mark_harmless("a", mark))
+    == (role != :reporter)
 }

@@ -8,10 +8,14 @@ import /src/defang { defang, Defanged }
 import /src/details { Detail, Kind }
 import /src/state { State }
 
-pub data DetailView is Json { kind: Kind, value: Defanged }
+pub data DetailView is Json { kind: Kind, value: Defanged, is_harmless: Bool }
 
-pub fn detail_view(detail: Detail) -> DetailView {
-  DetailView { kind: detail.kind, value: defang(detail.value) }
+fn detail_view(board: Board, detail: Detail) -> DetailView {
+  DetailView {
+    kind: detail.kind,
+    value: defang(detail.value),
+    is_harmless: board.is_harmless(detail),
+  }
 }
 
 pub data SharedDetail is Json { kind: Kind, value: Defanged, reports: Int }
@@ -72,7 +76,7 @@ pub fn report_view(state: State, viewer: Viewer, id: Str) -> ReportView {
     reported_at: report.at,
     sender: submission.sender.map(sender => defang(sender)),
     message: defang(submission.message),
-    details: report.details.map(detail_view),
+    details: report.details.map(detail => detail_view(state.board, detail)),
     campaign: campaign_summary(state.board.campaign_of(id)),
     verdict: state.board.ruling_for(id).map(ruling => verdict_view(state.board, ruling.verdict)),
   }
