@@ -1,0 +1,167 @@
+// These tests run generated histories on the board, and on a slow model of the rules in NOTES.md.
+import random
+
+// Details and branches are small numbers, so that steps often share them. A step's position in its
+// history is its id.
+type Step =
+  | file(branch: Int, details: List<Int>)
+  | judge(report: Int, finding: Finding)
+  | mark(Int)
+  | withdraw(Int)
+
+const detail_count = 7
+
+fn random_history(seed: Int) -> List<Step> {
+  var rng = random.new(seed), history = List<Step>(), reports = List<Int>()
+  for at in 0..40 {
+    roll = rng.below(10)
+    if roll < 3 and rng.choice(reports) is some(report) {
+      history.push(:judge(report, if rng.below(3) == 0 { :legitimate } else { :scam }))
+    } else if roll == 3 {
+      marked = rng.below(3)
+      history.push(if rng.below(2) == 0 { :mark(marked) } else { :withdraw(marked) })
+    } else {
+      found = List.filled_by(rng.below(3), _ => rng.below(detail_count))
+      history.push(:file(rng.below(4), Set.of(found).keys()))
+      reports.push(at)
+    }
+  }
+
+  history
+}
+
+fn id_of(step: Int) -> Text { step.zero_pad(3) }
+fn detail_of(number: Int) -> Detail { Detail { kind: :web, value: "{number}.com" } }
+
+fn Board.take_step(edit self, position: Int, step: Step) {
+  (id, at) = (id_of(position), Moment.epoch())
+  match step {
+    :file(branch, found) =>
+      @file(id, Report { reporter: "ann", branch: "{branch}", at, details: found.map(detail_of) })
+    :judge(report, finding) => {
+      verdict = Verdict { report: id_of(report), finding, advice: "", analyst: "ida", at }
+      @post_verdict(id, verdict, List.filled_by(position, id_of))
+    }
+    :mark(number) => if not @is_harmless(detail_of(number)) {
+      @mark_harmless(id, Mark { detail: detail_of(number), analyst: "ida", at })
+    }
+    :withdraw(number) => if @mark_on(detail_of(number)) is some((mark, _)) {
+      @withdraw_mark(id, mark)
+    }
+  }
+}
+
+// All that can be seen of a report's place on the board.
+data Outcome {
+  campaign: Text,
+  reports: Int,
+  branches: Int,
+  is_disputed: Bool,
+  verdict: Text?,
+  is_in_warning: Bool,
+}
+
+fn Board.outcomes(self) -> List<Outcome> {
+  warned =
+    @reports_in(@campaigns.all_by(it => it.warning).values().flat_map(it => it.widespread_scams()))
+  expect @campaigns.all().values().sum(it => it.reports()) == @reports.size()
+  @reports.all().keys().map(id => {
+    found = @campaign_of(id)
+    Outcome {
+      campaign: found.id(),
+      reports: found.reports(),
+      branches: found.branches().size,
+      is_disputed: found.status() == :disputed,
+      verdict: @ruling_for(id)?.verdict,
+      is_in_warning: warned.has(id),
+    }
+  })
+}
+
+// The model keeps a verdict for each report, and knows nothing of groups or splits.
+data Sighting { id: Int, branch: Int, details: List<Int>, campaign: Int, verdict: Int? = none }
+
+// A detail doesn't link while it's marked, and is treated as never having linked before a mark.
+fn model_links(history: [Step], detail: Int, now: Int) -> Bool {
+  last_mark = history.find_last_where(step => step == :mark(detail)) else return true
+  last_mark < now and history[last_mark..now + 1].has(:withdraw(detail))
+}
+
+fn connect(edit sightings: List<Sighting>, detail: Int) {
+  touched = sightings.filter(it => it.details.has(detail)).map(it => it.campaign)
+  oldest = touched.min() else return
+  for edit sighting in sightings {
+    if touched.has(sighting.campaign) { sighting.campaign = oldest }
+  }
+}
+
+fn says(history: [Step], sighting: Sighting, finding: Finding) -> Bool {
+  sighting.verdict is some(at) and history[at] is :judge(_, found) and found == finding
+}
+
+fn are_opposed(history: [Step], fellows: [Sighting]) -> Bool {
+  fellows.any(it => says(history, it, :scam)) and fellows.any(it => says(history, it, :legitimate))
+}
+
+fn branch_count(sightings: [Sighting]) -> Int { Set.of(sightings.map(it => it.branch)).size }
+
+fn model_outcomes(history: [Step]) -> List<Outcome> {
+  var sightings = List<Sighting>()
+  for now, step in history {
+    if step is :file(branch, details) {
+      sightings.push(Sighting { id: now, branch, details, campaign: now })
+    }
+
+    for detail in 0..detail_count {
+      if model_links(history, detail, now) { connect(edit sightings, detail) }
+    }
+
+    earlier = copy sightings
+    for edit sighting in sightings {
+      fellows = earlier.filter(it => it.campaign == sighting.campaign)
+      if step is :judge(report, _) and fellows.any(it => it.id == report) {
+        sighting.verdict = now
+      } else if not are_opposed(history, fellows) {
+        sighting.verdict = fellows.filter_map(it => it.verdict).max()
+      }
+    }
+  }
+
+  sightings.map(sighting => {
+    fellows = sightings.filter(it => it.campaign == sighting.campaign)
+    Outcome {
+      campaign: id_of(sighting.campaign),
+      reports: fellows.size,
+      branches: branch_count(fellows),
+      is_disputed: are_opposed(history, fellows),
+      verdict: sighting.verdict.map(id_of),
+      is_in_warning: says(history, sighting, :scam)
+        and branch_count(fellows.filter(it => it.verdict == sighting.verdict)) >= 3,
+    }
+  })
+}
+
+test "the board agrees with the model after every step" (seed: Int) {
+  history = random_history(seed)
+  var board = Board()
+  for at, step in history {
+    board.take_step(at, step)
+    expect board.outcomes() == model_outcomes(history[..at + 1])
+  }
+}
+
+fn board_after(history: [Step]) -> Board {
+  var board = Board()
+  for at, step in history { board.take_step(at, step) }
+  board
+}
+
+test "marking a detail harmless gives the board on which no report ever had it" (seed: Int) {
+  (history, harmless) = (random_history(seed), seed.floor_mod(detail_count))
+  without = history.map(step => match step {
+    :file(branch, found) => Step.file(branch, found.filter(detail => detail != harmless))
+    else => step
+  })
+
+  expect board_after(history + [:mark(harmless)]).outcomes() == board_after(without).outcomes()
+}
