@@ -2,7 +2,7 @@
 import tasks
 import server/access_test { Customer }
 import server/request_search
-import server/scenarios
+import server/scenarios { TestClient }
 import ./scenes {
   add_employee, findings, first_admin, hire, judge, log_in, mark_harmless, report, try_judge,
   try_log_in, try_report,
@@ -222,6 +222,74 @@ test "a split ends a dispute, and withdrawing the mark starts it again" with sce
     expect ida.get("/campaigns?status=disputed").int_at("items.size") == 0
     expect findings(ida, reports) == ["scam", "legitimate"]
   })
+}
+
+test "no reply has a reported address in a form that can be clicked" with scenarios {
+  with_server(() => {
+    ida = hire("ida", role: "analyst")
+    pasted = `{"message":"https://evil.com/a https://evil.com/b","sender":"evil.com"}`
+    var replies =
+      ["elm", "oak", "pine"].map(branch => hire(branch, branch).post("/reports", pasted))
+    id = report(ida, "https://evil.com/a")
+    replies.extend([try_judge(ida, id, "scam"), mark_harmless(ida, "web", "https://evil.com/b")])
+    for path in [
+      "/reports",
+      "/reports/{id}",
+      "/campaigns/{id}",
+      "/campaigns/{id}/reports",
+      "/warnings",
+      "/harmless",
+    ] {
+      replies.push(ida.get(path))
+    }
+
+    for reply in replies {
+      expect reply.contains("evil[.]com")
+      expect not reply.contains("evil.com") and not reply.contains("://")
+    }
+  })
+}
+
+test "reports, a verdict and a mark that arrive together give one result" with scenarios {
+  with_server(() => {
+    ida = hire("ida", role: "analyst")
+    (bad, good) = (report(ida, "evil.com"), report(ida, "mycu.org"))
+    replies = simulate(only: [], () => tasks.map_index(4, i => match i {
+      0 => try_judge(ida, bad, "scam")
+      1 => mark_harmless(ida, "web", "mycu.org")
+      else => try_report(ida, "evil.com mycu.org")
+    }))
+
+    expect replies.all(reply => reply.status() == 201)
+    expect ida.get("/campaigns/{bad}").int_at("standing.0.reports") == 3
+    expect findings(ida, [bad, good]) == ["scam", "none"]
+  })
+}
+
+test "whatever fails, what was accepted is kept, and a retry doesn't repeat it" with scenarios {
+  set_time_limit(120s)
+  with_server(() => {
+    ida = hire("ida", role: "analyst")
+    (bad, good) = (report(ida, "evil.com"), report(ida, "mycu.org"))
+    replies = simulate(() => report_judge_and_mark(ida, bad))
+
+    saved = ["/reports", "/campaigns/{bad}", "/harmless"].map(path => ida.get(path))
+    for i, reply in replies {
+      if reply.end is :status(201) { expect saved[i].contains(reply.text_at("id")) }
+    }
+
+    expect report_judge_and_mark(ida, bad).all(reply => reply.status() == 201)
+    expect ida.get("/campaigns/{bad}").int_at("campaign.reports") == 2
+    expect findings(ida, [bad, good]) == ["scam", "none"]
+  })
+}
+
+fn report_judge_and_mark(analyst: TestClient, examined: Str) -> List<scenarios.Reply> {
+  [
+    try_report(analyst.with_header("idempotency-key", "report"), "evil.com mycu.org"),
+    try_judge(analyst.with_header("idempotency-key", "verdict"), examined, "scam"),
+    mark_harmless(analyst.with_header("idempotency-key", "mark"), "web", "mycu.org"),
+  ]
 }
 
 // The searches below treat each reporter as a customer, whose data other reporters mustn't reach.
