@@ -33,17 +33,20 @@ pub State is saved_state.Stored {
 
     reports_stay = board.reports.all_old_rows(before.board.reports, _ => false)
       and submissions.all_old_rows(before.submissions, _ => false)
-    tx.guard_rule("a report is never altered or removed", reports_stay)
+    kept_reports_stay = tx.keeps_rule("a report is never altered or removed", reports_stay)
+    proved require kept_reports_stay
 
     true_reporter = board.reports.all_new_values(
       before.board.reports,
       it => it.reporter,
       id => id == tx.user_id,
     ) and submissions.all_new_values(before.submissions, it => it.owner, id => id == tx.user_id)
-    tx.guard_rule("a report belongs to whoever filed it", true_reporter)
+    kept_true_reporter = tx.keeps_rule("a report belongs to whoever filed it", true_reporter)
+    proved require kept_true_reporter
 
     verdicts_stay = board.verdicts.all_old_rows(before.board.verdicts, _ => false)
-    tx.guard_rule("a verdict is never altered or removed", verdicts_stay)
+    kept_verdicts_stay = tx.keeps_rule("a verdict is never altered or removed", verdicts_stay)
+    proved require kept_verdicts_stay
 
     is_analyst = tx.role >= Role.analyst.rank
     judged_by_analyst = board.verdicts.all_changes(before.board.verdicts, (_, _, _) => is_analyst)
