@@ -12,8 +12,13 @@ import ./paging { Listing, listing, Wanted }
 
 pub fn add_routes(edit router: http.Router<Text>) {
   router.read("GET /harmless", list)
-  router.write("POST /harmless", add)
-  router.write("DELETE /harmless/:id", withdraw)
+
+  // A detail that's in nearly every report makes one huge campaign. It has to be possible to split
+  // that, even if other writes wait a few seconds.
+  router.with(http.Options { cpu: 25s }, group => {
+    group.write("POST /harmless", add)
+    group.write("DELETE /harmless/:id", withdraw)
+  })
 }
 
 data MarkView is Json { id: Text, kind: Kind, value: Defanged, analyst: Text, marked_at: Moment }
