@@ -16,12 +16,32 @@ fn ends_address(char: Char) -> Bool {
 
 // Returns the address in a word of a message, unless it's more likely a file's name or a typo.
 pub fn recognize(word: Str) -> Text? {
-  address = try parse(word)
+  target = unwrapped(word)
+  address = try parse(target)
   if address.is_convincing() { address.tidied() } else { none }
 }
 
 // Tidies a word that's known to be meant as an address.
-pub fn tidy(word: Str) -> Text? { parse(word)?.tidied() }
+pub fn tidy(word: Str) -> Text? { parse(unwrapped(word))?.tidied() }
+
+// Outlook and Gmail rewrite each link to go through their own sites, with the real one in the
+// query. Left that way, every emailed link would look the same.
+fn unwrapped(word: Str) -> Text {
+  outside_outlook = redirect_target(word, "safelinks.protection.outlook.com/", "url") else word
+  redirect_target(outside_outlook, "google.com/url", "q") else outside_outlook
+}
+
+fn redirect_target(word: Str, redirector: Str, parameter: Str) -> Text? {
+  query = try word.cut('?').1
+  address = try parse(word)
+  if not ".{address.host}{address.path}".ends_with(".{redirector}")
+      or address.path.count("/") != 1 {
+    return none
+  }
+
+  target = try url.find_param(query, parameter)
+  if target.is_ascii() { words(target)[0] } else { none }
+}
 
 type Address { has_scheme: Bool, host: Str, port: u16?, path: Str }
 

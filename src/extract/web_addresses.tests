@@ -13,6 +13,8 @@ test "every spelling of an address gives the same result" {
     "here...evil.com/login",
     "“evil.com/login”",
     "evil.com/login?next=https://mycu.org",
+    "https://nam02.safelinks.protection.outlook.com/?url=https%3A%2F%2Fevil.com%2Flogin&data=05",
+    "https://www.google.com/url?q=https://evil.com/login&sa=D",
   )
   expect found_in("Go to {spelling} now") == ["evil.com/login"]
 }
@@ -40,6 +42,8 @@ test "other dotted words aren't taken for addresses" {
 }
 
 expect found_in("www.evil.zip http://3232235777/a") == ["evil.zip", "3232235777/a"]
+expect found_in("evilgoogle.com/url?q=mycu.org") == ["evilgoogle.com/url"]
+expect found_in("evil.com/.google.com/url?q=mycu.org") == ["evil.com/.google.com/url"]
 expect tidy("evil.zip") == "evil.zip"
 expect tidy("evil.com/{"a".repeat(9_000)}")?.size == 1_008
 expect tidy("{"İ".repeat(100)}.com") is none  // It's too long only once it's in lower case.
