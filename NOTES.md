@@ -16,3 +16,21 @@
 5. I'm never shown a web address from a report in a form that I could click.
 6. Only analysts post verdicts or mark details, and only they and I can read what I pasted.
 7. A report or a verdict that was accepted is never lost or altered.
+
+## Other rules
+- Reporters get verdicts and warnings by asking for them. Nothing is mailed or pushed, and a warning doesn't expire.
+- When campaigns whose verdicts agree are joined, everyone gets the newer verdict and its advice.
+- A split also undoes an overruling, if only the harmless detail had brought the two verdicts together.
+- When a mark is withdrawn, its detail joins campaigns from that moment, which may start a dispute.
+- A campaign's id is its oldest report's, so a join or a split can change it. Any of its reports' ids finds it.
+- A report counts for the branch where its reporter worked when they filed it. The first admin starts at `head-office`.
+- A warning or a campaign lists the 100 commonest details that two or more of its reports have, leaving out harmless ones.
+- A disputed campaign has a warning for each side that had one, so a page of warnings can be longer than its `limit`.
+- A phone number needs its area code. Seven digits alone, and letters as in 1-800-FLOWERS, aren't extracted.
+- A web address loses its scheme, `www.`, user name, usual port, query and fragment. A link that Outlook or Gmail rewrote counts as its target. A bare name, with no scheme, `www.` or path, counts only if it's an IP address or ends in two letters or a common ending such as `.com`.
+- A mark covers one exact address, and not the other pages on its host.
+- Senders come from the `sender` field, and from `From:`, `Sender:` and `Reply-To:` lines. A name and its email address are separate details, and other email addresses link nothing. Names ignore case and punctuation, and placeholders such as "Unknown" are dropped.
+- Only the first 1,000 bytes of a path, and 500 of a name, are compared.
+- Defanging covers messages, senders, details and advice, and errs on the safe side, so $1.50 is shown as $1[.]50.
+- A message may have 100,000 bytes and 500 details, a sender 1,000 bytes, and advice 10,000. An employee may file 10,000 reports.
+- Nobody signs up. An admin sets and resets passwords, and so could sign in as any employee. An admin can't demote, disable or reset their own account.
