@@ -27,6 +27,7 @@ pub fn defang(text: Str) -> Defanged {
   chars = text.char_list()
   var shown = ""
   for at, char in chars {
+    // What's been written has no joint, and the next character won't make one.
     invariant is_inert(shown.char_list())
     invariant if shown.char_list().last() is some(last) and at < chars.size {
       not is_joint(last, chars[at])
