@@ -83,9 +83,27 @@ fn last_report(groups: [Group]) -> Text {
 }
 
 fn branches(groups: [Group]) -> Set<Text> {
+  claim every branch: Text {
+    result.has(branch) == any group in groups { group.branches.has(branch) }
+  }
+
   var all = Set<Text>()
   for group in groups { all.add_all(group.branches) }
   all
+}
+
+// Whether `whole` has all of its parts' reports and branches, and no others.
+spec fn is_merger(whole: Group, parts: [Group]) -> Bool {
+  whole.reports == parts.sum(group => group.reports)
+    and (every branch: Text {
+      whole.branches.has(branch) == any group in parts { group.branches.has(branch) }
+    })
+    and (any group in parts { group.id == whole.id })
+    and (any group in parts { group.first_report == whole.first_report })
+    and (any group in parts { group.last_report == whole.last_report })
+    and every group in parts {
+      whole.first_report <= group.first_report and group.last_report <= whole.last_report
+    }
 }
 
 // Makes one campaign from the groups of several. Any group that's gone from the result was merged
@@ -113,6 +131,24 @@ pub fn join(groups: [Group]) -> Campaign {
     }
   }
 
+  // Of the verdicts that agree, the newest wins.
+  claim if not are_opposed {
+    every group in groups {
+      if group.ruling is some(had) {
+        result.groups[0].ruling is some(won) and won.verdict >= had.verdict
+      }
+    }
+  }
+
+  // No report or branch is lost, even if it has to wait in a dispute.
+  claim result.groups.sum(group => group.reports) == groups.sum(group => group.reports)
+  claim if not are_opposed { is_merger(result.groups[0], groups) }
+  claim if are_opposed and any group in groups { group.ruling is none } {
+    result.groups.last() is some(last)
+      and last.ruling is none
+      and is_merger(last, groups.filter(group => group.ruling is none))
+  }
+
   // A join never makes a verdict up.
   claim every joined in result.groups {
     joined.ruling is none or any group in groups { group.ruling == joined.ruling }
@@ -133,6 +169,7 @@ pub fn join(groups: [Group]) -> Campaign {
 pub fn settle(groups: [Group], ruling: Ruling) -> Campaign {
   require groups.size > 0
   claim result.groups.size == 1 and result.groups[0].ruling == ruling
+  claim is_merger(result.groups[0], groups)
 
   Campaign { groups: [merged(groups, ruling)] }
 }
@@ -154,6 +191,8 @@ pub fn Campaign.check_overrules(self, finding: Finding, overrules: [Text]) {
 
 // The largest group lends its id, so that the fewest reports have to move.
 fn merged(groups: [Group], ruling: Ruling?) -> Group {
+  claim is_merger(result, groups) and result.ruling == ruling
+
   largest = groups.max_by(group => group.reports) else panic("a campaign has a group")
   Group {
     id: largest.id,
