@@ -3,8 +3,10 @@
 // Campaigns are built by applying events one at a time, and an event can only join them. To split
 // one, its events are applied again from the start, with the harmless detail left out. Joins and
 // splits run the same code, so a split gives just what there would have been without that detail.
+part board/groups
+
 import server/store { InMemory, Index, Table }
-import ./campaign { Campaign, Finding, Group, join, Ruling, settle }
+import ./campaign { Campaign, Finding, Group, has_distinct_ids, is_merger, join, Ruling, settle }
 import ./details { Detail, DetailKey }
 
 pub data Report { reporter: Text, branch: Text, at: Moment, details: List<Detail> }
@@ -52,6 +54,10 @@ pub data CampaignIndexes {
 
 pub CampaignIndexes is store.Indexes<Text, Campaign> {
   fn add_keys(edit self, _id: Text, campaign: Campaign) {
+    claim every id: Text {
+      @group.has(id) == ((old @group).has(id) or any group in campaign.groups { group.id == id })
+    }
+
     for group in campaign.groups { @group.add_unique(group.id) }
     @activity.add(campaign.last_report())
     @status.add((campaign.status().name, campaign.last_report()))
@@ -107,6 +113,23 @@ fn Board.group_id(self, report: Str) -> Text {
 }
 
 pub fn Board.campaign_of(self, report: Str) -> Campaign {
+  claim if @has_sound_groups() {
+    every other: Text {
+      @is_in_any(other, result.groups) == @are_together(report, other)
+    }
+  }
+
+  // Unless it's disputed, everyone in it gets the same verdict.
+  claim if @has_sound_groups() and result.status() != :disputed {
+    every other: Text {
+      if @are_together(report, other) { @ruling_of(other) == @ruling_of(report) }
+    }
+  }
+
+  claim if @has_sound_groups() {
+    (result.status() == :disputed) == @has_opposites(self, report)
+  }
+
   (_, campaign) =
     @campaigns.find(it => it.group, @group_id(report)) else panic("every group is in a campaign")
   campaign
@@ -114,6 +137,8 @@ pub fn Board.campaign_of(self, report: Str) -> Campaign {
 
 // The verdict that this report's reporter gets.
 pub fn Board.ruling_for(self, report: Str) -> Ruling? {
+  claim if @has_sound_groups() { result == @ruling_of(report) }
+
   id = @group_id(report)
   campaign = @campaign_of(report)
   group = campaign.groups.first_where(it => it.id == id) else panic("it was found by this group")
@@ -121,6 +146,10 @@ pub fn Board.ruling_for(self, report: Str) -> Ruling? {
 }
 
 pub fn Board.reports_in(self, groups: [Group]) -> List<Text> {
+  claim every report: Text {
+    result.has(report) == any group in groups { @members.row(report) == group.id }
+  }
+
   groups.flat_map(group => @members.all_with_key(it => it.group, group.id).keys())
 }
 
@@ -139,12 +168,43 @@ pub fn Board.shared_details(self, groups: [Group]) -> List<(Detail, Int)> {
   linking.sorted_by(((detail, count)) => (-count, detail.key()))
 }
 
+// Whether this report's campaign has reports whose verdicts were opposite on the board `was`.
+pub spec fn Board.has_opposites(self, was: Board, report: Text) -> Bool {
+  (any other: Text {
+    @are_together(report, other) and was.ruling_of(other)?.finding == :scam
+  })
+    and any other: Text {
+      @are_together(report, other) and was.ruling_of(other)?.finding == :legitimate
+    }
+}
+
+// Wherever opposite verdicts have met, each reporter has just the verdict that they had, or none.
+pub spec fn Board.holds_back_opposites(self, was: Board) -> Bool {
+  every report: Text {
+    if @has_opposites(was, report) { @ruling_of(report) == was.ruling_of(report) }
+  }
+}
+
 pub fn Board.file(edit self, id: Str, take report: Report) {
+  claim if (old self).has_sound_groups() { @has_sound_groups() and @holds_back_opposites(old self) }
+
   @reports.insert(id, report)
+  prove if (old self).has_sound_groups() { @has_sound_groups() }
   @place(id)
 }
 
 pub fn Board.post_verdict(edit self, id: Str, take verdict: Verdict, overrules: [Text]) {
+  // The verdict reaches everyone in the campaign, and nobody else.
+  claim if succeeds and (old self).has_sound_groups() {
+    every report: Text {
+      if (old self).are_together(verdict.report, report) {
+        @ruling_of(report) == Ruling { verdict: id, finding: verdict.finding }
+      } else {
+        @ruling_of(report) == (old self).ruling_of(report)
+      }
+    }
+  }
+
   @campaign_of(verdict.report).check_overrules(verdict.finding, overrules)
   @verdicts.insert(id, verdict)
   @apply_verdict(id)
@@ -158,6 +218,8 @@ pub fn Board.mark_harmless(edit self, id: Str, take mark: Mark) {
 
 // The detail joins campaigns as a new report would, so this can start a dispute.
 pub fn Board.withdraw_mark(edit self, id: Str, mark: Str) {
+  claim if (old self).has_sound_groups() { @has_sound_groups() and @holds_back_opposites(old self) }
+
   Mark { detail, .. } = @marks.get(mark) else panic("only a mark that exists is withdrawn")
   @marks.remove(mark)
   @withdrawals.put(detail.key(), id)
@@ -195,13 +257,13 @@ fn Board.history_of(self, reports: [Text]) -> List<(Text, Event)> {
 
 fn Board.relink(edit self, id: Str, detail: Detail) {
   reports = @reports.all_with_key(it => it.detail, detail.key()).before(id).keys()
-  if not reports.is_empty() { @regroup(@take_campaigns(reports), join) }
+  if not reports.is_empty() { @gather(reports) }
 }
 
 fn Board.apply_verdict(edit self, id: Str) {
   verdict = @verdict(id)
   ruling = Ruling { verdict: id, finding: verdict.finding }
-  @regroup(@take_campaigns([verdict.report]), groups => settle(groups, ruling))
+  @gather([verdict.report], ruling: ruling)
 }
 
 // Puts a report in a campaign with the earlier ones that share a detail with it.
@@ -211,14 +273,50 @@ fn Board.place(edit self, id: Str) {
     if @links_at(detail, id) { @first_report_with(detail, id) } else { none }
   })
 
-  @members.insert(id, id)
-  @regroup(@take_campaigns(matches) + [Group.of_report(id, report.branch)], join)
+  @gather(matches, newcomer: Group.of_report(id, report.branch))
+}
+
+// Makes one campaign of these reports' campaigns and any new report. If there's a `ruling`,
+// everyone in it gets that.
+fn Board.gather(edit self, reports: [Text], take newcomer: Group? = none, ruling: Ruling? = none) {
+  spec was = old self
+  spec is_ready =
+    was.has_sound_groups() and (if (old newcomer) is some(group) { was.is_newcomer(group) })
+  spec gathering = Gathering { reports, newcomer: (old newcomer)?.id, ruling }
+  claim @has_records_of(was)
+  claim if is_ready { @has_sound_groups() }
+  claim if is_ready { @has_gathered(was, gathering) }
+
+  var groups = @take_campaigns(reports)
+  proof if is_ready { taking_leaves_the_rest(was, self, reports, groups) }
+  if take newcomer is some(group) {
+    @members.insert(group.id, group.id)
+    groups.push(group)
+  }
+
+  spec taken = self
+  prove if is_ready { @has_sound_groups_with(groups) }
+  prove if is_ready { @has_set_aside(was, gathering, groups) }
+  campaign = if ruling is some(given) { settle(groups, given) } else { join(groups) }
+  prove if is_ready { passes_rulings_on(groups, campaign, ruling) }
+  spec saved = campaign
+  @regroup(groups, campaign)
+  proof if is_ready {
+    saving_keeps_groups_sound(taken, self, groups, saved.id(), saved)
+    saving_ends_the_gathering(was, taken, self, gathering, groups, saved.id(), saved)
+  }
 }
 
 // Removes these reports' campaigns, and returns their groups.
 fn Board.take_campaigns(edit self, reports: [Text]) -> List<Group> {
+  spec was = old self
+  claim @has_records_of(was) and identical(@members, was.members)
+  claim if was.has_sound_groups() { @has_taken(was, reports, result) }
+
   var groups = List<Group>()
-  for report in reports {
+  for at, report in reports {
+    invariant if was.has_sound_groups() { @has_taken(was, reports[..at], groups) }
+
     // If there's none, it was taken for an earlier report in the list.
     (id, campaign) = @campaigns.find(it => it.group, @group_id(report)) else continue
     @campaigns.remove(id)
@@ -228,12 +326,19 @@ fn Board.take_campaigns(edit self, reports: [Text]) -> List<Group> {
   groups
 }
 
-// Saves the campaign that `combine` makes, and moves the reports of each group that it merged.
-fn Board.regroup(edit self, groups: [Group], combine: fn([Group]) -> Campaign) {
-  campaign = combine(groups)
+// Saves a campaign that was made of these groups, and moves the reports of each that it merged.
+fn Board.regroup(edit self, groups: [Group], take campaign: Campaign) {
+  spec was = old self
+  claim @has_records_of(was) and @has_saved(was, groups, campaign.id(), campaign)
+
   remaining = Set.of(campaign.groups.map(group => group.id))
   merged = campaign.groups[campaign.groups.size - 1].id
-  for report in @reports_in(groups.filter(group => not remaining.has(group.id))) {
+  moving = @reports_in(groups.filter(group => not remaining.has(group.id)))
+  for at, report in moving {
+    invariant every id: Text {
+      @members.row(id) == if moving[..at].has(id) { some(merged) } else { was.members.row(id) }
+    }
+
     @members.put(report, merged)
   }
 

@@ -93,7 +93,7 @@ fn branches(groups: [Group]) -> Set<Text> {
 }
 
 // Whether `whole` has all of its parts' reports and branches, and no others.
-spec fn is_merger(whole: Group, parts: [Group]) -> Bool {
+pub spec fn is_merger(whole: Group, parts: [Group]) -> Bool {
   whole.reports == parts.sum(group => group.reports)
     and (every branch: Text {
       whole.branches.has(branch) == any group in parts { group.branches.has(branch) }
@@ -106,8 +106,34 @@ spec fn is_merger(whole: Group, parts: [Group]) -> Bool {
     }
 }
 
-// Makes one campaign from the groups of several. Any group that's gone from the result was merged
-// into its last one.
+pub spec fn has_distinct_ids(groups: [Group]) -> Bool {
+  every i in 0..groups.size {
+    every j in 0..groups.size { i == j or groups[i].id != groups[j].id }
+  }
+}
+
+// Where a group's reports went. If it's gone, it was merged into the last one.
+pub spec fn Campaign.heir_of(self, id: Text) -> Group {
+  opaque
+
+  claim any group in @groups { identical(group, result) }
+  claim if any group in @groups { group.id == id } {
+    result.id == id
+  } else {
+    identical(result, @groups[@groups.size - 1])
+  }
+
+  @groups[@groups.find_where(group => group.id == id) else (@groups.size - 1)]
+}
+
+// Whether each group is the merger of the parts that it's the heir of.
+pub spec fn Campaign.is_made_of(self, parts: [Group]) -> Bool {
+  has_distinct_ids(@groups) and every group in @groups {
+    is_merger(group, parts.filter(it => @heir_of(it.id).id == group.id))
+  }
+}
+
+// Makes one campaign from the groups of several.
 pub fn join(groups: [Group]) -> Campaign {
   require groups.size > 0
   spec are_opposed = (any group in groups { group.ruling?.finding == :scam })
@@ -149,6 +175,11 @@ pub fn join(groups: [Group]) -> Campaign {
       and is_merger(last, groups.filter(group => group.ruling is none))
   }
 
+  claim if has_distinct_ids(groups) { result.is_made_of(groups) }
+  claim if has_distinct_ids(groups) and are_opposed {
+    every group in groups { result.heir_of(group.id).ruling == group.ruling }
+  }
+
   // A join never makes a verdict up.
   claim every joined in result.groups {
     joined.ruling is none or any group in groups { group.ruling == joined.ruling }
@@ -162,14 +193,70 @@ pub fn join(groups: [Group]) -> Campaign {
   var kept = groups.filter(group => group.ruling is not none)
   waiting = groups.filter(group => group.ruling is none)
   if not waiting.is_empty() { kept.push(merged(waiting, none)) }
-  Campaign { groups: kept }
+  disputed = Campaign { groups: kept }
+  proof if has_distinct_ids(groups) {
+    prove has_distinct_ids(groups.filter(group => group.ruling is not none))
+    prove has_distinct_ids(disputed.groups)
+    dispute_is_made_of(groups, disputed)
+  }
+
+  disputed
+}
+
+// A group with a verdict is its own heir, and the last group is the heir of those with none.
+proof fn dispute_is_made_of(parts: [Group], disputed: Campaign) {
+  spec last = disputed.groups[disputed.groups.size - 1]
+  spec waiting = parts.filter(group => group.ruling is none)
+
+  require has_distinct_ids(parts), has_distinct_ids(disputed.groups)
+  require every group in parts {
+    if group.ruling is none {
+      last.ruling is none
+    } else {
+      any kept in disputed.groups { identical(kept, group) }
+    }
+  }
+
+  require every kept in disputed.groups {
+    if kept.ruling is none {
+      identical(kept, last) and is_merger(kept, waiting)
+    } else {
+      any group in parts { identical(kept, group) }
+    }
+  }
+
+  claim every group in parts { disputed.heir_of(group.id).ruling == group.ruling }
+  claim disputed.is_made_of(parts)
+
+  prove every group in parts {
+    identical(disputed.heir_of(group.id), if group.ruling is none { last } else { group })
+  }
+
+  prove every kept in disputed.groups {
+    is_merger(kept, parts.filter(it => disputed.heir_of(it.id).id == kept.id))
+  } by {
+    inherited = parts.filter(it => disputed.heir_of(it.id).id == kept.id)
+    if kept.ruling is none {
+      prove every group in parts {
+        (disputed.heir_of(group.id).id == kept.id) == (group.ruling is none)
+      }
+
+      prove identical(inherited, waiting)
+    } else {
+      prove every group in inherited { identical(group, kept) }
+      prove has_distinct_ids(inherited)
+      prove inherited.size > 0
+      prove if inherited.size > 1 { inherited[0].id == inherited[1].id }
+      prove identical(inherited, [kept])
+    }
+  }
 }
 
 // Gives every report the one verdict, which ends any dispute.
 pub fn settle(groups: [Group], ruling: Ruling) -> Campaign {
   require groups.size > 0
   claim result.groups.size == 1 and result.groups[0].ruling == ruling
-  claim is_merger(result.groups[0], groups)
+  claim result.is_made_of(groups)
 
   Campaign { groups: [merged(groups, ruling)] }
 }
