@@ -226,23 +226,18 @@ pub fn Board.withdraw_mark(edit self, id: Str, mark: Str) {
   @relink(id, detail)
 }
 
-type Event = filed | judged | relinked(Detail)
+pub type Action = filed | judged | relinked(Detail)
+pub data Event { id: Text, action: Action }
 
 fn Board.rebuild_campaign_of(edit self, report: Str) {
   reports = @reports_in(@take_campaigns([Text(report)]))
   for id in reports { @members.remove(id) }
-  for (id, event) in @history_of(reports) {
-    match event {
-      :filed => @place(id)
-      :judged => @apply_verdict(id)
-      :relinked(detail) => @relink(id, detail)
-    }
-  }
+  for event in @history_of(reports) { @apply(event) }
 }
 
 // All that has happened to these reports, in order.
-fn Board.history_of(self, reports: [Text]) -> List<(Text, Event)> {
-  var events = Map<Text, Event>()
+fn Board.history_of(self, reports: [Text]) -> List<Event> {
+  var events = Map<Text, Action>()
   for id in reports {
     events[id] = :filed
     for verdict in @verdicts.all_with_key(it => it.report, id).keys() { events[verdict] = :judged }
@@ -252,7 +247,15 @@ fn Board.history_of(self, reports: [Text]) -> List<(Text, Event)> {
     }
   }
 
-  events.map((id, event) => (id, event)).sorted_by(((id, _)) => id)
+  events.map((id, action) => Event { id, action }).sorted_by(event => event.id)
+}
+
+fn Board.apply(edit self, event: Event) {
+  match event.action {
+    :filed => @place(event.id)
+    :judged => @apply_verdict(event.id)
+    :relinked(detail) => @relink(event.id, detail)
+  }
 }
 
 fn Board.relink(edit self, id: Str, detail: Detail) {

@@ -1,0 +1,159 @@
+// What the campaigns and verdicts have to be, given everything that has happened. It never runs:
+// board/replay.stet proves that the board always agrees with it.
+//
+// Nothing here splits a campaign. It goes through the whole history from the start, and a detail
+// that's now marked harmless links nothing at any point.
+part history/lemmas
+
+import server/store { InMemory, Table }
+import ./board { Event, Mark, MarkIndexes, Report, ReportIndexes, Verdict, VerdictIndexes }
+import ./campaign { Finding, Ruling }
+import ./details { Detail, DetailKey }
+
+pub data Records {
+  reports: Table<Text, Report, InMemory, ReportIndexes>,
+  verdicts: Table<Text, Verdict, InMemory, VerdictIndexes>,
+  marks: Table<Text, Mark, InMemory, MarkIndexes>,
+  withdrawals: Table<DetailKey, Text>,
+}
+
+pub spec fn Records.has_detail(self, report: Text, detail: Detail) -> Bool {
+  @reports.row(report) is some(found) and found.details.has(detail)
+}
+
+pub spec fn Records.is_harmless(self, detail: Detail) -> Bool {
+  any id: Text { @marks.row(id)?.detail == detail }
+}
+
+pub spec fn Records.are_linked(self, one: Text, other: Text) -> Bool {
+  any detail: Detail {
+    @has_detail(one, detail) and @has_detail(other, detail) and not @is_harmless(detail)
+  }
+}
+
+// A detail whose mark was withdrawn links only from then on.
+pub spec fn Records.links_at(self, detail: Detail, id: Text) -> Bool {
+  not @is_harmless(detail)
+    and if @withdrawals.row(detail.key()) is some(withdrawn) { withdrawn <= id }
+}
+
+pub spec fn Records.has_event(self, event: Event) -> Bool {
+  match event.action {
+    :filed => @reports.row(event.id) is not none
+    :judged => @verdicts.row(event.id) is not none
+    :relinked(detail) => @withdrawals.row(detail.key()) == event.id and not @is_harmless(detail)
+  }
+}
+
+// Whether the event is about this report, or links it to another.
+pub spec fn Records.involves(self, event: Event, report: Text) -> Bool {
+  @has_event(event) and report <= event.id and match event.action {
+    :filed => report == event.id or any detail: Detail {
+      @has_detail(event.id, detail) and @has_detail(report, detail) and @links_at(detail, event.id)
+    }
+    :judged => @verdicts.row(event.id)?.report == report
+    :relinked(detail) => @has_detail(report, detail)
+  }
+}
+
+pub spec fn Records.ruling_in(self, event: Event) -> Ruling? {
+  if event.action != :judged { return none }
+  Ruling { verdict: event.id, finding: try @verdicts.row(event.id)?.finding }
+}
+
+pub spec fn are_in_order(events: [Event]) -> Bool {
+  every j in 0..events.size {
+    every i in 0..j { events[i].id < events[j].id }
+  }
+}
+
+pub spec fn Records.is_whole_history(self, events: [Event]) -> Bool {
+  are_in_order(events) and every event: Event {
+    every report: Text {
+      if @involves(event, report) { events.has(event) }
+    }
+  }
+}
+
+// An event reaches the whole campaign of each report that it involves.
+pub spec fn Records.reaches(self, past: [Event], event: Event, report: Text) -> Bool {
+  decreases (past.size, 1)
+
+  @involves(event, report) or any other: Text {
+    @involves(event, other) and @are_together(past, other, report)
+  }
+}
+
+// Whether two reports are in one campaign after these events.
+pub spec fn Records.are_together(self, events: [Event], one: Text, other: Text) -> Bool {
+  decreases (events.size, 0)
+
+  event = events.last() else return false
+  past = events[..events.size - 1]
+  @are_together(past, one, other) or (@reaches(past, event, one) and @reaches(past, event, other))
+}
+
+// Whether the event reaches a report that had this verdict.
+pub spec fn Records.meets(self, past: [Event], event: Event, ruling: Ruling) -> Bool {
+  decreases (past.size, 2)
+
+  any report: Text {
+    @reaches(past, event, report) and @gets(past, report, ruling)
+  }
+}
+
+pub spec fn Records.leaves_dispute(self, past: [Event], event: Event) -> Bool {
+  decreases (past.size, 3)
+
+  @ruling_in(event) is none
+    and (any ruling: Ruling { @meets(past, event, ruling) and ruling.finding == :scam })
+    and any ruling: Ruling {
+      @meets(past, event, ruling) and ruling.finding == :legitimate
+    }
+}
+
+// Whether this is the verdict that a report's reporter gets after these events.
+pub spec fn Records.gets(self, events: [Event], report: Text, ruling: Ruling) -> Bool {
+  decreases (events.size, 0)
+
+  event = events.last() else return false
+  past = events[..events.size - 1]
+  if not @reaches(past, event, report) or @leaves_dispute(past, event) {
+    @gets(past, report, ruling)
+  } else if @ruling_in(event) is some(posted) {
+    ruling == posted
+  } else {
+    @meets(past, event, ruling) and every other: Ruling {
+      if @meets(past, event, other) { other.verdict <= ruling.verdict }
+    }
+  }
+}
+
+// Whether two reports count toward the same warning. Only a dispute keeps a campaign's apart.
+pub spec fn Records.share_group(self, events: [Event], one: Text, other: Text) -> Bool {
+  event = events.last() else return false
+  past = events[..events.size - 1]
+  are_waiting = every ruling: Ruling {
+    not @gets(past, one, ruling) and not @gets(past, other, ruling)
+  }
+
+  @share_group(past, one, other)
+    or (@reaches(past, event, one)
+      and @reaches(past, event, other)
+      and (are_waiting or not @leaves_dispute(past, event)))
+}
+
+pub data Link { from: Text, to: Text }
+pub spec data Chain { links: List<Link> }
+
+pub spec fn Records.is_chain(self, links: [Link], from: Text, to: Text) -> Bool {
+  last = links.last() else return from == to and @reports.row(from) is not none
+  @is_chain(links[..links.size - 1], from, last.from)
+    and @are_linked(last.from, last.to)
+    and last.to == to
+}
+
+// Whether a chain of shared details, none of them harmless, leads from one report to the other.
+pub spec fn Records.are_connected(self, one: Text, other: Text) -> Bool {
+  any chain: Chain { @is_chain(chain.links, one, other) }
+}
