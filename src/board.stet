@@ -3,11 +3,16 @@
 // Campaigns are built by applying events one at a time, and an event can only join them. To split
 // one, its events are applied again from the start, with the harmless detail left out. Joins and
 // splits run the same code, so a split gives just what there would have been without that detail.
-part board/groups
+part board/groups, board/replay, board/rules
 
 import server/store { InMemory, Index, Table }
 import ./campaign { Campaign, Finding, Group, has_distinct_ids, is_merger, join, Ruling, settle }
 import ./details { Detail, DetailKey }
+import ./history {
+  alike_histories_end_alike, are_in_order, campaigns_stay_in_scope, Chain, chain_connects,
+  connected_are_closed, Link, History, involved_stay_together, later_reports_are_absent, Records,
+  Scope,
+}
 
 pub data Report { reporter: Text, branch: Text, at: Moment, details: List<Detail> }
 
@@ -15,6 +20,11 @@ pub data ReportIndexes { reporter: Index<Text>, detail: Index<DetailKey> }
 
 pub ReportIndexes is store.Indexes<Text, Report> {
   fn add_keys(edit self, _id: Text, report: Report) {
+    claim every key: DetailKey {
+      @detail.has(key)
+        == ((old @detail).has(key) or any detail in report.details { detail.key() == key })
+    }
+
     @reporter.add(report.reporter)
     for detail in report.details { @detail.add(detail.key()) }
   }
@@ -36,6 +46,12 @@ pub data MarkIndexes { detail: Index<DetailKey> }
 
 pub MarkIndexes is store.Indexes<Text, Mark> {
   fn add_keys(edit self, _id: Text, mark: Mark) { @detail.add_unique(mark.detail.key()) }
+}
+
+pub data WithdrawalIndexes { id: Index<Text> }
+
+pub WithdrawalIndexes is store.Indexes<DetailKey, Text> {
+  fn add_keys(edit self, _detail: DetailKey, id: Text) { @id.add(id) }
 }
 
 pub data MemberIndexes { group: Index<Text> }
@@ -73,7 +89,7 @@ pub type Board {
   pub readonly marks: Table<Text, Mark, InMemory, MarkIndexes> = Table(),
   // When each detail's mark was last withdrawn, as an id. The detail links only from then on, or a
   // verdict that was posted meanwhile would overrule one that its analyst never saw.
-  withdrawals: Table<DetailKey, Text> = Table(),
+  withdrawals: Table<DetailKey, Text, InMemory, WithdrawalIndexes> = Table(),
   // These two follow from the tables above.
   members: Table<Text, Text, InMemory, MemberIndexes> = Table(),  // each report's group
   pub readonly campaigns: Table<Text, Campaign, InMemory, CampaignIndexes> = Table(),
@@ -95,7 +111,11 @@ pub fn Board.mark_on(self, detail: Detail) -> (Text, Mark)? {
   @marks.find(it => it.detail, detail.key())
 }
 
-pub fn Board.is_harmless(self, detail: Detail) -> Bool { @mark_on(detail) is not none }
+pub fn Board.is_harmless(self, detail: Detail) -> Bool {
+  claim result == @records().is_harmless(detail)
+
+  @mark_on(detail) is not none
+}
 
 // Whether the detail links reports as of the event with this id.
 fn Board.links_at(self, detail: Detail, event: Str) -> Bool {
@@ -105,7 +125,13 @@ fn Board.links_at(self, detail: Detail, event: Str) -> Bool {
 
 // The reports with a detail that links are all in one campaign, so the first stands for the rest.
 fn Board.first_report_with(self, detail: Detail, before: Str) -> Text? {
-  @reports.all_with_key(it => it.detail, detail.key()).before(before).limit(1).keys().first()
+  claim if result is some(id) { id < before and @records().has_detail(id, detail) }
+  claim if result is none {
+    every id: Text { not (id < before and @records().has_detail(id, detail)) }
+  }
+
+  first = try @reports.all_with_key(it => it.detail, detail.key()).limit(1).keys().first()
+  if first < before { first } else { none }
 }
 
 fn Board.group_id(self, report: Str) -> Text {
@@ -185,17 +211,29 @@ pub spec fn Board.holds_back_opposites(self, was: Board) -> Bool {
   }
 }
 
+// A split replays events in the order of their ids, so that has to be the order they came in.
+pub fn Board.is_newest(self, id: Str) -> Bool {
+  claim if result { are_all_before(@records(), id) }
+
+  @reports.all().from(id).count() == 0
+    and @verdicts.all().from(id).count() == 0
+    and @withdrawals.all_by(it => it.id).from(id).keys().is_empty()
+}
+
 pub fn Board.file(edit self, id: Str, take report: Report) {
-  claim if (old self).has_sound_groups() { @has_sound_groups() and @holds_back_opposites(old self) }
+  require @is_newest(id)
+  claim if (old self).is_valid() { @is_valid() and @holds_back_opposites(old self) }
 
   @reports.insert(id, report)
-  prove if (old self).has_sound_groups() { @has_sound_groups() }
-  @place(id)
+  @apply_new(Event { id, action: :filed }, proof_only(old self))
 }
 
 pub fn Board.post_verdict(edit self, id: Str, take verdict: Verdict, overrules: [Text]) {
+  require @is_newest(id)
+  claim if (old self).is_valid() { @is_valid() }
+
   // The verdict reaches everyone in the campaign, and nobody else.
-  claim if succeeds and (old self).has_sound_groups() {
+  claim if succeeds and (old self).is_valid() {
     every report: Text {
       if (old self).are_together(verdict.report, report) {
         @ruling_of(report) == Ruling { verdict: id, finding: verdict.finding }
@@ -206,8 +244,12 @@ pub fn Board.post_verdict(edit self, id: Str, take verdict: Verdict, overrules: 
   }
 
   @campaign_of(verdict.report).check_overrules(verdict.finding, overrules)
+  prove if @is_valid() {
+    @records().has_event(Event { id: verdict.report, action: :filed })
+  }
+
   @verdicts.insert(id, verdict)
-  @apply_verdict(id)
+  @apply_new(Event { id, action: :judged }, proof_only(old self))
 }
 
 pub fn Board.mark_harmless(edit self, id: Str, take mark: Mark) {
@@ -218,12 +260,17 @@ pub fn Board.mark_harmless(edit self, id: Str, take mark: Mark) {
 
 // The detail joins campaigns as a new report would, so this can start a dispute.
 pub fn Board.withdraw_mark(edit self, id: Str, mark: Str) {
-  claim if (old self).has_sound_groups() { @has_sound_groups() and @holds_back_opposites(old self) }
+  require @is_newest(id)
+  claim if (old self).is_valid() { @is_valid() and @holds_back_opposites(old self) }
 
   Mark { detail, .. } = @marks.get(mark) else panic("only a mark that exists is withdrawn")
   @marks.remove(mark)
   @withdrawals.put(detail.key(), id)
-  @relink(id, detail)
+  proof if (old self).is_valid() {
+    withdrawing_adds_event((old self).records(), @records(), id, mark, detail)
+  }
+
+  @apply_new(Event { id, action: :relinked(detail) }, proof_only(old self))
 }
 
 pub type Action = filed | judged | relinked(Detail)
@@ -250,7 +297,20 @@ fn Board.history_of(self, reports: [Text]) -> List<Event> {
   events.map((id, action) => Event { id, action }).sorted_by(event => event.id)
 }
 
+// `was` is the board before this event was written down.
+fn Board.apply_new(edit self, event: Event, was: ProofOnly<Board>) {
+  proved require if was.is_valid() { @has_recorded(was, event) }
+  claim @has_applied(old self, event)
+  claim if was.is_valid() { @is_valid() and (old self).is_ready_for(event) }
+  claim if was.is_valid() and event.action != :judged { @holds_back_opposites(was) }
+
+  @apply(event)
+  proof if was.is_valid() { new_event_keeps_valid(was, old self, self, event) }
+}
+
 fn Board.apply(edit self, event: Event) {
+  claim @has_applied(old self, event)
+
   match event.action {
     :filed => @place(event.id)
     :judged => @apply_verdict(event.id)
@@ -259,22 +319,55 @@ fn Board.apply(edit self, event: Event) {
 }
 
 fn Board.relink(edit self, id: Str, detail: Detail) {
-  reports = @reports.all_with_key(it => it.detail, detail.key()).before(id).keys()
+  claim @has_applied(old self, Event { id, action: :relinked(detail) })
+
+  reports = @reports.all_with_key(it => it.detail, detail.key()).through(id).keys()
+  spec (event, gathering) =
+    (Event { id, action: :relinked(detail) }, Gathering { reports, newcomer: none, ruling: none })
+  prove if @is_ready_for(event) {
+    every report: Text { reports.has(report) == @records().involves(event, report) }
+  }
+
+  prove if @is_ready_for(event) { @is_gathering_for(gathering, event) }
   if not reports.is_empty() { @gather(reports) }
+  prove if (old self).is_ready_for(event) { @has_gathered(old self, gathering) }
 }
 
 fn Board.apply_verdict(edit self, id: Str) {
+  claim @has_applied(old self, Event { id, action: :judged })
+
   verdict = @verdict(id)
   ruling = Ruling { verdict: id, finding: verdict.finding }
+  spec (event, gathering) =
+    (Event { id, action: :judged }, Gathering { reports: [verdict.report], newcomer: none, ruling })
+  prove if @is_ready_for(event) {
+    @records().involves(event, verdict.report) and @is_gathering_for(gathering, event)
+  }
+
   @gather([verdict.report], ruling: ruling)
 }
 
 // Puts a report in a campaign with the earlier ones that share a detail with it.
 fn Board.place(edit self, id: Str) {
+  spec event = Event { id, action: :filed }
+  claim @has_applied(old self, event)
+
   report = @report(id)
   matches = report.details.filter_map(detail => {
     if @links_at(detail, id) { @first_report_with(detail, id) } else { none }
   })
+
+  proof if @is_ready_for(event) {
+    prove @records().involves(event, id)
+    prove every earlier in matches { @records().involves(event, earlier) }
+    prove every other: Text {
+      if @records().involves(event, other) and other != id {
+        any earlier in matches { @are_together(earlier, other) }
+      }
+    }
+
+    prove @is_gathering_for(Gathering { reports: matches, newcomer: id, ruling: none }, event)
+  }
 
   @gather(matches, newcomer: Group.of_report(id, report.branch))
 }
@@ -302,6 +395,7 @@ fn Board.gather(edit self, reports: [Text], take newcomer: Group? = none, ruling
   prove if is_ready { @has_set_aside(was, gathering, groups) }
   campaign = if ruling is some(given) { settle(groups, given) } else { join(groups) }
   prove if is_ready { passes_rulings_on(groups, campaign, ruling) }
+  prove if is_ready { merges_all_but_opposed(groups, campaign, ruling) }
   spec saved = campaign
   @regroup(groups, campaign)
   proof if is_ready {

@@ -165,3 +165,10 @@ test "marking a detail harmless gives the board on which no report ever had it" 
 
   expect board_after(history + [:mark(harmless)]).outcomes() == board_after(without).outcomes()
 }
+
+test "an id is only new enough if it follows every report, verdict and withdrawal" {
+  board =
+    board_after([:file(0, [0]), :mark(0), each(Step.file(0, []), :judge(0, :scam), :withdraw(0))])
+  expect not board.is_newest(id_of(1)) and not board.is_newest(id_of(2))
+  expect board.is_newest(id_of(3))
+}

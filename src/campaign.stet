@@ -133,6 +133,13 @@ pub spec fn Campaign.is_made_of(self, parts: [Group]) -> Bool {
   }
 }
 
+// A group with a verdict is its own heir, and the last group is the heir of those with none.
+pub spec fn Campaign.holds_in_dispute(self, group: Group) -> Bool {
+  heir = @heir_of(group.id)
+  heir.ruling == group.ruling
+    and heir.id == if group.ruling is none { @groups[@groups.size - 1].id } else { group.id }
+}
+
 // Makes one campaign from the groups of several.
 pub fn join(groups: [Group]) -> Campaign {
   require groups.size > 0
@@ -177,7 +184,7 @@ pub fn join(groups: [Group]) -> Campaign {
 
   claim if has_distinct_ids(groups) { result.is_made_of(groups) }
   claim if has_distinct_ids(groups) and are_opposed {
-    every group in groups { result.heir_of(group.id).ruling == group.ruling }
+    every group in groups { result.holds_in_dispute(group) }
   }
 
   // A join never makes a verdict up.
@@ -203,7 +210,6 @@ pub fn join(groups: [Group]) -> Campaign {
   disputed
 }
 
-// A group with a verdict is its own heir, and the last group is the heir of those with none.
 proof fn dispute_is_made_of(parts: [Group], disputed: Campaign) {
   spec last = disputed.groups[disputed.groups.size - 1]
   spec waiting = parts.filter(group => group.ruling is none)
@@ -225,7 +231,7 @@ proof fn dispute_is_made_of(parts: [Group], disputed: Campaign) {
     }
   }
 
-  claim every group in parts { disputed.heir_of(group.id).ruling == group.ruling }
+  claim every group in parts { disputed.holds_in_dispute(group) }
   claim disputed.is_made_of(parts)
 
   prove every group in parts {

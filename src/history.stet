@@ -6,7 +6,9 @@
 part history/lemmas
 
 import server/store { InMemory, Table }
-import ./board { Event, Mark, MarkIndexes, Report, ReportIndexes, Verdict, VerdictIndexes }
+import ./board {
+  Event, Mark, MarkIndexes, Report, ReportIndexes, Verdict, VerdictIndexes, WithdrawalIndexes,
+}
 import ./campaign { Finding, Ruling }
 import ./details { Detail, DetailKey }
 
@@ -14,7 +16,7 @@ pub data Records {
   reports: Table<Text, Report, InMemory, ReportIndexes>,
   verdicts: Table<Text, Verdict, InMemory, VerdictIndexes>,
   marks: Table<Text, Mark, InMemory, MarkIndexes>,
-  withdrawals: Table<DetailKey, Text>,
+  withdrawals: Table<DetailKey, Text, InMemory, WithdrawalIndexes>,
 }
 
 pub spec fn Records.has_detail(self, report: Text, detail: Detail) -> Bool {

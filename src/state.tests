@@ -27,15 +27,15 @@ fn submission_by(reporter: Str) -> Private<Submission> {
 fn with_reports(count: Int) -> State {
   var state = State {}
   for number in 0..count {
-    state.submissions.insert("{number}", submission_by("ann"))
-    state.board.file("{number}", report_by("ann"))
+    state.submissions.insert(number.zero_pad(5), submission_by("ann"))
+    state.board.file(number.zero_pad(5), report_by("ann"))
   }
 
   state
 }
 
 test "a report is never altered or removed" {
-  expect not is_allowed(with_reports(1), :admin, state => state.submissions.remove("0"))
+  expect not is_allowed(with_reports(1), :admin, state => state.submissions.remove("00000"))
   expect not is_allowed(with_reports(1), :admin, state => { state.board = Board() })
 }
 
@@ -63,7 +63,7 @@ test "an employee has at most 10,000 reports" {
 
 fn judge(edit state: State) {
   verdict = Verdict {
-    report: "0",
+    report: "00000",
     finding: :scam,
     advice: "Hang up",
     analyst: "ann",

@@ -62,6 +62,10 @@ pub spec fn Board.are_together(self, one: Text, other: Text) -> Bool {
   @campaign_key(one) is not none and @campaign_key(one) == @campaign_key(other)
 }
 
+pub spec fn Board.share_group(self, one: Text, other: Text) -> Bool {
+  @members.row(one) is not none and @members.row(one) == @members.row(other)
+}
+
 pub spec fn Board.size_of_group(self, id: Text) -> Int {
   @reports.entries().count(((report, _)) => @members.row(report) == id)
 }
@@ -168,6 +172,16 @@ spec fn Board.gathers_finding(self, gathering: Gathering, finding: Finding) -> B
   }
 }
 
+spec fn Board.leaves_dispute(self, gathering: Gathering) -> Bool {
+  gathering.ruling is none
+    and @gathers_finding(gathering, :scam)
+    and @gathers_finding(gathering, :legitimate)
+}
+
+spec fn Board.is_merged(self, gathering: Gathering, report: Text) -> Bool {
+  @is_gathered(gathering, report) and (@ruling_of(report) is none or not @leaves_dispute(gathering))
+}
+
 spec fn Board.is_newest_in(self, gathering: Gathering, ruling: Ruling?) -> Bool {
   (ruling is none or any report: Text {
     @is_gathered(gathering, report) and @ruling_of(report) == ruling
@@ -188,14 +202,18 @@ spec fn Board.has_gathered(self, was: Board, gathering: Gathering) -> Bool {
           or (was.is_gathered(gathering, one) and was.is_gathered(gathering, other)))
     }
   })
+    and (every one: Text {
+      every other: Text {
+        @share_group(one, other)
+          == (was.share_group(one, other)
+            or (was.is_merged(gathering, one) and was.is_merged(gathering, other)))
+      }
+    })
     and every report: Text {
-      if not was.is_gathered(gathering, report) {
+      if not was.is_gathered(gathering, report) or was.leaves_dispute(gathering) {
         @ruling_of(report) == was.ruling_of(report)
       } else if gathering.ruling is not none {
         @ruling_of(report) == gathering.ruling
-      } else if was.gathers_finding(gathering, :scam)
-          and was.gathers_finding(gathering, :legitimate) {
-        @ruling_of(report) == was.ruling_of(report)
       } else {
         was.is_newest_in(gathering, @ruling_of(report))
       }
@@ -231,6 +249,8 @@ spec fn Board.has_set_aside(self, was: Board, gathering: Gathering, parts: [Grou
       and (every group in parts {
         if @members.row(report) == group.id { was.ruling_of(report) == group.ruling }
       })
+      and @members.row(report)
+        == (if gathering.newcomer == report { some(report) } else { was.members.row(report) })
       and if not @is_in_any(report, parts) {
         @campaign_key(report) == was.campaign_key(report)
           and @ruling_of(report) == was.ruling_of(report)
@@ -338,15 +358,30 @@ proof fn saving_keeps_groups_sound(
   }
 }
 
+spec fn are_opposed(parts: [Group]) -> Bool {
+  (any group in parts { group.ruling?.finding == :scam })
+    and (any group in parts { group.ruling?.finding == :legitimate })
+}
+
+spec fn merges_all_but_opposed(parts: [Group], campaign: Campaign, given: Ruling?) -> Bool {
+  every one in parts {
+    every other in parts {
+      (campaign.heir_of(one.id).id == campaign.heir_of(other.id).id)
+        == (one.id == other.id
+          or given is not none
+          or not are_opposed(parts)
+          or (one.ruling is none and other.ruling is none))
+    }
+  }
+}
+
 // What `join` and `settle` claim of each part's verdict.
 spec fn passes_rulings_on(parts: [Group], campaign: Campaign, given: Ruling?) -> Bool {
-  are_opposed = (any group in parts { group.ruling?.finding == :scam })
-    and (any group in parts { group.ruling?.finding == :legitimate })
   every group in parts {
     ruling = campaign.heir_of(group.id).ruling
     if given is not none {
       ruling == given
-    } else if are_opposed {
+    } else if are_opposed(parts) {
       ruling == group.ruling
     } else {
       (ruling is none or any other in parts { other.ruling == ruling }) and every other in parts {
@@ -367,6 +402,8 @@ proof fn saving_ends_the_gathering(
 ) {
   require taken.has_set_aside(was, gathering, parts), now.has_moved(taken, parts, key, campaign)
   require passes_rulings_on(parts, campaign, gathering.ruling)
+  require campaign.is_made_of(parts), now.has_saved(taken, parts, key, campaign)
+  require merges_all_but_opposed(parts, campaign, gathering.ruling)
   require if gathering.newcomer is some(id) { was.members.row(id) is none }
   claim now.has_gathered(was, gathering)
 
@@ -377,5 +414,19 @@ proof fn saving_ends_the_gathering(
   prove every finding: Finding {
     was.gathers_finding(gathering, finding)
       == any group in parts { group.ruling?.finding == finding }
+  }
+
+  prove every group in campaign.groups {
+    any it in parts { it.id == group.id }
+  }
+
+  prove every one: Text {
+    every other: Text {
+      now.share_group(one, other)
+        == (was.share_group(one, other)
+          or (was.is_merged(gathering, one) and was.is_merged(gathering, other)))
+    }
+  } by {
+    cases taken.is_in_any(one, parts), taken.is_in_any(other, parts)
   }
 }

@@ -230,3 +230,43 @@ pub proof fn alike_histories_end_alike(one: History, twin: History, scope: Scope
     same_event_ends_alike(one, twin, scope, event)
   }
 }
+
+pub proof fn chain_connects(records: Records, chain: Chain, one: Text, other: Text) {
+  require records.is_chain(chain.links, one, other)
+  claim records.are_connected(one, other)
+}
+
+proof fn link_extends_chain(records: Records, start: Text, link: Link) {
+  require records.are_connected(start, link.from), records.are_linked(link.from, link.to)
+  claim records.are_connected(start, link.to)
+
+  prove every chain: Chain {
+    if records.is_chain(chain.links, start, link.from) { records.are_connected(start, link.to) }
+  } by {
+    chain_connects(records, Chain { links: chain.links + [link] }, start, link.to)
+  }
+}
+
+pub spec fn Records.all_connected_to(self, start: Text) -> Scope {
+  opaque
+
+  claim every report: Text {
+    result.has(report) == (@reports.row(report) is not none and @are_connected(start, report))
+  }
+
+  :only(@reports.entries().map(((id, _)) => id).filter(id => @are_connected(start, id)))
+}
+
+pub proof fn connected_are_closed(records: Records, start: Text) {
+  claim records.is_closed(records.all_connected_to(start))
+
+  prove every from: Text {
+    every to: Text {
+      if records.are_connected(start, from) and records.are_linked(from, to) {
+        records.are_connected(start, to)
+      }
+    }
+  } by {
+    link_extends_chain(records, start, Link { from, to })
+  }
+}
