@@ -3,7 +3,7 @@
 // Campaigns are built by applying events one at a time, and an event can only join them. To split
 // one, its events are applied again from the start, with the harmless detail left out. Joins and
 // splits run the same code, so a split gives just what there would have been without that detail.
-part board/groups, board/replay, board/rules
+part board/groups, board/replay, board/rules, board/splits
 
 import server/store { InMemory, Index, Table }
 import ./campaign { Campaign, Finding, Group, has_distinct_ids, is_merger, join, Ruling, settle }
@@ -253,8 +253,34 @@ pub fn Board.post_verdict(edit self, id: Str, take verdict: Verdict, overrules: 
 }
 
 pub fn Board.mark_harmless(edit self, id: Str, take mark: Mark) {
+  require @is_newest(id), not @is_harmless(mark.detail)
+  spec detail = (old mark).detail
+  claim @records().is_harmless(detail)
+  claim if (old self).is_valid() {
+    @is_valid() and adds_mark((old self).records(), @records(), detail)
+  }
+
   affected = @first_report_with(mark.detail, id)
   @marks.insert(id, mark)
+  proof if (old self).is_valid() {
+    prove every report: Text {
+      if @reports.row(report) is not none {
+        (old self).records().has_event(Event { id: report, action: :filed }) and report < id
+      }
+    }
+
+    prove adds_mark((old self).records(), @records(), detail)
+    prove every reports: List<Text> {
+      if @lists_campaign_of(affected, reports) { @is_valid_except(reports) }
+    } by {
+      mark_only_affects_its_campaign(old self, self, detail, affected, reports)
+    }
+
+    if affected is none {
+      mark_only_affects_its_campaign(old self, self, detail, none, [])
+    }
+  }
+
   if affected is some(report) { @rebuild_campaign_of(report) }
 }
 
@@ -277,24 +303,71 @@ pub type Action = filed | judged | relinked(Detail)
 pub data Event { id: Text, action: Action }
 
 fn Board.rebuild_campaign_of(edit self, report: Str) {
-  reports = @reports_in(@take_campaigns([Text(report)]))
-  for id in reports { @members.remove(id) }
-  for event in @history_of(reports) { @apply(event) }
+  spec was = old self
+  spec is_ready = was.has_sound_groups() and was.is_valid_outside_campaign_of(report)
+  claim @has_records_of(was)
+  claim if is_ready { @is_valid() }
+
+  groups = @take_campaigns([Text(report)])
+  reports = @reports_in(groups)
+  prove if is_ready {
+    was.lists_campaign_of(report, reports) and was.is_valid_except(reports)
+  }
+
+  for at, id in reports {
+    invariant every other: Text {
+      @members.row(other) == if reports[..at].has(other) { none } else { was.members.row(other) }
+    }
+
+    @members.remove(id)
+  }
+
+  events = @history_of(reports)
+  proof if is_ready {
+    clearing_starts_replay(was, self, report, groups, reports)
+    history_covers_its_reports(was.records(), reports, events)
+  }
+
+  for at, event in events {
+    invariant @has_records_of(was)
+    invariant if is_ready { @has_replayed(was, reports, events[..at]) }
+
+    spec before = self
+    @apply(event)
+    proof if is_ready {
+      applying_continues_replay(was, before, self, reports, events, at)
+    }
+  }
+
+  proof if is_ready { replay_ends_valid(was, self, reports, events) }
 }
 
 // All that has happened to these reports, in order.
 fn Board.history_of(self, reports: [Text]) -> List<Event> {
-  var events = Map<Text, Action>()
-  for id in reports {
-    events[id] = :filed
-    for verdict in @verdicts.all_with_key(it => it.report, id).keys() { events[verdict] = :judged }
-    for detail in @report(id).details {
-      withdrawn = @withdrawals.get(detail.key()) else continue
-      if not @is_harmless(detail) { events[withdrawn] = :relinked(detail) }
-    }
+  claim if are_consistent(@records()) { is_history_of(@records(), reports, result) }
+
+  var events = Set.of(reports.flat_map(report => @events_about(report))).keys()
+  events.sort_by(event => event.id[..])
+  prove every event in events { @records().has_event(event) }
+  prove every j in 0..events.size {
+    every i in 0..j { events[i] != events[j] }
   }
 
-  events.map((id, action) => Event { id, action }).sorted_by(event => event.id)
+  events
+}
+
+fn Board.events_about(self, report: Str) -> List<Event> {
+  claim every event: Event { result.has(event) == is_about(@records(), event, report) }
+
+  verdicts = @verdicts.all_with_key(it => it.report, report).keys()
+  relinks = @report(report).details.filter_map(detail => {
+    withdrawn = try @withdrawals.get(detail.key())
+    if @is_harmless(detail) { none } else { Event { id: withdrawn, action: :relinked(detail) } }
+  })
+
+  [Event { id: report, action: :filed }]
+    + verdicts.map(id => Event { id, action: :judged })
+    + relinks
 }
 
 // `was` is the board before this event was written down.

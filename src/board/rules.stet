@@ -31,3 +31,55 @@ pub proof fn campaigns_are_chains(board: Board, one: Text, other: Text) {
     }
   }
 }
+
+// Whether `clean` has the same reports, verdicts and other marks, but no report ever had the
+// detail.
+spec fn is_without(clean: Records, marked: Records, detail: Detail) -> Bool {
+  (every id: Text {
+    clean.reports.row(id)?.branch == marked.reports.row(id)?.branch
+      and clean.verdicts.row(id) == marked.verdicts.row(id)
+      and every other: Detail {
+        clean.has_detail(id, other) == (marked.has_detail(id, other) and other != detail)
+      }
+  })
+    and every other: Detail {
+      other == detail
+        or (clean.is_harmless(other) == marked.is_harmless(other)
+          and clean.withdrawals.row(other.key()) == marked.withdrawals.row(other.key()))
+    }
+}
+
+// Once a detail is harmless, each report has the campaign and the verdict that it would have had if
+// nobody had ever reported that detail, and the same branches count toward a warning.
+pub proof fn harmless_detail_never_linked(
+  marked: Board,
+  clean: Board,
+  detail: Detail,
+  report: Text,
+) {
+  require marked.is_valid(), marked.records().is_harmless(detail)
+  require clean.is_valid(), is_without(clean.records(), marked.records(), detail)
+  claim every other: Text {
+    marked.are_together(report, other) == clean.are_together(report, other)
+  }
+
+  claim marked.ruling_of(report) == clean.ruling_of(report)
+  claim every branch: Text {
+    marked.group_of(report)?.branches.has(branch) == clean.group_of(report)?.branches.has(branch)
+  }
+
+  prove every event: Event {
+    marked.records().has_event(event) == clean.records().has_event(event)
+      or event.action == :relinked(detail)
+  }
+
+  prove every event: Event {
+    every other: Text {
+      marked.records().involves(event, other) == clean.records().involves(event, other)
+    }
+  }
+
+  alike_boards_end_alike(marked, clean, report)
+  group_has_its_branches(marked, report)
+  group_has_its_branches(clean, report)
+}
