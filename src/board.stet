@@ -222,6 +222,7 @@ pub fn Board.is_newest(self, id: Str) -> Bool {
 
 pub fn Board.file(edit self, id: Str, take report: Report) {
   require @is_newest(id)
+  claim @reports.row(id) == report
   claim if (old self).is_valid() { @is_valid() and @holds_back_opposites(old self) }
 
   @reports.insert(id, report)
@@ -230,6 +231,7 @@ pub fn Board.file(edit self, id: Str, take report: Report) {
 
 pub fn Board.post_verdict(edit self, id: Str, take verdict: Verdict, overrules: [Text]) {
   require @is_newest(id)
+  claim if succeeds { @verdicts.row(id) == verdict }
   claim if (old self).is_valid() { @is_valid() }
 
   // The verdict reaches everyone in the campaign, and nobody else.
@@ -287,6 +289,7 @@ pub fn Board.mark_harmless(edit self, id: Str, take mark: Mark) {
 // The detail joins campaigns as a new report would, so this can start a dispute.
 pub fn Board.withdraw_mark(edit self, id: Str, mark: Str) {
   require @is_newest(id)
+  claim @marks.row(mark) is none
   claim if (old self).is_valid() { @is_valid() and @holds_back_opposites(old self) }
 
   Mark { detail, .. } = @marks.get(mark) else panic("only a mark that exists is withdrawn")

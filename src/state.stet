@@ -61,5 +61,10 @@ pub State is saved_state.Stored {
       within_quota,
       message: "You have filed too many reports.",
     )
+
+    // Nothing checks this as the server runs. It's what board/rules.stet's proofs start from.
+    if not tx.skips_proof {
+      proved require if before.board.is_valid() { board.is_valid() }
+    }
   }
 }
