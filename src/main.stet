@@ -15,6 +15,7 @@ import ./routes/accounts
 import ./routes/campaigns
 import ./routes/employees
 import ./routes/harmless
+import ./routes/refusals
 import ./routes/reports
 import ./routes/verdicts
 import ./routes/warnings
@@ -22,6 +23,9 @@ import ./state { database }
 
 // A saved message can only be read through this one function, whose claim says for whom.
 claim never uses private_rows.read_as except [access.Viewer.read_submission]
+
+// The library's wording of a refusal is never sent as it is.
+claim never uses http.coded_errors except [refusals.respond]
 
 fn add_routes(edit router: http.Router<Text>) {
   accounts.add_routes(edit router)
@@ -62,7 +66,7 @@ fn main() {
         port,
         http_config,
         sign_in,
-        http.coded_errors,
+        refusals.respond,
         add_routes,
         store: database.upkeep(),
       )
