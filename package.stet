@@ -7,3 +7,6 @@ limits src/main.stet
   // `including` lets an operator link a subfolder to another disk, which they name in MORE_DATA.
   may edit ($DATA or data) including $MORE_DATA
   nobody may use saved_state.Tx.skip_proof
+  // These two give text that isn't defanged.
+  only src/board, src/history may use src/details.Detail.key
+  only src/details may use src/defang.refang

@@ -7,6 +7,7 @@ part board/groups, board/replay, board/rules, board/splits
 
 import server/store { InMemory, Index, Table }
 import ./campaign { Campaign, Finding, Group, has_distinct_ids, is_merger, join, Ruling, settle }
+import ./defang { defang, Defanged }
 import ./details { Detail, DetailKey }
 import ./history {
   alike_histories_end_alike, are_in_order, campaigns_stay_in_scope, Chain, chain_connects,
@@ -31,7 +32,28 @@ pub ReportIndexes is store.Indexes<Text, Report> {
 }
 
 // A verdict is posted on the report that the analyst examined, and covers that report's campaign.
-pub data Verdict { report: Text, finding: Finding, advice: Text, analyst: Text, at: Moment }
+// Its advice may quote a report, so other modules can only read that defanged.
+pub type Verdict {
+  pub report: Text,
+  pub finding: Finding,
+  advice: Text,
+  pub analyst: Text,
+  pub at: Moment,
+}
+
+pub Verdict is store.Row
+
+pub fn Verdict.new(
+  report: Str,
+  finding: Finding,
+  advice: Str,
+  analyst: Str,
+  at: Moment,
+) -> Verdict {
+  Verdict { report, finding, advice, analyst, at }
+}
+
+pub fn Verdict.shown_advice(self) -> Defanged { defang(@advice) }
 
 pub data VerdictIndexes { report: Index<Text> }
 

@@ -1,5 +1,6 @@
 // These tests run generated histories on the board, and on a slow model of the rules in NOTES.md.
 import random
+import ./details { tidy }
 
 // Details and branches are small numbers, so that steps often share them. A step's position in its
 // history is its id.
@@ -31,7 +32,7 @@ fn random_history(seed: Int) -> List<Step> {
 }
 
 fn id_of(step: Int) -> Text { step.zero_pad(3) }
-fn detail_of(number: Int) -> Detail { Detail { kind: :web, value: "{number}.com" } }
+fn detail_of(number: Int) -> Detail { tidy(:web, "{number}.com") else panic("it's an address") }
 
 fn Board.take_step(edit self, position: Int, step: Step) {
   (id, at) = (id_of(position), Moment.epoch())

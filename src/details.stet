@@ -1,7 +1,8 @@
 // The details that link reports: phone numbers, web addresses and senders.
 import json { Json }
 import unicode
-import ./defang { refang }
+import server/store
+import ./defang { defang, Defanged, refang }
 import ./extract/phones
 import ./extract/senders
 import ./extract/web_addresses
@@ -9,8 +10,12 @@ import ./extract/web_addresses
 pub type Kind = phone | web | sender
 pub Kind is Json
 
-// `value` has been tidied, so two spellings of one detail are equal.
-pub data Detail { kind: Kind, value: Text }
+// `value` has been tidied, so two spellings of one detail are equal. Other modules can only read it
+// defanged, apart from those that package.stet lets use its key.
+pub type Detail { pub readonly kind: Kind, value: Text }
+pub Detail is store.Row
+
+pub fn Detail.shown_value(self) -> Defanged { defang(@value) }
 
 pub type DetailKey = (Text, Text)
 

@@ -3,10 +3,19 @@ import server/private_rows { Private }
 import server/saved_state { Tx }
 import server/store
 import ./board { Board }
+import ./defang { defang, Defanged }
 import ./roles { Branch, Role }
 
-// What a reporter sent, exactly as they sent it.
-pub data Submission { reporter_name: Text, sender: Text?, message: Text }
+// What a reporter sent, exactly as they sent it. Other modules can only read it defanged.
+pub type Submission { pub reporter_name: Text, sender: Text?, message: Text }
+pub Submission is store.Row
+
+pub fn Submission.new(reporter_name: Str, take sender: Text?, message: Str) -> Submission {
+  Submission { reporter_name, sender, message }
+}
+
+pub fn Submission.shown_sender(self) -> Defanged? { @sender.map(sender => defang(sender)) }
+pub fn Submission.shown_message(self) -> Defanged { defang(@message) }
 
 pub type State {
   pub branch_of: store.Table<Text, Branch> = store.Table(),                 // by employee

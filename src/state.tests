@@ -1,7 +1,7 @@
 // These tests break each rule in `State.rules` on purpose. The routes never do, so nothing else
 // would notice if a rule were weakened or removed.
 import ./board { Mark, Report, Verdict }
-import ./details { Detail }
+import ./details { tidy }
 
 // Returns whether the rules let Ann make this edit, if she has this role.
 fn is_allowed(before: State, role: Role, make_edit: fn(edit State)) -> Bool {
@@ -62,14 +62,7 @@ test "an employee has at most 10,000 reports" {
 }
 
 fn judge(edit state: State) {
-  verdict = Verdict {
-    report: "00000",
-    finding: :scam,
-    advice: "Hang up",
-    analyst: "ann",
-    at: Moment.epoch(),
-  }
-
+  verdict = Verdict("00000", :scam, advice: "Hang up", analyst: "ann", at: Moment.epoch())
   state.board.post_verdict("a", verdict, []) catch _ { panic("there's no other verdict") }
 }
 
@@ -88,7 +81,7 @@ test "a verdict is never removed" {
 test "only an analyst says what's harmless" {
   role = each(Role.all)
   mark = Mark {
-    detail: Detail { kind: :web, value: "mycu.org" },
+    detail: tidy(:web, "mycu.org") else panic("it's an address"),
     analyst: "ann",
     at: Moment.epoch(),
   }

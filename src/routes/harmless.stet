@@ -25,7 +25,7 @@ data MarkView is Json { id: Text, kind: Kind, value: Defanged, analyst: Text, ma
 
 fn view(id: Str, mark: Mark) -> MarkView {
   Mark { detail, analyst, at } = mark
-  MarkView { id, kind: detail.kind, value: defang(detail.value), analyst, marked_at: at }
+  MarkView { id, kind: detail.kind, value: detail.shown_value(), analyst, marked_at: at }
 }
 
 fn list(_: Analyst, request: Request, wanted: Wanted) -> Listing<MarkView> {

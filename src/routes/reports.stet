@@ -37,12 +37,7 @@ fn file(caller: SignedIn<Text>, request: Request, new: NewReport) -> Response {
     id = tx.new_id()
     reporter = tx.members.get(tx.user_id) else panic("accounts are never removed")
     branch = state.branch_of.get(tx.user_id) else panic("every employee has a branch")
-    submission = Submission {
-      reporter_name: reporter.name,
-      sender: new.sender,
-      message: new.message,
-    }
-
+    submission = Submission(reporter.name, new.sender, new.message)
     state.submissions.insert(id, Private(tx.user_id, submission))
     state.board.file(id, Report { reporter: tx.user_id, branch, at: tx.now, details })
     Created(report_view(state, access.viewer_for(caller), id)).respond()

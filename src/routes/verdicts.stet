@@ -20,14 +20,7 @@ fn post(analyst: Analyst, request: Request, id: Str, new: NewVerdict) -> Respons
   database.write(request, analyst.caller, (state, tx) => {
     _ = error.found(state.board.reports.get(id))
     verdict_id = tx.new_id()
-    verdict = Verdict {
-      report: id,
-      finding: new.finding,
-      advice: new.advice,
-      analyst: tx.user_id,
-      at: tx.now,
-    }
-
+    verdict = Verdict(id, new.finding, advice: new.advice, analyst: tx.user_id, at: tx.now)
     state.board.post_verdict(verdict_id, verdict, new.overrules) catch OppositeVerdict(_) {
       fail error.conflict(
         "This campaign has an opposite verdict. To replace that, put its id in overrules.",

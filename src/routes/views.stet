@@ -13,7 +13,7 @@ pub data DetailView is Json { kind: Kind, value: Defanged, is_harmless: Bool }
 fn detail_view(board: Board, detail: Detail) -> DetailView {
   DetailView {
     kind: detail.kind,
-    value: defang(detail.value),
+    value: detail.shown_value(),
     is_harmless: board.is_harmless(detail),
   }
 }
@@ -24,7 +24,7 @@ const max_shared_details = 100
 
 pub fn shared_details(board: Board, groups: [Group]) -> List<SharedDetail> {
   board.shared_details(groups).first_items(max_shared_details).map(((detail, reports)) => {
-    SharedDetail { kind: detail.kind, value: defang(detail.value), reports }
+    SharedDetail { kind: detail.kind, value: detail.shown_value(), reports }
   })
 }
 
@@ -46,7 +46,7 @@ pub fn verdict_view(board: Board, id: Str) -> VerdictView {
   VerdictView {
     id,
     finding: verdict.finding,
-    advice: defang(verdict.advice),
+    advice: verdict.shown_advice(),
     posted_at: verdict.at,
   }
 }
@@ -74,8 +74,8 @@ pub fn report_view(state: State, viewer: Viewer, id: Str) -> ReportView {
     reporter: submission.reporter_name,
     branch: report.branch,
     reported_at: report.at,
-    sender: submission.sender.map(sender => defang(sender)),
-    message: defang(submission.message),
+    sender: submission.shown_sender(),
+    message: submission.shown_message(),
     details: report.details.map(detail => detail_view(state.board, detail)),
     campaign: campaign_summary(state.board.campaign_of(id)),
     verdict: state.board.ruling_for(id).map(ruling => verdict_view(state.board, ruling.verdict)),
