@@ -4,6 +4,8 @@ import server/http
 import server/members
 import server/private_rows { Private }
 import server/verbs
+import ./board { Report }
+import ./details { Detail }
 import ./roles { Role }
 import ./state { Submission }
 
@@ -33,4 +35,11 @@ pub fn Viewer.read_submission(self, stored: Private<Submission>) -> Submission? 
 
   owner = if @rank >= Role.analyst.rank { stored.owner } else { @id }
   stored.read(private_rows.read_as(owner))
+}
+
+// So are the details that were found in it.
+pub fn Viewer.read_details(self, report: Report) -> List<Detail>? {
+  claim (result is not none) == (report.reporter == @id or @rank >= Role.analyst.rank)
+
+  if report.reporter == @id or @rank >= Role.analyst.rank { report.private_details() } else { none }
 }

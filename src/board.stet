@@ -15,7 +15,17 @@ import ./history {
   Scope,
 }
 
-pub data Report { reporter: Text, branch: Text, at: Moment, details: List<Detail> }
+// A detail may be a member's own number, so routes read these through access.stet.
+pub type Report { pub reporter: Text, pub branch: Text, pub at: Moment, details: List<Detail> }
+pub Report is store.Row
+
+pub fn Report.new(reporter: Str, branch: Str, at: Moment, take details: List<Detail>) -> Report {
+  Report { reporter, branch, at, details }
+}
+
+pub fn Report.private_details(self) -> List<Detail> { @details }
+
+pub spec fn Report.has_detail(self, detail: Detail) -> Bool { @details.has(detail) }
 
 pub data ReportIndexes { reporter: Index<Text>, detail: Index<DetailKey> }
 
@@ -201,16 +211,50 @@ pub fn Board.reports_in(self, groups: [Group]) -> List<Text> {
   groups.flat_map(group => @members.all_with_key(it => it.group, group.id).keys())
 }
 
+data Tally { first_report: Text, reports: Int }
+
+spec fn Board.is_reported_in(self, groups: [Group], detail: Detail, report: Text) -> Bool {
+  @is_in_any(report, groups) and @records().has_detail(report, detail)
+}
+
+pub spec fn Board.is_shared_in(self, groups: [Group], detail: Detail) -> Bool {
+  any one: Text {
+    any other: Text {
+      one != other
+        and @is_reported_in(groups, detail, one)
+        and @is_reported_in(groups, detail, other)
+    }
+  }
+}
+
+spec fn Board.bears_out(self, tally: Tally, groups: [Group], detail: Detail) -> Bool {
+  @is_reported_in(groups, detail, tally.first_report)
+    and (tally.reports == 1 or @is_shared_in(groups, detail))
+}
+
 // The details that link these groups' reports, with how many have each, the commonest first.
 pub fn Board.shared_details(self, groups: [Group]) -> List<(Detail, Int)> {
-  var counts = Map<Detail, Int>()
-  for id in @reports_in(groups) {
-    for detail in @report(id).details { counts.increment(detail) }
+  // Every employee may be shown these, so none is just one report's.
+  claim every (detail, _) in result {
+    @is_shared_in(groups, detail) and not @records().is_harmless(detail)
+  }
+
+  reports = @reports_in(groups)
+  var tallies = Map<Detail, Tally>()
+  for id in reports {
+    invariant every detail, tally in tallies { @bears_out(tally, groups, detail) }
+
+    for found in @report(id).details {
+      invariant every detail, tally in tallies { @bears_out(tally, groups, detail) }
+
+      edit tally = tallies.get_or_insert_by(found, () => Tally { first_report: id, reports: 1 })
+      if tally.first_report != id { tally.reports += 1 }
+    }
   }
 
   var linking = List<(Detail, Int)>()
-  for detail, count in counts {
-    if count > 1 and not @is_harmless(detail) { linking.push((detail, count)) }
+  for detail, tally in tallies {
+    if tally.reports > 1 and not @is_harmless(detail) { linking.push((detail, tally.reports)) }
   }
 
   linking.sorted_by(((detail, count)) => (-count, detail.key()))

@@ -20,7 +20,7 @@ pub data Records {
 }
 
 pub spec fn Records.has_detail(self, report: Text, detail: Detail) -> Bool {
-  @reports.row(report) is some(found) and found.details.has(detail)
+  @reports.row(report) is some(found) and found.has_detail(detail)
 }
 
 pub spec fn Records.is_harmless(self, detail: Detail) -> Bool {

@@ -11,6 +11,7 @@ import server/members
 import server/private_rows
 import server/saved_state
 import ./access
+import ./board
 import ./routes/accounts
 import ./routes/campaigns
 import ./routes/employees
@@ -23,6 +24,9 @@ import ./state { database }
 
 // A saved message can only be read through this one function, whose claim says for whom.
 claim never uses private_rows.read_as except [access.Viewer.read_submission]
+
+// The same goes for its details. Anyone else only gets those that `Board.shared_details` returns.
+claim never uses board.Report.private_details except [access.Viewer.read_details]
 
 // The library's wording of a refusal is never sent as it is.
 claim never uses http.coded_errors except [refusals.respond]

@@ -3,6 +3,7 @@ import tasks
 import server/access_test { Customer }
 import server/request_search
 import server/scenarios { TestClient, anonymous }
+import server/two_worlds
 import ./scenes {
   add_employee, findings, first_admin, hire, judge, log_in, mark_harmless, report, try_judge,
   try_log_in, try_report,
@@ -358,6 +359,23 @@ fn report_judge_and_mark(analyst: TestClient, examined: Str) -> List<scenarios.R
     try_judge(analyst.with_header("idempotency-key", "verdict"), examined, "scam"),
     mark_harmless(analyst.with_header("idempotency-key", "mark"), "web", "mycu.org"),
   ]
+}
+
+test "other reporters can't tell what a detail is, if only one report has it" with scenarios {
+  set_time_limit(120s)
+  two_worlds.run(with_server, worlds => {
+    (ann, bo, cy) = (hire("ann", "elm"), hire("bo", "oak"), hire("cy", "pine"))
+    _ = judge(log_in("boss"), report(bo, "evil.com"), "scam")
+    _ = worlds.secretly_either(
+      owner: ann,
+      outsiders: [bo, cy, anonymous()],
+      () => try_report(ann, "From: Mrs Smith\nevil.com smith.org 212-555-0123 (212) 555-0123"),
+      () => try_report(ann, "evil.com"),
+    )
+    _ = report(cy, "evil.com")
+    expect bo.get("/warnings").int_at("items.0.reports") == 3
+    worlds.also_get(["/warnings?limit=1", "/reports?limit=1"])
+  })
 }
 
 // The searches below treat each reporter as a customer, whose data other reporters mustn't reach.

@@ -17,7 +17,7 @@ test "only an admin says where an employee works" {
 }
 
 fn report_by(reporter: Str) -> Report {
-  Report { reporter, branch: "elm", at: Moment.epoch(), details: [] }
+  Report(reporter, branch: "elm", at: Moment.epoch(), details: [])
 }
 
 fn submission_by(reporter: Str) -> Private<Submission> {

@@ -39,7 +39,7 @@ fn file(caller: SignedIn<Text>, request: Request, new: NewReport) -> Response {
     branch = state.branch_of.get(tx.user_id) else panic("every employee has a branch")
     submission = Submission(reporter.name, new.sender, new.message)
     state.submissions.insert(id, Private(tx.user_id, submission))
-    state.board.file(id, Report { reporter: tx.user_id, branch, at: tx.now, details })
+    state.board.file(id, Report(tx.user_id, branch, tx.now, details))
     Created(report_view(state, access.viewer_for(caller), id)).respond()
   })
 }

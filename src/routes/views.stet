@@ -76,7 +76,8 @@ pub fn report_view(state: State, viewer: Viewer, id: Str) -> ReportView {
     reported_at: report.at,
     sender: submission.shown_sender(),
     message: submission.shown_message(),
-    details: report.details.map(detail => detail_view(state.board, detail)),
+    details: error.found(viewer.read_details(report))
+      .map(detail => detail_view(state.board, detail)),
     campaign: campaign_summary(state.board.campaign_of(id)),
     verdict: state.board.ruling_for(id).map(ruling => verdict_view(state.board, ruling.verdict)),
   }
