@@ -106,6 +106,12 @@ pub CampaignIndexes is store.Indexes<Text, Campaign> {
       @group.has(id) == ((old @group).has(id) or any group in campaign.groups { group.id == id })
     }
 
+    claim every key: Text {
+      @warning.has(key)
+        == ((old @warning).has(key)
+          or (key == campaign.last_report() and campaign.widespread_scams().size > 0))
+    }
+
     for group in campaign.groups { @group.add_unique(group.id) }
     @activity.add(campaign.last_report())
     @status.add((campaign.status().name, campaign.last_report()))

@@ -32,6 +32,18 @@ pub proof fn campaigns_are_chains(board: Board, one: Text, other: Text) {
   }
 }
 
+// A warning is made from a group, so this is what makes its verdict, count and branches true.
+pub proof fn groups_match_their_reports(board: Board, key: Text) {
+  require board.is_valid()
+  claim if board.campaigns.row(key) is some(campaign) {
+    every group in campaign.groups {
+      board.is_summed_up_by(group) and every report: Text {
+        if board.members.row(report) == group.id { board.ruling_of(report) == group.ruling }
+      }
+    }
+  }
+}
+
 // Whether `clean` has the same reports, verdicts and other marks, but no report ever had the
 // detail.
 spec fn is_without(clean: Records, marked: Records, detail: Detail) -> Bool {

@@ -23,6 +23,12 @@ pub data SharedDetail is Json { kind: Kind, value: Defanged, reports: Int }
 const max_shared_details = 100
 
 pub fn shared_details(board: Board, groups: [Group]) -> List<SharedDetail> {
+  claim every shown in result {
+    any detail: Detail {
+      board.is_shared_in(groups, detail) and shown.value == detail.shown_value()
+    }
+  }
+
   board.shared_details(groups).first_items(max_shared_details).map(((detail, reports)) => {
     SharedDetail { kind: detail.kind, value: detail.shown_value(), reports }
   })
@@ -42,6 +48,11 @@ pub fn campaign_summary(campaign: Campaign) -> CampaignSummary {
 pub data VerdictView is Json { id: Text, finding: Finding, advice: Defanged, posted_at: Moment }
 
 pub fn verdict_view(board: Board, id: Str) -> VerdictView {
+  claim board.verdicts.row(id) is some(posted)
+    and result.id == id
+    and result.finding == posted.finding
+    and result.advice == posted.shown_advice()
+
   verdict = board.verdict(id)
   VerdictView {
     id,
@@ -67,6 +78,11 @@ pub ReportView is Json { writes_null = true }
 
 // A report that the viewer may not read gets 404, as if it didn't exist.
 pub fn report_view(state: State, viewer: Viewer, id: Str) -> ReportView {
+  // It shows the verdict that the board's rules give this report.
+  claim if succeeds and state.board.is_valid() {
+    result.verdict?.id == state.board.ruling_of(id)?.verdict
+  }
+
   submission = error.found(viewer.read_submission(error.found(state.submissions.get(id))))
   report = state.board.report(id)
   ReportView {

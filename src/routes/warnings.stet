@@ -22,6 +22,13 @@ data Warning is Json {
 }
 
 fn warnings_about(board: Board, campaign: Campaign) -> List<Warning> {
+  spec scams = campaign.widespread_scams()
+  claim result.size == scams.size and every at, warning in result {
+    warning.verdict.id == scams[at].ruling?.verdict and every branch: Text {
+      warning.branches.has(branch) == scams[at].branches.has(branch)
+    }
+  }
+
   (id, is_disputed) = (campaign.id(), campaign.status() == :disputed)
   campaign.widespread_scams().map(group => {
     ruling = group.ruling else panic("a confirmed scam has a verdict")
