@@ -3,6 +3,8 @@
 // Campaigns are built by applying events one at a time, and an event can only join them. To split
 // one, its events are applied again from the start, with the harmless detail left out. Joins and
 // splits run the same code, so a split gives just what there would have been without that detail.
+//
+// board/rules.stet states that as a claim, and the other parts hold the proof.
 part board/groups, board/replay, board/rules, board/splits
 
 import server/store { InMemory, Index, Table }
@@ -119,8 +121,7 @@ pub CampaignIndexes is store.Indexes<Text, Campaign> {
   }
 }
 
-// Only this module edits the tables, so that they stay in step. Each new id that it's given has to
-// sort after all the earlier ones.
+// Only this module edits the tables, so that they stay in step.
 pub type Board {
   pub readonly reports: Table<Text, Report, InMemory, ReportIndexes> = Table(),
   pub readonly verdicts: Table<Text, Verdict, InMemory, VerdictIndexes> = Table(),
@@ -248,8 +249,6 @@ pub fn Board.shared_details(self, groups: [Group]) -> List<(Detail, Int)> {
   reports = @reports_in(groups)
   var tallies = Map<Detail, Tally>()
   for id in reports {
-    invariant every detail, tally in tallies { @bears_out(tally, groups, detail) }
-
     for found in @report(id).details {
       invariant every detail, tally in tallies { @bears_out(tally, groups, detail) }
 
@@ -350,6 +349,7 @@ pub fn Board.mark_harmless(edit self, id: Str, take mark: Mark) {
       mark_only_affects_its_campaign(old self, self, detail, affected, reports)
     }
 
+    // If nobody has reported the detail, there's nothing to replay.
     if affected is none {
       mark_only_affects_its_campaign(old self, self, detail, none, [])
     }
@@ -404,8 +404,8 @@ fn Board.rebuild_campaign_of(edit self, report: Str) {
   }
 
   for at, event in events {
-    invariant @has_records_of(was)
-    invariant if is_ready { @has_replayed(was, reports, events[..at]) }
+    // These reports are as the events so far leave them, and all the others are as they were.
+    invariant @has_records_of(was), if is_ready { @has_replayed(was, reports, events[..at]) }
 
     spec before = self
     @apply(event)
@@ -486,11 +486,6 @@ fn Board.apply_verdict(edit self, id: Str) {
 
   verdict = @verdict(id)
   ruling = Ruling { verdict: id, finding: verdict.finding }
-  spec (event, gathering) =
-    (Event { id, action: :judged }, Gathering { reports: [verdict.report], newcomer: none, ruling })
-  prove if @is_ready_for(event) {
-    @records().involves(event, verdict.report) and @is_gathering_for(gathering, event)
-  }
 
   @gather([verdict.report], ruling: ruling)
 }

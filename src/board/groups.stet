@@ -284,14 +284,6 @@ proof fn adding_leaves_the_rest(was: Campaigns, now: Campaigns, key: Text, campa
   }
 
   claim are_sound(now)
-
-  prove every group in campaign.groups {
-    has_group(now, key, group.id) and home_of(now, group.id) == key
-  }
-
-  prove every id: Text {
-    if home_of(was, id) is some(home) { has_group(now, home, id) and home_of(now, id) == home }
-  }
 }
 
 proof fn sizes_add_up(board: Board, parts: [Group]) {
@@ -303,14 +295,6 @@ proof fn sizes_add_up(board: Board, parts: [Group]) {
   if parts.last() is some(last) {
     others = parts[..parts.size - 1]
     sizes_add_up(board, others)
-    prove every report: Text {
-      board.is_in_any(report, parts)
-        == (board.is_in_any(report, others) or board.members.row(report) == last.id)
-    }
-
-    prove every report: Text {
-      not (board.is_in_any(report, others) and board.members.row(report) == last.id)
-    }
   }
 }
 

@@ -143,18 +143,15 @@ proof fn next_event_is_ready(board: Board, scope: Scope, past: [Event], event: E
     }
   } by {
     filing = Event { id: report, action: :filed }
-    prove records.involves(filing, report)
     involved_stay_together(records, past, filing, report, report)
   }
 
   if event.action == :filed {
-    prove records.involves(event, event.id)
     prove every detail: Detail {
       if records.has_detail(event.id, detail) and records.links_at(detail, event.id) {
         board.has_joined(detail, event.id)
       }
     } by {
-      prove not records.has_event(Event { id: event.id, action: :relinked(detail) })
       prove every one: Text {
         every other: Text {
           if one < event.id
@@ -165,7 +162,6 @@ proof fn next_event_is_ready(board: Board, scope: Scope, past: [Event], event: E
           }
         }
       } by {
-        prove records.involves(event, one)
         involved_stay_together(records, past, records.linking_event(one, other, detail), one, other)
       }
     }
@@ -284,21 +280,6 @@ proof fn withdrawing_adds_event(was: Records, now: Records, id: Text, mark: Text
 
   prove every other: Detail {
     now.is_harmless(other) == (was.is_harmless(other) and other != detail)
-  }
-
-  prove every other: Detail {
-    other == detail or now.withdrawals.row(other.key()) == was.withdrawals.row(other.key())
-  }
-
-  prove every event: Event {
-    now.has_event(event)
-      == (was.has_event(event) or (event.id == id and event.action == :relinked(detail)))
-  }
-
-  prove every other: Detail {
-    every at: Text {
-      if at < id { now.links_at(other, at) == was.links_at(other, at) }
-    }
   }
 }
 

@@ -80,17 +80,6 @@ pub proof fn harmless_detail_never_linked(
     marked.group_of(report)?.branches.has(branch) == clean.group_of(report)?.branches.has(branch)
   }
 
-  prove every event: Event {
-    marked.records().has_event(event) == clean.records().has_event(event)
-      or event.action == :relinked(detail)
-  }
-
-  prove every event: Event {
-    every other: Text {
-      marked.records().involves(event, other) == clean.records().involves(event, other)
-    }
-  }
-
   alike_boards_end_alike(marked, clean, report)
   group_has_its_branches(marked, report)
   group_has_its_branches(clean, report)

@@ -143,24 +143,6 @@ spec fn covers(records: Records, scope: Scope, events: [Event]) -> Bool {
 proof fn history_covers_its_reports(records: Records, reports: [Text], events: [Event]) {
   require records.is_closed(:only(reports)), is_history_of(records, reports, events)
   claim covers(records, :only(reports), events)
-
-  prove every event: Event {
-    every report: Text {
-      if records.involves(event, report) {
-        is_about_any(records, event, reports) == reports.has(report)
-      }
-    }
-  } by {
-    if event.action == :filed {
-      prove is_about(records, event, event.id)
-        and (report == event.id or records.are_linked(event.id, report))
-    } else {
-      prove is_about(records, event, report)
-      prove every other in reports {
-        if is_about(records, event, other) { other == report or records.are_linked(other, report) }
-      }
-    }
-  }
 }
 
 spec fn Board.has_replayed(self, was: Board, reports: [Text], events: [Event]) -> Bool {
@@ -208,10 +190,8 @@ proof fn applying_continues_replay(
 
   claim now.has_replayed(start, reports, events[..at + 1])
 
-  prove is_next(records, :only(reports), events[..at], events[at])
   next_event_is_ready(was, :only(reports), events[..at], events[at])
   applying_agrees(was, now, :only(reports), events[..at], events[at])
-  prove events[..at + 1] == events[..at] + [events[at]]
   campaigns_stay_in_scope(records, :only(reports), events[..at])
   prove every gathering: Gathering {
     every report: Text {
@@ -220,8 +200,6 @@ proof fn applying_continues_replay(
       }
     }
   }
-
-  prove now.differs_only_in(was, reports)
 }
 
 proof fn replay_ends_valid(was: Board, now: Board, reports: [Text], events: [Event]) {

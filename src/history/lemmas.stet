@@ -28,24 +28,6 @@ pub proof fn event_stays_in_scope(records: Records, scope: Scope, event: Event) 
       }
     }
   }
-
-  if event.action is :filed {
-    prove every report: Text {
-      if records.involves(event, report) {
-        report == event.id or records.are_linked(event.id, report)
-      }
-    }
-  }
-
-  if event.action is :relinked(_) {
-    prove every one: Text {
-      every other: Text {
-        if records.involves(event, one) and records.involves(event, other) {
-          records.are_linked(one, other)
-        }
-      }
-    }
-  }
 }
 
 pub proof fn campaigns_stay_in_scope(records: Records, scope: Scope, events: [Event]) {
@@ -159,9 +141,6 @@ proof fn outside_event_changes_nothing(history: History, scope: Scope) {
 
   (past, event) = (history.past().events, history.events[history.events.size - 1])
   campaigns_stay_in_scope(history.records, scope, past)
-  prove every report: Text {
-    if scope.has(report) { not history.records.reaches(past, event, report) }
-  }
 }
 
 proof fn same_event_ends_alike(one: History, twin: History, scope: Scope, event: Event) {
@@ -177,9 +156,6 @@ proof fn same_event_ends_alike(one: History, twin: History, scope: Scope, event:
 
   (past, twin_past) = (one.past().events, twin.past().events)
   campaigns_stay_in_scope(one.records, scope, past)
-  prove every report: Text {
-    if one.records.reaches(past, event, report) { scope.has(report) }
-  }
 
   prove every report: Text {
     one.records.reaches(past, event, report) == twin.records.reaches(twin_past, event, report)
@@ -208,7 +184,7 @@ pub proof fn alike_histories_end_alike(one: History, twin: History, scope: Scope
 
   if twin.ends_outside(scope) {
     alike_histories_end_alike(one, twin.past(), scope)
-    outside_event_changes_nothing(twin, scope)
+    outside_event_changes_nothing(twin, scope)  // This mirrors the case above.
     return
   }
 
