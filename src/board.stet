@@ -13,7 +13,7 @@ import ./defang { defang, Defanged }
 import ./details { Detail, DetailKey }
 import ./history {
   alike_histories_end_alike, are_in_order, campaigns_stay_in_scope, Chain, chain_connects,
-  connected_are_closed, Link, History, involved_stay_together, later_reports_are_absent, Records,
+  connected_are_closed, History, involved_stay_together, later_reports_are_absent, Link, Records,
   Scope,
 }
 
@@ -184,6 +184,13 @@ pub fn Board.campaign_of(self, report: Str) -> Campaign {
     }
   }
 
+  // Each of its verdicts is someone's, since a group's id is that of one of its reports.
+  claim if @has_sound_groups() {
+    every group in result.groups {
+      @are_together(report, group.id) and @ruling_of(group.id) == group.ruling
+    }
+  }
+
   // Unless it's disputed, everyone in it gets the same verdict.
   claim if @has_sound_groups() and result.status() != :disputed {
     every other: Text {
@@ -304,6 +311,16 @@ pub fn Board.post_verdict(edit self, id: Str, take verdict: Verdict, overrules: 
   require @is_newest(id)
   claim if succeeds { @verdicts.row(id) == verdict }
   claim if (old self).is_valid() { @is_valid() }
+
+  // It's refused exactly when it would reverse someone's verdict without naming it.
+  claim if (old self).is_valid() {
+    fails == any report: Text {
+      (old self).are_together(verdict.report, report)
+        and (old self).ruling_of(report) is some(had)
+        and had.finding != verdict.finding
+        and not overrules.has(had.verdict)
+    }
+  }
 
   // The verdict reaches everyone in the campaign, and nobody else.
   claim if succeeds and (old self).is_valid() {
@@ -486,7 +503,6 @@ fn Board.apply_verdict(edit self, id: Str) {
 
   verdict = @verdict(id)
   ruling = Ruling { verdict: id, finding: verdict.finding }
-
   @gather([verdict.report], ruling: ruling)
 }
 

@@ -353,6 +353,18 @@ test "whatever fails, what was accepted is kept, and a retry doesn't repeat it" 
   })
 }
 
+test "events keep their order when the server restarts with its clock set back" with scenarios {
+  with_server(() => {
+    ida = hire("ida", role: "analyst")
+    (bad, good) = (report(ida, "evil.com"), report(ida, "mycu.org"))
+    scenarios.kill()
+    scenarios.move_clock(-1h)
+    scenarios.start([])
+    expect report_judge_and_mark(log_in("ida"), bad).all(reply => reply.status() == 201)
+    expect findings(log_in("ida"), [bad, good]) == ["scam", "none"]
+  })
+}
+
 fn report_judge_and_mark(analyst: TestClient, examined: Str) -> List<scenarios.Reply> {
   [
     try_report(analyst.with_header("idempotency-key", "report"), "evil.com mycu.org"),
