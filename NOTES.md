@@ -6,6 +6,7 @@
 - **What do people see while opposite verdicts wait for an analyst?** Whoever had a verdict keeps it, and a warning that was up stays up, so that one odd report can't silence it. Everyone else gets no verdict, even if their report matches only one side.
 - **Should "legitimate" spread as "scam" does?** It does. So a scam that quotes the credit union's real number inherits the verdict on a real notice with that number. Analysts should mark the credit union's own details harmless from the start.
 - **When are two web addresses the same?** When their host and path are. The query is ignored, since scams vary it for each victim. A host alone isn't enough, since unrelated messages share link shorteners.
+- **Is a detail safe to show once two reports have it?** It's shown, even if one teller pasted the same message twice. So a member's own number in that message could reach a warning, unless an analyst marks it harmless. Asking for two reporters would be stricter.
 - **Where is the credit union?** In North America: a number with no country code is read as +1.
 
 ## Rules that must always hold
@@ -13,8 +14,8 @@
 2. When a detail is marked harmless, campaigns, verdicts and warnings are exactly what they'd be if it had never linked anything.
 3. I get my campaign's verdict. But when opposite verdicts meet, neither reaches anyone new until an analyst decides.
 4. Every branch is warned once a confirmed scam has been reported at three branches, and about nothing else.
-5. I'm never shown a web address from a report in a form that I could click.
-6. Only analysts post verdicts or mark details, and only they and I can read what I pasted.
+5. I'm never shown a web address from a report in a form that I could click, even in a refusal.
+6. Only analysts post verdicts or mark details, and only they and I can read what I pasted. Other reporters never see a detail that only my report has.
 7. A report or a verdict that was accepted is never lost or altered.
 
 ## Other rules
@@ -31,6 +32,6 @@
 - A mark covers one exact address, and not the other pages on its host.
 - Senders come from the `sender` field, and from `From:`, `Sender:` and `Reply-To:` lines. A name and its email address are separate details, and other email addresses link nothing. Names ignore case and punctuation, and placeholders such as "Unknown" are dropped.
 - Only the first 1,000 bytes of a path, and 500 of a name, are compared.
-- Defanging covers messages, senders, details and advice, and errs on the safe side, so $1.50 is shown as $1[.]50.
+- Defanging covers messages, senders, details, advice and refusals, and errs on the safe side, so $1.50 is shown as $1[.]50.
 - A message may have 100,000 bytes and 500 details, a sender 1,000 bytes, and advice 10,000. An employee may file 10,000 reports.
 - Nobody signs up. An admin sets and resets passwords, and so could sign in as any employee. An admin can't demote, disable or reset their own account.

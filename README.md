@@ -49,17 +49,35 @@ Other writes wait while a campaign is split. That took 0.2 s for a campaign of 1
 
 ## What's proved, and what's only tested
 
-**Proved**
-- When campaigns with opposite verdicts are joined, the result is disputed, and each side keeps exactly its verdict, its branches and its count of reports. Any other join leaves at most one verdict, and reverses or withdraws nobody's finding. Choosing which campaigns to join, and moving their reports, is only tested.
-- The check on a new verdict refuses it exactly when it leaves an opposite one unnamed.
-- A campaign's warnings are exactly its scam verdicts that cover three branches or more. Collecting those branches, and listing the campaigns, is only tested.
-- Defanged text has no `:/`, and no dot before an ASCII letter or digit. That each reply uses it is only tested.
-- A saved message can only be read for its reporter, an analyst or an admin. That trusts sign-in, and doesn't cover the details extracted from it.
+**Proved about campaigns.** src/history.stet defines what a history of reports, verdicts and marks should give, and no route leaves the board different from that. src/board/rules.stet draws the conclusions.
+- Two reports are in one campaign exactly when a chain of shared details, none of them harmless, connects them.
+- Once a detail is marked harmless, each report has the campaign and the verdict that it would have if nobody had ever reported that detail, and the same branches count toward a warning.
+- A new verdict reaches everyone in its campaign, and nobody else. It's refused as opposite exactly when it would reverse a verdict that it doesn't name.
+- When a report or a withdrawn mark brings opposite verdicts together, the campaign is disputed, and each reporter keeps just the verdict that they had, or none. In any other join, everyone gets the newest verdict. A report is shown with the verdict that these rules give it.
+- No join loses a report or a branch, even one that waits in a dispute.
+- A campaign's warnings are exactly its scam verdicts that cover three branches or more, and a warning's branches are exactly those of the reports that it covers.
 - No route alters or removes a report or a verdict, or files a report under someone else's account.
 
-**Checked on every change:** only an analyst posts a verdict or changes a mark, and only an admin sets a branch.
+**Proved about replies,** or enforced by the compiler
+- Defanged text has no `:/`, and no dot before an ASCII letter or digit.
+- A route can only read a saved message, sender, detail or advice in its defanged form. The function that words refusals defangs them too.
+- A report's message and its list of details can only be read for its reporter, an analyst or an admin.
+- Each detail that a warning or a campaign lists is in two different reports. The board never offers a harmless one for that list.
+
+**Where the proofs stop**
+- They start from the details that were extracted, and end at the records that are sent as JSON.
+- They cover calls that return. That a valid request doesn't panic, and isn't refused by its route, is only tested.
+- They trust sign-in and the store. They cover a board that this code built up from empty, and nothing checks data that an earlier build saved.
+- They don't stop a route from echoing its own request in a reply that it builds itself, or from paging by the index of details, whose cursor would hold one. No route does either.
+- They don't stop an analyst from quoting a private detail in their advice.
+
+**Checked on every change:** only an analyst posts a verdict or changes a mark, only an admin sets a branch, an employee's reports are within the quota, and each new id on the board sorts after those of earlier reports, verdicts and withdrawals.
 
 **Only tested**
-- Which reports are linked, and that marking a detail harmless is as if it had never linked anything. Generated histories are compared with a separate slow model after every step, and with a board that never saw the detail.
-- Extracting and tidying details.
+- Extracting and tidying details, and that defanging loses no text.
+- That no whole reply has a link from a report. Every route that the server has is sent links in its path, query or body, by a stranger, a reporter and an admin.
+- That other reporters' whole replies are the same whether or not one report has details of its own.
+- Listing, ordering and paging, a campaign's id, and that a list of shared details has the right ones, with the right counts.
 - Which role may use each route, requests that race, and surviving crashes and disk faults.
+
+Generated histories are also compared, after every step, with a slow model that's separate from src/history.stet.
