@@ -185,6 +185,23 @@ test "every branch is warned once a confirmed scam has reached three" with scena
   })
 }
 
+test "a message that one teller pastes twice doesn't put its member in a warning" with scenarios {
+  with_server(() => {
+    (ann, bo, ida) = (hire("ann", "elm"), hire("bo", "oak"), hire("ida", "pine", "analyst"))
+    for _ in 0..2 {
+      _ = report(ann, "From: Mrs Smith\nI'm on 212-555-0123. Is evil.com real?")
+    }
+
+    id = report(bo, "evil.com")
+    _ = judge(ida, report(ida, "evil.com"), "scam")
+    expect bo.get("/warnings").json_at("items.0.shared_details")
+      == `[{"kind":"web","value":"evil[.]com","reports":4}]`
+
+    // An analyst still sees all that links the reports.
+    expect ida.get("/campaigns/{id}").int_at("shared_details.size") == 3
+  })
+}
+
 test "a harmless detail takes back the verdict and the warning that it spread" with scenarios {
   with_server(() => {
     (ann, bo, ida) = (hire("ann", "elm"), hire("bo", "oak"), hire("ida", "pine", "analyst"))
