@@ -241,6 +241,16 @@ pub spec fn Board.is_shared_in(self, groups: [Group], detail: Detail) -> Bool {
   }
 }
 
+pub spec fn Board.has_two_reporters(self, detail: Detail) -> Bool {
+  any one: Text {
+    any other: Text {
+      @reports.row(one)?.reporter != @reports.row(other)?.reporter
+        and @records().has_detail(one, detail)
+        and @records().has_detail(other, detail)
+    }
+  }
+}
+
 spec fn Board.bears_out(self, tally: Tally, groups: [Group], detail: Detail) -> Bool {
   @is_reported_in(groups, detail, tally.first_report)
     and (tally.reports == 1 or @is_shared_in(groups, detail))

@@ -4,6 +4,7 @@ import server/http { Request, SignedIn }
 import server/verbs { Verbs }
 import /src/board { Board }
 import /src/campaign { Campaign }
+import /src/details { Detail }
 import /src/state { database }
 import ./paging { Listing, Wanted }
 import ./views { shared_details, SharedDetail, verdict_view, VerdictView }
@@ -26,6 +27,15 @@ fn warnings_about(board: Board, campaign: Campaign) -> List<Warning> {
   claim result.size == scams.size and every at, warning in result {
     warning.verdict.id == scams[at].ruling?.verdict and every branch: Text {
       warning.branches.has(branch) == scams[at].branches.has(branch)
+    }
+  }
+
+  // Whatever just one employee has pasted stays private, however often they paste it.
+  claim every warning in result {
+    every shown in warning.shared_details {
+      any detail: Detail {
+        board.has_two_reporters(detail) and shown.value == detail.shown_value()
+      }
     }
   }
 
