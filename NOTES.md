@@ -6,7 +6,7 @@
 - **What do people see while opposite verdicts wait for an analyst?** Whoever had a verdict keeps it, and a warning that was up stays up, so that one odd report can't silence it. Everyone else gets no verdict, even if their report matches only one side.
 - **Should "legitimate" spread as "scam" does?** It does. So a scam that quotes the credit union's real number inherits the verdict on a real notice with that number. Analysts should mark the credit union's own details harmless from the start.
 - **When are two web addresses the same?** When their host and path are. The query is ignored, since scams vary it for each victim. A host alone isn't enough, since unrelated messages share link shorteners.
-- **Is a detail safe to show once two reports have it?** It's shown, even if one teller pasted the same message twice. So a member's own number in that message could reach a warning, unless an analyst marks it harmless. Asking for two reporters would be stricter.
+- **Is a detail safe to show once two employees have reported it?** It's shown in warnings. So a member's own number could reach one if two tellers paste that member's message, unless an analyst marks it harmless.
 - **Where is the credit union?** In North America: a number with no country code is read as +1.
 
 ## Rules that must always hold
@@ -15,7 +15,7 @@
 3. I get my campaign's verdict. But when opposite verdicts meet, neither reaches anyone new until an analyst decides.
 4. Every branch is warned once a confirmed scam has been reported at three branches, and about nothing else.
 5. I'm never shown a web address from a report in a form that I could click, even in a refusal.
-6. Only analysts post verdicts or mark details, and only they and I can read what I pasted. Other reporters never see a detail that only my report has.
+6. Only analysts post verdicts or mark details, and only they and I can read what I pasted. Other reporters never see a detail that only I have reported.
 7. A report or a verdict that was accepted is never lost or altered.
 
 ## Other rules
@@ -25,7 +25,7 @@
 - When a mark is withdrawn, its detail joins campaigns from that moment, which may start a dispute.
 - A campaign's id is its oldest report's, so a join or a split can change it. Any of its reports' ids finds it.
 - A report counts for the branch where its reporter worked when they filed it. The first admin starts at `head-office`.
-- A warning or a campaign lists the 100 commonest details that two or more of its reports have, leaving out harmless ones.
+- A warning or a campaign lists the 100 commonest details that two or more of its reports have, leaving out harmless ones. A warning also leaves out those that just one of its reporters pasted.
 - A disputed campaign has a warning for each side that had one, so a page of warnings can be longer than its `limit`.
 - A phone number needs its area code. Seven digits alone, and letters as in 1-800-FLOWERS, aren't extracted.
 - A web address loses its scheme, `www.`, user name, usual port, query and fragment. A link that Outlook or Gmail rewrote counts as its target. A bare name, with no scheme, `www.` or path, counts only if it's an IP address or ends in two letters or a common ending such as `.com`.

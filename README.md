@@ -62,7 +62,7 @@ Other writes wait while a campaign is split. That took 0.2 s for a campaign of 1
 - Defanged text has no `:/`, and no dot before an ASCII letter or digit.
 - A route can only read a saved message, sender, detail or advice in its defanged form. The function that words refusals defangs them too.
 - A report's message and its list of details can only be read for its reporter, an analyst or an admin.
-- Each detail that a warning or a campaign lists is in two different reports. The board never offers a harmless one for that list.
+- Each detail that a warning or a campaign lists is in two different reports, and each in a warning was reported by two different employees. The board never offers a harmless one for that list.
 
 **Where the proofs stop**
 - They start from the details that were extracted, and end at the records that are sent as JSON.

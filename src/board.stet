@@ -225,7 +225,15 @@ pub fn Board.reports_in(self, groups: [Group]) -> List<Text> {
   groups.flat_map(group => @members.all_with_key(it => it.group, group.id).keys())
 }
 
-data Tally { first_report: Text, reports: Int }
+// Who a list of details is for. Analysts may read any report, and other employees may not.
+pub type Audience = analysts | everyone
+
+data Tally {
+  first_report: Text,
+  first_reporter: Text,
+  reports: Int = 1,
+  has_second_reporter: Bool = false,
+}
 
 spec fn Board.is_reported_in(self, groups: [Group], detail: Detail, report: Text) -> Bool {
   @is_in_any(report, groups) and @records().has_detail(report, detail)
@@ -253,29 +261,39 @@ pub spec fn Board.has_two_reporters(self, detail: Detail) -> Bool {
 
 spec fn Board.bears_out(self, tally: Tally, groups: [Group], detail: Detail) -> Bool {
   @is_reported_in(groups, detail, tally.first_report)
+    and @reports.row(tally.first_report)?.reporter == tally.first_reporter
     and (tally.reports == 1 or @is_shared_in(groups, detail))
+    and (not tally.has_second_reporter or @has_two_reporters(detail))
 }
 
 // The details that link these groups' reports, with how many have each, the commonest first.
-pub fn Board.shared_details(self, groups: [Group]) -> List<(Detail, Int)> {
-  // Every employee may be shown these, so none is just one report's.
+pub fn Board.shared_details(self, groups: [Group], audience: Audience) -> List<(Detail, Int)> {
   claim every (detail, _) in result {
-    @is_shared_in(groups, detail) and not @records().is_harmless(detail)
+    @is_shared_in(groups, detail)
+      and not @records().is_harmless(detail)
+      and (audience == :analysts or @has_two_reporters(detail))
   }
 
   reports = @reports_in(groups)
   var tallies = Map<Detail, Tally>()
   for id in reports {
-    for found in @report(id).details {
+    report = @report(id)
+    for found in report.details {
       invariant every detail, tally in tallies { @bears_out(tally, groups, detail) }
 
-      edit tally = tallies.get_or_insert_by(found, () => Tally { first_report: id, reports: 1 })
+      edit tally = tallies.get_or_insert_by(found, () => Tally {
+        first_report: id,
+        first_reporter: report.reporter,
+      })
+
       if tally.first_report != id { tally.reports += 1 }
+      if tally.first_reporter != report.reporter { tally.has_second_reporter = true }
     }
   }
 
   var linking = List<(Detail, Int)>()
   for detail, tally in tallies {
+    if audience == :everyone and not tally.has_second_reporter { continue }
     if tally.reports > 1 and not @is_harmless(detail) { linking.push((detail, tally.reports)) }
   }
 

@@ -176,6 +176,6 @@ test "an id is only new enough if it follows every report, verdict and withdrawa
 
 test "a detail is counted once for each report that has it, and isn't shared with itself" {
   board = board_after([:file(0, [0, 1, 2, 2]), :file(1, [1, 0]), :file(2, [1, 3])])
-  expect board.shared_details(board.campaign_of(id_of(0)).groups)
+  expect board.shared_details(board.campaign_of(id_of(0)).groups, :analysts)
     == [(detail_of(1), 3), (detail_of(0), 2)]
 }

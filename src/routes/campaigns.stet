@@ -66,7 +66,7 @@ fn show(_: Analyst, request: Request, id: Str) -> CampaignView {
     CampaignView {
       campaign: campaign_summary(campaign),
       standing: campaign.groups.filter_map(group => standing(state.board, group)),
-      shared_details: shared_details(state.board, campaign.groups),
+      shared_details: shared_details(state.board, campaign.groups, :analysts),
     }
   })
 }

@@ -2,7 +2,7 @@
 import error
 import json { Json }
 import /src/access { Viewer }
-import /src/board { Board }
+import /src/board { Audience, Board }
 import /src/campaign { Campaign, Finding, Group, Status }
 import /src/defang { defang, Defanged }
 import /src/details { Detail, Kind }
@@ -22,16 +22,20 @@ pub data SharedDetail is Json { kind: Kind, value: Defanged, reports: Int }
 
 const max_shared_details = 100
 
-pub fn shared_details(board: Board, groups: [Group]) -> List<SharedDetail> {
+pub fn shared_details(board: Board, groups: [Group], audience: Audience) -> List<SharedDetail> {
   claim every shown in result {
     any detail: Detail {
-      board.is_shared_in(groups, detail) and shown.value == detail.shown_value()
+      board.is_shared_in(groups, detail)
+        and (audience == :analysts or board.has_two_reporters(detail))
+        and shown.value == detail.shown_value()
     }
   }
 
-  board.shared_details(groups).first_items(max_shared_details).map(((detail, reports)) => {
-    SharedDetail { kind: detail.kind, value: detail.shown_value(), reports }
-  })
+  board.shared_details(groups, audience)
+    .first_items(max_shared_details)
+    .map(((detail, reports)) => {
+      SharedDetail { kind: detail.kind, value: detail.shown_value(), reports }
+    })
 }
 
 pub data CampaignSummary is Json { id: Text, status: Status, reports: Int, branches: List<Text> }

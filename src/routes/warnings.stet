@@ -11,7 +11,7 @@ import ./views { shared_details, SharedDetail, verdict_view, VerdictView }
 
 pub fn add_routes(edit router: http.Router<Text>) { router.read("GET /warnings", list) }
 
-// A warning shows no message, and no detail that only one report has, which could be a member's.
+// A warning shows no message, and no detail from just one employee, which could be a member's.
 data Warning is Json {
   campaign: Text,
   is_disputed: Bool,
@@ -49,7 +49,7 @@ fn warnings_about(board: Board, campaign: Campaign) -> List<Warning> {
       reports: group.reports,
       branches: group.branches.keys().sorted(),
       last_reported_at: board.report(group.last_report).at,
-      shared_details: shared_details(board, [group]),
+      shared_details: shared_details(board, [group], :everyone),
     }
   })
 }
