@@ -1,11 +1,10 @@
 // Runs the built server, with real sockets and files, on the longest message and a large campaign.
 import exec
 import json { Json }
-import settings
 import tasks
 import web
+import ./built_server { log_in, start }
 
-data Session is Json { token: Text }
 data Saved is Json { id: Text }
 data Campaign { status: Text, reports: Int }
 data Report is Json { id: Text, message: Text, campaign: Campaign }
@@ -13,35 +12,14 @@ data Report is Json { id: Text, message: Text, campaign: Campaign }
 const longest_message = 100_000
 const campaign_size = 5_000
 const scam_count = 10
-const password = "a long password"
-
-// Starts the server, and waits until it says that it's ready.
-fn start() -> exec.Child {
-  program = settings.program("PROGRAM") else panic("PROGRAM isn't set")
-  options = exec.Start {
-    output: :pipe,
-    env: [
-      exec.Variable { name: "ADMIN_NAME", value: "boss" },
-      exec.Variable { name: "ADMIN_PASSWORD", value: password },
-    ],
-    overrides: exec.any_environment(),
-  }
-
-  :started(server) = exec.start(program, options) else panic("the server didn't start")
-  if Exec.stream(server, :output)?.next() is none { panic("the server didn't start") }
-  server
-}
 
 fn report(api: web.Client, message: Str) -> Report {
   api.post_json<Report>("/reports", json.object().put("message", message).finish())
 }
 
 fn main() {
-  url = settings.url("URL") else panic("URL isn't set")
-  var api = web.Client { site: web.site(url) }, server = start()
-  login = json.object().put("name", "boss").put("password", password).finish()
-  api.auth = web.bearer_from_secret(api.post_json<Session>("/login", login).token, url)
-
+  var server = start()
+  api = log_in("boss")
   longest = report(api, "a.".repeat(longest_message / 2))
 
   // Several scams all quote the credit union's own site, and an analyst examines one of them.
