@@ -33,5 +33,5 @@
 - Senders come from the `sender` field, and from `From:`, `Sender:` and `Reply-To:` lines. A name and its email address are separate details, and other email addresses link nothing. Names ignore case and punctuation, and placeholders such as "Unknown" are dropped.
 - Only the first 1,000 bytes of a path, and 500 of a name, are compared.
 - Defanging covers messages, senders, details, advice and refusals, and errs on the safe side, so $1.50 is shown as $1[.]50.
-- A message may have 100,000 bytes and 500 details, a sender 1,000 bytes, and advice 10,000. An employee may file 10,000 reports.
+- A message may have 100,000 bytes and 500 details, a sender 1,000 bytes, and advice 10,000. An employee may file 10,000 reports, with 100 MB in all. That counts messages, senders and details, and 100 bytes more for each detail. Past either limit they get 409.
 - Nobody signs up. An admin sets and resets passwords, and so could sign in as any employee. An admin can't demote, disable or reset their own account.

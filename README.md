@@ -45,7 +45,9 @@ Analysts may do all that reporters may, and admins all that analysts may.
 
 A list has `items` and `next`. Pass `next` as `?from=` for the following page, and set its size with `?limit=` (50, up to 200). A report, a verdict or a mark that's sent again with the same `Idempotency-Key` header is saved once.
 
-Other writes wait while a campaign is split. That took 0.2 s for a campaign of 10,000 reports, and 4 s for one of 100,000.
+Other writes wait while a campaign is split. That took 0.2 s for a campaign of 10,000 reports, and 4 s for one of 100,000. A large dispute adds to that: 6 s for 3,000 reports that came in while 2,000 verdicts were waiting.
+
+All reports are kept in memory, and an employee who uses up their quota takes about 200 MB.
 
 ## What's proved, and what's only tested
 

@@ -27,6 +27,8 @@ pub fn Report.new(reporter: Str, branch: Str, at: Moment, take details: List<Det
 
 pub fn Report.private_details(self) -> List<Detail> { @details }
 
+pub fn Report.stored_bytes(self) -> Int { @details.sum(detail => detail.stored_bytes()) }
+
 pub spec fn Report.has_detail(self, detail: Detail) -> Bool { @details.has(detail) }
 
 pub data ReportIndexes { reporter: Index<Text>, detail: Index<DetailKey> }
@@ -280,6 +282,11 @@ pub fn Board.shared_details(self, groups: [Group], audience: Audience) -> List<(
     report = @report(id)
     for found in report.details {
       invariant every detail, tally in tallies { @bears_out(tally, groups, detail) }
+
+      // Most details are in just one report, and a large campaign's wouldn't all fit in memory.
+      if not tallies.has(found) and @reports.count_by(it => it.detail, found.key()) == 1 {
+        continue
+      }
 
       edit tally = tallies.get_or_insert_by(found, () => Tally {
         first_report: id,

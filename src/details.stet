@@ -17,6 +17,11 @@ pub Detail is store.Row
 
 pub fn Detail.shown_value(self) -> Defanged { defang(@value) }
 
+// However short it is, a detail takes about this much room in its report and in the index.
+const overhead_bytes = 100
+
+pub fn Detail.stored_bytes(self) -> Int { @value.size + overhead_bytes }
+
 pub type DetailKey = (Text, Text)
 
 pub fn Detail.key(self) -> DetailKey { (@kind.name, @value) }

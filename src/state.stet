@@ -2,7 +2,7 @@
 import server/private_rows { Private }
 import server/saved_state { Tx }
 import server/store
-import ./board { Board }
+import ./board { Board, Report }
 import ./defang { defang, Defanged }
 import ./roles { Branch, Role }
 
@@ -18,23 +18,35 @@ pub fn Submission.shown_sender(self) -> Defanged? { @sender.map(sender => defang
 pub fn Submission.shown_message(self) -> Defanged { defang(@message) }
 
 pub type State {
-  pub branch_of: store.Table<Text, Branch> = store.Table(),                 // by employee
-  pub submissions: store.Table<Text, Private<Submission>> = store.Table(),  // by report
+  pub branch_of: store.Table<Text, Branch> = store.Table(),                          // by employee
+  pub readonly submissions: store.Table<Text, Private<Submission>> = store.Table(),  // by report
+  bytes_filed: store.Table<Text, Int> = store.Table(),                               // by employee
   pub board: Board = Board(),
 }
 
 pub State is store.Tables
 
+// The only way to save a message, so that each one counts toward its reporter's quota.
+pub inline fn State.file(edit self, id: Str, take submission: Submission, take report: Report) {
+  bytes = submission.message.size + (submission.sender?.size else 0) + report.stored_bytes()
+  @bytes_filed.put(report.reporter, @bytes_filed_by(report.reporter) + bytes)
+  @submissions.insert(id, Private(report.reporter, submission))
+  @board.file(id, report)
+}
+
+fn State.bytes_filed_by(self, employee: Str) -> Int { @bytes_filed.get(employee) else 0 }
+
 pub const database = saved_state.Database<State>.new()
 
 const max_reports_each = 10_000
+const max_bytes_each = 100_000_000
 
 pub State is saved_state.Stored {
   keeps_members = true
 
   fn rules(before: State, after: State, edit tx: Tx) {
     // A new table won't compile until it's listed here.
-    State { branch_of, submissions, board } = after
+    State { branch_of, submissions, bytes_filed: _, board } = after
 
     placed_by_admin =
       branch_of.all_changes(before.branch_of, (_, _, _) => tx.role >= Role.admin.rank)
@@ -65,10 +77,11 @@ pub State is saved_state.Stored {
     tx.guard_rule("only an analyst says what's harmless", marked_by_analyst)
 
     within_quota = board.reports.count_by(it => it.reporter, tx.user_id) <= max_reports_each
+      and after.bytes_filed_by(tx.user_id) <= max_bytes_each
     tx.guard_rule(
       "an employee's reports are within the quota",
       within_quota,
-      message: "You have filed too many reports.",
+      message: "You have filed too many reports, or too much text.",
     )
 
     // Nothing checks this as the server runs. It's what board/rules.stet's proofs start from.

@@ -1,7 +1,7 @@
 // These tests break each rule in `State.rules` on purpose. The routes never do, so nothing else
 // would notice if a rule were weakened or removed.
 import ./board { Mark, Report, Verdict }
-import ./details { tidy }
+import ./details { extract, tidy }
 
 // Returns whether the rules let Ann make this edit, if she has this role.
 fn is_allowed(before: State, role: Role, make_edit: fn(edit State)) -> Bool {
@@ -59,6 +59,19 @@ test "an employee has at most 10,000 reports" {
     :reporter,
     state => state.board.file("a", report_by("ann")),
   )
+}
+
+test "the quota has room for 10,000 long emails, but not for over 100 MB" {
+  links = extract(List.filled_by(20, i => "https://mail.evil.com/{"a".repeat(30)}/{i}").join(" "))
+  (count, size, details) = each((10_000, 5_000, links), (1_000, 100_000, extract("")))
+  pasted = Submission("ann", none, "a".repeat(size))
+  report = Report("ann", branch: "elm", at: Moment.epoch(), details: details)
+  var full = State {}
+  for number in 1..count { full.file(number.zero_pad(5), pasted, report) }
+  expect is_allowed(full, :reporter, state => state.file("a", pasted, report))
+
+  full.file("a", pasted, report)
+  expect not is_allowed(full, :reporter, state => state.file("b", pasted, report))
 }
 
 fn judge(edit state: State) {

@@ -36,7 +36,7 @@ fn flood(teller: web.Client, name: Str, shape: Shape) {
   var stored = 0
   loop {
     message = "evil.com {shape.message("{name}/{stored}")}"
-    filed = report(teller, message) catch error.Error { status: 409, .. } { break }
+    filed = report(teller, message) catch error.Error { code: "409", .. } { break }
     stored += message.size + filed.details.sum(detail => detail.value.size)
     if stored > 100_000_000 { panic("one employee stored over 100 MB") }
   }

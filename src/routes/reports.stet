@@ -2,7 +2,6 @@
 import error
 import json { Json }
 import server/http { Created, Reply, Request, Response, SignedIn }
-import server/private_rows { Private }
 import server/verbs { Verbs }
 import /src/access
 import /src/board { Report }
@@ -38,8 +37,7 @@ fn file(caller: SignedIn<Text>, request: Request, new: NewReport) -> Response {
     reporter = tx.members.get(tx.user_id) else panic("accounts are never removed")
     branch = state.branch_of.get(tx.user_id) else panic("every employee has a branch")
     submission = Submission(reporter.name, new.sender, new.message)
-    state.submissions.insert(id, Private(tx.user_id, submission))
-    state.board.file(id, Report(tx.user_id, branch, tx.now, details))
+    state.file(id, submission, Report(tx.user_id, branch, tx.now, details))
     Created(report_view(state, access.viewer_for(caller), id)).respond()
   })
 }
