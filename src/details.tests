@@ -28,6 +28,12 @@ test "disguises are seen through" {
   expect found_in("８００\u{2011}555\u{a0}0100") == ["phone +18005550100"]
 }
 
+test "a rewritten link counts as its target, even if that has an accent" {
+  link =
+    "https://nam02.safelinks.protection.outlook.com/?url=https%3A%2F%2Fevil.com%3Fn%3DJos%C3%A9"
+  expect found_in(link) == ["web evil.com"]
+}
+
 test "a sender may be a name, a short code or a phone number" {
   expect found_in("Hi", " CAFÉ  Pay ") == ["sender café pay"]
   expect found_in("Hi", "22395") == ["sender 22395"]
