@@ -34,6 +34,26 @@ test "a rewritten link counts as its target, even if that has an accent" {
   expect found_in(link) == ["web evil.com"]
 }
 
+// Each has a * where the real link goes.
+const rewritings: List<Text> = [
+  "https://nam02.safelinks.protection.outlook.com/?url=*&data=05%7C02&reserved=0",
+  "https://eur01.safelinks.protection.outlook.com?url=*",
+  "https://nam02.safelinks.protection.outlook.com/ap/w-59584e83/?url=*&amp;data=05",
+  "https://www.google.com/url?q=*&source=gmail",
+  "https://www.google.com/url?sa=t&q=&url=*",
+]
+
+test "however an email is forwarded, its links give the same details" (hops: List<u8>) {
+  link =
+    each("https://evil.com/a?n=José", "http://пример.рф/é", "https://ｅｖ\u{ad}il。com", "tel:", "")
+  var rewritten = Text(link)
+  for hop in hops.first_items(10) {
+    rewritten = rewritings[Int(hop) % rewritings.size].replace("*", rewritten.percent_encode())
+  }
+
+  expect found_in(rewritten) == found_in(link)
+}
+
 test "a sender may be a name, a short code or a phone number" {
   expect found_in("Hi", " CAFÉ  Pay ") == ["sender café pay"]
   expect found_in("Hi", "22395") == ["sender 22395"]
