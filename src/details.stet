@@ -3,6 +3,7 @@ import json { Json }
 import unicode
 import server/store
 import ./defang { defang, Defanged, refang }
+import ./extract/disguises { plain_text }
 import ./extract/phones
 import ./extract/senders
 import ./extract/web_addresses
@@ -66,20 +67,7 @@ fn only<T: Copy>(items: [T]) -> T? {
   if items is [item] { item } else { none }
 }
 
-// Undoes tricks that change a text's bytes but not how it reads, such as invisible characters.
-fn undisguised(text: Str) -> Text {
-  var plain = ""
-  for char in unicode.nfkd(text).chars {
-    if unicode.is_default_ignorable(char) { continue }
-    match char {
-      '\u{2010}'..='\u{2013}' | '\u{2212}' => plain.push('-')
-      '\u{3002}' => plain.push('.')
-      else => plain.push_char(char)
-    }
-  }
-
-  refang(unicode.nfc(plain))
-}
+fn undisguised(text: Str) -> Text { refang(plain_text(text)) }
 
 // Blanks out web and email addresses, so that an id inside one isn't taken for a phone number.
 fn without_addresses(text: Str) -> Text {
@@ -88,7 +76,7 @@ fn without_addresses(text: Str) -> Text {
     if word == "" { continue }
     (gap, after) = rest.cut_text(word)
     kept.add(gap)
-    kept.add(if word.has('@') or web_addresses.recognize(word) is not none { "\n" } else { word })
+    kept.add(if word.has('@') or web_addresses.is_link(word) { "\n" } else { word })
     rest = after else panic("a text has its own words, in order")
   }
 

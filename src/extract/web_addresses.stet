@@ -1,6 +1,7 @@
 // Recognizing web addresses, and writing each in one form: its host and path, as in evil.com/login.
 import unicode
 import url
+import ./disguises { plain_text }
 
 const max_host_bytes = 253
 const max_path_bytes = 1_000  // A detail is a key in the store, so only this much of a path counts.
@@ -18,8 +19,11 @@ fn ends_address(char: Char) -> Bool {
 pub fn recognize(word: Str) -> Text? {
   target = unwrapped(word)
   address = try parse(target)
-  if address.is_convincing() { address.tidied() } else { none }
+  if address.is_convincing() and not address.is_redirector() { address.tidied() } else { none }
 }
+
+// This is also true of a rewritten link whose target can't be read.
+pub fn is_link(word: Str) -> Bool { parse(word) is some(address) and address.is_convincing() }
 
 // Tidies a word that's known to be meant as an address.
 pub fn tidy(word: Str) -> Text? { parse(unwrapped(word))?.tidied() }
@@ -27,20 +31,25 @@ pub fn tidy(word: Str) -> Text? { parse(unwrapped(word))?.tidied() }
 // Outlook and Gmail rewrite each link to go through their own sites, with the real one in the
 // query. Left that way, every emailed link would look the same.
 fn unwrapped(word: Str) -> Text {
-  outside_outlook = redirect_target(word, "safelinks.protection.outlook.com/", "url") else word
-  redirect_target(outside_outlook, "google.com/url", "q") else outside_outlook
+  var link = Text(word)
+  for _ in 0..max_rewritings { link = redirect_target(link) else break }
+  link
 }
 
-fn redirect_target(word: Str, redirector: Str, parameter: Str) -> Text? {
-  query = try word.cut('?').1
-  address = try parse(word)
-  if not ".{address.host}{address.path}".ends_with(".{redirector}")
-      or address.path.count("/") != 1 {
-    return none
-  }
+// A link may be rewritten each time that it's forwarded, and each layer has to be read in full.
+const max_rewritings = 10
 
-  target = try url.find_param(query, parameter)
-  if target.is_ascii() { words(target)[0] } else { none }
+fn Address.is_redirector(self) -> Bool {
+  host = ".{@host.lower_ascii()}"
+  host.ends_with(".safelinks.protection.outlook.com")
+    or (host.ends_with(".google.com") and @path == "/url")
+}
+
+fn redirect_target(word: Str) -> Text? {
+  query = try word.cut('?').1
+  if not (try parse(word)).is_redirector() { return none }
+  target = plain_text(try (url.find_param(query, "url") else url.find_param(query, "q")))
+  Text(try words(target).first_where(it => it != ""))
 }
 
 type Address { has_scheme: Bool, host: Str, port: u16?, path: Str }
