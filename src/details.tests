@@ -28,6 +28,10 @@ test "disguises are seen through" {
   expect found_in("８００\u{2011}555\u{a0}0100") == ["phone +18005550100"]
 }
 
+test "a link in another's query doesn't replace it" {
+  expect found_in("evil.com?next=https://mycu.org") == ["web evil.com"]
+}
+
 test "a rewritten link counts as its target, even if that has an accent" {
   link =
     "https://nam02.safelinks.protection.outlook.com/?url=https%3A%2F%2Fevil.com%3Fn%3DJos%C3%A9"
