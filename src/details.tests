@@ -32,6 +32,20 @@ test "a link in another's query doesn't replace it" {
   expect found_in("evil.com?next=https://mycu.org") == ["web evil.com"]
 }
 
+test "a link is read as a browser would, whatever is around it" {
+  before = each("", "Link:", "Locked!", "Not you?", "Y/N?", "here...")
+  scheme = each("", "https://", "HTTP:/", `https:\\`, "http:///", "24/7:https://", "#1:https://")
+  path = each("", "/a")
+  after = each("", ".", "?next=https://mycu.org", "#https://mycu.org", "?mycu.org")
+  expect found_in("{before}{scheme}evil.com{path}{after}") == ["web evil.com{path}"]
+}
+
+test "a link and a number that run together are both found" {
+  text =
+    each("800-555-0100!evil.com", "800-555-0100/https://evil.com", "https://evil.com!800-555-0100")
+  expect found_in(text) == ["web evil.com", "phone +18005550100"]
+}
+
 test "a rewritten link counts as its target, even if that has an accent" {
   link =
     "https://nam02.safelinks.protection.outlook.com/?url=https%3A%2F%2Fevil.com%3Fn%3DJos%C3%A9"
