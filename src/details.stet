@@ -40,7 +40,7 @@ pub fn extract(message: Str, sender: Str? = none) -> List<Detail> {
     found.push(Detail { kind: :sender, value })
   }
 
-  for value in web_addresses.words(contents).filter_map(web_addresses.recognize) {
+  for value in web_addresses.words_and_links(contents).filter_map(web_addresses.recognize) {
     found.push(Detail { kind: :web, value })
   }
 
@@ -72,7 +72,7 @@ fn undisguised(text: Str) -> Text { refang(plain_text(text)) }
 // Blanks out web and email addresses, so that an id inside one isn't taken for a phone number.
 fn without_addresses(text: Str) -> Text {
   var kept = "", rest = text
-  for word in web_addresses.words(text) {
+  for word in web_addresses.words_and_links(text) {
     if word == "" { continue }
     (gap, after) = rest.cut_text(word)
     kept.add(gap)

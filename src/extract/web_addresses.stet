@@ -15,6 +15,35 @@ fn ends_address(char: Char) -> Bool {
     or (Int(char) > 127 and unicode.is_punctuation_or_symbol(char))
 }
 
+// Like `words`, but it also parts a link from prose that runs into it, as in "Locked!evil.com".
+pub fn words_and_links(text: Str) -> List<Str> { words(text).flat_map(split_at_link) }
+
+const ends_sentence = ascii_set("!?")
+
+// The first link takes the rest of the word if it can, since its query may look like another.
+fn split_at_link(word: Str) -> List<Str> {
+  if is_link(word) { return [word] }
+  var at = 0
+  for sentence in word.split_in(ends_sentence) {
+    end = at + sentence.size
+    if link_start(sentence) is some(offset) {
+      start = at + offset
+      if is_link(word[start..]) { return [word[..start], word[start..]] }
+      return [word[..start], word[start..end], word[end..]]
+    }
+
+    at = end + 1
+  }
+
+  [word]
+}
+
+fn link_start(sentence: Str) -> Int? {
+  if is_link(sentence) { return 0 }
+  (prose, _) = unicode.split_suffix_where((try cut_scheme(sentence)).0, unicode.is_letter)
+  if is_link(sentence[prose.size..]) { prose.size } else { none }
+}
+
 // Returns the address in a word of a message, unless it's more likely a file's name or a typo.
 pub fn recognize(word: Str) -> Text? {
   target = unwrapped(word)
@@ -55,8 +84,8 @@ fn redirect_target(word: Str) -> Text? {
 type Address { has_scheme: Bool, host: Str, port: u16?, path: Str }
 
 fn parse(word: Str) -> Address? {
-  (has_scheme, rest) = match word.cut_text("://") {
-    (scheme, some(after)) if not scheme.has('/') => (true, after)
+  (has_scheme, rest) = match cut_scheme(word) {
+    some((scheme, after)) if scheme.find_in(ends_authority) is none => (true, after)
     else => (false, word)
   }
 
@@ -72,6 +101,21 @@ fn parse(word: Str) -> Address? {
 }
 
 const slashes = ascii_set(`/\`)
+const ends_authority = ascii_set(`/\?#`)
+
+// Cuts a word at its first "://". After http or https, browsers accept any run of slashes.
+fn cut_scheme(word: Str) -> (Str, Str)? {
+  for at, byte in word.bytes {
+    if byte != ':' { continue }
+    (before, after) = (word[..at], word[at + 1..])
+    host_start = after.skip(0, slashes)
+    is_web = before.last_bytes(5).lower_ascii().trim_suffix("s").ends_with("http")
+    if is_web and host_start > 0 { return (before, after[host_start..]) }
+    if after.strip_prefix("//") is some(rest) { return (before, rest) }
+  }
+
+  none
+}
 
 // Also drops prose that runs into the host, as in "Link:evil.com" or "here...evil.com".
 fn split_port(authority: Str) -> (Str, u16?) {
