@@ -46,6 +46,10 @@ test "a link and a number that run together are both found" {
   expect found_in(text) == ["web evil.com", "phone +18005550100"]
 }
 
+test "a host's first letter may be an escape" {
+  expect found_in("http://%65vil.com/login") == ["web evil.com/login"]
+}
+
 test "a rewritten link counts as its target, even if that has an accent" {
   link =
     "https://nam02.safelinks.protection.outlook.com/?url=https%3A%2F%2Fevil.com%3Fn%3DJos%C3%A9"
