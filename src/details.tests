@@ -50,6 +50,18 @@ test "a host's first letter may be an escape" {
   expect found_in("http://%65vil.com/login") == ["web evil.com/login"]
 }
 
+test "escaping a link's ordinary characters doesn't change it" (escaped: Set<u8>) {
+  var spelled = ""
+  for at, byte in "www.my-evil.com/~a_B/x/../9.php".bytes {
+    is_escaped = byte != '/' and escaped.any(pick => Int(pick) % 32 == at)
+    spelled.add(if is_escaped { "%{Int(byte).hex(2)}" } else { "{Char(byte)}" })
+  }
+
+  expect found_in("http://{spelled}") == ["web my-evil.com/~a_B/9.php"]
+}
+
+expect found_in("evil.com/a%2Fb%3Fc%20d%") == ["web evil.com/a%2Fb%3Fc%20d%"]
+
 test "a rewritten link counts as its target, even if that has an accent" {
   link =
     "https://nam02.safelinks.protection.outlook.com/?url=https%3A%2F%2Fevil.com%3Fn%3DJos%C3%A9"
@@ -93,7 +105,7 @@ test "what an analyst types has to be exactly one detail" {
 }
 
 const ascii_pieces = "https://|www.|evil|.com|From: |800|555|0100|44|+| |\n|.|/|:|@|-|_|[|]|(|)|?|'"
-const odd_pieces = "%2e|\\|É|İ|ß|\u{301}|\u{338}|=|\u{200b}|。"
+const odd_pieces = "%2e|%|%36|%31|!|#|\\|É|İ|ß|\u{301}|\u{338}|=|\u{200b}|。"
 const pieces = "{ascii_pieces}|{odd_pieces}".split('|').map(piece => Text(piece))
 
 // Otherwise there would be a detail that no analyst could mark harmless.
