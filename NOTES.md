@@ -28,7 +28,7 @@
 - A warning or a campaign lists the 100 commonest details that two or more of its reports have, leaving out harmless ones. A warning also leaves out those that just one of its reporters pasted.
 - A disputed campaign has a warning for each side that had one, so a page of warnings can be longer than its `limit`.
 - A phone number needs its area code. Seven digits alone, and letters as in 1-800-FLOWERS, aren't extracted.
-- A web address loses its scheme, `www.`, user name, usual port, query and fragment. A link that Outlook or Gmail rewrote counts as its target, through up to ten rewritings, and as nothing if its target can't be read. A bare name, with no scheme, `www.` or path, counts only if it's an IP address or ends in two letters or a common ending such as `.com`.
+- A web address loses its scheme, `www.`, user name, usual port, query and fragment. Escapes of ASCII letters, digits and `-._~` are decoded, but other escapes and `xn--` names aren't. An address ends at a space, a bracket, a comma or a semicolon. A link that Outlook or Gmail rewrote counts as its target, through up to ten rewritings, and as nothing if its target can't be read. A bare name, with no scheme, `www.` or path, counts only if it's an IP address or ends in two letters or a common ending such as `.com`.
 - A mark covers one exact address, and not the other pages on its host.
 - Senders come from the `sender` field, and from `From:`, `Sender:` and `Reply-To:` lines. A name and its email address are separate details, and other email addresses link nothing. Names ignore case and punctuation, and placeholders such as "Unknown" are dropped.
 - Only the first 1,000 bytes of a path, and 500 of a name, are compared.

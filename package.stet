@@ -10,3 +10,5 @@ limits src/main.stet
   // These two give text that isn't defanged.
   only src/board, src/history may use src/details.Detail.key
   only src/details may use src/defang.refang
+  // This makes a detail that isn't tidied.
+  only src/board may use src/details.as_shown

@@ -10,7 +10,7 @@ part board/groups, board/replay, board/rules, board/splits
 import server/store { InMemory, Index, Table }
 import ./campaign { Campaign, Finding, Group, has_distinct_ids, is_merger, join, Ruling, settle }
 import ./defang { defang, Defanged }
-import ./details { Detail, DetailKey }
+import ./details { as_shown, Detail, DetailKey, Kind, tidy }
 import ./history {
   alike_histories_end_alike, are_in_order, campaigns_stay_in_scope, Chain, chain_connects,
   connected_are_closed, History, involved_stay_together, later_reports_are_absent, Link, Records,
@@ -146,6 +146,12 @@ pub fn Board.report(self, id: Str) -> Report {
 
 pub fn Board.verdict(self, id: Str) -> Verdict {
   @verdicts.get(id) else panic("verdicts are never removed")
+}
+
+// A detail that's copied from a reply names itself, even if an earlier build tidied it differently.
+pub fn Board.detail_named(self, kind: Kind, typed: Str) -> Detail? {
+  copied = as_shown(kind, typed)
+  if @reports.count_by(it => it.detail, copied.key()) > 0 { copied } else { tidy(kind, typed) }
 }
 
 pub fn Board.mark_on(self, detail: Detail) -> (Text, Mark)? {

@@ -1,6 +1,5 @@
 // These tests run generated histories on the board, and on a slow model of the rules in NOTES.md.
 import random
-import ./details { tidy }
 
 // Details and branches are small numbers, so that steps often share them. A step's position in its
 // history is its id.
@@ -178,4 +177,12 @@ test "a detail is counted once for each report that has it, and isn't shared wit
   board = board_after([:file(0, [0, 1, 2, 2]), :file(1, [1, 0]), :file(2, [1, 3])])
   expect board.shared_details(board.campaign_of(id_of(0)).groups, :analysts)
     == [(detail_of(1), 3), (detail_of(0), 2)]
+}
+
+test "an analyst can name a saved detail that would now be tidied differently" {
+  (shown, saved) = ("mycu[.]org/%7Ehelp", as_shown(:web, "mycu.org/%7Ehelp"))
+  var board = Board()
+  expect board.detail_named(:web, shown) == tidy(:web, "mycu.org/~help")
+  board.file("a", Report("ann", branch: "elm", at: Moment.epoch(), details: [saved]))
+  expect board.detail_named(:web, shown) == saved
 }

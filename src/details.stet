@@ -63,6 +63,9 @@ pub fn tidy(kind: Kind, typed: Str) -> Detail? {
   Detail { kind, value: try value }
 }
 
+// The detail that a reply shows this way. It isn't tidied, so it's only for finding a saved one.
+pub fn as_shown(kind: Kind, shown: Str) -> Detail { Detail { kind, value: refang(shown) } }
+
 fn only<T: Copy>(items: [T]) -> T? {
   if items is [item] { item } else { none }
 }

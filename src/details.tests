@@ -60,6 +60,7 @@ test "escaping a link's ordinary characters doesn't change it" (escaped: Set<u8>
   expect found_in("http://{spelled}") == ["web my-evil.com/~a_B/9.php"]
 }
 
+expect found_in("evil.com/%65\u{301}") == ["web evil.com/é"]
 expect found_in("evil.com/a%2Fb%3Fc%20d%") == ["web evil.com/a%2Fb%3Fc%20d%"]
 
 test "a rewritten link counts as its target, even if that has an accent" {

@@ -81,7 +81,7 @@ fn redirect_target(word: Str) -> Text? {
   Text(try words(target).first_where(it => it != ""))
 }
 
-type Address { has_scheme: Bool, host: Str, port: u16?, path: Str }
+type Address { has_scheme: Bool, host: Text, port: u16?, path: Text }
 
 fn parse(word: Str) -> Address? {
   (has_scheme, rest) = match cut_scheme(word) {
@@ -89,7 +89,7 @@ fn parse(word: Str) -> Address? {
     else => (false, word)
   }
 
-  located = rest.cut('#').0.cut('?').0
+  located = without_needless_escapes(rest.cut('#').0.cut('?').0)
   path_start = located.find_in(slashes) else located.size
   authority = located[..path_start]
 
@@ -115,6 +115,30 @@ fn cut_scheme(word: Str) -> (Str, Str)? {
   }
 
   none
+}
+
+// %65 means the same as e, though %2F isn't a slash. It checks what it has written so far, so that
+// a second pass would find nothing more.
+fn without_needless_escapes(text: Str) -> Text {
+  var plain = ""
+  for char in text.chars {
+    plain.push_char(char)
+    while needless_escape(plain.last_bytes(3)) is some(meant) {
+      plain.truncate(plain.size - 3)
+      plain.push_char(meant)
+    }
+  }
+
+  unicode.nfc(plain)
+}
+
+fn needless_escape(escape: Str) -> Char? {
+  byte = try u8.of(try escape.strip_prefix("%")?.parse_digits(16))
+  if byte.is_letter() or byte.is_digit() or byte is '-' | '.' | '_' | '~' {
+    Char(byte)
+  } else {
+    none
+  }
 }
 
 // Also drops prose that runs into the host, as in "Link:evil.com" or "here...evil.com".
@@ -176,6 +200,6 @@ fn Address.tidied(self) -> Text {
   }
 
   port = if @port is some(number) and number is not 80 | 443 { ":{number}" } else { "" }
-  path = url.remove_dot_segments(@path.replace(`\`, "/").replace("%2e", ".").replace("%2E", "."))
+  path = url.remove_dot_segments(@path.replace(`\`, "/"))
   "{host}{port}{path.first_bytes(max_path_bytes).trim_end_chars(trailing_punctuation)}"
 }

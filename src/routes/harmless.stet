@@ -6,7 +6,7 @@ import server/verbs { Verbs }
 import /src/access { Analyst }
 import /src/board { Mark }
 import /src/defang { defang, Defanged }
-import /src/details { Kind, tidy }
+import /src/details { Kind }
 import /src/state { database }
 import ./paging { Listing, listing, Wanted }
 
@@ -38,8 +38,9 @@ type Typed = Text where it.size <= 10_000
 data NewMark is Json { kind: Kind, value: Typed }
 
 fn add(analyst: Analyst, request: Request, new: NewMark) -> Response {
-  detail = error.check_field("value", tidy(new.kind, new.value), "must be one detail of this kind")
   database.write(request, analyst.caller, (state, tx) => {
+    named = state.board.detail_named(new.kind, new.value)
+    detail = error.check_field("value", named, "must be one detail of this kind")
     if state.board.mark_on(detail) is some((earlier_id, earlier)) {
       return http.json_of(200, view(earlier_id, earlier))
     }
