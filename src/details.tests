@@ -89,6 +89,10 @@ test "however an email is forwarded, its links give the same details" (hops: Lis
   expect found_in(rewritten) == found_in(link)
 }
 
+test "a number after an @ isn't taken for an email address" {
+  expect found_in("Call us @800-555-0100") == ["phone +18005550100"]
+}
+
 test "a sender may be a name, a short code or a phone number" {
   expect found_in("Hi", " CAFÉ  Pay ") == ["sender café pay"]
   expect found_in("Hi", "22395") == ["sender 22395"]

@@ -18,6 +18,10 @@ test "every spelling of an international number gives the same result" {
   expect find_all("Call {spelling} 24 hours a day.") == ["+442079460958"]
 }
 
+test "a short international number doesn't take in the number after it" {
+  expect find_all("Call +33 1 23 45 67 89 24 hours a day.") == ["+33123456789"]
+}
+
 test "other numbers aren't taken for phone numbers" {
   other = each(
     "4111 1111 1111 1111",
