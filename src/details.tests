@@ -93,6 +93,27 @@ test "a number after an @ isn't taken for an email address" {
   expect found_in("Call us @800-555-0100") == ["phone +18005550100"]
 }
 
+test "a phone number is the same in any sentence" {
+  (spelling, number) = each(
+    ("800-555-0100", "+18005550100"),
+    ("1 (800) - 555 - 0100", "+18005550100"),
+    ("800—555—0100", "+18005550100"),
+    ("+65 6123 4567", "+6561234567"),
+    ("+7 495 123-45-67", "+74951234567"),
+    ("+61 2 9876 5432", "+61298765432"),
+    ("+37251234567", "+37251234567"),
+    ("011442079460958", "+442079460958"),
+    ("+86 138 0013 8000", "+8613800138000"),
+    ("+234 803 123 4567", "+2348031234567"),
+  )
+  before = each("", "Call ", "Call us @", "us@", "tel:", "Press 2 or ")
+  after = each("", ".", " 24/7", ". 2 days left", " (9 to 5)", " - 365 days")
+  expect found_in("{before}{spelling}{after}") == ["phone {number}"]
+}
+
+// Some banks' routing numbers begin with 011.
+expect found_in("011401533 1234567 8005550100@vtext.com a@8005550100.com").is_empty()
+
 test "a sender may be a name, a short code or a phone number" {
   expect found_in("Hi", " CAFÉ  Pay ") == ["sender café pay"]
   expect found_in("Hi", "22395") == ["sender 22395"]
