@@ -27,7 +27,7 @@
 - A report counts for the branch where its reporter worked when they filed it. The first admin starts at `head-office`.
 - A warning or a campaign lists the 100 commonest details that two or more of its reports have, leaving out harmless ones. A warning also leaves out those that just one of its reporters pasted.
 - A disputed campaign has a warning for each side that had one, so a page of warnings can be longer than its `limit`.
-- A phone number needs its area code. Seven digits alone, and letters as in 1-800-FLOWERS, aren't extracted.
+- A phone number needs its area code. Seven digits alone, and letters as in 1-800-FLOWERS, aren't extracted. A space ends an international number once it has 12 digits, or 10 or 11 in 21 countries whose numbers are shorter. So a short number from elsewhere can take in one that directly follows it.
 - A web address loses its scheme, `www.`, user name, usual port, query and fragment. Escapes of ASCII letters, digits and `-._~` are decoded, but other escapes and `xn--` names aren't. An address ends at a space, a bracket, a comma or a semicolon. A link that Outlook or Gmail rewrote counts as its target, through up to ten rewritings, and as nothing if its target can't be read. A bare name, with no scheme, `www.` or path, counts only if it's an IP address or ends in two letters or a common ending such as `.com`.
 - A mark covers one exact address, and not the other pages on its host.
 - Senders come from the `sender` field, and from `From:`, `Sender:` and `Reply-To:` lines. A name and its email address are separate details, and other email addresses link nothing. Names ignore case and punctuation, and placeholders such as "Unknown" are dropped.

@@ -79,9 +79,14 @@ fn without_addresses(text: Str) -> Text {
     if word == "" { continue }
     (gap, after) = rest.cut_text(word)
     kept.add(gap)
-    kept.add(if word.has('@') or web_addresses.is_link(word) { "\n" } else { word })
+    kept.add(if is_email(word) or web_addresses.is_link(word) { "\n" } else { word })
     rest = after else panic("a text has its own words, in order")
   }
 
   kept
+}
+
+// "Call us @800-555-0100" has no email address, since no name follows its @.
+fn is_email(word: Str) -> Bool {
+  word.cut_last('@').1 is some(domain) and domain.char_list().any(unicode.is_letter)
 }

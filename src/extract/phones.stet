@@ -3,8 +3,19 @@
 const min_international_digits = 8
 const max_international_digits = 15
 
+// Countries whose numbers have at most this many digits, counting the code.
+const ten_digit_codes = "45 47 53 65"
+const eleven_digit_codes = "7 27 31 32 33 34 36 40 41 46 48 51 56 61 66 94 852"
+
 // Past this many digits, a space is taken to end an international number, as in "… 0958 24 hours".
-const usual_international_digits = 12
+fn usual_length(digits: Str) -> Int {
+  if ten_digit_codes.words().any(code => digits.starts_with(code)) { return 10 }
+  if eleven_digit_codes.words().any(code => digits.starts_with(code)) { return 11 }
+  12
+}
+
+// With this many digits and no separator, an international number is taken to be whole.
+const unbroken_digits = 10
 
 // A run of digits, and the text between it and the run before.
 type Run { gap: Str, digits: Str }
@@ -40,7 +51,7 @@ fn digit_runs(text: Str) -> List<Run> {
 
 // Whether only a separator, such as "-" or ") ", parts this run from the one before.
 fn Run.continues_number(self) -> Bool {
-  @gap.size <= 3 and @gap.bytes.all(byte => byte is ' ' | '-' | '.' | '(' | ')')
+  @gap.size <= 4 and @gap.char_list().all(char => char is ' ' | '-' | '—' | '.' | '(' | ')')
 }
 
 // Reads the number that begins at the first run, and says how many runs it takes up.
@@ -50,8 +61,10 @@ fn read_number(runs: [Run]) -> (Text, Int)? {
   // as in INV8005550100
   if first.gap.bytes.last() is some(byte) and byte.is_letter() { return none }
 
-  // 011 is how a North American dials "+".
-  is_international = first.gap.ends_with("+") or first.digits == "011"
+  // 011 is how a North American dials "+", but it also begins zip codes and routing numbers.
+  is_international = first.gap.ends_with("+")
+    or (first.digits.strip_prefix("011") is some(rest)
+      and (rest == "" or rest.size >= unbroken_digits))
   if is_international and not first.digits.starts_with("1") {
     read_international(runs)
   } else {
@@ -77,10 +90,12 @@ fn read_international(runs: [Run]) -> (Text, Int)? {
   var digits = "", runs_used = 0
   for at, run in runs {
     if at > 0 and not run.continues_number() { break }
-    if digits.size >= usual_international_digits and run.gap.has(' ') { break }
-    if digits.size + run.digits.size > max_international_digits { break }
-    if at > 0 or run.digits != "011" { digits.add(run.digits) }
+    if digits.size >= usual_length(digits) and run.gap.has(' ') { break }
+    added = if at == 0 { run.digits.trim_prefix("011") } else { run.digits }
+    if digits.size + added.size > max_international_digits { break }
+    digits.add(added)
     runs_used += 1
+    if added.size >= unbroken_digits { break }
   }
 
   if digits.size < min_international_digits or digits[0] < '2' { return none }
