@@ -122,6 +122,11 @@ test "a sender may be a name, a short code or a phone number" {
   expect found_in("Hi", each("", "???", "Unknown", "N/A", "No Caller ID")).is_empty()
 }
 
+test "a sender's name keeps its digits beside a phone number, and can be marked that way" {
+  expect found_in("Hi", "1st Bank 800-555-0100") == ["sender 1st bank", "phone +18005550100"]
+  expect tidy(:sender, "1st Bank 800-555-0100")?.value == "1st bank"
+}
+
 test "what an analyst types has to be exactly one detail" {
   expect tidy(:phone, " 800.555.0100 ")?.value == "+18005550100"
   expect tidy(:web, "https://www.MyCU.org/")?.value == "mycu.org"
