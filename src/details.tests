@@ -127,6 +127,27 @@ test "a sender's name keeps its digits beside a phone number, and can be marked 
   expect tidy(:sender, "1st Bank 800-555-0100")?.value == "1st bank"
 }
 
+test "a name is the same whatever number is beside it" {
+  name = each("1st Bank", "Microsoft 365", "Help @ MyCU", "22395", "Unknown", "")
+  number = each("<800-555-0100>", "+1 (800) 555-0100", "+44 (0)20 7946 0958")
+  sender = each("{name} {number}", "{number}, {name}")
+  expect found_in("Hi", sender) == found_in("Hi", name) + found_in(number)
+}
+
+test "marking what a reporter pasted names the detail that they got" {
+  (kind, core) = each(
+    (Kind.sender, "MyCU"),
+    (:sender, "Help @ MyCU"),
+    (:sender, "MyCU 800-555-0100"),
+    (:sender, "800-555-0100"),
+    (:sender, "Desk@MyCU.org"),
+    (:web, "https://MyCU.org/a"),
+    (:phone, "800-555-0100"),
+  )
+  pasted = each("*", "<*>", "(*)", `"*"`, " *.", "*,").replace("*", core)
+  expect tidy(kind, pasted) == only(extract("Hi", pasted).filter(detail => detail.kind == kind))
+}
+
 test "what an analyst types has to be exactly one detail" {
   expect tidy(:phone, " 800.555.0100 ")?.value == "+18005550100"
   expect tidy(:web, "https://www.MyCU.org/")?.value == "mycu.org"
