@@ -56,8 +56,8 @@ pub fn tidy(kind: Kind, typed: Str) -> Detail? {
   text = Text(unicode.trim(undisguised(typed)))
   value = match kind {
     :phone => only(phones.find_all(text))
-    :web => web_addresses.tidy(try only(web_addresses.words(text)))
-    :sender => senders.tidy(text)
+    :web => web_addresses.tidy(try only(web_addresses.words(text).filter(word => word != "")))
+    :sender => if senders.is_tidy(text) { text } else { only(senders.find_all(text)) }
   }
 
   Detail { kind, value: try value }

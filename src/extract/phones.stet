@@ -20,25 +20,32 @@ const unbroken_digits = 10
 // A run of digits, and the text between it and the run before.
 type Run { gap: Str, digits: Str }
 
-pub fn find_all(text: Str) -> List<Text> {
+pub fn find_all(text: Str) -> List<Text> { separate(text).numbers }
+
+pub data Separated { numbers: List<Text>, other_text: Text }
+
+pub fn separate(text: Str) -> Separated {
   dialed = text.replace("(0)", "")  // The 0 in +44 (0)20 isn't dialed from abroad.
-  runs = digit_runs(dialed)
-  var numbers = List<Text>(), at = 0
+  (runs, tail) = digit_runs(dialed)
+  var numbers = List<Text>(), other_text = "", at = 0
   while at < runs.size {
+    other_text.add(runs[at].gap)
     if read_number(runs[at..]) is some((number, runs_used)) {
       numbers.push(number)
       at += runs_used
     } else {
+      other_text.add(runs[at].digits)
       at += 1
     }
   }
 
-  numbers
+  Separated { numbers, other_text: other_text + tail }
 }
 
 const digit = ascii_set("0123456789")
 
-fn digit_runs(text: Str) -> List<Run> {
+// Also returns the text after the last run.
+fn digit_runs(text: Str) -> (List<Run>, Str) {
   var runs = List<Run>(), rest = text
   while rest.find_in(digit) is some(start) {
     end = rest.skip(start, digit)
@@ -46,7 +53,7 @@ fn digit_runs(text: Str) -> List<Run> {
     rest = rest[end..]
   }
 
-  runs
+  (runs, rest)
 }
 
 // Whether only a separator, such as "-" or ") ", parts this run from the one before.

@@ -25,19 +25,13 @@ pub fn header_values(message: Str) -> List<Text> {
 // A scam may vary its name or its address, so `Fraud Dept <a@evil.com>` gives both, separately.
 pub fn find_all(sender: Str) -> List<Text> {
   var found = words(sender).filter_map(tidy_email)
-  var name = words(sender).filter(word => tidy_email(word) is none).join(" ")
-  if not phones.find_all(name).is_empty() {
-    name = unicode.split_where(name, unicode.is_digit).join(" ")
-  }
-
-  if tidy_name(name) is some(tidied) { found.push(tidied) }
+  name = words(sender).filter(word => tidy_email(word) is none).join(" ")
+  if tidy_name(phones.separate(name).other_text) is some(tidied) { found.push(tidied) }
   found
 }
 
-// Tidies one name, or one email address.
-pub fn tidy(sender: Str) -> Text? {
-  if sender.has('@') { tidy_email(sender) } else { tidy_name(sender) }
-}
+// Whether this is a name or an email address in the form that `find_all` gives.
+pub fn is_tidy(sender: Str) -> Bool { (tidy_email(sender) else tidy_name(sender)) == sender }
 
 fn tidy_email(word: Str) -> Text? {
   lowered = unicode.name_key(word)
