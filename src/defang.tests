@@ -6,6 +6,10 @@ expect defang("evil.\u{200b}com") == "evil[.]\u{200b}com"
 expect defang("Note: call by 10:30... Thanks.") == "Note: call by 10:30... Thanks."
 expect refang("hxxp[://]a(.)b[dot]c") == "hxxp://a.b.c"
 
+test "an address with no dots or slashes is defanged too" {
+  expect defang("http:3232235777") == "http[:]3232235777"
+}
+
 test "defanging twice changes nothing more" (text: Text) {
   expect defang(Text(defang(text))) == defang(text)
 }
