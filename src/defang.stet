@@ -49,6 +49,13 @@ pub proof fn has_no_link(text: Defanged) {
     not (chars[at - 1] == ':' and chars[at] is '/' | '\\')
       and not (chars[at - 1] == '.' and chars[at] is 'a'..='z' | 'A'..='Z' | '0'..='9')
   }
+
+  // Browsers don't need the slashes after a scheme.
+  claim every at in 2..chars.size {
+    not (chars[at - 2] is 'a'..='z' | 'A'..='Z'
+      and chars[at - 1] == ':'
+      and chars[at] is 'a'..='z' | 'A'..='Z' | '0'..='9' | '%')
+  }
 }
 
 // Undoes `defang`, and the other common ways to disarm a dot, so that pasted copies still match.
