@@ -61,7 +61,7 @@ All reports are kept in memory, and an employee who uses up their quota takes ab
 - No route alters or removes a report or a verdict, or files a report under someone else's account.
 
 **Proved about replies,** or enforced by the compiler
-- Defanged text has no `:/`, and no dot before an ASCII letter or digit.
+- Defanged text has no `:/`, no colon between an ASCII letter and a letter or digit, and no dot before an ASCII letter or digit.
 - A route can only read a saved message, sender, detail or advice in its defanged form. The function that words refusals defangs them too.
 - A report's message and its list of details can only be read for its reporter, an analyst or an admin.
 - Each detail that a warning or a campaign lists is in two different reports, and each in a warning was reported by two different employees. The board never offers a harmless one for that list.

@@ -12,13 +12,13 @@ fn is_dot(char: Char) -> Bool {
 }
 
 // Whether `char` could join two parts of an address. The colon in 10:30 doesn't.
-fn is_joint(char: Char, next: Char) -> Bool {
+fn is_joint(previous: Char?, char: Char, next: Char) -> Bool {
   if is_dot(next) or next is ' ' | '\t' | '\r' | '\n' | '[' | ']' | ')' | '"' | ',' { return false }
-  is_dot(char) or (char == ':' and next is not '0'..='9')
+  is_dot(char) or (char == ':' and not (previous is some('0'..='9') and next is '0'..='9'))
 }
 
 fn is_inert(chars: [Char]) -> Bool {
-  every at in 1..chars.size { not is_joint(chars[at - 1], chars[at]) }
+  every at in 1..chars.size { not is_joint(chars.get(at - 2), chars[at - 1], chars[at]) }
 }
 
 pub fn defang(text: Str) -> Defanged {
@@ -30,10 +30,12 @@ pub fn defang(text: Str) -> Defanged {
     // What's been written has no joint, and the next character won't make one.
     invariant is_inert(shown.char_list())
     invariant if shown.char_list().last() is some(last) and at < chars.size {
-      not is_joint(last, chars[at])
+      not is_joint(shown.char_list().get(shown.char_list().size - 2), last, chars[at])
     }
 
-    is_bracketed = at + 1 < chars.size and is_joint(char, chars[at + 1])
+    invariant if chars.get(at - 1) is some('0'..='9') { shown.char_list().last() == chars[at - 1] }
+
+    is_bracketed = at + 1 < chars.size and is_joint(chars.get(at - 1), char, chars[at + 1])
     if is_bracketed { shown.push_char('[') }
     shown.push_char(char)
     if is_bracketed { shown.push_char(']') }
