@@ -107,7 +107,7 @@ test "a phone number is the same in any sentence" {
     ("+234 803 123 4567", "+2348031234567"),
   )
   before = each("", "Call ", "Call us @", "us@", "tel:", "Press 2 or ")
-  after = each("", ".", " 24/7", ". 2 days left", " (9 to 5)", " - 365 days")
+  after = each("", ".", " 24/7", ". 2 days left", " (9 to 5)", " - 365 days", "—24 hours")
   expect found_in("{before}{spelling}{after}") == ["phone {number}"]
 }
 

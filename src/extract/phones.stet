@@ -97,7 +97,7 @@ fn read_international(runs: [Run]) -> (Text, Int)? {
   var digits = "", runs_used = 0
   for at, run in runs {
     if at > 0 and not run.continues_number() { break }
-    if digits.size >= usual_length(digits) and run.gap.has(' ') { break }
+    if digits.size >= usual_length(digits) and (run.gap.has(' ') or run.gap.contains("—")) { break }
     added = if at == 0 { run.digits.trim_prefix("011") } else { run.digits }
     if digits.size + added.size > max_international_digits { break }
     digits.add(added)
