@@ -390,7 +390,8 @@ fn report_judge_and_mark(analyst: TestClient, examined: Str) -> List<scenarios.R
   ]
 }
 
-test "other reporters can't tell what a detail is, if only one report has it" with scenarios {
+test "other reporters can't tell what a detail is, if only one teller has pasted it"
+    with scenarios {
   set_time_limit(120s)
   two_worlds.run(with_server, worlds => {
     (ann, bo, cy) = (hire("ann", "elm"), hire("bo", "oak"), hire("cy", "pine"))
@@ -398,22 +399,29 @@ test "other reporters can't tell what a detail is, if only one report has it" wi
     _ = worlds.secretly_either(
       owner: ann,
       outsiders: [bo, cy, anonymous()],
-      () => try_report(ann, "From: Mrs Smith\nevil.com smith.org 212-555-0123 (212) 555-0123"),
-      () => try_report(ann, "evil.com"),
+      () => paste_twice(ann, "From: Mrs Smith\nevil.com smith.org 212-555-0123 (212) 555-0123"),
+      () => paste_twice(ann, "evil.com"),
     )
     _ = report(cy, "evil.com")
-    expect bo.get("/warnings").int_at("items.0.reports") == 3
+    expect bo.get("/warnings").int_at("items.0.reports") == 4
     worlds.also_get(["/warnings?limit=1", "/reports?limit=1"])
   })
+}
+
+fn paste_twice(reporter: TestClient, message: Str) -> scenarios.Reply {
+  _ = report(reporter, message)
+  try_report(reporter, message)
 }
 
 // The searches below treat each reporter as a customer, whose data other reporters mustn't reach.
 fn set_up_reporter(name: Str) -> Customer {
   (reporter, spare) = (hire(name), log_in(name))
   _ = report(reporter, "Dear {name}, pay at evil.com/{name}")
+  boss = log_in("boss")
+  expect mark_harmless(boss, "sender", "MyCU").status() is 200 | 201
   Customer {
     people: [reporter],
-    staff: [log_in("boss")],
+    staff: [boss],
     staff_only: ["/employees/*", "/campaigns/*", "/harmless/*", "/reports/:id/verdicts"],
     leavers: [(spare, spare.new_request("POST", "/logout", ""))],
   }
