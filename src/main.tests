@@ -130,6 +130,18 @@ test "a verdict reaches everyone in the campaign, including those who report it 
   })
 }
 
+test "a verdict and a mark each name the analyst who made them" with scenarios {
+  with_server(() => {
+    (ida, joe) = (hire("ida", role: "analyst"), hire("joe", role: "analyst"))
+    id = report(joe, "evil.com mycu.org")
+    _ = judge(ida, id, "scam")
+    _ = mark_harmless(ida, "web", "mycu.org")
+    author = ida.get("/me").text_at("id")
+    expect joe.get("/campaigns/{id}").text_at("standing.0.analyst") == author
+    expect joe.get("/harmless").text_at("items.0.analyst") == author
+  })
+}
+
 test "opposite verdicts wait for an analyst, and neither spreads meanwhile" with scenarios {
   with_server(() => {
     (ann, ida) = (hire("ann"), hire("ida", role: "analyst"))
