@@ -7,6 +7,10 @@
 - **Should "legitimate" spread as "scam" does?** It does. So a scam that quotes the credit union's real number inherits the verdict on a real notice with that number. Analysts should mark the credit union's own details harmless from the start.
 - **When are two web addresses the same?** When their host and path are. The query is ignored, since scams vary it for each victim. A host alone isn't enough, since unrelated messages share link shorteners.
 - **Is a detail safe to show once two employees have reported it?** It's shown in warnings. So a member's own number could reach one if two tellers paste that member's message, unless an analyst marks it harmless.
+- **May a reporter learn that someone else has reported a detail?** They can: if they file a guess, such as a member's number, the reply shows its campaign's size and branches. Hiding those until there's a verdict would show less.
+- **Should advice be checked for members' details?** It isn't, and a warning shows it to everyone.
+- **Is 100 MB of reports enough for one employee?** That limit isn't in the spec, and never resets. Reports can't be removed, so without it one account could fill the server's memory.
+- **Should a link run on past a comma or a semicolon?** It doesn't, since those usually part it from prose. So `https://mycu.org;x@evil.com` is read as mycu.org, though a browser would go to evil.com.
 - **Where is the credit union?** In North America: a number with no country code is read as +1.
 
 ## Rules that must always hold
@@ -28,9 +32,10 @@
 - A warning or a campaign lists the 100 commonest details that two or more of its reports have, leaving out harmless ones. A warning also leaves out those that just one of its reporters pasted.
 - A disputed campaign has a warning for each side that had one, so a page of warnings can be longer than its `limit`.
 - A phone number needs its area code. Seven digits alone, and letters as in 1-800-FLOWERS, aren't extracted. A space ends an international number once it has 12 digits, or 10 or 11 in 21 countries whose numbers are shorter. So a short number from elsewhere can take in one that directly follows it.
-- A web address loses its scheme, `www.`, user name, usual port, query and fragment. Escapes of ASCII letters, digits and `-._~` are decoded, but other escapes and `xn--` names aren't. An address ends at a space, a bracket, a comma or a semicolon. A link that Outlook or Gmail rewrote counts as its target, through up to ten rewritings, and as nothing if its target can't be read. A bare name, with no scheme, `www.` or path, counts only if it's an IP address or ends in two letters or a common ending such as `.com`.
+- A web address loses its scheme, `www.`, user name, usual port, query and fragment. Escapes of ASCII letters, digits and `-._~` are decoded, but other escapes and `xn--` names aren't. A link that Outlook or Gmail rewrote counts as its target, through up to ten rewritings, and as nothing if its target can't be read. A bare name, with no scheme, `www.` or path, counts only if it's an IP address or ends in two letters or a common ending such as `.com`.
+- A report keeps the details that were found when it was filed, even if a later build would tidy them differently. Any of them can be marked by copying it from a reply.
 - A mark covers one exact address, and not the other pages on its host.
-- Senders come from the `sender` field, and from `From:`, `Sender:` and `Reply-To:` lines. A name and its email address are separate details, and other email addresses link nothing. Names ignore case and punctuation, and placeholders such as "Unknown" are dropped.
+- Senders come from the `sender` field, and from `From:`, `Sender:` and `Reply-To:` lines. The whole line counts, so an email that has lost its line breaks can give its recipient as a sender. A name and its email address are separate details, and other email addresses link nothing. Names ignore case and punctuation, and placeholders such as "Unknown" are dropped.
 - Only the first 1,000 bytes of a path, and 500 of a name, are compared.
 - Defanging covers messages, senders, details, advice and refusals, and errs on the safe side, so $1.50 is shown as $1[.]50.
 - A message may have 100,000 bytes and 500 details, a sender 1,000 bytes, and advice 10,000. An employee may file 10,000 reports, with 100 MB in all. That counts messages, senders and details, and 100 bytes more for each detail. Past either limit they get 409.

@@ -69,17 +69,19 @@ All reports are kept in memory, and an employee who uses up their quota takes ab
 **Where the proofs stop**
 - They start from the details that were extracted, and end at the records that are sent as JSON.
 - They cover calls that return. That a valid request doesn't panic, and isn't refused by its route, is only tested.
+- They don't say that a route gives the board the right branch, finding or analyst, or picks the right campaigns to list. That's only tested.
 - They trust sign-in and the store. They cover a board that this code built up from empty, and nothing checks data that an earlier build saved.
 - They don't stop a route from echoing its own request in a reply that it builds itself, or from paging by the index of details, whose cursor would hold one. No route does either.
-- They don't stop an analyst from quoting a private detail in their advice.
+- They don't stop an analyst from quoting a private detail in their advice, or a reporter from guessing one and seeing that it joins a campaign.
 
 **Checked on every change:** only an analyst posts a verdict or changes a mark, only an admin sets a branch, an employee's reports are within the quota, and each new id on the board sorts after those of earlier reports, verdicts and withdrawals.
 
 **Only tested**
 - Extracting and tidying details, and that defanging loses no text.
 - That no whole reply has a link from a report. Every route that the server has is sent links in its path, query or body, by a stranger, a reporter and an admin.
-- That other reporters' whole replies are the same whether or not one report has details of its own.
+- That other reporters' whole replies are the same whether or not one teller's reports have details of their own.
 - Listing, ordering and paging, a campaign's id, and that a list of shared details has the right ones, with the right counts.
+- How many bytes a report counts for in the quota, and that others can carry on once five tellers have used up theirs.
 - Which role may use each route, requests that race, and surviving crashes and disk faults.
 
 Generated histories are also compared, after every step, with a slow model that's separate from src/history.stet.
