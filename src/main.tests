@@ -5,8 +5,8 @@ import server/request_search
 import server/scenarios { TestClient, anonymous }
 import server/two_worlds
 import ./scenes {
-  add_employee, findings, first_admin, hire, judge, log_in, mark_harmless, report, try_judge,
-  try_log_in, try_report,
+  add_employee, findings, first_admin, hire, judge, listed, log_in, mark_harmless, report, standing,
+  try_judge, try_log_in, try_report, verdict_ids,
 }
 
 fn with_server(scene: fn()) { scenarios.run(main, settings: first_admin, scene) }
@@ -127,6 +127,77 @@ test "a verdict reaches everyone in the campaign, including those who report it 
     expect findings(bo, [linked, other]) == ["scam", "none"]
     expect try_report(bo, "evil.com").text_at("verdict.advice") == "About evil[.]com: scam"
     expect try_judge(ida, "missing", "scam").status() == 404
+  })
+}
+
+const notice = `{"sender":"MyCU","message":"Your statement is ready at https://mycu.org"}`
+const phish = `{"sender":"MyCU","message":"Locked! Go to https://mycu-help.top/fix"}`
+
+test "a phish that shares a real notice's sender waits for an analyst" with scenarios {
+  with_server(() => {
+    (ann, bob, ida) = (hire("ann"), hire("bob"), hire("ida", role: "analyst"))
+    good = ann.post("/reports", notice).text_at("id")
+    cleared = judge(ida, good, "legitimate")
+    filed = bob.post("/reports", phish)
+    bad = filed.text_at("id")
+    expect filed.json_at("verdict") == "null" and verdict_ids(ann, [good]) == [cleared]
+    expect listed(ida, "unreviewed") == [(good, 2)] and listed(ida, "legitimate").is_empty()
+    expect standing(ida, bad) == [(cleared, 1)]
+    expect try_judge(ida, bad, "scam").status() == 409
+
+    _ = mark_harmless(ida, "sender", "MyCU")
+    expect listed(ida, "legitimate") == [(good, 1)] and standing(ida, good) == [(cleared, 1)]
+    expect listed(ida, "unreviewed") == [(bad, 1)] and standing(ida, bad).is_empty()
+  })
+}
+
+test "a join doesn't clear an earlier report, but a scam verdict reaches it" with scenarios {
+  with_server(() => {
+    (ann, bob, ida) = (hire("ann"), hire("bob"), hire("ida", role: "analyst"))
+    bad = report(bob, "Go to mycu-help.top/fix")
+    good = ann.post("/reports", notice).text_at("id")
+    cleared = judge(ida, good, "legitimate")
+    reports = [bad, good, report(hire("cat"), "mycu.org or mycu-help.top/fix")]
+    expect listed(ida, "unreviewed") == [(bad, 3)]
+    expect verdict_ids(ida, reports) == ["none", cleared, "none"]
+
+    condemned = judge(ida, bad, "scam", overrules: [cleared])
+    expect verdict_ids(ida, reports) == [condemned, condemned, condemned]
+    expect try_report(hire("dan"), "See mycu.org").text_at("verdict.id") == condemned
+  })
+}
+
+test "when legitimate campaigns join, each report keeps its own verdict" with scenarios {
+  with_server(() => {
+    (ann, bob, ida) = (hire("ann"), hire("bob"), hire("ida", role: "analyst"))
+    site = ann.post("/reports", notice).text_at("id")
+    first = judge(ida, site, "legitimate")
+    call = report(bob, "Call 800-555-0100")
+    second = judge(ida, call, "legitimate")
+    reports = [site, call, report(hire("cat"), "mycu.org or 800-555-0100")]
+    expect listed(ida, "unreviewed") == [(site, 3)]
+    expect verdict_ids(ida, reports) == [first, second, "none"]
+    expect standing(ida, site) == [(first, 1), (second, 1)]
+
+    third = judge(ida, reports[2], "legitimate")
+    expect verdict_ids(ida, reports) == [third, third, third]
+    expect listed(ida, "legitimate") == [(site, 3)]
+  })
+}
+
+test "withdrawing a mark doesn't carry a legitimate verdict further" with scenarios {
+  with_server(() => {
+    (ann, bob, ida) = (hire("ann"), hire("bob"), hire("ida", role: "analyst"))
+    mark = mark_harmless(ida, "sender", "MyCU").text_at("id")
+    good = ann.post("/reports", notice).text_at("id")
+    bad = bob.post("/reports", phish).text_at("id")
+    cleared = judge(ida, good, "legitimate")
+    status = each("unreviewed", "disputed")
+    had = if status == "disputed" { judge(ida, bad, "scam") } else { "none" }
+
+    expect ida.delete("/harmless/{mark}").status() == 204
+    expect listed(ida, status) == [(good, 2)]
+    expect verdict_ids(ida, [good, bad]) == [cleared, had]
   })
 }
 

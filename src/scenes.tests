@@ -55,6 +55,30 @@ pub fn findings(reporter: TestClient, report_ids: [Text]) -> List<Text> {
   })
 }
 
+// The id of the verdict that each report's reporter gets, or "none".
+pub fn verdict_ids(viewer: TestClient, report_ids: [Text]) -> List<Text> {
+  report_ids.map(id => {
+    reply = viewer.get("/reports/{id}")
+    if reply.json_at("verdict") == "null" { "none" } else { reply.text_at("verdict.id") }
+  })
+}
+
+// The id and size of each campaign that's listed under this status.
+pub fn listed(analyst: TestClient, status: Str) -> List<(Text, Int)> {
+  reply = analyst.get("/campaigns?status={status}")
+  List.filled_by(reply.int_at("items.size"), i => {
+    (reply.text_at("items.{i}.id"), reply.int_at("items.{i}.reports"))
+  })
+}
+
+// Each of a campaign's standing verdicts, and how many reports have it.
+pub fn standing(analyst: TestClient, report_id: Str) -> List<(Text, Int)> {
+  reply = analyst.get("/campaigns/{report_id}")
+  List.filled_by(reply.int_at("standing.size"), i => {
+    (reply.text_at("standing.{i}.verdict.id"), reply.int_at("standing.{i}.reports"))
+  })
+}
+
 pub fn mark_harmless(analyst: TestClient, kind: Str, value: Str) -> Reply {
   analyst.post("/harmless", json.object().put("kind", kind).put("value", value).finish())
 }
