@@ -13,8 +13,8 @@ import ./defang { defang, Defanged }
 import ./details { as_shown, Detail, DetailKey, Kind, tidy }
 import ./history {
   alike_histories_end_alike, are_in_order, campaigns_stay_in_scope, Chain, chain_connects,
-  connected_are_closed, History, involved_stay_together, later_reports_are_absent, Link, Records,
-  Scope,
+  connected_are_closed, History, involved_stay_together, later_reports_are_absent,
+  legitimate_never_spreads, Link, Records, Scope,
 }
 
 // A detail may be a member's own number, so routes read these through access.stet.
@@ -330,6 +330,15 @@ pub spec fn Board.holds_back_opposites(self, was: Board) -> Bool {
   }
 }
 
+// Nobody has gained or lost a legitimate verdict, or had theirs replaced by another.
+pub spec fn Board.clears_the_same_reports(self, was: Board) -> Bool {
+  every report: Text {
+    if @ruling_of(report)?.finding == :legitimate or was.ruling_of(report)?.finding == :legitimate {
+      @ruling_of(report) == was.ruling_of(report)
+    }
+  }
+}
+
 // A split replays events in the order of their ids, so that has to be the order they came in.
 pub fn Board.is_newest(self, id: Str) -> Bool {
   claim if result { are_all_before(@records(), id) }
@@ -343,6 +352,7 @@ pub fn Board.file(edit self, id: Str, take report: Report) {
   require @is_newest(id)
   claim @reports.row(id) == report
   claim if (old self).is_valid() { @is_valid() and @holds_back_opposites(old self) }
+  claim if (old self).is_valid() { @clears_the_same_reports(old self) }
 
   @reports.insert(id, report)
   @apply_new(Event { id, action: :filed }, proof_only(old self))
@@ -421,6 +431,7 @@ pub fn Board.withdraw_mark(edit self, id: Str, mark: Str) {
   require @is_newest(id)
   claim @marks.row(mark) is none
   claim if (old self).is_valid() { @is_valid() and @holds_back_opposites(old self) }
+  claim if (old self).is_valid() { @clears_the_same_reports(old self) }
 
   Mark { detail, .. } = @marks.get(mark) else panic("only a mark that exists is withdrawn")
   @marks.remove(mark)
@@ -508,7 +519,9 @@ fn Board.apply_new(edit self, event: Event, was: ProofOnly<Board>) {
   proved require if was.is_valid() { @has_recorded(was, event) }
   claim @has_applied(old self, event)
   claim if was.is_valid() { @is_valid() and (old self).is_ready_for(event) }
-  claim if was.is_valid() and event.action != :judged { @holds_back_opposites(was) }
+  claim if was.is_valid() and event.action != :judged {
+    @holds_back_opposites(was) and @clears_the_same_reports(was)
+  }
 
   @apply(event)
   proof if was.is_valid() { new_event_keeps_valid(was, old self, self, event) }

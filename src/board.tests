@@ -1,5 +1,6 @@
 // These tests run generated histories on the board, and on a slow model of the rules in NOTES.md.
 import random
+import ./campaign { Status }
 
 // Details and branches are small numbers, so that steps often share them. A step's position in its
 // history is its id.
@@ -56,7 +57,7 @@ data Outcome {
   campaign: Text,
   reports: Int,
   branches: Int,
-  is_disputed: Bool,
+  status: Status,
   verdict: Text?,
   is_in_warning: Bool,
 }
@@ -71,7 +72,7 @@ fn Board.outcomes(self) -> List<Outcome> {
       campaign: found.id(),
       reports: found.reports(),
       branches: found.branches().size,
-      is_disputed: found.status() == :disputed,
+      status: found.status(),
       verdict: @ruling_for(id)?.verdict,
       is_in_warning: warned.has(id),
     }
@@ -103,6 +104,12 @@ fn are_opposed(history: [Step], fellows: [Sighting]) -> Bool {
   fellows.any(it => says(history, it, :scam)) and fellows.any(it => says(history, it, :legitimate))
 }
 
+fn model_status(history: [Step], fellows: [Sighting]) -> Status {
+  if are_opposed(history, fellows) { return :disputed }
+  if fellows.all(it => says(history, it, :scam)) { return :scam }
+  if fellows.all(it => says(history, it, :legitimate)) { :legitimate } else { :unreviewed }
+}
+
 fn branch_count(sightings: [Sighting]) -> Int { Set.of(sightings.map(it => it.branch)).size }
 
 fn model_outcomes(history: [Step]) -> List<Outcome> {
@@ -121,7 +128,7 @@ fn model_outcomes(history: [Step]) -> List<Outcome> {
       fellows = earlier.filter(it => it.campaign == sighting.campaign)
       if step is :judge(report, _) and fellows.any(it => it.id == report) {
         sighting.verdict = now
-      } else if not are_opposed(history, fellows) {
+      } else if fellows.any(it => says(history, it, :scam)) and not are_opposed(history, fellows) {
         sighting.verdict = fellows.filter_map(it => it.verdict).max()
       }
     }
@@ -133,7 +140,7 @@ fn model_outcomes(history: [Step]) -> List<Outcome> {
       campaign: id_of(sighting.campaign),
       reports: fellows.size,
       branches: branch_count(fellows),
-      is_disputed: are_opposed(history, fellows),
+      status: model_status(history, fellows),
       verdict: sighting.verdict.map(id_of),
       is_in_warning: says(history, sighting, :scam)
         and branch_count(fellows.filter(it => it.verdict == sighting.verdict)) >= 3,
@@ -147,6 +154,36 @@ test "the board agrees with the model after every step" (seed: Int) {
   for at, step in history {
     board.take_step(at, step)
     expect board.outcomes() == model_outcomes(history[..at + 1])
+  }
+}
+
+// This goes by what the board showed at the time, so a later split can't excuse anything.
+test "a report is only legitimate if it was in the campaign when an analyst said so" (seed: Int) {
+  var board = Board(), covered = Set<(Text, Text)>()
+  for at, step in random_history(seed) {
+    if step is :judge(examined, _) {
+      for report in board.reports_in(board.campaign_of(id_of(examined)).groups) {
+        covered.add((id_of(at), report))
+      }
+    }
+
+    board.take_step(at, step)
+    for report in board.reports.all().keys() {
+      if board.ruling_for(report) is some(Ruling { verdict, finding: :legitimate }) {
+        expect covered.has((verdict, report))
+      }
+    }
+  }
+}
+
+test "a report with no verdict is always in one of the analysts' queues" (seed: Int) {
+  var board = Board()
+  for at, step in random_history(seed) {
+    board.take_step(at, step)
+    queued = ["unreviewed", "disputed"]
+      .flat_map(status => board.campaigns.all_by(it => it.status).under(status).values())
+      .flat_map(it => board.reports_in(it.groups))
+    expect board.reports.all().keys().all(id => board.ruling_for(id) is not none or queued.has(id))
   }
 }
 

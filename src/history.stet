@@ -131,6 +131,14 @@ pub spec fn Records.gets(self, events: [Event], report: Text, ruling: Ruling) ->
   }
 }
 
+// Whether the report was in the campaign that this verdict was posted on, at that moment.
+pub spec fn Records.was_covered(self, events: [Event], report: Text, ruling: Ruling) -> Bool {
+  event = events.last() else return false
+  past = events[..events.size - 1]
+  @was_covered(past, report, ruling)
+    or (@ruling_in(event) == ruling and @reaches(past, event, report))
+}
+
 // Whether two reports count toward the same warning. Only a dispute keeps a campaign's apart.
 pub spec fn Records.share_group(self, events: [Event], one: Text, other: Text) -> Bool {
   event = events.last() else return false

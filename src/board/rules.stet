@@ -32,6 +32,18 @@ pub proof fn campaigns_are_chains(board: Board, one: Text, other: Text) {
   }
 }
 
+// A report is only called legitimate if it was in the campaign when that verdict was posted.
+pub proof fn legitimate_only_if_covered(board: Board, events: [Event], report: Text) {
+  require board.follows(events)
+  claim if board.ruling_of(report) is some(ruling) and ruling.finding == :legitimate {
+    board.records().was_covered(events, report, ruling)
+  }
+
+  if board.ruling_of(report) is some(ruling) and ruling.finding == :legitimate {
+    legitimate_never_spreads(board.records(), events, report, ruling)
+  }
+}
+
 // A warning is made from a group, so this is what makes its verdict, count and branches true.
 pub proof fn groups_match_their_reports(board: Board, key: Text) {
   require board.is_valid()

@@ -72,6 +72,19 @@ pub proof fn later_reports_are_absent(records: Records, events: [Event], id: Tex
   }
 }
 
+pub proof fn legitimate_never_spreads(
+  records: Records,
+  events: [Event],
+  report: Text,
+  ruling: Ruling,
+) {
+  require records.gets(events, report, ruling), ruling.finding == :legitimate
+  claim records.was_covered(events, report, ruling)
+
+  past = events[..events.size - 1]
+  if records.gets(past, report, ruling) { legitimate_never_spreads(records, past, report, ruling) }
+}
+
 // The event that first links two reports by a detail that they share.
 pub spec fn Records.linking_event(self, one: Text, other: Text, detail: Detail) -> Event {
   claim if @has_detail(one, detail) and @has_detail(other, detail) and not @is_harmless(detail) {
