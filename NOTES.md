@@ -4,7 +4,6 @@
 - **How many branches are "several"?** Three, for now.
 - **Which piece of a split campaign keeps the verdict?** An analyst posts a verdict on the report that they examined, and it stays with that report's piece. The other pieces get what they'd have had without the link, which may be no verdict.
 - **What do people see while opposite verdicts wait for an analyst?** Whoever had a verdict keeps it, and a warning that was up stays up, so that one odd report can't silence it. Everyone else gets no verdict, even if their report matches only one side.
-- **Should "legitimate" spread as "scam" does?** It does. So a scam that quotes the credit union's real number inherits the verdict on a real notice with that number. Analysts should mark the credit union's own details harmless from the start.
 - **When are two web addresses the same?** When their host and path are. The query is ignored, since scams vary it for each victim. A host alone isn't enough, since unrelated messages share link shorteners.
 - **Is a detail safe to show once two employees have reported it?** It's shown in warnings. So a member's own number could reach one if two tellers paste that member's message, unless an analyst marks it harmless.
 - **May a reporter learn that someone else has reported a detail?** They can: if they file a guess, such as a member's number, the reply shows its campaign's size and branches. Hiding those until there's a verdict would show less.
@@ -16,15 +15,18 @@
 ## Rules that must always hold
 1. My report is in the same campaign as another exactly when a chain of shared details, none of them harmless, connects the two.
 2. When a detail is marked harmless, campaigns, verdicts and warnings are exactly what they'd be if it had never linked anything.
-3. I get my campaign's verdict. But when opposite verdicts meet, neither reaches anyone new until an analyst decides.
+3. I get any verdict that's posted on my campaign, and a scam verdict also reaches me if I join it later. But when opposite verdicts meet, neither reaches anyone new until an analyst decides.
 4. Every branch is warned once a confirmed scam has been reported at three branches, and about nothing else.
 5. I'm never shown a web address from a report in a form that I could click, even in a refusal.
 6. Only analysts post verdicts or mark details, and only they and I can read what I pasted. Other reporters never see a detail that only I have reported.
 7. A report or a verdict that was accepted is never lost or altered.
+8. I'm told that my message is legitimate only if my report was in the campaign when an analyst said so.
+9. A report that has no verdict is always in a campaign that's in the `unreviewed` or the `disputed` queue.
 
 ## Other rules
 - Reporters get verdicts and warnings by asking for them. Nothing is mailed or pushed, and a warning doesn't expire.
-- When campaigns whose verdicts agree are joined, everyone gets the newer verdict and its advice.
+- When scam campaigns join, everyone gets the newer verdict and its advice. When legitimate ones join, each report keeps its own.
+- A campaign is `legitimate` only when all its reports have a legitimate verdict. If some do and the rest have none, it's `unreviewed`, and `standing` lists each verdict with its count. A scam verdict has to name each of those in `overrules`.
 - A split also undoes an overruling, if only the harmless detail had brought the two verdicts together.
 - When a mark is withdrawn, its detail joins campaigns from that moment, which may start a dispute.
 - A campaign's id is its oldest report's, so a join or a split can change it. Any of its reports' ids finds it.

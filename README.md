@@ -2,7 +2,7 @@
 
 An HTTP service that links credit union employees' reports of suspicious messages into campaigns, and shares the security team's verdict with everyone who reported a piece.
 
-Staff paste in a message. The service extracts and tidies its phone numbers, web addresses and senders, and joins the reports that share one. Analysts post verdicts, settle disputes between opposite ones, and mark details as harmless. Every branch is warned once a confirmed scam has reached three branches. NOTES.md has the finer rules, and the open questions.
+Staff paste in a message. The service extracts and tidies its phone numbers, web addresses and senders, and joins the reports that share one. Analysts post verdicts, settle disputes between opposite ones, and mark details as harmless. A scam verdict spreads to reports that join the campaign later, and a legitimate one doesn't. Every branch is warned once a confirmed scam has reached three branches. NOTES.md has the finer rules, and the open questions.
 
 ## Running it
 
@@ -55,7 +55,10 @@ All reports are kept in memory, and an employee who uses up their quota takes ab
 - Two reports are in one campaign exactly when a chain of shared details, none of them harmless, connects them.
 - Once a detail is marked harmless, each report has the campaign and the verdict that it would have if nobody had ever reported that detail, and the same branches count toward a warning.
 - A new verdict reaches everyone in its campaign, and nobody else. It's refused as opposite exactly when it would reverse a verdict that it doesn't name.
-- When a report or a withdrawn mark brings opposite verdicts together, the campaign is disputed, and each reporter keeps just the verdict that they had, or none. In any other join, everyone gets the newest verdict. A report is shown with the verdict that these rules give it.
+- When a report or a withdrawn mark brings opposite verdicts together, the campaign is disputed, and each reporter keeps just the verdict that they had, or none. A join with no legitimate verdict gives everyone the newest scam verdict, if there is one.
+- A report is only legitimate if it was in the campaign when that verdict was posted. No later report or withdrawn mark gives anyone a legitimate verdict, or takes theirs away.
+- A campaign's status is `legitimate` exactly when all its reports are, and it's `unreviewed` or `disputed` if any has no verdict.
+- A report is shown with the verdict that these rules give it.
 - No join loses a report or a branch, even one that waits in a dispute.
 - A campaign's warnings are exactly its scam verdicts that cover three branches or more, and a warning's branches are exactly those of the reports that it covers.
 - No route alters or removes a report or a verdict, or files a report under someone else's account.

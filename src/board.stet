@@ -8,7 +8,9 @@
 part board/groups, board/replay, board/rules, board/splits
 
 import server/store { InMemory, Index, Table }
-import ./campaign { Campaign, Finding, Group, has_distinct_ids, is_merger, join, Ruling, settle }
+import ./campaign {
+  Campaign, Finding, Group, has_distinct_ids, has_legitimate, is_merger, join, Ruling, settle,
+}
 import ./defang { defang, Defanged }
 import ./details { as_shown, Detail, DetailKey, Kind, tidy }
 import ./history {
@@ -199,11 +201,28 @@ pub fn Board.campaign_of(self, report: Str) -> Campaign {
     }
   }
 
-  // Unless it's disputed, everyone in it gets the same verdict.
-  claim if @has_sound_groups() and result.status() != :disputed {
+  // If it's a scam, everyone in it gets the same verdict.
+  claim if @has_sound_groups() and result.status() == :scam {
     every other: Text {
       if @are_together(report, other) { @ruling_of(other) == @ruling_of(report) }
     }
+  }
+
+  claim if @has_sound_groups() {
+    (result.status() == :legitimate) == every other: Text {
+      if @are_together(report, other) { @ruling_of(other)?.finding == :legitimate }
+    }
+  }
+
+  claim if @has_sound_groups() and result.status() == :unreviewed {
+    every other: Text {
+      if @are_together(report, other) { @ruling_of(other)?.finding != :scam }
+    }
+  }
+
+  // A report with no verdict is in one of the analysts' queues.
+  claim if @has_sound_groups() and @ruling_of(report) is none {
+    result.status() is :unreviewed | :disputed
   }
 
   claim if @has_sound_groups() {
@@ -608,7 +627,7 @@ fn Board.gather(edit self, reports: [Text], take newcomer: Group? = none, ruling
   prove if is_ready { @has_set_aside(was, gathering, groups) }
   campaign = if ruling is some(given) { settle(groups, given) } else { join(groups) }
   prove if is_ready { passes_rulings_on(groups, campaign, ruling) }
-  prove if is_ready { merges_all_but_opposed(groups, campaign, ruling) }
+  prove if is_ready { merges_unless_kept_apart(groups, campaign, ruling) }
   spec saved = campaign
   @regroup(groups, campaign)
   proof if is_ready {

@@ -28,8 +28,8 @@ pub fn Group.of_report(id: Str, branch: Str) -> Group {
   }
 }
 
-// A campaign is one group, unless it's disputed. Then each group that had a verdict stays as it
-// was, and the reports that had none wait together in a last group.
+// A campaign is one group, unless a legitimate verdict stands in it. Then each group that had a
+// verdict stays as it was, and the reports that had none wait together in a last group.
 pub data Campaign { groups: List<Group> } where groups.size > 0
 
 pub type Status = unreviewed | scam | legitimate | disputed
@@ -39,16 +39,18 @@ fn has_finding(groups: [Group], finding: Finding) -> Bool {
   groups.any(group => group.ruling?.finding == finding)
 }
 
-fn status_of(groups: [Group]) -> Status {
-  match (has_finding(groups, :scam), has_finding(groups, :legitimate)) {
+pub fn Campaign.status(self) -> Status {
+  match (has_finding(@groups, :scam), has_finding(@groups, :legitimate)) {
     (false, false) => :unreviewed
     (true, false) => :scam
-    (false, true) => :legitimate
+    (false, true) => if @groups.any(group => group.ruling is none) {
+      :unreviewed
+    } else {
+      :legitimate
+    }
     (true, true) => :disputed
   }
 }
-
-pub fn Campaign.status(self) -> Status { status_of(@groups) }
 
 // A campaign is named after its oldest report, so its id doesn't depend on how it came together.
 pub fn Campaign.id(self) -> Text { first_report(@groups) }
@@ -134,38 +136,44 @@ pub spec fn Campaign.is_made_of(self, parts: [Group]) -> Bool {
 }
 
 // A group with a verdict is its own heir, and the last group is the heir of those with none.
-pub spec fn Campaign.holds_in_dispute(self, group: Group) -> Bool {
+pub spec fn Campaign.holds_apart(self, group: Group) -> Bool {
   heir = @heir_of(group.id)
   heir.ruling == group.ruling
     and heir.id == if group.ruling is none { @groups[@groups.size - 1].id } else { group.id }
 }
 
+pub spec fn has_legitimate(groups: [Group]) -> Bool {
+  any group in groups { group.ruling?.finding == :legitimate }
+}
+
 // Makes one campaign from the groups of several.
 pub fn join(groups: [Group]) -> Campaign {
   require groups.size > 0
-  spec are_opposed = (any group in groups { group.ruling?.finding == :scam })
-    and (any group in groups { group.ruling?.finding == :legitimate })
+  spec stay_apart = has_legitimate(groups)
 
-  // Opposite verdicts go to an analyst. Meanwhile neither gains or loses a report or a branch.
-  claim (result.status() == :disputed) == are_opposed
-  claim if are_opposed {
+  // Opposite verdicts go to an analyst.
+  claim (result.status() == :disputed)
+    == (stay_apart and any group in groups { group.ruling?.finding == :scam })
+
+  // Where there's a legitimate verdict, no verdict gains or loses a report or a branch.
+  claim if stay_apart {
     every group in result.groups { group.ruling is none or groups.has(group) }
   }
 
-  claim if are_opposed {
+  claim if stay_apart {
     every group in groups { group.ruling is none or result.groups.has(group) }
   }
 
   // Otherwise everyone gets the same verdict, and nobody's is reversed or withdrawn.
-  claim if not are_opposed { result.groups.size == 1 }
-  claim if not are_opposed {
+  claim if not stay_apart { result.groups.size == 1 }
+  claim if not stay_apart {
     every group in groups {
       group.ruling is none or result.groups[0].ruling?.finding == group.ruling?.finding
     }
   }
 
-  // Of the verdicts that agree, the newest wins.
-  claim if not are_opposed {
+  // Of several scam verdicts, the newest wins.
+  claim if not stay_apart {
     every group in groups {
       if group.ruling is some(had) {
         result.groups[0].ruling is some(won) and won.verdict >= had.verdict
@@ -175,16 +183,16 @@ pub fn join(groups: [Group]) -> Campaign {
 
   // No report or branch is lost, even if it has to wait in a dispute.
   claim result.groups.sum(group => group.reports) == groups.sum(group => group.reports)
-  claim if not are_opposed { is_merger(result.groups[0], groups) }
-  claim if are_opposed and any group in groups { group.ruling is none } {
+  claim if not stay_apart { is_merger(result.groups[0], groups) }
+  claim if stay_apart and any group in groups { group.ruling is none } {
     result.groups.last() is some(last)
       and last.ruling is none
       and is_merger(last, groups.filter(group => group.ruling is none))
   }
 
   claim if has_distinct_ids(groups) { result.is_made_of(groups) }
-  claim if has_distinct_ids(groups) and are_opposed {
-    every group in groups { result.holds_in_dispute(group) }
+  claim if has_distinct_ids(groups) and stay_apart {
+    every group in groups { result.holds_apart(group) }
   }
 
   // A join never makes a verdict up.
@@ -192,7 +200,7 @@ pub fn join(groups: [Group]) -> Campaign {
     joined.ruling is none or any group in groups { group.ruling == joined.ruling }
   }
 
-  if status_of(groups) != :disputed {
+  if not has_finding(groups, :legitimate) {
     newest = groups.filter_map(group => group.ruling).max_by(ruling => ruling.verdict)
     return Campaign { groups: [merged(groups, newest)] }
   }
@@ -200,30 +208,30 @@ pub fn join(groups: [Group]) -> Campaign {
   var kept = groups.filter(group => group.ruling is not none)
   waiting = groups.filter(group => group.ruling is none)
   if not waiting.is_empty() { kept.push(merged(waiting, none)) }
-  disputed = Campaign { groups: kept }
+  divided = Campaign { groups: kept }
   proof if has_distinct_ids(groups) {
     prove has_distinct_ids(groups.filter(group => group.ruling is not none))
-    prove has_distinct_ids(disputed.groups)
-    dispute_is_made_of(groups, disputed)
+    prove has_distinct_ids(divided.groups)
+    divided_is_made_of(groups, divided)
   }
 
-  disputed
+  divided
 }
 
-proof fn dispute_is_made_of(parts: [Group], disputed: Campaign) {
-  spec last = disputed.groups[disputed.groups.size - 1]
+proof fn divided_is_made_of(parts: [Group], divided: Campaign) {
+  spec last = divided.groups[divided.groups.size - 1]
   spec waiting = parts.filter(group => group.ruling is none)
 
-  require has_distinct_ids(parts), has_distinct_ids(disputed.groups)
+  require has_distinct_ids(parts), has_distinct_ids(divided.groups)
   require every group in parts {
     if group.ruling is none {
       last.ruling is none
     } else {
-      any kept in disputed.groups { identical(kept, group) }
+      any kept in divided.groups { identical(kept, group) }
     }
   }
 
-  require every kept in disputed.groups {
+  require every kept in divided.groups {
     if kept.ruling is none {
       identical(kept, last) and is_merger(kept, waiting)
     } else {
@@ -231,20 +239,20 @@ proof fn dispute_is_made_of(parts: [Group], disputed: Campaign) {
     }
   }
 
-  claim every group in parts { disputed.holds_in_dispute(group) }
-  claim disputed.is_made_of(parts)
+  claim every group in parts { divided.holds_apart(group) }
+  claim divided.is_made_of(parts)
 
   prove every group in parts {
-    identical(disputed.heir_of(group.id), if group.ruling is none { last } else { group })
+    identical(divided.heir_of(group.id), if group.ruling is none { last } else { group })
   }
 
-  prove every kept in disputed.groups {
-    is_merger(kept, parts.filter(it => disputed.heir_of(it.id).id == kept.id))
+  prove every kept in divided.groups {
+    is_merger(kept, parts.filter(it => divided.heir_of(it.id).id == kept.id))
   } by {
-    inherited = parts.filter(it => disputed.heir_of(it.id).id == kept.id)
+    inherited = parts.filter(it => divided.heir_of(it.id).id == kept.id)
     if kept.ruling is none {
       prove every group in parts {
-        (disputed.heir_of(group.id).id == kept.id) == (group.ruling is none)
+        (divided.heir_of(group.id).id == kept.id) == (group.ruling is none)
       }
 
       prove identical(inherited, waiting)

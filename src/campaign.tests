@@ -17,3 +17,10 @@ test "in a dispute, reports with no verdict wait together" {
   expect grown.groups[..2] == [lone("a", :scam), lone("b", :legitimate)]
   expect grown.groups[2..] is [Group { ruling: none, reports: 2, .. }]
 }
+
+test "joined legitimate campaigns are legitimate until a report with no verdict comes" {
+  joined = join([lone("a", :legitimate), lone("b", :legitimate)])
+  expect joined.groups == [lone("a", :legitimate), lone("b", :legitimate)]
+  expect joined.status() == :legitimate
+  expect join(joined.groups + [lone("c")]).status() == :unreviewed
+}

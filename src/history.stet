@@ -104,14 +104,13 @@ pub spec fn Records.meets(self, past: [Event], event: Event, ruling: Ruling) -> 
   }
 }
 
-pub spec fn Records.leaves_dispute(self, past: [Event], event: Event) -> Bool {
+// A legitimate verdict never spreads, and a scam verdict that meets one waits for an analyst.
+pub spec fn Records.keeps_apart(self, past: [Event], event: Event) -> Bool {
   decreases (past.size, 3)
 
-  @ruling_in(event) is none
-    and (any ruling: Ruling { @meets(past, event, ruling) and ruling.finding == :scam })
-    and any ruling: Ruling {
-      @meets(past, event, ruling) and ruling.finding == :legitimate
-    }
+  @ruling_in(event) is none and any ruling: Ruling {
+    @meets(past, event, ruling) and ruling.finding == :legitimate
+  }
 }
 
 // Whether this is the verdict that a report's reporter gets after these events.
@@ -120,7 +119,7 @@ pub spec fn Records.gets(self, events: [Event], report: Text, ruling: Ruling) ->
 
   event = events.last() else return false
   past = events[..events.size - 1]
-  if not @reaches(past, event, report) or @leaves_dispute(past, event) {
+  if not @reaches(past, event, report) or @keeps_apart(past, event) {
     @gets(past, report, ruling)
   } else if @ruling_in(event) is some(posted) {
     ruling == posted
@@ -139,7 +138,7 @@ pub spec fn Records.was_covered(self, events: [Event], report: Text, ruling: Rul
     or (@ruling_in(event) == ruling and @reaches(past, event, report))
 }
 
-// Whether two reports count toward the same warning. Only a dispute keeps a campaign's apart.
+// Whether two reports count toward the same warning.
 pub spec fn Records.share_group(self, events: [Event], one: Text, other: Text) -> Bool {
   event = events.last() else return false
   past = events[..events.size - 1]
@@ -150,7 +149,7 @@ pub spec fn Records.share_group(self, events: [Event], one: Text, other: Text) -
   @share_group(past, one, other)
     or (@reaches(past, event, one)
       and @reaches(past, event, other)
-      and (are_waiting or not @leaves_dispute(past, event)))
+      and (are_waiting or not @keeps_apart(past, event)))
 }
 
 pub data Link { from: Text, to: Text }

@@ -34,11 +34,11 @@ spec fn saved_group(campaigns: Campaigns, id: Text) -> Group? {
   campaign.groups[try campaign.groups.find_where(group => group.id == id)]
 }
 
-// Each group is found by its id, and only a disputed campaign has more than one.
+// Each group is found by its id, and only a campaign with a legitimate verdict has more than one.
 spec fn are_sound(campaigns: Campaigns) -> Bool {
   every key: Text {
     if campaigns.row(key) is some(campaign) {
-      (campaign.groups.size == 1 or campaign.status() == :disputed)
+      (campaign.groups.size == 1 or has_legitimate(campaign.groups))
         and has_distinct_ids(campaign.groups)
         and every group in campaign.groups {
           home_of(campaigns, group.id) == key
@@ -172,14 +172,12 @@ spec fn Board.gathers_finding(self, gathering: Gathering, finding: Finding) -> B
   }
 }
 
-spec fn Board.leaves_dispute(self, gathering: Gathering) -> Bool {
-  gathering.ruling is none
-    and @gathers_finding(gathering, :scam)
-    and @gathers_finding(gathering, :legitimate)
+spec fn Board.keeps_apart(self, gathering: Gathering) -> Bool {
+  gathering.ruling is none and @gathers_finding(gathering, :legitimate)
 }
 
 spec fn Board.is_merged(self, gathering: Gathering, report: Text) -> Bool {
-  @is_gathered(gathering, report) and (@ruling_of(report) is none or not @leaves_dispute(gathering))
+  @is_gathered(gathering, report) and (@ruling_of(report) is none or not @keeps_apart(gathering))
 }
 
 spec fn Board.is_newest_in(self, gathering: Gathering, ruling: Ruling?) -> Bool {
@@ -210,7 +208,7 @@ spec fn Board.has_gathered(self, was: Board, gathering: Gathering) -> Bool {
       }
     })
     and every report: Text {
-      if not was.is_gathered(gathering, report) or was.leaves_dispute(gathering) {
+      if not was.is_gathered(gathering, report) or was.keeps_apart(gathering) {
         @ruling_of(report) == was.ruling_of(report)
       } else if gathering.ruling is not none {
         @ruling_of(report) == gathering.ruling
@@ -273,7 +271,7 @@ spec fn Board.has_moved(self, was: Board, parts: [Group], key: Text, campaign: C
 
 proof fn adding_leaves_the_rest(was: Campaigns, now: Campaigns, key: Text, campaign: Campaign) {
   require are_sound(was), has_added(was, now, key, campaign), has_distinct_ids(campaign.groups)
-  require campaign.groups.size == 1 or campaign.status() == :disputed
+  require campaign.groups.size == 1 or has_legitimate(campaign.groups)
   require every group in campaign.groups { home_of(was, group.id) is none }
   claim every id: Text {
     (any group in campaign.groups { group.id == id }) or is_left_alone(was, now, id)
@@ -320,7 +318,7 @@ proof fn saving_keeps_groups_sound(
   require was.has_sound_groups_with(parts),
     now.has_records_of(was),
     now.has_saved(was, parts, key, campaign)
-  require campaign.is_made_of(parts), campaign.groups.size == 1 or campaign.status() == :disputed
+  require campaign.is_made_of(parts), campaign.groups.size == 1 or has_legitimate(campaign.groups)
   claim now.has_sound_groups()
   claim now.has_moved(was, parts, key, campaign)
 
@@ -342,18 +340,13 @@ proof fn saving_keeps_groups_sound(
   }
 }
 
-spec fn are_opposed(parts: [Group]) -> Bool {
-  (any group in parts { group.ruling?.finding == :scam })
-    and (any group in parts { group.ruling?.finding == :legitimate })
-}
-
-spec fn merges_all_but_opposed(parts: [Group], campaign: Campaign, given: Ruling?) -> Bool {
+spec fn merges_unless_kept_apart(parts: [Group], campaign: Campaign, given: Ruling?) -> Bool {
   every one in parts {
     every other in parts {
       (campaign.heir_of(one.id).id == campaign.heir_of(other.id).id)
         == (one.id == other.id
           or given is not none
-          or not are_opposed(parts)
+          or not has_legitimate(parts)
           or (one.ruling is none and other.ruling is none))
     }
   }
@@ -365,7 +358,7 @@ spec fn passes_rulings_on(parts: [Group], campaign: Campaign, given: Ruling?) ->
     ruling = campaign.heir_of(group.id).ruling
     if given is not none {
       ruling == given
-    } else if are_opposed(parts) {
+    } else if has_legitimate(parts) {
       ruling == group.ruling
     } else {
       (ruling is none or any other in parts { other.ruling == ruling }) and every other in parts {
@@ -387,7 +380,7 @@ proof fn saving_ends_the_gathering(
   require taken.has_set_aside(was, gathering, parts), now.has_moved(taken, parts, key, campaign)
   require passes_rulings_on(parts, campaign, gathering.ruling)
   require campaign.is_made_of(parts), now.has_saved(taken, parts, key, campaign)
-  require merges_all_but_opposed(parts, campaign, gathering.ruling)
+  require merges_unless_kept_apart(parts, campaign, gathering.ruling)
   require if gathering.newcomer is some(id) { was.members.row(id) is none }
   claim now.has_gathered(was, gathering)
 

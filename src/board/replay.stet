@@ -203,7 +203,7 @@ proof fn gathering_agrees(
     }
   }
 
-  prove records.leaves_dispute(past, event) == was.leaves_dispute(gathering)
+  prove records.keeps_apart(past, event) == was.keeps_apart(gathering)
   events = past + [event]
   prove events.last() == event and events[..events.size - 1] == past
   prove every one: Text {

@@ -178,7 +178,7 @@ proof fn same_event_ends_alike(one: History, twin: History, scope: Scope, event:
     one.records.meets(past, event, ruling) == twin.records.meets(twin_past, event, ruling)
   }
 
-  prove one.records.leaves_dispute(past, event) == twin.records.leaves_dispute(twin_past, event)
+  prove one.records.keeps_apart(past, event) == twin.records.keeps_apart(twin_past, event)
 }
 
 // What happens outside a closed scope makes no difference inside it. That's why a split only has to

@@ -45,7 +45,7 @@ fn find(board: Board, id: Str) -> Campaign {
   board.campaign_of(id)
 }
 
-// A verdict that's in force, and how many reports have it. Only a dispute has more than one.
+// A verdict that's in force, and how many reports have it.
 data Standing is Json { verdict: VerdictView, analyst: Text, posted_on: Text, reports: Int }
 
 fn standing(board: Board, group: Group) -> Standing? {
