@@ -201,6 +201,25 @@ test "withdrawing a mark doesn't carry a legitimate verdict further" with scenar
   })
 }
 
+// The data folder of a build in which legitimate verdicts spread. The notice was called legitimate,
+// and then the phish was filed and got that verdict.
+const old_data = embed "old_data/"
+
+test "a saved report that inherited a legitimate verdict returns to the queue" with scenarios {
+  // A real build's passwords don't work in a scene, so this needs an admin of its own.
+  new_admin: List<Text> = ["ADMIN_NAME=ida", "ADMIN_PASSWORD=ida password"]
+  scenarios.run(main, autostart: false, settings: new_admin, () => {
+    for (name, bytes) in old_data { scenarios.write_file("data/{name}", bytes) }
+    simulate(() => scenarios.start([]))
+
+    ida = log_in("ida")
+    good = ida.get("/campaigns").text_at("items.0.id")
+    bad = ida.get("/campaigns/{good}/reports").text_at("items.1.id")
+    expect findings(ida, [good, bad]) == ["legitimate", "none"]
+    expect listed(ida, "unreviewed") == [(good, 2)] and listed(ida, "legitimate").is_empty()
+  })
+}
+
 test "a verdict and a mark each name the analyst who made them" with scenarios {
   with_server(() => {
     (ida, joe) = (hire("ida", role: "analyst"), hire("joe", role: "analyst"))
