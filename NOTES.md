@@ -27,6 +27,7 @@
 - Reporters get verdicts and warnings by asking for them. Nothing is mailed or pushed, and a warning doesn't expire.
 - When scam campaigns join, everyone gets the newer verdict and its advice. When legitimate ones join, each report keeps its own.
 - A campaign is `legitimate` only when all its reports have a legitimate verdict. If some do and the rest have none, it's `unreviewed`, and `standing` lists each verdict with its count. A scam verdict has to name each of those in `overrules`.
+- A report that only inherited "legitimate" under an earlier build returns to the queue as soon as its data is opened.
 - A split also undoes an overruling, if only the harmless detail had brought the two verdicts together.
 - When a mark is withdrawn, its detail joins campaigns from that moment, which may start a dispute.
 - A campaign's id is its oldest report's, so a join or a split can change it. Any of its reports' ids finds it.

@@ -22,6 +22,8 @@ Set `TOKEN` to the token in that reply, and `REPORT` to the id in the next one:
     api /employees --json '{"name": "ann", "password": "her first password", "branch": "elm-st", "role": "reporter"}'
     api /reports
 
+The first start on data from a build in which legitimate verdicts spread takes back those that were inherited, before it serves any request. That took 8 s for 114,000 reports. The earlier build can't open the data after that, so take a backup first.
+
 ## The API
 
 Analysts may do all that reporters may, and admins all that analysts may.
@@ -45,7 +47,7 @@ Analysts may do all that reporters may, and admins all that analysts may.
 
 A list has `items` and `next`. Pass `next` as `?from=` for the following page, and set its size with `?limit=` (50, up to 200). A report, a verdict or a mark that's sent again with the same `Idempotency-Key` header is saved once.
 
-Other writes wait while a campaign is split. That took 0.2 s for a campaign of 10,000 reports, and 4 s for one of 100,000. A large dispute adds to that: 6 s for 3,000 reports that came in while 2,000 verdicts were waiting.
+Other writes wait while a campaign is split. That took 0.2 s for a campaign of 10,000 reports, and 4 s for one of 100,000. Many standing verdicts add to that: 6 s for 3,000 reports that came in while 2,000 stood in their campaign.
 
 All reports are kept in memory, and an employee who uses up their quota takes about 200 MB.
 
@@ -85,6 +87,7 @@ All reports are kept in memory, and an employee who uses up their quota takes ab
 - That other reporters' whole replies are the same whether or not one teller's reports have details of their own.
 - Listing, ordering and paging, a campaign's id, and that a list of shared details has the right ones, with the right counts.
 - How many bytes a report counts for in the quota, and that others can carry on once five tellers have used up theirs.
+- That saved reports lose the legitimate verdicts that they only inherited.
 - Which role may use each route, requests that race, and surviving crashes and disk faults.
 
 Generated histories are also compared, after every step, with a slow model that's separate from src/history.stet.

@@ -9,7 +9,8 @@ part board/groups, board/replay, board/rules, board/splits
 
 import server/store { InMemory, Index, Table }
 import ./campaign {
-  Campaign, Finding, Group, has_distinct_ids, has_legitimate, is_merger, join, Ruling, settle,
+  Campaign, Finding, Group, has_distinct_ids, has_finding, has_legitimate, is_merger, join, Ruling,
+  settle,
 }
 import ./defang { defang, Defanged }
 import ./details { as_shown, Detail, DetailKey, Kind, tidy }
@@ -460,6 +461,20 @@ pub fn Board.withdraw_mark(edit self, id: Str, mark: Str) {
   }
 
   @apply_new(Event { id, action: :relinked(detail) }, proof_only(old self))
+}
+
+pub fn Board.campaigns_with_legitimate_verdicts(self) -> List<Text> {
+  @campaigns.all().filter_map(row => {
+    if has_finding(row.value().groups, :legitimate) { row.key() } else { none }
+  })
+}
+
+// Works out a campaign again from its history, in case it was saved under earlier rules.
+pub fn Board.replay_campaign_of(edit self, report: Str) {
+  claim if (old self).is_valid() { @is_valid() }
+
+  proof if @is_valid() { valid_outside_any_campaign(self, report) }
+  @rebuild_campaign_of(report)
 }
 
 pub type Action = filed | judged | relinked(Detail)

@@ -203,6 +203,28 @@ test "marking a detail harmless gives the board on which no report ever had it" 
   expect board_after(history + [:mark(harmless)]).outcomes() == board_after(without).outcomes()
 }
 
+// Earlier builds gave everyone in an undisputed campaign its newest verdict.
+fn Board.spread_verdicts(edit self) {
+  for found in @campaigns.all().values().filter(it => it.status() != :disputed) {
+    newest = found.groups.filter_map(group => group.ruling).max_by(ruling => ruling.verdict)
+    @gather([found.id()], ruling: newest)
+  }
+}
+
+test "a board on which legitimate verdicts spread is brought up to date" (seed: Int) {
+  (history, saved_steps) = (random_history(seed), each(10, 20, 30, 40))
+  var board = Board()
+  for at in 0..saved_steps {
+    board.take_step(at, history[at])
+    board.spread_verdicts()
+  }
+
+  for id in board.campaigns_with_legitimate_verdicts() { board.replay_campaign_of(id) }
+  expect board.outcomes() == model_outcomes(history[..saved_steps])
+  for at in saved_steps..history.size { board.take_step(at, history[at]) }
+  expect board.outcomes() == model_outcomes(history)
+}
+
 test "an id is only new enough if it follows every report, verdict and withdrawal" {
   board =
     board_after([:file(0, [0]), :mark(0), each(Step.file(0, []), :judge(0, :scam), :withdraw(0))])

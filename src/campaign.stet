@@ -35,7 +35,7 @@ pub data Campaign { groups: List<Group> } where groups.size > 0
 pub type Status = unreviewed | scam | legitimate | disputed
 pub Status is Json
 
-fn has_finding(groups: [Group], finding: Finding) -> Bool {
+pub fn has_finding(groups: [Group], finding: Finding) -> Bool {
   groups.any(group => group.ruling?.finding == finding)
 }
 

@@ -20,7 +20,7 @@ import ./routes/refusals
 import ./routes/reports
 import ./routes/verdicts
 import ./routes/warnings
-import ./state { database }
+import ./state { database, drop_inherited_legitimate_verdicts }
 
 // A saved message can only be read through this one function, whose claim says for whom.
 claim never uses private_rows.read_as except [access.Viewer.read_submission]
@@ -60,6 +60,7 @@ fn main() {
   // Check the settings first, since opening the data may upgrade it, and that can't be undone.
   http_config.validate(host)
   with saved_state.Store = database.open() {
+    drop_inherited_legitimate_verdicts()
     employees.add_first_admin()
 
     // Up to four cores serve requests. They share what's provided above, and each has its own

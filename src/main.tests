@@ -206,12 +206,12 @@ test "withdrawing a mark doesn't carry a legitimate verdict further" with scenar
 const old_data = embed "old_data/"
 
 test "a saved report that inherited a legitimate verdict returns to the queue" with scenarios {
-  // A real build's passwords don't work in a scene, so this needs an admin of its own.
-  new_admin: List<Text> = ["ADMIN_NAME=ida", "ADMIN_PASSWORD=ida password"]
-  scenarios.run(main, autostart: false, settings: new_admin, () => {
+  scenarios.run(main, autostart: false, () => {
     for (name, bytes) in old_data { scenarios.write_file("data/{name}", bytes) }
     simulate(() => scenarios.start([]))
 
+    // A real build's passwords don't work in a scene, so this needs an admin of its own.
+    scenarios.start(["ADMIN_NAME=ida", "ADMIN_PASSWORD=ida password"])
     ida = log_in("ida")
     good = ida.get("/campaigns").text_at("items.0.id")
     bad = ida.get("/campaigns/{good}/reports").text_at("items.1.id")

@@ -1,5 +1,6 @@
 // The stored data, and the rules that every change to it has to pass.
 import server/private_rows { Private }
+import server/rules
 import server/saved_state { Tx }
 import server/store
 import ./board { Board, Report }
@@ -22,6 +23,7 @@ pub type State {
   pub readonly submissions: store.Table<Text, Private<Submission>> = store.Table(),  // by report
   bytes_filed: store.Table<Text, Int> = store.Table(),                               // by employee
   pub board: Board = Board(),
+  may_have_inherited_legitimate: Bool = true,
 }
 
 pub State is store.Tables
@@ -38,6 +40,17 @@ fn State.bytes_filed_by(self, employee: Str) -> Int { @bytes_filed.get(employee)
 
 pub const database = saved_state.Database<State>.new()
 
+// Earlier builds let a report inherit a legitimate verdict. This makes a change for each campaign,
+// since one for them all could be too large, and starts over if it's interrupted.
+pub fn drop_inherited_legitimate_verdicts() {
+  if not database.state().may_have_inherited_legitimate { return }
+  for id in database.state().board.campaigns_with_legitimate_verdicts() {
+    database.change(rules.no_caller(), (state, _) => state.board.replay_campaign_of(id))
+  }
+
+  database.change(rules.no_caller(), (state, _) => state.may_have_inherited_legitimate = false)
+}
+
 const max_reports_each = 10_000
 const max_bytes_each = 100_000_000
 
@@ -46,7 +59,8 @@ pub State is saved_state.Stored {
 
   fn rules(before: State, after: State, edit tx: Tx) {
     // A new table won't compile until it's listed here.
-    State { branch_of, submissions, bytes_filed: _, board } = after
+    State { branch_of, submissions, bytes_filed: _, board, may_have_inherited_legitimate: _ } =
+      after
 
     placed_by_admin =
       branch_of.all_changes(before.branch_of, (_, _, _) => tx.role >= Role.admin.rank)

@@ -34,6 +34,19 @@ spec fn Board.is_valid_outside_campaign_of(self, report: Text?) -> Bool {
   }
 }
 
+proof fn valid_outside_any_campaign(board: Board, report: Text) {
+  require board.is_valid()
+  claim board.is_valid_outside_campaign_of(report)
+
+  prove every one: Text {
+    every other: Text {
+      if board.records().are_linked(one, other) { board.are_together(one, other) }
+    }
+  } by {
+    linked_are_together(board, one, other)
+  }
+}
+
 proof fn mark_only_affects_its_campaign(
   was: Board,
   now: Board,
