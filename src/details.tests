@@ -40,6 +40,15 @@ test "a link is read as a browser would, whatever is around it" {
   expect found_in("{before}{scheme}evil.com{path}{after}") == ["web evil.com{path}"]
 }
 
+test "a user name with a comma, a semicolon or brackets isn't taken for the site" {
+  user_name = each("mycu.org;x", "mycu.org,x", "mycu.org(x)")
+  expect found_in("https://{user_name}@evil.com/a") == ["web evil.com/a"]
+}
+
+expect found_in("See https://one.com,https://two.com; thanks") == ["web one.com", "web two.com"]
+expect found_in("See https://one.com/a,bob@two.com") == ["web one.com/a"]
+expect found_in("evil.com?next=mycu.org") == ["web evil.com"]
+
 test "a link and a number that run together are both found" {
   text =
     each("800-555-0100!evil.com", "800-555-0100/https://evil.com", "https://evil.com!800-555-0100")
