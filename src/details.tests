@@ -98,6 +98,39 @@ test "however an email is forwarded, its links give the same details" (hops: Lis
   expect found_in(rewritten) == found_in(link)
 }
 
+const user_name_pieces: List<Text> = [",", ";", "(", ")", "x", ":", "@", "!", "a.com", "8005550100"]
+
+test "no user name changes where a link goes, however the link arrives" (picks: List<u8>) {
+  decoy = picks.map(pick => user_name_pieces[Int(pick) % user_name_pieces.size]).join("")
+  link = "{each("https://", "HTTP://", "http:///")}mycu.org{decoy}@evil.com/a"
+  for sentence in ["*", "(*)", "Hi,*;bob@two.com", "Locked!*", `<a href="*">`] {
+    expect found_in(sentence.replace("*", link)) == ["web evil.com/a"]
+  }
+
+  for rewriting in rewritings {
+    expect found_in(rewriting.replace("*", link.percent_encode())) == ["web evil.com/a"]
+  }
+
+  expect found_in("https://one.com,{link},two.com") == found_in("one.com evil.com/a two.com")
+  expect tidy(:web, link)?.value == "evil.com/a"
+}
+
+test "outside a user name, a comma, a semicolon or a bracket ends a link as a space does" {
+  text = each(
+    "one.com*bob@two.com",
+    "ftp://one.com*bob@two.com",
+    "https://one.com*two.com",
+    "https://one.com* bob@two.com",
+    "https://one.com*two.com/@bob",
+    "https://one.com?a*two.com*bob@three.com",
+    "https://one.com#a*two.com*bob@three.com",
+    "https://bob@one.com*two.com",
+    "https://one.com*https://bob@two.com",
+    "https://one.com*@",
+  )
+  expect found_in(text.replace("*", each(",", ";", "(", ")"))) == found_in(text.replace("*", " "))
+}
+
 test "a number after an @ isn't taken for an email address" {
   expect found_in("Call us @800-555-0100") == ["phone +18005550100"]
 }
@@ -166,7 +199,7 @@ test "what an analyst types has to be exactly one detail" {
 }
 
 const ascii_pieces = "https://|www.|evil|.com|From: |800|555|0100|44|+| |\n|.|/|:|@|-|_|[|]|(|)|?|'"
-const odd_pieces = "%2e|%|%36|%31|!|#|\\|É|İ|ß|\u{301}|\u{338}|=|\u{200b}|。"
+const odd_pieces = "%2e|%|%36|%31|!|,|;|#|\\|É|İ|ß|\u{301}|\u{338}|=|\u{200b}|。"
 const pieces = "{ascii_pieces}|{odd_pieces}".split('|').map(piece => Text(piece))
 
 // Otherwise there would be a detail that no analyst could mark harmless.
