@@ -9,7 +9,7 @@
 - **May a reporter learn that someone else has reported a detail?** They can: if they file a guess, such as a member's number, the reply shows its campaign's size and branches. Hiding those until there's a verdict would show less.
 - **Should advice be checked for members' details?** It isn't, and a warning shows it to everyone.
 - **Is 100 MB of reports enough for one employee?** That limit isn't in the spec, and never resets. Reports can't be removed, so without it one account could fill the server's memory.
-- **Should a link run on past a comma or a semicolon?** It doesn't, since those usually part it from prose. So `https://mycu.org;x@evil.com` is read as mycu.org, though a browser would go to evil.com.
+- **Should other spellings of a scheme take the same user names as `https://`?** They don't, since the rule names just `http://` and `https://`. So `https:\\mycu.org;x@evil.com` and `hxxps://mycu.org;x@evil.com` are read as mycu.org.
 - **Where is the credit union?** In North America: a number with no country code is read as +1.
 
 ## Rules that must always hold
@@ -36,6 +36,7 @@
 - A disputed campaign has a warning for each side that had one, so a page of warnings can be longer than its `limit`.
 - A phone number needs its area code. Seven digits alone, and letters as in 1-800-FLOWERS, aren't extracted. A space ends an international number once it has 12 digits, or 10 or 11 in 21 countries whose numbers are shorter. So a short number from elsewhere can take in one that directly follows it.
 - A web address loses its scheme, `www.`, user name, usual port, query and fragment. Escapes of ASCII letters, digits and `-._~` are decoded, but other escapes and `xn--` names aren't. A link that Outlook or Gmail rewrote counts as its target, through up to ten rewritings, and as nothing if its target can't be read. A bare name, with no scheme, `www.` or path, counts only if it's an IP address or ends in two letters or a common ending such as `.com`.
+- After `http://` or `https://`, a user name may hold commas, semicolons and round brackets, so `https://one.com,bob@two.com` is two.com. Elsewhere they end a link.
 - A report keeps the details that were found when it was filed, even if a later build would tidy them differently. Any of them can be marked by copying it from a reply.
 - A mark covers one exact address, and not the other pages on its host.
 - Senders come from the `sender` field, and from `From:`, `Sender:` and `Reply-To:` lines. The whole line counts, so an email that has lost its line breaks can give its recipient as a sender. A name and its email address are separate details, and other email addresses link nothing. Names ignore case and punctuation, and placeholders such as "Unknown" are dropped.

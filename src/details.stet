@@ -56,7 +56,7 @@ pub fn tidy(kind: Kind, typed: Str) -> Detail? {
   text = Text(unicode.trim(undisguised(typed)))
   value = match kind {
     :phone => only(phones.find_all(text))
-    :web => web_addresses.tidy(try only(web_addresses.words(text).filter(word => word != "")))
+    :web => web_addresses.tidy(try only(web_addresses.web_words(text).filter(word => word != "")))
     :sender => if senders.is_tidy(text) { text } else { only(senders.find_all(text)) }
   }
 

@@ -6,7 +6,7 @@ import ./disguises { plain_text }
 const max_host_bytes = 253
 const max_path_bytes = 1_000  // A detail is a key in the store, so only this much of a path counts.
 
-// Splits text wherever an address would have to end.
+// Splits text wherever an address with no user name would have to end.
 pub fn words(text: Str) -> List<Str> { unicode.split_where(text, ends_address) }
 
 fn ends_address(char: Char) -> Bool {
@@ -15,8 +15,38 @@ fn ends_address(char: Char) -> Bool {
     or (Int(char) > 127 and unicode.is_punctuation_or_symbol(char))
 }
 
-// Like `words`, but it also parts a link from prose that runs into it, as in "Locked!evil.com".
-pub fn words_and_links(text: Str) -> List<Str> { words(text).flat_map(split_at_link) }
+// Like `words`, but it keeps a link's user name whole, as in "https://mycu.org;x@evil.com".
+pub fn web_words(text: Str) -> List<Str> {
+  unicode
+    .split_where(text, char => ends_address(char) and char is not ',' | ';' | '(' | ')')
+    .flat_map(split_outside_user_names)
+}
+
+fn split_outside_user_names(text: Str) -> List<Str> {
+  var parts = List<Str>(), start = 0, user_name_end = 0
+  for at, byte in text.bytes {
+    if byte == ':' and text[at..].starts_with("://") and ends_in_web_scheme(text[..at]) {
+      user_name_start = text.skip(at + 1, slashes)
+      user_name_end = user_name_start + user_name_size(text[user_name_start..])
+    } else if byte is ',' | ';' | '(' | ')' and at >= user_name_end {
+      parts.push(text[start..at])
+      start = at + 1
+    }
+  }
+
+  parts.push(text[start..])
+  parts
+}
+
+// A user name runs to the last @ that a host follows.
+fn user_name_size(after_scheme: Str) -> Int {
+  authority = after_scheme[..(after_scheme.find_in(ends_authority) else after_scheme.size)]
+  (through_host, _) = unicode.split_suffix_where(authority, char => not is_word_char(char))
+  through_host.find_last('@') else 0
+}
+
+// Like `web_words`, but it also parts a link from prose that runs into it, as in "Locked!evil.com".
+pub fn words_and_links(text: Str) -> List<Str> { web_words(text).flat_map(split_at_link) }
 
 const ends_sentence = ascii_set("!?")
 
@@ -78,7 +108,7 @@ fn redirect_target(word: Str) -> Text? {
   query = try word.cut('?').1
   if not (try parse(word)).is_redirector() { return none }
   target = plain_text(try (url.find_param(query, "url") else url.find_param(query, "q")))
-  Text(try words(target).first_where(it => it != ""))
+  Text(try web_words(target).first_where(it => it != ""))
 }
 
 type Address { has_scheme: Bool, host: Text, port: u16?, path: Text }
@@ -109,12 +139,15 @@ fn cut_scheme(word: Str) -> (Str, Str)? {
     if byte != ':' { continue }
     (before, after) = (word[..at], word[at + 1..])
     host_start = after.skip(0, slashes)
-    is_web = before.last_bytes(5).lower_ascii().trim_suffix("s").ends_with("http")
-    if is_web and host_start > 0 { return (before, after[host_start..]) }
+    if ends_in_web_scheme(before) and host_start > 0 { return (before, after[host_start..]) }
     if after.strip_prefix("//") is some(rest) { return (before, rest) }
   }
 
   none
+}
+
+fn ends_in_web_scheme(text: Str) -> Bool {
+  text.last_bytes(5).lower_ascii().trim_suffix("s").ends_with("http")
 }
 
 // %65 means the same as e, though %2F isn't a slash. It checks what it has written so far, so that
