@@ -21,6 +21,15 @@ test "a forwarded email gives its senders, links and numbers, each once" {
   ]
 }
 
+test "an email that has lost its line breaks doesn't give its recipient as a sender" {
+  expect found_in("From: Help <help@evil.com> To: ann@mycu.org Subject: hi")
+    == ["sender help@evil.com", "sender help"]
+
+  headers = "From: Help <help@evil.com> Sent: Monday To: Ann Lee <ann@mycu.org>"
+  expect found_in("{headers} Reply-To: pay@evil.com Subject: Locked")
+    == ["sender help@evil.com", "sender help", "sender pay@evil.com"]
+}
+
 test "disguises are seen through" {
   expect found_in("ｅｖｉｌ。com") == ["web evil.com"]
   expect found_in("ev\u{200b}il.c\u{ad}om") == ["web evil.com"]
