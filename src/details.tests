@@ -30,6 +30,30 @@ test "an email that has lost its line breaks doesn't give its recipient as a sen
     == ["sender help@evil.com", "sender help", "sender pay@evil.com"]
 }
 
+const header_names: List<Text> = [
+  "From", "Sender", "Reply-To", "To", "Cc", "Date", "Sent", "Subject",
+]
+
+test "headers that follow a sender give the same details on one line as on several" (
+  picks: List<(u8, u8)>,
+) {
+  var lines: List<Text> = ["{each("From:", "> Sender:", "*reply-to:*")} Help <help@evil.com>"]
+  for at, (pick, style) in picks {
+    name = header_names[Int(pick) % header_names.size]
+    spelled = [name, name.lower_ascii(), name.upper_ascii()][Int(style) % 3]
+    value: List<Text> = [" Zoé {at} <n{at}@mycu.org>", "n{at}@mycu.org", " Re: sent to 10:30", ""]
+    lines.push("{spelled}:{value[Int(style) % 4]}")
+  }
+
+  expect found_in(lines.join(each(" ", "\t", "\u{a0}"))) == found_in(lines.join("\n"))
+}
+
+test "a header only starts a line after a space, and on a line that gives senders" {
+  expect found_in(each("A gift from: Ann", "To: ann@mycu.org From: help@evil.com")).is_empty()
+  expect found_in("From: Auto: Update: Help") == ["sender auto update help"]
+  expect found_in("From: Sent to Help") == ["sender sent to help"]
+}
+
 test "disguises are seen through" {
   expect found_in("ｅｖｉｌ。com") == ["web evil.com"]
   expect found_in("ev\u{200b}il.c\u{ad}om") == ["web evil.com"]
