@@ -39,7 +39,7 @@
 - After `http://` or `https://`, a user name may hold commas, semicolons and round brackets, so `https://one.com,bob@two.com` is two.com. Elsewhere they end a link.
 - A report keeps the details that were found when it was filed, even if a later build would tidy them differently. Any of them can be marked by copying it from a reply.
 - A mark covers one exact address, and not the other pages on its host.
-- Senders come from the `sender` field, and from `From:`, `Sender:` and `Reply-To:` lines. The whole line counts, so an email that has lost its line breaks can give its recipient as a sender. A name and its email address are separate details, and other email addresses link nothing. Names ignore case and punctuation, and placeholders such as "Unknown" are dropped.
+- Senders come from the `sender` field, and from `From:`, `Sender:` and `Reply-To:` lines. On such a line, any of those or `To:`, `Cc:`, `Date:`, `Sent:` or `Subject:` starts a new line, in any case and after a space or a tab. The `sender` field counts whole. A name and its email address are separate details, and other email addresses link nothing. Names ignore case and punctuation, and placeholders such as "Unknown" are dropped.
 - Only the first 1,000 bytes of a path, and 500 of a name, are compared.
 - Defanging covers messages, senders, details, advice and refusals, and errs on the safe side, so $1.50 is shown as $1[.]50.
 - A message may have 100,000 bytes and 500 details, a sender 1,000 bytes, and advice 10,000. An employee may file 10,000 reports, with 100 MB in all. That counts messages, senders and details, and 100 bytes more for each detail. Past either limit they get 409.

@@ -7,6 +7,7 @@ const max_email_bytes = 254
 const max_name_bytes = 500  // A detail is a key in the store, so only this much of a name counts.
 
 const sender_headers: List<Text> = ["from", "sender", "reply-to"]
+const headers: List<Text> = sender_headers + ["to", "cc", "date", "sent", "subject"]
 
 // What a phone or a reporter writes when there's no name. Unrelated messages share these.
 const placeholders: List<Text> = [
@@ -16,10 +17,32 @@ const placeholders: List<Text> = [
 
 // Returns what follows each "From:" line, even a quoted one in a forwarded email.
 pub fn header_values(message: Str) -> List<Text> {
-  message.lines().filter_map(line => {
-    (header, value) = line.cut(':')
-    if sender_headers.has(trim_symbols(header).lower_ascii()) { Text(try value) } else { none }
-  })
+  message.lines()
+    .filter(line => header_value(line) is not none)
+    .flat_map(split_at_headers)
+    .filter_map(header_value)
+}
+
+fn header_value(line: Str) -> Text? {
+  (header, value) = line.cut(':')
+  if sender_headers.has(trim_symbols(header).lower_ascii()) { Text(try value) } else { none }
+}
+
+// A pasted email may have lost its line breaks.
+fn split_at_headers(line: Str) -> List<Str> {
+  var lines = List<Str>(), line_start = 0, word_start: Int? = none
+  for at, byte in line.bytes {
+    if byte.is_space() { word_start = at + 1 }
+    if byte == ':'
+        and word_start.take() is some(start)
+        and headers.has(line[start..at].lower_ascii()) {
+      lines.push(line[line_start..start])
+      line_start = start
+    }
+  }
+
+  lines.push(line[line_start..])
+  lines
 }
 
 // A scam may vary its name or its address, so `Fraud Dept <a@evil.com>` gives both, separately.
