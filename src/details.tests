@@ -65,6 +65,8 @@ test "a link in another's query doesn't replace it" {
   expect found_in("evil.com?next=https://mycu.org") == ["web evil.com"]
 }
 
+expect found_in("url=evil.com/a") == ["web evil.com/a"]
+
 test "a link is read as a browser would, whatever is around it" {
   before = each("", "Link:", "Locked!", "Not you?", "Y/N?", "here...")
   scheme = each("", "https://", "HTTP:/", `https:\\`, "http:///", "24/7:https://", "#1:https://")
@@ -167,6 +169,9 @@ test "outside a user name, a comma, a semicolon or a bracket ends a link as a sp
 test "a number after an @ isn't taken for an email address" {
   expect found_in("Call us @800-555-0100") == ["phone +18005550100"]
 }
+
+expect found_in("Call 800/555-0100") == ["phone +18005550100"]
+expect found_in("Call + 44 207 946 0958") == ["phone +442079460958"]
 
 test "a phone number is the same in any sentence" {
   (spelling, number) = each(
