@@ -68,12 +68,26 @@ test "a link in another's query doesn't replace it" {
 expect found_in("url=evil.com/a") == ["web evil.com/a"]
 
 test "a link is read as a browser would, whatever is around it" {
-  before = each("", "Link:", "Locked!", "Not you?", "Y/N?", "here...")
+  before = each(
+    "",
+    "Link:",
+    "Locked!",
+    "Not you?",
+    "Y/N?",
+    "here...",
+    "url=",
+    "=",
+    "id=7&url=",
+    "Locked!url=",
+  )
   scheme = each("", "https://", "HTTP:/", `https:\\`, "http:///", "24/7:https://", "#1:https://")
-  path = each("", "/a")
-  after = each("", ".", "?next=https://mycu.org", "#https://mycu.org", "?mycu.org")
+  path = each("", "/a", "/a=mycu.org")
+  after = each("", ".", "?next=https://mycu.org", "#https://mycu.org", "?mycu.org", "#a=mycu.org")
   expect found_in("{before}{scheme}evil.com{path}{after}") == ["web evil.com{path}"]
 }
+
+expect found_in("to=ann@mycu.org bounce=mycu.org@evil.com file=invoice.pdf x=1.50").is_empty()
+expect found_in("evil.com!next=mycu.org") == ["web evil.com"]
 
 test "a user name with a comma, a semicolon or brackets isn't taken for the site" {
   user_name = each("mycu.org;x", "mycu.org,x", "mycu.org(x)")
@@ -85,8 +99,12 @@ expect found_in("See https://one.com/a,bob@two.com") == ["web one.com/a"]
 expect found_in("evil.com?next=mycu.org") == ["web evil.com"]
 
 test "a link and a number that run together are both found" {
-  text =
-    each("800-555-0100!evil.com", "800-555-0100/https://evil.com", "https://evil.com!800-555-0100")
+  text = each(
+    "800-555-0100!evil.com",
+    "800-555-0100/https://evil.com",
+    "https://evil.com!800-555-0100",
+    "tel=800-555-0100&url=evil.com",
+  )
   expect found_in(text) == ["web evil.com", "phone +18005550100"]
 }
 

@@ -18,6 +18,25 @@ test "every spelling of an international number gives the same result" {
   expect find_all("Call {spelling} 24 hours a day.") == ["+442079460958"]
 }
 
+test "a number is the same whatever follows its plus sign and its area code" {
+  (country, area, local) = each(
+    ("1", "800", "555-0100"),
+    ("44", "207", "946 0958"),
+    ("44", "20", "7946 0958"),
+    ("7", "495", "123-45-67"),
+    ("234", "803", "1234567"),
+  )
+  (plus, gap) = (each("+", "+ ", "+  "), each(" ", "-", "/", " / ", ")/"))
+  digits = "{country}{area}{local}".replace(" ", "").replace("-", "")
+  expect find_all("Call {plus}{country} {area}{gap}{local}{each("", " 24/7", "/59")}")
+    == ["+{digits}"]
+}
+
+test "a slash or a plus sign between two numbers belongs to neither" {
+  (first, between) = (each("+18005550100", "+442079460958"), each("/", " / ", " + ", "\n+ "))
+  expect find_all("{first}{between}888-555-0199") == [Text(first), "+18885550199"]
+}
+
 test "a short international number doesn't take in the number after it" {
   expect find_all("Call +33 1 23 45 67 89 24 hours a day.") == ["+33123456789"]
 }
@@ -33,6 +52,9 @@ test "other numbers aren't taken for phone numbers" {
     "0123456789",
     "800555010012",
     "+5 points",
+    "+ 5 points",
+    "UTC+2 01/08/2027",
+    "250/500/1000",
     "555-0100",
   )
   expect find_all(other).is_empty()
