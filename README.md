@@ -51,6 +51,11 @@ Other writes wait while a campaign is split. That took 0.2 s for a campaign of 1
 
 All reports are kept in memory, and an employee who uses up their quota takes about 200 MB.
 
+Finding web addresses has these limits:
+- A host that runs into the next sentence, as in `evil.com.Please`, is missed. After a scheme, it takes in the extra word.
+- IPv6 hosts aren't recognized.
+- An `xn--` name doesn't match its Unicode form.
+
 ## What's proved, and what's only tested
 
 **Proved about campaigns.** src/history.stet defines what a history of reports, verdicts and marks should give, and no route leaves the board different from that. src/board/rules.stet draws the conclusions.

@@ -57,8 +57,11 @@ fn digit_runs(text: Str) -> (List<Run>, Str) {
 }
 
 // Whether only a separator, such as "-" or ") ", parts this run from the one before.
-fn Run.continues_number(self) -> Bool {
-  @gap.size <= 4 and @gap.char_list().all(char => char is ' ' | '-' | '—' | '.' | '(' | ')')
+// A slash only counts after an area code, since it also parts dates, and one number from the next.
+fn Run.continues_number(self, follows_area_code: Bool) -> Bool {
+  @gap.size <= 4 and @gap.char_list().all(char => {
+    char is ' ' | '-' | '—' | '.' | '(' | ')' or (char == '/' and follows_area_code)
+  })
 }
 
 // Reads the number that begins at the first run, and says how many runs it takes up.
@@ -74,6 +77,9 @@ fn read_number(runs: [Run]) -> (Text, Int)? {
       and (rest == "" or rest.size >= unbroken_digits))
   if is_international and not first.digits.starts_with("1") {
     read_international(runs)
+  } else if first.gap.trim_end_chars(" ").ends_with("+") {
+    // With a space after it, a plus may just mean "and", as in "Ann + 800-555-0100".
+    read_north_american(runs) else read_international(runs)
   } else {
     read_north_american(runs)
   }
@@ -84,7 +90,7 @@ fn read_number(runs: [Run]) -> (Text, Int)? {
 fn read_north_american(runs: [Run]) -> (Text, Int)? {
   var digits = ""
   for at, run in runs {
-    if at > 0 and not run.continues_number() { return none }
+    if at > 0 and not run.continues_number(follows_area_code: digits.size == 3) { return none }
     digits.add(if at == 0 { run.digits.trim_prefix("1") } else { run.digits })
     if digits.size == 10 and digits[0] >= '2' { return ("+1{digits}", at + 1) }
     if digits.size is not 0 | 3 | 6 { return none }
@@ -96,7 +102,8 @@ fn read_north_american(runs: [Run]) -> (Text, Int)? {
 fn read_international(runs: [Run]) -> (Text, Int)? {
   var digits = "", runs_used = 0
   for at, run in runs {
-    if at > 0 and not run.continues_number() { break }
+    follows_area_code = 3 <= digits.size <= 6 and not runs[1..at].any(it => it.gap.has('/'))
+    if at > 0 and not run.continues_number(follows_area_code) { break }
     if digits.size >= usual_length(digits) and (run.gap.has(' ') or run.gap.contains("—")) { break }
     added = if at == 0 { run.digits.trim_prefix("011") } else { run.digits }
     if digits.size + added.size > max_international_digits { break }

@@ -40,7 +40,7 @@ fn split_outside_user_names(text: Str) -> List<Str> {
 
 // A user name runs to the last @ that a host follows.
 fn user_name_size(after_scheme: Str) -> Int {
-  authority = after_scheme[..(after_scheme.find_in(ends_authority) else after_scheme.size)]
+  authority = authority_in(after_scheme)
   (through_host, _) = unicode.split_suffix_where(authority, char => not is_word_char(char))
   through_host.find_last('@') else 0
 }
@@ -70,6 +70,10 @@ fn split_at_link(word: Str) -> List<Str> {
 
 fn link_start(sentence: Str) -> Int? {
   if is_link(sentence) { return 0 }
+  if authority_in(sentence).find_last('=') is some(at) and is_link(sentence[at + 1..]) {
+    return at + 1  // as in "url=evil.com"
+  }
+
   (prose, _) = unicode.split_suffix_where((try cut_scheme(sentence)).0, unicode.is_letter)
   if is_link(sentence[prose.size..]) { prose.size } else { none }
 }
@@ -132,6 +136,8 @@ fn parse(word: Str) -> Address? {
 
 const slashes = ascii_set(`/\`)
 const ends_authority = ascii_set(`/\?#`)
+
+fn authority_in(text: Str) -> Str { text[..(text.find_in(ends_authority) else text.size)] }
 
 // Cuts a word at its first "://". After http or https, browsers accept any run of slashes.
 fn cut_scheme(word: Str) -> (Str, Str)? {
