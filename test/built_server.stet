@@ -32,3 +32,10 @@ pub fn log_in(name: Str) -> web.Client {
   api.auth = web.bearer_from_secret(api.post_json<Session>("/login", login).token, url)
   api
 }
+
+// Adds a reporter at a branch of their own, and signs them in.
+pub fn hire(boss: web.Client, name: Str) -> web.Client {
+  account = json.object().put("name", name).put("password", password).put("role", "reporter")
+  _ = boss.post_json<json.Tree>("/employees", account.put("branch", name).finish())
+  log_in(name)
+}

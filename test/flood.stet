@@ -4,7 +4,7 @@ import exec
 import json { Json }
 import tasks
 import web
-import ./built_server { log_in, password, start }
+import ./built_server { hire, log_in, start }
 
 data Detail { value: Text }
 data Report is Json { id: Text, details: List<Detail> }
@@ -24,12 +24,6 @@ fn Shape.message(self, unique: Str) -> Text {
 }
 
 fn links(path: Str) -> Text { List.filled_by(499, i => "a.co/{i}/{path}").join(" ") }
-
-fn hire(boss: web.Client, name: Str) -> web.Client {
-  account = json.object().put("name", name).put("password", password).put("role", "reporter")
-  _ = boss.post_json<json.Tree>("/employees", account.put("branch", name).finish())
-  log_in(name)
-}
 
 // Files reports until one is refused for the quota.
 fn flood(teller: web.Client, name: Str, shape: Shape) {
