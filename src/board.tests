@@ -1,5 +1,6 @@
 // These tests run generated histories on the board, and on a slow model of the rules in NOTES.md.
 import random
+import tasks
 import ./campaign { Status }
 
 // Details and branches are small numbers, so that steps often share them. A step's position in its
@@ -236,6 +237,72 @@ test "a detail is counted once for each report that has it, and isn't shared wit
   board = board_after([:file(0, [0, 1, 2, 2]), :file(1, [1, 0]), :file(2, [1, 3])])
   expect board.shared_details(board.campaign_of(id_of(0)).groups, :analysts)
     == [(detail_of(1), 3), (detail_of(0), 2)]
+}
+
+fn Board.file_as(edit self, reporter: Str, position: Int, take details: List<Detail>) {
+  @file(id_of(position), Report(reporter, branch: "elm", at: Moment.epoch(), details: details))
+}
+
+fn Board.model_shared_details(self, groups: [Group], audience: Audience) -> List<(Detail, Int)> {
+  var reporters = Map<Detail, List<Text>>()
+  for report in @reports_in(groups).map(id => @report(id)) {
+    for detail in Set.of(report.details) {
+      reporters.get_or_insert(detail, []).push(report.reporter)
+    }
+  }
+
+  reporters.retain((detail, names) => {
+    not @is_harmless(detail)
+      and (if audience == :everyone { Set.of(names).size } else { names.size }) > 1
+  })
+
+  counts = reporters.map((detail, names) => (copy detail, Int(names.size)))
+  counts.sorted_by(((detail, count)) => (-count, detail.key()))
+}
+
+test "shared details agree with a plain count, for a campaign and for each of its groups" (
+  seed: Int,
+) {
+  var rng = random.new(seed), board = board_after([:file(0, [0])])
+  for at in 1..400 {
+    reporter = rng.below(3)
+    match rng.below(200) {
+      0 => board.take_step(at, :judge(0, :legitimate))
+      1 => board.take_step(at, :mark(1 + rng.below(9)))
+      else => {
+        // Everyone has 0, each reporter has one of their own, and the rest range from common to
+        // rare.
+        found = [0, 1 + reporter] + [2, 20, 200, 200].map(choices => 4 + rng.below(choices))
+        board.file_as("{reporter}", at, found.map(detail_of))
+      }
+    }
+  }
+
+  all = board.campaign_of(id_of(0)).groups
+  for groups in [all[..], all[..1], all[1..]] {
+    for audience in Audience.all {
+      expect board.shared_details(groups, audience) == board.model_shared_details(groups, audience)
+    }
+  }
+}
+
+test "listing shared details takes little memory, however often each was reported" {
+  // Their details come to 10 MB.
+  (copies, path) = (each(1, 2, 3, 10, 100, 200), "a".repeat(1_000))
+  var board = Board()
+  for at in 0..200 {
+    links = List.filled_by(50, i => as_shown(:web, "a.co/{i}/{at % (200 / copies)}/{path}"))
+    board.file_as("{at % 7}", at, [detail_of(0)] + links)
+  }
+
+  groups = board.campaign_of(id_of(0)).groups
+  for audience in Audience.all {
+    listed = tasks.isolated(
+      limits: tasks.Limits { memory: 2 << 20 },
+      () => board.shared_details(groups, audience),
+    )
+    expect listed[0] == (detail_of(0), 200)
+  }
 }
 
 test "an analyst can name a saved detail that would now be tidied differently" {
