@@ -49,7 +49,7 @@ A list has `items` and `next`. Pass `next` as `?from=` for the following page, a
 
 Other writes wait while a campaign is split. That took 0.2 s for a campaign of 10,000 reports, and 4 s for one of 100,000. Many standing verdicts add to that: 6 s for 3,000 reports that came in while 2,000 stood in their campaign.
 
-All reports are kept in memory, and an employee who uses up their quota takes about 200 MB.
+All reports are kept in memory, and an employee who uses up their quota takes about 200 MB. If those reports are all in one campaign, they add up to a second to reading it or its warning.
 
 Finding web addresses has these limits:
 - A host that runs into the next sentence, as in `evil.com.Please`, is missed. After a scheme, it takes in the extra word.
@@ -91,7 +91,7 @@ Finding web addresses has these limits:
 - That no whole reply has a link from a report. Every route that the server has is sent links in its path, query or body, by a stranger, a reporter and an admin.
 - That other reporters' whole replies are the same whether or not one teller's reports have details of their own.
 - Listing, ordering and paging, a campaign's id, and that a list of shared details has the right ones, with the right counts.
-- How many bytes a report counts for in the quota, and that others can carry on once five tellers have used up theirs.
+- How many bytes a report counts for in the quota, and that others can carry on once several tellers have used up theirs, even seven who file each message twice.
 - That saved reports lose the legitimate verdicts that they only inherited.
 - Which role may use each route, requests that race, and surviving crashes and disk faults.
 

@@ -257,10 +257,18 @@ pub fn Board.reports_in(self, groups: [Group]) -> List<Text> {
 pub type Audience = analysts | everyone
 
 data Tally {
-  first_report: Text,
-  first_reporter: Text,
-  reports: Int = 1,
+  last_report: Text = "",
+  last_reporter: Text = "",
+  reports: Int = 0,
   has_second_reporter: Bool = false,
+}
+
+fn Tally.add(edit self, report: Str, reporter: Str) {
+  if @reports > 0 and report == @last_report { return }
+  if @reports > 0 and reporter != @last_reporter { @has_second_reporter = true }
+  @reports += 1
+  @last_report = report
+  @last_reporter = reporter
 }
 
 spec fn Board.is_reported_in(self, groups: [Group], detail: Detail, report: Text) -> Bool {
@@ -288,49 +296,115 @@ pub spec fn Board.has_two_reporters(self, detail: Detail) -> Bool {
 }
 
 spec fn Board.bears_out(self, tally: Tally, groups: [Group], detail: Detail) -> Bool {
-  @is_reported_in(groups, detail, tally.first_report)
-    and @reports.row(tally.first_report)?.reporter == tally.first_reporter
-    and (tally.reports == 1 or @is_shared_in(groups, detail))
+  (if tally.reports > 0 {
+    @is_reported_in(groups, detail, tally.last_report)
+      and @reports.row(tally.last_report)?.reporter == tally.last_reporter
+  })
+    and (tally.reports <= 1 or @is_shared_in(groups, detail))
     and (not tally.has_second_reporter or @has_two_reporters(detail))
 }
 
-// The details that link these groups' reports, with how many have each, the commonest first.
-pub fn Board.shared_details(self, groups: [Group], audience: Audience) -> List<(Detail, Int)> {
-  claim every (detail, _) in result {
-    @is_shared_in(groups, detail)
-      and not @records().is_harmless(detail)
-      and (audience == :analysts or @has_two_reporters(detail))
+spec fn Board.are_reporters_in(self, groups: [Group], reporters: Map<Text, Text>) -> Bool {
+  every id, reporter in reporters {
+    @is_in_any(id, groups) and @reports.row(id)?.reporter == reporter
   }
+}
 
-  reports = @reports_in(groups)
-  var tallies = Map<Detail, Tally>()
-  for id in reports {
-    report = @report(id)
-    for found in report.details {
+spec fn Board.may_list(self, groups: [Group], audience: Audience, detail: Detail) -> Bool {
+  @is_shared_in(groups, detail)
+    and not @records().is_harmless(detail)
+    and (audience == :analysts or @has_two_reporters(detail))
+}
+
+const max_shared_details = 100
+const bytes_per_tally = 100  // roughly, without its detail
+
+// The commonest details that link these groups' reports, in order, with how many have each.
+//
+// A large campaign's details wouldn't all fit in a request's memory. So once the running tallies
+// take `max_bytes`, each further detail is counted from the index in one go, which is slower.
+pub fn Board.shared_details(
+  self,
+  groups: [Group],
+  audience: Audience,
+  max_bytes: Int = 64_000_000,
+) -> List<(Detail, Int)> {
+  claim every (detail, _) in result { @may_list(groups, audience, detail) }
+
+  reporters = Map.of(@reports_in(groups), id => (copy id, @reporter_of(id)))
+  var listed = List<(Detail, Int)>(), tallies = Map<Detail, Tally>(), bytes = 0
+  for id, reporter in reporters {
+    for found in @report(id).details {
       invariant every detail, tally in tallies { @bears_out(tally, groups, detail) }
+      invariant every (detail, _) in listed { @may_list(groups, audience, detail) }
 
-      // Most details are in just one report, and a large campaign's wouldn't all fit in memory.
-      if not tallies.has(found) and @reports.count_by(it => it.detail, found.key()) == 1 {
-        continue
+      if edit tallies.get(found) is some(tally) {
+        tally.add(id, reporter)
+      } else if bytes < max_bytes {
+        if @reports.count_by(it => it.detail, found.key()) == 1 { continue }
+        tallies.get_or_insert(found, Tally {}).add(id, reporter)
+        bytes += found.stored_bytes() + bytes_per_tally
+      } else if @tally_if_first(id, found, reporters, proof_only(groups)) is some(tally) {
+        @offer(edit listed, found, tally, audience)
       }
-
-      edit tally = tallies.get_or_insert_by(found, () => Tally {
-        first_report: id,
-        first_reporter: report.reporter,
-      })
-
-      if tally.first_report != id { tally.reports += 1 }
-      if tally.first_reporter != report.reporter { tally.has_second_reporter = true }
     }
   }
 
-  var linking = List<(Detail, Int)>()
-  for detail, tally in tallies {
-    if audience == :everyone and not tally.has_second_reporter { continue }
-    if tally.reports > 1 and not @is_harmless(detail) { linking.push((detail, tally.reports)) }
+  for found, tally in tallies { @offer(edit listed, found, tally, audience) }
+  listed
+}
+
+fn Board.reporter_of(self, report: Str) -> Text {
+  @reports.read(report, it => it.reporter) else panic("reports are never removed")
+}
+
+// Counts the reports in `reporters` that have the detail. So that each detail is counted once, it
+// returns none unless `report` is the first of them.
+fn Board.tally_if_first(
+  self,
+  report: Str,
+  detail: Detail,
+  reporters: Map<Text, Text>,
+  groups: ProofOnly<List<Group>>,
+) -> Tally? {
+  proved require @are_reporters_in(groups, reporters)
+  claim if result is some(counted) { @bears_out(counted, groups, detail) }
+
+  var tally = Tally {}
+  for row in @reports.all_with_key(it => it.detail, detail.key()) {
+    invariant @bears_out(tally, groups, detail)
+
+    id = row.key()
+    reporter = reporters.get(id) else continue
+    if id < report { return none }
+    tally.add(id, reporter)
   }
 
-  linking.sorted_by(((detail, count)) => (-count, detail.key()))
+  tally
+}
+
+// Puts the detail in its place in the list, if it's common enough and the audience may see it.
+fn Board.offer(
+  self,
+  edit listed: List<(Detail, Int)>,
+  detail: Detail,
+  tally: Tally,
+  audience: Audience,
+) {
+  claim every (other, _) in listed {
+    (any (had, _) in old listed { had == other })
+      or (other == detail
+        and tally.reports > 1
+        and not @records().is_harmless(detail)
+        and (audience == :analysts or tally.has_second_reporter))
+  }
+
+  if tally.reports < 2 or (audience == :everyone and not tally.has_second_reporter) { return }
+  rank = (-tally.reports, detail.key())
+  at = listed.partition_point(((other, reports)) => (-reports, other.key()) < rank)
+  if at == max_shared_details or listed.get(at)?.0 == detail or @is_harmless(detail) { return }
+  listed.insert(at, (detail, tally.reports))
+  listed.truncate(max_shared_details)
 }
 
 // Whether this report's campaign has reports whose verdicts were opposite on the board `was`.

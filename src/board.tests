@@ -278,16 +278,17 @@ test "shared details agree with a plain count, for a campaign and for each of it
     }
   }
 
-  all = board.campaign_of(id_of(0)).groups
+  (all, max_bytes) = (board.campaign_of(id_of(0)).groups, each(0, 10_000, 1_000_000))
   for groups in [all[..], all[..1], all[1..]] {
     for audience in Audience.all {
-      expect board.shared_details(groups, audience) == board.model_shared_details(groups, audience)
+      expect board.shared_details(groups, audience, max_bytes)
+        == board.model_shared_details(groups, audience).first_items(100)
     }
   }
 }
 
 test "listing shared details takes little memory, however often each was reported" {
-  // Their details come to 10 MB.
+  // Their details come to 10 MB. As in a request, the tallies get a quarter of the memory.
   (copies, path) = (each(1, 2, 3, 10, 100, 200), "a".repeat(1_000))
   var board = Board()
   for at in 0..200 {
@@ -299,7 +300,7 @@ test "listing shared details takes little memory, however often each was reporte
   for audience in Audience.all {
     listed = tasks.isolated(
       limits: tasks.Limits { memory: 2 << 20 },
-      () => board.shared_details(groups, audience),
+      () => board.shared_details(groups, audience, max_bytes: 500_000),
     )
     expect listed[0] == (detail_of(0), 200)
   }

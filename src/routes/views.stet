@@ -20,8 +20,6 @@ fn detail_view(board: Board, detail: Detail) -> DetailView {
 
 pub data SharedDetail is Json { kind: Kind, value: Defanged, reports: Int }
 
-const max_shared_details = 100
-
 pub fn shared_details(board: Board, groups: [Group], audience: Audience) -> List<SharedDetail> {
   claim every shown in result {
     any detail: Detail {
@@ -31,11 +29,9 @@ pub fn shared_details(board: Board, groups: [Group], audience: Audience) -> List
     }
   }
 
-  board.shared_details(groups, audience)
-    .first_items(max_shared_details)
-    .map(((detail, reports)) => {
-      SharedDetail { kind: detail.kind, value: detail.shown_value(), reports }
-    })
+  board.shared_details(groups, audience).map(((detail, reports)) => {
+    SharedDetail { kind: detail.kind, value: detail.shown_value(), reports }
+  })
 }
 
 pub data CampaignSummary is Json { id: Text, status: Status, reports: Int, branches: List<Text> }
