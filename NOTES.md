@@ -1,16 +1,7 @@
 # Notes
 
 ## Open questions for the owner
-- **How many branches are "several"?** Three, for now.
-- **Which piece of a split campaign keeps the verdict?** An analyst posts a verdict on the report that they examined, and it stays with that report's piece. The other pieces get what they'd have had without the link, which may be no verdict.
-- **What do people see while opposite verdicts wait for an analyst?** Whoever had a verdict keeps it, and a warning that was up stays up, so that one odd report can't silence it. Everyone else gets no verdict, even if their report matches only one side.
-- **When are two web addresses the same?** When their host and path are. The query is ignored, since scams vary it for each victim. A host alone isn't enough, since unrelated messages share link shorteners.
-- **Is a detail safe to show once two employees have reported it?** It's shown in warnings. So a member's own number could reach one if two tellers paste that member's message, unless an analyst marks it harmless.
-- **May a reporter learn that someone else has reported a detail?** They can: if they file a guess, such as a member's number, the reply shows its campaign's size and branches. Hiding those until there's a verdict would show less.
-- **Should advice be checked for members' details?** It isn't, and a warning shows it to everyone.
-- **Is 100 MB of reports enough for one employee?** That limit isn't in the spec, and never resets. Reports can't be removed, so without it one account could fill the server's memory.
 - **Should other spellings of a scheme take the same user names as `https://`?** They don't, since the rule names just `http://` and `https://`. So `https:\\mycu.org;x@evil.com` and `hxxps://mycu.org;x@evil.com` are read as mycu.org.
-- **Where is the credit union?** In North America: a number with no country code is read as +1.
 
 ## Rules that must always hold
 1. My report is in the same campaign as another exactly when a chain of shared details, none of them harmless, connects the two.
@@ -28,15 +19,21 @@
 - When scam campaigns join, everyone gets the newer verdict and its advice. When legitimate ones join, each report keeps its own.
 - A campaign is `legitimate` only when all its reports have a legitimate verdict. If some do and the rest have none, it's `unreviewed`, and `standing` lists each verdict with its count. A scam verdict has to name each of those in `overrules`.
 - A report that only inherited "legitimate" under an earlier build returns to the queue as soon as its data is opened.
+- In a dispute, whoever had a verdict keeps it, and a warning that was up stays up. Everyone else gets no verdict, even if their report matches only one side.
+- An analyst posts a verdict on the report that they examined, and in a split it stays with that report's piece. The other pieces get what they'd have had without the link, which may be no verdict.
 - A split also undoes an overruling, if only the harmless detail had brought the two verdicts together.
 - When a mark is withdrawn, its detail joins campaigns from that moment, which may start a dispute.
 - A campaign's id is its oldest report's, so a join or a split can change it. Any of its reports' ids finds it.
+- A reporter sees their campaign's size and branches at once, since even a guess is filed under their name.
+- The "several" branches that a warning needs are three.
 - A report counts for the branch where its reporter worked when they filed it. The first admin starts at `head-office`.
 - A warning or a campaign lists the 100 commonest details that two or more of its reports have, leaving out harmless ones. A warning also leaves out those that just one of its reporters pasted.
+- A warning may show any detail that two employees reported, even a member's own, unless it's marked harmless. Its advice isn't checked for members' details, which is the analyst's responsibility.
 - A disputed campaign has a warning for each side that had one, so a page of warnings can be longer than its `limit`.
+- A number with no country code is +1.
 - A phone number needs its area code. Seven digits alone, and letters as in 1-800-FLOWERS, aren't extracted. A space ends an international number once it has 12 digits, or 10 or 11 in 21 countries whose numbers are shorter. So a short number from elsewhere can take in one that directly follows it.
 - A slash may follow a number's area code, and spaces may follow its `+`. But a North American number after `+ ` is still +1, as in `Ann + 800-555-0100`.
-- A link may follow an equals sign, as in `url=evil.com/a`.
+- Two web addresses match when their host and path do. A link may follow an equals sign, as in `url=evil.com/a`.
 - A web address loses its scheme, `www.`, user name, usual port, query and fragment. Escapes of ASCII letters, digits and `-._~` are decoded, but other escapes and `xn--` names aren't. A link that Outlook or Gmail rewrote counts as its target, through up to ten rewritings, and as nothing if its target can't be read. A bare name, with no scheme, `www.` or path, counts only if it's an IP address or ends in two letters or a common ending such as `.com`.
 - After `http://` or `https://`, a user name may hold commas, semicolons and round brackets, so `https://one.com,bob@two.com` is two.com. Elsewhere they end a link.
 - A report keeps the details that were found when it was filed, even if a later build would tidy them differently. Any of them can be marked by copying it from a reply.
