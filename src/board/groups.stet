@@ -330,14 +330,6 @@ proof fn saving_keeps_groups_sound(
   prove every group in campaign.groups { now.is_summed_up_by(group) } by {
     merger_sums_up(was, now, group, parts.filter(it => campaign.heir_of(it.id).id == group.id))
   }
-
-  prove every id: Text {
-    if saved_group(was.campaigns, id) is some(group) { now.is_summed_up_by(group) }
-  } by {
-    prove every report: Text {
-      (now.members.row(report) == id) == (was.members.row(report) == id)
-    }
-  }
 }
 
 spec fn merges_unless_kept_apart(parts: [Group], campaign: Campaign, given: Ruling?) -> Bool {
