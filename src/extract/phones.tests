@@ -53,11 +53,12 @@ test "other numbers aren't taken for phone numbers" {
     "800555010012",
     "+5 points",
     "+ 5 points",
+    "25.12.2027",
     "UTC+2 01/08/2027",
     "250/500/1000",
     "555-0100",
   )
-  expect find_all(other).is_empty()
+  expect find_all("{each("", "+ ")}{other}").is_empty()
 }
 
 expect find_all("800-555-0100 888-555-0199") == ["+18005550100", "+18885550199"]
