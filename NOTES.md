@@ -32,7 +32,7 @@
 - A disputed campaign has a warning for each side that had one, so a page of warnings can be longer than its `limit`.
 - A number with no country code is +1.
 - A phone number needs its area code. Seven digits alone, and letters as in 1-800-FLOWERS, aren't extracted. A space ends an international number once it has 12 digits, or 10 or 11 in 21 countries whose numbers are shorter. So a short number from elsewhere can take in one that directly follows it.
-- A slash may follow a number's area code, and spaces may follow its `+`. But a North American number after `+ ` is still +1, as in `Ann + 800-555-0100`.
+- A slash may follow a number's area code, and spaces may follow its `+` if it has ten digits or more, unbroken or first broken after its country code. But a North American number after `+ ` is still +1, as in `Ann + 800-555-0100`.
 - Two web addresses match when their host and path do. A link may follow an equals sign, as in `url=evil.com/a`.
 - A web address loses its scheme, `www.`, user name, usual port, query and fragment. Escapes of ASCII letters, digits and `-._~` are decoded, but other escapes and `xn--` names aren't. A link that Outlook or Gmail rewrote counts as its target, through up to ten rewritings, and as nothing if its target can't be read. A bare name, with no scheme, `www.` or path, counts only if it's an IP address or ends in two letters or a common ending such as `.com`.
 - After `http://` or `https://`, a user name may hold commas, semicolons and round brackets, so `https://one.com,bob@two.com` is two.com. Elsewhere they end a link.

@@ -56,8 +56,8 @@ fn digit_runs(text: Str) -> (List<Run>, Str) {
   (runs, rest)
 }
 
-// Whether only a separator, such as "-" or ") ", parts this run from the one before.
-// A slash only counts after an area code, since it also parts dates, and one number from the next.
+// Whether only a separator, such as "-" or ") ", parts this run from the one before. A slash only
+// counts after an area code, since it also parts dates, and one number from the next.
 fn Run.continues_number(self, follows_area_code: Bool) -> Bool {
   @gap.size <= 4 and @gap.char_list().all(char => {
     char is ' ' | '-' | '—' | '.' | '(' | ')' or (char == '/' and follows_area_code)
@@ -78,11 +78,18 @@ fn read_number(runs: [Run]) -> (Text, Int)? {
   if is_international and not first.digits.starts_with("1") {
     read_international(runs)
   } else if first.gap.trim_end_chars(" ").ends_with("+") {
-    // With a space after it, a plus may just mean "and", as in "Ann + 800-555-0100".
-    read_north_american(runs) else read_international(runs)
+    read_north_american(runs) else read_after_spaced_plus(runs)
   } else {
     read_north_american(runs)
   }
+}
+
+// With a space after it, a plus may just mean "and", as before a date or an amount. So the number
+// has to be a long one, and either unbroken or first broken after its country code.
+fn read_after_spaced_plus(runs: [Run]) -> (Text, Int)? {
+  (number, runs_used) = try read_international(runs)
+  is_long = number.trim_prefix("+").size >= unbroken_digits
+  if is_long and (runs_used == 1 or runs[0].digits.size <= 3) { (number, runs_used) } else { none }
 }
 
 // Ten digits, which may follow a 1. They may be split only after the area code and the exchange,

@@ -14,7 +14,13 @@ test "every spelling of a North American number gives the same result" {
 }
 
 test "every spelling of an international number gives the same result" {
-  spelling = each("+442079460958", "+44 20 7946 0958", "+44 (0)20 7946-0958", "011 44 20 7946 0958")
+  spelling = each(
+    "+442079460958",
+    "+ 442079460958",
+    "+44 20 7946 0958",
+    "+44 (0)20 7946-0958",
+    "011 44 20 7946 0958",
+  )
   expect find_all("Call {spelling} 24 hours a day.") == ["+442079460958"]
 }
 
