@@ -56,7 +56,6 @@ test "other numbers aren't taken for phone numbers" {
     "97201-1234",
     "INV8005550100",
     "0123456789",
-    "800555010012",
     "+5 points",
     "+ 5 points",
     "25.12.2027",
@@ -67,6 +66,7 @@ test "other numbers aren't taken for phone numbers" {
   expect find_all("{each("", "+ ")}{other}").is_empty()
 }
 
+expect find_all("800555010012").is_empty()
 expect find_all("800-555-0100 888-555-0199") == ["+18005550100", "+18885550199"]
 
 test "a tidied number reads back as itself" (runs: List<(u8, u16)>) {
