@@ -98,6 +98,11 @@ expect found_in("See https://one.com,https://two.com; thanks") == ["web one.com"
 expect found_in("See https://one.com/a,bob@two.com") == ["web one.com/a"]
 expect found_in("evil.com?next=mycu.org") == ["web evil.com"]
 
+test "a comma ends a path, even one that has another link in it" {
+  expect found_in("one.com/https://a,bob@two.com") == ["web one.com/https://a"]
+  expect found_in("http://https://,@https://") == ["web https"]
+}
+
 test "a link and a number that run together are both found" {
   text = each(
     "800-555-0100!evil.com",

@@ -131,7 +131,9 @@ fn parse(word: Str) -> Address? {
   if authority.has('@') and not has_scheme { return none }
   (host, port) = split_port(trim_symbols(after_last(authority, "@")))
   if not is_host(host) { return none }
-  Address { has_scheme, host, port, path: located[path_start..] }
+
+  // A comma or the like ends a path, even inside the user name of a link that the path quotes.
+  Address { has_scheme, host, port, path: words(located[path_start..])[0] }
 }
 
 const slashes = ascii_set(`/\`)
