@@ -63,7 +63,7 @@ Finding web addresses has these limits:
 - Once a detail is marked harmless, each report has the campaign and the verdict that it would have if nobody had ever reported that detail, and the same branches count toward a warning.
 - A new verdict reaches everyone in its campaign, and nobody else. It's refused as opposite exactly when it would reverse a verdict that it doesn't name.
 - When a report or a withdrawn mark brings opposite verdicts together, the campaign is disputed, and each reporter keeps just the verdict that they had, or none. A join with no legitimate verdict gives everyone the newest scam verdict, if there is one.
-- A report is only legitimate if it was in the campaign when that verdict was posted. No later report or withdrawn mark gives anyone a legitimate verdict, or takes theirs away.
+- A report is only legitimate if it was in the campaign when that verdict was posted, leaving out links that have since been marked harmless. No later report or withdrawn mark gives anyone a legitimate verdict, or takes theirs away.
 - A campaign's status is `legitimate` exactly when all its reports are, and it's `unreviewed` or `disputed` if any has no verdict.
 - A report is shown with the verdict that these rules give it.
 - No join loses a report or a branch, even one that waits in a dispute.
@@ -92,6 +92,7 @@ Finding web addresses has these limits:
 - That other reporters' whole replies are the same whether or not one teller's reports have details of their own.
 - Listing, ordering and paging, a campaign's id, and that a list of shared details has the right ones, with the right counts.
 - How many bytes a report counts for in the quota, and that others can carry on once several tellers have used up theirs, even seven who file each message twice.
+- That a split never gives a legitimate verdict to a report outside the campaign that its analyst saw.
 - That saved reports lose the legitimate verdicts that they only inherited.
 - Which role may use each route, requests that race, and surviving crashes and disk faults.
 
