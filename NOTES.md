@@ -1,15 +1,15 @@
 # Notes
 
 ## Open questions for the owner
-- **Should other spellings of a scheme take the same user names as `https://`?** They don't, since the rule names just `http://` and `https://`. So `https:\\mycu.org;x@evil.com` and `hxxps://mycu.org;x@evil.com` are read as mycu.org.
+- **Is `https:` with no slash after it a spelling of `https://`?** Browsers take it for one, but here it's prose, like `Link:`. So `https:mycu.org;x@evil.com` is read as mycu.org.
 
 ## Rules that must always hold
-1. My report is in the same campaign as another exactly when a chain of shared details, none of them harmless, connects the two.
-2. When a detail is marked harmless, campaigns, verdicts and warnings are exactly what they'd be if it had never linked anything.
+1. My report is in the same campaign as another exactly when a chain of shared details or linked sites connects the two, leaving out all that's harmless.
+2. When a detail is marked harmless, a `harmless` rule is made or a `link` rule is withdrawn, campaigns, verdicts and warnings are exactly what they'd be if those links had never existed.
 3. I get any verdict that's posted on my campaign, and a scam verdict also reaches me if I join it later. But when opposite verdicts meet, neither reaches anyone new until an analyst decides.
 4. Every branch is warned once a confirmed scam has been reported at three branches, and about nothing else.
 5. I'm never shown a web address from a report in a form that I could click, even in a refusal.
-6. Only analysts post verdicts or mark details, and only they and I can read what I pasted. Other reporters never see a detail that only I have reported.
+6. Only analysts post verdicts, mark details or make rules for sites, and only they and I can read what I pasted. Other reporters never see a detail or a site that only I have reported.
 7. A report or a verdict that was accepted is never lost or altered.
 8. I'm told that my message is legitimate only if my report was in the campaign when an analyst said so.
 9. A report that has no verdict is always in a campaign that's in the `unreviewed` or the `disputed` queue.
@@ -22,12 +22,17 @@
 - In a dispute, whoever had a verdict keeps it, and a warning that was up stays up. Everyone else gets no verdict, even if their report matches only one side.
 - An analyst posts a verdict on the report that they examined, and in a split it stays with that report's piece. The other pieces get what they'd have had without the link, which may be no verdict.
 - A split also undoes an overruling, if only the harmless detail had brought the two verdicts together.
-- When a mark is withdrawn, its detail joins campaigns from that moment, which may start a dispute.
+- A detail joins campaigns again from the moment that the last mark or rule that makes it harmless is withdrawn, which may start a dispute. All that one withdrawal frees links at once, so no verdict spreads ahead of a dispute.
+- A site's rule covers every web address on that host or its subdomains, with any path or port, but no sender or email address. An IP address, which is four numbers up to 255, is covered only by itself. Rules may overlap, and each applies.
+- A `link` rule joins the reports with a covered address from the moment that it's made. Making it again is a new rule.
+- A `harmless` rule acts as a mark on every covered address, but isn't listed with the marks. A harmless address links nothing, even through a `link` rule, and can still be marked.
+- A `separate` rule only keeps covered addresses out of the suggestions.
+- A suggestion's `reports` counts each report once, and leaves out those whose addresses on that domain are all harmless or `separate`. Ties go by the name before it's defanged.
 - A campaign's id is its oldest report's, so a join or a split can change it. Any of its reports' ids finds it.
 - A reporter sees their campaign's size and branches at once, since even a guess is filed under their name.
 - The "several" branches that a warning needs are three.
 - A report counts for the branch where its reporter worked when they filed it. The first admin starts at `head-office`.
-- A warning or a campaign lists the 100 commonest details that two or more of its reports have, leaving out harmless ones. A warning also leaves out those that just one of its reporters pasted.
+- A warning or a campaign lists the 100 commonest details that two or more of its reports have, leaving out harmless ones. A warning also leaves out those that just one of its reporters pasted. A linked site counts as a detail of each report that it links, but isn't among a report's own details, or in its quota.
 - A warning may show any detail that two employees reported, even a member's own, unless it's marked harmless. Its advice isn't checked for members' details, which is the analyst's responsibility.
 - A disputed campaign has a warning for each side that had one, so a page of warnings can be longer than its `limit`.
 - A number with no country code is +1.
@@ -35,11 +40,11 @@
 - A slash may follow a number's area code, and spaces may follow its `+` if it has ten digits or more, unbroken or first broken after its country code. But a North American number after `+ ` is still +1, as in `Ann + 800-555-0100`.
 - Two web addresses match when their host and path do. A link may follow an equals sign, as in `url=evil.com/a`.
 - A web address loses its scheme, `www.`, user name, usual port, query and fragment. Escapes of ASCII letters, digits and `-._~` are decoded, but other escapes and `xn--` names aren't. A link that Outlook or Gmail rewrote counts as its target, through up to ten rewritings, and as nothing if its target can't be read. A bare name, with no scheme, `www.` or path, counts only if it's an IP address or ends in two letters or a common ending such as `.com`.
-- After `http://` or `https://`, a user name may hold commas, semicolons and round brackets, so `https://one.com,bob@two.com` is two.com. Elsewhere they end a link.
+- After `http://` or `https://`, however it's spelled, a user name may hold commas, semicolons and round brackets, so `https://one.com,bob@two.com` is two.com. Elsewhere they end a link. The scheme may have `x` or `*` for a `t`, and any run of slashes or backslashes.
 - A report keeps the details that were found when it was filed, even if a later build would tidy them differently. Any of them can be marked by copying it from a reply.
 - A mark covers one exact address, and not the other pages on its host.
 - Senders come from the `sender` field, and from `From:`, `Sender:` and `Reply-To:` lines. On such a line, any of those or `To:`, `Cc:`, `Date:`, `Sent:` or `Subject:` starts a new line, in any case and after a space or a tab. The `sender` field counts whole. A name and its email address are separate details, and other email addresses link nothing. Names ignore case and punctuation, and placeholders such as "Unknown" are dropped.
 - Only the first 1,000 bytes of a path, and 500 of a name, are compared.
-- Defanging covers messages, senders, details, advice and refusals, and errs on the safe side, so $1.50 is shown as $1[.]50.
+- Defanging covers messages, senders, details, sites, advice and refusals, and errs on the safe side, so $1.50 is shown as $1[.]50.
 - A message may have 100,000 bytes and 500 details, a sender 1,000 bytes, and advice 10,000. An employee may file 10,000 reports, with 100 MB in all. That counts messages, senders and details, and 100 bytes more for each detail. Past either limit they get 409.
 - Nobody signs up. An admin sets and resets passwords, and so could sign in as any employee. An admin can't demote, disable or reset their own account.
