@@ -94,6 +94,12 @@ test "a user name with a comma, a semicolon or brackets isn't taken for the site
   expect found_in("https://{user_name}@evil.com/a") == ["web evil.com/a"]
 }
 
+test "every spelling of a web scheme takes the same user names" {
+  name = each("http", "https", "hxxp", "hXXps", "HXXPS", "htxps", "h**ps")
+  separator = each("://", `:\\`, ":/", `:/\/`, "[:]//", "[://]")
+  expect found_in("{name}{separator}mycu.org;x@evil.com") == ["web evil.com"]
+}
+
 expect found_in("See https://one.com,https://two.com; thanks") == ["web one.com", "web two.com"]
 expect found_in("See https://one.com/a,bob@two.com") == ["web one.com/a"]
 expect found_in("evil.com?next=mycu.org") == ["web evil.com"]
@@ -160,7 +166,8 @@ const user_name_pieces: List<Text> = [",", ";", "(", ")", "x", ":", "@", "!", "a
 
 test "no user name changes where a link goes, however the link arrives" (picks: List<u8>) {
   decoy = picks.map(pick => user_name_pieces[Int(pick) % user_name_pieces.size]).join("")
-  link = "{each("https://", "HTTP://", "http:///")}mycu.org{decoy}@evil.com/a"
+  scheme = each("https://", "HTTP://", "http:///", "hxxps://", `https:\\`)
+  link = "{scheme}mycu.org{decoy}@evil.com/a"
   for sentence in ["*", "(*)", "Hi,*;bob@two.com", "Locked!*", `<a href="*">`] {
     expect found_in(sentence.replace("*", link)) == ["web evil.com/a"]
   }

@@ -25,7 +25,7 @@ pub fn web_words(text: Str) -> List<Str> {
 fn split_outside_user_names(text: Str) -> List<Str> {
   var parts = List<Str>(), start = 0, user_name_end = 0
   for at, byte in text.bytes {
-    if byte == ':' and text[at..].starts_with("://") and ends_in_web_scheme(text[..at]) {
+    if byte == ':' and text.skip(at + 1, slashes) > at + 1 and ends_in_web_scheme(text[..at]) {
       user_name_start = text.skip(at + 1, slashes)
       user_name_end = user_name_start + user_name_size(text[user_name_start..])
     } else if byte is ',' | ';' | '(' | ')' and at >= user_name_end {
@@ -154,8 +154,10 @@ fn cut_scheme(word: Str) -> (Str, Str)? {
   none
 }
 
+// People disarm a link by writing its scheme as hxxp or h**p.
 fn ends_in_web_scheme(text: Str) -> Bool {
-  text.last_bytes(5).lower_ascii().trim_suffix("s").ends_with("http")
+  scheme = text.last_bytes(5).lower_ascii()
+  scheme.trim_suffix("s").bytes is [.., 'h', 't' | 'x' | '*', 't' | 'x' | '*', 'p']
 }
 
 // %65 means the same as e, though %2F isn't a slash. It checks what it has written so far, so that
