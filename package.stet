@@ -7,8 +7,8 @@ limits src/main.stet
   // `including` lets an operator link a subfolder to another disk, which they name in MORE_DATA.
   may edit ($DATA or data) including $MORE_DATA
   nobody may use saved_state.Tx.skip_proof
-  // These two give text that isn't defanged.
-  only src/board, src/history may use src/details.Detail.key
+  // These give text that isn't defanged.
+  only src/board, src/history may use src/details.Detail.key, src/details.Site.key
   only src/details may use src/defang.refang
   // This makes a detail that isn't tidied.
   only src/board may use src/details.as_shown

@@ -27,6 +27,32 @@ pub type DetailKey = (Text, Text)
 
 pub fn Detail.key(self) -> DetailKey { (@kind.name, @value) }
 
+// A tidied host. It comes from a report or an analyst, so it's kept as private as a detail's value.
+pub type Site { name: Text }
+pub Site is store.Row
+
+pub fn Site.shown_name(self) -> Defanged { defang(@name) }
+pub fn Site.key(self) -> Text { @name }
+
+fn Detail.host(self) -> Str? {
+  if @kind == :web { web_addresses.host_of(@value) } else { none }
+}
+
+// The sites that cover this detail, leaving out those whose names have over `max_bytes`.
+pub fn Detail.sites(self, max_bytes: Int) -> List<Site> {
+  var sites = List<Site>()
+  host = @host() else return sites
+  if host.size <= max_bytes { sites.push(Site { name: host }) }
+  if web_addresses.is_ip_address(host) { return sites }
+  for at in max(host.size - max_bytes, 1)..host.size {
+    if host[at - 1] == '.' { sites.push(Site { name: host[at..] }) }
+  }
+
+  sites
+}
+
+pub fn Site.covers(self, detail: Detail) -> Bool { detail.sites(@name.size).has(self) }
+
 // Returns each detail of a message once. `sender` is who the reporter says it came from.
 pub fn extract(message: Str, sender: Str? = none) -> List<Detail> {
   text = undisguised(message)
@@ -61,6 +87,12 @@ pub fn tidy(kind: Kind, typed: Str) -> Detail? {
   }
 
   Detail { kind, value: try value }
+}
+
+// Tidies a site that an analyst typed. It's none if there's a path or a port, or no dot.
+pub fn tidy_site(typed: Str) -> Site? {
+  name = try tidy(:web, typed)?.value
+  if name == web_addresses.host_of(name) and name.has('.') { Site { name } } else { none }
 }
 
 // The detail that a reply shows this way. It isn't tidied, so it's only for finding a saved one.

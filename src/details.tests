@@ -282,3 +282,31 @@ test "any text can be searched, and its details fit in a key" (message: Text, se
   expect extract(message.repeat(40), sender.repeat(40))
     .all(detail => 1 <= detail.value.size <= 2_000)
 }
+
+test "a site is a host in any spelling" {
+  typed =
+    each("toll-pay.top", "hxxps://WWW.Toll-Pay[.]top/", " toll-pay.top:443?a ", "toll-pay.top.")
+  expect tidy_site(typed)?.name == "toll-pay.top"
+  expect tidy_site(each("", "top", "evil.com/a", "evil.com:8443", "a@evil.com", "a.co b.co"))
+    is none
+}
+
+fn covers(site: Str, message: Str) -> Bool {
+  extract(message).any(detail => Site { name: site }.covers(detail))
+}
+
+test "a site covers its host and its subdomains, with any path or port" {
+  host = each("evil.com", "a.evil.com", "A.B.Evil.com", "é.evil.com")
+  expect covers("evil.com", "https://{host}{each("", "/a", ":8443", ":8443/a.com:1")}")
+}
+
+test "a site covers no other host, and no sender or email address" {
+  other = each("myevil.com", "evil.com.a.com", "a.com/evil.com", "a.com/.evil.com", "evil.co")
+  expect not covers("evil.com", "{other} bob@evil.com\nFrom: ann@a.evil.com")
+  expect not covers("a.evil.com", "evil.com")
+}
+
+test "an IP address is covered only by itself" {
+  expect covers("192.0.2.7", "http://192.0.2.7:8080/a")
+  expect not covers(each("2.7", "0.2.7", "92.0.2.7"), "http://192.0.2.7/a")
+}

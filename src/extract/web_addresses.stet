@@ -219,16 +219,17 @@ const common_endings = Set.of(
     .map(word => Text(word))
 )
 
-fn Address.is_convincing(self) -> Bool {
-  if @has_scheme { return true }
-  labels = @host.split('.').list()
-  if labels.size == 4 and labels.all(label => label.to_u64() is some(0..=255)) { return true }
+pub fn is_ip_address(host: Str) -> Bool {
+  host.split('.').all(label => label.to_u64() is some(0..=255)) and host.count(".") == 3
+}
 
+fn Address.is_convincing(self) -> Bool {
+  if @has_scheme or is_ip_address(@host) { return true }
   ending = @host.cut_last('.').1 else return false
   if ending.size < 2 or not ending.char_list().all(unicode.is_letter) { return false }
   starts_sentence = ending[0] is 'A'..='Z' and ending[1] is 'a'..='z'  // as in "locked.To unlock"
   @path.size > 0
-    or labels[0].equals_no_case_ascii("www")
+    or @host.cut('.').0.equals_no_case_ascii("www")
     or common_endings.has(ending.lower_ascii())
     or (ending.size == 2 and not starts_sentence)
 }
@@ -246,3 +247,5 @@ fn Address.tidied(self) -> Text {
   path = url.remove_dot_segments(@path.replace(`\`, "/"))
   "{host}{port}{path.first_bytes(max_path_bytes).trim_end_chars(trailing_punctuation)}"
 }
+
+pub fn host_of(tidied: Str) -> Str { tidied.cut('/').0.cut(':').0 }
