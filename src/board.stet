@@ -1,19 +1,20 @@
 // The reports and verdicts, and the campaigns that shared details make of them.
 //
 // Campaigns are built by applying events one at a time, and an event can only join them. To split
-// one, its events are applied again from the start, with the harmless detail left out. Joins and
-// splits run the same code, so a split gives just what there would have been without that detail.
+// one, its events are applied again from the start, without the links that are gone. Joins and
+// splits run the same code, so a split gives just what there would have been without those links.
 //
 // board/rules.stet states that as a claim, and the other parts hold the proof.
-part board/groups, board/replay, board/rules, board/splits
+part board/groups, board/replay, board/rules, board/sites, board/splits, board/ties
 
+import json { Json }
 import server/store { InMemory, Index, Table }
 import ./campaign {
   Campaign, Finding, Group, has_distinct_ids, has_finding, has_legitimate, is_merger, join, Ruling,
   settle,
 }
 import ./defang { defang, Defanged }
-import ./details { as_shown, Detail, DetailKey, Kind, tidy }
+import ./details { as_shown, Detail, DetailKey, Kind, Site, tidy }
 import ./history {
   alike_histories_end_alike, are_in_order, campaigns_stay_in_scope, Chain, chain_connects,
   connected_are_closed, History, involved_stay_together, later_reports_are_absent,
@@ -134,7 +135,9 @@ pub type Board {
   // When each detail's mark was last withdrawn, as an id. The detail links only from then on, or a
   // verdict that was posted meanwhile would overrule one that its analyst never saw.
   withdrawals: Table<DetailKey, Text, InMemory, WithdrawalIndexes> = Table(),
-  // These two follow from the tables above.
+  pub readonly site_rules: Table<Text, SiteRule, InMemory, SiteRuleIndexes> = Table(),
+  // These three follow from the tables above.
+  site_links: Table<SiteLink, Site, InMemory, SiteLinkIndexes> = Table(),
   members: Table<Text, Text, InMemory, MemberIndexes> = Table(),  // each report's group
   pub readonly campaigns: Table<Text, Campaign, InMemory, CampaignIndexes> = Table(),
 }
@@ -165,23 +168,6 @@ pub fn Board.is_harmless(self, detail: Detail) -> Bool {
   claim result == @records().is_harmless(detail)
 
   @mark_on(detail) is not none
-}
-
-// Whether the detail links reports as of the event with this id.
-fn Board.links_at(self, detail: Detail, event: Str) -> Bool {
-  if @withdrawals.get(detail.key()) is some(withdrawn) and event < withdrawn { return false }
-  not @is_harmless(detail)
-}
-
-// The reports with a detail that links are all in one campaign, so the first stands for the rest.
-fn Board.first_report_with(self, detail: Detail, before: Str) -> Text? {
-  claim if result is some(id) { id < before and @records().has_detail(id, detail) }
-  claim if result is none {
-    every id: Text { not (id < before and @records().has_detail(id, detail)) }
-  }
-
-  first = try @reports.all_with_key(it => it.detail, detail.key()).limit(1).keys().first()
-  if first < before { first } else { none }
 }
 
 fn Board.group_id(self, report: Str) -> Text {
@@ -440,6 +426,7 @@ pub fn Board.is_newest(self, id: Str) -> Bool {
   @reports.all().from(id).count() == 0
     and @verdicts.all().from(id).count() == 0
     and @withdrawals.all_by(it => it.id).from(id).keys().is_empty()
+    and @site_rules.all().from(id).count() == 0
 }
 
 pub fn Board.file(edit self, id: Str, take report: Report) {
@@ -449,6 +436,7 @@ pub fn Board.file(edit self, id: Str, take report: Report) {
   claim if (old self).is_valid() { @clears_the_same_reports(old self) }
 
   @reports.insert(id, report)
+  @update_site_links([Text(id)])
   @apply_new(Event { id, action: :filed }, proof_only(old self))
 }
 
@@ -495,8 +483,9 @@ pub fn Board.mark_harmless(edit self, id: Str, take mark: Mark) {
     @is_valid() and adds_mark((old self).records(), @records(), detail)
   }
 
-  affected = @first_report_with(mark.detail, id)
+  affected = @reports_with(:detail(mark.detail), id)
   @marks.insert(id, mark)
+  @update_site_links(affected)
   proof if (old self).is_valid() {
     prove every report: Text {
       if @reports.row(report) is not none {
@@ -506,18 +495,13 @@ pub fn Board.mark_harmless(edit self, id: Str, take mark: Mark) {
 
     prove adds_mark((old self).records(), @records(), detail)
     prove every reports: List<Text> {
-      if @lists_campaign_of(affected, reports) { @is_valid_except(reports) }
+      if @lists_campaigns_of(affected, reports) { @is_valid_except(reports) }
     } by {
       mark_only_affects_its_campaign(old self, self, detail, affected, reports)
     }
-
-    // If nobody has reported the detail, there's nothing to replay.
-    if affected is none {
-      mark_only_affects_its_campaign(old self, self, detail, none, [])
-    }
   }
 
-  if affected is some(report) { @rebuild_campaign_of(report) }
+  @rebuild_campaigns_of(affected)
 }
 
 // The detail joins campaigns as a new report would, so this can start a dispute.
@@ -530,6 +514,7 @@ pub fn Board.withdraw_mark(edit self, id: Str, mark: Str) {
   Mark { detail, .. } = @marks.get(mark) else panic("only a mark that exists is withdrawn")
   @marks.remove(mark)
   @withdrawals.put(detail.key(), id)
+  @update_site_links(@reports_with(:detail(detail), id))
   proof if (old self).is_valid() {
     withdrawing_adds_event((old self).records(), @records(), id, mark, detail)
   }
@@ -547,23 +532,28 @@ pub fn Board.campaigns_with_legitimate_verdicts(self) -> List<Text> {
 pub fn Board.replay_campaign_of(edit self, report: Str) {
   claim if (old self).is_valid() { @is_valid() }
 
-  proof if @is_valid() { valid_outside_any_campaign(self, report) }
-  @rebuild_campaign_of(report)
+  proof if @is_valid() { valid_outside_any_campaigns(self, [report]) }
+  @rebuild_campaigns_of([Text(report)])
 }
 
-pub type Action = filed | judged | relinked(Detail)
+pub type Action =
+  | filed
+  | judged
+  | relinked(Detail)  // Its mark was withdrawn.
+  | linked(Site)      // It got a `link` rule.
+
 pub data Event { id: Text, action: Action }
 
-fn Board.rebuild_campaign_of(edit self, report: Str) {
+fn Board.rebuild_campaigns_of(edit self, affected: [Text]) {
   spec was = old self
-  spec is_ready = was.has_sound_groups() and was.is_valid_outside_campaign_of(report)
+  spec is_ready = was.has_sound_groups() and was.is_valid_outside_campaigns_of(affected)
   claim @has_records_of(was)
   claim if is_ready { @is_valid() }
 
-  groups = @take_campaigns([Text(report)])
+  groups = @take_campaigns(affected)
   reports = @reports_in(groups)
   prove if is_ready {
-    was.lists_campaign_of(report, reports) and was.is_valid_except(reports)
+    was.lists_campaigns_of(affected, reports) and was.is_valid_except(reports)
   }
 
   for at, id in reports {
@@ -576,7 +566,7 @@ fn Board.rebuild_campaign_of(edit self, report: Str) {
 
   events = @history_of(reports)
   proof if is_ready {
-    clearing_starts_replay(was, self, report, groups, reports)
+    clearing_starts_replay(was, self, affected, groups, reports)
     history_covers_its_reports(was.records(), reports, events)
   }
 
@@ -612,14 +602,17 @@ fn Board.events_about(self, report: Str) -> List<Event> {
   claim every event: Event { result.has(event) == is_about(@records(), event, report) }
 
   verdicts = @verdicts.all_with_key(it => it.report, report).keys()
-  relinks = @report(report).details.filter_map(detail => {
-    withdrawn = try @withdrawals.get(detail.key())
-    if @is_harmless(detail) { none } else { Event { id: withdrawn, action: :relinked(detail) } }
-  })
+  links = @report(report).details.flat_map(detail => @events_linking(detail))
+  [Event { id: report, action: :filed }] + verdicts.map(id => Event { id, action: :judged }) + links
+}
 
-  [Event { id: report, action: :filed }]
-    + verdicts.map(id => Event { id, action: :judged })
-    + relinks
+// The withdrawals and rules with which a detail's ties began.
+fn Board.events_linking(self, detail: Detail) -> List<Event> {
+  @ties_through(detail).filter_map(((tie, id)) => match tie {
+    :detail(_) if @withdrawals.get(detail.key()) == id => Event { id, action: :relinked(detail) }
+    :site(site) if @site_rules.has(id) => Event { id, action: :linked(site) }
+    else => none
+  })
 }
 
 // `was` is the board before this event was written down.
@@ -642,19 +635,23 @@ fn Board.apply(edit self, event: Event) {
     :filed => @place(event.id)
     :judged => @apply_verdict(event.id)
     :relinked(detail) => @relink(event.id, detail)
+    :linked(site) => @join_reports(@reports_with(:site(site), event.id), proof_only(event))
   }
 }
 
 fn Board.relink(edit self, id: Str, detail: Detail) {
   claim @has_applied(old self, Event { id, action: :relinked(detail) })
 
-  reports = @reports.all_with_key(it => it.detail, detail.key()).through(id).keys()
-  spec (event, gathering) =
-    (Event { id, action: :relinked(detail) }, Gathering { reports, newcomer: none, ruling: none })
-  prove if @is_ready_for(event) {
-    every report: Text { reports.has(report) == @records().involves(event, report) }
-  }
+  if @reports_with(:detail(detail), id).is_empty() { return }
+  reports = @ties_at([detail], id).flat_map(tie => @reports_with(tie, id))
+  @join_reports(reports, proof_only(Event { id, action: :relinked(detail) }))
+}
 
+// `reports` are those that the event involves.
+fn Board.join_reports(edit self, reports: [Text], event: ProofOnly<Event>) {
+  claim @has_applied(old self, event)
+
+  spec gathering = Gathering { reports, newcomer: none, ruling: none }
   prove if @is_ready_for(event) { @is_gathering_for(gathering, event) }
   if not reports.is_empty() { @gather(reports) }
   prove if (old self).is_ready_for(event) { @has_gathered(old self, gathering) }
@@ -668,16 +665,14 @@ fn Board.apply_verdict(edit self, id: Str) {
   @gather([verdict.report], ruling: ruling)
 }
 
-// Puts a report in a campaign with the earlier ones that share a detail with it.
+// Puts a report in a campaign with the earlier ones that share a tie with it.
 fn Board.place(edit self, id: Str) {
   spec event = Event { id, action: :filed }
   claim @has_applied(old self, event)
 
   report = @report(id)
-  matches = report.details.filter_map(detail => {
-    if @links_at(detail, id) { @first_report_with(detail, id) } else { none }
-  })
-
+  firsts = @ties_at(report.details, id).filter_map(tie => @first_report_with(tie))
+  matches = firsts.filter(first => first != id)
   proof if @is_ready_for(event) {
     prove @records().involves(event, id)
     prove every earlier in matches { @records().involves(event, earlier) }

@@ -2,14 +2,17 @@
 import random
 import tasks
 import ./campaign { Status }
+import ./details { tidy_site }
 
-// Details and branches are small numbers, so that steps often share them. A step's position in its
-// history is its id.
+// Details, sites and branches are small numbers, so that steps often share them. A step's position
+// in its history is its id.
 type Step =
   | file(branch: Int, details: List<Int>)
   | judge(report: Int, finding: Finding)
   | mark(Int)
   | withdraw(Int)
+  | rule(site: Int, effect: Effect)
+  | withdraw_rule(site: Int)
 
 const detail_count = 7
 
@@ -32,8 +35,41 @@ fn random_history(seed: Int) -> List<Step> {
   history
 }
 
+// This has more details, so that a rule often joins reports that nothing else does.
+fn random_history_with_rules(seed: Int) -> List<Step> {
+  var rng = random.new(seed), history = List<Step>(), reports = List<Int>()
+  for at in 0..40 {
+    (roll, site, marked) = (rng.below(10), rng.below(3), rng.below(3))
+    if roll < 2 and rng.choice(reports) is some(report) {
+      history.push(:judge(report, if rng.below(2) == 0 { :legitimate } else { :scam }))
+    } else if roll == 2 {
+      history.push(if rng.below(2) == 0 { :mark(marked) } else { :withdraw(marked) })
+    } else if roll < 6 {
+      effect = Effect.all[rng.below(Effect.all.size)]
+      history.push(if rng.below(3) > 0 { :rule(site, effect) } else { :withdraw_rule(site) })
+    } else {
+      found = List.filled_by(1 + rng.below(2), _ => rng.below(2 * detail_count))
+      history.push(:file(rng.below(4), Set.of(found).keys()))
+      reports.push(at)
+    }
+  }
+
+  history
+}
+
+fn each_history(seed: Int) -> List<Step> {
+  if each(false, true) { random_history_with_rules(seed) } else { random_history(seed) }
+}
+
+// Details are on these in turn. The first is a subdomain of the second.
+const hosts: List<Text> = ["x.a.com", "a.com", "b.com", "c.com"]
+
 fn id_of(step: Int) -> Text { step.zero_pad(3) }
-fn detail_of(number: Int) -> Detail { tidy(:web, "{number}.com") else panic("it's an address") }
+fn site_of(number: Int) -> Site { tidy_site(hosts[number]) else panic("it's a host") }
+
+fn detail_of(number: Int) -> Detail {
+  tidy(:web, "{number}.{hosts[number % hosts.size]}") else panic("it's an address")
+}
 
 fn Board.take_step(edit self, position: Int, step: Step) {
   (id, at) = (id_of(position), Moment.epoch())
@@ -49,6 +85,12 @@ fn Board.take_step(edit self, position: Int, step: Step) {
     }
     :withdraw(number) => if @mark_on(detail_of(number)) is some((mark, _)) {
       @withdraw_mark(id, mark)
+    }
+    :rule(site, effect) => if @rule_on(site_of(site)) is none {
+      @add_rule(id, SiteRule { site: site_of(site), effect, analyst: "ida", at })
+    }
+    :withdraw_rule(site) => if @rule_on(site_of(site)) is some((rule, _)) {
+      @withdraw_rule(id, rule)
     }
   }
 }
@@ -83,14 +125,39 @@ fn Board.outcomes(self) -> List<Outcome> {
 // The model keeps a verdict for each report, and knows nothing of groups or splits.
 data Sighting { id: Int, branch: Int, details: List<Int>, campaign: Int, verdict: Int? = none }
 
-// A detail doesn't link while it's marked, and is treated as never having linked before a mark.
-fn model_links(history: [Step], detail: Int, now: Int) -> Bool {
-  last_mark = history.find_last_where(step => step == :mark(detail)) else return true
-  last_mark < now and history[last_mark..now + 1].has(:withdraw(detail))
+// The marks, and each site's rule with the step that made it.
+data Settings { marked: Set<Int> = Set(), rules: Map<Int, (Int, Effect)> = Map() }
+
+fn settings_after_each(history: [Step]) -> List<Settings> {
+  var settings = Settings {}, timeline = List<Settings>()
+  for now, step in history {
+    match step {
+      :mark(detail) => settings.marked.add(detail)
+      :withdraw(detail) => settings.marked.retain(it => it != detail)
+      :rule(site, effect) => if not settings.rules.has(site) {
+        settings.rules[site] = (now, effect)
+      }
+      :withdraw_rule(site) => settings.rules.retain((it, _) => it != site)
+      :file(_, _) | :judge(_, _) => {}
+    }
+
+    timeline.push(settings)
+  }
+
+  timeline
 }
 
-fn connect(edit sightings: List<Sighting>, detail: Int) {
-  touched = sightings.filter(it => it.details.has(detail)).map(it => it.campaign)
+fn model_covers(site: Int, detail: Int) -> Bool {
+  host = detail % hosts.size
+  host == site or (host == 0 and site == 1)
+}
+
+fn Settings.is_harmless(self, detail: Int) -> Bool { @marked.has(detail) }
+
+// Joins the campaigns of all the reports that have any of these details.
+fn connect(edit sightings: List<Sighting>, details: [Int]) {
+  touched =
+    sightings.filter(it => it.details.any(found => details.has(found))).map(it => it.campaign)
   oldest = touched.min() else return
   for edit sighting in sightings {
     if touched.has(sighting.campaign) { sighting.campaign = oldest }
@@ -114,14 +181,23 @@ fn model_status(history: [Step], fellows: [Sighting]) -> Status {
 fn branch_count(sightings: [Sighting]) -> Int { Set.of(sightings.map(it => it.branch)).size }
 
 fn model_outcomes(history: [Step]) -> List<Outcome> {
+  timeline = settings_after_each(history)
   var sightings = List<Sighting>()
   for now, step in history {
     if step is :file(branch, details) {
       sightings.push(Sighting { id: now, branch, details, campaign: now })
     }
 
-    for detail in 0..detail_count {
-      if model_links(history, detail, now) { connect(edit sightings, detail) }
+    // A detail is treated as never having linked before it was last harmless, and a rule that was
+    // withdrawn as never having been made.
+    linking = Set.of(sightings.flat_map(it => it.details))
+      .keys()
+      .filter(detail => timeline[now..].all(it => not it.is_harmless(detail)))
+    for detail in linking { connect(edit sightings, [detail]) }
+    for site, (made, effect) in timeline[timeline.size - 1].rules {
+      if effect == :link and made <= now {
+        connect(edit sightings, linking.filter(detail => model_covers(site, detail)))
+      }
     }
 
     earlier = copy sightings
@@ -150,7 +226,7 @@ fn model_outcomes(history: [Step]) -> List<Outcome> {
 }
 
 test "the board agrees with the model after every step" (seed: Int) {
-  history = random_history(seed)
+  history = each_history(seed)
   var board = Board()
   for at, step in history {
     board.take_step(at, step)
@@ -161,7 +237,7 @@ test "the board agrees with the model after every step" (seed: Int) {
 // This goes by what the board showed at the time, so a later split can't excuse anything.
 test "a report is only legitimate if it was in the campaign when an analyst said so" (seed: Int) {
   var board = Board(), covered = Set<(Text, Text)>()
-  for at, step in random_history(seed) {
+  for at, step in each_history(seed) {
     if step is :judge(examined, _) {
       for report in board.reports_in(board.campaign_of(id_of(examined)).groups) {
         covered.add((id_of(at), report))
@@ -179,7 +255,7 @@ test "a report is only legitimate if it was in the campaign when an analyst said
 
 test "a report with no verdict is always in one of the analysts' queues" (seed: Int) {
   var board = Board()
-  for at, step in random_history(seed) {
+  for at, step in each_history(seed) {
     board.take_step(at, step)
     queued = ["unreviewed", "disputed"]
       .flat_map(status => board.campaigns.all_by(it => it.status).under(status).values())
@@ -195,13 +271,27 @@ fn board_after(history: [Step]) -> Board {
 }
 
 test "marking a detail harmless gives the board on which no report ever had it" (seed: Int) {
-  (history, harmless) = (random_history(seed), seed.floor_mod(detail_count))
+  (history, harmless) = (each_history(seed), seed.floor_mod(detail_count))
   without = history.map(step => match step {
     :file(branch, found) => Step.file(branch, found.filter(detail => detail != harmless))
     else => step
   })
 
   expect board_after(history + [:mark(harmless)]).outcomes() == board_after(without).outcomes()
+}
+
+test "withdrawing a link rule gives the board on which it was never made" (seed: Int) {
+  history = random_history_with_rules(seed)
+  for site, (made, effect) in settings_after_each(history)[history.size - 1].rules {
+    if effect != :link { continue }
+    var without = copy history
+    for at in made..history.size {
+      if history[at] is :rule(ruled, _) and ruled == site { without[at] = :withdraw_rule(site) }
+    }
+
+    expect board_after(history + [:withdraw_rule(site)]).outcomes()
+      == board_after(without).outcomes()
+  }
 }
 
 // Earlier builds gave everyone in an undisputed campaign its newest verdict.
@@ -226,9 +316,9 @@ test "a board on which legitimate verdicts spread is brought up to date" (seed: 
   expect board.outcomes() == model_outcomes(history)
 }
 
-test "an id is only new enough if it follows every report, verdict and withdrawal" {
-  board =
-    board_after([:file(0, [0]), :mark(0), each(Step.file(0, []), :judge(0, :scam), :withdraw(0))])
+test "an id is only new enough if it follows every report, verdict, rule and withdrawal" {
+  last = each(Step.file(0, []), :judge(0, :scam), :withdraw(0), :rule(0, :link))
+  board = board_after([:file(0, [0]), :mark(0), last])
   expect not board.is_newest(id_of(1)) and not board.is_newest(id_of(2))
   expect board.is_newest(id_of(3))
 }

@@ -2,21 +2,23 @@
 // board/replay.stet proves that the board always agrees with it.
 //
 // Nothing here splits a campaign. It goes through the whole history from the start, and a detail
-// that's now marked harmless links nothing at any point.
+// that's now harmless, or a rule that has been withdrawn, links nothing at any point.
 part history/lemmas
 
 import server/store { InMemory, Table }
 import ./board {
-  Event, Mark, MarkIndexes, Report, ReportIndexes, Verdict, VerdictIndexes, WithdrawalIndexes,
+  Effect, Event, Mark, MarkIndexes, Report, ReportIndexes, SiteRule, SiteRuleIndexes, Tie, Verdict,
+  VerdictIndexes, WithdrawalIndexes,
 }
 import ./campaign { Finding, Ruling }
-import ./details { Detail, DetailKey }
+import ./details { Detail, DetailKey, Site }
 
 pub data Records {
   reports: Table<Text, Report, InMemory, ReportIndexes>,
   verdicts: Table<Text, Verdict, InMemory, VerdictIndexes>,
   marks: Table<Text, Mark, InMemory, MarkIndexes>,
   withdrawals: Table<DetailKey, Text, InMemory, WithdrawalIndexes>,
+  site_rules: Table<Text, SiteRule, InMemory, SiteRuleIndexes>,
 }
 
 pub spec fn Records.has_detail(self, report: Text, detail: Detail) -> Bool {
@@ -27,34 +29,61 @@ pub spec fn Records.is_harmless(self, detail: Detail) -> Bool {
   any id: Text { @marks.row(id)?.detail == detail }
 }
 
-pub spec fn Records.are_linked(self, one: Text, other: Text) -> Bool {
-  any detail: Detail {
-    @has_detail(one, detail) and @has_detail(other, detail) and not @is_harmless(detail)
-  }
+pub spec fn Records.is_rule(self, id: Text, site: Site, effect: Effect) -> Bool {
+  @site_rules.row(id) is some(rule) and rule.site == site and rule.effect == effect
+}
+
+// `until` is the id of the last event that counts, or none if they all do.
+pub spec fn is_by(id: Text, until: Text?) -> Bool {
+  if until is some(last) { id <= last }
 }
 
 // A detail whose mark was withdrawn links only from then on.
-pub spec fn Records.links_at(self, detail: Detail, id: Text) -> Bool {
+pub spec fn Records.links_at(self, detail: Detail, until: Text?) -> Bool {
   not @is_harmless(detail)
-    and if @withdrawals.row(detail.key()) is some(withdrawn) { withdrawn <= id }
+    and if @withdrawals.row(detail.key()) is some(withdrawn) { is_by(withdrawn, until) }
+}
+
+// Whether a report with this detail has the tie. A `link` rule only links from when it was made.
+pub spec fn Records.ties(self, detail: Detail, tie: Tie, until: Text?) -> Bool {
+  @links_at(detail, until) and match tie {
+    :detail(it) => it == detail
+    :site(site) => site.covers(detail)
+      and any id: Text { @is_rule(id, site, :link) and is_by(id, until) }
+  }
+}
+
+pub spec fn Records.gives_tie(self, report: Text, tie: Tie, until: Text?) -> Bool {
+  any detail: Detail { @has_detail(report, detail) and @ties(detail, tie, until) }
+}
+
+pub spec fn Records.has_tie(self, report: Text, tie: Tie, until: Text?) -> Bool {
+  is_by(report, until) and @gives_tie(report, tie, until)
+}
+
+pub spec fn Records.are_linked(self, one: Text, other: Text, until: Text?) -> Bool {
+  any tie: Tie { @has_tie(one, tie, until) and @has_tie(other, tie, until) }
 }
 
 pub spec fn Records.has_event(self, event: Event) -> Bool {
   match event.action {
     :filed => @reports.row(event.id) is not none
     :judged => @verdicts.row(event.id) is not none
-    :relinked(detail) => @withdrawals.row(detail.key()) == event.id and not @is_harmless(detail)
+    :relinked(detail) => @withdrawals.row(detail.key()) == event.id and @links_at(detail, event.id)
+    :linked(site) => @is_rule(event.id, site, :link)
   }
 }
 
 // Whether the event is about this report, or links it to another.
 pub spec fn Records.involves(self, event: Event, report: Text) -> Bool {
   @has_event(event) and report <= event.id and match event.action {
-    :filed => report == event.id or any detail: Detail {
-      @has_detail(event.id, detail) and @has_detail(report, detail) and @links_at(detail, event.id)
-    }
+    :filed => report == event.id or @are_linked(event.id, report, event.id)
     :judged => @verdicts.row(event.id)?.report == report
-    :relinked(detail) => @has_detail(report, detail)
+    :relinked(detail) => (any other: Text { @has_tie(other, :detail(detail), event.id) })
+      and any tie: Tie {
+        @ties(detail, tie, event.id) and @has_tie(report, tie, event.id)
+      }
+    :linked(site) => @has_tie(report, :site(site), event.id)
   }
 }
 
@@ -158,11 +187,11 @@ pub spec data Chain { links: List<Link> }
 pub spec fn Records.is_chain(self, links: [Link], from: Text, to: Text) -> Bool {
   last = links.last() else return from == to and @reports.row(from) is not none
   @is_chain(links[..links.size - 1], from, last.from)
-    and @are_linked(last.from, last.to)
+    and @are_linked(last.from, last.to, none)
     and last.to == to
 }
 
-// Whether a chain of shared details, none of them harmless, leads from one report to the other.
+// Whether a chain of shared ties leads from one report to the other.
 pub spec fn Records.are_connected(self, one: Text, other: Text) -> Bool {
   any chain: Chain { @is_chain(chain.links, one, other) }
 }

@@ -90,6 +90,10 @@ pub State is saved_state.Stored {
     marked_by_analyst = board.marks.all_changes(before.board.marks, (_, _, _) => is_analyst)
     tx.guard_rule("only an analyst says what's harmless", marked_by_analyst)
 
+    ruled_by_analyst =
+      board.site_rules.all_changes(before.board.site_rules, (_, _, _) => is_analyst)
+    tx.guard_rule("only an analyst changes a site's rule", ruled_by_analyst)
+
     within_quota = board.reports.count_by(it => it.reporter, tx.user_id) <= max_reports_each
       and after.bytes_filed_by(tx.user_id) <= max_bytes_each
     tx.guard_rule(

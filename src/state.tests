@@ -1,7 +1,7 @@
 // These tests break each rule in `State.rules` on purpose. The routes never do, so nothing else
 // would notice if a rule were weakened or removed.
-import ./board { Mark, Report, Verdict }
-import ./details { extract, tidy }
+import ./board { Mark, Report, SiteRule, Verdict }
+import ./details { extract, tidy, tidy_site }
 
 // Returns whether the rules let Ann make this edit, if she has this role.
 fn is_allowed(before: State, role: Role, make_edit: fn(edit State)) -> Bool {
@@ -101,4 +101,13 @@ test "only an analyst says what's harmless" {
 
   expect is_allowed(State {}, role, state => state.board.mark_harmless("a", mark))
     == (role != :reporter)
+}
+
+test "only an analyst changes a site's rule" {
+  (role, site) = (each(Role.all), tidy_site("evil.com") else panic("it's a host"))
+  rule = SiteRule { site, effect: :link, analyst: "ann", at: Moment.epoch() }
+  var state = State {}
+  expect is_allowed(state, role, it => it.board.add_rule("a", rule)) == (role != :reporter)
+  state.board.add_rule("a", rule)
+  expect is_allowed(state, role, it => it.board.withdraw_rule("b", "a")) == (role != :reporter)
 }

@@ -106,6 +106,8 @@ spec fn Board.has_records_of(self, was: Board) -> Bool {
     and identical(@verdicts, was.verdicts)
     and identical(@marks, was.marks)
     and identical(@withdrawals, was.withdrawals)
+    and identical(@site_rules, was.site_rules)
+    and identical(@site_links, was.site_links)
 }
 
 spec fn Board.is_newcomer(self, group: Group) -> Bool {

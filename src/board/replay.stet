@@ -2,7 +2,13 @@
 part of board
 
 pub spec fn Board.records(self) -> Records {
-  Records { reports: @reports, verdicts: @verdicts, marks: @marks, withdrawals: @withdrawals }
+  Records {
+    reports: @reports,
+    verdicts: @verdicts,
+    marks: @marks,
+    withdrawals: @withdrawals,
+    site_rules: @site_rules,
+  }
 }
 
 // What every change to the board keeps true.
@@ -325,7 +331,7 @@ proof fn involved_are_together(board: Board, event: Event, one: Text, other: Tex
 }
 
 proof fn linked_are_together(board: Board, one: Text, other: Text) {
-  require board.is_valid(), board.records().are_linked(one, other)
+  require board.is_valid(), board.records().are_linked(one, other, none)
   claim board.are_together(one, other)
 
   records = board.records()

@@ -22,25 +22,25 @@ spec fn Board.is_valid_except(self, reports: [Text]) -> Bool {
     }
 }
 
-spec fn Board.lists_campaign_of(self, report: Text?, reports: [Text]) -> Bool {
+spec fn Board.lists_campaigns_of(self, affected: [Text], reports: [Text]) -> Bool {
   every other: Text {
-    reports.has(other) == (report is some(id) and @are_together(id, other))
+    reports.has(other) == any report in affected { @are_together(report, other) }
   }
 }
 
-spec fn Board.is_valid_outside_campaign_of(self, report: Text?) -> Bool {
+spec fn Board.is_valid_outside_campaigns_of(self, affected: [Text]) -> Bool {
   every reports: List<Text> {
-    if @lists_campaign_of(report, reports) { @is_valid_except(reports) }
+    if @lists_campaigns_of(affected, reports) { @is_valid_except(reports) }
   }
 }
 
-proof fn valid_outside_any_campaign(board: Board, report: Text) {
+proof fn valid_outside_any_campaigns(board: Board, affected: [Text]) {
   require board.is_valid()
-  claim board.is_valid_outside_campaign_of(report)
+  claim board.is_valid_outside_campaigns_of(affected)
 
   prove every one: Text {
     every other: Text {
-      if board.records().are_linked(one, other) { board.are_together(one, other) }
+      if board.records().are_linked(one, other, none) { board.are_together(one, other) }
     }
   } by {
     linked_are_together(board, one, other)
@@ -51,24 +51,19 @@ proof fn mark_only_affects_its_campaign(
   was: Board,
   now: Board,
   detail: Detail,
-  affected: Text?,
+  affected: [Text],
   reports: [Text],
 ) {
   require was.is_valid(), not was.records().is_harmless(detail)
   require adds_mark(was.records(), now.records(), detail)
   require identical(now.members, was.members), identical(now.campaigns, was.campaigns)
-  require now.lists_campaign_of(affected, reports)
-  require if affected is some(id) {
-    was.records().has_detail(id, detail)
-  } else {
-    every id: Text { not was.records().has_detail(id, detail) }
-  }
-
+  require now.lists_campaigns_of(affected, reports)
+  require every id: Text { affected.has(id) == was.records().has_detail(id, detail) }
   claim now.is_valid_except(reports)
 
   prove every one: Text {
     every other: Text {
-      if was.records().are_linked(one, other) { was.are_together(one, other) }
+      if was.records().are_linked(one, other, none) { was.are_together(one, other) }
     }
   } by {
     linked_are_together(was, one, other)
@@ -77,13 +72,7 @@ proof fn mark_only_affects_its_campaign(
   prove was.records().is_closed(:all_but(reports))
   prove every one: Text {
     every other: Text {
-      if now.records().are_linked(one, other) { was.records().are_linked(one, other) }
-    }
-  }
-
-  prove every report: Text {
-    if was.records().has_detail(report, detail) {
-      affected is some(id) and was.records().are_linked(id, report) and reports.has(report)
+      if now.records().are_linked(one, other, none) { was.records().are_linked(one, other, none) }
     }
   }
 
@@ -138,6 +127,7 @@ spec fn is_about(records: Records, event: Event, report: Text) -> Bool {
     :filed => event.id == report
     :judged => records.verdicts.row(event.id)?.report == report
     :relinked(detail) => records.has_detail(report, detail)
+    :linked(site) => records.gives_tie(report, :site(site), event.id)
   }
 }
 
@@ -165,19 +155,19 @@ spec fn Board.has_replayed(self, was: Board, reports: [Text], events: [Event]) -
 proof fn clearing_starts_replay(
   was: Board,
   now: Board,
-  report: Text,
+  affected: [Text],
   groups: [Group],
   reports: [Text],
 ) {
-  require was.has_sound_groups(), now.has_records_of(was), now.has_taken(was, [report], groups)
-  require was.lists_campaign_of(report, reports)
+  require was.has_sound_groups(), now.has_records_of(was), now.has_taken(was, affected, groups)
+  require was.lists_campaigns_of(affected, reports)
   require every id: Text {
     now.members.row(id) == if reports.has(id) { none } else { was.members.row(id) }
   }
 
   claim now.has_replayed(was, reports, [])
 
-  taking_leaves_the_rest(was, now, [report], groups)
+  taking_leaves_the_rest(was, now, affected, groups)
   prove every id: Text {
     if saved_group(now.campaigns, id) is some(group) { now.is_summed_up_by(group) }
   } by {

@@ -14,7 +14,7 @@ pub spec fn Scope.has(self, report: Text) -> Bool {
 pub spec fn Records.is_closed(self, scope: Scope) -> Bool {
   every one: Text {
     every other: Text {
-      if @are_linked(one, other) { scope.has(one) == scope.has(other) }
+      if @are_linked(one, other, none) { scope.has(one) == scope.has(other) }
     }
   }
 }
@@ -226,7 +226,7 @@ pub proof fn chain_connects(records: Records, chain: Chain, one: Text, other: Te
 }
 
 proof fn link_extends_chain(records: Records, start: Text, link: Link) {
-  require records.are_connected(start, link.from), records.are_linked(link.from, link.to)
+  require records.are_connected(start, link.from), records.are_linked(link.from, link.to, none)
   claim records.are_connected(start, link.to)
 
   prove every chain: Chain {
@@ -251,7 +251,7 @@ pub proof fn connected_are_closed(records: Records, start: Text) {
 
   prove every from: Text {
     every to: Text {
-      if records.are_connected(start, from) and records.are_linked(from, to) {
+      if records.are_connected(start, from) and records.are_linked(from, to, none) {
         records.are_connected(start, to)
       }
     }

@@ -1,0 +1,69 @@
+// What links reports, and since when.
+part of board
+
+// Two reports are linked if they have the same tie: a detail that isn't harmless, or a site with a
+// `link` rule that covers such a detail.
+pub type Tie = detail(Detail) | site(Site)
+
+// The ties that a detail gives its reports, each with the id of the event from which it does.
+fn Board.ties_through(self, detail: Detail) -> List<(Tie, Text)> {
+  if @is_harmless(detail) { return [] }
+  since = @withdrawals.get(detail.key()) else ""
+  rules = @sites_over(detail).filter_map(site => @rule_on(site))
+  var ties = rules.map(((id, rule)) => (Tie.site(rule.site), Text(max(id, since))))
+  ties.push((:detail(detail), since))
+  ties
+}
+
+// The ties that these details give as of the event with this id.
+fn Board.ties_at(self, details: [Detail], id: Str) -> List<Tie> {
+  details
+    .flat_map(detail => @ties_through(detail))
+    .filter_map(((tie, since)) => if since <= id { tie } else { none })
+}
+
+// The reports with a tie that links as of this event.
+fn Board.reports_with(self, tie: Tie, id: Str) -> List<Text> {
+  match tie {
+    :detail(detail) => @reports.all_with_key(it => it.detail, detail.key()).through(id).keys()
+    :site(site) =>
+      @site_links.all().under(site.key()).through((site.key(), id)).keys().map(link => link.2)
+  }
+}
+
+// Those reports are all in one campaign, so the first to have had the tie stands for the rest.
+fn Board.first_report_with(self, tie: Tie) -> Text? {
+  match tie {
+    :detail(detail) => @reports.all_with_key(it => it.detail, detail.key()).limit(1).keys().first()
+    :site(site) => @site_links.all().under(site.key()).limit(1).keys().first()?.2
+  }
+}
+
+// A site's key, the id of an event, and a report that has had the site as a tie since then.
+type SiteLink = (Text, Text, Text)
+
+data SiteLinkIndexes { report: Index<Text> }
+
+SiteLinkIndexes is store.Indexes<SiteLink, Site> {
+  fn add_keys(edit self, link: SiteLink, _site: Site) { @report.add(link.2) }
+}
+
+// Call this for the reports whose ties may have changed.
+fn Board.update_site_links(edit self, reports: [Text]) {
+  for report in reports {
+    for link in @site_links.all_with_key(it => it.report, report).keys() {
+      @site_links.remove(link)
+    }
+
+    for (site, since) in @site_ties_of(report) {
+      @site_links.put((site.key(), since, report), site)
+    }
+  }
+}
+
+fn Board.site_ties_of(self, report: Str) -> List<(Site, Text)> {
+  if @site_rules.size() == 0 { return [] }
+  @report(report).details.flat_map(detail => @ties_through(detail)).filter_map(((tie, since)) => {
+    if tie is :site(site) { (site, max(since, Text(report))) } else { none }
+  })
+}
