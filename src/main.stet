@@ -18,6 +18,7 @@ import ./routes/employees
 import ./routes/harmless
 import ./routes/refusals
 import ./routes/reports
+import ./routes/sites
 import ./routes/verdicts
 import ./routes/warnings
 import ./state { database, drop_inherited_legitimate_verdicts }
@@ -39,6 +40,7 @@ fn add_routes(edit router: http.Router<Text>) {
   verdicts.add_routes(edit router)
   warnings.add_routes(edit router)
   harmless.add_routes(edit router)
+  sites.add_routes(edit router)
   router.health("/healthz", () => true)
 }
 

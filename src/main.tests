@@ -6,7 +6,8 @@ import server/scenarios { TestClient, anonymous }
 import server/two_worlds
 import ./scenes {
   add_employee, findings, first_admin, hire, judge, listed, log_in, mark_harmless, report, standing,
-  try_judge, try_log_in, try_report, verdict_ids,
+  try_judge, try_log_in, try_report, verdict_ids, count_of, hire_team, make_rule, try_rule,
+  withdraw_rule,
 }
 
 fn with_server(scene: fn()) { scenarios.run(main, settings: first_admin, scene) }
@@ -344,6 +345,77 @@ test "a split ends a dispute, and withdrawing the mark starts it again" with sce
   })
 }
 
+test "a link rule can start a dispute, and withdrawing it undoes an overruling" with scenarios {
+  with_server(() => {
+    (ann, bob, cat, _, ida) = hire_team()
+    (bad, good) = (report(ann, "toll-pay.top/a1"), report(bob, "toll-pay.top/b2"))
+    (first, second) = (judge(ida, bad, "scam"), judge(ida, good, "legitimate"))
+    reports = [bad, good, report(cat, "toll-pay.top/c3")]
+    rule = make_rule(ida, "toll-pay.top", "link")
+    expect listed(ida, "disputed") == [(bad, 3)]
+    expect verdict_ids(ida, reports) == [first, second, "none"]
+
+    third = judge(ida, reports[2], "scam", overrules: [second])
+    expect verdict_ids(ida, reports) == [third, third, third] and count_of(ann, "/warnings") == 1
+
+    withdraw_rule(ida, rule)
+    expect verdict_ids(ida, reports) == [first, second, third] and count_of(ann, "/warnings") == 0
+  })
+}
+
+test "a link rule doesn't spread a legitimate verdict" with scenarios {
+  with_server(() => {
+    (ann, bob, cat, _, ida) = hire_team()
+    (bad, good) = (report(ann, "toll-pay.top/a1"), report(bob, "toll-pay.top/b2"))
+    cleared = judge(ida, good, "legitimate")
+    reports = [bad, good, report(cat, "toll-pay.top/c3")]
+    _ = make_rule(ida, "toll-pay.top", "link")
+    expect listed(ida, "unreviewed") == [(bad, 3)]
+    expect verdict_ids(ida, reports) == ["none", cleared, "none"]
+  })
+}
+
+test "a site has one rule, which only analysts can make, list or withdraw" with scenarios {
+  with_server(() => {
+    (ann, ida) = (hire("ann"), hire("ida", role: "analyst"))
+    for site in ["top", "evil.com/a", "evil.com:8443"] {
+      expect try_rule(ida, site, "link").status() == 400
+    }
+
+    made = try_rule(ida, "evil.com", "link")
+    expect made.status() == 201 and made.text_at("site") == "evil[.]com"
+    expect made.text_at("rule") == "link" and made.text_at("made_at").starts_with("2027-")
+    expect made.text_at("analyst") == ida.get("/me").text_at("id")
+    repeated = try_rule(log_in("boss"), "https://www.EVIL.com", "link")
+    expect repeated.status() == 200 and repeated.body == made.body
+
+    id = made.text_at("id")
+    refused = [try_rule(ann, "a.com", "link"), ann.get("/sites"), ann.delete("/sites/{id}")]
+    expect refused.all(reply => reply.status() == 403)
+    expect ida.delete("/sites/unknown").status() == 404
+
+    withdraw_rule(ida, id)
+    expect ida.delete("/sites/{id}").status() == 404
+    expect make_rule(ida, "evil.com", "link") != id
+  })
+}
+
+test "rules come in pages, oldest first, and a retry doesn't make one again" with scenarios {
+  with_server(() => {
+    ida = hire("ida", role: "analyst")
+    retrying = ida.with_header("idempotency-key", "rule")
+    ids = [make_rule(retrying, "c.com", "link")]
+      + ["b.com", "a.com"].map(it => make_rule(ida, it, "link"))
+    first = ida.get("/sites?limit=2")
+    second = ida.get("/sites?limit=2&from={first.text_at("next")}")
+    expect first.text_at("items.0.id") == ids[0] and first.text_at("items.1.id") == ids[1]
+    expect second.text_at("items.0.id") == ids[2] and second.json_at("next") == "null"
+
+    withdraw_rule(ida, ids[0])
+    expect make_rule(retrying, "c.com", "link") == ids[0] and count_of(ida, "/sites") == 2
+  })
+}
+
 test "no reply has a reported address in a form that can be clicked" with scenarios {
   with_server(() => {
     ida = hire("ida", role: "analyst")
@@ -394,6 +466,9 @@ const bodies_with_links: List<Text> = [
   `{"finding":"scam","advice":"https://evil.com/a"}`,
   `{"finding":"legitimate","advice":"https://evil.com/a","overrules":["https://evil.com/a"]}`,
   `{"kind":"web","value":"https://evil.com/b"}`,
+  `{"site":"https://evil.com","rule":"link"}`,
+  `{"site":"https://evil.com/a","rule":"link"}`,
+  `{"site":"evil.com","rule":"https://evil.com"}`,
   `{"kind":"phone","value":"https://evil.com/a"}`,
   `{"kind":"https://evil.com/a","value":"https://evil.com/a"}`,
   `{"name":"https://evil.com/a","password":"https://evil.com/a"}`,
@@ -521,10 +596,13 @@ fn set_up_reporter(name: Str) -> Customer {
   _ = report(reporter, "Dear {name}, pay at evil.com/{name}")
   boss = log_in("boss")
   expect mark_harmless(boss, "sender", "MyCU").status() is 200 | 201
+  expect try_rule(boss, "toll-pay.top", "link").status() is 200 | 201
   Customer {
     people: [reporter],
     staff: [boss],
-    staff_only: ["/employees/*", "/campaigns/*", "/harmless/*", "/reports/:id/verdicts"],
+    staff_only: [
+      "/employees/*", "/campaigns/*", "/harmless/*", "/sites/*", "/reports/:id/verdicts",
+    ],
     leavers: [(spare, spare.new_request("POST", "/logout", ""))],
   }
 }

@@ -82,3 +82,31 @@ pub fn standing(analyst: TestClient, report_id: Str) -> List<(Text, Int)> {
 pub fn mark_harmless(analyst: TestClient, kind: Str, value: Str) -> Reply {
   analyst.post("/harmless", json.object().put("kind", kind).put("value", value).finish())
 }
+
+pub fn try_rule(analyst: TestClient, site: Str, rule: Str) -> Reply {
+  analyst.post("/sites", json.object().put("site", site).put("rule", rule).finish())
+}
+
+// Returns the new rule's id.
+pub fn make_rule(analyst: TestClient, site: Str, rule: Str) -> Text {
+  made = try_rule(analyst, site, rule)
+  expect made.status() == 201
+  made.text_at("id")
+}
+
+pub fn withdraw_rule(analyst: TestClient, id: Str) {
+  expect analyst.delete("/sites/{id}").status() == 204
+}
+
+// Ann, Bob, Cat and Dan, who work at four branches, and an analyst.
+pub fn hire_team() -> (TestClient, TestClient, TestClient, TestClient, TestClient) {
+  (
+    hire("ann", "elm"),
+    hire("bob", "oak"),
+    hire("cat", "pine"),
+    hire("dan", "yew"),
+    hire("ida", role: "analyst"),
+  )
+}
+
+pub fn count_of(viewer: TestClient, path: Str) -> Int { viewer.get(path).int_at("items.size") }
