@@ -326,28 +326,30 @@ test "an id is only new enough if it follows every report, verdict, rule and wit
 test "a detail is counted once for each report that has it, and isn't shared with itself" {
   board = board_after([:file(0, [0, 1, 2, 2]), :file(1, [1, 0]), :file(2, [1, 3])])
   expect board.shared_details(board.campaign_of(id_of(0)).groups, :analysts)
-    == [(detail_of(1), 3), (detail_of(0), 2)]
+    == [(:detail(detail_of(1)), 3), (:detail(detail_of(0)), 2)]
 }
 
 fn Board.file_as(edit self, reporter: Str, position: Int, take details: List<Detail>) {
   @file(id_of(position), Report(reporter, branch: "elm", at: Moment.epoch(), details: details))
 }
 
-fn Board.model_shared_details(self, groups: [Group], audience: Audience) -> List<(Detail, Int)> {
-  var reporters = Map<Detail, List<Text>>()
+fn Board.model_shared_details(self, groups: [Group], audience: Audience) -> List<(Tie, Int)> {
+  linked = @site_rules.all().values().filter(it => it.effect == :link).map(it => it.site)
+  var reporters = Map<Tie, List<Text>>()
   for report in @reports_in(groups).map(id => @report(id)) {
-    for detail in Set.of(report.details) {
-      reporters.get_or_insert(detail, []).push(report.reporter)
+    details = Set.of(report.details).keys().filter(detail => not @is_harmless(detail))
+    sites = linked.filter(site => details.any(detail => site.covers(detail)))
+    for tie in details.map(it => Tie.detail(it)) + sites.map(it => Tie.site(it)) {
+      reporters.get_or_insert(tie, []).push(report.reporter)
     }
   }
 
-  reporters.retain((detail, names) => {
-    not @is_harmless(detail)
-      and (if audience == :everyone { Set.of(names).size } else { names.size }) > 1
+  reporters.retain((_, names) => {
+    (if audience == :everyone { Set.of(names).size } else { names.size }) > 1
   })
 
-  counts = reporters.map((detail, names) => (copy detail, Int(names.size)))
-  counts.sorted_by(((detail, count)) => (-count, detail.key()))
+  counts = reporters.map((tie, names) => (copy tie, Int(names.size)))
+  counts.sorted_by(((tie, count)) => (-count, tie.key()))
 }
 
 test "shared details agree with a plain count, for a campaign and for each of its groups" (
@@ -359,6 +361,7 @@ test "shared details agree with a plain count, for a campaign and for each of it
     match rng.below(200) {
       0 => board.take_step(at, :judge(0, :legitimate))
       1 => board.take_step(at, :mark(1 + rng.below(9)))
+      2 | 3 => board.take_step(at, :rule(rng.below(hosts.size), :link))
       else => {
         // Everyone has 0, each reporter has one of their own, and the rest range from common to
         // rare.
@@ -392,7 +395,7 @@ test "listing shared details takes little memory, however often each was reporte
       limits: tasks.Limits { memory: 2 << 20 },
       () => board.shared_details(groups, audience, max_bytes: 500_000),
     )
-    expect listed[0] == (detail_of(0), 200)
+    expect listed[0] == (:detail(detail_of(0)), 200)
   }
 }
 

@@ -345,6 +345,58 @@ test "a split ends a dispute, and withdrawing the mark starts it again" with sce
   })
 }
 
+test "a link rule joins a site's reports, old and new, until it's withdrawn" with scenarios {
+  with_server(() => {
+    (ann, bob, cat, dan, ida) = hire_team()
+    reports = [
+      report(ann, "Pay at https://toll-pay.top/a1"),
+      report(bob, "https://ny.toll-pay.top/b2"),
+      report(cat, "https://toll-pay.top:8443/c3"),
+      report(dan, "https://mytoll-pay.top/a1 or https://toll-pay.top.example.com/a1"),
+    ]
+    verdict = judge(ida, reports[0], "scam")
+
+    made = try_rule(ida, "hxxps://WWW.Toll-Pay[.]top/", "link")
+    expect made.status() == 201 and made.text_at("site") == "toll-pay[.]top"
+    expect verdict_ids(ida, reports) == [verdict, verdict, verdict, "none"]
+    expect listed(ida, "scam") == [(reports[0], 3)]
+    expect listed(ida, "unreviewed") == [(reports[3], 1)]
+    expect count_of(dan, "/warnings") == 1
+    expect dan.get("/warnings").json_at("items.0.shared_details")
+      == `[{"kind":"site","value":"toll-pay[.]top","reports":3}]`
+
+    later = try_report(dan, "toll-pay.top/d4")
+    expect later.text_at("verdict.id") == verdict and later.int_at("details.size") == 1
+
+    withdraw_rule(ida, made.text_at("id"))
+    expect count_of(ida, "/campaigns") == 5 and count_of(dan, "/warnings") == 0
+    expect verdict_ids(ida, reports + [later.text_at("id")])
+      == [verdict, "none", "none", "none", "none"]
+  })
+}
+
+test "a warning doesn't show a site that just one teller reported" with scenarios {
+  with_server(() => {
+    (ann, bob, cat, dan, ida) = hire_team()
+    _ = make_rule(ida, "toll-pay.top", "link")
+    id = report(ann, "toll-pay.top/a1 toll-pay.top/a2 800-555-0100")
+    _ = report(ann, "toll-pay.top/a3")
+    for teller in [bob, cat] { _ = report(teller, "Call 800-555-0100") }
+    _ = judge(ida, id, "scam")
+
+    number = `{"kind":"phone","value":"+18005550100","reports":3}`
+    site = `{"kind":"site","value":"toll-pay[.]top","reports":*}`
+    shown = ida.get("/campaigns/{id}")
+    expect shown.int_at("campaign.reports") == 4
+    expect shown.json_at("shared_details") == "[{number},{site.replace("*", "2")}]"
+    expect bob.get("/warnings").json_at("items.0.shared_details") == "[{number}]"
+
+    _ = report(dan, "toll-pay.top/d4")
+    expect bob.get("/warnings").json_at("items.0.shared_details")
+      == "[{number},{site.replace("*", "3")}]"
+  })
+}
+
 test "a link rule can start a dispute, and withdrawing it undoes an overruling" with scenarios {
   with_server(() => {
     (ann, bob, cat, _, ida) = hire_team()

@@ -5,6 +5,27 @@ part of board
 // `link` rule that covers such a detail.
 pub type Tie = detail(Detail) | site(Site)
 
+pub fn Tie.kind(self) -> Text {
+  match self {
+    :detail(detail) => detail.kind.name
+    :site(_) => "site"
+  }
+}
+
+pub fn Tie.shown_value(self) -> Defanged {
+  match self {
+    :detail(detail) => detail.shown_value()
+    :site(site) => site.shown_name()
+  }
+}
+
+fn Tie.key(self) -> DetailKey {
+  match self {
+    :detail(detail) => detail.key()
+    :site(site) => (@kind(), site.key())
+  }
+}
+
 // The ties that a detail gives its reports, each with the id of the event from which it does.
 fn Board.ties_through(self, detail: Detail) -> List<(Tie, Text)> {
   if @is_harmless(detail) { return [] }
@@ -46,6 +67,30 @@ data SiteLinkIndexes { report: Index<Text> }
 
 SiteLinkIndexes is store.Indexes<SiteLink, Site> {
   fn add_keys(edit self, link: SiteLink, _site: Site) { @report.add(link.2) }
+}
+
+// Whether the table of site links says just what follows from the records.
+pub spec fn Board.has_sound_site_links(self) -> Bool {
+  (every link: SiteLink {
+    if @site_links.row(link) is some(site) {
+      site.key() == link.0 and @records().has_tie(link.2, :site(site), link.1)
+    }
+  })
+    and every report: Text {
+      every site: Site {
+        every until: Text? {
+          if @records().has_tie(report, :site(site), until) {
+            any since: Text {
+              is_by(since, until) and @site_links.row((site.key(), since, report)) == site
+            }
+          }
+        }
+      }
+    }
+}
+
+fn Board.sites_linking(self, report: Str) -> List<Site> {
+  @site_links.all_with_key(it => it.report, report).values()
 }
 
 // Call this for the reports whose ties may have changed.

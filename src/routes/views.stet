@@ -2,7 +2,7 @@
 import error
 import json { Json }
 import /src/access { Viewer }
-import /src/board { Audience, Board }
+import /src/board { Audience, Board, Tie }
 import /src/campaign { Campaign, Finding, Group, Status }
 import /src/defang { defang, Defanged }
 import /src/details { Detail, Kind }
@@ -18,19 +18,19 @@ fn detail_view(board: Board, detail: Detail) -> DetailView {
   }
 }
 
-pub data SharedDetail is Json { kind: Kind, value: Defanged, reports: Int }
+pub data SharedDetail is Json { kind: Text, value: Defanged, reports: Int }
 
 pub fn shared_details(board: Board, groups: [Group], audience: Audience) -> List<SharedDetail> {
   claim every shown in result {
-    any detail: Detail {
-      board.is_shared_in(groups, detail)
-        and (audience == :analysts or board.has_two_reporters(detail))
-        and shown.value == detail.shown_value()
+    any tie: Tie {
+      board.is_shared_in(groups, tie)
+        and (audience == :analysts or board.has_two_reporters(tie))
+        and shown.value == tie.shown_value()
     }
   }
 
-  board.shared_details(groups, audience).map(((detail, reports)) => {
-    SharedDetail { kind: detail.kind, value: detail.shown_value(), reports }
+  board.shared_details(groups, audience).map(((tie, reports)) => {
+    SharedDetail { kind: tie.kind(), value: tie.shown_value(), reports }
   })
 }
 

@@ -2,9 +2,8 @@
 import json { Json }
 import server/http { Request, SignedIn }
 import server/verbs { Verbs }
-import /src/board { Board }
+import /src/board { Board, Tie }
 import /src/campaign { Campaign }
-import /src/details { Detail }
 import /src/state { database }
 import ./paging { Listing, Wanted }
 import ./views { shared_details, SharedDetail, verdict_view, VerdictView }
@@ -33,8 +32,8 @@ fn warnings_about(board: Board, campaign: Campaign) -> List<Warning> {
   // Whatever just one employee has pasted stays private, however often they paste it.
   claim every warning in result {
     every shown in warning.shared_details {
-      any detail: Detail {
-        board.has_two_reporters(detail) and shown.value == detail.shown_value()
+      any tie: Tie {
+        board.has_two_reporters(tie) and shown.value == tie.shown_value()
       }
     }
   }
