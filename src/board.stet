@@ -136,6 +136,8 @@ pub type Board {
   // verdict that was posted meanwhile would overrule one that its analyst never saw.
   withdrawals: Table<DetailKey, Text, InMemory, WithdrawalIndexes> = Table(),
   pub readonly site_rules: Table<Text, SiteRule, InMemory, SiteRuleIndexes> = Table(),
+  // The same as `withdrawals`, for each site's `harmless` rule.
+  site_withdrawals: Table<Text, Text, InMemory, SiteWithdrawalIndexes> = Table(),
   // These three follow from the tables above.
   site_links: Table<SiteLink, Site, InMemory, SiteLinkIndexes> = Table(),
   members: Table<Text, Text, InMemory, MemberIndexes> = Table(),  // each report's group
@@ -167,7 +169,7 @@ pub fn Board.mark_on(self, detail: Detail) -> (Text, Mark)? {
 pub fn Board.is_harmless(self, detail: Detail) -> Bool {
   claim result == @records().is_harmless(detail)
 
-  @mark_on(detail) is not none
+  @mark_on(detail) is not none or @has_rule_over(detail, :harmless)
 }
 
 fn Board.group_id(self, report: Str) -> Text {
@@ -450,6 +452,7 @@ pub fn Board.is_newest(self, id: Str) -> Bool {
     and @verdicts.all().from(id).count() == 0
     and @withdrawals.all_by(it => it.id).from(id).keys().is_empty()
     and @site_rules.all().from(id).count() == 0
+    and @site_withdrawals.all_by(it => it.id).from(id).keys().is_empty()
 }
 
 pub fn Board.file(edit self, id: Str, take report: Report) {
@@ -460,7 +463,7 @@ pub fn Board.file(edit self, id: Str, take report: Report) {
 
   @reports.insert(id, report)
   @update_site_links([Text(id)])
-  @apply_new(Event { id, action: :filed }, proof_only(old self))
+  @apply_new([Event { id, action: :filed }], proof_only(old self))
 }
 
 pub fn Board.post_verdict(edit self, id: Str, take verdict: Verdict, overrules: [Text]) {
@@ -495,18 +498,24 @@ pub fn Board.post_verdict(edit self, id: Str, take verdict: Verdict, overrules: 
   }
 
   @verdicts.insert(id, verdict)
-  @apply_new(Event { id, action: :judged }, proof_only(old self))
+  @apply_new([Event { id, action: :judged }], proof_only(old self))
 }
 
 pub fn Board.mark_harmless(edit self, id: Str, take mark: Mark) {
-  require @is_newest(id), not @is_harmless(mark.detail)
+  require @is_newest(id), @mark_on(mark.detail) is none
   spec detail = (old mark).detail
   claim @records().is_harmless(detail)
   claim if (old self).is_valid() {
     @is_valid() and adds_mark((old self).records(), @records(), detail)
   }
 
-  affected = @reports_with(:detail(mark.detail), id)
+  // If a rule has already made it harmless, there's nothing to split.
+  affected: List<Text> = if @is_harmless(mark.detail) {
+    []
+  } else {
+    @reports_with(:detail(mark.detail), id)
+  }
+
   @marks.insert(id, mark)
   @update_site_links(affected)
   proof if (old self).is_valid() {
@@ -527,7 +536,8 @@ pub fn Board.mark_harmless(edit self, id: Str, take mark: Mark) {
   @rebuild_campaigns_of(affected)
 }
 
-// The detail joins campaigns as a new report would, so this can start a dispute.
+// The detail joins campaigns as a new report would, so this can start a dispute. If a rule covers
+// it, it stays harmless.
 pub fn Board.withdraw_mark(edit self, id: Str, mark: Str) {
   require @is_newest(id)
   claim @marks.row(mark) is none
@@ -537,12 +547,13 @@ pub fn Board.withdraw_mark(edit self, id: Str, mark: Str) {
   Mark { detail, .. } = @marks.get(mark) else panic("only a mark that exists is withdrawn")
   @marks.remove(mark)
   @withdrawals.put(detail.key(), id)
+  if @is_harmless(detail) { return }
   @update_site_links(@reports_with(:detail(detail), id))
   proof if (old self).is_valid() {
     withdrawing_adds_event((old self).records(), @records(), id, mark, detail)
   }
 
-  @apply_new(Event { id, action: :relinked(detail) }, proof_only(old self))
+  @apply_new([Event { id, action: :relinked(detail) }], proof_only(old self))
 }
 
 pub fn Board.campaigns_with_legitimate_verdicts(self) -> List<Text> {
@@ -564,8 +575,16 @@ pub type Action =
   | judged
   | relinked(Detail)  // Its mark was withdrawn.
   | linked(Site)      // It got a `link` rule.
+  // A `harmless` rule was withdrawn. That has an event for each campaign that it leaves with a
+  // freed address, which names the oldest report there that has one.
+  | freed(Text)
 
 pub data Event { id: Text, action: Action }
+
+// Only the events of one withdrawal share an id.
+pub fn Event.order(self) -> (Text, Text) {
+  (@id, if @action is :freed(report) { report } else { "" })
+}
 
 fn Board.rebuild_campaigns_of(edit self, affected: [Text]) {
   spec was = old self
@@ -612,43 +631,58 @@ fn Board.history_of(self, reports: [Text]) -> List<Event> {
   claim if are_consistent(@records()) { is_history_of(@records(), reports, result) }
 
   var events = Set.of(reports.flat_map(report => @events_about(report))).keys()
-  events.sort_by(event => event.id[..])
+  events.sort_by(event => event.order())
   prove every event in events { @records().has_event(event) }
   prove every j in 0..events.size {
     every i in 0..j { events[i] != events[j] }
   }
 
-  events
+  @first_of_each_campaign(events)
+}
+
+// Of the `freed` events, keeps only the first for each campaign that their withdrawal makes.
+fn Board.first_of_each_campaign(self, events: [Event]) -> List<Event> {
+  var kept = List<Event>(), joined = Set<(Text, Text)>()
+  for event in events {
+    if event.action is :freed(report) {
+      if joined.has(event.order()) { continue }
+      joined.extend(
+        @reports_connected_to(report, event.id).map(other => (copy event.id, copy other))
+      )
+    }
+
+    kept.push(event)
+  }
+
+  kept
 }
 
 fn Board.events_about(self, report: Str) -> List<Event> {
   claim every event: Event { result.has(event) == is_about(@records(), event, report) }
 
   verdicts = @verdicts.all_with_key(it => it.report, report).keys()
-  links = @report(report).details.flat_map(detail => @events_linking(detail))
+  links = @report(report).details.flat_map(detail => @events_linking(report, detail))
   [Event { id: report, action: :filed }] + verdicts.map(id => Event { id, action: :judged }) + links
 }
 
-// The withdrawals and rules with which a detail's ties began.
-fn Board.events_linking(self, detail: Detail) -> List<Event> {
+// The withdrawals and rules with which a report's detail began to link.
+fn Board.events_linking(self, report: Str, detail: Detail) -> List<Event> {
   @ties_through(detail).filter_map(((tie, id)) => match tie {
     :detail(_) if @withdrawals.get(detail.key()) == id => Event { id, action: :relinked(detail) }
+    :detail(_) if report < id => Event { id, action: :freed(report) }
     :site(site) if @site_rules.has(id) => Event { id, action: :linked(site) }
     else => none
   })
 }
 
-// `was` is the board before this event was written down.
-fn Board.apply_new(edit self, event: Event, was: ProofOnly<Board>) {
-  proved require if was.is_valid() { @has_recorded(was, event) }
-  claim @has_applied(old self, event)
-  claim if was.is_valid() { @is_valid() and (old self).is_ready_for(event) }
-  claim if was.is_valid() and event.action != :judged {
+// `was` is the board before these events were written down.
+fn Board.apply_new(edit self, events: [Event], was: ProofOnly<Board>) {
+  claim if was.is_valid() { @is_valid() }
+  claim if was.is_valid() and every event in events { event.action != :judged } {
     @holds_back_opposites(was) and @clears_the_same_reports(was)
   }
 
-  @apply(event)
-  proof if was.is_valid() { new_event_keeps_valid(was, old self, self, event) }
+  for event in events { @apply(event) }
 }
 
 fn Board.apply(edit self, event: Event) {
@@ -659,6 +693,7 @@ fn Board.apply(edit self, event: Event) {
     :judged => @apply_verdict(event.id)
     :relinked(detail) => @relink(event.id, detail)
     :linked(site) => @join_reports(@reports_with(:site(site), event.id), proof_only(event))
+    :freed(report) => @join_reports(@reports_connected_to(report, event.id), proof_only(event))
   }
 }
 

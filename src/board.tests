@@ -80,7 +80,7 @@ fn Board.take_step(edit self, position: Int, step: Step) {
       verdict = Verdict { report: id_of(report), finding, advice: "", analyst: "ida", at }
       @post_verdict(id, verdict, List.filled_by(position, id_of))
     }
-    :mark(number) => if not @is_harmless(detail_of(number)) {
+    :mark(number) => if @mark_on(detail_of(number)) is none {
       @mark_harmless(id, Mark { detail: detail_of(number), analyst: "ida", at })
     }
     :withdraw(number) => if @mark_on(detail_of(number)) is some((mark, _)) {
@@ -152,7 +152,10 @@ fn model_covers(site: Int, detail: Int) -> Bool {
   host == site or (host == 0 and site == 1)
 }
 
-fn Settings.is_harmless(self, detail: Int) -> Bool { @marked.has(detail) }
+fn Settings.is_harmless(self, detail: Int) -> Bool {
+  @marked.has(detail)
+    or @rules.any((site, (_, effect)) => effect == :harmless and model_covers(site, detail))
+}
 
 // Joins the campaigns of all the reports that have any of these details.
 fn connect(edit sightings: List<Sighting>, details: [Int]) {
@@ -294,6 +297,38 @@ test "withdrawing a link rule gives the board on which it was never made" (seed:
   }
 }
 
+test "a harmless rule gives the board on which no report had an address on its site" (seed: Int) {
+  (history, site) = (random_history_with_rules(seed), seed.floor_mod(3))
+  without = history.map(step => match step {
+    :file(branch, found) =>
+      Step.file(branch, found.filter(detail => not model_covers(site, detail)))
+    else => step
+  })
+
+  expect board_after(history + [:withdraw_rule(site), :rule(site, :harmless)]).outcomes()
+    == board_after(without).outcomes()
+}
+
+test "the addresses that one withdrawal frees link at once, also when they're replayed" {
+  // On b.com, a chain leads from a scam to a legitimate report, and another from a second scam.
+  chain: List<Step> = [:file(0, [2, 3]), :file(1, [2, 6]), :file(2, [6, 10]), :file(3, [10])]
+  (scam, legitimate) = each((1, 4), (4, 1), (2, 4))
+  history = [Step.rule(2, :harmless)] + chain + [
+    Step.file(0, [14, 7]),
+    :file(1, [14]),
+    :judge(scam, :scam),
+    :judge(legitimate, :legitimate),
+    :judge(5, :scam),
+    :withdraw_rule(2),
+  ]
+
+  replays: List<Step> = each([], [:mark(3), :mark(7)])
+  outcomes = board_after(history + replays).outcomes()
+  expect outcomes[..4].all(it => it.status == :disputed and it.reports == 4)
+  expect outcomes[..4].filter_map(it => it.verdict).sorted() == [id_of(7), id_of(8)]
+  expect outcomes[4..].all(it => it.verdict == id_of(9) and it.reports == 2)
+}
+
 // Earlier builds gave everyone in an undisputed campaign its newest verdict.
 fn Board.spread_verdicts(edit self) {
   for found in @campaigns.all().values().filter(it => it.status() != :disputed) {
@@ -317,10 +352,10 @@ test "a board on which legitimate verdicts spread is brought up to date" (seed: 
 }
 
 test "an id is only new enough if it follows every report, verdict, rule and withdrawal" {
-  last = each(Step.file(0, []), :judge(0, :scam), :withdraw(0), :rule(0, :link))
-  board = board_after([:file(0, [0]), :mark(0), last])
-  expect not board.is_newest(id_of(1)) and not board.is_newest(id_of(2))
-  expect board.is_newest(id_of(3))
+  last = each(Step.file(0, []), :judge(0, :scam), :withdraw(0), :rule(0, :link), :withdraw_rule(2))
+  board = board_after([:file(0, [0]), :mark(0), :rule(2, :harmless), last])
+  expect not board.is_newest(id_of(2)) and not board.is_newest(id_of(3))
+  expect board.is_newest(id_of(4))
 }
 
 test "a detail is counted once for each report that has it, and isn't shared with itself" {
@@ -362,6 +397,7 @@ test "shared details agree with a plain count, for a campaign and for each of it
       0 => board.take_step(at, :judge(0, :legitimate))
       1 => board.take_step(at, :mark(1 + rng.below(9)))
       2 | 3 => board.take_step(at, :rule(rng.below(hosts.size), :link))
+      4 => board.take_step(at, :rule(1 + rng.below(hosts.size - 1), :harmless))
       else => {
         // Everyone has 0, each reporter has one of their own, and the rest range from common to
         // rare.

@@ -7,8 +7,8 @@ part history/lemmas
 
 import server/store { InMemory, Table }
 import ./board {
-  Effect, Event, Mark, MarkIndexes, Report, ReportIndexes, SiteRule, SiteRuleIndexes, Tie, Verdict,
-  VerdictIndexes, WithdrawalIndexes,
+  Effect, Event, Mark, MarkIndexes, Report, ReportIndexes, SiteRule, SiteRuleIndexes,
+  SiteWithdrawalIndexes, Tie, Verdict, VerdictIndexes, WithdrawalIndexes,
 }
 import ./campaign { Finding, Ruling }
 import ./details { Detail, DetailKey, Site }
@@ -19,13 +19,14 @@ pub data Records {
   marks: Table<Text, Mark, InMemory, MarkIndexes>,
   withdrawals: Table<DetailKey, Text, InMemory, WithdrawalIndexes>,
   site_rules: Table<Text, SiteRule, InMemory, SiteRuleIndexes>,
+  site_withdrawals: Table<Text, Text, InMemory, SiteWithdrawalIndexes>,
 }
 
 pub spec fn Records.has_detail(self, report: Text, detail: Detail) -> Bool {
   @reports.row(report) is some(found) and found.has_detail(detail)
 }
 
-pub spec fn Records.is_harmless(self, detail: Detail) -> Bool {
+pub spec fn Records.is_marked(self, detail: Detail) -> Bool {
   any id: Text { @marks.row(id)?.detail == detail }
 }
 
@@ -33,15 +34,26 @@ pub spec fn Records.is_rule(self, id: Text, site: Site, effect: Effect) -> Bool 
   @site_rules.row(id) is some(rule) and rule.site == site and rule.effect == effect
 }
 
+pub spec fn Records.is_harmless(self, detail: Detail) -> Bool {
+  @is_marked(detail) or any site: Site {
+    site.covers(detail) and any id: Text { @is_rule(id, site, :harmless) }
+  }
+}
+
 // `until` is the id of the last event that counts, or none if they all do.
 pub spec fn is_by(id: Text, until: Text?) -> Bool {
   if until is some(last) { id <= last }
 }
 
-// A detail whose mark was withdrawn links only from then on.
+// A detail that was harmless links only from when the last mark or rule over it was withdrawn.
 pub spec fn Records.links_at(self, detail: Detail, until: Text?) -> Bool {
   not @is_harmless(detail)
-    and if @withdrawals.row(detail.key()) is some(withdrawn) { is_by(withdrawn, until) }
+    and (if @withdrawals.row(detail.key()) is some(withdrawn) { is_by(withdrawn, until) })
+    and every site: Site {
+      if site.covers(detail) and @site_withdrawals.row(site.key()) is some(withdrawn) {
+        is_by(withdrawn, until)
+      }
+    }
 }
 
 // Whether a report with this detail has the tie. A `link` rule only links from when it was made.
@@ -65,12 +77,24 @@ pub spec fn Records.are_linked(self, one: Text, other: Text, until: Text?) -> Bo
   any tie: Tie { @has_tie(one, tie, until) and @has_tie(other, tie, until) }
 }
 
+// Whether one of the report's addresses began to link when this `harmless` rule was withdrawn.
+pub spec fn Records.frees(self, id: Text, report: Text) -> Bool {
+  report < id and any detail: Detail {
+    @has_detail(report, detail) and @links_at(detail, id) and any site: Site {
+      site.covers(detail) and @site_withdrawals.row(site.key()) == id
+    }
+  }
+}
+
 pub spec fn Records.has_event(self, event: Event) -> Bool {
   match event.action {
     :filed => @reports.row(event.id) is not none
     :judged => @verdicts.row(event.id) is not none
     :relinked(detail) => @withdrawals.row(detail.key()) == event.id and @links_at(detail, event.id)
     :linked(site) => @is_rule(event.id, site, :link)
+    :freed(first) => @frees(event.id, first) and every other: Text {
+      if @frees(event.id, other) and @are_connected(other, first, event.id) { first <= other }
+    }
   }
 }
 
@@ -84,6 +108,8 @@ pub spec fn Records.involves(self, event: Event, report: Text) -> Bool {
         @ties(detail, tie, event.id) and @has_tie(report, tie, event.id)
       }
     :linked(site) => @has_tie(report, :site(site), event.id)
+    // All that a withdrawal frees links at once, so a campaign is made by just one of its events.
+    :freed(first) => @are_connected(first, report, event.id)
   }
 }
 
@@ -94,7 +120,7 @@ pub spec fn Records.ruling_in(self, event: Event) -> Ruling? {
 
 pub spec fn are_in_order(events: [Event]) -> Bool {
   every j in 0..events.size {
-    every i in 0..j { events[i].id < events[j].id }
+    every i in 0..j { events[i].order() < events[j].order() }
   }
 }
 
@@ -184,14 +210,14 @@ pub spec fn Records.share_group(self, events: [Event], one: Text, other: Text) -
 pub data Link { from: Text, to: Text }
 pub spec data Chain { links: List<Link> }
 
-pub spec fn Records.is_chain(self, links: [Link], from: Text, to: Text) -> Bool {
+pub spec fn Records.is_chain(self, links: [Link], from: Text, to: Text, until: Text?) -> Bool {
   last = links.last() else return from == to and @reports.row(from) is not none
-  @is_chain(links[..links.size - 1], from, last.from)
-    and @are_linked(last.from, last.to, none)
+  @is_chain(links[..links.size - 1], from, last.from, until)
+    and @are_linked(last.from, last.to, until)
     and last.to == to
 }
 
 // Whether a chain of shared ties leads from one report to the other.
-pub spec fn Records.are_connected(self, one: Text, other: Text) -> Bool {
-  any chain: Chain { @is_chain(chain.links, one, other) }
+pub spec fn Records.are_connected(self, one: Text, other: Text, until: Text?) -> Bool {
+  any chain: Chain { @is_chain(chain.links, one, other, until) }
 }

@@ -427,6 +427,65 @@ test "a link rule doesn't spread a legitimate verdict" with scenarios {
   })
 }
 
+test "a harmless rule splits a campaign, and withdrawing it can start a dispute" with scenarios {
+  with_server(() => {
+    (ann, bob, cat, dan, ida) = hire_team()
+    reports = [
+      report(ann, "evil.com/a mycu.org/privacy"),
+      report(bob, "mycu.org/privacy help.mycu.org/faq"),
+      report(cat, "help.mycu.org/faq"),
+    ]
+    first = judge(ida, reports[0], "scam")
+    expect verdict_ids(ida, reports) == [first, first, first] and count_of(dan, "/warnings") == 1
+
+    rule = make_rule(ida, "mycu.org", "harmless")
+    expect count_of(ida, "/campaigns") == 3 and count_of(dan, "/warnings") == 0
+    expect verdict_ids(ida, reports) == [first, "none", "none"]
+    expect reports.map(id => harmless_flags(ida, id)) == [[false, true], [true, true], [true]]
+    expect count_of(ida, "/harmless") == 0
+
+    second = judge(ida, reports[2], "legitimate")
+    withdraw_rule(ida, rule)
+    expect listed(ida, "disputed") == [(reports[0], 3)]
+    expect verdict_ids(ida, reports) == [first, "none", second]
+  })
+}
+
+fn harmless_flags(viewer: TestClient, report_id: Str) -> List<Bool> {
+  reply = viewer.get("/reports/{report_id}")
+  List.filled_by(
+    reply.int_at("details.size"),
+    i => reply.json_at("details.{i}.is_harmless") == "true",
+  )
+}
+
+test "a harmless address links nothing until its last mark or rule is withdrawn" with scenarios {
+  with_server(() => {
+    (ann, bob, cat, dan, ida) = hire_team()
+    _ = make_rule(ida, "host.com", "link")
+    rule = make_rule(ida, "docs.host.com", "harmless")
+    _ = mark_harmless(ida, "web", "host.com/terms")
+    reports = [
+      report(ann, "host.com/a"),
+      report(bob, "x.host.com/b"),
+      report(cat, "docs.host.com/c"),
+      report(dan, "host.com/terms"),
+    ]
+    apart = [(copy reports[3], 1), (copy reports[2], 1), (copy reports[0], 2)]
+    expect listed(ida, "unreviewed") == apart
+    expect ida.get("/campaigns/{reports[0]}").json_at("shared_details")
+      == `[{"kind":"site","value":"host[.]com","reports":2}]`
+
+    mark = mark_harmless(ida, "web", "docs.host.com/c")
+    expect mark.status() == 201 and count_of(ida, "/harmless") == 2
+    paths = ["/sites/{rule}", "/harmless/{mark.text_at("id")}"]
+    first = each(0, 1)
+    expect ida.delete(paths[first]).status() == 204 and listed(ida, "unreviewed") == apart
+    expect ida.delete(paths[1 - first]).status() == 204
+    expect listed(ida, "unreviewed") == [(reports[3], 1), (reports[0], 3)]
+  })
+}
+
 test "a site has one rule, which only analysts can make, list or withdraw" with scenarios {
   with_server(() => {
     (ann, ida) = (hire("ann"), hire("ida", role: "analyst"))
@@ -440,6 +499,7 @@ test "a site has one rule, which only analysts can make, list or withdraw" with 
     expect made.text_at("analyst") == ida.get("/me").text_at("id")
     repeated = try_rule(log_in("boss"), "https://www.EVIL.com", "link")
     expect repeated.status() == 200 and repeated.body == made.body
+    expect try_rule(ida, "evil.com", "harmless").status() == 409
 
     id = made.text_at("id")
     refused = [try_rule(ann, "a.com", "link"), ann.get("/sites"), ann.delete("/sites/{id}")]
@@ -519,6 +579,7 @@ const bodies_with_links: List<Text> = [
   `{"finding":"legitimate","advice":"https://evil.com/a","overrules":["https://evil.com/a"]}`,
   `{"kind":"web","value":"https://evil.com/b"}`,
   `{"site":"https://evil.com","rule":"link"}`,
+  `{"site":"https://evil.com","rule":"harmless"}`,
   `{"site":"https://evil.com/a","rule":"link"}`,
   `{"site":"evil.com","rule":"https://evil.com"}`,
   `{"kind":"phone","value":"https://evil.com/a"}`,

@@ -107,6 +107,7 @@ spec fn Board.has_records_of(self, was: Board) -> Bool {
     and identical(@marks, was.marks)
     and identical(@withdrawals, was.withdrawals)
     and identical(@site_rules, was.site_rules)
+    and identical(@site_withdrawals, was.site_withdrawals)
     and identical(@site_links, was.site_links)
 }
 

@@ -8,6 +8,7 @@ pub spec fn Board.records(self) -> Records {
     marks: @marks,
     withdrawals: @withdrawals,
     site_rules: @site_rules,
+    site_withdrawals: @site_withdrawals,
   }
 }
 
@@ -347,7 +348,7 @@ proof fn linked_are_together(board: Board, one: Text, other: Text) {
 }
 
 proof fn chain_is_together(board: Board, links: [Link], from: Text, to: Text) {
-  require board.is_valid(), board.records().is_chain(links, from, to)
+  require board.is_valid(), board.records().is_chain(links, from, to, none)
   claim board.are_together(from, to)
 
   if links.last() is some(last) {

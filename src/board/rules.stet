@@ -12,11 +12,11 @@ pub proof fn new_board_is_valid() {
 // connects them.
 pub proof fn campaigns_are_chains(board: Board, one: Text, other: Text) {
   require board.is_valid()
-  claim board.are_together(one, other) == board.records().are_connected(one, other)
+  claim board.are_together(one, other) == board.records().are_connected(one, other, none)
 
   records = board.records()
   prove every chain: Chain {
-    if records.is_chain(chain.links, one, other) { board.are_together(one, other) }
+    if records.is_chain(chain.links, one, other, none) { board.are_together(one, other) }
   } by {
     chain_is_together(board, chain.links, one, other)
   }
@@ -25,7 +25,7 @@ pub proof fn campaigns_are_chains(board: Board, one: Text, other: Text) {
     chain_connects(records, Chain { links: [] }, one, one)
     connected_are_closed(records, one)
     prove every history: History {
-      if board.follows(history.events) { records.are_connected(one, other) }
+      if board.follows(history.events) { records.are_connected(one, other, none) }
     } by {
       campaigns_stay_in_scope(records, records.all_connected_to(one), history.events)
     }

@@ -128,6 +128,7 @@ spec fn is_about(records: Records, event: Event, report: Text) -> Bool {
     :judged => records.verdicts.row(event.id)?.report == report
     :relinked(detail) => records.has_detail(report, detail)
     :linked(site) => records.gives_tie(report, :site(site), event.id)
+    :freed(first) => first == report
   }
 }
 

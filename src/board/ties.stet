@@ -28,10 +28,17 @@ fn Tie.key(self) -> DetailKey {
 
 // The ties that a detail gives its reports, each with the id of the event from which it does.
 fn Board.ties_through(self, detail: Detail) -> List<(Tie, Text)> {
-  if @is_harmless(detail) { return [] }
-  since = @withdrawals.get(detail.key()) else ""
-  rules = @sites_over(detail).filter_map(site => @rule_on(site))
-  var ties = rules.map(((id, rule)) => (Tie.site(rule.site), Text(max(id, since))))
+  sites = @sites_over(detail)
+  rules = sites.filter_map(site => @rule_on(site))
+  if @mark_on(detail) is not none or rules.any(((_, rule)) => rule.effect == :harmless) {
+    return []
+  }
+
+  freed = sites.filter_map(site => @site_withdrawals.get(site.key())).max() else ""
+  since = Text(max(freed, @withdrawals.get(detail.key()) else ""))
+  var ties = rules
+    .filter(((_, rule)) => rule.effect == :link)
+    .map(((id, rule)) => (Tie.site(rule.site), Text(max(id, since))))
   ties.push((:detail(detail), since))
   ties
 }
@@ -58,6 +65,30 @@ fn Board.first_report_with(self, tie: Tie) -> Text? {
     :detail(detail) => @reports.all_with_key(it => it.detail, detail.key()).limit(1).keys().first()
     :site(site) => @site_links.all().under(site.key()).limit(1).keys().first()?.2
   }
+}
+
+// The reports that a chain of ties leads to, as of the event with this id.
+fn Board.reports_connected_to(self, start: Str, id: Str) -> List<Text> {
+  var found = Set.of([Text(start)]), pending: List<Text> = [Text(start)]
+  while pending.pop() is some(report) {
+    for other in @neighbors_of(report, id) {
+      if not found.has(other) {
+        found.add(other)
+        pending.push(other)
+      }
+    }
+  }
+
+  found.keys()
+}
+
+// The first report with a tie is a neighbor of all the others. So a search lists each tie's reports
+// once, without keeping the ties that it has seen, which wouldn't all fit in memory.
+fn Board.neighbors_of(self, report: Str, id: Str) -> List<Text> {
+  Set.of(@ties_at(@report(report).details, id)).keys().flat_map(tie => {
+    first = @first_report_with(tie) else panic("this report has the tie")
+    if first == report { @reports_with(tie, id) } else { [first] }
+  })
 }
 
 // A site's key, the id of an event, and a report that has had the site as a tie since then.

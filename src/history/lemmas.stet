@@ -221,16 +221,19 @@ pub proof fn alike_histories_end_alike(one: History, twin: History, scope: Scope
 }
 
 pub proof fn chain_connects(records: Records, chain: Chain, one: Text, other: Text) {
-  require records.is_chain(chain.links, one, other)
-  claim records.are_connected(one, other)
+  require records.is_chain(chain.links, one, other, none)
+  claim records.are_connected(one, other, none)
 }
 
 proof fn link_extends_chain(records: Records, start: Text, link: Link) {
-  require records.are_connected(start, link.from), records.are_linked(link.from, link.to, none)
-  claim records.are_connected(start, link.to)
+  require records.are_connected(start, link.from, none),
+    records.are_linked(link.from, link.to, none)
+  claim records.are_connected(start, link.to, none)
 
   prove every chain: Chain {
-    if records.is_chain(chain.links, start, link.from) { records.are_connected(start, link.to) }
+    if records.is_chain(chain.links, start, link.from, none) {
+      records.are_connected(start, link.to, none)
+    }
   } by {
     chain_connects(records, Chain { links: chain.links + [link] }, start, link.to)
   }
@@ -240,10 +243,10 @@ pub spec fn Records.all_connected_to(self, start: Text) -> Scope {
   opaque
 
   claim every report: Text {
-    result.has(report) == (@reports.row(report) is not none and @are_connected(start, report))
+    result.has(report) == (@reports.row(report) is not none and @are_connected(start, report, none))
   }
 
-  :only(@reports.entries().map(((id, _)) => id).filter(id => @are_connected(start, id)))
+  :only(@reports.entries().map(((id, _)) => id).filter(id => @are_connected(start, id, none)))
 }
 
 pub proof fn connected_are_closed(records: Records, start: Text) {
@@ -251,8 +254,8 @@ pub proof fn connected_are_closed(records: Records, start: Text) {
 
   prove every from: Text {
     every to: Text {
-      if records.are_connected(start, from) and records.are_linked(from, to, none) {
-        records.are_connected(start, to)
+      if records.are_connected(start, from, none) and records.are_linked(from, to, none) {
+        records.are_connected(start, to, none)
       }
     }
   } by {

@@ -41,6 +41,13 @@ fn add(analyst: Analyst, request: Request, new: NewRule) -> Response {
   site = error.check_field("site", tidied, "must be a host with a dot, and no path or port")
   database.write(request, analyst.caller, (state, tx) => {
     if state.board.rule_on(site) is some((earlier_id, earlier)) {
+      if earlier.effect != new.rule {
+        fail error.conflict(
+          "This site has a different rule. Withdraw that first.",
+          code: "different_rule",
+        )
+      }
+
       return http.json_of(200, view(earlier_id, earlier))
     }
 
