@@ -5,7 +5,13 @@
 // splits run the same code, so a split gives just what there would have been without those links.
 //
 // board/rules.stet states that as a claim, and the other parts hold the proof.
-part board/groups, board/replay, board/rules, board/sites, board/splits, board/ties
+part board/groups
+part board/replay
+part board/rules
+part board/sites
+part board/splits
+part board/suggestions
+part board/ties
 
 import json { Json }
 import server/store { InMemory, Index, Table }

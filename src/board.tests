@@ -152,9 +152,12 @@ fn model_covers(site: Int, detail: Int) -> Bool {
   host == site or (host == 0 and site == 1)
 }
 
+fn Settings.has_rule_over(self, detail: Int, effect: Effect) -> Bool {
+  @rules.any((site, rule) => rule.1 == effect and model_covers(site, detail))
+}
+
 fn Settings.is_harmless(self, detail: Int) -> Bool {
-  @marked.has(detail)
-    or @rules.any((site, (_, effect)) => effect == :harmless and model_covers(site, detail))
+  @marked.has(detail) or @has_rule_over(detail, :harmless)
 }
 
 // Joins the campaigns of all the reports that have any of these details.
@@ -433,6 +436,40 @@ test "listing shared details takes little memory, however often each was reporte
     )
     expect listed[0] == (:detail(detail_of(0)), 200)
   }
+}
+
+test "suggestions agree with a plain count, however little memory they get" (seed: Int) {
+  history = random_history_with_rules(seed)
+  (board, settings) = (board_after(history), settings_after_each(history)[history.size - 1])
+  filed = history.filter_map(step => if step is :file(_, found) { found } else { none })
+  outcomes = model_outcomes(history)
+  var expected = List<Suggestion>()
+  for domain in 1..hosts.size {
+    counted = List.filled_by(filed.size, at => at).filter(at => filed[at].any(detail => {
+      model_covers(domain, detail)
+        and not settings.is_harmless(detail)
+        and not settings.has_rule_over(detail, :separate)
+    }))
+
+    campaigns = Set.of(counted.map(at => outcomes[at].campaign)).size
+    if campaigns > 1 {
+      expected.push(Suggestion { site: site_of(domain), campaigns, reports: counted.size })
+    }
+  }
+
+  expect board.suggestions(each(0, 250, 1_000_000)) == expected.sorted_by(it => -it.campaigns)
+}
+
+test "only the first 100 suggestions are given, and finding them takes little memory" {
+  var board = Board()
+  for at in 0..200 {
+    links = List.filled_by(100, i => as_shown(:web, "{at / 2 * 100 + i}{"a".repeat(200)}.com/{at}"))
+    board.file_as("ann", at, links + [as_shown(:web, "z.com/{at}")])
+  }
+
+  found = tasks.isolated(limits: tasks.Limits { memory: 2 << 20 }, () => board.suggestions(500_000))
+  names = List.filled_by(10_000, i => "{i}{"a".repeat(200)}.com").sorted()
+  expect found.map(it => it.site.key()) == ["z.com"] + names[..99]
 }
 
 test "an analyst can name a saved detail that would now be tidied differently" {

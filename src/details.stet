@@ -51,6 +51,8 @@ pub fn Detail.sites(self, max_bytes: Int) -> List<Site> {
   sites
 }
 
+pub fn Detail.domain(self) -> Site? { Site { name: try web_addresses.domain_of(try @host()) } }
+
 pub fn Site.covers(self, detail: Detail) -> Bool { detail.sites(@name.size).has(self) }
 
 // Returns each detail of a message once. `sender` is who the reporter says it came from.

@@ -6,8 +6,8 @@ import server/scenarios { TestClient, anonymous }
 import server/two_worlds
 import ./scenes {
   add_employee, findings, first_admin, hire, judge, listed, log_in, mark_harmless, report, standing,
-  try_judge, try_log_in, try_report, verdict_ids, count_of, hire_team, make_rule, try_rule,
-  withdraw_rule,
+  suggested, try_judge, try_log_in, try_report, verdict_ids, count_of, hire_team, make_rule,
+  try_rule, withdraw_rule,
 }
 
 fn with_server(scene: fn()) { scenarios.run(main, settings: first_admin, scene) }
@@ -355,13 +355,14 @@ test "a link rule joins a site's reports, old and new, until it's withdrawn" wit
       report(dan, "https://mytoll-pay.top/a1 or https://toll-pay.top.example.com/a1"),
     ]
     verdict = judge(ida, reports[0], "scam")
+    expect suggested(ida) == [("toll-pay[.]top", 3, 3)]
 
     made = try_rule(ida, "hxxps://WWW.Toll-Pay[.]top/", "link")
     expect made.status() == 201 and made.text_at("site") == "toll-pay[.]top"
     expect verdict_ids(ida, reports) == [verdict, verdict, verdict, "none"]
     expect listed(ida, "scam") == [(reports[0], 3)]
     expect listed(ida, "unreviewed") == [(reports[3], 1)]
-    expect count_of(dan, "/warnings") == 1
+    expect suggested(ida).is_empty() and count_of(dan, "/warnings") == 1
     expect dan.get("/warnings").json_at("items.0.shared_details")
       == `[{"kind":"site","value":"toll-pay[.]top","reports":3}]`
 
@@ -442,7 +443,7 @@ test "a harmless rule splits a campaign, and withdrawing it can start a dispute"
     expect count_of(ida, "/campaigns") == 3 and count_of(dan, "/warnings") == 0
     expect verdict_ids(ida, reports) == [first, "none", "none"]
     expect reports.map(id => harmless_flags(ida, id)) == [[false, true], [true, true], [true]]
-    expect count_of(ida, "/harmless") == 0
+    expect count_of(ida, "/harmless") == 0 and suggested(ida).is_empty()
 
     second = judge(ida, reports[2], "legitimate")
     withdraw_rule(ida, rule)
@@ -486,6 +487,24 @@ test "a harmless address links nothing until its last mark or rule is withdrawn"
   })
 }
 
+test "domains in several campaigns are suggested, unless they're separate" with scenarios {
+  with_server(() => {
+    ida = hire("ida", role: "analyst")
+    links = "bit.ly/a bit.ly/b bit.ly/c a.evil.co.uk/1 b.evil.co.uk/2 good.co.uk/3"
+    for link in "{links} http://192.0.2.7/a http://192.0.2.7/b".words() { _ = report(ida, link) }
+    all = suggested(ida)
+    expect all == [("bit[.]ly", 3, 3), ("192[.]0[.]2[.]7", 2, 2), ("evil[.]co[.]uk", 2, 2)]
+
+    rule = make_rule(ida, "bit.ly", "separate")
+    _ = make_rule(ida, "2.7", "link")
+    expect suggested(ida) == all[1..] and count_of(ida, "/campaigns") == 8
+    expect try_report(ida, "bit.ly/a").int_at("campaign.reports") == 2
+
+    withdraw_rule(ida, rule)
+    expect suggested(ida)[0] == ("bit[.]ly", 3, 4)
+  })
+}
+
 test "a site has one rule, which only analysts can make, list or withdraw" with scenarios {
   with_server(() => {
     (ann, ida) = (hire("ann"), hire("ida", role: "analyst"))
@@ -502,7 +521,12 @@ test "a site has one rule, which only analysts can make, list or withdraw" with 
     expect try_rule(ida, "evil.com", "harmless").status() == 409
 
     id = made.text_at("id")
-    refused = [try_rule(ann, "a.com", "link"), ann.get("/sites"), ann.delete("/sites/{id}")]
+    refused = [
+      try_rule(ann, "a.com", "link"),
+      ann.get("/sites"),
+      ann.get("/sites/suggestions"),
+      ann.delete("/sites/{id}"),
+    ]
     expect refused.all(reply => reply.status() == 403)
     expect ida.delete("/sites/unknown").status() == 404
 

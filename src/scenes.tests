@@ -110,3 +110,15 @@ pub fn hire_team() -> (TestClient, TestClient, TestClient, TestClient, TestClien
 }
 
 pub fn count_of(viewer: TestClient, path: Str) -> Int { viewer.get(path).int_at("items.size") }
+
+// Each suggested site, with its numbers of campaigns and reports.
+pub fn suggested(analyst: TestClient) -> List<(Text, Int, Int)> {
+  reply = analyst.get("/sites/suggestions")
+  List.filled_by(reply.int_at("items.size"), i => {
+    (
+      reply.text_at("items.{i}.site"),
+      reply.int_at("items.{i}.campaigns"),
+      reply.int_at("items.{i}.reports"),
+    )
+  })
+}

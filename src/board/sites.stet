@@ -1,7 +1,7 @@
 // Analysts' rules for whole sites.
 part of board
 
-pub type Effect = link | harmless
+pub type Effect = link | harmless | separate
 pub Effect is Json
 
 pub data SiteRule { site: Site, effect: Effect, analyst: Text, at: Moment }
@@ -51,11 +51,13 @@ pub fn Board.add_rule(edit self, id: Str, rule: SiteRule) {
   require @is_newest(id), @rule_on(rule.site) is none
 
   @site_rules.insert(id, rule)
+  if rule.effect == :separate { return }
   covered = @reports_on(rule.site)
   @update_site_links(covered)
-  match rule.effect {
-    :link => @apply_new([Event { id, action: :linked(rule.site) }], proof_only(old self))
-    :harmless => @rebuild_campaigns_of(covered)
+  if rule.effect == :link {
+    @apply_new([Event { id, action: :linked(rule.site) }], proof_only(old self))
+  } else {
+    @rebuild_campaigns_of(covered)
   }
 }
 
@@ -65,12 +67,14 @@ pub fn Board.withdraw_rule(edit self, id: Str, rule: Str) {
   SiteRule { site, effect, .. } =
     @site_rules.get(rule) else panic("only a rule that exists is withdrawn")
   @site_rules.remove(rule)
+  if effect == :separate { return }
   if effect == :harmless { @site_withdrawals.put(site.key(), id) }
   covered = @reports_on(site)
   @update_site_links(covered)
-  match effect {
-    :link => @rebuild_campaigns_of(covered)
-    :harmless => @apply_new(@events_freeing(covered, site, id), proof_only(old self))
+  if effect == :link {
+    @rebuild_campaigns_of(covered)
+  } else {
+    @apply_new(@events_freeing(covered, site, id), proof_only(old self))
   }
 }
 

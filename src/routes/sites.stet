@@ -4,7 +4,7 @@ import json { Json }
 import server/http { Request, Response }
 import server/verbs { Verbs }
 import /src/access { Analyst }
-import /src/board { Effect, SiteRule }
+import /src/board { Effect, SiteRule, Suggestion }
 import /src/defang { Defanged }
 import /src/details { tidy_site }
 import /src/state { database }
@@ -13,8 +13,9 @@ import ./paging { Listing, listing, Wanted }
 pub fn add_routes(edit router: http.Router<Text>) {
   router.read("GET /sites", list)
 
-  // These go through every report, and can split or join a huge campaign, as a mark can.
+  // These go through every report, and a write can split or join a huge campaign, as a mark can.
   router.with(http.Options { cpu: 25s }, group => {
+    group.read("GET /sites/suggestions", suggest)
     group.write("POST /sites", add)
     group.write("DELETE /sites/:id", withdraw)
   })
@@ -62,5 +63,18 @@ fn withdraw(analyst: Analyst, request: Request, id: Str) -> Response {
     _ = error.found(state.board.site_rules.get(id))
     state.board.withdraw_rule(tx.new_id(), id)
     http.empty(204)
+  })
+}
+
+data SuggestionView is Json { site: Defanged, campaigns: Int, reports: Int }
+
+fn suggest(_: Analyst, request: Request) -> Listing<SuggestionView> {
+  database.read(request, state => {
+    items = state.board.suggestions().map(found => {
+      Suggestion { site, campaigns, reports } = found
+      SuggestionView { site: site.shown_name(), campaigns, reports }
+    })
+
+    Listing { items, next: none }
   })
 }
