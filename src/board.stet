@@ -581,8 +581,8 @@ pub type Action =
   | judged
   | relinked(Detail)  // Its mark was withdrawn.
   | linked(Site)      // It got a `link` rule.
-  // A `harmless` rule was withdrawn. That has an event for each campaign that it leaves with a
-  // freed address, which names the oldest report there that has one.
+  // A `harmless` rule was withdrawn. That has an event for each campaign of several reports that it
+  // leaves with a freed address, which names the oldest report there that has one.
   | freed(Text)
 
 pub data Event { id: Text, action: Action }
@@ -652,9 +652,9 @@ fn Board.first_of_each_campaign(self, events: [Event]) -> List<Event> {
   for event in events {
     if event.action is :freed(report) {
       if joined.has(event.order()) { continue }
-      joined.extend(
-        @reports_connected_to(report, event.id).map(other => (copy event.id, copy other))
-      )
+      connected = @reports_connected_to(report, event.id)
+      if connected.all(other => other == report) { continue }
+      joined.extend(connected.map(other => (copy event.id, copy other)))
     }
 
     kept.push(event)

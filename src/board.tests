@@ -472,6 +472,24 @@ test "only the first 100 suggestions are given, and finding them takes little me
   expect found.map(it => it.site.key()) == ["z.com"] + names[..99]
 }
 
+test "rules and their withdrawals cover a host with many labels" {
+  links =
+    ["{"a.".repeat(100)}x.a.com/1", "{"b.".repeat(100)}x.a.com/2"].map(it => as_shown(:web, it))
+  var board = Board()
+  for at, link in links { board.file_as("ann", at, [link]) }
+  board.take_step(2, :rule(1, :link))
+  board.take_step(3, :rule(0, :harmless))
+  expect board.is_harmless(links[0]) and board.campaigns.size() == 2
+
+  // The verdict came before the withdrawal, so a replay mustn't let it overrule the other.
+  for at, step in [Step.judge(0, :scam), :judge(1, :legitimate), :withdraw_rule(0)] {
+    board.take_step(4 + at, step)
+  }
+
+  board.replay_campaign_of(id_of(0))
+  expect board.campaign_of(id_of(0)).status() == :disputed
+}
+
 test "an analyst can name a saved detail that would now be tidied differently" {
   (shown, saved) = ("mycu[.]org/%7Ehelp", as_shown(:web, "mycu.org/%7Ehelp"))
   var board = Board()

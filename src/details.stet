@@ -38,6 +38,8 @@ fn Detail.host(self) -> Str? {
   if @kind == :web { web_addresses.host_of(@value) } else { none }
 }
 
+pub fn Detail.has_long_host(self) -> Bool { @host() is some(host) and host.size > 32 }
+
 // The sites that cover this detail, leaving out those whose names have over `max_bytes`.
 pub fn Detail.sites(self, max_bytes: Int) -> List<Site> {
   var sites = List<Site>()

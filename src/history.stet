@@ -86,15 +86,20 @@ pub spec fn Records.frees(self, id: Text, report: Text) -> Bool {
   }
 }
 
+pub spec fn Records.is_first_freed(self, id: Text, report: Text) -> Bool {
+  @frees(id, report) and every other: Text {
+    if @frees(id, other) and @are_connected(other, report, id) { report <= other }
+  }
+}
+
 pub spec fn Records.has_event(self, event: Event) -> Bool {
   match event.action {
     :filed => @reports.row(event.id) is not none
     :judged => @verdicts.row(event.id) is not none
     :relinked(detail) => @withdrawals.row(detail.key()) == event.id and @links_at(detail, event.id)
     :linked(site) => @is_rule(event.id, site, :link)
-    :freed(first) => @frees(event.id, first) and every other: Text {
-      if @frees(event.id, other) and @are_connected(other, first, event.id) { first <= other }
-    }
+    :freed(first) => @is_first_freed(event.id, first)
+      and any other: Text { other != first and @are_connected(first, other, event.id) }
   }
 }
 

@@ -28,13 +28,17 @@ pub fn Board.rule_on(self, site: Site) -> (Text, SiteRule)? {
   @site_rules.find(it => it.site, site.key())
 }
 
-// The sites that cover a detail. A host can be on over 100, so this leaves out those that are too
-// long to have a rule or a withdrawal.
+// The sites that cover a detail. A long host can be on over 100, so this leaves out those that are
+// too long to have a rule or a withdrawal.
 fn Board.sites_over(self, detail: Detail) -> List<Site> {
   if @site_rules.size() == 0 and @site_withdrawals.size() == 0 { return [] }
+  detail.sites(if detail.has_long_host() { @longest_site() } else { Int.max_value() })
+}
+
+fn Board.longest_site(self) -> Int {
   ruled = @site_rules.all_by(it => it.site_bytes).reversed().limit(1).values()
   withdrawn = @site_withdrawals.all_by(it => it.site_bytes).reversed().limit(1).keys()
-  detail.sites(max(ruled.first()?.site.key().size else 0, withdrawn.first()?.size else 0))
+  max(ruled.first()?.site.key().size else 0, withdrawn.first()?.size else 0)
 }
 
 fn Board.has_rule_over(self, detail: Detail, effect: Effect) -> Bool {
