@@ -666,6 +666,37 @@ test "reports, a verdict and a mark that arrive together give one result" with s
   })
 }
 
+test "rules and reports that arrive together give one result" with scenarios {
+  with_server(() => {
+    ida = hire("ida", role: "analyst")
+    bad = report(ida, "evil.com/a mycu.org/a")
+    _ = judge(ida, bad, "scam")
+    harmless = make_rule(ida, "mycu.org", "harmless")
+    statuses = simulate(only: [], () => tasks.map_index(5, i => match i {
+      0 | 1 => try_rule(ida, "evil.com", "link").status()
+      2 => ida.delete("/sites/{harmless}").status()
+      3 => try_report(ida, "evil.com/b").status()
+      else => try_report(ida, "mycu.org/a").status()
+    }))
+
+    expect statuses.sorted() == [200, 201, 201, 201, 204]
+    expect listed(ida, "scam") == [(bad, 3)] and count_of(ida, "/sites") == 1
+  })
+}
+
+test "whatever fails, a rule and its links are saved together" with scenarios {
+  set_time_limit(120s)
+  with_server(() => {
+    ida = hire("ida", role: "analyst")
+    for link in ["evil.com/a", "evil.com/b"] { _ = report(ida, link) }
+    made = simulate(() => try_rule(ida, "evil.com", "link"))
+    rules = count_of(ida, "/sites")
+    if made.end is :status(201) { expect rules == 1 }
+    expect count_of(ida, "/campaigns") == 2 - rules
+    expect try_report(ida, "evil.com/c").int_at("campaign.reports") == 1 + 2 * rules
+  })
+}
+
 test "whatever fails, what was accepted is kept, and a retry doesn't repeat it" with scenarios {
   set_time_limit(120s)
   with_server(() => {
