@@ -10,5 +10,7 @@ limits src/main.stet
   // These give text that isn't defanged.
   only src/board, src/history may use src/details.Detail.key, src/details.Site.key
   only src/details may use src/defang.refang
+  // This gives the domains in anyone's reports.
+  only src/routes/sites may use src/board.Board.suggestions
   // This makes a detail that isn't tidied.
   only src/board may use src/details.as_shown

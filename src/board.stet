@@ -1,13 +1,17 @@
-// The reports and verdicts, and the campaigns that shared details make of them.
+// The reports and verdicts, and the campaigns that shared details and sites make of them.
 //
 // Campaigns are built by applying events one at a time, and an event can only join them. To split
 // one, its events are applied again from the start, without the links that are gone. Joins and
 // splits run the same code, so a split gives just what there would have been without those links.
 //
-// board/rules.stet states that as a claim, and the other parts hold the proof.
+// board/ties.stet finds the links, and board/sites.stet and board/suggestions.stet deal with whole
+// sites. board/rules.stet states the rules as claims, and the other parts hold the proof.
+part board/changes
 part board/groups
+part board/joins
 part board/replay
 part board/rules
+part board/searches
 part board/sites
 part board/splits
 part board/suggestions
@@ -22,8 +26,10 @@ import ./campaign {
 import ./defang { defang, Defanged }
 import ./details { as_shown, Detail, DetailKey, Kind, Site, tidy }
 import ./history {
-  alike_histories_end_alike, are_in_order, campaigns_stay_in_scope, Chain, chain_connects,
-  connected_are_closed, History, involved_stay_together, is_by, later_reports_are_absent,
+  alike_have_same_event, alike_have_same_ties, alike_histories_end_alike, are_in_order,
+  closed_stays_closed_earlier, connected_stay_in_scope, connections_are_shared,
+  event_stays_in_scope, link_extends_chain, some_event_links, campaigns_stay_in_scope, Chain,
+  chain_connects, connected_are_closed, History, involved_stay_together, later_reports_are_absent,
   legitimate_never_spreads, Link, Records, Scope,
 }
 
@@ -453,6 +459,9 @@ pub spec fn Board.clears_the_same_reports(self, was: Board) -> Bool {
 // A split replays events in the order of their ids, so that has to be the order they came in.
 pub fn Board.is_newest(self, id: Str) -> Bool {
   claim if result { are_all_before(@records(), id) }
+  claim if result {
+    every report: Text { @reports.row(report) is none or report < id }
+  }
 
   @reports.all().from(id).count() == 0
     and @verdicts.all().from(id).count() == 0
@@ -464,12 +473,16 @@ pub fn Board.is_newest(self, id: Str) -> Bool {
 pub fn Board.file(edit self, id: Str, take report: Report) {
   require @is_newest(id)
   claim @reports.row(id) == report
+  claim (old @reports).row(id) is none and @reports.differs_only_at(old @reports, id)
+  claim identical(@verdicts, old @verdicts)
   claim if (old self).is_valid() { @is_valid() and @holds_back_opposites(old self) }
   claim if (old self).is_valid() { @clears_the_same_reports(old self) }
 
   @reports.insert(id, report)
-  @update_site_links([Text(id)])
-  @apply_new([Event { id, action: :filed }], proof_only(old self))
+  prove if (old self).is_valid() { @has_sound_groups() }
+  proof if (old self).is_valid() { filing_adds_event((old self).records(), @records(), id) }
+  @update_site_links([Text(id)], proof_only(old self))
+  @apply_new(id, [Event { id, action: :filed }], proof_only(old self))
 }
 
 pub fn Board.post_verdict(edit self, id: Str, take verdict: Verdict, overrules: [Text]) {
@@ -504,42 +517,44 @@ pub fn Board.post_verdict(edit self, id: Str, take verdict: Verdict, overrules: 
   }
 
   @verdicts.insert(id, verdict)
-  @apply_new([Event { id, action: :judged }], proof_only(old self))
+  event = Event { id, action: :judged }
+  spec recorded = self
+  @apply(event)
+  proof if (old self).is_valid() {
+    judging_adds_event((old self).records(), recorded.records(), id)
+    recording_leaves_the_past(old self, recorded, id, [event])
+    applying_moves_on(recorded, self, [event], 0)
+    applying_all_is_valid(self, [event])
+  }
 }
 
 pub fn Board.mark_harmless(edit self, id: Str, take mark: Mark) {
   require @is_newest(id), @mark_on(mark.detail) is none
   spec detail = (old mark).detail
-  claim @records().is_harmless(detail)
+  claim @records().is_marked(detail) and @records().is_harmless(detail)
   claim if (old self).is_valid() {
     @is_valid() and adds_mark((old self).records(), @records(), detail)
   }
 
-  // If a rule has already made it harmless, there's nothing to split.
-  affected: List<Text> = if @is_harmless(mark.detail) {
-    []
-  } else {
-    @reports_with(:detail(mark.detail), id)
-  }
-
+  affected = @reports_tied_by(mark.detail, id)
   @marks.insert(id, mark)
-  @update_site_links(affected)
   proof if (old self).is_valid() {
-    prove every report: Text {
-      if @reports.row(report) is not none {
-        (old self).records().has_event(Event { id: report, action: :filed }) and report < id
-      }
-    }
-
     prove adds_mark((old self).records(), @records(), detail)
-    prove every reports: List<Text> {
-      if @lists_campaigns_of(affected, reports) { @is_valid_except(reports) }
-    } by {
-      mark_only_affects_its_campaign(old self, self, detail, affected, reports)
-    }
+    marking_removes_ties((old self).records(), @records(), detail, affected)
   }
 
+  @update_site_links(affected, proof_only(old self))
+  proof if (old self).is_valid() { losing_ties_leaves_the_rest(old self, self, affected) }
   @rebuild_campaigns_of(affected)
+}
+
+// The reports that have the detail, unless it's harmless. `newest` is an id that follows theirs.
+fn Board.reports_tied_by(self, detail: Detail, newest: Str) -> List<Text> {
+  claim if every report: Text { @reports.row(report) is none or report < newest } {
+    lists_tied_by(@records(), detail, result)
+  }
+
+  if @is_harmless(detail) { [] } else { @reports_with_detail(detail, newest) }
 }
 
 // The detail joins campaigns as a new report would, so this can start a dispute. If a rule covers
@@ -553,13 +568,19 @@ pub fn Board.withdraw_mark(edit self, id: Str, mark: Str) {
   Mark { detail, .. } = @marks.get(mark) else panic("only a mark that exists is withdrawn")
   @marks.remove(mark)
   @withdrawals.put(detail.key(), id)
-  if @is_harmless(detail) { return }
-  @update_site_links(@reports_with(:detail(detail), id))
+  affected = @reports_tied_by(detail, id)
   proof if (old self).is_valid() {
-    withdrawing_adds_event((old self).records(), @records(), id, mark, detail)
+    unmarking_adds_events((old self).records(), @records(), id, mark, detail, affected)
   }
 
-  @apply_new([Event { id, action: :relinked(detail) }], proof_only(old self))
+  @update_site_links(affected, proof_only(old self))
+  events: List<Event> = if @is_harmless(detail) {
+    []
+  } else {
+    [Event { id, action: :relinked(detail) }]
+  }
+
+  @apply_new(id, events, proof_only(old self))
 }
 
 pub fn Board.campaigns_with_legitimate_verdicts(self) -> List<Text> {
@@ -613,10 +634,8 @@ fn Board.rebuild_campaigns_of(edit self, affected: [Text]) {
   }
 
   events = @history_of(reports)
-  proof if is_ready {
-    clearing_starts_replay(was, self, affected, groups, reports)
-    history_covers_its_reports(was.records(), reports, events)
-  }
+  proof if is_ready { clearing_starts_replay(was, self, affected, groups, reports) }
+  prove if is_ready { covers(was.records(), :only(reports), events) }
 
   for at, event in events {
     // These reports are as the events so far leave them, and all the others are as they were.
@@ -634,23 +653,44 @@ fn Board.rebuild_campaigns_of(edit self, affected: [Text]) {
 
 // All that has happened to these reports, in order.
 fn Board.history_of(self, reports: [Text]) -> List<Event> {
-  claim if are_consistent(@records()) { is_history_of(@records(), reports, result) }
+  spec records = @records()
+  spec is_ready = @has_sound_records() and records.is_closed(:only(reports), none)
+  claim if is_ready { covers(records, :only(reports), result) }
 
-  var events = Set.of(reports.flat_map(report => @events_about(report))).keys()
-  events.sort_by(event => event.order())
-  prove every event in events { @records().has_event(event) }
-  prove every j in 0..events.size {
-    every i in 0..j { events[i] != events[j] }
+  var candidates = Set.of(reports.flat_map(report => @events_about(report))).keys()
+  candidates.sort_by(event => event.order())
+  events = @first_of_each_campaign(candidates)
+  proof if is_ready {
+    prove every event in candidates { is_candidate(records, event) and is_recorded(records, event) }
+    prove every j in 0..candidates.size {
+      every i in 0..j { candidates[i] != candidates[j] }
+    }
+
+    prove lists_all_about(records, reports, candidates)
+    all_about_are_candidates(records, reports, candidates)
+    history_covers_its_reports(records, reports, candidates, events)
   }
 
-  @first_of_each_campaign(events)
+  events
 }
 
 // Of the `freed` events, keeps only the first for each campaign that their withdrawal makes.
-fn Board.first_of_each_campaign(self, events: [Event]) -> List<Event> {
+fn Board.first_of_each_campaign(self, candidates: [Event]) -> List<Event> {
+  spec records = @records()
+  spec is_ready = @has_sound_site_links() and are_candidates(records, candidates)
+  claim if is_ready { keeps_events(records, candidates, result) }
+  claim every event in result { candidates.has(event) }
+
   var kept = List<Event>(), joined = Set<(Text, Text)>()
-  for event in events {
+  for at, event in candidates {
+    invariant if is_ready { keeps_events(records, candidates[..at], kept) }
+    invariant if is_ready { follows_candidates(records, candidates[..at], joined) }
+
     if event.action is :freed(report) {
+      proof if is_ready {
+        joined_are_not_first(records, candidates, at, joined, report)
+      }
+
       if joined.has(event.order()) { continue }
       connected = @reports_connected_to(report, event.id)
       if connected.all(other => other == report) { continue }
@@ -664,7 +704,9 @@ fn Board.first_of_each_campaign(self, events: [Event]) -> List<Event> {
 }
 
 fn Board.events_about(self, report: Str) -> List<Event> {
-  claim every event: Event { result.has(event) == is_about(@records(), event, report) }
+  claim if are_consistent(@records()) {
+    every event: Event { result.has(event) == is_about(@records(), event, report) }
+  }
 
   verdicts = @verdicts.all_with_key(it => it.report, report).keys()
   links = @report(report).details.flat_map(detail => @events_linking(report, detail))
@@ -673,22 +715,74 @@ fn Board.events_about(self, report: Str) -> List<Event> {
 
 // The withdrawals and rules with which a report's detail began to link.
 fn Board.events_linking(self, report: Str, detail: Detail) -> List<Event> {
-  @ties_through(detail).filter_map(((tie, id)) => match tie {
+  claim if are_consistent(@records()) {
+    every event: Event {
+      result.has(event) == is_linking(@records(), event, report, detail)
+    }
+  }
+
+  ties = @ties_through(detail)
+  proof if are_consistent(@records()) { linking_is_listed(@records(), report, detail, ties) }
+  ties.filter_map(((tie, id)) => @event_at(id, report, detail, tie))
+}
+
+// The event with this id, at which the report's detail began to give the tie.
+fn Board.event_at(self, id: Str, report: Str, detail: Detail, tie: Tie) -> Event? {
+  spec records = @records()
+  claim if are_consistent(records) and records.begins(detail, tie, id) {
+    every event: Event {
+      (result == event)
+        == (event.id == id
+          and is_linking(records, event, report, detail)
+          and is_started_by(tie, detail, event.action))
+    }
+  }
+
+  prove is_recorded(records, Event { id, action: :relinked(detail) })
+    == (records.withdrawals.row(detail.key()) == id)
+  prove every site: Site {
+    if records.site_withdrawals.row(site.key()) == id {
+      is_recorded(records, Event { id, action: :freed(report) })
+    }
+  }
+
+  prove if records.site_rules.row(id) is some(rule) {
+    is_recorded(records, Event { id, action: :linked(rule.site) })
+  }
+
+  match tie {
     :detail(_) if @withdrawals.get(detail.key()) == id => Event { id, action: :relinked(detail) }
     :detail(_) if report < id => Event { id, action: :freed(report) }
     :site(site) if @site_rules.has(id) => Event { id, action: :linked(site) }
     else => none
-  })
+  }
 }
 
-// `was` is the board before these events were written down.
-fn Board.apply_new(edit self, events: [Event], was: ProofOnly<Board>) {
-  claim if was.is_valid() { @is_valid() }
-  claim if was.is_valid() and every event in events { event.action != :judged } {
-    @holds_back_opposites(was) and @clears_the_same_reports(was)
+// Applies the events that join campaigns at this id. `was` is the board before they were written
+// down.
+fn Board.apply_new(edit self, id: Str, events: [Event], was: ProofOnly<Board>) {
+  proved require if was.is_valid() { @has_recorded(was, id, events) }
+  proved require every event in events { event.action != :judged }
+  claim @has_records_of(old self)
+  claim if was.is_valid() {
+    @is_valid() and @holds_back_opposites(was) and @clears_the_same_reports(was)
   }
 
-  for event in events { @apply(event) }
+  proof if was.is_valid() { recording_leaves_the_past(was, self, id, events) }
+  for at, event in events {
+    invariant @has_records_of(old self)
+    invariant if was.is_valid() { @is_valid_before(events, at) }
+    invariant if was.is_valid() { @has_spread_safely(was, events, at) }
+
+    spec before = self
+    @apply(event)
+    proof if was.is_valid() {
+      applying_moves_on(before, self, events, at)
+      applying_spreads_safely(was, before, self, events, at)
+    }
+  }
+
+  proof if was.is_valid() { applying_all_is_valid(self, events) }
 }
 
 fn Board.apply(edit self, event: Event) {
@@ -706,13 +800,34 @@ fn Board.apply(edit self, event: Event) {
 fn Board.relink(edit self, id: Str, detail: Detail) {
   claim @has_applied(old self, Event { id, action: :relinked(detail) })
 
-  if @reports_with(:detail(detail), id).is_empty() { return }
-  reports = @ties_at([detail], id).flat_map(tie => @reports_with(tie, id))
-  @join_reports(reports, proof_only(Event { id, action: :relinked(detail) }))
+  spec (records, event) = (@records(), Event { id, action: :relinked(detail) })
+  holders = @reports_with_detail(detail, id)
+  ties: List<Tie> = if holders.is_empty() { [] } else { @ties_by(detail, id) }
+  reports = ties.flat_map(tie => @reports_with(tie, id))
+  proof if @is_ready_for(event) {
+    prove if holders.size > 0 { records.has_tie(holders[0], :detail(detail), id) }
+    prove every tie in ties { records.ties(detail, tie, id) }
+    prove every report in reports {
+      any tie in ties { records.has_tie(report, tie, id) }
+    }
+
+    prove every tie in ties {
+      every report: Text {
+        if records.has_tie(report, tie, id) { reports.has(report) }
+      }
+    }
+  }
+
+  @join_reports(reports, proof_only(event))
 }
 
 // `reports` are those that the event involves.
 fn Board.join_reports(edit self, reports: [Text], event: ProofOnly<Event>) {
+  proved require event.action != :judged and event.action != :filed
+  proved require if @is_ready_for(event) {
+    every report: Text { reports.has(report) == @records().involves(event, report) }
+  }
+
   claim @has_applied(old self, event)
 
   spec gathering = Gathering { reports, newcomer: none, ruling: none }
@@ -735,18 +850,20 @@ fn Board.place(edit self, id: Str) {
   claim @has_applied(old self, event)
 
   report = @report(id)
-  firsts = @ties_at(report.details, id).filter_map(tie => @first_report_with(tie))
+  ties = @ties_at(report.details, id)
+  firsts = ties.filter_map(tie => @first_report_with(tie))
   matches = firsts.filter(first => first != id)
   proof if @is_ready_for(event) {
-    prove @records().involves(event, id)
-    prove every earlier in matches { @records().involves(event, earlier) }
-    prove every other: Text {
-      if @records().involves(event, other) and other != id {
-        any earlier in matches { @are_together(earlier, other) }
-      }
+    prove every tie: Tie { ties.has(tie) == @records().has_tie(id, tie, id) }
+    prove every first in firsts {
+      any tie in ties { is_first_with(@records(), first, tie, id) }
     }
 
-    prove @is_gathering_for(Gathering { reports: matches, newcomer: id, ruling: none }, event)
+    prove every tie in ties {
+      any first in firsts { is_first_with(@records(), first, tie, id) }
+    }
+
+    firsts_stand_for_the_rest(self, id, firsts, matches)
   }
 
   @gather(matches, newcomer: Group.of_report(id, report.branch))

@@ -35,18 +35,45 @@ pub fn Site.shown_name(self) -> Defanged { defang(@name) }
 pub fn Site.key(self) -> Text { @name }
 
 fn Detail.host(self) -> Str? {
+  claim never panics
+  claim terminates
+
   if @kind == :web { web_addresses.host_of(@value) } else { none }
+}
+
+// Whether this is a web address on the site's host, or on one of its subdomains.
+pub spec fn Detail.is_on(self, site: Site) -> Bool {
+  opaque
+
+  @host() is some(host)
+    and (host == site.name or (not web_addresses.is_ip_address(host) and is_under(host, site.name)))
+}
+
+spec fn is_under(host: [u8], name: [u8]) -> Bool {
+  at = host.size - name.size
+  0 < at < host.size and host[at - 1] == '.' and host[at..] == name
 }
 
 pub fn Detail.has_long_host(self) -> Bool { @host() is some(host) and host.size > 32 }
 
 // The sites that cover this detail, leaving out those whose names have over `max_bytes`.
 pub fn Detail.sites(self, max_bytes: Int) -> List<Site> {
+  claim every site: Site {
+    result.has(site) == (@is_on(site) and site.name.size <= max_bytes)
+  }
+
   var sites = List<Site>()
   host = @host() else return sites
   if host.size <= max_bytes { sites.push(Site { name: host }) }
   if web_addresses.is_ip_address(host) { return sites }
   for at in max(host.size - max_bytes, 1)..host.size {
+    invariant every site: Site {
+      sites.has(site)
+        == (site.name.size <= max_bytes
+          and (host == site.name
+            or (is_under(host, site.name) and host.size - site.name.size < at)))
+    }
+
     if host[at - 1] == '.' { sites.push(Site { name: host[at..] }) }
   }
 
@@ -55,7 +82,11 @@ pub fn Detail.sites(self, max_bytes: Int) -> List<Site> {
 
 pub fn Detail.domain(self) -> Site? { Site { name: try web_addresses.domain_of(try @host()) } }
 
-pub fn Site.covers(self, detail: Detail) -> Bool { detail.sites(@name.size).has(self) }
+pub fn Site.covers(self, detail: Detail) -> Bool {
+  claim result == detail.is_on(self)
+
+  detail.sites(@name.size).has(self)
+}
 
 // Returns each detail of a message once. `sender` is who the reporter says it came from.
 pub fn extract(message: Str, sender: Str? = none) -> List<Detail> {

@@ -3,7 +3,7 @@
 //
 // Nothing here splits a campaign. It goes through the whole history from the start, and a detail
 // that's now harmless, or a rule that has been withdrawn, links nothing at any point.
-part history/lemmas
+part history/chains, history/changes, history/lemmas
 
 import server/store { InMemory, Table }
 import ./board {
@@ -36,7 +36,7 @@ pub spec fn Records.is_rule(self, id: Text, site: Site, effect: Effect) -> Bool 
 
 pub spec fn Records.is_harmless(self, detail: Detail) -> Bool {
   @is_marked(detail) or any site: Site {
-    site.covers(detail) and any id: Text { @is_rule(id, site, :harmless) }
+    detail.is_on(site) and any id: Text { @is_rule(id, site, :harmless) }
   }
 }
 
@@ -50,7 +50,7 @@ pub spec fn Records.links_at(self, detail: Detail, until: Text?) -> Bool {
   not @is_harmless(detail)
     and (if @withdrawals.row(detail.key()) is some(withdrawn) { is_by(withdrawn, until) })
     and every site: Site {
-      if site.covers(detail) and @site_withdrawals.row(site.key()) is some(withdrawn) {
+      if detail.is_on(site) and @site_withdrawals.row(site.key()) is some(withdrawn) {
         is_by(withdrawn, until)
       }
     }
@@ -60,7 +60,7 @@ pub spec fn Records.links_at(self, detail: Detail, until: Text?) -> Bool {
 pub spec fn Records.ties(self, detail: Detail, tie: Tie, until: Text?) -> Bool {
   @links_at(detail, until) and match tie {
     :detail(it) => it == detail
-    :site(site) => site.covers(detail)
+    :site(site) => detail.is_on(site)
       and any id: Text { @is_rule(id, site, :link) and is_by(id, until) }
   }
 }
@@ -81,7 +81,7 @@ pub spec fn Records.are_linked(self, one: Text, other: Text, until: Text?) -> Bo
 pub spec fn Records.frees(self, id: Text, report: Text) -> Bool {
   report < id and any detail: Detail {
     @has_detail(report, detail) and @links_at(detail, id) and any site: Site {
-      site.covers(detail) and @site_withdrawals.row(site.key()) == id
+      detail.is_on(site) and @site_withdrawals.row(site.key()) == id
     }
   }
 }
@@ -216,7 +216,8 @@ pub data Link { from: Text, to: Text }
 pub spec data Chain { links: List<Link> }
 
 pub spec fn Records.is_chain(self, links: [Link], from: Text, to: Text, until: Text?) -> Bool {
-  last = links.last() else return from == to and @reports.row(from) is not none
+  last =
+    links.last() else return from == to and @reports.row(from) is not none and is_by(from, until)
   @is_chain(links[..links.size - 1], from, last.from, until)
     and @are_linked(last.from, last.to, until)
     and last.to == to

@@ -27,6 +27,7 @@ import ./state { database, drop_inherited_legitimate_verdicts }
 claim never uses private_rows.read_as except [access.Viewer.read_submission]
 
 // The same goes for its details. Anyone else only gets those that `Board.shared_details` returns.
+// `Board.suggestions` gives their domains, and is only for the analysts' route.
 claim never uses board.Report.private_details except [access.Viewer.read_details]
 
 // The library's wording of a refusal is never sent as it is.

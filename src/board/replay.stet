@@ -14,9 +14,11 @@ pub spec fn Board.records(self) -> Records {
 
 // What every change to the board keeps true.
 pub spec fn Board.is_valid(self) -> Bool {
-  @has_sound_groups()
-    and are_consistent(@records())
-    and any history: History { @follows(history.events) }
+  @has_sound_groups() and @has_sound_records() and any history: History { @follows(history.events) }
+}
+
+spec fn Board.has_sound_records(self) -> Bool {
+  are_consistent(@records()) and @has_sound_site_links()
 }
 
 pub spec fn Board.follows(self, events: [Event]) -> Bool {
@@ -39,13 +41,34 @@ spec fn Board.agrees_in(self, scope: Scope, events: [Event]) -> Bool {
   }
 }
 
-// No two events share an id, a verdict comes after its report, and no detail has two marks.
+// Whether the records have the row that this event would come from.
+spec fn is_recorded(records: Records, event: Event) -> Bool {
+  match event.action {
+    :filed => records.reports.row(event.id) is not none
+    :judged => records.verdicts.row(event.id) is not none
+    :relinked(detail) => records.withdrawals.row(detail.key()) == event.id
+    :linked(site) => records.site_rules.row(event.id)?.site == site
+    :freed(_) => any site: Site { records.site_withdrawals.row(site.key()) == event.id }
+  }
+}
+
+// No two rows share an id, a verdict comes after its report, and nothing has two marks or rules.
 spec fn are_consistent(records: Records) -> Bool {
   (every one: Event {
     every other: Event {
-      if records.has_event(one) and records.has_event(other) and one.id == other.id { one == other }
+      if is_recorded(records, one) and is_recorded(records, other) and one.id == other.id {
+        one == other or (one.action is :freed(_) and other.action is :freed(_))
+      }
     }
   })
+    and (every one: Text {
+      every other: Text {
+        if records.site_rules.row(one) is some(rule)
+            and records.site_rules.row(other)?.site == rule.site {
+          one == other
+        }
+      }
+    })
     and (every id: Text {
       if records.verdicts.row(id) is some(verdict) {
         verdict.report < id and records.reports.row(verdict.report) is not none
@@ -63,16 +86,16 @@ spec fn are_consistent(records: Records) -> Bool {
 
 spec fn are_all_before(records: Records, id: Text) -> Bool {
   every event: Event {
-    if records.has_event(event) { event.id < id }
+    if is_recorded(records, event) { event.id < id }
   }
 }
 
-// What `apply` relies on. For a new report, that's that the first with each detail can stand for
+// What `apply` relies on. For a new report, that's that the first with each tie can stand for
 // the rest.
 spec fn Board.is_ready_for(self, event: Event) -> Bool {
   records = @records()
   @has_sound_groups()
-    and are_consistent(records)
+    and @has_sound_records()
     and records.has_event(event)
     and (every report: Text {
       if records.involves(event, report) {
@@ -80,21 +103,19 @@ spec fn Board.is_ready_for(self, event: Event) -> Bool {
       }
     })
     and if event.action == :filed {
-      every detail: Detail {
-        if records.has_detail(event.id, detail) and records.links_at(detail, event.id) {
-          @has_joined(detail, event.id)
-        }
+      every tie: Tie {
+        if records.has_tie(event.id, tie, event.id) { @has_joined(tie, event.id) }
       }
     }
 }
 
-spec fn Board.has_joined(self, detail: Detail, before: Text) -> Bool {
+spec fn Board.has_joined(self, tie: Tie, before: Text) -> Bool {
   every one: Text {
     every other: Text {
       if one < before
           and other < before
-          and @records().has_detail(one, detail)
-          and @records().has_detail(other, detail) {
+          and @records().has_tie(one, tie, before)
+          and @records().has_tie(other, tie, before) {
         @are_together(one, other)
       }
     }
@@ -125,10 +146,12 @@ spec fn is_next(records: Records, scope: Scope, past: [Event], event: Event) -> 
     and (every report: Text {
       if records.involves(event, report) { scope.has(report) }
     })
-    and (every earlier in past { earlier.id < event.id })
+    and (every earlier in past { earlier.order() < event.order() })
     and every earlier: Event {
       every report: Text {
-        if earlier.id < event.id and scope.has(report) and records.involves(earlier, report) {
+        if earlier.order() < event.order()
+            and scope.has(report)
+            and records.involves(earlier, report) {
           past.has(earlier)
         }
       }
@@ -138,39 +161,110 @@ spec fn is_next(records: Records, scope: Scope, past: [Event], event: Event) -> 
 proof fn next_event_is_ready(board: Board, scope: Scope, past: [Event], event: Event) {
   spec records = board.records()
 
-  require board.has_sound_groups(), are_consistent(records), records.is_closed(scope)
+  require board.has_sound_groups(), board.has_sound_records(), records.is_closed(scope, none)
   require board.agrees_in(scope, past), is_next(records, scope, past, event)
 
   claim board.is_ready_for(event)
 
-  later_reports_are_absent(records, past, event.id)
+  prove is_recorded(records, event)
+  if event.action is :freed(first) {
+    connected_stay_in_scope(records, :all_but([]), first, event.id)
+  }
+
   prove every report: Text {
     if records.involves(event, report) and event != Event { id: report, action: :filed } {
       board.are_together(report, report)
     }
   } by {
     filing = Event { id: report, action: :filed }
+    prove is_recorded(records, filing) and records.involves(filing, report)
     involved_stay_together(records, past, filing, report, report)
   }
 
   if event.action == :filed {
-    prove every detail: Detail {
-      if records.has_detail(event.id, detail) and records.links_at(detail, event.id) {
-        board.has_joined(detail, event.id)
-      }
+    later_reports_are_absent(records, past, event.id)
+    prove every tie: Tie {
+      if records.has_tie(event.id, tie, event.id) { board.has_joined(tie, event.id) }
     } by {
-      prove every one: Text {
-        every other: Text {
-          if one < event.id
-              and other < event.id
-              and records.has_detail(one, detail)
-              and records.has_detail(other, detail) {
-            board.are_together(one, other)
-          }
+      earlier_ties_have_joined(board, scope, past, event, tie)
+    }
+  }
+}
+
+proof fn earlier_ties_have_joined(
+  board: Board,
+  scope: Scope,
+  past: [Event],
+  event: Event,
+  tie: Tie,
+) {
+  spec (records, id) = (board.records(), event.id)
+
+  require are_consistent(records),
+    board.agrees_in(scope, past),
+    is_next(records, scope, past, event)
+  require event.action == :filed, records.has_tie(id, tie, id)
+
+  claim board.has_joined(tie, id)
+
+  prove every one: Text {
+    every other: Text {
+      if one < id
+          and other < id
+          and records.has_tie(one, tie, id)
+          and records.has_tie(other, tie, id) {
+        board.are_together(one, other)
+      }
+    }
+  } by {
+    prove records.involves(event, one)
+    if one == other {
+      involved_stay_together(records, past, Event { id: one, action: :filed }, one, one)
+    } else {
+      some_event_links(records, tie, one, other, id)
+      prove every linking: Event {
+        if linking.id <= id and records.links(linking, one, other) {
+          board.are_together(one, other)
         }
       } by {
-        involved_stay_together(records, past, records.linking_event(one, other, detail), one, other)
+        prove is_recorded(records, linking) and is_recorded(records, event)
+        involved_stay_together(records, past, linking, one, other)
       }
+    }
+  }
+}
+
+proof fn firsts_stand_for_the_rest(board: Board, id: Text, firsts: [Text], matches: [Text]) {
+  spec (records, event) = (board.records(), Event { id, action: :filed })
+
+  require board.is_ready_for(event)
+  require every report: Text { matches.has(report) == (firsts.has(report) and report != id) }
+  require every first in firsts {
+    any tie: Tie {
+      records.has_tie(id, tie, id) and is_first_with(records, first, tie, id)
+    }
+  }
+
+  require every tie: Tie {
+    if records.has_tie(id, tie, id) {
+      any first in firsts { is_first_with(records, first, tie, id) }
+    }
+  }
+
+  claim records.involves(event, id)
+  claim board.is_gathering_for(Gathering { reports: matches, newcomer: id, ruling: none }, event)
+
+  prove records.involves(event, id)
+  prove every earlier in matches { records.involves(event, earlier) }
+  prove every tie: Tie {
+    every other: Text {
+      if is_first_with(records, id, tie, id) and records.has_tie(other, tie, id) { other == id }
+    }
+  }
+
+  prove every other: Text {
+    if records.involves(event, other) and other != id {
+      any earlier in matches { board.are_together(earlier, other) }
     }
   }
 }
@@ -188,14 +282,14 @@ proof fn gathering_agrees(
   require now.has_records_of(was),
     now.has_gathered(was, gathering),
     was.is_gathering_for(gathering, event)
-  require records.is_closed(scope), was.agrees_in(scope, past)
+  require records.is_closed(scope, none), was.agrees_in(scope, past)
   require every report: Text {
     if records.involves(event, report) { scope.has(report) }
   }
 
   claim now.agrees_in(scope, past + [event])
 
-  campaigns_stay_in_scope(records, scope, past)
+  campaigns_stay_in_scope(records, scope, past, none)
   prove every report: Text {
     was.is_gathered(gathering, report) == records.reaches(past, event, report)
   }
@@ -239,7 +333,7 @@ proof fn gathering_agrees(
 }
 
 proof fn applying_agrees(was: Board, now: Board, scope: Scope, past: [Event], event: Event) {
-  require was.has_sound_groups(), are_consistent(was.records()), was.records().is_closed(scope)
+  require was.has_sound_groups(), was.has_sound_records(), was.records().is_closed(scope, none)
   require was.agrees_in(scope, past),
     is_next(was.records(), scope, past, event),
     now.has_applied(was, event)
@@ -255,66 +349,8 @@ proof fn applying_agrees(was: Board, now: Board, scope: Scope, past: [Event], ev
   }
 }
 
-// Whether a new event has been written down, and nothing has been done about it yet.
-spec fn Board.has_recorded(self, was: Board, event: Event) -> Bool {
-  identical(@members, was.members)
-    and identical(@campaigns, was.campaigns)
-    and @has_sound_groups()
-    and adds_event(was.records(), @records(), event)
-}
-
-spec fn adds_event(was: Records, now: Records, event: Event) -> Bool {
-  are_consistent(now)
-    and are_all_before(was, event.id)
-    and (every other: Event {
-      now.has_event(other) == (was.has_event(other) or other == event)
-    })
-    and every other: Event {
-      if was.has_event(other) {
-        now.ruling_in(other) == was.ruling_in(other)
-          and every report: Text { now.involves(other, report) == was.involves(other, report) }
-      }
-    }
-}
-
-proof fn withdrawing_adds_event(was: Records, now: Records, id: Text, mark: Text, detail: Detail) {
-  require are_consistent(was), are_all_before(was, id), was.marks.row(mark)?.detail == detail
-  require identical(now.reports, was.reports), identical(now.verdicts, was.verdicts)
-  require now.marks.row(mark) is none, now.marks.differs_only_at(was.marks, mark)
-  require now.withdrawals.row(detail.key()) == id
-  require now.withdrawals.differs_only_at(was.withdrawals, detail.key())
-  claim adds_event(was, now, Event { id, action: :relinked(detail) })
-
-  prove every other: Detail {
-    now.is_harmless(other) == (was.is_harmless(other) and other != detail)
-  }
-}
-
-proof fn new_event_keeps_valid(was: Board, recorded: Board, now: Board, event: Event) {
-  require was.is_valid(), recorded.has_recorded(was, event), now.has_applied(recorded, event)
-  claim now.is_valid() and recorded.is_ready_for(event)
-
-  prove every history: History {
-    if was.follows(history.events) { now.is_valid() and recorded.is_ready_for(event) }
-  } by {
-    past = history.events.filter(earlier => earlier.id < event.id)
-    prove are_in_order(past)
-    prove every earlier: Event {
-      past.has(earlier) == (history.events.has(earlier) and earlier.id < event.id)
-    }
-
-    alike_histories_end_alike(
-      History { records: was.records(), events: history.events },
-      History { records: recorded.records(), events: past },
-      :all_but([]),
-    )
-    applying_agrees(recorded, now, :all_but([]), past, event)
-    following_is_valid(now, History { records: now.records(), events: past + [event] })
-  }
-}
-
 proof fn following_is_valid(board: Board, history: History) {
-  require board.has_sound_groups(), are_consistent(board.records()), board.follows(history.events)
+  require board.has_sound_groups(), board.has_sound_records(), board.follows(history.events)
   claim board.is_valid()
 }
 
@@ -336,14 +372,23 @@ proof fn linked_are_together(board: Board, one: Text, other: Text) {
   claim board.are_together(one, other)
 
   records = board.records()
-  prove every detail: Detail {
-    if records.has_detail(one, detail)
-        and records.has_detail(other, detail)
-        and not records.is_harmless(detail) {
-      board.are_together(one, other)
+  if one == other {
+    involved_are_together(board, Event { id: one, action: :filed }, one, one)
+    return
+  }
+
+  prove every tie: Tie {
+    if records.has_tie(one, tie, none) and records.has_tie(other, tie, none) {
+      any event: Event { records.links(event, one, other) }
     }
   } by {
-    involved_are_together(board, records.linking_event(one, other, detail), one, other)
+    some_event_links(records, tie, one, other, none)
+  }
+
+  prove every event: Event {
+    if records.links(event, one, other) { board.are_together(one, other) }
+  } by {
+    involved_are_together(board, event, one, other)
   }
 }
 

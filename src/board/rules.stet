@@ -8,8 +8,8 @@ pub proof fn new_board_is_valid() {
   following_is_valid(Board(), History { records: Board().records(), events: [] })
 }
 
-// Two reports are in one campaign exactly when a chain of shared details, none of them harmless,
-// connects them.
+// Two reports are in one campaign exactly when a chain of shared details or linked sites connects
+// them, leaving out all that's harmless.
 pub proof fn campaigns_are_chains(board: Board, one: Text, other: Text) {
   require board.is_valid()
   claim board.are_together(one, other) == board.records().are_connected(one, other, none)
@@ -22,12 +22,12 @@ pub proof fn campaigns_are_chains(board: Board, one: Text, other: Text) {
   }
 
   if board.are_together(one, other) {
-    chain_connects(records, Chain { links: [] }, one, one)
-    connected_are_closed(records, one)
+    chain_connects(records, Chain { links: [] }, one, one, none)
+    connected_are_closed(records, one, none)
     prove every history: History {
       if board.follows(history.events) { records.are_connected(one, other, none) }
     } by {
-      campaigns_stay_in_scope(records, records.all_connected_to(one), history.events)
+      campaigns_stay_in_scope(records, records.all_connected_to(one, none), history.events, none)
     }
   }
 }
@@ -56,43 +56,86 @@ pub proof fn groups_match_their_reports(board: Board, key: Text) {
   }
 }
 
-// Whether `clean` has the same reports, verdicts and other marks, but no report ever had the
-// detail.
-spec fn is_without(clean: Records, marked: Records, detail: Detail) -> Bool {
+// Whether the report has the same campaign and verdict on both boards, and the same branches count
+// toward its warning.
+spec fn Board.shows_alike(self, twin: Board, report: Text) -> Bool {
+  (every other: Text {
+    @are_together(report, other) == twin.are_together(report, other)
+  })
+    and @ruling_of(report) == twin.ruling_of(report)
+    and every branch: Text {
+      @group_of(report)?.branches.has(branch) == twin.group_of(report)?.branches.has(branch)
+    }
+}
+
+// Whether both have the same reports and verdicts, but no report in `clean` ever had these details.
+// The reports' other details are harmless in the same way, and have the same `link` rules.
+spec fn is_without(clean: Records, marked: Records, details: [Detail]) -> Bool {
   (every id: Text {
     clean.reports.row(id)?.branch == marked.reports.row(id)?.branch
       and clean.verdicts.row(id) == marked.verdicts.row(id)
       and every other: Detail {
-        clean.has_detail(id, other) == (marked.has_detail(id, other) and other != detail)
+        clean.has_detail(id, other) == (marked.has_detail(id, other) and not details.has(other))
       }
   })
-    and every other: Detail {
-      other == detail
-        or (clean.is_harmless(other) == marked.is_harmless(other)
-          and clean.withdrawals.row(other.key()) == marked.withdrawals.row(other.key()))
+    and every report: Text {
+      every other: Detail {
+        if clean.has_detail(report, other) { is_ruled_alike(clean, marked, other) }
+      }
     }
 }
 
-// Once a detail is harmless, each report has the campaign and the verdict that it would have had if
-// nobody had ever reported that detail, and the same branches count toward a warning.
-pub proof fn harmless_detail_never_linked(
+spec fn is_ruled_alike(one: Records, twin: Records, detail: Detail) -> Bool {
+  one.is_harmless(detail) == twin.is_harmless(detail)
+    and one.withdrawals.row(detail.key()) == twin.withdrawals.row(detail.key())
+    and every site: Site {
+      if detail.is_on(site) {
+        one.site_withdrawals.row(site.key()) == twin.site_withdrawals.row(site.key())
+          and every id: Text {
+            one.is_rule(id, site, :link) == twin.is_rule(id, site, :link)
+          }
+      }
+    }
+}
+
+// Once details are harmless, by marks or by rules, each report is shown as it would be if nobody
+// had ever reported them.
+pub proof fn harmless_details_never_linked(
   marked: Board,
   clean: Board,
-  detail: Detail,
+  details: [Detail],
   report: Text,
 ) {
-  require marked.is_valid(), marked.records().is_harmless(detail)
-  require clean.is_valid(), is_without(clean.records(), marked.records(), detail)
-  claim every other: Text {
-    marked.are_together(report, other) == clean.are_together(report, other)
-  }
-
-  claim marked.ruling_of(report) == clean.ruling_of(report)
-  claim every branch: Text {
-    marked.group_of(report)?.branches.has(branch) == clean.group_of(report)?.branches.has(branch)
-  }
+  require marked.is_valid(), every detail in details { marked.records().is_harmless(detail) }
+  require clean.is_valid(), is_without(clean.records(), marked.records(), details)
+  claim marked.shows_alike(clean, report)
 
   alike_boards_end_alike(marked, clean, report)
   group_has_its_branches(marked, report)
   group_has_its_branches(clean, report)
+}
+
+// Once a `link` rule is withdrawn, each report is shown as it would be if all else had been the
+// same, but the rule had never been made.
+pub proof fn withdrawn_rule_never_linked(
+  linked: Board,
+  withdrawn: Board,
+  clean: Board,
+  id: Text,
+  rule: Text,
+  report: Text,
+) {
+  require linked.site_rules.row(rule)?.effect == :link
+  require withdrawn.is_valid(), withdraws_rule(linked.records(), withdrawn.records(), id, rule)
+  require clean.is_valid(),
+    identical(clean.records(), Records { ..linked.records(), site_rules: clean.site_rules })
+  require clean.site_rules.row(rule) is none,
+    clean.site_rules.differs_only_at(linked.site_rules, rule)
+  claim withdrawn.shows_alike(clean, report)
+
+  prove every other: Text {
+    withdrawn.site_rules.row(other) == clean.site_rules.row(other)
+  }
+
+  harmless_details_never_linked(withdrawn, clean, [], report)
 }

@@ -220,6 +220,9 @@ const common_endings = Set.of(
 )
 
 pub fn is_ip_address(host: Str) -> Bool {
+  claim never panics
+  claim terminates
+
   host.split('.').all(label => label.to_u64() is some(0..=255)) and host.count(".") == 3
 }
 
