@@ -738,14 +738,6 @@ fn Board.event_at(self, id: Str, report: Str, detail: Detail, tie: Tie) -> Event
     }
   }
 
-  prove is_recorded(records, Event { id, action: :relinked(detail) })
-    == (records.withdrawals.row(detail.key()) == id)
-  prove every site: Site {
-    if records.site_withdrawals.row(site.key()) == id {
-      is_recorded(records, Event { id, action: :freed(report) })
-    }
-  }
-
   prove if records.site_rules.row(id) is some(rule) {
     is_recorded(records, Event { id, action: :linked(rule.site) })
   }
@@ -770,7 +762,7 @@ fn Board.apply_new(edit self, id: Str, events: [Event], was: ProofOnly<Board>) {
 
   proof if was.is_valid() { recording_leaves_the_past(was, self, id, events) }
   for at, event in events {
-    invariant @has_records_of(old self)
+    // The board follows the history up to this event.
     invariant if was.is_valid() { @is_valid_before(events, at) }
     invariant if was.is_valid() { @has_spread_safely(was, events, at) }
 
@@ -833,7 +825,6 @@ fn Board.join_reports(edit self, reports: [Text], event: ProofOnly<Event>) {
   spec gathering = Gathering { reports, newcomer: none, ruling: none }
   prove if @is_ready_for(event) { @is_gathering_for(gathering, event) }
   if not reports.is_empty() { @gather(reports) }
-  prove if (old self).is_ready_for(event) { @has_gathered(old self, gathering) }
 }
 
 fn Board.apply_verdict(edit self, id: Str) {

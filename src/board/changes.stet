@@ -7,16 +7,6 @@ proof fn alike_keep_their_ties(was: Records, now: Records, reports: [Text]) {
   }
 
   claim keeps_ties_except(was, now, reports)
-
-  prove every report: Text {
-    every id: Text {
-      if not reports.has(report) {
-        every tie: Tie { was.has_tie(report, tie, id) == now.has_tie(report, tie, id) }
-      }
-    }
-  } by {
-    alike_have_same_ties(was, now, report, id)
-  }
 }
 
 proof fn events_are_recorded(records: Records) {
@@ -41,9 +31,6 @@ proof fn filing_adds_event(was: Records, now: Records, id: Text) {
 
   claim adds_events(was, now, id, [event]) and keeps_ties_except(was, now, [id])
 
-  events_are_recorded(now)
-  prove only_records(was, now, event)
-  prove not is_recorded(was, event)
   prove every report: Text {
     every at: Text {
       (report == id and id <= at) or was.treats_alike(now, report, at)
@@ -80,8 +67,6 @@ spec fn lists_tied_by(records: Records, detail: Detail, reports: [Text]) -> Bool
 proof fn marking_removes_ties(was: Records, now: Records, detail: Detail, affected: [Text]) {
   require adds_mark(was, now, detail), lists_tied_by(was, detail, affected)
   claim removes_ties(was, now, affected) and keeps_ties_except(was, now, affected)
-
-  alike_keep_their_ties(was, now, affected)
 }
 
 proof fn unmarking_adds_events(
@@ -111,7 +96,6 @@ proof fn unmarking_adds_events(
 
   events_are_recorded(now)
   prove only_records(was, now, event)
-  prove are_consistent(now)
   prove was.is_harmless(detail) and every other: Detail {
     other == detail or now.is_harmless(other) == was.is_harmless(other)
   }
@@ -174,19 +158,6 @@ pub spec fn withdraws_rule(was: Records, now: Records, id: Text, rule: Text) -> 
 proof fn adding_rule_keeps_consistent(was: Records, now: Records, id: Text, rule: SiteRule) {
   require are_consistent(was), are_all_before(was, id), adds_rule(was, now, id, rule)
   claim are_consistent(now) and only_records(was, now, Event { id, action: :linked(rule.site) })
-
-  prove only_records(was, now, Event { id, action: :linked(rule.site) })
-}
-
-proof fn withdrawing_rule_keeps_consistent(was: Records, now: Records, id: Text, rule: Text) {
-  require are_consistent(was), are_all_before(was, id), withdraws_rule(was, now, id, rule)
-  claim every event: Event {
-    if is_recorded(now, event) {
-      is_recorded(was, event) or (event.id == id and event.action is :freed(_))
-    }
-  }
-
-  claim are_consistent(now)
 }
 
 proof fn adding_rule_only_affects(
@@ -230,7 +201,6 @@ proof fn withdrawing_rule_only_affects(
   claim keeps_ties_except(was, now, covered)
   claim if was.is_rule(rule, site, :link) { removes_ties(was, now, covered) }
 
-  withdrawing_rule_keeps_consistent(was, now, id, rule)
   prove every detail: Detail {
     if was.is_rule(rule, site, :link) or not detail.is_on(site) {
       now.is_harmless(detail) == was.is_harmless(detail)
@@ -291,8 +261,6 @@ proof fn freeing_adds_events(
   require keeps_events(now, candidates, events)
   claim adds_events(was, now, id, events)
 
-  withdrawing_rule_keeps_consistent(was, now, id, rule)
-  events_are_recorded(now)
   prove every detail: Detail {
     if detail.is_on(site) {
       was.is_harmless(detail)

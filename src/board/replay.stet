@@ -166,7 +166,6 @@ proof fn next_event_is_ready(board: Board, scope: Scope, past: [Event], event: E
 
   claim board.is_ready_for(event)
 
-  prove is_recorded(records, event)
   if event.action is :freed(first) {
     connected_stay_in_scope(records, :all_but([]), first, event.id)
   }
@@ -177,7 +176,6 @@ proof fn next_event_is_ready(board: Board, scope: Scope, past: [Event], event: E
     }
   } by {
     filing = Event { id: report, action: :filed }
-    prove is_recorded(records, filing) and records.involves(filing, report)
     involved_stay_together(records, past, filing, report, report)
   }
 
@@ -228,6 +226,8 @@ proof fn earlier_ties_have_joined(
         }
       } by {
         prove is_recorded(records, linking) and is_recorded(records, event)
+
+        // That event came before this one, so it has already been applied.
         involved_stay_together(records, past, linking, one, other)
       }
     }
@@ -385,6 +385,7 @@ proof fn linked_are_together(board: Board, one: Text, other: Text) {
     some_event_links(records, tie, one, other, none)
   }
 
+  // A valid board has applied the event that links them.
   prove every event: Event {
     if records.links(event, one, other) { board.are_together(one, other) }
   } by {

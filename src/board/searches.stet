@@ -46,20 +46,6 @@ proof fn ties_are_listed(
   }
 
   claim lists_ties(records, detail, ties)
-
-  prove every (made, rule) in rules {
-    if rule.effect == :link {
-      records.is_rule(made, rule.site, :link)
-        and records.begins(detail, :site(rule.site), later(made, since))
-    }
-  }
-
-  prove every (tie, id) in ties { records.begins(detail, tie, id) }
-  prove every (tie, start) in ties {
-    every id: Text {
-      if start <= id { records.ties(detail, tie, id) }
-    }
-  }
 }
 
 proof fn links_give_their_reports(board: Board, site: Site, id: Text, links: [SiteLink]) {
@@ -81,7 +67,6 @@ proof fn links_give_their_reports(board: Board, site: Site, id: Text, links: [Si
   }
 
   prove every link in links { records.has_tie(link.2, :site(site), id) } by {
-    prove lists_sites_of(board.site_links, records, link.2)
     prove board.site_links.row(link) == site
     prove records.has_tie(link.2, :site(site), link.1)
   }
@@ -188,7 +173,6 @@ proof fn neighbors_close_the_scope(board: Board, reports: [Text], id: Text) {
     prove every first: Text {
       if is_first_with(records, first, tie, id) { reports.has(other) }
     } by {
-      prove is_neighbor_by(records, tie, one, first, id) and is_neighbor(records, one, first, id)
       prove is_neighbor_by(records, tie, first, other, id)
         and is_neighbor(records, first, other, id)
     }
@@ -208,7 +192,6 @@ proof fn some_report_is_first(board: Board, tie: Tie, report: Text, id: Text) {
     :site(site) => {
       prove lists_sites_of(board.site_links, board.records(), report)
       found = board.site_links.entries().first_where(((link, _)) => link.0 == site.key())
-      prove found is not none
       if found is some((link, _)) { first_link_is_first(board, site, link) }
     }
   }

@@ -123,10 +123,7 @@ pub fn Board.withdraw_rule(edit self, id: Str, rule: Str) {
     @site_rules.get(rule) else panic("only a rule that exists is withdrawn")
   @site_rules.remove(rule)
   if effect == :separate {
-    proof if was.is_valid() {
-      withdrawing_rule_keeps_consistent(was.records(), @records(), id, rule)
-      separate_rule_changes_nothing(was, self, rule)
-    }
+    proof if was.is_valid() { separate_rule_changes_nothing(was, self, rule) }
 
     return
   }

@@ -181,7 +181,6 @@ fn Board.reports_connected_to(self, start: Str, id: Str) -> List<Text> {
     invariant if is_ready { is_searching(records, start, id, found, pending) }
 
     fresh = @neighbors_of(report, id).filter(other => not found.has(other))
-    spec (had, rest) = (found, pending)
     found.extend(fresh)
     pending.extend(fresh)
     proof if is_ready {
@@ -247,9 +246,6 @@ fn Board.neighbors_by(self, tie: Tie, report: Str, id: Str) -> List<Text> {
   }
 
   first = @first_report_with(tie) else panic("this report has the tie")
-  prove if @has_sound_site_links() and records.has_tie(report, tie, id) {
-    every other: Text { is_first_with(records, other, tie, id) == (other == first) }
-  }
 
   if first == report { @reports_with(tie, id) } else { [first] }
 }

@@ -82,7 +82,6 @@ pub proof fn connected_are_closed(records: Records, start: Text, until: Text?) {
       == records.are_connected(start, report, until)
   }
 
-  connected_stay_in_scope(records, :all_but([]), start, until)
   prove every from: Text {
     every to: Text {
       if records.are_connected(start, from, until) and records.are_linked(from, to, until) {
@@ -107,5 +106,4 @@ pub proof fn connections_are_shared(records: Records, one: Text, other: Text, un
   connected_stay_in_scope(records, records.all_connected_to(one, until), other, until)
   connected_stay_in_scope(records, records.all_connected_to(other, until), one, until)
   chain_connects(records, Chain { links: [] }, other, other, until)
-  chain_connects(records, Chain { links: [] }, one, one, until)
 }

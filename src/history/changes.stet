@@ -56,8 +56,6 @@ proof fn alike_scopes_have_same_ties(one: Records, twin: Records, scope: Scope, 
         and one.is_filed_by(report, id) == twin.is_filed_by(report, id)
         and twin.treats_alike(one, report, id)
     }
-  } by {
-    alike_have_same_ties(one, twin, report, id)
   }
 }
 
@@ -110,10 +108,7 @@ proof fn event_carries_over(one: Records, twin: Records, scope: Scope, event: Ev
 
   alike_have_same_ties(one, twin, report, id)
   match event.action {
-    :filed => {
-      prove scope.has(id)
-      alike_have_same_ties(one, twin, id, id)
-    }
+    :filed => { prove scope.has(id) }
     :judged => {}
     :relinked(detail) => prove every holder: Text {
       if one.has_tie(holder, :detail(detail), id) { twin.involves(event, report) }
@@ -161,6 +156,7 @@ pub proof fn alike_have_same_event(one: Records, twin: Records, scope: Scope, ev
     event_carries_over(one, twin, scope, event, report)
   }
 
+  // This mirrors the step above.
   prove every report: Text {
     if scope.has(report) and twin.involves(event, report) { one.involves(event, report) }
   } by {

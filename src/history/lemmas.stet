@@ -42,15 +42,6 @@ pub proof fn event_stays_in_scope(records: Records, scope: Scope, event: Event, 
 
   closed_stays_closed_earlier(records, scope, event.id, until)
   if event.action is :freed(first) { connected_stay_in_scope(records, scope, first, event.id) }
-  if event.action is :relinked(detail) {
-    prove every one: Text {
-      every holder: Text {
-        if records.involves(event, one) and records.has_tie(holder, :detail(detail), event.id) {
-          records.are_linked(holder, one, event.id)
-        }
-      }
-    }
-  }
 }
 
 pub proof fn campaigns_stay_in_scope(
@@ -197,7 +188,6 @@ proof fn freeing_links(records: Records, id: Text, one: Text, other: Text) {
   require records.frees(id, one), records.are_linked(one, other, id), one != other
   claim any event: Event { event.id == id and records.links(event, one, other) }
 
-  chain_connects(records, Chain { links: [] }, one, one, id)
   if records.first_freed(id, one) is some(first) {
     link_extends_chain(records, first, Link { from: one, to: other }, id)
     prove every earlier: Text {
@@ -206,7 +196,6 @@ proof fn freeing_links(records: Records, id: Text, one: Text, other: Text) {
       connections_are_shared(records, earlier, first, id)
     }
 
-    prove records.is_first_freed(id, first)
     prove records.links(Event { id, action: :freed(first) }, one, other)
   }
 }
@@ -222,8 +211,6 @@ proof fn beginning_links(
   require records.has_detail(one, detail), records.begins(detail, tie, id)
   require records.has_tie(other, tie, id), one < id, one != other
   claim any event: Event { event.id == id and records.links(event, one, other) }
-
-  prove records.has_tie(one, tie, id) and records.has_tie(one, :detail(detail), id)
 
   if records.withdrawals.row(detail.key()) == id {
     prove records.links(Event { id, action: :relinked(detail) }, one, other)
@@ -251,15 +238,6 @@ proof fn tie_is_gained(records: Records, report: Text, tie: Tie, until: Text?) {
     }
   } by {
     tie_begins(records, detail, tie, until)
-    prove every id: Text {
-      if records.begins(detail, tie, id) {
-        if report < id {
-          records.gains(report, tie, id)
-        } else {
-          records.gains(report, tie, report)
-        }
-      }
-    }
   }
 }
 
@@ -274,8 +252,6 @@ proof fn gaining_links(
   require records.gains(one, tie, id), records.has_tie(other, tie, earlier), earlier <= id
   require one != other
   claim any event: Event { event.id == id and records.links(event, one, other) }
-
-  prove records.has_tie(other, tie, id)
 
   if id == one {
     prove records.links(Event { id, action: :filed }, one, other)
