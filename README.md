@@ -2,7 +2,7 @@
 
 An HTTP service that links credit union employees' reports of suspicious messages into campaigns, and shares the security team's verdict with everyone who reported a piece.
 
-Staff paste in a message. The service extracts and tidies its phone numbers, web addresses and senders, and joins the reports that share one. Analysts post verdicts, settle disputes between opposite ones, and mark details as harmless. A scam verdict spreads to reports that join the campaign later, and a legitimate one doesn't. Every branch is warned once a confirmed scam has reached three branches. NOTES.md has the finer rules, and the open questions.
+Staff paste in a message. The service extracts and tidies its phone numbers, web addresses and senders, and joins the reports that share one. Analysts post verdicts, settle disputes between opposite ones, mark details as harmless, and make rules for whole sites. A scam verdict spreads to reports that join the campaign later, and a legitimate one doesn't. Every branch is warned once a confirmed scam has reached three branches. NOTES.md has the finer rules, and the open questions.
 
 ## Running it
 
@@ -19,10 +19,11 @@ Set `TOKEN` to the token in that reply, and `REPORT` to the id in the next one:
     api /reports --json '{"sender": "MyCU Alerts", "message": "Locked! Go to https://evil.com/fix or call (800) 555-0100"}'
     api /reports/$REPORT/verdicts --json '{"finding": "scam", "advice": "Tell members to delete it."}'
     api /harmless --json '{"kind": "phone", "value": "800-555-0100"}'
+    api /sites --json '{"site": "evil.com", "rule": "link"}'
     api /employees --json '{"name": "ann", "password": "her first password", "branch": "elm-st", "role": "reporter"}'
     api /reports
 
-The first start on data from a build in which legitimate verdicts spread takes back those that were inherited, before it serves any request. That took 8 s for 114,000 reports. The earlier build can't open the data after that, so take a backup first.
+The first start on data from a build in which legitimate verdicts spread takes back those that were inherited, before it serves any request. That took 8 s for 114,000 reports. The earlier build can't open the data after that, so take a backup first. Nor can a build from before rules for sites open data that has one, or a withdrawn `harmless` one.
 
 ## The API
 
@@ -41,15 +42,24 @@ Analysts may do all that reporters may, and admins all that analysts may.
 | | `POST /reports/:id/verdicts` | Takes `finding` (`scam` or `legitimate`) and `advice`, for that report's whole campaign. To reverse a verdict or settle a dispute, list each opposite verdict's id in `overrules`, or you get 409 |
 | | `POST /harmless` | Takes `kind` (`phone`, `web` or `sender`) and `value`, in any spelling, even before anyone has reported it |
 | | `GET /harmless`, `DELETE /harmless/:id` | Lists the marks, and withdraws one |
+| | `POST /sites` | Takes `site`, a host in any spelling, and `rule`. It covers the web addresses on that host and its subdomains: `link` joins their reports, `harmless` acts as a mark on each, and `separate` keeps them out of the suggestions. Repeating a site's rule gives 200, and a different one 409 |
+| | `GET /sites`, `DELETE /sites/:id` | Lists the rules, oldest first, and withdraws one |
+| | `GET /sites/suggestions` | The domains whose addresses are in two or more campaigns, each with `site`, `campaigns` and `reports`. It has just one page, of the first 100 |
 | admin | `POST /employees` | Takes `name`, `password`, `role`, and a `branch` code made of a-z, 0-9 and - |
 | | `GET /employees`, `PATCH /employees/:id` | Lists them, and sets `branch`, `role` or `disabled` |
 | | `PUT /employees/:id/password` | Takes `password` |
 
-A list has `items` and `next`. Pass `next` as `?from=` for the following page, and set its size with `?limit=` (50, up to 200). A report, a verdict or a mark that's sent again with the same `Idempotency-Key` header is saved once.
+A list has `items` and `next`. Pass `next` as `?from=` for the following page, and set its size with `?limit=` (50, up to 200). A report, a verdict, a mark or a rule that's sent again with the same `Idempotency-Key` header is saved once.
+
+A linked site is listed in `shared_details` with the kind `site`.
+
+**A suggestion's domain is a guess.** It's a host's last two labels, or three if it ends in `ac`, `co`, `com`, `gov`, `net` or `org` and a two-letter label. An IP address is its own domain. So it may be a host that many people use, such as bit.ly, or an ending such as edu.au. Look at its reports before you link it.
 
 Other writes wait while a campaign is split. That took 0.2 s for a campaign of 10,000 reports, and 4 s for one of 100,000. Many standing verdicts add to that: 6 s for 3,000 reports that came in while 2,000 stood in their campaign.
 
-All reports are kept in memory, and an employee who uses up their quota takes about 200 MB. If those reports are all in one campaign, they add up to a second to reading it or its warning.
+They also wait while a `link` or `harmless` rule is made or withdrawn, which took up to 0.4 s for 10,000 reports on the site, and 4 s for 100,000. Splitting a campaign that a `link` rule made took 0.5 s and 18 s. Each withdrawn `harmless` rule on a campaign's sites adds about as much again as a plain split. A change that needs over 25 s is refused, and saves nothing.
+
+All reports are kept in memory, and an employee who uses up their quota takes about 200 MB. If those reports are all in one campaign, they add up to a second to reading it or its warning. They can add 2 s to the suggestions.
 
 Finding web addresses has these limits:
 - A host that runs into the next sentence, as in `evil.com.Please`, is missed. After a scheme, it takes in the extra word.
@@ -58,12 +68,14 @@ Finding web addresses has these limits:
 
 ## What's proved, and what's only tested
 
-**Proved about campaigns.** src/history.stet defines what a history of reports, verdicts and marks should give, and no route leaves the board different from that. src/board/rules.stet draws the conclusions.
-- Two reports are in one campaign exactly when a chain of shared details, none of them harmless, connects them.
-- Once a detail is marked harmless, each report has the campaign and the verdict that it would have if nobody had ever reported that detail, and the same branches count toward a warning.
+**Proved about campaigns.** src/history.stet defines what a history of reports, verdicts, marks and rules should give, and no route leaves the board different from that. src/board/rules.stet draws the conclusions.
+- Two reports are in one campaign exactly when a chain of shared details or linked sites connects them, leaving out all that's harmless.
+- Once details are harmless, by marks or by rules, each report has the campaign and the verdict that it would have if nobody had ever reported them, and the same branches count toward a warning.
+- Once a `link` rule is withdrawn, those are as they'd be if it had never been made, and the same verdicts had been posted.
+- A rule covers the web addresses on its host and, unless they're IP addresses, its subdomains. Finding an address's host, and telling whether it's an IP address, are only tested.
 - A new verdict reaches everyone in its campaign, and nobody else. It's refused as opposite exactly when it would reverse a verdict that it doesn't name.
-- When a report or a withdrawn mark brings opposite verdicts together, the campaign is disputed, and each reporter keeps just the verdict that they had, or none. A join with no legitimate verdict gives everyone the newest scam verdict, if there is one.
-- A report is only legitimate if it was in the campaign when that verdict was posted, leaving out links that have since been marked harmless. No later report or withdrawn mark gives anyone a legitimate verdict, or takes theirs away.
+- When a report, a `link` rule, or a withdrawn mark or `harmless` rule brings opposite verdicts together, the campaign is disputed, and each reporter keeps just the verdict that they had, or none. A join with no legitimate verdict gives everyone the newest scam verdict, if there is one.
+- A report is only legitimate if it was in the campaign when that verdict was posted, leaving out links that have since been made harmless or withdrawn. None of those joins gives anyone a legitimate verdict, or takes theirs away.
 - A campaign's status is `legitimate` exactly when all its reports are, and it's `unreviewed` or `disputed` if any has no verdict.
 - A report is shown with the verdict that these rules give it.
 - No join loses a report or a branch, even one that waits in a dispute.
@@ -72,25 +84,26 @@ Finding web addresses has these limits:
 
 **Proved about replies,** or enforced by the compiler
 - Defanged text has no `:/`, no colon between an ASCII letter and a letter or digit, and no dot before an ASCII letter or digit.
-- A route can only read a saved message, sender, detail or advice in its defanged form. The function that words refusals defangs them too.
+- A route can only read a saved message, sender, detail, site or advice in its defanged form. The function that words refusals defangs them too.
 - A report's message and its list of details can only be read for its reporter, an analyst or an admin.
-- Each detail that a warning or a campaign lists is in two different reports, and each in a warning was reported by two different employees. The board never offers a harmless one for that list.
+- Each detail or site that a warning or a campaign lists is in two different reports, and each in a warning was reported by two different employees. The board never offers a harmless detail for that list, or counts a harmless address toward a site.
 
 **Where the proofs stop**
 - They start from the details that were extracted, and end at the records that are sent as JSON.
 - They cover calls that return. That a valid request doesn't panic, and isn't refused by its route, is only tested.
-- They don't say that a route gives the board the right branch, finding or analyst, or picks the right campaigns to list. That's only tested.
+- They don't say that a route gives the board the right branch, finding, rule or analyst, or picks the right campaigns to list. That's only tested.
 - They trust sign-in and the store. They cover a board that this code built up from empty, and nothing checks data that an earlier build saved.
 - They don't stop a route from echoing its own request in a reply that it builds itself, or from paging by the index of details, whose cursor would hold one. No route does either.
-- They don't stop an analyst from quoting a private detail in their advice, or a reporter from guessing one and seeing that it joins a campaign.
+- They don't stop an analyst from quoting a private detail in their advice, or a reporter from guessing one, or a linked site, and seeing that it joins a campaign.
 
-**Checked on every change:** only an analyst posts a verdict or changes a mark, only an admin sets a branch, an employee's reports are within the quota, and each new id on the board sorts after those of earlier reports, verdicts and withdrawals.
+**Checked on every change:** only an analyst posts a verdict or changes a mark or a rule, only an admin sets a branch, an employee's reports are within the quota, and each new id on the board sorts after those of earlier reports, verdicts, rules and withdrawals.
 
 **Only tested**
-- Extracting and tidying details, and that defanging loses no text.
+- Extracting and tidying details and sites, and that defanging loses no text.
 - That no whole reply has a link from a report. Every route that the server has is sent links in its path, query or body, by a stranger, a reporter and an admin.
 - That other reporters' whole replies are the same whether or not one teller's reports have details of their own.
 - Listing, ordering and paging, a campaign's id, and that a list of shared details has the right ones, with the right counts.
+- The suggestions, and that they take little memory.
 - How many bytes a report counts for in the quota, and that others can carry on once several tellers have used up theirs, even seven who file each message twice.
 - That a split never gives a legitimate verdict to a report outside the campaign that its analyst saw.
 - That saved reports lose the legitimate verdicts that they only inherited.
