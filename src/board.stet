@@ -710,7 +710,26 @@ fn Board.events_about(self, report: Str) -> List<Event> {
 
   verdicts = @verdicts.all_with_key(it => it.report, report).keys()
   links = @report(report).details.flat_map(detail => @events_linking(report, detail))
-  [Event { id: report, action: :filed }] + verdicts.map(id => Event { id, action: :judged }) + links
+
+  judgments = verdicts.map(id => Event { id, action: :judged })
+  spec (judged, linking) = (judgments, links)
+  events = [Event { id: report, action: :filed }] + judgments + links
+
+  // Without these steps, the proof needs a long search.
+  proof if are_consistent(@records()) {
+    prove every event in linking { is_about(@records(), event, report) }
+    prove every event: Event {
+      if is_about(@records(), event, report) { events.has(event) }
+    } by {
+      match event.action {
+        :filed => prove events[0] == event
+        :judged => prove verdicts.has(event.id) and judged.has(event)
+        else => prove linking.has(event)
+      }
+    }
+  }
+
+  events
 }
 
 // The withdrawals and rules with which a report's detail began to link.

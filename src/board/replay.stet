@@ -323,6 +323,17 @@ proof fn gathering_agrees(
     }
   }
 
+  // Without this step, the proof needs a long search.
+  prove every one: Text {
+    every ruling: Ruling {
+      if scope.has(one) and records.gets(events, one, ruling) { now.ruling_of(one) == ruling }
+    }
+  } by {
+    cases was.is_gathered(gathering, one)
+      and not was.keeps_apart(gathering)
+      and gathering.ruling is none
+  }
+
   prove every one: Text {
     every ruling: Ruling {
       if scope.has(one) {
