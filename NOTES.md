@@ -1,7 +1,8 @@
 # Notes
 
 ## Open questions for the owner
-- **Is `https:` with no slash after it a spelling of `https://`?** Browsers take it for one, but here it's prose, like `Link:`. So `https:mycu.org;x@evil.com` is read as mycu.org.
+- **May a lookup tell a reporter about a detail or a site that just one other employee has reported?** The ticket counts every match, but rule 6 forbids it, and a lookup leaves no trace, so anyone could try members' names and numbers until one matched. For now they get 0 and null, even for a confirmed scam, until a second employee reports it.
+- **May a lookup give a scam verdict that's in dispute?** The ticket gives the newest one, but rule 3 says that it reaches nobody new. For now only those who have it on a report of their own get it. Everyone else gets the count and null, even an analyst, and even if its warning is up.
 
 ## Rules that must always hold
 1. My report is in the same campaign as another exactly when a chain of shared details or linked sites connects the two, leaving out all that's harmless.
@@ -13,6 +14,8 @@
 7. A report or a verdict that was accepted is never lost or altered.
 8. I'm told that my message is legitimate only if my report was in the campaign when an analyst said so.
 9. A report that has no verdict is always in a campaign that's in the `unreviewed` or the `disputed` queue.
+10. A lookup changes nothing. It files no report, uses none of my quota, and counts toward no campaign or warning.
+11. A lookup never calls a harmless detail a scam.
 
 ## Other rules
 - Reporters get verdicts and warnings by asking for them. Nothing is mailed or pushed, and a warning doesn't expire.
@@ -30,6 +33,8 @@
 - A suggestion's `reports` counts each report once, and leaves out those whose addresses on that domain are all harmless or `separate`. Ties go by the name before it's defanged.
 - A campaign's id is its oldest report's, so a join or a split can change it. Any of its reports' ids finds it.
 - A reporter sees their campaign's size and branches at once, since even a guess is filed under their name.
+- A lookup counts the reports with a detail, or with a linked site, if I filed one of them, two different employees did, or I'm an analyst or an admin.
+- A lookup never gives a legitimate verdict, or one that has been overruled. It tells anyone whether a detail is harmless, whoever has reported it.
 - The "several" branches that a warning needs are three.
 - A report counts for the branch where its reporter worked when they filed it. The first admin starts at `head-office`.
 - A warning or a campaign lists the 100 commonest details that two or more of its reports have, leaving out harmless ones. A warning also leaves out those that just one of its reporters pasted. A linked site counts as a detail of each report that it links, but isn't among a report's own details, or in its quota.

@@ -63,6 +63,7 @@ All reports are kept in memory, and an employee who uses up their quota takes ab
 
 Finding web addresses has these limits:
 - A host that runs into the next sentence, as in `evil.com.Please`, is missed. After a scheme, it takes in the extra word.
+- `https:` with no slash after it is prose, like `Link:`. So `https:mycu.org;x@evil.com` is read as mycu.org, though a browser goes to evil.com.
 - IPv6 hosts aren't recognized.
 - An `xn--` name doesn't match its Unicode form.
 
