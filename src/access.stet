@@ -4,7 +4,7 @@ import server/http
 import server/members
 import server/private_rows { Private }
 import server/verbs
-import ./board { Report }
+import ./board { Asker, Report }
 import ./details { Detail }
 import ./roles { Role }
 import ./state { Submission }
@@ -42,4 +42,9 @@ pub fn Viewer.read_details(self, report: Report) -> List<Detail>? {
   claim (result is not none) == (report.reporter == @id or @rank >= Role.analyst.rank)
 
   if report.reporter == @id or @rank >= Role.analyst.rank { report.private_details() } else { none }
+}
+
+// A lookup mustn't give those details away either, so the board has to know who is asking.
+pub fn Viewer.asker(self) -> Asker {
+  Asker { id: @id, audience: if @rank >= Role.analyst.rank { :analysts } else { :everyone } }
 }

@@ -9,6 +9,7 @@
 part board/changes
 part board/groups
 part board/joins
+part board/lookups
 part board/replay
 part board/rules
 part board/searches

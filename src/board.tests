@@ -5,7 +5,7 @@ import ./campaign { Status }
 import ./details { tidy_site }
 
 // Details, sites and branches are small numbers, so that steps often share them. A step's position
-// in its history is its id.
+// in its history is its id, and each branch has one reporter.
 type Step =
   | file(branch: Int, details: List<Int>)
   | judge(report: Int, finding: Finding)
@@ -74,8 +74,12 @@ fn detail_of(number: Int) -> Detail {
 fn Board.take_step(edit self, position: Int, step: Step) {
   (id, at) = (id_of(position), Moment.epoch())
   match step {
-    :file(branch, found) =>
-      @file(id, Report { reporter: "ann", branch: "{branch}", at, details: found.map(detail_of) })
+    :file(branch, found) => @file(id, Report {
+      reporter: "{branch}",
+      branch: "{branch}",
+      at,
+      details: found.map(detail_of),
+    })
     :judge(report, finding) => {
       verdict = Verdict { report: id_of(report), finding, advice: "", analyst: "ida", at }
       @post_verdict(id, verdict, List.filled_by(position, id_of))
@@ -472,6 +476,50 @@ test "only the first 100 suggestions are given, and finding them takes little me
   expect found.map(it => it.site.key()) == ["z.com"] + names[..99]
 }
 
+// The positions, among all the reports, of those that a lookup counts.
+fn model_matches(history: [Step], detail: Int, asker: Asker) -> List<Int> {
+  settings = settings_after_each(history)[history.size - 1]
+  if settings.is_harmless(detail) { return [] }
+  filed = history.filter_map(step => if step is :file(branch, found) {
+    ("{branch}", found)
+  } else {
+    none
+  })
+
+  linking = List.filled_by(2 * detail_count, it => it).filter(it => not settings.is_harmless(it))
+  var families: List<List<Int>> = [[detail]], matches = Set<Int>()
+  for site, (_, effect) in settings.rules {
+    if effect == :link and model_covers(site, detail) {
+      families.push(linking.filter(it => model_covers(site, it)))
+    }
+  }
+
+  for family in families {
+    found = List.filled_by(filed.size, at => at).filter(at => filed[at].1.any(it => family.has(it)))
+    reporters = Set.of(found.map(at => filed[at].0))
+    if asker.audience == :analysts or reporters.has(asker.id) or reporters.size > 1 {
+      matches.extend(found)
+    }
+  }
+
+  matches.keys().sorted()
+}
+
+test "lookups agree with the model, whoever asks" (seed: Int) {
+  history = each_history(seed)[..each(10, 25, 40)]
+  board = board_after(history)
+  ids = board.reports.all().keys()
+  tellers = List.filled_by(5, it => Asker { id: "{it}", audience: :everyone })
+  for asker in tellers + [Asker { id: "ida", audience: :analysts }] {
+    // Nobody reports the last few.
+    for detail in 0..2 * detail_count + hosts.size {
+      expected = model_matches(history, detail, asker)
+      found = board.matching_reports(detail_of(detail), asker)
+      expect found.sorted() == expected.map(at => ids[at])
+    }
+  }
+}
+
 test "rules and their withdrawals cover a host with many labels" {
   links =
     ["{"a.".repeat(100)}x.a.com/1", "{"b.".repeat(100)}x.a.com/2"].map(it => as_shown(:web, it))
@@ -496,4 +544,15 @@ test "an analyst can name a saved detail that would now be tidied differently" {
   expect board.detail_named(:web, shown) == tidy(:web, "mycu.org/~help")
   board.file("a", Report("ann", branch: "elm", at: Moment.epoch(), details: [saved]))
   expect board.detail_named(:web, shown) == saved
+}
+
+test "a lookup names such a detail too, unless that would give it away" {
+  (shown, saved) = ("mycu[.]org/%7Ehelp", as_shown(:web, "mycu.org/%7Ehelp"))
+  (ann, cat) = (Asker { id: "ann", audience: :everyone }, Asker { id: "cat", audience: :everyone })
+  var board = Board()
+  board.file_as("ann", 0, [saved])
+  expect board.detail_asked_about(:web, shown, ann) == saved
+  expect board.detail_asked_about(:web, shown, cat) == tidy(:web, "mycu.org/~help")
+  board.file_as("bob", 1, [saved])
+  expect board.detail_asked_about(:web, shown, cat) == saved
 }

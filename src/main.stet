@@ -16,6 +16,7 @@ import ./routes/accounts
 import ./routes/campaigns
 import ./routes/employees
 import ./routes/harmless
+import ./routes/lookups
 import ./routes/refusals
 import ./routes/reports
 import ./routes/sites
@@ -27,7 +28,8 @@ import ./state { database, drop_inherited_legitimate_verdicts }
 claim never uses private_rows.read_as except [access.Viewer.read_submission]
 
 // The same goes for its details. Anyone else only gets those that `Board.shared_details` returns.
-// `Board.suggestions` gives their domains, and is only for the analysts' route.
+// `Board.suggestions` gives their domains, and is only for the analysts' route. A lookup can only
+// confirm a detail that its caller typed.
 claim never uses board.Report.private_details except [access.Viewer.read_details]
 
 // The library's wording of a refusal is never sent as it is.
@@ -37,6 +39,7 @@ fn add_routes(edit router: http.Router<Text>) {
   accounts.add_routes(edit router)
   employees.add_routes(edit router)
   reports.add_routes(edit router)
+  lookups.add_routes(edit router)
   campaigns.add_routes(edit router)
   verdicts.add_routes(edit router)
   warnings.add_routes(edit router)

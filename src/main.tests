@@ -7,7 +7,7 @@ import server/two_worlds
 import ./scenes {
   add_employee, findings, first_admin, hire, judge, listed, log_in, mark_harmless, report, standing,
   suggested, try_judge, try_log_in, try_report, verdict_ids, count_of, hire_team, make_rule,
-  try_rule, withdraw_rule,
+  try_rule, withdraw_rule, look_up,
 }
 
 fn with_server(scene: fn()) { scenarios.run(main, settings: first_admin, scene) }
@@ -552,6 +552,48 @@ test "rules come in pages, oldest first, and a retry doesn't make one again" wit
   })
 }
 
+test "a lookup needs a token, and refuses what a mark would" with scenarios {
+  with_server(() => {
+    (ann, boss) = (hire("ann"), log_in("boss"))
+    expect look_up(anonymous(), "phone", "800-555-0100").status() == 401
+    refused: List<(Text, Text)> = [
+      ("site", "evil.com"),
+      ("phone", "555-0100"),
+      ("phone", "800-555-0100 or 800-555-0101"),
+      ("sender", "Unknown"),
+      ("sender", "a".repeat(10_001)),
+    ]
+    for (kind, value) in refused {
+      reply = look_up(ann, kind, value)
+      expect reply.status() == 400 and reply.body == mark_harmless(boss, kind, value).body
+    }
+
+    expect look_up(ann, "sender", "a".repeat(10_000)).status() == 200
+  })
+}
+
+test "a lookup doesn't tell other reporters what just one teller has pasted" with scenarios {
+  with_server(() => {
+    (ann, bob, cat, _, ida) = hire_team()
+    _ = make_rule(ida, "toll-pay.top", "link")
+    (kind, value) =
+      each(("phone", "212-555-0123"), ("sender", "Mrs Smith"), ("web", "toll-pay.top/zz"))
+    unreported = look_up(cat, kind, value)
+    expect unreported.status() == 200 and unreported.int_at("reports") == 0
+
+    message = "From: Mrs Smith\nI'm on 212-555-0123. Are evil.com and toll-pay.top/a1 real?"
+    _ = paste_twice(ann, message)
+    _ = judge(ida, report(bob, "evil.com"), "scam")
+    for other in [bob, cat] { expect look_up(other, kind, value).body == unreported.body }
+    for asker in [ann, ida, log_in("boss")] {
+      expect look_up(asker, kind, value).int_at("reports") == 2
+    }
+
+    _ = report(bob, message)
+    expect look_up(cat, kind, value).int_at("reports") == 3
+  })
+}
+
 test "no reply has a reported address in a form that can be clicked" with scenarios {
   with_server(() => {
     ida = hire("ida", role: "analyst")
@@ -762,6 +804,7 @@ fn paste_twice(reporter: TestClient, message: Str) -> scenarios.Reply {
 fn set_up_reporter(name: Str) -> Customer {
   (reporter, spare) = (hire(name), log_in(name))
   _ = report(reporter, "Dear {name}, pay at evil.com/{name}")
+  expect look_up(reporter, "web", "evil.com/{name}").int_at("reports") == 1
   boss = log_in("boss")
   expect mark_harmless(boss, "sender", "MyCU").status() is 200 | 201
   expect try_rule(boss, "toll-pay.top", "link").status() is 200 | 201

@@ -83,6 +83,10 @@ pub fn mark_harmless(analyst: TestClient, kind: Str, value: Str) -> Reply {
   analyst.post("/harmless", json.object().put("kind", kind).put("value", value).finish())
 }
 
+pub fn look_up(asker: TestClient, kind: Str, value: Str) -> Reply {
+  asker.post("/lookup", json.object().put("kind", kind).put("value", value).finish())
+}
+
 pub fn try_rule(analyst: TestClient, site: Str, rule: Str) -> Reply {
   analyst.post("/sites", json.object().put("site", site).put("rule", rule).finish())
 }

@@ -6,7 +6,7 @@ import server/verbs { Verbs }
 import /src/access { Analyst }
 import /src/board { Mark }
 import /src/defang { defang, Defanged }
-import /src/details { Kind }
+import /src/details { Detail, Kind }
 import /src/state { database }
 import ./paging { Listing, listing, Wanted }
 
@@ -34,13 +34,16 @@ fn list(_: Analyst, request: Request, wanted: Wanted) -> Listing<MarkView> {
   })
 }
 
-type Typed = Text where it.size <= 10_000
-data NewMark is Json { kind: Kind, value: Typed }
+pub type Typed = Text where it.size <= 10_000
+pub data TypedDetail is Json { kind: Kind, value: Typed }
 
-fn add(analyst: Analyst, request: Request, new: NewMark) -> Response {
+pub fn one_detail(take named: Detail?) -> Detail {
+  error.check_field("value", named, "must be one detail of this kind")
+}
+
+fn add(analyst: Analyst, request: Request, new: TypedDetail) -> Response {
   database.write(request, analyst.caller, (state, tx) => {
-    named = state.board.detail_named(new.kind, new.value)
-    detail = error.check_field("value", named, "must be one detail of this kind")
+    detail = one_detail(state.board.detail_named(new.kind, new.value))
     if state.board.mark_on(detail) is some((earlier_id, earlier)) {
       return http.json_of(200, view(earlier_id, earlier))
     }

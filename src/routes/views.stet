@@ -10,7 +10,7 @@ import /src/state { State }
 
 pub data DetailView is Json { kind: Kind, value: Defanged, is_harmless: Bool }
 
-fn detail_view(board: Board, detail: Detail) -> DetailView {
+pub fn detail_view(board: Board, detail: Detail) -> DetailView {
   DetailView {
     kind: detail.kind,
     value: detail.shown_value(),

@@ -1,0 +1,28 @@
+// Asking about a detail without filing a report.
+import json { Json }
+import server/http { Request, SignedIn }
+import server/verbs { Verbs }
+import /src/access
+import /src/board { Asker, Board }
+import /src/details { Detail }
+import /src/state { database }
+import ./harmless { one_detail, TypedDetail }
+import ./views { detail_view, DetailView }
+
+// It's a POST so that the detail stays out of URLs and logs, but a `read`, so it can't save.
+pub fn add_routes(edit router: http.Router<Text>) { router.read("POST /lookup", look_up) }
+
+data LookupView is Json { detail: DetailView, reports: Int }
+
+fn view(board: Board, detail: Detail, asker: Asker) -> LookupView {
+  reports = board.matching_reports(detail, asker)
+  LookupView { detail: detail_view(board, detail), reports: reports.size }
+}
+
+fn look_up(caller: SignedIn<Text>, request: Request, typed: TypedDetail) -> LookupView {
+  database.read(request, state => {
+    asker = access.viewer_for(caller).asker()
+    detail = one_detail(state.board.detail_asked_about(typed.kind, typed.value, asker))
+    view(state.board, detail, asker)
+  })
+}
