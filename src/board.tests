@@ -505,10 +505,23 @@ fn model_matches(history: [Step], detail: Int, asker: Asker) -> List<Int> {
   matches.keys().sorted()
 }
 
+fn model_verdict(history: [Step], outcomes: [Outcome], matches: [Int], asker: Asker) -> Text? {
+  reporters = history.filter_map(step => if step is :file(branch, _) { "{branch}" } else { none })
+  own = List.filled_by(outcomes.size, at => at).filter(at => reporters[at] == asker.id)
+  given = matches.filter_map(at => {
+    verdict = try outcomes[at].verdict
+    is_new = own.all(it => outcomes[it].verdict != verdict)
+    if is_new and outcomes[at].status == :disputed { return none }
+    if history[try verdict.to_int()] is :judge(_, :scam) { verdict } else { none }
+  })
+
+  given.max()
+}
+
 test "lookups agree with the model, whoever asks" (seed: Int) {
   history = each_history(seed)[..each(10, 25, 40)]
   board = board_after(history)
-  ids = board.reports.all().keys()
+  (ids, outcomes) = (board.reports.all().keys(), model_outcomes(history))
   tellers = List.filled_by(5, it => Asker { id: "{it}", audience: :everyone })
   for asker in tellers + [Asker { id: "ida", audience: :analysts }] {
     // Nobody reports the last few.
@@ -516,8 +529,32 @@ test "lookups agree with the model, whoever asks" (seed: Int) {
       expected = model_matches(history, detail, asker)
       found = board.matching_reports(detail_of(detail), asker)
       expect found.sorted() == expected.map(at => ids[at])
+      expect board.scam_verdict_among(found, asker)
+        == model_verdict(history, outcomes, expected, asker)
     }
   }
+}
+
+test "the reports that match a lookup can be in two campaigns" {
+  // Both rules cover the address that's looked up, but only the first covers the IP address.
+  var board = Board()
+  for at, name in ["192.0.2.7", "2.7"] {
+    site = tidy_site(name) else panic("it's a host")
+    board.add_rule(id_of(3 * at), SiteRule {
+      site,
+      effect: :link,
+      analyst: "ida",
+      at: Moment.epoch(),
+    })
+
+    board.file_as("ann", 3 * at + 1, [as_shown(:web, name)])
+    board.take_step(3 * at + 2, :judge(3 * at + 1, :scam))
+  }
+
+  ann = Asker { id: "ann", audience: :everyone }
+  found = board.matching_reports(as_shown(:web, "x.192.0.2.7"), ann)
+  expect board.campaigns.size() == 2 and found == [id_of(1), id_of(4)]
+  expect board.scam_verdict_among(found, ann) == id_of(5)
 }
 
 test "rules and their withdrawals cover a host with many labels" {

@@ -57,10 +57,11 @@ pub fn findings(reporter: TestClient, report_ids: [Text]) -> List<Text> {
 
 // The id of the verdict that each report's reporter gets, or "none".
 pub fn verdict_ids(viewer: TestClient, report_ids: [Text]) -> List<Text> {
-  report_ids.map(id => {
-    reply = viewer.get("/reports/{id}")
-    if reply.json_at("verdict") == "null" { "none" } else { reply.text_at("verdict.id") }
-  })
+  report_ids.map(id => verdict_id(viewer.get("/reports/{id}")))
+}
+
+fn verdict_id(reply: Reply) -> Text {
+  if reply.json_at("verdict") == "null" { "none" } else { reply.text_at("verdict.id") }
 }
 
 // The id and size of each campaign that's listed under this status.
@@ -85,6 +86,12 @@ pub fn mark_harmless(analyst: TestClient, kind: Str, value: Str) -> Reply {
 
 pub fn look_up(asker: TestClient, kind: Str, value: Str) -> Reply {
   asker.post("/lookup", json.object().put("kind", kind).put("value", value).finish())
+}
+
+// How many reports a lookup counts, and the id of its verdict, or "none".
+pub fn looked_up(asker: TestClient, kind: Str, value: Str) -> (Int, Text) {
+  reply = look_up(asker, kind, value)
+  (reply.int_at("reports"), verdict_id(reply))
 }
 
 pub fn try_rule(analyst: TestClient, site: Str, rule: Str) -> Reply {

@@ -7,16 +7,21 @@ import /src/board { Asker, Board }
 import /src/details { Detail }
 import /src/state { database }
 import ./harmless { one_detail, TypedDetail }
-import ./views { detail_view, DetailView }
+import ./views { detail_view, DetailView, verdict_view, VerdictView }
 
 // It's a POST so that the detail stays out of URLs and logs, but a `read`, so it can't save.
 pub fn add_routes(edit router: http.Router<Text>) { router.read("POST /lookup", look_up) }
 
-data LookupView is Json { detail: DetailView, reports: Int }
+data LookupView { detail: DetailView, reports: Int, verdict: VerdictView? }
+LookupView is Json { writes_null = true }
 
 fn view(board: Board, detail: Detail, asker: Asker) -> LookupView {
   reports = board.matching_reports(detail, asker)
-  LookupView { detail: detail_view(board, detail), reports: reports.size }
+  LookupView {
+    detail: detail_view(board, detail),
+    reports: reports.size,
+    verdict: board.scam_verdict_among(reports, asker).map(id => verdict_view(board, id)),
+  }
 }
 
 fn look_up(caller: SignedIn<Text>, request: Request, typed: TypedDetail) -> LookupView {
