@@ -46,5 +46,7 @@ pub fn Viewer.read_details(self, report: Report) -> List<Detail>? {
 
 // A lookup mustn't give those details away either, so the board has to know who is asking.
 pub fn Viewer.asker(self) -> Asker {
+  claim result.id == @id and (result.audience == :analysts) == (@rank >= Role.analyst.rank)
+
   Asker { id: @id, audience: if @rank >= Role.analyst.rank { :analysts } else { :everyone } }
 }

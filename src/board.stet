@@ -31,7 +31,7 @@ import ./history {
   closed_stays_closed_earlier, connected_stay_in_scope, connections_are_shared,
   event_stays_in_scope, link_extends_chain, some_event_links, campaigns_stay_in_scope, Chain,
   chain_connects, connected_are_closed, History, involved_stay_together, later_reports_are_absent,
-  legitimate_never_spreads, Link, Records, Scope,
+  legitimate_never_spreads, Link, Records, Scope, tie_begins,
 }
 
 // A detail may be a member's own number, so routes read these through access.stet.
@@ -55,6 +55,10 @@ pub ReportIndexes is store.Indexes<Text, Report> {
     claim every key: DetailKey {
       @detail.has(key)
         == ((old @detail).has(key) or any detail in report.details { detail.key() == key })
+    }
+
+    claim every key: Text {
+      @reporter.has(key) == ((old @reporter).has(key) or key == report.reporter)
     }
 
     @reporter.add(report.reporter)

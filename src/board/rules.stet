@@ -139,3 +139,14 @@ pub proof fn withdrawn_rule_never_linked(
 
   harmless_details_never_linked(withdrawn, clean, [], report)
 }
+
+// A reporter's lookup never counts another employee's report, unless it counts someone else's too.
+pub proof fn lookup_never_singles_out(board: Board, detail: Detail, asker: Asker, report: Text) {
+  spec reporter = board.reports.row(report)?.reporter
+
+  require asker.audience == :everyone, reporter != asker.id, board.matches(report, detail, asker)
+
+  claim any other: Text {
+    board.matches(other, detail, asker) and board.reports.row(other)?.reporter != reporter
+  }
+}

@@ -48,6 +48,54 @@ proof fn ties_are_listed(
   claim lists_ties(records, detail, ties)
 }
 
+proof fn all_links_give_their_reports(board: Board, site: Site, links: [SiteLink]) {
+  spec records = board.records()
+
+  require board.has_sound_site_links()
+  require every link in links {
+    board.site_links.row(link) is not none and link.0 == site.key()
+  }
+
+  require every link: SiteLink {
+    if board.site_links.row(link) is not none and link.0 == site.key() { links.has(link) }
+  }
+
+  claim every report: Text {
+    records.has_tie(report, :site(site), none) == any link in links { link.2 == report }
+  }
+
+  prove every link in links { records.has_tie(link.2, :site(site), none) } by {
+    prove board.site_links.row(link) == site
+    prove records.has_tie(link.2, :site(site), link.1)
+  }
+
+  prove every report: Text {
+    every detail: Detail {
+      if records.has_detail(report, detail) and records.ties(detail, :site(site), none) {
+        any link in links { link.2 == report }
+      }
+    }
+  } by {
+    tie_begins(records, detail, :site(site), none)
+    prove lists_sites_of(board.site_links, records, report)
+    prove every id: Text {
+      if records.ties(detail, :site(site), id) {
+        if id < report {
+          records.has_tie(report, :site(site), report)
+        } else {
+          records.has_tie(report, :site(site), id)
+        }
+      }
+    }
+
+    prove every since: Text {
+      if board.site_links.row((site.key(), since, report)) == site {
+        links.has((site.key(), since, report))
+      }
+    }
+  }
+}
+
 proof fn links_give_their_reports(board: Board, site: Site, id: Text, links: [SiteLink]) {
   spec records = board.records()
 

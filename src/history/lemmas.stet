@@ -140,7 +140,7 @@ spec fn latest(ids: [Text]) -> Text {
   if others < last { last } else { others }
 }
 
-proof fn tie_begins(records: Records, detail: Detail, tie: Tie, until: Text?) {
+pub proof fn tie_begins(records: Records, detail: Detail, tie: Tie, until: Text?) {
   require records.ties(detail, tie, until)
   claim any id: Text { records.begins(detail, tie, id) and is_by(id, until) }
 

@@ -16,6 +16,18 @@ data LookupView { detail: DetailView, reports: Int, verdict: VerdictView? }
 LookupView is Json { writes_null = true }
 
 fn view(board: Board, detail: Detail, asker: Asker) -> LookupView {
+  // A harmless detail is never called a scam.
+  claim result.detail.is_harmless == board.records().is_harmless(detail)
+  claim if result.detail.is_harmless { result.reports == 0 and result.verdict is none }
+
+  claim if board.is_valid() {
+    any matches: List<Text> {
+      board.lists_matches(matches, detail, asker)
+        and result.reports == matches.size
+        and board.is_newest_scam(result.verdict?.id, matches, asker)
+    }
+  }
+
   reports = board.matching_reports(detail, asker)
   LookupView {
     detail: detail_view(board, detail),
