@@ -64,10 +64,7 @@ proof fn all_links_give_their_reports(board: Board, site: Site, links: [SiteLink
     records.has_tie(report, :site(site), none) == any link in links { link.2 == report }
   }
 
-  prove every link in links { records.has_tie(link.2, :site(site), none) } by {
-    prove board.site_links.row(link) == site
-    prove records.has_tie(link.2, :site(site), link.1)
-  }
+  prove every link in links { records.has_tie(link.2, :site(site), none) }
 
   prove every report: Text {
     every detail: Detail {
