@@ -2,7 +2,7 @@
 
 An HTTP service that links credit union employees' reports of suspicious messages into campaigns, and shares the security team's verdict with everyone who reported a piece.
 
-Staff paste in a message. The service extracts and tidies its phone numbers, web addresses and senders, and joins the reports that share one. Analysts post verdicts, settle disputes between opposite ones, mark details as harmless, and make rules for whole sites. A scam verdict spreads to reports that join the campaign later, and a legitimate one doesn't. Every branch is warned once a confirmed scam has reached three branches. NOTES.md has the finer rules, and the open questions.
+Staff paste in a message. The service extracts and tidies its phone numbers, web addresses and senders, and joins the reports that share one. Analysts post verdicts, settle disputes between opposite ones, mark details as harmless, and make rules for whole sites. A scam verdict spreads to reports that join the campaign later, and a legitimate one doesn't. Every branch is warned once a confirmed scam has reached three branches. Anyone on the staff can look up a number, a link or a sender without filing a report. NOTES.md has the finer rules, and the open questions.
 
 ## Running it
 
@@ -18,6 +18,7 @@ Set `TOKEN` to the token in that reply, and `REPORT` to the id in the next one:
     api() { curl -H "Authorization: Bearer $TOKEN" "127.0.0.1:8080$@"; }
     api /reports --json '{"sender": "MyCU Alerts", "message": "Locked! Go to https://evil.com/fix or call (800) 555-0100"}'
     api /reports/$REPORT/verdicts --json '{"finding": "scam", "advice": "Tell members to delete it."}'
+    api /lookup --json '{"kind": "phone", "value": "1-800-555-0100"}'
     api /harmless --json '{"kind": "phone", "value": "800-555-0100"}'
     api /sites --json '{"site": "evil.com", "rule": "link"}'
     api /employees --json '{"name": "ann", "password": "her first password", "branch": "elm-st", "role": "reporter"}'
@@ -35,6 +36,7 @@ Analysts may do all that reporters may, and admins all that analysts may.
 | | `GET /healthz` | Says that the server is up |
 | reporter | `POST /reports` | Takes `message`, and optionally `sender` |
 | | `GET /reports`, `GET /reports/:id` | Your reports, each with its details, campaign and verdict. An analyst can open anyone's |
+| | `POST /lookup` | Takes `kind` and `value`, as `POST /harmless` does, and says what's known about that detail. It changes nothing |
 | | `GET /warnings` | The widespread scams, with advice and the details to look out for |
 | | `GET /me`, `POST /logout`, `PUT /me/password` | The last takes `old_password` and `password` |
 | analyst | `GET /campaigns` | `?status=` is `unreviewed`, `scam`, `legitimate` or `disputed`. The first and last are the analysts' queues |
@@ -52,6 +54,18 @@ Analysts may do all that reporters may, and admins all that analysts may.
 A list has `items` and `next`. Pass `next` as `?from=` for the following page, and set its size with `?limit=` (50, up to 200). A report, a verdict, a mark or a rule that's sent again with the same `Idempotency-Key` header is saved once.
 
 A linked site is listed in `shared_details` with the kind `site`.
+
+**A lookup** returns the tidied `detail`, how many `reports` match it, and their newest scam `verdict`, or null. The one above gives:
+
+    {"detail": {"kind": "phone", "value": "+18005550100", "is_harmless": false},
+     "reports": 1,
+     "verdict": {"id": "…", "finding": "scam", "advice": "Tell members to delete it.", "posted_at": "…"}}
+
+A report matches if it has the detail, or if a `link` rule that covers the detail links it. A harmless detail matches nothing. A lookup took 0.02 s with 10,000 matching reports, and 0.1 s with 100,000. Each further `link` rule over the address adds up to as much again.
+
+**A null verdict doesn't mean that it's safe.** It may not have been reviewed yet, and a lookup also holds two things back:
+- If just one employee has reported a detail or a linked site, it matches nothing for other reporters, since it may be a member's own.
+- While a campaign is disputed, you only get a verdict that one of your own reports has.
 
 **A suggestion's domain is a guess.** It's a host's last two labels, or three if it ends in `ac`, `co`, `com`, `gov`, `net` or `org` and a two-letter label. An IP address is its own domain. So it may be a host that many people use, such as bit.ly, or an ending such as edu.au. Look at its reports before you link it.
 
@@ -89,20 +103,26 @@ Finding web addresses has these limits:
 - A report's message and its list of details can only be read for its reporter, an analyst or an admin.
 - Each detail or site that a warning or a campaign lists is in two different reports, and each in a warning was reported by two different employees. The board never offers a harmless detail for that list, or counts a harmless address toward a site.
 
+**Proved about lookups,** or enforced by the compiler
+- A lookup can't save anything.
+- A harmless detail is shown as harmless, with no reports and no verdict.
+- The count is exactly that of the matching reports, each once. For a reporter, it leaves out a detail or a site that just one other employee has reported.
+- The verdict is the newest scam verdict among those reports, leaving out any in a dispute that none of the asker's own reports has.
+
 **Where the proofs stop**
 - They start from the details that were extracted, and end at the records that are sent as JSON.
 - They cover calls that return. That a valid request doesn't panic, and isn't refused by its route, is only tested.
-- They don't say that a route gives the board the right branch, finding, rule or analyst, or picks the right campaigns to list. That's only tested.
+- They don't say that a route gives the board the right branch, finding, rule, analyst or asker, or picks the right campaigns to list. That's only tested.
 - They trust sign-in and the store. They cover a board that this code built up from empty, and nothing checks data that an earlier build saved.
 - They don't stop a route from echoing its own request in a reply that it builds itself, or from paging by the index of details, whose cursor would hold one. No route does either.
-- They don't stop an analyst from quoting a private detail in their advice, or a reporter from guessing one, or a linked site, and seeing that it joins a campaign.
+- They don't stop an analyst from quoting a private detail in their advice, or a reporter from guessing one, or a linked site, and seeing that it joins a campaign. Nor do they cover what a lookup's timing gives away.
 
 **Checked on every change:** only an analyst posts a verdict or changes a mark or a rule, only an admin sets a branch, an employee's reports are within the quota, and each new id on the board sorts after those of earlier reports, verdicts, rules and withdrawals.
 
 **Only tested**
 - Extracting and tidying details and sites, and that defanging loses no text.
 - That no whole reply has a link from a report. Every route that the server has is sent links in its path, query or body, by a stranger, a reporter and an admin.
-- That other reporters' whole replies are the same whether or not one teller's reports have details of their own.
+- That other reporters' whole replies are the same whether or not one teller's reports have details of their own. That includes how a lookup reads a detail that an earlier build tidied differently.
 - Listing, ordering and paging, a campaign's id, and that a list of shared details has the right ones, with the right counts.
 - The suggestions, and that they take little memory.
 - How many bytes a report counts for in the quota, and that others can carry on once several tellers have used up theirs, even seven who file each message twice.
