@@ -83,14 +83,16 @@ Finding web addresses has these limits:
 
 ## What's proved, and what's only tested
 
+Every proof starts from details that have already been read. Finding them in a message, and tidying what's typed for a lookup, a mark or a rule, are only tested. So a misread detail can still join the wrong reports, or get the wrong answer from a lookup. REVIEWS.md lists the known cases.
+
 **Proved about campaigns.** src/history.stet defines what a history of reports, verdicts, marks and rules should give, and no route leaves the board different from that. src/board/rules.stet draws the conclusions.
 - Two reports are in one campaign exactly when a chain of shared details or linked sites connects them, leaving out all that's harmless.
 - Once details are harmless, by marks or by rules, each report has the campaign and the verdict that it would have if nobody had ever reported them, and the same branches count toward a warning.
-- Once a `link` rule is withdrawn, those are as they'd be if it had never been made, and the same verdicts had been posted.
+- Once a `link` rule is withdrawn, campaigns, verdicts and warnings' branches are as they'd be if analysts had posted the same verdicts without it.
 - A rule covers the web addresses on its host and, unless they're IP addresses, its subdomains. Finding an address's host, and telling whether it's an IP address, are only tested.
 - A new verdict reaches everyone in its campaign, and nobody else. It's refused as opposite exactly when it would reverse a verdict that it doesn't name.
-- When a report, a `link` rule, or a withdrawn mark or `harmless` rule brings opposite verdicts together, the campaign is disputed, and each reporter keeps just the verdict that they had, or none. A join with no legitimate verdict gives everyone the newest scam verdict, if there is one.
-- A report is only legitimate if it was in the campaign when that verdict was posted, leaving out links that have since been made harmless or withdrawn. None of those joins gives anyone a legitimate verdict, or takes theirs away.
+- Campaigns join through a new report, a `link` rule, or the withdrawal of a mark or a `harmless` rule. When a join brings opposite verdicts together, the campaign is disputed, and each reporter keeps just the verdict that they had, or none. A join with no legitimate verdict gives everyone the newest scam verdict, if there is one.
+- A report is only legitimate if it was in the campaign when that verdict was posted, leaving out links that have since been made harmless or withdrawn. No join gives anyone a legitimate verdict, or takes theirs away.
 - A campaign's status is `legitimate` exactly when all its reports are, and it's `unreviewed` or `disputed` if any has no verdict.
 - A report is shown with the verdict that these rules give it.
 - No join loses a report or a branch, even one that waits in a dispute.
@@ -98,19 +100,19 @@ Finding web addresses has these limits:
 - No route alters or removes a report or a verdict, or files a report under someone else's account.
 
 **Proved about replies,** or enforced by the compiler
-- Defanged text has no `:/`, no colon between an ASCII letter and a letter or digit, and no dot before an ASCII letter or digit.
+- Defanged text, such as `https[:]//evil[.]com`, has no `:/`, no colon between an ASCII letter and a letter or digit, and no dot before an ASCII letter or digit.
 - A route can only read a saved message, sender, detail, site or advice in its defanged form. The function that words refusals defangs them too.
 - A report's message and its list of details can only be read for its reporter, an analyst or an admin.
-- Each detail or site that a warning or a campaign lists is in two different reports, and each in a warning was reported by two different employees. The board never offers a harmless detail for that list, or counts a harmless address toward a site.
+- Each detail or site that a warning or a campaign lists is in two different reports, and each in a warning was reported by two different employees. Harmless details are left out when that list is worked out, and a harmless address doesn't count toward its site.
 
 **Proved about lookups,** or enforced by the compiler
 - A lookup can't save anything.
 - A harmless detail is shown as harmless, with no reports and no verdict.
 - The count is exactly that of the matching reports, each once. For a reporter, it leaves out a detail or a site that just one other employee has reported.
-- The verdict is the newest scam verdict among those reports, leaving out any in a dispute that none of the asker's own reports has.
+- The verdict is the newest scam verdict among the reports that it counts. In a disputed campaign, a verdict only counts if one of the asker's own reports has it.
 
 **Where the proofs stop**
-- They start from the details that were extracted, and end at the records that are sent as JSON.
+- They cover the campaigns that are saved, but only the parts of a reply that are named above. That a reply shows a campaign's true status, size and branches, or a warning's size and whether it's disputed, is only tested.
 - They cover calls that return. That a valid request doesn't panic, and isn't refused by its route, is only tested.
 - They don't say that a route gives the board the right branch, finding, rule, analyst or asker, or picks the right campaigns to list. That's only tested.
 - They trust sign-in and the store. They cover a board that this code built up from empty, and nothing checks data that an earlier build saved.
@@ -120,7 +122,7 @@ Finding web addresses has these limits:
 **Checked on every change:** only an analyst posts a verdict or changes a mark or a rule, only an admin sets a branch, an employee's reports are within the quota, and each new id on the board sorts after those of earlier reports, verdicts, rules and withdrawals.
 
 **Only tested**
-- Extracting and tidying details and sites, and that defanging loses no text.
+- That defanging loses no text.
 - That no whole reply has a link from a report. Every route that the server has is sent links in its path, query or body, by a stranger, a reporter and an admin.
 - That other reporters' whole replies are the same whether or not one teller's reports have details of their own. That includes how a lookup reads a detail that an earlier build tidied differently.
 - Listing, ordering and paging, a campaign's id, and that a list of shared details has the right ones, with the right counts.
