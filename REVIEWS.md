@@ -55,3 +55,57 @@ README.md or NOTES.md allows each of these. I tried them, and they could hurt a 
 - **Are members private enough?** A lookup gives the advice, with any member's name that it quotes, to an employee who has no report in the campaign, even with no warning. It also tells them that a member's number has been marked. Filing a guess shows which branches reported it.
 - **Is it acceptable that some details can't be marked?** A `link` rule joined 3,000 reports that each had a legitimate verdict, and 7,000 more came in with one phone number. Marking that number ran for 25 s, and then got 422 and saved nothing. Withdrawing the rule took 0.3 s.
 - **Are the listed limits on reading still acceptable?** `evil.com.Please` and an IPv6 link give no detail, and `+353 1 234 5678. 24 hours` gives +3531234567824. Such a report misses its campaign's verdict, and nothing says so.
+
+## 2027-01-08, at 5122081
+
+The code is the same as above, so those bugs are still open. I built the server, and looked where that review didn't:
+- Data from two earlier builds (c7c1e17 and 2a2cf13), each with 1,000 random reports, verdicts, marks and withdrawals. Campaigns, verdicts, queues and warnings matched those of a new board with the same history, also after making and withdrawing rules.
+- Data files that were cut short, altered, missing or reached through a link, a limit on their size, and a second server on the same folder. Each time, the server kept all that it had accepted, refused to start, or logged that it was dropping a torn end.
+- Accounts: admins who demote or disable each other at once, old tokens, odd names, and repeated keys after a change of role or password. I found nothing wrong.
+- Withdrawing marks and rules when reports share many links, and a board of 200,000 reports.
+- About 170 more texts, mostly email headers, rewritten links, markup and names of sites.
+
+### Bugs, worst first
+Ann, Bob, Cat and Dan are reporters at four branches, and each case starts on an empty board.
+
+1. **Withdrawing a `harmless` rule is very slow, or impossible, when its reports share many links.**
+   - Input: the four take turns to file one message 1,000 times. It has 100 links, `news.com/p0` to `news.com/p99`, and is called a scam, so there's a warning. An analyst makes a `harmless` rule for news.com by mistake, which takes 0.35 s, and then withdraws it.
+   - Right: 204 in about as long, and the verdict and the warning come back. README.md gives up to 0.4 s for ten times as many reports.
+   - Got: 422 `over_cpu` after 25 s, on each try, and a teller's report waited 10 s meanwhile. The rule stays, so the warning stays down, and a lookup calls the scam's links harmless.
+   - With 10,000 reports, it took 0.3 s if they shared one link, 4.5 s for 10 links and 17.5 s for 20, and got 422 for 40. So did 200 reports with 499 links, and 10,000 with 61 links of which the rule covered just one.
+   - Later splits are as slow. With 20 links, a mark took 0.8 s before the rule, and 18 s after its withdrawal. README.md says that it adds about as much again as a plain split.
+2. **A decoy in the fragment of a Gmail link is taken for its target.**
+   - Input: there's a `harmless` rule for mycu.org. Ann and Bob file `evil.com/a`, which is called a scam. Cat files `https://www.google.com/url?q=https://evil.com/a#&url=https://mycu.org`, and Dan looks it up.
+   - Right: it's evil.com/a, as it is when it ends in `#x`. A browser never sends a fragment, and NOTES.md says that an address loses it. Both get the verdict, and there's a warning.
+   - Got: both are shown mycu.org with `is_harmless` true and no verdict, and there's no warning. Without the rule, a scam verdict on that link reaches a report of `Our newsletter: mycu.org`, and a lookup of mycu.org.
+3. **A mail program's own words on a `From:` line, and even the recipient, count as senders.** This resembles the first review's bug 6, but has no phone number.
+   - Input: Ann files `From: mail@evil.com <mail@evil.com> on behalf of info@evil.com <info@evil.com>`, which is called a scam. Bob files the same line with shop.com, and Cat with town.com.
+   - Right: three campaigns, since they share no name or address.
+   - Got: each has the sender `on behalf of`, so all get the scam verdict, and every branch is warned about it.
+   - `From: [EXTERNAL] a@evil.com` does the same through `external`. So does `*From:* Evil <a@evil.com> *To:* staff@mycu.org`, with different names, and its warning lists our own staff@mycu.org as the scam's sender. Without the stars, those three stay apart.
+4. **Different links on one host are cut down to the host, and join.**
+   - Input: Ann files `https://tinyurl.com/😀`, which is called a scam. Bob files `https://tinyurl.com/🍕`, and Cat `https://tinyurl.com/❤`. Dan looks up `https://tinyurl.com/🎉`.
+   - Right: three campaigns, and 0 and null for Dan, since NOTES.md says that addresses match when their host and path do.
+   - Got: each is tinyurl.com. All four get the scam verdict, and there's a warning about tinyurl.com.
+   - The same happens to `https://usg02.safelinks.protection.office365.us/?url=https%3A%2F%2Fevil.com%2Fa`, and such links to irs.gov, shop.com and mycu.org. NOTES.md says that a link that Outlook rewrote counts as its target. I know this host as Outlook's for US government mail, but couldn't check that here.
+5. **Markup or a footnote beside a detail changes it, or hides it.**
+   - Input: Ann and Bob file `https://evil.com/a`, which is called a scam. Cat files that link between backticks, as in a chat, or as `&lt;https://evil.com/a&gt;`.
+   - Right: it's the same link, so Cat gets the verdict, and there's a warning. No listed limit leaves it out.
+   - Got: her path ends in a backtick, or in `&gt`. She gets no verdict, and there's no warning.
+   - These give no detail at all, with the same result: `Go to https://evil.com&nbsp;now`, `Call 800-555-0100¹`, `Call 800•555•0100` and `Call 800 — 555 — 0100`.
+6. **A sender's address is missed if its header is folded,** as a long one is in an email's source.
+   - Input: Ann files `From: Fraud Dept <a@evil.com>`, which is called a scam, and Bob `From: Alerts <a@evil.com>`. Cat files `From: Member Services\r\n <a@evil.com>`.
+   - Right: a line that begins with a space continues its header. So Cat gets the verdict, and there's a warning.
+   - Got: she has just the sender `member services`, with no verdict and no warning.
+7. **A report that joins very large campaigns can't be filed.**
+   - Input: 24 reporters file 200,000 reports, 10,000 for each of `e0.com/a` to `e19.com/a`. Ann then files one message with those 20 links.
+   - Right: 201, since it's within every limit and her quota. The only time limit that README.md gives is 25 s.
+   - Got: 422 `over_cpu` after 1 s, on each try. Joining ten campaigns of 15,000 worked, so few boards would meet this.
+
+### For the owner to decide
+README.md or NOTES.md allows each of these. I tried them, and they could hurt a user.
+- **Should a rule for `www.` cover the whole domain?** A `harmless` rule for `www.weebly.com` is saved as weebly.com. It took down the warning about `evil.weebly.com/a`, and a lookup then called that harmless. No rule can cover just the `www.` host.
+- **Should a `harmless` rule cover links that lead elsewhere?** With one for google.com, `https://www.google.com/amp/s/evil.com/a` is shown as harmless, even when evil.com/a is a confirmed scam.
+- **Should old reports be read again after an upgrade?** Under c7c1e17, Ann and Bob filed `https://evil.com/%7Ebob`, which was called a scam. After the upgrade, a lookup of that very text gave 0 and null. Cat's report of it got no verdict, and raised no warning.
+- **Should whoever forwards a message count as its sender?** A member forwarded three unrelated emails to three branches, and each paste began `From: Pat Member <pat@home.net>`. One scam verdict reached all three, and every branch was warned, with her name and address as the scam's senders.
+- **Should an IP address match its other spellings?** `http://3221225985/a` is the same address as `http://192.0.2.1/a`, but missed that campaign's scam verdict, even with a `link` rule for 192.0.2.1.
