@@ -1,8 +1,7 @@
 # Notes
 
 ## Open questions for the owner
-- **May a lookup tell a reporter about a detail or a site that just one other employee has reported?** The ticket counts every match, but rule 6 forbids it, and a lookup leaves no trace, so anyone could try members' names and numbers until one matched. For now they get 0 and null, even for a confirmed scam, until a second employee reports it.
-- **May a lookup give a scam verdict that's in dispute?** The ticket gives the newest one, but rule 3 says that it reaches nobody new. For now only those who have it on a report of their own get it. Everyone else gets the count and null, even an analyst, and even if its warning is up.
+None.
 
 ## Rules that must always hold
 1. My report is in the same campaign as another exactly when a chain of shared details or linked sites connects the two, leaving out all that's harmless.
@@ -34,7 +33,7 @@
 - A campaign's id is its oldest report's, so a join or a split can change it. Any of its reports' ids finds it.
 - A reporter sees their campaign's size and branches at once, since even a guess is filed under their name.
 - A lookup counts the reports with a detail, or with a linked site, if I filed one of them, two different employees did, or I'm an analyst or an admin.
-- A lookup never gives a legitimate verdict, or one that has been overruled. It tells anyone whether a detail is harmless, whoever has reported it.
+- A lookup never gives a legitimate verdict, or one that has been overruled. In a dispute, it only gives a verdict that one of my own reports has, even if I'm an analyst. It tells anyone whether a detail is harmless, whoever has reported it.
 - The "several" branches that a warning needs are three.
 - A report counts for the branch where its reporter worked when they filed it. The first admin starts at `head-office`.
 - A warning or a campaign lists the 100 commonest details that two or more of its reports have, leaving out harmless ones. A warning also leaves out those that just one of its reporters pasted. A linked site counts as a detail of each report that it links, but isn't among a report's own details, or in its quota.
