@@ -7,7 +7,7 @@ import server/two_worlds
 import ./scenes {
   add_employee, findings, first_admin, hire, judge, listed, log_in, mark_harmless, report, standing,
   suggested, try_judge, try_log_in, try_report, verdict_ids, count_of, hire_team, make_rule,
-  try_rule, withdraw_rule, look_up, looked_up,
+  try_rule, withdraw_rule, look_up, looked_up, details_in,
 }
 
 fn with_server(scene: fn()) { scenarios.run(main, settings: first_admin, scene) }
@@ -721,6 +721,28 @@ test "a lookup doesn't tell other reporters what just one teller has pasted" wit
 
     _ = report(bob, message)
     expect look_up(cat, kind, value).int_at("reports") == 3
+  })
+}
+
+const links_with_decoys: List<Text> = [
+  "https://mycu.org\u{2215}login@evil.com/a",
+  "https://mycu.org\u{ff0f}login@evil.com/a",
+  "https://mycu.org\u{ff1f}x@evil.com/a",
+  "https://mycu.org|x@evil.com/a",
+]
+
+test "a scam's link gets its verdict, even with a harmless site as a decoy" with scenarios {
+  with_server(() => {
+    (ann, bob, cat, dan, ida) = hire_team()
+    _ = make_rule(ida, "mycu.org", "harmless")
+    _ = report(ann, "evil.com/a")
+    scam = judge(ida, report(bob, "evil.com/a"), "scam")
+    for at, link in links_with_decoys {
+      filed = try_report(cat, link)
+      expect details_in(filed) == ["evil.com/a"] and filed.text_at("verdict.id") == scam
+      expect filed.json_at("details.0.is_harmless") == "false"
+      expect looked_up(dan, "web", link) == (3 + at, scam) and count_of(dan, "/warnings") == 1
+    }
   })
 }
 

@@ -32,6 +32,13 @@ pub fn report(reporter: TestClient, message: Str) -> Text {
   try_report(reporter, message).text_at("id")
 }
 
+// The values of the details in a report's reply, without their defanging.
+pub fn details_in(reply: Reply) -> List<Text> {
+  List.filled_by(reply.int_at("details.size"), i => {
+    reply.text_at("details.{i}.value").replace("[.]", ".").replace("[:]", ":")
+  })
+}
+
 pub fn try_judge(
   analyst: TestClient,
   report_id: Str,
