@@ -180,6 +180,54 @@ test "no user name changes where a link goes, however the link arrives" (picks: 
   expect tidy(:web, link)?.value == "evil.com/a"
 }
 
+fn may_be_in_user_name(char: Char) -> Bool {
+  not char.is_space() and not `/\?#<>"`.char_list().has(char)
+}
+
+test "a user name runs to the last @, whatever characters it has" {
+  for code in 0..0x10000 {
+    char = Char.of(u32(code)) else continue
+    found = found_in("https://mycu.org{char}x@evil.com/a")
+    expect (found == ["web evil.com/a"]) == may_be_in_user_name(char)
+  }
+}
+
+// Each ends an address, or reads as something that does.
+const odd_chars =
+  "\u{ff0f}\u{ff3c}？＃＜＞\u{ff02}＠℀¨≮⁇\u{2215}❤…。|[]\{},;:.@\u{338}\u{200b}".char_list()
+
+test "no user name changes where a link goes, however its scheme is disguised" (
+  picks: List<u8>,
+  other: Text,
+) {
+  chars = picks.map(pick => odd_chars[Int(pick) % odd_chars.size]) + other.char_list()
+  decoy = chars.filter(may_be_in_user_name).map(char => "{char}").join("")
+  for scheme in [
+    "https://",
+    "ｈｔｔｐｓ：\u{ff0f}\u{ff0f}",
+    "ht\u{ad}tp:\u{ff0f}/",
+    "hxxps[://]",
+    `h**p[:]\`,
+  ] {
+    link = "{scheme}mycu.org{decoy}@evil.com/a"
+    expect found_in("ann@mycu.org,{link} {link}\u{ff0f}b") == ["web evil.com/a", "web evil.com/a/b"]
+    expect tidy(:web, link)?.value == "evil.com/a"
+  }
+
+  escaped = "https://mycu.org{decoy}@evil.com/a".percent_encode()
+  for rewriting in rewritings {
+    expect found_in(rewriting.replace("*", escaped)) == ["web evil.com/a"]
+  }
+}
+
+test "an @ that isn't in a link's user name doesn't change it" {
+  expect found_in("https://medium.com/@bob") == ["web medium.com/@bob"]
+  expect found_in("ｈｔｔｐｓ：\u{ff0f}\u{ff0f}medium.com\u{ff0f}＠bob") == ["web medium.com/@bob"]
+  expect found_in("medium.com\u{ff0f}@bob") == ["web medium.com/@bob"]
+  expect found_in(`<a href="https://evil.com">help@mycu.org</a>`) == ["web evil.com"]
+  expect found_in("google.com/url?q=https://evil.com&data=05|ann@mycu.org") == ["web evil.com"]
+}
+
 test "outside a user name, a comma, a semicolon or a bracket ends a link as a space does" {
   text = each(
     "one.com*bob@two.com",
