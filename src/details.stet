@@ -5,6 +5,7 @@ import server/store
 import ./defang { defang, Defanged, refang }
 import ./extract/disguises { plain_text }
 import ./extract/phones
+import ./extract/schemes { keeping_user_names }
 import ./extract/senders
 import ./extract/web_addresses
 
@@ -137,7 +138,7 @@ fn only<T: Copy>(items: [T]) -> T? {
   if items is [item] { item } else { none }
 }
 
-fn undisguised(text: Str) -> Text { refang(plain_text(text)) }
+fn undisguised(text: Str) -> Text { keeping_user_names(text, it => refang(plain_text(it))) }
 
 // Blanks out web and email addresses, so that an id inside one isn't taken for a phone number.
 fn without_addresses(text: Str) -> Text {

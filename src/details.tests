@@ -239,9 +239,12 @@ test "outside a user name, a comma, a semicolon or a bracket ends a link as a sp
     "https://one.com#a*two.com*bob@three.com",
     "https://bob@one.com*two.com",
     "https://one.com*https://bob@two.com",
-    "https://one.com*@",
   )
   expect found_in(text.replace("*", each(",", ";", "(", ")"))) == found_in(text.replace("*", " "))
+}
+
+test "a user name isn't the site, even if no host follows it" {
+  expect found_in("https://one.com{each(",", ";", "(", ")")}@{each("", "[::1]/a")}").is_empty()
 }
 
 test "a number after an @ isn't taken for an email address" {

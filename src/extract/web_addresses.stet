@@ -2,6 +2,7 @@
 import unicode
 import url
 import ./disguises { plain_text }
+import ./schemes { cut_scheme, keeping_user_names, slashes, user_name_size, web_scheme_end }
 
 const max_host_bytes = 253
 const max_path_bytes = 1_000  // A detail is a key in the store, so only this much of a path counts.
@@ -17,32 +18,19 @@ fn ends_address(char: Char) -> Bool {
 
 // Like `words`, but it keeps a link's user name whole, as in "https://mycu.org;x@evil.com".
 pub fn web_words(text: Str) -> List<Str> {
-  unicode
-    .split_where(text, char => ends_address(char) and char is not ',' | ';' | '(' | ')')
-    .flat_map(split_outside_user_names)
-}
-
-fn split_outside_user_names(text: Str) -> List<Str> {
-  var parts = List<Str>(), start = 0, user_name_end = 0
-  for at, byte in text.bytes {
-    if byte == ':' and text.skip(at + 1, slashes) > at + 1 and ends_in_web_scheme(text[..at]) {
-      user_name_start = text.skip(at + 1, slashes)
-      user_name_end = user_name_start + user_name_size(text[user_name_start..])
-    } else if byte is ',' | ';' | '(' | ')' and at >= user_name_end {
+  var parts = List<Str>(), start = 0, unbroken_end = 0
+  for (at, char) in unicode.char_indices(text) {
+    if at < unbroken_end { continue }
+    if ends_address(char) {
       parts.push(text[start..at])
-      start = at + 1
+      start = at + char.utf8_size()
+    } else if web_scheme_end(text, at) is some(end) {
+      unbroken_end = end + user_name_size(text[end..])
     }
   }
 
   parts.push(text[start..])
   parts
-}
-
-// A user name runs to the last @ that a host follows.
-fn user_name_size(after_scheme: Str) -> Int {
-  authority = authority_in(after_scheme)
-  (through_host, _) = unicode.split_suffix_where(authority, char => not is_word_char(char))
-  through_host.find_last('@') else 0
 }
 
 // Like `web_words`, but it also parts a link from prose that runs into it, as in "Locked!evil.com".
@@ -111,8 +99,9 @@ fn Address.is_redirector(self) -> Bool {
 fn redirect_target(word: Str) -> Text? {
   query = try word.cut('?').1
   if not (try parse(word)).is_redirector() { return none }
-  target = plain_text(try (url.find_param(query, "url") else url.find_param(query, "q")))
-  Text(try web_words(target).first_where(it => it != ""))
+  target = try (url.find_param(query, "url") else url.find_param(query, "q"))
+  plain = keeping_user_names(target, plain_text)
+  Text(try web_words(plain).first_where(it => it != ""))
 }
 
 type Address { has_scheme: Bool, host: Text, port: u16?, path: Text }
@@ -136,29 +125,9 @@ fn parse(word: Str) -> Address? {
   Address { has_scheme, host, port, path: words(located[path_start..])[0] }
 }
 
-const slashes = ascii_set(`/\`)
 const ends_authority = ascii_set(`/\?#`)
 
 fn authority_in(text: Str) -> Str { text[..(text.find_in(ends_authority) else text.size)] }
-
-// Cuts a word at its first "://". After http or https, browsers accept any run of slashes.
-fn cut_scheme(word: Str) -> (Str, Str)? {
-  for at, byte in word.bytes {
-    if byte != ':' { continue }
-    (before, after) = (word[..at], word[at + 1..])
-    host_start = after.skip(0, slashes)
-    if ends_in_web_scheme(before) and host_start > 0 { return (before, after[host_start..]) }
-    if after.strip_prefix("//") is some(rest) { return (before, rest) }
-  }
-
-  none
-}
-
-// People disarm a link by writing its scheme as hxxp or h**p.
-fn ends_in_web_scheme(text: Str) -> Bool {
-  scheme = text.last_bytes(5).lower_ascii()
-  scheme.trim_suffix("s").bytes is [.., 'h', 't' | 'x' | '*', 't' | 'x' | '*', 'p']
-}
 
 // %65 means the same as e, though %2F isn't a slash. It checks what it has written so far, so that
 // a second pass would find nothing more.
