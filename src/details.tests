@@ -247,6 +247,15 @@ test "a user name isn't the site, even if no host follows it" {
   expect found_in("https://one.com{each(",", ";", "(", ")")}@{each("", "[::1]/a")}").is_empty()
 }
 
+test "a word that runs into a host isn't taken for the site" {
+  text = each("Pay at https://evil.com...now", "https://evil.com…now", "https://evil.com:Call now")
+  expect found_in(text) == ["web evil.com"]
+}
+
+expect found_in("https://i❤.ws/a").is_empty()
+expect found_in("https://evil.com👈") == ["web evil.com"]
+expect found_in("https://evil.com:8443/a") == ["web evil.com:8443/a"]
+
 test "a number after an @ isn't taken for an email address" {
   expect found_in("Call us @800-555-0100") == ["phone +18005550100"]
 }
