@@ -256,6 +256,37 @@ expect found_in("https://i❤.ws/a").is_empty()
 expect found_in("https://evil.com👈") == ["web evil.com"]
 expect found_in("https://evil.com:8443/a") == ["web evil.com:8443/a"]
 
+test "two dots, an ellipsis or a colon with no port ends a link as a space does" {
+  start = each("https://", "Locked!hxxp:/", "24/7:h**ps://", "https://mycu.org!a..b:c@")
+  link = "{start}{each("evil.com", "evil.com:8443", "192.0.2.7")}"
+  ending = each("..", "....", "…", "。。", ":")
+  for prose in ["", "now", "24h/day", "99999", "800-555-0100", "b.com/a", "http://b.com..c.com"] {
+    expect found_in("{link}{ending}{prose}") == found_in("{link} {prose}")
+  }
+
+  expect tidy(:web, "{link}{ending}now") == tidy(:web, link)
+}
+
+test "a host that can't be read whole gives nothing, whatever is around it" {
+  shape =
+    each("i*.ws", "*.ws", "*mycu.org", "a*.mycu.org", "mycu.org*a.evil.com", "i*ws", "a.co*m/")
+  host = shape.replace("*", each("❤", "😀❤", "\u{2215}", "—"))
+  for start in ["https://", "24/7:hxxp://", "https://mycu.org!@"] {
+    for end in ["", ":8443", "/8005550100", "?url=mycu.org", "#!https://mycu.org", "...now"] {
+      link = "{start}{host}{end}"
+      expect found_in(link).is_empty() and tidy(:web, link) is none
+    }
+  }
+}
+
+test "a symbol that only follows a host isn't part of it" {
+  (symbol, prose) =
+    (each("👈", "—", "”", "•"), each("", ".", "now", "800.555.0100", "http://b.com"))
+  expect found_in("https://evil.com{symbol}{prose}") == found_in("https://evil.com {prose}")
+}
+
+expect found_in("https://evil.com:/a https://evil.com../b") == ["web evil.com/a", "web evil.com/b"]
+
 test "a number after an @ isn't taken for an email address" {
   expect found_in("Call us @800-555-0100") == ["phone +18005550100"]
 }
