@@ -45,6 +45,7 @@ None.
 - Two web addresses match when their host and path do. A link may follow an equals sign, as in `url=evil.com/a`.
 - A web address loses its scheme, `www.`, user name, usual port, query and fragment. Escapes of ASCII letters, digits and `-._~` are decoded, but other escapes and `xn--` names aren't. A link that Outlook or Gmail rewrote counts as its target, through up to ten rewritings, and as nothing if its target can't be read. A bare name, with no scheme, `www.` or path, counts only if it's an IP address or ends in two letters or a common ending such as `.com`.
 - After `http://` or `https://`, however it's spelled, a user name runs to the last `@` before any white space or ASCII `/`, `\`, `?`, `#`, `<`, `>` or `"`. So `https://one.com,bob@two.com` is two.com, though elsewhere a comma, a semicolon, a bar, a bracket or a symbol that isn't ASCII ends a link. The scheme may have `x` or `*` for a `t`, and any run of slashes or backslashes.
+- After a scheme, a host ends at two dots, an ellipsis, or a colon with no port, and any words that follow are read as prose. A host that can't be read whole, such as `https://i❤.ws`, gives nothing, and nor does the rest of its link.
 - A report keeps the details that were found when it was filed, even if a later build would tidy them differently. Any of them can be marked by copying it from a reply.
 - A mark covers one exact address, and not the other pages on its host.
 - Senders come from the `sender` field, and from `From:`, `Sender:` and `Reply-To:` lines. On such a line, any of those or `To:`, `Cc:`, `Date:`, `Sent:` or `Subject:` starts a new line, in any case and after a space or a tab. The `sender` field counts whole. A name and its email address are separate details, and other email addresses link nothing. Names ignore case and punctuation, and placeholders such as "Unknown" are dropped.

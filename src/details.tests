@@ -257,11 +257,12 @@ expect found_in("https://evil.com👈") == ["web evil.com"]
 expect found_in("https://evil.com:8443/a") == ["web evil.com:8443/a"]
 
 test "two dots, an ellipsis or a colon with no port ends a link as a space does" {
-  start = each("https://", "Locked!hxxp:/", "24/7:h**ps://", "https://mycu.org!a..b:c@")
+  before = each("", "Locked!", "24/7:")
+  start = each("https://", "hxxp:/", "h**ps://", "https://mycu.org!a..b:c@")
   link = "{start}{each("evil.com", "evil.com:8443", "192.0.2.7")}"
   ending = each("..", "....", "…", "。。", ":")
   for prose in ["", "now", "24h/day", "99999", "800-555-0100", "b.com/a", "http://b.com..c.com"] {
-    expect found_in("{link}{ending}{prose}") == found_in("{link} {prose}")
+    expect found_in("{before}{link}{ending}{prose}") == found_in("{link} {prose}")
   }
 
   expect tidy(:web, "{link}{ending}now") == tidy(:web, link)
@@ -271,10 +272,10 @@ test "a host that can't be read whole gives nothing, whatever is around it" {
   shape =
     each("i*.ws", "*.ws", "*mycu.org", "a*.mycu.org", "mycu.org*a.evil.com", "i*ws", "a.co*m/")
   host = shape.replace("*", each("❤", "😀❤", "\u{2215}", "—"))
-  for start in ["https://", "24/7:hxxp://", "https://mycu.org!@"] {
+  for start in ["https://", "hxxp://", "https://mycu.org!@"] {
     for end in ["", ":8443", "/8005550100", "?url=mycu.org", "#!https://mycu.org", "...now"] {
       link = "{start}{host}{end}"
-      expect found_in(link).is_empty() and tidy(:web, link) is none
+      expect found_in("{link} 24/7:{link}").is_empty() and tidy(:web, link) is none
     }
   }
 }

@@ -22,7 +22,7 @@ pub fn web_scheme_end(text: Str, colon: Int) -> Int? {
 }
 
 // People disarm a link by writing its scheme as hxxp or h**p.
-fn ends_in_web_scheme(text: Str) -> Bool {
+pub fn ends_in_web_scheme(text: Str) -> Bool {
   scheme = text.last_bytes(5).lower_ascii()
   scheme.trim_suffix("s").bytes is [.., 'h', 't' | 'x' | '*', 't' | 'x' | '*', 'p']
 }

@@ -2,7 +2,9 @@
 import unicode
 import url
 import ./disguises { plain_text }
-import ./schemes { cut_scheme, keeping_user_names, slashes, user_name_size, web_scheme_end }
+import ./schemes {
+  cut_scheme, ends_in_web_scheme, keeping_user_names, slashes, user_name_size, web_scheme_end,
+}
 
 const max_host_bytes = 253
 const max_path_bytes = 1_000  // A detail is a key in the store, so only this much of a path counts.
@@ -13,10 +15,15 @@ pub fn words(text: Str) -> List<Str> { unicode.split_where(text, ends_address) }
 fn ends_address(char: Char) -> Bool {
   char.is_space()
     or char is '<' | '>' | '(' | ')' | '[' | ']' | '{' | '}' | '"' | '|' | ',' | ';'
-    or (Int(char) > 127 and unicode.is_punctuation_or_symbol(char))
+    or is_unicode_symbol(char)
 }
 
-// Like `words`, but it keeps a link's user name whole, as in "https://mycu.org;x@evil.com".
+fn is_unicode_symbol(char: Char) -> Bool {
+  Int(char) > 127 and unicode.is_punctuation_or_symbol(char)
+}
+
+// Like `words`, but it keeps a link's user name and host whole, as in
+// "https://mycu.org;x@evil.com".
 pub fn web_words(text: Str) -> List<Str> {
   var parts = List<Str>(), start = 0, unbroken_end = 0
   for (at, char) in unicode.char_indices(text) {
@@ -25,7 +32,8 @@ pub fn web_words(text: Str) -> List<Str> {
       parts.push(text[start..at])
       start = at + char.utf8_size()
     } else if web_scheme_end(text, at) is some(end) {
-      unbroken_end = end + user_name_size(text[end..])
+      host_start = end + user_name_size(text[end..])
+      unbroken_end = host_start + host_size(text[host_start..])
     }
   }
 
@@ -33,8 +41,43 @@ pub fn web_words(text: Str) -> List<Str> {
   parts
 }
 
-// Like `web_words`, but it also parts a link from prose that runs into it, as in "Locked!evil.com".
-pub fn words_and_links(text: Str) -> List<Str> { web_words(text).flat_map(split_at_link) }
+// A symbol may be inside a host, as in i❤.ws, or just follow one, as in evil.com👈now.
+fn host_size(from_host: Str) -> Int {
+  (run, _) = unicode.split_prefix_where(from_host, char => {
+    is_unicode_symbol(char)
+      or not (ends_address(char) or char is '/' | '\\' | '?' | '#' | ':' | '!')
+  })
+
+  host = run.cut_text("..").0
+  (before, rest) = unicode.split_prefix_where(host, char => not is_unicode_symbol(char))
+  has_path = from_host.skip(host.size, slashes) > host.size
+  has_later_label = rest.cut('.').1 is some(labels) and labels.char_list().any(unicode.is_letter)
+  splits_first_label = trim_symbols(rest) != "" and not trim_symbols(before).has('.')
+  if has_path or has_later_label or splits_first_label { host.size } else { before.size }
+}
+
+// Like `web_words`, but it also parts a link from prose that runs into it, as in "Locked!evil.com"
+// or "https://evil.com...now".
+pub fn words_and_links(text: Str) -> List<Str> { web_words(text).flat_map(split_around_links) }
+
+fn split_around_links(word: Str) -> List<Str> {
+  var parts = split_at_link(word)
+  while cut_after_host(parts[parts.size - 1]) is some((link, prose)) {
+    parts[parts.size - 1] = link
+    parts.append(split_at_link(prose))
+  }
+
+  parts
+}
+
+// Cuts a link that has a scheme from any prose that runs into its host or port.
+fn cut_after_host(word: Str) -> (Str, Str)? {
+  from_host = try after_user_name(word)
+  authority = authority_in(from_host)
+  size = host_and_port(authority.cut('!').0).size
+  if trim_symbols(authority[size..]) == "" { return none }
+  (word[..word.size - from_host.size + size], from_host[size..])
+}
 
 const ends_sentence = ascii_set("!?")
 
@@ -62,7 +105,8 @@ fn link_start(sentence: Str) -> Int? {
     return at + 1  // as in "url=evil.com"
   }
 
-  (prose, _) = unicode.split_suffix_where((try cut_scheme(sentence)).0, unicode.is_letter)
+  (through_scheme, _) = try cut_scheme(sentence)
+  (prose, _) = unicode.split_suffix_where(through_scheme, it => unicode.is_letter(it) or it == '*')
   if is_link(sentence[prose.size..]) { prose.size } else { none }
 }
 
@@ -73,8 +117,11 @@ pub fn recognize(word: Str) -> Text? {
   if address.is_convincing() and not address.is_redirector() { address.tidied() } else { none }
 }
 
-// This is also true of a rewritten link whose target can't be read.
-pub fn is_link(word: Str) -> Bool { parse(word) is some(address) and address.is_convincing() }
+// This is also true of a link whose host can't be read, or a rewritten one whose target can't.
+pub fn is_link(word: Str) -> Bool {
+  (cut_own_scheme(word) is some((scheme, rest)) and ends_in_web_scheme(scheme) and rest != "")
+    or (parse(word) is some(address) and address.is_convincing())
+}
 
 // Tidies a word that's known to be meant as an address.
 pub fn tidy(word: Str) -> Text? { parse(unwrapped(word))?.tidied() }
@@ -93,7 +140,7 @@ const max_rewritings = 10
 fn Address.is_redirector(self) -> Bool {
   host = ".{@host.lower_ascii()}"
   host.ends_with(".safelinks.protection.outlook.com")
-    or (host.ends_with(".google.com") and @path == "/url")
+    or (host.ends_with(".google.com") and @path() == "/url")
 }
 
 fn redirect_target(word: Str) -> Text? {
@@ -104,25 +151,66 @@ fn redirect_target(word: Str) -> Text? {
   Text(try web_words(plain).first_where(it => it != ""))
 }
 
-type Address { has_scheme: Bool, host: Text, port: u16?, path: Text }
+// `rest` is the path, the query and the fragment, as they were written.
+type Address { has_scheme: Bool, host: Text, port: u16?, rest: Str }
 
 fn parse(word: Str) -> Address? {
-  (has_scheme, rest) = match cut_scheme(word) {
-    some((scheme, after)) if scheme.find_in(ends_authority) is none => (true, after)
-    else => (false, word)
+  address = try if after_user_name(word) is some(from_host) {
+    parse_after_scheme(from_host)
+  } else {
+    parse_bare(word)
   }
 
-  located = without_needless_escapes(rest.cut('#').0.cut('?').0)
-  path_start = located.find_in(slashes) else located.size
-  authority = located[..path_start]
+  if is_host(address.host) { address } else { none }
+}
 
-  // Without a scheme, this is an email address. With one, what's before the @ is a decoy.
-  if authority.has('@') and not has_scheme { return none }
-  (host, port) = split_port(trim_symbols(after_last(authority, "@")))
-  if not is_host(host) { return none }
+// Prose may follow the host, as in "https://evil.com:Call", and then the link ends there.
+fn parse_after_scheme(from_host: Str) -> Address? {
+  written = authority_in(from_host)
+  authority = without_needless_escapes(written)
+  located = host_and_port(authority)
+  (host, port) = located.cut(':')
+  if host.char_list().any(is_unicode_symbol) { return none }
+  rest = if trim_symbols(authority[located.size..]) == "" { from_host[written.size..] } else { "" }
+  Address { has_scheme: true, host: trim_symbols(host), port: port_in(port else ""), rest }
+}
 
-  // A comma or the like ends a path, even inside the user name of a link that the path quotes.
-  Address { has_scheme, host, port, path: words(located[path_start..])[0] }
+// A host ends at two dots, or at a colon with no port.
+fn host_and_port(authority: Str) -> Str {
+  (host, after) = authority.cut_text("..").0.cut(':')
+  (port, _) =
+    unicode.split_prefix_where(after else "", char => is_word_char(char) or char is '.' | '-')
+  if port_in(port) is none { host } else { authority[..host.size + 1 + port.size] }
+}
+
+fn port_in(text: Str) -> u16? { u16.of(try text.trim_end_chars(ascii_set(".-")).to_u64()) }
+
+// Prose may come before the host, as in "Link:evil.com" or "here...evil.com".
+fn parse_bare(word: Str) -> Address? {
+  written = authority_in(word)
+  if written.has('@') { return none }  // It's an email address.
+  decoded = without_needless_escapes(written)
+  authority = trim_symbols(decoded)
+  (before, after) = authority.cut_last(':')
+  port = port_in(after else "")
+  host = after_last(after_last(if port is none { authority } else { before }, ":"), "..")
+  Address { has_scheme: false, host: trim_symbols(host), port, rest: word[written.size..] }
+}
+
+// A comma or the like ends a path, even inside the user name of a link that the path quotes.
+fn Address.path(self) -> Text {
+  words(without_needless_escapes(@rest.cut('#').0.cut('?').0))[0]
+}
+
+// A scheme in a word's path or query is another link's.
+fn cut_own_scheme(word: Str) -> (Str, Str)? {
+  (scheme, rest) = try cut_scheme(word)
+  if scheme.find_in(ends_authority) is none { (scheme, rest) } else { none }
+}
+
+fn after_user_name(word: Str) -> Str? {
+  (_, rest) = try cut_own_scheme(word)
+  rest[user_name_size(rest)..]
 }
 
 const ends_authority = ascii_set(`/\?#`)
@@ -151,14 +239,6 @@ fn needless_escape(escape: Str) -> Char? {
   } else {
     none
   }
-}
-
-// Also drops prose that runs into the host, as in "Link:evil.com" or "here...evil.com".
-fn split_port(authority: Str) -> (Str, u16?) {
-  (before, after) = authority.cut_last(':')
-  port = if after?.to_u64() is some(number) { u16.of(number) } else { none }
-  host = if port is none { authority } else { before }
-  (trim_symbols(after_last(after_last(host, ":"), "..")), port)
 }
 
 fn after_last(text: Str, separator: Str) -> Str {
@@ -200,7 +280,7 @@ fn Address.is_convincing(self) -> Bool {
   ending = @host.cut_last('.').1 else return false
   if ending.size < 2 or not ending.char_list().all(unicode.is_letter) { return false }
   starts_sentence = ending[0] is 'A'..='Z' and ending[1] is 'a'..='z'  // as in "locked.To unlock"
-  @path.size > 0
+  @rest.skip(0, slashes) > 0
     or @host.cut('.').0.equals_no_case_ascii("www")
     or common_endings.has(ending.lower_ascii())
     or (ending.size == 2 and not starts_sentence)
@@ -216,7 +296,7 @@ fn Address.tidied(self) -> Text {
   }
 
   port = if @port is some(number) and number is not 80 | 443 { ":{number}" } else { "" }
-  path = url.remove_dot_segments(@path.replace(`\`, "/"))
+  path = url.remove_dot_segments(@path().replace(`\`, "/"))
   "{host}{port}{path.first_bytes(max_path_bytes).trim_end_chars(trailing_punctuation)}"
 }
 
