@@ -162,6 +162,8 @@ test "however an email is forwarded, its links give the same details" (hops: Lis
   expect found_in(rewritten) == found_in(link)
 }
 
+expect found_in("https://www.google.com/url?x=1#&q=https://mycu.org").is_empty()
+
 const user_name_pieces: List<Text> = [",", ";", "(", ")", "x", ":", "@", "!", "a.com", "8005550100"]
 
 test "no user name changes where a link goes, however the link arrives" (picks: List<u8>) {

@@ -729,6 +729,7 @@ const links_with_decoys: List<Text> = [
   "https://mycu.org\u{ff0f}login@evil.com/a",
   "https://mycu.org\u{ff1f}x@evil.com/a",
   "https://mycu.org|x@evil.com/a",
+  "https://www.google.com/url?q=https://evil.com/a#&url=https://mycu.org",
 ]
 
 test "a scam's link gets its verdict, even with a harmless site as a decoy" with scenarios {
