@@ -164,6 +164,20 @@ test "however an email is forwarded, its links give the same details" (hops: Lis
 
 expect found_in("https://www.google.com/url?x=1#&q=https://mycu.org").is_empty()
 
+const fragment_pieces: List<Text> = [
+  "?", "&", "#", "/", "@", "!", "..", "url=", "q=", "mycu.org", "https://mycu.org", "&url=mycu.org",
+]
+
+test "no fragment changes where a link goes" (picks: List<u8>) {
+  fragment = picks.map(pick => fragment_pieces[Int(pick) % fragment_pieces.size]).join("")
+  plain: List<Text> = ["evil.com", "https://evil.com", "evil.com/a?b", "google.com/url"]
+  rewritten = rewritings.flat_map(it => [it.replace("*", "evil.com"), it.replace("*", "")])
+  for link in plain + rewritten {
+    expect found_in("{link}#{fragment}") == found_in(link)
+    expect tidy(:web, "{link}#{fragment}") == tidy(:web, link)
+  }
+}
+
 const user_name_pieces: List<Text> = [",", ";", "(", ")", "x", ":", "@", "!", "a.com", "8005550100"]
 
 test "no user name changes where a link goes, however the link arrives" (picks: List<u8>) {
