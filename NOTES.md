@@ -15,6 +15,7 @@ None.
 9. A report that has no verdict is always in a campaign that's in the `unreviewed` or the `disputed` queue.
 10. A lookup changes nothing. It files no report, uses none of my quota, and counts toward no campaign or warning.
 11. A lookup never calls a harmless detail a scam.
+12. Nothing in a link's user name or fragment changes which address it counts as.
 
 ## Other rules
 - Reporters get verdicts and warnings by asking for them. Nothing is mailed or pushed, and a warning doesn't expire.

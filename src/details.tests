@@ -172,7 +172,8 @@ test "no fragment changes where a link goes" (picks: List<u8>) {
   fragment = picks.map(pick => fragment_pieces[Int(pick) % fragment_pieces.size]).join("")
   plain: List<Text> = ["evil.com", "https://evil.com", "evil.com/a?b", "google.com/url"]
   rewritten = rewritings.flat_map(it => [it.replace("*", "evil.com"), it.replace("*", "")])
-  for link in plain + rewritten {
+  for written in plain + rewritten {
+    link = written.replace("&amp;", "&")  // Its semicolon would end the link before the fragment.
     expect found_in("{link}#{fragment}") == found_in(link)
     expect tidy(:web, "{link}#{fragment}") == tidy(:web, link)
   }

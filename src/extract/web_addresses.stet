@@ -144,8 +144,9 @@ fn Address.is_redirector(self) -> Bool {
 }
 
 fn redirect_target(word: Str) -> Text? {
-  query = try word.cut('?').1
-  if not (try parse(word)).is_redirector() { return none }
+  address = try parse(word)
+  if not address.is_redirector() { return none }
+  query = address.query()
   target = try (url.find_param(query, "url") else url.find_param(query, "q"))
   plain = keeping_user_names(target, plain_text)
   Text(try web_words(plain).first_where(it => it != ""))
@@ -201,6 +202,8 @@ fn parse_bare(word: Str) -> Address? {
 fn Address.path(self) -> Text {
   words(without_needless_escapes(@rest.cut('#').0.cut('?').0))[0]
 }
+
+fn Address.query(self) -> Str { @rest.cut('#').0.cut('?').1 else "" }
 
 // A scheme in a word's path or query is another link's.
 fn cut_own_scheme(word: Str) -> (Str, Str)? {
