@@ -747,6 +747,29 @@ test "a scam's link gets its verdict, even with a harmless site as a decoy" with
   })
 }
 
+test "links that Proofpoint or Facebook rewrote count as their targets" with scenarios {
+  with_server(() => {
+    (ann, bob, cat, dan, ida) = hire_team()
+    proofpoint = "https://urldefense.proofpoint.com/v2/url"
+    links: List<Text> = [
+      "{proofpoint}?u=https-3A__my-2Devil.com_a&d=DwMFaQ",
+      "https://urldefense.com/v3/__https://my-evil.com/a__;!!abc$",
+      "https://l.facebook.com/l.php?u=https%3A%2F%2Fmy-evil.com%2Fa&h=AT0",
+    ]
+
+    filed = [try_report(ann, links[0]), try_report(bob, links[1]), try_report(cat, links[2])]
+    for reply in filed { expect details_in(reply) == ["my-evil.com/a"] }
+    scam = judge(ida, filed[0].text_at("id"), "scam")
+    expect count_of(dan, "/warnings") == 1
+    for link in links { expect looked_up(dan, "web", link) == (3, scam) }
+
+    innocent = "{proofpoint}?u=https-3A__irs.gov&d=DwMFaQ"
+    expect look_up(dan, "web", innocent).text_at("detail.value") == "irs[.]gov"
+    expect looked_up(dan, "web", innocent) == (0, "none")
+    expect details_in(try_report(dan, "{proofpoint}?d=DwMFaQ")).is_empty()
+  })
+}
+
 test "no reply has a reported address in a form that can be clicked" with scenarios {
   with_server(() => {
     ida = hire("ida", role: "analyst")
