@@ -149,17 +149,69 @@ const rewritings: List<Text> = [
   "https://nam02.safelinks.protection.outlook.com/ap/w-59584e83/?url=*&amp;data=05",
   "https://www.google.com/url?q=*&source=gmail",
   "https://www.google.com/url?sa=t&q=&url=*",
+  "https://google.com/a/../url/?q=*",
+  "https://l.facebook.com/l.php?url=mycu.org&u=*&h=AT0",
+  "https://urldefense.proofpoint.com/v2/url?u=*&d=DwMFaQ&u=mycu.org",
+  "www.URLDefense.com:443/v2/url?-75=mycu.org&u=*",
+  "https://urldefense.com/v3/__*__;!!abc-8005550100$",
+  "URLDefense.Proofpoint.com:443/v3/__*__;",
 ]
+
+fn rewrite(rewriting: Str, link: Str) -> Text {
+  if rewriting.contains("/v3/") { return rewriting.replace("*", link) }
+  if not rewriting.contains("/v2/") { return rewriting.replace("*", link.percent_encode()) }
+  escaped = link.percent_encode().replace("-", "%2D").replace("_", "%5F")
+  rewriting.replace("*", escaped.replace("%2F", "_").replace("%", "-"))
+}
 
 test "however an email is forwarded, its links give the same details" (hops: List<u8>) {
   link =
     each("https://evil.com/a?n=José", "http://пример.рф/é", "https://ｅｖ\u{ad}il。com", "tel:", "")
   var rewritten = Text(link)
   for hop in hops.first_items(10) {
-    rewritten = rewritings[Int(hop) % rewritings.size].replace("*", rewritten.percent_encode())
+    rewritten = rewrite(rewritings[Int(hop) % rewritings.size], rewritten)
   }
 
   expect found_in(rewritten) == found_in(link)
+}
+
+test "a rewritten link counts as its target, in a sentence or typed alone" {
+  target = each(
+    "https://my-evil.com/a_b-c%2F",
+    "https://evil.com/../../..",
+    "https://evil.com/a?b=1;c=(2)#d",
+    "https://evil.com/a,mycu.org",
+    "https://i❤.ws/a",
+  )
+  expected = extract(target).first_items(1)
+  for inner in rewritings {
+    once = rewrite(inner, target)
+    for link in [once] + rewritings.map(outer => rewrite(outer, once)) {
+      expect extract("Locked!{link},two.com") == expected + extract("two.com")
+      expect tidy(:web, link.replace("&amp;", "&")) == expected.first()
+    }
+  }
+}
+
+test "a rewritten link whose target can't be read is never the rewriter's own address" {
+  rewriting = each(rewritings)
+  var too_deep = "evil.com"
+  for _ in 0..11 { too_deep = rewrite(rewriting, too_deep) }
+  cut_short = Text(rewriting.cut('*').0)
+  for link in [rewrite(rewriting, ""), rewrite(rewriting, "://"), cut_short, too_deep] {
+    expect found_in(link).is_empty() and tidy(:web, link) is none and tidy_site(link) is none
+  }
+}
+
+test "only a rewriter's own host and path lead elsewhere" {
+  address = each("evil.com/v2/url", "myurldefense.com/v2/url", "urldefense.com/a", "evil.com/l.php")
+  expect found_in("{address}?u=mycu.org") == ["web {address}"]
+  expect found_in("evil.com/v3/__a,b.com/c__;") == ["web evil.com/v3/__a", "web b.com/c__"]
+}
+
+test "a rewriter's host can still have a rule" {
+  host = each("urldefense.com", "l.facebook.com", "nam02.safelinks.protection.outlook.com")
+  expect tidy_site(host)?.name == host
 }
 
 expect found_in("https://www.google.com/url?x=1#&q=https://mycu.org").is_empty()
@@ -190,7 +242,7 @@ test "no user name changes where a link goes, however the link arrives" (picks: 
   }
 
   for rewriting in rewritings {
-    expect found_in(rewriting.replace("*", link.percent_encode())) == ["web evil.com/a"]
+    expect found_in(rewrite(rewriting, link)) == ["web evil.com/a"]
   }
 
   expect found_in("https://one.com,{link},two.com") == found_in("one.com evil.com/a two.com")
@@ -231,9 +283,8 @@ test "no user name changes where a link goes, however its scheme is disguised" (
     expect tidy(:web, link)?.value == "evil.com/a"
   }
 
-  escaped = "https://mycu.org{decoy}@evil.com/a".percent_encode()
   for rewriting in rewritings {
-    expect found_in(rewriting.replace("*", escaped)) == ["web evil.com/a"]
+    expect found_in(rewrite(rewriting, "https://mycu.org{decoy}@evil.com/a")) == ["web evil.com/a"]
   }
 }
 
