@@ -16,6 +16,7 @@ None.
 10. A lookup changes nothing. It files no report, uses none of my quota, and counts toward no campaign or warning.
 11. A lookup never calls a harmless detail a scam.
 12. Nothing in a link's user name or fragment changes which address it counts as.
+13. A rewritten link counts as its target or as nothing, and never as the rewriter's own address.
 
 ## Other rules
 - Reporters get verdicts and warnings by asking for them. Nothing is mailed or pushed, and a warning doesn't expire.
@@ -44,7 +45,9 @@ None.
 - A phone number needs its area code. Seven digits alone, and letters as in 1-800-FLOWERS, aren't extracted. A space ends an international number once it has 12 digits, or 10 or 11 in 21 countries whose numbers are shorter. So a short number from elsewhere can take in one that directly follows it.
 - A slash may follow a number's area code, and spaces may follow its `+` if it has ten digits or more, unbroken or first broken after its country code. But a North American number after `+ ` is still +1, as in `Ann + 800-555-0100`.
 - Two web addresses match when their host and path do. A link may follow an equals sign, as in `url=evil.com/a`.
-- A web address loses its scheme, `www.`, user name, usual port, query and fragment. Escapes of ASCII letters, digits and `-._~` are decoded, but other escapes and `xn--` names aren't. A link that Outlook or Gmail rewrote counts as its target, through up to ten rewritings, and as nothing if its target can't be read. A bare name, with no scheme, `www.` or path, counts only if it's an IP address or ends in two letters or a common ending such as `.com`.
+- A web address loses its scheme, `www.`, user name, usual port, query and fragment. Escapes of ASCII letters, digits and `-._~` are decoded, but other escapes and `xn--` names aren't. A bare name, with no scheme, `www.` or path, counts only if it's an IP address or ends in two letters or a common ending such as `.com`.
+- A link that Outlook, Gmail, Proofpoint or Facebook rewrote counts as its target, through up to ten rewritings. If its target can't be read, it gives nothing, and a lookup, a mark or a rule gets 400. A rewriter's bare host can still have a rule.
+- Facebook's links are l.facebook.com/l.php, by the field `u`. Proofpoint's are on urldefense.proofpoint.com or urldefense.com. In `/v2/url`, the field `u` has `-` for `%` and `_` for `/`. After `/v3/__`, the target runs to `__;`, which has to be there, and a `#` before that begins the target's own fragment.
 - After `http://` or `https://`, however it's spelled, a user name runs to the last `@` before any white space or ASCII `/`, `\`, `?`, `#`, `<`, `>` or `"`. So `https://one.com,bob@two.com` is two.com, though elsewhere a comma, a semicolon, a bar, a bracket or a symbol that isn't ASCII ends a link. The scheme may have `x` or `*` for a `t`, and any run of slashes or backslashes.
 - After a scheme, a host ends at two dots, an ellipsis, or a colon with no port, and any words that follow are read as prose. A host that can't be read whole, such as `https://i❤.ws`, gives nothing, and nor does the rest of its link.
 - A report keeps the details that were found when it was filed, even if a later build would tidy them differently. Any of them can be marked by copying it from a reply.

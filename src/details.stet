@@ -118,7 +118,7 @@ pub fn tidy(kind: Kind, typed: Str) -> Detail? {
   text = Text(unicode.trim(undisguised(typed)))
   value = match kind {
     :phone => only(phones.find_all(text))
-    :web => web_addresses.tidy(try only(web_addresses.web_words(text).filter(word => word != "")))
+    :web => web_addresses.tidy(try only_word(text))
     :sender => if senders.is_tidy(text) { text } else { only(senders.find_all(text)) }
   }
 
@@ -127,8 +127,9 @@ pub fn tidy(kind: Kind, typed: Str) -> Detail? {
 
 // Tidies a site that an analyst typed. It's none if there's a path or a port, or no dot.
 pub fn tidy_site(typed: Str) -> Site? {
-  name = try tidy(:web, typed)?.value
-  if name == web_addresses.host_of(name) and name.has('.') { Site { name } } else { none }
+  text = undisguised(typed)
+  name = try web_addresses.tidy_host(try only_word(text))
+  if name.has('.') { Site { name } } else { none }
 }
 
 // The detail that a reply shows this way. It isn't tidied, so it's only for finding a saved one.
@@ -136,6 +137,10 @@ pub fn as_shown(kind: Kind, shown: Str) -> Detail { Detail { kind, value: refang
 
 fn only<T: Copy>(items: [T]) -> T? {
   if items is [item] { item } else { none }
+}
+
+fn only_word(text: Str) -> Str? {
+  only(web_addresses.web_words(text).filter(word => word != ""))
 }
 
 fn undisguised(text: Str) -> Text { keeping_user_names(text, it => refang(plain_text(it))) }

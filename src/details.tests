@@ -203,6 +203,10 @@ test "a rewritten link whose target can't be read is never the rewriter's own ad
   }
 }
 
+test "a v3 link's target stops at its first end, so a later @ doesn't make it a user name" {
+  expect found_in("urldefense.com/v3/__https://evil.com__;@mycu.org/a__;!!a$") == ["web evil.com"]
+}
+
 test "only a rewriter's own host and path lead elsewhere" {
   address = each("evil.com/v2/url", "myurldefense.com/v2/url", "urldefense.com/a", "evil.com/l.php")
   expect found_in("{address}?u=mycu.org") == ["web {address}"]
@@ -284,7 +288,9 @@ test "no user name changes where a link goes, however its scheme is disguised" (
   }
 
   for rewriting in rewritings {
-    expect found_in(rewrite(rewriting, "https://mycu.org{decoy}@evil.com/a")) == ["web evil.com/a"]
+    carried = if rewriting.contains("/v3/") { decoy.replace("__;", "__%3B") } else { decoy }
+    expect found_in(rewrite(rewriting, "https://mycu.org{carried}@evil.com/a"))
+      == ["web evil.com/a"]
   }
 }
 

@@ -1,4 +1,6 @@
 // Recognizing web addresses, and writing each in one form: its host and path, as in evil.com/login.
+part rewritten_links
+
 import unicode
 import url
 import ./disguises { plain_text }
@@ -23,17 +25,24 @@ fn is_unicode_symbol(char: Char) -> Bool {
 }
 
 // Like `words`, but it keeps a link's user name and host whole, as in
-// "https://mycu.org;x@evil.com".
+// "https://mycu.org;x@evil.com", and also a link that Proofpoint's v3 rewrote.
 pub fn web_words(text: Str) -> List<Str> {
-  var parts = List<Str>(), start = 0, unbroken_end = 0
+  var parts = List<Str>(), start = 0, unbroken_end = 0, is_v3 = false
   for (at, char) in unicode.char_indices(text) {
-    if at < unbroken_end { continue }
+    if at < unbroken_end or (is_v3 and char == ';' and text[..at + 1].ends_with(v3_end)) {
+      continue
+    }
+
     if ends_address(char) {
       parts.push(text[start..at])
       start = at + char.utf8_size()
+      is_v3 = false
     } else if web_scheme_end(text, at) is some(end) {
       host_start = end + user_name_size(text[end..])
       unbroken_end = host_start + host_size(text[host_start..])
+    } else if v3_target_end(text, at) is some(end) {
+      unbroken_end = end
+      is_v3 = true  // If it was rewritten again, it has further ends.
     }
   }
 
@@ -114,7 +123,7 @@ fn link_start(sentence: Str) -> Int? {
 pub fn recognize(word: Str) -> Text? {
   target = unwrapped(word)
   address = try parse(target)
-  if address.is_convincing() and not address.is_redirector() { address.tidied() } else { none }
+  if address.is_convincing() and address.rewriter() is none { address.tidied() } else { none }
 }
 
 // This is also true of a link whose host can't be read, or a rewritten one whose target can't.
@@ -124,32 +133,18 @@ pub fn is_link(word: Str) -> Bool {
 }
 
 // Tidies a word that's known to be meant as an address.
-pub fn tidy(word: Str) -> Text? { parse(unwrapped(word))?.tidied() }
-
-// Outlook and Gmail rewrite each link to go through their own sites, with the real one in the
-// query. Left that way, every emailed link would look the same.
-fn unwrapped(word: Str) -> Text {
-  var link = Text(word)
-  for _ in 0..max_rewritings { link = redirect_target(link) else break }
-  link
+pub fn tidy(word: Str) -> Text? {
+  target = unwrapped(word)
+  address = try parse(target)
+  if address.rewriter() is none { address.tidied() } else { none }
 }
 
-// A link may be rewritten each time that it's forwarded, and each layer has to be read in full.
-const max_rewritings = 10
-
-fn Address.is_redirector(self) -> Bool {
-  host = ".{@host.lower_ascii()}"
-  host.ends_with(".safelinks.protection.outlook.com")
-    or (host.ends_with(".google.com") and @path() == "/url")
-}
-
-fn redirect_target(word: Str) -> Text? {
-  address = try parse(word)
-  if not address.is_redirector() { return none }
-  query = address.query()
-  target = try (url.find_param(query, "url") else url.find_param(query, "q"))
-  plain = keeping_user_names(target, plain_text)
-  Text(try web_words(plain).first_where(it => it != ""))
+// Tidies a word that's meant as a host, with no path or port. That may be a rewriter's own.
+pub fn tidy_host(word: Str) -> Text? {
+  target = unwrapped(word)
+  address = try parse(target)
+  if address.rewriter() is not none and address.query() != "" { return none }
+  if address.tidied() == address.tidied_host() { address.tidied_host() } else { none }
 }
 
 // `rest` is the path, the query and the fragment, as they were written.
@@ -204,6 +199,16 @@ fn Address.path(self) -> Text {
 }
 
 fn Address.query(self) -> Str { @rest.cut('#').0.cut('?').1 else "" }
+
+// The first field of the query that has this name, with its escapes left in.
+fn Address.field(self, name: Str) -> Str? {
+  for field in @query().split('&') {
+    (key, value) = field.cut('=')
+    if without_needless_escapes(key) == name { return value }
+  }
+
+  none
+}
 
 // A scheme in a word's path or query is another link's.
 fn cut_own_scheme(word: Str) -> (Str, Str)? {
@@ -291,16 +296,24 @@ fn Address.is_convincing(self) -> Bool {
 
 const trailing_punctuation = ascii_set("/.!:'*")
 
-// A path keeps its case, since a link shortener's does matter.
 fn Address.tidied(self) -> Text {
+  port = if @port is some(number) and number is not 80 | 443 { ":{number}" } else { "" }
+  "{@tidied_host()}{port}{@tidied_path()}"
+}
+
+fn Address.tidied_host(self) -> Text {
   var host = unicode.name_key(@host)
   while host.strip_prefix("www.") is some(rest) and rest.has('.') {
     host = Text(trim_symbols(rest))
   }
 
-  port = if @port is some(number) and number is not 80 | 443 { ":{number}" } else { "" }
+  host
+}
+
+// A path keeps its case, since a link shortener's does matter.
+fn Address.tidied_path(self) -> Text {
   path = url.remove_dot_segments(@path().replace(`\`, "/"))
-  "{host}{port}{path.first_bytes(max_path_bytes).trim_end_chars(trailing_punctuation)}"
+  path.first_bytes(max_path_bytes).trim_end_chars(trailing_punctuation)
 }
 
 pub fn host_of(tidied: Str) -> Str { tidied.cut('/').0.cut(':').0 }
