@@ -770,6 +770,30 @@ test "links that Proofpoint or Facebook rewrote count as their targets" with sce
   })
 }
 
+test "different videos, forms and shared files are different addresses" with scenarios {
+  with_server(() => {
+    (ann, bob, cat, dan, ida) = hire_team()
+    first = try_report(ann, "https://www.youtube.com/watch?v=AbC&t=5")
+    second = try_report(bob, "youtube.com/watch?feature=share&v=AbC#x")
+    for reply in [first, second] { expect details_in(reply) == ["youtube.com/watch?v=AbC"] }
+    scam = judge(ida, first.text_at("id"), "scam")
+    other = try_report(cat, "youtube.com/watch?v=abc")
+    expect other.int_at("campaign.reports") == 1 and other.json_at("verdict") == "null"
+
+    shown = first.text_at("details.0.value")
+    expect looked_up(dan, "web", shown) == (2, scam)
+    _ = make_rule(ida, "youtube.com", "harmless")
+    expect look_up(dan, "web", shown).json_at("detail.is_harmless") == "true"
+
+    for page in ["forms.office.com/Pages/ResponsePage.aspx", "drive.google.com/open"] {
+      _ = report(ann, "{page}?id=A1")
+      expect try_report(bob, "{page}?id=B2").int_at("campaign.reports") == 1
+    }
+
+    expect details_in(try_report(ann, "evil.com/watch?v=1&id=2")) == ["evil.com/watch"]
+  })
+}
+
 test "no reply has a reported address in a form that can be clicked" with scenarios {
   with_server(() => {
     ida = hire("ida", role: "analyst")
