@@ -220,13 +220,51 @@ test "a rewriter's host can still have a rule" {
 
 expect found_in("https://www.google.com/url?x=1#&q=https://mycu.org").is_empty()
 
+const kept_fields: List<(Text, Text)> = [
+  ("youtube.com/watch", "v"),
+  ("drive.google.com/open", "id"),
+  ("forms.office.com/Pages/ResponsePage.aspx", "id"),
+]
+
+test "three addresses keep the field that names their page, and nothing else" (number: u32) {
+  (page, name) = each(kept_fields)
+  field = "{name}=aB-{number}_"
+  queries: List<Text> = [
+    field,
+    "{field}.",
+    "{field}?!",
+    "{field}#&{name}=2",
+    "x{name}=1&{name.upper_ascii()}=2&{field}&{name}=3",
+    field.replace("a", "%61").replace("v", "%76"),
+  ]
+
+  for spelled in [page, "HTTPS://a@WWW.{page}/", page.replace(".com", ".COM:443")] {
+    for query in queries {
+      expect found_in("{spelled}?{query}") == ["web {page}?{field}"]
+    }
+
+    for without in ["", "?a=1", "#?{field}", "?a#&{field}", "?{name}=&{field}"] {
+      expect found_in("{spelled}{without}") == ["web {page}"]
+    }
+  }
+
+  for other in ["my{page}", "{page}/a", page.replace(".com", ".com.evil.com")] {
+    expect found_in("{other}?{field}") == ["web {other}"]
+  }
+}
+
+expect extract("youtube.com/watch?v={"é".repeat(9_000)}")[0].value.size == 1_010
+
 const fragment_pieces: List<Text> = [
-  "?", "&", "#", "/", "@", "!", "..", "url=", "q=", "mycu.org", "https://mycu.org", "&url=mycu.org",
+  "?", "&", "#", "/", "@", "!", "..", "url=", "q=", "v=", "mycu.org", "https://mycu.org",
+  "&url=mycu.org",
 ]
 
 test "no fragment changes where a link goes" (picks: List<u8>) {
   fragment = picks.map(pick => fragment_pieces[Int(pick) % fragment_pieces.size]).join("")
-  plain: List<Text> = ["evil.com", "https://evil.com", "evil.com/a?b", "google.com/url"]
+  plain: List<Text> = [
+    "evil.com", "https://evil.com", "evil.com/a?b", "google.com/url", "youtube.com/watch",
+  ]
   rewritten = rewritings.flat_map(it => [it.replace("*", "evil.com"), it.replace("*", "")])
   for written in plain + rewritten {
     link = written.replace("&amp;", "&")  // Its semicolon would end the link before the fragment.
@@ -439,7 +477,8 @@ const pieces = "{ascii_pieces}|{odd_pieces}".split('|').map(piece => Text(piece)
 // Otherwise there would be a detail that no analyst could mark harmless.
 test "a detail that's copied from a reply names the same detail" (picks: List<u8>) {
   text = picks.map(pick => pieces[Int(pick) % pieces.size]).join("")
-  for detail in extract("{text}\nhttp://{text}\nevil.com/{text}", "{text}, a@{text}") {
+  message = "{text}\nhttp://{text}\nevil.com/{text}\nyoutube.com/watch?v={text}"
+  for detail in extract(message, "{text}, a@{text}") {
     expect tidy(detail.kind, Text(defang(detail.value))) == detail
   }
 }
