@@ -44,8 +44,9 @@ None.
 - A number with no country code is +1.
 - A phone number needs its area code. Seven digits alone, and letters as in 1-800-FLOWERS, aren't extracted. A space ends an international number once it has 12 digits, or 10 or 11 in 21 countries whose numbers are shorter. So a short number from elsewhere can take in one that directly follows it.
 - A slash may follow a number's area code, and spaces may follow its `+` if it has ten digits or more, unbroken or first broken after its country code. But a North American number after `+ ` is still +1, as in `Ann + 800-555-0100`.
-- Two web addresses match when their host and path do. A link may follow an equals sign, as in `url=evil.com/a`.
+- Two web addresses match when their host, path and any kept field do. A link may follow an equals sign, as in `url=evil.com/a`.
 - A web address loses its scheme, `www.`, user name, usual port, query and fragment. Escapes of ASCII letters, digits and `-._~` are decoded, but other escapes and `xn--` names aren't. A bare name, with no scheme, `www.` or path, counts only if it's an IP address or ends in two letters or a common ending such as `.com`.
+- Three addresses keep one field of their query, with its case: youtube.com/watch keeps `v`, and drive.google.com/open and forms.office.com/Pages/ResponsePage.aspx keep `id`. If it's repeated, the first counts, and if that's empty, none is kept.
 - A link that Outlook, Gmail, Proofpoint or Facebook rewrote counts as its target, through up to ten rewritings. If its target can't be read, it gives nothing, and a lookup, a mark or a rule gets 400. A rewriter's bare host can still have a rule.
 - Facebook's links are l.facebook.com/l.php, by the field `u`. Proofpoint's are on urldefense.proofpoint.com or urldefense.com. In `/v2/url`, the field `u` has `-` for `%` and `_` for `/`. After `/v3/__`, the target runs to `__;`, which has to be there, and a `#` before that begins the target's own fragment.
 - After `http://` or `https://`, however it's spelled, a user name runs to the last `@` before any white space or ASCII `/`, `\`, `?`, `#`, `<`, `>` or `"`. So `https://one.com,bob@two.com` is two.com, though elsewhere a comma, a semicolon, a bar, a bracket or a symbol that isn't ASCII ends a link. The scheme may have `x` or `*` for a `t`, and any run of slashes or backslashes.
@@ -53,7 +54,7 @@ None.
 - A report keeps the details that were found when it was filed, even if a later build would tidy them differently. Any of them can be marked by copying it from a reply.
 - A mark covers one exact address, and not the other pages on its host.
 - Senders come from the `sender` field, and from `From:`, `Sender:` and `Reply-To:` lines. On such a line, any of those or `To:`, `Cc:`, `Date:`, `Sent:` or `Subject:` starts a new line, in any case and after a space or a tab. The `sender` field counts whole. A name and its email address are separate details, and other email addresses link nothing. Names ignore case and punctuation, and placeholders such as "Unknown" are dropped.
-- Only the first 1,000 bytes of a path, and 500 of a name, are compared.
+- Only the first 1,000 bytes of a path with its kept field, and 500 of a name, are compared.
 - Defanging covers messages, senders, details, sites, advice and refusals, and errs on the safe side, so $1.50 is shown as $1[.]50.
 - A message may have 100,000 bytes and 500 details, a sender 1,000 bytes, and advice 10,000. An employee may file 10,000 reports, with 100 MB in all. That counts messages, senders and details, and 100 bytes more for each detail. Past either limit they get 409.
 - Nobody signs up. An admin sets and resets passwords, and so could sign in as any employee. An admin can't demote, disable or reset their own account.

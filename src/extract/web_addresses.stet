@@ -193,11 +193,7 @@ fn parse_bare(word: Str) -> Address? {
   Address { has_scheme: false, host: trim_symbols(host), port, rest: word[written.size..] }
 }
 
-// A comma or the like ends a path, even inside the user name of a link that the path quotes.
-fn Address.path(self) -> Text {
-  words(without_needless_escapes(@rest.cut('#').0.cut('?').0))[0]
-}
-
+fn Address.path(self) -> Str { @rest.cut('#').0.cut('?').0 }
 fn Address.query(self) -> Str { @rest.cut('#').0.cut('?').1 else "" }
 
 // The first field of the query that has this name, with its escapes left in.
@@ -294,11 +290,23 @@ fn Address.is_convincing(self) -> Bool {
     or (ending.size == 2 and not starts_sentence)
 }
 
-const trailing_punctuation = ascii_set("/.!:'*")
+const trailing_punctuation = ascii_set("/.!?:'*")
+
+// At these addresses, one field of the query says which page it is.
+table kept_field(address: Str) -> Str? {
+  "youtube.com/watch"                        => "v"
+  "drive.google.com/open"                    => "id"
+  "forms.office.com/Pages/ResponsePage.aspx" => "id"
+  else                                       => none
+}
 
 fn Address.tidied(self) -> Text {
   port = if @port is some(number) and number is not 80 | 443 { ":{number}" } else { "" }
-  "{@tidied_host()}{port}{@tidied_path()}"
+  (host, path) = (@tidied_host(), @tidied_path())
+  address = "{host}{port}{path}"
+  name = kept_field(address) else return address
+  value = tidied_end(decoded_first_word(@field(name) else ""))
+  if value == "" { address } else { host + tidied_end("{path}?{name}={value}") }
 }
 
 fn Address.tidied_host(self) -> Text {
@@ -312,7 +320,13 @@ fn Address.tidied_host(self) -> Text {
 
 // A path keeps its case, since a link shortener's does matter.
 fn Address.tidied_path(self) -> Text {
-  path = url.remove_dot_segments(@path().replace(`\`, "/"))
+  tidied_end(url.remove_dot_segments(decoded_first_word(@path()).replace(`\`, "/")))
+}
+
+// A comma or the like ends a path or a field, even inside the user name of a link that it quotes.
+fn decoded_first_word(text: Str) -> Text { words(without_needless_escapes(text))[0] }
+
+fn tidied_end(path: Str) -> Text {
   path.first_bytes(max_path_bytes).trim_end_chars(trailing_punctuation)
 }
 
