@@ -39,3 +39,10 @@ pub fn hire(boss: web.Client, name: Str) -> web.Client {
   _ = boss.post_json<json.Tree>("/employees", account.put("branch", name).finish())
   log_in(name)
 }
+
+pub fn quickly<T: Owned, E>(request: fn() -> T fails E) -> T fails E {
+  began = Clock.monotonic()
+  reply = request()
+  if Clock.monotonic() - began >= 5s { panic("a request took 5 s or more") }
+  reply
+}

@@ -4,7 +4,7 @@ import exec
 import json { Json }
 import tasks
 import web
-import ./built_server { hire, log_in, start }
+import ./built_server { hire, log_in, quickly, start }
 
 data Saved is Json { id: Text }
 data Suggestion { site: Text, campaigns: Int }
@@ -16,13 +16,6 @@ const report_count = 10_000
 
 fn report(api: web.Client, path: Int) -> Text {
   api.post_json<Saved>("/reports", json.object().put("message", "toll-pay.top/{path}").finish()).id
-}
-
-fn quickly<T: Owned, E>(request: fn() -> T fails E) -> T fails E {
-  began = Clock.monotonic()
-  reply = request()
-  if Clock.monotonic() - began >= 5s { panic("a request took 5 s or more") }
-  reply
 }
 
 fn make_rule(api: web.Client, rule: Str) -> Text {
