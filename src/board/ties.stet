@@ -172,6 +172,9 @@ fn Board.reports_connected_to(self, start: Str, id: Str) -> List<Text> {
     }
   }
 
+  // It visits each report once, however many ties lead there.
+  claim Board.neighbors_of.calls.size == result.size
+
   var found = Set.of([Text(start)]), pending: List<Text> = [Text(start)]
   proof if is_ready {
     chain_connects(records, Chain { links: [] }, start, start, id)
@@ -179,6 +182,7 @@ fn Board.reports_connected_to(self, start: Str, id: Str) -> List<Text> {
 
   while pending.pop() is some(report) {
     invariant if is_ready { is_searching(records, start, id, found, pending) }
+    invariant Board.neighbors_of.calls.size + pending.size == found.size
 
     fresh = @neighbors_of(report, id).filter(other => not found.has(other))
     found.extend(fresh)
