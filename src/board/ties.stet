@@ -184,8 +184,7 @@ fn Board.reports_connected_to(self, start: Str, id: Str) -> List<Text> {
     invariant if is_ready { is_searching(records, start, id, found, pending) }
     invariant Board.neighbors_of.calls.size + pending.size == found.size
 
-    fresh = @neighbors_of(report, id).filter(other => not found.has(other))
-    found.extend(fresh)
+    fresh = add_new(edit found, @neighbors_of(report, id))
     pending.extend(fresh)
     proof if is_ready {
       prove every other in fresh { records.are_connected(start, other, id) } by {
@@ -209,6 +208,22 @@ fn Board.reports_connected_to(self, start: Str, id: Str) -> List<Text> {
   reports
 }
 
+// Returns those that it didn't have, each once.
+fn add_new(edit found: Set<Text>, reports: [Text]) -> List<Text> {
+  claim found.size == (old found).size + result.size
+  claim every report: Text {
+    found.has(report) == ((old found).has(report) or reports.has(report))
+      and result.has(report) == (reports.has(report) and not (old found).has(report))
+  }
+
+  var fresh = List<Text>()
+  for report in reports {
+    if found.add(report) { fresh.push(report) }
+  }
+
+  fresh
+}
+
 // The first report with a tie is a neighbor of all the others. So a search lists each tie's reports
 // once, without keeping the ties that it has seen, which wouldn't all fit in memory.
 fn Board.neighbors_of(self, report: Str, id: Str) -> List<Text> {
@@ -223,22 +238,26 @@ fn Board.neighbors_of(self, report: Str, id: Str) -> List<Text> {
     every tie: Tie { ties.has(tie) == @records().has_tie(report, tie, id) }
   }
 
-  neighbors = ties.flat_map(tie => @neighbors_by(tie, report, id))
-  prove if @has_sound_site_links() and report <= id {
-    every other in neighbors {
-      any tie in ties { is_neighbor_by(@records(), tie, report, other, id) }
-    }
-  }
-
-  prove if @has_sound_site_links() and report <= id {
-    every tie in ties {
+  var neighbors = Set<Text>()
+  for at, tie in ties {
+    invariant if @has_sound_site_links() and report <= id {
       every other: Text {
-        if is_neighbor_by(@records(), tie, report, other, id) { neighbors.has(other) }
+        if neighbors.has(other) { is_neighbor(@records(), report, other, id) }
       }
     }
+
+    invariant if @has_sound_site_links() and report <= id {
+      every done in ties[..at] {
+        every other: Text {
+          if is_neighbor_by(@records(), done, report, other, id) { neighbors.has(other) }
+        }
+      }
+    }
+
+    neighbors.extend(@neighbors_by(tie, report, id))
   }
 
-  neighbors
+  neighbors.keys()
 }
 
 fn Board.neighbors_by(self, tie: Tie, report: Str, id: Str) -> List<Text> {
