@@ -638,7 +638,7 @@ fn Board.rebuild_campaigns_of(edit self, affected: [Text]) {
     @members.remove(id)
   }
 
-  events = @history_of(reports)
+  (events, freed) = @history_of(reports)
   proof if is_ready { clearing_starts_replay(was, self, affected, groups, reports) }
   prove if is_ready { covers(was.records(), :only(reports), events) }
 
@@ -647,7 +647,7 @@ fn Board.rebuild_campaigns_of(edit self, affected: [Text]) {
     invariant @has_records_of(was), if is_ready { @has_replayed(was, reports, events[..at]) }
 
     spec before = self
-    @apply(event)
+    @apply(event, freed)
     proof if is_ready {
       applying_continues_replay(was, before, self, reports, events, at)
     }
@@ -657,14 +657,16 @@ fn Board.rebuild_campaigns_of(edit self, affected: [Text]) {
 }
 
 // All that has happened to these reports, in order.
-fn Board.history_of(self, reports: [Text]) -> List<Event> {
+fn Board.history_of(self, reports: [Text]) -> (List<Event>, Freed) {
   spec records = @records()
   spec is_ready = @has_sound_records() and records.is_closed(:only(reports), none)
-  claim if is_ready { covers(records, :only(reports), result) }
+  claim if is_ready {
+    covers(records, :only(reports), result.0) and are_freed(records, result.1)
+  }
 
   var candidates = Set.of(reports.flat_map(report => @events_about(report))).keys()
   candidates.sort_by(event => event.order())
-  events = @first_of_each_campaign(candidates)
+  (events, freed) = @first_of_each_campaign(candidates)
   proof if is_ready {
     prove every event in candidates { is_candidate(records, event) and is_recorded(records, event) }
     prove every j in 0..candidates.size {
@@ -676,20 +678,28 @@ fn Board.history_of(self, reports: [Text]) -> List<Event> {
     history_covers_its_reports(records, reports, candidates, events)
   }
 
-  events
+  (events, freed)
 }
 
+// The reports that each `freed` event joins, by the event's order. Finding them is most of a
+// withdrawal's work, so they're kept until the event is applied.
+type Freed = Map<(Text, Text), List<Text>>
+
 // Of the `freed` events, keeps only the first for each campaign that their withdrawal makes.
-fn Board.first_of_each_campaign(self, candidates: [Event]) -> List<Event> {
+fn Board.first_of_each_campaign(self, candidates: [Event]) -> (List<Event>, Freed) {
   spec records = @records()
   spec is_ready = @has_sound_site_links() and are_candidates(records, candidates)
-  claim if is_ready { keeps_events(records, candidates, result) }
-  claim every event in result { candidates.has(event) }
+  claim if is_ready {
+    keeps_events(records, candidates, result.0) and are_freed(records, result.1)
+  }
 
-  var kept = List<Event>(), joined = Set<(Text, Text)>()
+  claim every event in result.0 { candidates.has(event) }
+
+  var kept = List<Event>(), joined = Set<(Text, Text)>(), freed: Freed = Map()
   for at, event in candidates {
     invariant if is_ready { keeps_events(records, candidates[..at], kept) }
     invariant if is_ready { follows_candidates(records, candidates[..at], joined) }
+    invariant if is_ready { are_freed(records, freed) }
 
     if event.action is :freed(report) {
       proof if is_ready {
@@ -700,12 +710,13 @@ fn Board.first_of_each_campaign(self, candidates: [Event]) -> List<Event> {
       connected = @reports_connected_to(report, event.id)
       if connected.all(other => other == report) { continue }
       joined.extend(connected.map(other => (copy event.id, copy other)))
+      freed[event.order()] = connected
     }
 
     kept.push(event)
   }
 
-  kept
+  (kept, freed)
 }
 
 fn Board.events_about(self, report: Str) -> List<Event> {
@@ -776,8 +787,17 @@ fn Board.event_at(self, id: Str, report: Str, detail: Detail, tie: Tie) -> Event
 
 // Applies the events that join campaigns at this id. `was` is the board before they were written
 // down.
-fn Board.apply_new(edit self, id: Str, events: [Event], was: ProofOnly<Board>) {
-  proved require if was.is_valid() { @has_recorded(was, id, events) }
+fn Board.apply_new(
+  edit self,
+  id: Str,
+  events: [Event],
+  was: ProofOnly<Board>,
+  freed: Freed = Map(),
+) {
+  proved require if was.is_valid() {
+    @has_recorded(was, id, events) and are_freed(@records(), freed)
+  }
+
   proved require every event in events { event.action != :judged }
   claim @has_records_of(old self)
   claim if was.is_valid() {
@@ -791,7 +811,7 @@ fn Board.apply_new(edit self, id: Str, events: [Event], was: ProofOnly<Board>) {
     invariant if was.is_valid() { @has_spread_safely(was, events, at) }
 
     spec before = self
-    @apply(event)
+    @apply(event, freed)
     proof if was.is_valid() {
       applying_moves_on(before, self, events, at)
       applying_spreads_safely(was, before, self, events, at)
@@ -801,15 +821,19 @@ fn Board.apply_new(edit self, id: Str, events: [Event], was: ProofOnly<Board>) {
   proof if was.is_valid() { applying_all_is_valid(self, events) }
 }
 
-fn Board.apply(edit self, event: Event) {
-  claim @has_applied(old self, event)
+fn Board.apply(edit self, event: Event, freed: Freed = Map()) {
+  claim @has_records_of(old self)
+  claim if are_freed((old self).records(), freed) { @has_applied(old self, event) }
 
   match event.action {
     :filed => @place(event.id)
     :judged => @apply_verdict(event.id)
     :relinked(detail) => @relink(event.id, detail)
     :linked(site) => @join_reports(@reports_with(:site(site), event.id), proof_only(event))
-    :freed(report) => @join_reports(@reports_connected_to(report, event.id), proof_only(event))
+    :freed(_) => {
+      reports = freed.get(event.order()) else panic("they're found along with the event")
+      @join_reports(reports, proof_only(event))
+    }
   }
 }
 
@@ -840,14 +864,16 @@ fn Board.relink(edit self, id: Str, detail: Detail) {
 // `reports` are those that the event involves.
 fn Board.join_reports(edit self, reports: [Text], event: ProofOnly<Event>) {
   proved require event.action != :judged and event.action != :filed
-  proved require if @is_ready_for(event) {
-    every report: Text { reports.has(report) == @records().involves(event, report) }
+  spec was = old self
+  spec are_involved = every report: Text {
+    reports.has(report) == was.records().involves(event, report)
   }
 
-  claim @has_applied(old self, event)
+  claim @has_records_of(was)
+  claim if are_involved { @has_applied(was, event) }
 
   spec gathering = Gathering { reports, newcomer: none, ruling: none }
-  prove if @is_ready_for(event) { @is_gathering_for(gathering, event) }
+  prove if @is_ready_for(event) and are_involved { @is_gathering_for(gathering, event) }
   if not reports.is_empty() { @gather(reports) }
 }
 

@@ -140,7 +140,7 @@ pub fn Board.withdraw_rule(edit self, id: Str, rule: Str) {
     @rebuild_campaigns_of(covered)
   } else {
     candidates = @freed_among(covered, site).map(report => Event { id, action: :freed(report) })
-    events = @first_of_each_campaign(candidates)
+    (events, freed) = @first_of_each_campaign(candidates)
     proof if was.is_valid() {
       withdrawal_frees_its_site(was.records(), @records(), id, rule, site)
       prove lists_freed(@records(), id, candidates)
@@ -148,7 +148,7 @@ pub fn Board.withdraw_rule(edit self, id: Str, rule: Str) {
       freeing_adds_events(was.records(), @records(), id, rule, site, candidates, events)
     }
 
-    @apply_new(id, events, proof_only(was))
+    @apply_new(id, events, proof_only(was), freed)
   }
 }
 

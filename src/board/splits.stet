@@ -231,6 +231,15 @@ spec fn keeps_events(records: Records, candidates: [Event], kept: [Event]) -> Bo
   }
 }
 
+// Whether each list has just the reports that were connected to its event's, at that withdrawal.
+spec fn are_freed(records: Records, freed: Freed) -> Bool {
+  every order, reports in freed {
+    every report: Text {
+      reports.has(report) == records.are_connected(order.1, report, order.0)
+    }
+  }
+}
+
 // Whether `joined` has the reports that come after one of these candidates in its campaign.
 spec fn follows_candidates(records: Records, done: [Event], joined: Set<(Text, Text)>) -> Bool {
   every id: Text {
