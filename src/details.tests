@@ -54,6 +54,22 @@ test "a header only starts a line after a space, and on a line that gives sender
   expect found_in("From: Sent to Help") == ["sender sent to help"]
 }
 
+test "a mail program's own words aren't senders" {
+  expect found_in("From: mail@evil.com <mail@evil.com> on behalf of info@evil.com <info@evil.com>")
+    == ["sender mail@evil.com", "sender info@evil.com"]
+  expect found_in("Hello", "Mailer <m@evil.com> On Behalf Of Fraud Dept")
+    == ["sender m@evil.com", "sender mailer", "sender fraud dept"]
+  expect found_in("From: [EXTERNAL] a@evil.com") == ["sender a@evil.com"]
+  expect found_in("From: [External] Fraud Dept <a@evil.com>")
+    == ["sender a@evil.com", "sender fraud dept"]
+}
+
+expect found_in("*From:* Evil <a@evil.com> *To:* staff@mycu.org")
+  == ["sender a@evil.com", "sender evil"]
+
+expect found_in("From: External Audit") == ["sender external audit"]
+expect found_in("From: Private Banking") == ["sender private banking"]
+
 test "disguises are seen through" {
   expect found_in("ｅｖｉｌ。com") == ["web evil.com"]
   expect found_in("ev\u{200b}il.c\u{ad}om") == ["web evil.com"]

@@ -794,6 +794,24 @@ test "different videos, forms and shared files are different addresses" with sce
   })
 }
 
+test "a phone's label for a caller joins nothing" with scenarios {
+  with_server(() => {
+    (ann, bob, cat, dan, ida) = hire_team()
+    filed = [
+      ann.post("/reports", `{"message":"Hello","sender":"Scam Likely"}`),
+      bob.post("/reports", `{"message":"Hello","sender":"SCAM LIKELY"}`),
+      cat.post("/reports", `{"message":"Hello","sender":"Scam Likely (800) 555-0100"}`),
+    ]
+
+    expect filed.map(details_in) == [[], [], ["+18005550100"]]
+    ids = filed.map(reply => reply.text_at("id"))
+    _ = judge(ida, ids[0], "scam")
+    expect findings(ida, ids) == ["scam", "none", "none"]
+    expect count_of(ida, "/campaigns") == 3 and count_of(dan, "/warnings") == 0
+    expect look_up(dan, "sender", "Spam Risk").status() == 400
+  })
+}
+
 test "no reply has a reported address in a form that can be clicked" with scenarios {
   with_server(() => {
     ida = hire("ida", role: "analyst")
