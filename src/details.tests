@@ -70,6 +70,55 @@ expect found_in("*From:* Evil <a@evil.com> *To:* staff@mycu.org")
 expect found_in("From: External Audit") == ["sender external audit"]
 expect found_in("From: Private Banking") == ["sender private banking"]
 
+const claimed_senders: List<Text> = [
+  "", "Fraud Dept", "Zoé <a@evil.com>", "on.behalf.of@evil.com", "Unknown", "IRS 800-555-0100",
+  "External", "Ron Behalf Office",
+]
+
+test "a sender on behalf of another gives what each would alone" {
+  (one, other) = (each(claimed_senders), each(claimed_senders))
+  apart = found_in("From: {one}\nFrom: {other}").sorted()
+  for between in [" on behalf of ", " ON  Behalf\tOf ", " (on behalf of "] {
+    both = "{one}{between}{other}"
+    expect found_in("From: {both}").sorted() == apart and found_in("Hi", both).sorted() == apart
+  }
+}
+
+expect found_in("From: Ron Behalf Office") == ["sender ron behalf office"]
+expect tidy(:sender, "on behalf of") is none and tidy(:sender, "ann on behalf of bob") is none
+
+test "an [EXTERNAL] tag changes no sender, wherever it's read" {
+  sender = each(claimed_senders)
+  tagged = each("[EXTERNAL] *", "[External]*", "*[external]", "[EXTERNAL][eXternal] *")
+    .replace("*", sender)
+  expect found_in("Reply-To: {tagged}") == found_in("Reply-To: {sender}")
+  expect found_in("Hi", tagged) == found_in("Hi", sender)
+  expect tidy(:sender, tagged) == tidy(:sender, sender)
+}
+
+test "a header's label counts the same between stars" {
+  (name, label) = (each(header_names), each("*_:*", "**_:**", "*_*:", "*_: *"))
+  (first, second) = (label.replace("_", "From"), label.replace("_", name))
+  expect found_in("{first} Evil <a@evil.com>{each(" ", "\n")}{second} Ann <ann@mycu.org>")
+    == found_in("From: Evil <a@evil.com>\n{name}: Ann <ann@mycu.org>")
+}
+
+test "a placeholder names nobody, unless it's only part of a name" {
+  name = each(
+    "Scam Likely",
+    "Potential Spam",
+    "Spam Risk",
+    "Wireless Caller",
+    "Private",
+    "Restricted",
+    "Blocked",
+    "Unavailable",
+  )
+  spelled = each(Text(name), name.lower_ascii(), "<{name.upper_ascii()}>")
+  expect found_in("From: {spelled}", spelled).is_empty() and tidy(:sender, spelled) is none
+  expect found_in("From: {spelled} Desk") == ["sender {name.lower_ascii()} desk"]
+}
+
 test "disguises are seen through" {
   expect found_in("ｅｖｉｌ。com") == ["web evil.com"]
   expect found_in("ev\u{200b}il.c\u{ad}om") == ["web evil.com"]
