@@ -53,7 +53,9 @@ None.
 - After a scheme, a host ends at two dots, an ellipsis, or a colon with no port, and any words that follow are read as prose. A host that can't be read whole, such as `https://i❤.ws`, gives nothing, and nor does the rest of its link.
 - A report keeps the details that were found when it was filed, even if a later build would tidy them differently. Any of them can be marked by copying it from a reply.
 - A mark covers one exact address, and not the other pages on its host.
-- Senders come from the `sender` field, and from `From:`, `Sender:` and `Reply-To:` lines. On such a line, any of those or `To:`, `Cc:`, `Date:`, `Sent:` or `Subject:` starts a new line, in any case and after a space or a tab. The `sender` field counts whole. A name and its email address are separate details, and other email addresses link nothing. Names ignore case and punctuation, and placeholders such as "Unknown" are dropped.
+- Senders come from the `sender` field, and from `From:`, `Sender:` and `Reply-To:` lines. On such a line, any of those or `To:`, `Cc:`, `Date:`, `Sent:` or `Subject:` starts a new line, in any case and after a space or a tab. A label counts the same between stars, as in `*To:*`. The `sender` field counts whole. A name and its email address are separate details, and other email addresses link nothing. Names ignore case and punctuation.
+- Wherever senders are read, and in any case, `on behalf of` separates two senders, and `[EXTERNAL]` is dropped.
+- A placeholder is dropped if it's the whole name. They are Anonymous, Blocked, N/A, No Caller ID, None, Potential Spam, Private, Private Number, Restricted, Scam Likely, Spam Risk, Unavailable, Unknown, Unknown Caller, Unknown Number, Unknown Sender and Wireless Caller.
 - Only the first 1,000 bytes of a path with its kept field, and 500 of a name, are compared.
 - Defanging covers messages, senders, details, sites, advice and refusals, and errs on the safe side, so $1.50 is shown as $1[.]50.
 - A message may have 100,000 bytes and 500 details, a sender 1,000 bytes, and advice 10,000. An employee may file 10,000 reports, with 100 MB in all. That counts messages, senders and details, and 100 bytes more for each detail. Past either limit they get 409.

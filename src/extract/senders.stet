@@ -11,8 +11,9 @@ const headers: List<Text> = sender_headers + ["to", "cc", "date", "sent", "subje
 
 // What a phone or a reporter writes when there's no name. Unrelated messages share these.
 const placeholders: List<Text> = [
-  "anonymous", "n a", "no caller id", "none", "private number", "unknown", "unknown caller",
-  "unknown number", "unknown sender",
+  "anonymous", "blocked", "n a", "no caller id", "none", "potential spam", "private",
+  "private number", "restricted", "scam likely", "spam risk", "unavailable", "unknown",
+  "unknown caller", "unknown number", "unknown sender", "wireless caller",
 ]
 
 // Returns what follows each "From:" line, even a quoted one in a forwarded email.
@@ -35,7 +36,7 @@ fn split_at_headers(line: Str) -> List<Str> {
     if byte.is_space() { word_start = at + 1 }
     if byte == ':'
         and word_start.take() is some(start)
-        and headers.has(line[start..at].lower_ascii()) {
+        and headers.has(line[start..at].trim_chars("*").lower_ascii()) {
       lines.push(line[line_start..start])
       line_start = start
     }
@@ -47,14 +48,15 @@ fn split_at_headers(line: Str) -> List<Str> {
 
 // A scam may vary its name or its address, so `Fraud Dept <a@evil.com>` gives both, separately.
 pub fn find_all(sender: Str) -> List<Text> {
-  var found = words(sender).filter_map(tidy_email)
-  name = words(sender).filter(word => tidy_email(word) is none).join(" ")
-  if tidy_name(phones.separate(name).other_text) is some(tidied) { found.push(tidied) }
-  found
+  untagged = sender.lower_ascii().replace("[external]", " ")
+  names = words(untagged).filter(word => tidy_email(word) is none).join(" ")
+  words(untagged).filter_map(tidy_email) + tidy_names(phones.separate(names).other_text)
 }
 
 // Whether this is a name or an email address in the form that `find_all` gives.
-pub fn is_tidy(sender: Str) -> Bool { (tidy_email(sender) else tidy_name(sender)) == sender }
+pub fn is_tidy(sender: Str) -> Bool {
+  tidy_email(sender) == sender or tidy_names(sender) == [Text(sender)]
+}
 
 fn tidy_email(word: Str) -> Text? {
   lowered = unicode.name_key(word)
@@ -66,9 +68,19 @@ fn tidy_email(word: Str) -> Text? {
   }
 }
 
-fn tidy_name(name: Str) -> Text? {
-  lowered = unicode.name_key(name)
-  parts = unicode.split_where(lowered, char => not is_word_char(char))
-  tidied = Text(parts.filter(part => part != "").join(" ").first_bytes(max_name_bytes).trim())
-  if tidied == "" or placeholders.has(tidied) { none } else { tidied }
+fn tidy_names(text: Str) -> List<Text> {
+  lowered = unicode.name_key(text)
+  var names = List<Text>(), parts = List<Str>()
+  for part in unicode.split_where(lowered, char => not is_word_char(char)) {
+    if part != "" { parts.push(part) }
+    if parts is [.., "on", "behalf", "of"] {
+      names.push(parts[..parts.size - 3].join(" "))
+      parts.clear()
+    }
+  }
+
+  names.push(parts.join(" "))
+  names
+    .map(name => Text(name.first_bytes(max_name_bytes).trim()))
+    .filter(name => name != "" and not placeholders.has(name))
 }
