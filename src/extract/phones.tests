@@ -69,6 +69,15 @@ test "other numbers aren't taken for phone numbers" {
 expect find_all("800555010012").is_empty()
 expect find_all("800-555-0100 888-555-0199") == ["+18005550100", "+18885550199"]
 
+test "a number that wraps, or has tabs or bullets, is found" {
+  spelling = each("(888)\n555-0100", "888-\r\n555-0100", "888\t555\t0100", "888•555•0100")
+  expect find_all("Call {spelling}") == ["+18885550100"]
+}
+
+expect find_all("888\n555\n0100").is_empty() and find_all("Call (888)\n\n555-0100").is_empty()
+expect find_all("Prize +250000.00").is_empty() and find_all("+2500.00 2027").is_empty()
+expect find_all("+44.20.7946.0958, +44.2079460958") == ["+442079460958", "+442079460958"]
+
 test "a tidied number reads back as itself" (runs: List<(u8, u16)>) {
   gaps = [" ", "-", " +", ") ", " 011 ", " 1"]
   text = runs.map(((gap, number)) => "{gaps[Int(gap) % gaps.size]}{number}").join("")
