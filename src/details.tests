@@ -490,6 +490,11 @@ test "a phone number is the same in any sentence" {
   expect found_in("{before}{spelling}{after}") == ["phone {number}"]
 }
 
+test "a number doesn't wrap around an address, or from the message into its sender" {
+  expect found_in("888 evil.com 555-0100, 888 a@evil.com 555-0100") == ["web evil.com"]
+  expect found_in("Code 888", "555-0100") == ["sender 555 0100"]
+}
+
 // Some banks' routing numbers begin with 011.
 expect found_in("011401533 1234567 8005550100@vtext.com a@8005550100.com").is_empty()
 

@@ -78,6 +78,33 @@ expect find_all("888\n555\n0100").is_empty() and find_all("Call (888)\n\n555-010
 expect find_all("Prize +250000.00").is_empty() and find_all("+2500.00 2027").is_empty()
 expect find_all("+44.20.7946.0958, +44.2079460958") == ["+442079460958", "+442079460958"]
 
+const separators: List<Text> = [
+  "", " ", "-", ") ", "\t", "•", " • ", "\n", "\r\n", ") - \r\n", " \n     ", "•\n", "\n\n", "\n \r\n",
+]
+
+test "a North American number may have any separators, and one line break in all" {
+  spelling = "888{each(separators)}555{each(separators)}0100"
+  expected: List<Text> = if spelling.count("\n") <= 1 { ["+18885550100"] } else { [] }
+  for before in ["", "Call (", "+1 ", "1•", "Press 1\n"] {
+    expect find_all("{before}{spelling}\n24 hours") == expected
+  }
+}
+
+test "a line break, a tab or a bullet makes no number out of part of another" {
+  gap = each("\n", "\r\n", "\t", "•")
+  before = each("250", "250 300", "482913")
+  number = each("1800-555-0100", "800-555-0100", "011 4420 7946 0958")
+  expect find_all("{before}{gap}{number}") == find_all(number)
+  expect find_all("+44 207{gap}946 0958, + 44{gap}207\t946\t0958").is_empty()
+}
+
+test "an amount with a plus is never a number, nor part of one" (dollars: u64, cents: u8) {
+  amount = "{each("+", "+ ")}{dollars}.{(Int(cents) % 100).zero_pad(2)}"
+  for after in ["", ".", ". 5", " 2027", " 2027-01-08", "-1234567", " 800-555-0100"] {
+    expect find_all("{amount}{after}") == find_all(after)
+  }
+}
+
 test "a tidied number reads back as itself" (runs: List<(u8, u16)>) {
   gaps = [" ", "-", " +", ") ", " 011 ", " 1"]
   text = runs.map(((gap, number)) => "{gaps[Int(gap) % gaps.size]}{number}").join("")
