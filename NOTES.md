@@ -44,6 +44,8 @@ None.
 - A number with no country code is +1.
 - A phone number needs its area code. Seven digits alone, and letters as in 1-800-FLOWERS, aren't extracted. A space ends an international number once it has 12 digits, or 10 or 11 in 21 countries whose numbers are shorter. So a short number from elsewhere can take in one that directly follows it.
 - A slash may follow a number's area code, and spaces may follow its `+` if it has ten digits or more, unbroken or first broken after its country code. But a North American number after `+ ` is still +1, as in `Ann + 800-555-0100`.
+- A North American number may wrap once between its parts, and a tab or `•` may separate them. But such a number isn't read if it follows another country's `+` code, or would take the first digits of the next number.
+- A `+`, any spaces, digits, a dot and just two more digits are an amount, unless another dot and a digit follow.
 - Two web addresses match when their host, path and any kept field do. A link may follow an equals sign, as in `url=evil.com/a`.
 - A web address loses its scheme, `www.`, user name, usual port, query and fragment. Escapes of ASCII letters, digits and `-._~` are decoded, but other escapes and `xn--` names aren't. A bare name, with no scheme, `www.` or path, counts only if it's an IP address or ends in two letters or a common ending such as `.com`.
 - Three addresses keep one field of their query, with its case: youtube.com/watch keeps `v`, and drive.google.com/open and forms.office.com/Pages/ResponsePage.aspx keep `id`. If it's repeated, the first counts, and if that's empty, none is kept.

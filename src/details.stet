@@ -89,13 +89,16 @@ pub fn Site.covers(self, detail: Detail) -> Bool {
   detail.sites(@name.size).has(self)
 }
 
+// A phone number may wrap over one line break, but not two.
+const blank_line = "\n\n"
+
 // Returns each detail of a message once. `sender` is who the reporter says it came from.
 pub fn extract(message: Str, sender: Str? = none) -> List<Detail> {
   text = undisguised(message)
   var found = List<Detail>(), claimed_senders = senders.header_values(text), contents = copy text
   if sender is some(given) {
     claimed_senders.push(undisguised(given))
-    contents.add("\n{undisguised(given)}")
+    contents.add("{blank_line}{undisguised(given)}")
   }
 
   for value in claimed_senders.flat_map(claimed => senders.find_all(claimed)) {
@@ -152,7 +155,7 @@ fn without_addresses(text: Str) -> Text {
     if word == "" { continue }
     (gap, after) = rest.cut_text(word)
     kept.add(gap)
-    kept.add(if is_email(word) or web_addresses.is_link(word) { "\n" } else { word })
+    kept.add(if is_email(word) or web_addresses.is_link(word) { blank_line } else { word })
     rest = after else panic("a text has its own words, in order")
   }
 

@@ -30,7 +30,7 @@ pub fn separate(text: Str) -> Separated {
   var numbers = List<Text>(), other_text = "", at = 0
   while at < runs.size {
     other_text.add(runs[at].gap)
-    if read_number(runs[at..]) is some((number, runs_used)) {
+    if number_at(runs, at) is some((number, runs_used)) {
       numbers.push(number)
       at += runs_used
     } else {
@@ -64,8 +64,48 @@ fn Run.continues_number(self, follows_area_code: Bool) -> Bool {
   })
 }
 
-// Reads the number that begins at the first run, and says how many runs it takes up.
-fn read_number(runs: [Run]) -> (Text, Int)? {
+// A North American number may also have tabs and bullets, or wrap onto an indented line.
+fn Run.continues_loosely(self, follows_area_code: Bool) -> Bool {
+  (line, next_line) = @gap.cut('\n')
+  unwrapped = if next_line is some(next) { "{line.trim_end()} {next.trim_start()}" } else { line }
+  gap = unwrapped.replace("\t", " ").replace("•", ".")
+  Run { gap, digits: @digits }.continues_number(follows_area_code)
+}
+
+fn Run.follows_plus(self) -> Bool { @gap.trim_end_chars(" ").ends_with("+") }
+
+// Reads the number that begins at this run, and says how many runs it takes up.
+fn number_at(runs: [Run], at: Int) -> (Text, Int)? {
+  if begins_amount(runs[at..]) { return none }
+  if read_number(runs[at..]) is some(found) { return found }
+
+  // Loose separators also part one number from the next, so this one mustn't overlap another.
+  (number, runs_used) = try read_number(runs[at..], is_loose: true)
+  for inner in at + 1..at + runs_used {
+    if read_number(runs[inner..]) is not none { return none }
+  }
+
+  if follows_foreign_code(runs, at) { none } else { (number, runs_used) }
+}
+
+// as in +2500.00, but not +44.20.7946.0958
+fn begins_amount(runs: [Run]) -> Bool {
+  runs is [whole, cents, ..]
+    and whole.follows_plus()
+    and cents.gap == "."
+    and cents.digits.size == 2
+    and runs.get(2)?.gap != "."
+}
+
+fn follows_foreign_code(runs: [Run], at: Int) -> Bool {
+  runs.get(at - 1) is some(code)
+    and code.follows_plus()
+    and code.digits.size <= 3
+    and code.digits[0] >= '2'
+    and runs[at].continues_loosely(follows_area_code: false)
+}
+
+fn read_number(runs: [Run], is_loose: Bool = false) -> (Text, Int)? {
   first = try runs.first()
 
   // as in INV8005550100
@@ -77,10 +117,10 @@ fn read_number(runs: [Run]) -> (Text, Int)? {
       and (rest == "" or rest.size >= unbroken_digits))
   if is_international and not first.digits.starts_with("1") {
     read_international(runs)
-  } else if first.gap.trim_end_chars(" ").ends_with("+") {
-    read_north_american(runs) else read_after_spaced_plus(runs)
+  } else if first.follows_plus() {
+    read_north_american(runs, is_loose) else read_after_spaced_plus(runs)
   } else {
-    read_north_american(runs)
+    read_north_american(runs, is_loose)
   }
 }
 
@@ -94,10 +134,17 @@ fn read_after_spaced_plus(runs: [Run]) -> (Text, Int)? {
 
 // Ten digits, which may follow a 1. They may be split only after the area code and the exchange,
 // which leaves out dates, card numbers and the like.
-fn read_north_american(runs: [Run]) -> (Text, Int)? {
-  var digits = ""
+fn read_north_american(runs: [Run], is_loose: Bool) -> (Text, Int)? {
+  var digits = "", line_breaks = 0
   for at, run in runs {
-    if at > 0 and not run.continues_number(follows_area_code: digits.size == 3) { return none }
+    follows_area_code = digits.size == 3
+    if at > 0 and not run.continues_number(follows_area_code) {
+      line_breaks += run.gap.count("\n")
+      if not is_loose or line_breaks > 1 or not run.continues_loosely(follows_area_code) {
+        return none
+      }
+    }
+
     digits.add(if at == 0 { run.digits.trim_prefix("1") } else { run.digits })
     if digits.size == 10 and digits[0] >= '2' { return ("+1{digits}", at + 1) }
     if digits.size is not 0 | 3 | 6 { return none }

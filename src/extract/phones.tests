@@ -79,7 +79,8 @@ expect find_all("Prize +250000.00").is_empty() and find_all("+2500.00 2027").is_
 expect find_all("+44.20.7946.0958, +44.2079460958") == ["+442079460958", "+442079460958"]
 
 const separators: List<Text> = [
-  "", " ", "-", ") ", "\t", "•", " • ", "\n", "\r\n", ") - \r\n", " \n     ", "•\n", "\n\n", "\n \r\n",
+  "", " ", "-", ") ", "\t", "•", " • ", "\n", "\r\n", ") - \r\n", " \n     ", "•\n", "\n\n",
+  "\n \r\n",
 ]
 
 test "a North American number may have any separators, and one line break in all" {
