@@ -94,7 +94,8 @@ const ends_sentence = ascii_set("!?")
 fn split_at_link(word: Str) -> List<Str> {
   if is_link(word) { return [word] }
   var at = 0
-  for sentence in word.split_in(ends_sentence) {
+  while at < word.size {
+    sentence = word[at..].cut_in(ends_sentence).0
     end = at + sentence.size
     if link_start(sentence) is some(offset) {
       start = at + offset
