@@ -71,15 +71,37 @@ A report matches if it has the detail, or if a `link` rule that covers the detai
 
 Other writes wait while a campaign is split. That took 0.2 s for a campaign of 10,000 reports, and 4 s for one of 100,000. Many standing verdicts add to that: 6 s for 3,000 reports that came in while 2,000 stood in their campaign.
 
-They also wait while a `link` or `harmless` rule is made or withdrawn, which took up to 0.4 s for 10,000 reports on the site, and 4 s for 100,000. Splitting a campaign that a `link` rule made took 0.5 s and 18 s. Each withdrawn `harmless` rule on a campaign's sites adds about as much again as a plain split. A change that needs over 25 s is refused, and saves nothing.
+They also wait while a `link` or `harmless` rule is made or withdrawn, which took up to 0.4 s for 10,000 reports on the site, and 4 s for 100,000. With many links in each, withdrawing a `harmless` rule takes about as long as making it: 0.6 s for 10,000 reports of 20 links, and 3 s for 4,000 of 499. Splitting a campaign that a `link` rule made took 0.5 s and 18 s. Each withdrawn `harmless` rule on a campaign's sites adds up to as much again as a plain split. A change that needs over 25 s is refused, and saves nothing.
 
 All reports are kept in memory, and an employee who uses up their quota takes about 200 MB. If those reports are all in one campaign, they add up to a second to reading it or its warning. They can add 2 s to the suggestions.
 
-Finding web addresses has these limits:
+## The limits of reading details
+
+A saved report keeps the details that were found when it was filed. So one that an earlier build saved as youtube.com/watch doesn't join new reports of its video, and a mark on that address doesn't cover them. To split reports that an old misreading joined, copy that detail from a reply and mark it harmless.
+
+**Web addresses**
 - A host that runs into the next sentence, as in `evil.com.Please`, is missed. After a scheme, it takes in the extra word.
 - `https:` with no slash after it is prose, like `Link:`. So `https:mycu.org;x@evil.com` is read as mycu.org, though a browser goes to evil.com.
 - IPv6 hosts aren't recognized.
 - An `xn--` name doesn't match its Unicode form.
+- An email address that touches a link's host makes that host a user name, as in a browser. So `https://one.com|bob@two.com` is two.com.
+- Outside a user name, a comma, a semicolon, a bar, a bracket or a symbol that isn't ASCII ends a link, even in its query or fragment. So does a `!` in its host. What follows is read as prose, and may give another address. A field after `&amp;` is missed, and a lookup or a mark of such a link gets 400.
+- After `http://` or `https://`, a symbol that isn't ASCII counts as part of the host if it splits the first label, or if a path or another label follows. Then the link gives nothing, even if it's `https://one.com→two.com`. With no scheme, the symbol always ends the address.
+
+**Rewritten links and queries**
+- Other rewriters count as their own addresses, so their links join. Among them are Proofpoint's `/v1/url`, lm.facebook.com, and Safe Links on office365.us.
+- Proofpoint's v3 writes some of a target's characters as `*`. They aren't put back, so such a link may be misread.
+- Only the three exact addresses in NOTES.md keep a field. m.youtube.com/watch doesn't, and nor does a path in another case.
+
+**Senders**
+- `[EXTERNAL]` is the only tag that's dropped, so `[EXT]` and `(External)` are part of a name.
+- A label that isn't among NOTES.md's placeholders is a sender, as `Suspected Spam` and `Tel:` are.
+- Only a header's first line is read, even if an address, a number or `on behalf of` wraps onto the next.
+
+**Phone numbers**
+- A number is missed if it wraps twice, or onto a line that's quoted with `>`. One from outside North America ends at a line break, a tab or a `•`.
+- Columns or lines of figures that have a phone number's shape, such as 250, 500 and 1000, are taken for one.
+- An amount is only known by its `+` and its two decimals. So `2500000000.00` gives a number, and `+44.20 7946 0958` doesn't.
 
 ## What's proved, and what's only tested
 
@@ -97,6 +119,7 @@ Every proof starts from details that have already been read. Finding them in a m
 - A report is shown with the verdict that these rules give it.
 - No join loses a report or a branch, even one that waits in a dispute.
 - A campaign's warnings are exactly its scam verdicts that cover three branches or more, and a warning's branches are exactly those of the reports that it covers.
+- The search for the reports that a withdrawn `harmless` rule joins visits each of them once. How long that takes is only tested.
 - No route alters or removes a report or a verdict, or files a report under someone else's account.
 
 **Proved about replies,** or enforced by the compiler
@@ -122,6 +145,7 @@ Every proof starts from details that have already been read. Finding them in a m
 **Checked on every change:** only an analyst posts a verdict or changes a mark or a rule, only an admin sets a branch, an employee's reports are within the quota, and each new id on the board sorts after those of earlier reports, verdicts, rules and withdrawals.
 
 **Only tested**
+- That no user name or fragment changes a link's address, and that a rewritten link counts as its target or as nothing.
 - That defanging loses no text.
 - That no whole reply has a link from a report. Every route that the server has is sent links in its path, query or body, by a stranger, a reporter and an admin.
 - That other reporters' whole replies are the same whether or not one teller's reports have details of their own. That includes how a lookup reads a detail that an earlier build tidied differently.

@@ -1,5 +1,9 @@
 # Reviews
 
+Each review describes the code as it was then. These of their bugs are still open:
+- From the first: 4, 6 and 7, `800-555-0100.it` in 3, and the order numbers in 5.
+- From the second: 4, 6 and 7, and all of 5 but the bullets.
+
 ## 2027-01-08, at c524da0
 
 I built the server and tried these over HTTP:
