@@ -397,6 +397,14 @@ test "no user name changes where a link goes, however its scheme is disguised" (
   }
 }
 
+test "a user name is as whole in a target that isn't escaped" {
+  for code in 0..128 {
+    char = Char(u8(code))
+    if not may_be_in_user_name(char) or char == '&' { continue }  // That would end the field.
+    expect found_in("google.com/url?q=https://mycu.org{char}x@evil.com/a+b") == ["web evil.com/a"]
+  }
+}
+
 test "an @ that isn't in a link's user name doesn't change it" {
   expect found_in("https://medium.com/@bob") == ["web medium.com/@bob"]
   expect found_in("ｈｔｔｐｓ：\u{ff0f}\u{ff0f}medium.com\u{ff0f}＠bob") == ["web medium.com/@bob"]
