@@ -272,6 +272,12 @@ test "a v3 link's target stops at its first end, so a later @ doesn't make it a 
   expect found_in("urldefense.com/v3/__https://evil.com__;@mycu.org/a__;!!a$") == ["web evil.com"]
 }
 
+test "a plus is a space in Facebook's field, but not in Proofpoint's or in one that's kept" {
+  expect found_in("l.facebook.com/l.php?u=https%3A%2F%2Fevil.com%2Fa+b") == ["web evil.com/a"]
+  expect found_in("urldefense.com/v2/url?u=https-3A__evil.com_a+b") == ["web evil.com/a+b"]
+  expect found_in("youtube.com/watch?v=a+b%2Fc") == ["web youtube.com/watch?v=a+b%2Fc"]
+}
+
 test "only a rewriter's own host and path lead elsewhere" {
   address = each("evil.com/v2/url", "myurldefense.com/v2/url", "urldefense.com/a", "evil.com/l.php")
   expect found_in("{address}?u=mycu.org") == ["web {address}"]
@@ -463,6 +469,11 @@ test "a host that can't be read whole gives nothing, whatever is around it" {
       expect found_in("{link} 24/7:{link}").is_empty() and tidy(:web, link) is none
     }
   }
+}
+
+test "a symbol between two names only parts them if there's no scheme" {
+  expect found_in("https://one.com→two.com").is_empty()
+  expect found_in("one.com→two.com") == ["web one.com", "web two.com"]
 }
 
 test "a symbol that only follows a host isn't part of it" {

@@ -1,4 +1,5 @@
 // These tests run the real server on a simulated network, disk and clock.
+import json
 import tasks
 import server/access_test { Customer }
 import server/request_search
@@ -54,6 +55,19 @@ test "a password is changed by its owner, or reset by an admin" with scenarios {
   })
 }
 
+test "the first admin can leave head-office, but can't reset their own password" with scenarios {
+  with_server(() => {
+    boss = log_in("boss")
+    own = boss.get("/me")
+    expect own.text_at("branch") == "head-office"
+
+    path = "/employees/{own.text_at("id")}"
+    expect boss.put("{path}/password", `{"password":"a fresh start"}`).status() == 403
+    expect try_log_in("boss", "boss password").status() == 200
+    expect boss.patch(path, `{"branch":"oak"}`).status() == 200
+  })
+}
+
 test "a report is shown defanged, with its details, to its reporter and to analysts"
     with scenarios {
   with_server(() => {
@@ -92,6 +106,37 @@ test "a message that's blank or over a limit is refused" with scenarios {
     links = List.filled_by(501, i => "evil.com/{i}")
     expect try_report(ann, links.join(" ")).status() == 422
     expect try_report(ann, links[1..].join(" ")).status() == 201
+  })
+}
+
+test "a sender has at most 1,000 bytes" with scenarios {
+  with_server(() => {
+    (ann, _, _, _, _) = hire_team()
+    for (size, status) in [(1_000, 201), (1_001, 400)] {
+      pasted = json.object().put("message", "Hello").put("sender", "a".repeat(size))
+      expect ann.post("/reports", pasted.finish()).status() == status
+    }
+  })
+}
+
+test "a page's limit is from 1 to 200" with scenarios {
+  with_server(() => {
+    (ann, _, _, _, _) = hire_team()
+    for (limit, status) in [(0, 400), (1, 200), (200, 200), (201, 400)] {
+      expect ann.get("/reports?limit={limit}").status() == status
+    }
+  })
+}
+
+test "advice has at most 10,000 bytes, and isn't blank" with scenarios {
+  with_server(() => {
+    (ann, _, _, _, ida) = hire_team()
+    path = "/reports/{report(ann, "evil.com")}/verdicts"
+    statuses = ["a".repeat(10_000), "a".repeat(10_001), " "].map(advice => {
+      ida.post(path, json.object().put("finding", "scam").put("advice", advice).finish()).status()
+    })
+
+    expect statuses == [201, 400, 400]
   })
 }
 
@@ -288,6 +333,53 @@ test "every branch is warned once a confirmed scam has reached three" with scena
   })
 }
 
+test "a report counts for the branch where its reporter worked when they filed it" with scenarios {
+  with_server(() => {
+    (ann, _, _, dan, ida) = hire_team()
+    path = "/employees/{ann.get("/me").text_at("id")}"
+    var last = try_report(ann, "evil.com/a")
+    for branch in ["oak", "pine"] {
+      scenarios.wait(1m)
+      expect log_in("boss").patch(path, json.object().put("branch", branch).finish()).status()
+        == 200
+      last = try_report(ann, "evil.com/a")
+    }
+
+    _ = judge(ida, last.text_at("id"), "scam")
+    warned = dan.get("/warnings")
+    expect warned.int_at("items.size") == 1 and warned.int_at("items.0.reports") == 3
+    expect warned.json_at("items.0.branches") == `["elm","oak","pine"]`
+    expect warned.json_at("items.0.shared_details") == "[]"
+    expect warned.text_at("items.0.last_reported_at") == last.text_at("reported_at")
+  })
+}
+
+test "the scam that was reported last comes first, and a dispute's warnings share a page"
+    with scenarios {
+  with_server(() => {
+    (ann, bob, cat, dan, ida) = hire_team()
+    first = judge(ida, [ann, bob, cat].map(teller => report(teller, "one.com"))[0], "scam")
+    second = judge(ida, [ann, bob, cat].map(teller => report(teller, "two.com"))[0], "scam")
+    expect warnings_in(dan.get("/warnings")) == [(second, 3), (first, 3)]
+
+    _ = report(dan, "one.com")
+    expect warnings_in(dan.get("/warnings")) == [(first, 4), (second, 3)]
+
+    _ = judge(ida, report(dan, "mycu.org"), "legitimate")
+    _ = report(dan, "one.com two.com mycu.org")
+    page = dan.get("/warnings?limit=1")
+    expect warnings_in(page) == [(first, 4), (second, 3)] and page.json_at("next") == "null"
+    for i in 0..2 { expect page.json_at("items.{i}.is_disputed") == "true" }
+  })
+}
+
+// Each warning's verdict, and how many reports have it.
+fn warnings_in(reply: scenarios.Reply) -> List<(Text, Int)> {
+  List.filled_by(reply.int_at("items.size"), i => {
+    (reply.text_at("items.{i}.verdict.id"), reply.int_at("items.{i}.reports"))
+  })
+}
+
 test "a message that one teller pastes twice doesn't put its member in a warning" with scenarios {
   with_server(() => {
     (ann, bo, ida) = (hire("ann", "elm"), hire("bo", "oak"), hire("ida", "pine", "analyst"))
@@ -342,6 +434,22 @@ test "a split ends a dispute, and withdrawing the mark starts it again" with sce
     _ = mark_harmless(ida, "sender", "MyCU")
     expect ida.get("/campaigns?status=disputed").int_at("items.size") == 0
     expect findings(ida, reports) == ["scam", "legitimate"]
+  })
+}
+
+test "withdrawing a mark doesn't bring back an overruling" with scenarios {
+  with_server(() => {
+    (ann, bob, cat, dan, ida) = hire_team()
+    reports = [ann, bob, cat].map(teller => report(teller, "sale.com"))
+    cleared = judge(ida, reports[0], "legitimate")
+    condemned = judge(ida, reports[1], "scam", overrules: [cleared])
+    expect count_of(dan, "/warnings") == 1
+
+    mark = mark_harmless(ida, "web", "sale.com").text_at("id")
+    expect ida.delete("/harmless/{mark}").status() == 204
+    expect count_of(ida, "/campaigns") == 1 and listed(ida, "disputed") == [(reports[0], 3)]
+    expect count_of(dan, "/warnings") == 0
+    expect verdict_ids(ida, reports) == [cleared, condemned, "none"]
   })
 }
 
@@ -449,6 +557,14 @@ test "a harmless rule splits a campaign, and withdrawing it can start a dispute"
     withdraw_rule(ida, rule)
     expect listed(ida, "disputed") == [(reports[0], 3)]
     expect verdict_ids(ida, reports) == [first, "none", second]
+  })
+}
+
+test "a rule for a www. host covers its whole domain" with scenarios {
+  with_server(() => {
+    (ann, _, _, _, ida) = hire_team()
+    expect try_rule(ida, "www.weebly.com", "harmless").text_at("site") == "weebly[.]com"
+    expect harmless_flags(ann, report(ann, "evil.weebly.com/a")) == [true]
   })
 }
 
@@ -791,6 +907,15 @@ test "different videos, forms and shared files are different addresses" with sce
     }
 
     expect details_in(try_report(ann, "evil.com/watch?v=1&id=2")) == ["evil.com/watch"]
+  })
+}
+
+test "a link with a comma is two details in a report, so it can't be looked up" with scenarios {
+  with_server(() => {
+    (ann, _, _, _, _) = hire_team()
+    link = "https://evil.com/a?x=1,two.com"
+    expect details_in(try_report(ann, link)) == ["evil.com/a", "two.com"]
+    expect look_up(ann, "web", link).status() == 400
   })
 }
 
