@@ -4,6 +4,7 @@ import unicode
 import server/store
 import ./defang { defang, Defanged, refang }
 import ./extract/disguises { plain_text }
+import ./extract/domains
 import ./extract/phones
 import ./extract/schemes { keeping_user_names }
 import ./extract/senders
@@ -39,7 +40,7 @@ fn Detail.host(self) -> Str? {
   claim never panics
   claim terminates
 
-  if @kind == :web { web_addresses.host_of(@value) } else { none }
+  if @kind == :web { domains.host_of(@value) } else { none }
 }
 
 // Whether this is a web address on the site's host, or on one of its subdomains.
@@ -47,7 +48,7 @@ pub spec fn Detail.is_on(self, site: Site) -> Bool {
   opaque
 
   @host() is some(host)
-    and (host == site.name or (not web_addresses.is_ip_address(host) and is_under(host, site.name)))
+    and (host == site.name or (not domains.is_ip_address(host) and is_under(host, site.name)))
 }
 
 spec fn is_under(host: [u8], name: [u8]) -> Bool {
@@ -66,7 +67,7 @@ pub fn Detail.sites(self, max_bytes: Int) -> List<Site> {
   var sites = List<Site>()
   host = @host() else return sites
   if host.size <= max_bytes { sites.push(Site { name: host }) }
-  if web_addresses.is_ip_address(host) { return sites }
+  if domains.is_ip_address(host) { return sites }
   for at in max(host.size - max_bytes, 1)..host.size {
     invariant every site: Site {
       sites.has(site)
@@ -81,7 +82,7 @@ pub fn Detail.sites(self, max_bytes: Int) -> List<Site> {
   sites
 }
 
-pub fn Detail.domain(self) -> Site? { Site { name: try web_addresses.domain_of(try @host()) } }
+pub fn Detail.domain(self) -> Site? { Site { name: try domains.domain_of(try @host()) } }
 
 pub fn Site.covers(self, detail: Detail) -> Bool {
   claim result == detail.is_on(self)

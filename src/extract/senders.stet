@@ -1,7 +1,7 @@
 // Finding who a message claims to be from, and writing each name and email address in one form.
 import unicode
 import ./phones
-import ./web_addresses { is_word_char, trim_symbols, words }
+import ./words { is_word_char, plain_words, trim_symbols }
 
 const max_email_bytes = 254
 const max_name_bytes = 500  // A detail is a key in the store, so only this much of a name counts.
@@ -49,8 +49,8 @@ fn split_at_headers(line: Str) -> List<Str> {
 // A scam may vary its name or its address, so `Fraud Dept <a@evil.com>` gives both, separately.
 pub fn find_all(sender: Str) -> List<Text> {
   untagged = sender.lower_ascii().replace("[external]", " ")
-  names = words(untagged).filter(word => tidy_email(word) is none).join(" ")
-  words(untagged).filter_map(tidy_email) + tidy_names(phones.separate(names).other_text)
+  names = plain_words(untagged).filter(word => tidy_email(word) is none).join(" ")
+  plain_words(untagged).filter_map(tidy_email) + tidy_names(phones.separate(names).other_text)
 }
 
 // Whether this is a name or an email address in the form that `find_all` gives.
@@ -61,7 +61,7 @@ pub fn is_tidy(sender: Str) -> Bool {
 fn tidy_email(word: Str) -> Text? {
   lowered = unicode.name_key(word)
   email = trim_symbols(lowered.cut_last(':').1 else lowered)  // without "mailto:"
-  if email.has('@') and email.size <= max_email_bytes and words(email).size == 1 {
+  if email.has('@') and email.size <= max_email_bytes and plain_words(email).size == 1 {
     email
   } else {
     none

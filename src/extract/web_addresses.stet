@@ -4,27 +4,16 @@ part rewritten_links
 import unicode
 import url
 import ./disguises { plain_text }
+import ./domains { is_ip_address }
 import ./schemes {
   cut_scheme, ends_in_web_scheme, keeping_user_names, slashes, user_name_size, web_scheme_end,
 }
+import ./words { ends_word, is_unicode_symbol, is_word_char, plain_words, trim_symbols }
 
 const max_host_bytes = 253
 const max_path_bytes = 1_000  // A detail is a key in the store, so only this much of a path counts.
 
-// Splits text wherever an address with no user name would have to end.
-pub fn words(text: Str) -> List<Str> { unicode.split_where(text, ends_address) }
-
-fn ends_address(char: Char) -> Bool {
-  char.is_space()
-    or char is '<' | '>' | '(' | ')' | '[' | ']' | '{' | '}' | '"' | '|' | ',' | ';'
-    or is_unicode_symbol(char)
-}
-
-fn is_unicode_symbol(char: Char) -> Bool {
-  Int(char) > 127 and unicode.is_punctuation_or_symbol(char)
-}
-
-// Like `words`, but it keeps a link's user name and host whole, as in
+// Like `plain_words`, but it keeps a link's user name and host whole, as in
 // "https://mycu.org;x@evil.com", and also a link that Proofpoint's v3 rewrote.
 pub fn web_words(text: Str) -> List<Str> {
   var parts = List<Str>(), start = 0, unbroken_end = 0, is_v3 = false
@@ -33,7 +22,7 @@ pub fn web_words(text: Str) -> List<Str> {
       continue
     }
 
-    if ends_address(char) {
+    if ends_word(char) {
       parts.push(text[start..at])
       start = at + char.utf8_size()
       is_v3 = false
@@ -53,8 +42,7 @@ pub fn web_words(text: Str) -> List<Str> {
 // A symbol may be inside a host, as in i❤.ws, or just follow one, as in evil.com👈now.
 fn host_size(from_host: Str) -> Int {
   (run, _) = unicode.split_prefix_where(from_host, char => {
-    is_unicode_symbol(char)
-      or not (ends_address(char) or char is '/' | '\\' | '?' | '#' | ':' | '!')
+    is_unicode_symbol(char) or not (ends_word(char) or char is '/' | '\\' | '?' | '#' | ':' | '!')
   })
 
   host = run.cut_text("..").0
@@ -252,12 +240,6 @@ fn after_last(text: Str, separator: Str) -> Str {
   rest
 }
 
-pub fn is_word_char(char: Char) -> Bool {
-  unicode.is_letter(char) or unicode.is_digit(char) or unicode.category(char).label.starts_with("M")
-}
-
-pub fn trim_symbols(text: Str) -> Str { unicode.trim_where(text, char => not is_word_char(char)) }
-
 fn is_host(host: Str) -> Bool {
   1 <= unicode.name_key(host).size <= max_host_bytes
     and host.char_list().all(char => is_word_char(char) or char is '.' | '-' | '_')
@@ -272,13 +254,6 @@ const common_endings = Set.of(
     """.words()
     .map(word => Text(word))
 )
-
-pub fn is_ip_address(host: Str) -> Bool {
-  claim never panics
-  claim terminates
-
-  host.split('.').all(label => label.to_u64() is some(0..=255)) and host.count(".") == 3
-}
 
 fn Address.is_convincing(self) -> Bool {
   if @has_scheme or is_ip_address(@host) { return true }
@@ -325,23 +300,8 @@ fn Address.tidied_path(self) -> Text {
 }
 
 // A comma or the like ends a path or a field, even inside the user name of a link that it quotes.
-fn decoded_first_word(text: Str) -> Text { words(without_needless_escapes(text))[0] }
+fn decoded_first_word(text: Str) -> Text { plain_words(without_needless_escapes(text))[0] }
 
 fn tidied_end(path: Str) -> Text {
   path.first_bytes(max_path_bytes).trim_end_chars(trailing_punctuation)
-}
-
-pub fn host_of(tidied: Str) -> Str { tidied.cut('/').0.cut(':').0 }
-
-// A guess at the part of a host that its owner registered, as in evil.com or evil.co.uk.
-pub fn domain_of(host: Str) -> Str? {
-  if is_ip_address(host) { return host }
-  (before_last, last) = host.cut_last('.')
-  ending = try last
-  (before_second, second) = before_last.cut_last('.')
-  name = second else return host
-  is_country = ending.char_count() == 2 and ending.char_list().all(unicode.is_letter)
-  has_three = is_country and name is "ac" | "co" | "com" | "gov" | "net" | "org"
-  if not has_three { return host[before_second.size + 1..] }
-  host[(before_second.find_last('.') else -1) + 1..]
 }
