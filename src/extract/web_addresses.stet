@@ -3,6 +3,7 @@ part rewritten_links
 
 import unicode
 import url
+import ./authorities { Authority, authority_in, port_in, prose_after_host, unbroken_host_size }
 import ./disguises { plain_text }
 import ./domains { is_ip_address }
 import ./schemes {
@@ -28,7 +29,7 @@ pub fn web_words(text: Str) -> List<Str> {
       is_v3 = false
     } else if web_scheme_end(text, at) is some(end) {
       host_start = end + user_name_size(text[end..])
-      unbroken_end = host_start + host_size(text[host_start..])
+      unbroken_end = host_start + unbroken_host_size(text[host_start..])
     } else if v3_target_end(text, at) is some(end) {
       unbroken_end = end
       is_v3 = true  // If it was rewritten again, it has further ends.
@@ -37,20 +38,6 @@ pub fn web_words(text: Str) -> List<Str> {
 
   parts.push(text[start..])
   parts
-}
-
-// A symbol may be inside a host, as in i❤.ws, or just follow one, as in evil.com👈now.
-fn host_size(from_host: Str) -> Int {
-  (run, _) = unicode.split_prefix_where(from_host, char => {
-    is_unicode_symbol(char) or not (ends_word(char) or char is '/' | '\\' | '?' | '#' | ':' | '!')
-  })
-
-  host = run.cut_text("..").0
-  (before, rest) = unicode.split_prefix_where(host, char => not is_unicode_symbol(char))
-  has_path = from_host.skip(host.size, slashes) > host.size
-  has_later_label = rest.cut('.').1 is some(labels) and labels.char_list().any(unicode.is_letter)
-  splits_first_label = trim_symbols(rest) != "" and not trim_symbols(before).has('.')
-  if has_path or has_later_label or splits_first_label { host.size } else { before.size }
 }
 
 // Like `web_words`, but it also parts a link from prose that runs into it, as in "Locked!evil.com"
@@ -69,11 +56,8 @@ fn split_around_links(word: Str) -> List<Str> {
 
 // Cuts a link that has a scheme from any prose that runs into its host or port.
 fn cut_after_host(word: Str) -> (Str, Str)? {
-  from_host = try after_user_name(word)
-  authority = authority_in(from_host)
-  size = host_and_port(authority.cut('!').0).size
-  if trim_symbols(authority[size..]) == "" { return none }
-  (word[..word.size - from_host.size + size], from_host[size..])
+  prose = try prose_after_host(try after_user_name(word))
+  (word[..word.size - prose.size], prose)
 }
 
 const ends_sentence = ascii_set("!?")
@@ -149,26 +133,14 @@ fn parse(word: Str) -> Address? {
   if is_host(address.host) { address } else { none }
 }
 
-// Prose may follow the host, as in "https://evil.com:Call", and then the link ends there.
 fn parse_after_scheme(from_host: Str) -> Address? {
   written = authority_in(from_host)
-  authority = without_needless_escapes(written)
-  located = host_and_port(authority)
-  (host, port) = located.cut(':')
-  if host.char_list().any(is_unicode_symbol) { return none }
-  rest = if trim_symbols(authority[located.size..]) == "" { from_host[written.size..] } else { "" }
-  Address { has_scheme: true, host: trim_symbols(host), port: port_in(port else ""), rest }
+  decoded = without_needless_escapes(written)
+  authority = Authority(decoded)
+  if authority.host.char_list().any(is_unicode_symbol) { return none }
+  rest = if authority.runs_into_prose() { "" } else { from_host[written.size..] }
+  Address { has_scheme: true, host: trim_symbols(authority.host), port: authority.port, rest }
 }
-
-// A host ends at two dots, or at a colon with no port.
-fn host_and_port(authority: Str) -> Str {
-  (host, after) = authority.cut_text("..").0.cut(':')
-  (port, _) =
-    unicode.split_prefix_where(after else "", char => is_word_char(char) or char is '.' | '-')
-  if port_in(port) is none { host } else { authority[..host.size + 1 + port.size] }
-}
-
-fn port_in(text: Str) -> u16? { u16.of(try text.trim_end_chars(ascii_set(".-")).to_u64()) }
 
 // Prose may come before the host, as in "Link:evil.com" or "here...evil.com".
 fn parse_bare(word: Str) -> Address? {
@@ -198,17 +170,13 @@ fn Address.field(self, name: Str) -> Str? {
 // A scheme in a word's path or query is another link's.
 fn cut_own_scheme(word: Str) -> (Str, Str)? {
   (scheme, rest) = try cut_scheme(word)
-  if scheme.find_in(ends_authority) is none { (scheme, rest) } else { none }
+  if authority_in(scheme).size == scheme.size { (scheme, rest) } else { none }
 }
 
 fn after_user_name(word: Str) -> Str? {
   (_, rest) = try cut_own_scheme(word)
   rest[user_name_size(rest)..]
 }
-
-const ends_authority = ascii_set(`/\?#`)
-
-fn authority_in(text: Str) -> Str { text[..(text.find_in(ends_authority) else text.size)] }
 
 // %65 means the same as e, though %2F isn't a slash. It checks what it has written so far, so that
 // a second pass would find nothing more.
