@@ -106,7 +106,7 @@ pub fn extract(message: Str, sender: Str? = none) -> List<Detail> {
     found.push(Detail { kind: :sender, value })
   }
 
-  for value in web_addresses.words_and_links(contents).filter_map(web_addresses.recognize) {
+  for value in web_addresses.message_words(contents).filter_map(web_addresses.recognize) {
     found.push(Detail { kind: :web, value })
   }
 
@@ -144,7 +144,7 @@ fn only<T: Copy>(items: [T]) -> T? {
 }
 
 fn only_word(text: Str) -> Str? {
-  only(web_addresses.web_words(text).filter(word => word != ""))
+  only(web_addresses.whole_link_words(text).filter(word => word != ""))
 }
 
 fn undisguised(text: Str) -> Text { keeping_user_names(text, it => refang(plain_text(it))) }
@@ -152,7 +152,7 @@ fn undisguised(text: Str) -> Text { keeping_user_names(text, it => refang(plain_
 // Blanks out web and email addresses, so that an id inside one isn't taken for a phone number.
 fn without_addresses(text: Str) -> Text {
   var kept = "", rest = text
-  for word in web_addresses.words_and_links(text) {
+  for word in web_addresses.message_words(text) {
     if word == "" { continue }
     (gap, after) = rest.cut_text(word)
     kept.add(gap)

@@ -1,5 +1,6 @@
 // Recognizing web addresses, and writing each in one form: its host and path, as in evil.com/login.
-part rewritten_links
+part web_addresses/rewritten_links
+part web_addresses/splitting
 
 import unicode
 import url
@@ -13,84 +14,6 @@ import ./words { ends_word, is_unicode_symbol, is_word_char, plain_words, trim_s
 
 const max_host_bytes = 253
 const max_path_bytes = 1_000  // A detail is a key in the store, so only this much of a path counts.
-
-// Like `plain_words`, but it keeps a link's user name and host whole, as in
-// "https://mycu.org;x@evil.com", and also a link that Proofpoint's v3 rewrote.
-pub fn web_words(text: Str) -> List<Str> {
-  var parts = List<Str>(), start = 0, unbroken_end = 0, is_v3 = false
-  for (at, char) in unicode.char_indices(text) {
-    if at < unbroken_end or (is_v3 and char == ';' and text[..at + 1].ends_with(v3_end)) {
-      continue
-    }
-
-    if ends_word(char) {
-      parts.push(text[start..at])
-      start = at + char.utf8_size()
-      is_v3 = false
-    } else if web_scheme_end(text, at) is some(end) {
-      host_start = end + user_name_size(text[end..])
-      unbroken_end = host_start + unbroken_host_size(text[host_start..])
-    } else if v3_target_end(text, at) is some(end) {
-      unbroken_end = end
-      is_v3 = true  // If it was rewritten again, it has further ends.
-    }
-  }
-
-  parts.push(text[start..])
-  parts
-}
-
-// Like `web_words`, but it also parts a link from prose that runs into it, as in "Locked!evil.com"
-// or "https://evil.com...now".
-pub fn words_and_links(text: Str) -> List<Str> { web_words(text).flat_map(split_around_links) }
-
-fn split_around_links(word: Str) -> List<Str> {
-  var parts = split_at_link(word)
-  while cut_after_host(parts[parts.size - 1]) is some((link, prose)) {
-    parts[parts.size - 1] = link
-    parts.append(split_at_link(prose))
-  }
-
-  parts
-}
-
-// Cuts a link that has a scheme from any prose that runs into its host or port.
-fn cut_after_host(word: Str) -> (Str, Str)? {
-  prose = try prose_after_host(try after_user_name(word))
-  (word[..word.size - prose.size], prose)
-}
-
-const ends_sentence = ascii_set("!?")
-
-// The first link takes the rest of the word if it can, since its query may look like another.
-fn split_at_link(word: Str) -> List<Str> {
-  if is_link(word) { return [word] }
-  var at = 0
-  while at < word.size {
-    sentence = word[at..].cut_in(ends_sentence).0
-    end = at + sentence.size
-    if link_start(sentence) is some(offset) {
-      start = at + offset
-      if is_link(word[start..]) { return [word[..start], word[start..]] }
-      return [word[..start], word[start..end], word[end..]]
-    }
-
-    at = end + 1
-  }
-
-  [word]
-}
-
-fn link_start(sentence: Str) -> Int? {
-  if is_link(sentence) { return 0 }
-  if authority_in(sentence).find_last('=') is some(at) and is_link(sentence[at + 1..]) {
-    return at + 1  // as in "url=evil.com"
-  }
-
-  (through_scheme, _) = try cut_scheme(sentence)
-  (prose, _) = unicode.split_suffix_where(through_scheme, it => unicode.is_letter(it) or it == '*')
-  if is_link(sentence[prose.size..]) { prose.size } else { none }
-}
 
 // Returns the address in a word of a message, unless it's more likely a file's name or a typo.
 pub fn recognize(word: Str) -> Text? {

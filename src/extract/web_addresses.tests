@@ -1,4 +1,4 @@
-fn found_in(text: Str) -> List<Text> { words_and_links(text).filter_map(recognize) }
+fn found_in(text: Str) -> List<Text> { message_words(text).filter_map(recognize) }
 
 test "every spelling of an address gives the same result" {
   spelling = each(

@@ -37,7 +37,7 @@ fn target_of(word: Str) -> Text? {
   }
 
   plain = keeping_user_names(target, plain_text)
-  Text(try web_words(plain).first_where(it => it != ""))
+  Text(try whole_link_words(plain).first_where(it => it != ""))
 }
 
 // A plus in a field reads as a space, which would end the target at a decoy in its user name.
@@ -60,14 +60,31 @@ fn v3_target(from_path: Str) -> Text? {
   if parse(target)?.rewriter() == :proofpoint_v3 { target + v3_end } else { target }
 }
 
-// If the path of a v3 link starts at this position, returns where its target ends.
-fn v3_target_end(text: Str, at: Int) -> Int? {
-  if not text[at..].starts_with(v3_start) { return none }
+fn starts_v3_path(text: Str, at: Int) -> Bool {
+  if not text.bytes[at..].starts_with(v3_start) { return false }
   (_, host) = unicode.split_suffix_where(
     text[..at],
     char => is_word_char(char) or char is '.' | ':' | '-' | '%',
   )
-  if parse(host + v3_start)?.rewriter() != :proofpoint_v3 { return none }
+  parse(host + v3_start)?.rewriter() == :proofpoint_v3
+}
+
+fn has_v3_link(word: Str) -> Bool {
+  for at in 0..word.size {
+    if starts_v3_path(word, at) { return true }
+  }
+
+  false
+}
+
+// Whether the last character of a `v3_end` is at this position.
+fn closes_v3_target(text: Str, at: Int) -> Bool {
+  at < text.size and text.bytes[..at + 1].ends_with(v3_end)
+}
+
+// If the path of a v3 link starts at this position, returns where its target ends.
+fn v3_target_end(text: Str, at: Int) -> Int? {
+  if not starts_v3_path(text, at) { return none }
   for (size, char) in unicode.char_indices(text[at..]) {
     if char.is_space() or char is '<' | '>' | '"' or text[..at + size].ends_with(v3_end) {
       return at + size
