@@ -17,30 +17,41 @@ import ./schemes {
 }
 import ./words { ends_word, is_unicode_symbol, is_word_char, plain_words, trim_symbols }
 
-// Returns the address in a word of a message, unless it's more likely a file's name or a typo.
-pub fn recognize(word: Str) -> Text? {
-  target = unwrapped(word)
-  address = try parse(target)
-  if address.is_convincing() and address.rewriter() is none { address.tidied() } else { none }
-}
-
 // This is also true of a link whose host can't be read, or a rewritten one whose target can't.
 pub fn is_link(word: Str) -> Bool {
   (cut_own_scheme(word) is some((scheme, rest)) and ends_in_web_scheme(scheme) and rest != "")
     or (parse(word) is some(address) and address.is_convincing())
 }
 
-// Tidies a word that's known to be meant as an address.
-pub fn tidy(word: Str) -> Text? {
-  target = unwrapped(word)
-  address = try parse(target)
-  if address.rewriter() is none { address.tidied() } else { none }
+// Returns the address in a word of a message, unless it's more likely a file's name or a typo.
+pub fn recognize(word: Str) -> Text? {
+  read_destination(word, address => if address.is_convincing() {
+    address.as_detail()
+  } else {
+    none
+  })
 }
 
-// Tidies a word that's meant as a host, with no path or port. That may be a rewriter's own.
-pub fn tidy_host(word: Str) -> Text? {
-  target = unwrapped(word)
-  address = try parse(target)
-  if address.rewriter() is not none and address.query() != "" { return none }
-  if address.tidied() == address.tidied_host() { address.tidied_host() } else { none }
+// Tidies a word that's known to be meant as an address.
+pub fn tidy(word: Str) -> Text? { read_destination(word, address => address.as_detail()) }
+
+// Tidies a word that's meant as a host, with no path or port.
+pub fn tidy_host(word: Str) -> Text? { read_destination(word, address => address.as_site()) }
+
+// Passes on the address that a word leads to, through any rewritings.
+fn read_destination(word: Str, accept: fn(Address) -> Text?) -> Text? {
+  destination = unwrapped(word)
+  accept(try parse(destination))
+}
+
+// A rewritten link never counts as the rewriter's own address.
+fn Address.as_detail(self) -> Text? {
+  if @rewriter() is none { @tidied() } else { none }
+}
+
+// A rewriter's bare host can still have a rule.
+fn Address.as_site(self) -> Text? {
+  if @rewriter() is not none and @query() != "" { return none }
+  host = @tidied_host()
+  if @tidied() == host { host } else { none }
 }

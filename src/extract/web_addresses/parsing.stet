@@ -38,14 +38,27 @@ fn parse_bare(word: Str) -> Address? {
 fn Address.path(self) -> Str { @rest.cut('#').0.cut('?').0 }
 fn Address.query(self) -> Str { @rest.cut('#').0.cut('?').1 else "" }
 
-// The first field of the query that has this name, with its escapes left in.
-fn Address.field(self, name: Str) -> Str? {
+// The first field of the query that has this name, with its escapes and plus signs left in. It's
+// for a field that's kept, or that has escapes of its own kind, as Proofpoint's does.
+fn Address.raw_field(self, name: Str) -> Str? {
   for field in @query().split('&') {
     (key, value) = field.cut('=')
     if without_needless_escapes(key) == name { return value }
   }
 
   none
+}
+
+// The field as a web server would read it, with its escapes decoded and a plus taken for a space.
+fn Address.decoded_field(self, name: Str) -> Text? {
+  url.find_param(@query().split('&').map(escape_user_name).join("&"), name)
+}
+
+// If a field holds a link, a plus in its user name has to stay, or the link would end at a decoy.
+fn escape_user_name(field: Str) -> Text {
+  (_, rest) = cut_own_scheme(field) else return field
+  size = user_name_size(rest)
+  "{field[..field.size - rest.size]}{rest[..size].replace("+", "%2B")}{rest[size..]}"
 }
 
 // A scheme in a word's path or query is another link's.

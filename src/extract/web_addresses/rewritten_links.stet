@@ -28,23 +28,15 @@ fn unwrapped(word: Str) -> Text {
 
 fn target_of(word: Str) -> Text? {
   address = try parse(word)
-  query = address.query().split('&').map(escape_user_name).join("&")
   target = try match try address.rewriter() {
-    :outlook | :gmail => url.find_param(query, "url") else url.find_param(query, "q")
-    :facebook => url.find_param(query, "u")
-    :proofpoint_v2 => address.field("u")?.replace("-", "%").replace("_", "/").percent_decode()
+    :outlook | :gmail => address.decoded_field("url") else address.decoded_field("q")
+    :facebook => address.decoded_field("u")
+    :proofpoint_v2 => address.raw_field("u")?.replace("-", "%").replace("_", "/").percent_decode()
     :proofpoint_v3 => v3_target(address.rest)
   }
 
   plain = keeping_user_names(target, plain_text)
   Text(try whole_link_words(plain).first_where(it => it != ""))
-}
-
-// A plus in a field reads as a space, which would end the target at a decoy in its user name.
-fn escape_user_name(field: Str) -> Text {
-  (_, rest) = cut_own_scheme(field) else return field
-  size = user_name_size(rest)
-  "{field[..field.size - rest.size]}{rest[..size].replace("+", "%2B")}{rest[size..]}"
 }
 
 // Proofpoint's v3 puts its target between these, without escaping it. So a ? or a # there begins

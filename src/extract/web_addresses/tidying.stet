@@ -18,7 +18,7 @@ fn Address.tidied(self) -> Text {
   (host, path) = (@tidied_host(), @tidied_path())
   address = "{host}{port}{path}"
   name = kept_field(address) else return address
-  value = tidied_end(decoded_first_word(@field(name) else ""))
+  value = tidied_end(decoded_first_word(@raw_field(name) else ""))
   if value == "" { address } else { host + tidied_end("{path}?{name}={value}") }
 }
 
