@@ -107,7 +107,7 @@ A saved report keeps the details that were found when it was filed. So one that 
 
 Every proof starts from details that have already been read. Finding them in a message, and tidying what's typed for a lookup, a mark or a rule, are only tested. So a misread detail can still join the wrong reports, or get the wrong answer from a lookup. REVIEWS.md lists the known cases.
 
-**Proved about campaigns.** src/history.stet defines what a history of reports, verdicts, marks and rules should give, and no route leaves the board different from that. src/board/rules.stet draws the conclusions.
+**Proved about campaigns.** src/history.stet defines what a history of reports, verdicts, marks and rules should give, and no route leaves the board different from that. src/board/proofs/rules.stet draws the conclusions.
 - Two reports are in one campaign exactly when a chain of shared details or linked sites connects them, leaving out all that's harmless.
 - Once details are harmless, by marks or by rules, each report has the campaign and the verdict that it would have if nobody had ever reported them, and the same branches count toward a warning.
 - Once a `link` rule is withdrawn, campaigns, verdicts and warnings' branches are as they'd be if analysts had posted the same verdicts without it.

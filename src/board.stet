@@ -4,19 +4,20 @@
 // one, its events are applied again from the start, without the links that are gone. Joins and
 // splits run the same code, so a split gives just what there would have been without those links.
 //
-// board/ties.stet finds the links, and board/sites.stet and board/suggestions.stet deal with whole
-// sites. board/rules.stet states the rules as claims, and the other parts hold the proof.
-part board/changes
-part board/groups
-part board/joins
-part board/lookups
-part board/replay
-part board/rules
-part board/searches
-part board/sites
-part board/splits
-part board/suggestions
-part board/ties
+// The parts in board/ are code that runs, with its claims.
+part board/ties         // what links reports
+part board/sites        // rules for whole sites
+part board/suggestions  // the sites that might need a rule
+part board/lookups      // what an employee can learn about a detail
+
+// The parts in board/proofs/ never run. The first states the rules, and the others lead up to it.
+part board/proofs/rules
+part board/proofs/changes
+part board/proofs/groups
+part board/proofs/joins
+part board/proofs/replay
+part board/proofs/searches
+part board/proofs/splits
 
 import json { Json }
 import server/store { InMemory, Index, Table }

@@ -1,5 +1,5 @@
 // What the campaigns and verdicts have to be, given everything that has happened. It never runs:
-// board/replay.stet proves that the board always agrees with it.
+// board/proofs/replay.stet proves that the board always agrees with it.
 //
 // Nothing here splits a campaign. It goes through the whole history from the start, and a detail
 // that's now harmless, or a rule that has been withdrawn, links nothing at any point.

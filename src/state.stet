@@ -102,7 +102,7 @@ pub State is saved_state.Stored {
       message: "You have filed too many reports, or too much text.",
     )
 
-    // Nothing checks this as the server runs. It's what board/rules.stet's proofs start from.
+    // Nothing checks this as the server runs. It's what board/proofs/rules.stet starts from.
     if not tx.skips_proof {
       proved require if before.board.is_valid() { board.is_valid() }
     }

@@ -1,4 +1,5 @@
-// What the table of site links means, and why the searches in ties.stet find just what they should.
+// What the table of site links means, and why the searches in board/ties.stet find just what they
+// should.
 part of board
 
 spec fn lists_rules_over(records: Records, detail: Detail, rules: [(Text, SiteRule)]) -> Bool {
