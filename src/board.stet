@@ -5,10 +5,12 @@
 // splits run the same code, so a split gives just what there would have been without those links.
 //
 // The parts in board/ are code that runs, with its claims.
-part board/ties         // what links reports
-part board/sites        // rules for whole sites
-part board/suggestions  // the sites that might need a rule
-part board/lookups      // what an employee can learn about a detail
+part board/rows            // the saved types
+part board/ties            // what links reports
+part board/sites           // rules for whole sites
+part board/suggestions     // the sites that might need a rule
+part board/shared_details  // what a campaign or a warning lists
+part board/lookups         // what an employee can learn about a detail
 
 // The parts in board/proofs/ never run. The first states the rules, and the others lead up to it.
 part board/proofs/rules
@@ -33,116 +35,6 @@ import ./history {
   event_stays_in_scope, link_extends_chain, some_event_links, campaigns_stay_in_scope, Chain,
   chain_connects, connected_are_closed, History, involved_stay_together, later_reports_are_absent,
   legitimate_never_spreads, Link, Records, Scope, tie_begins,
-}
-
-// A detail may be a member's own number, so routes read these through access.stet.
-pub type Report { pub reporter: Text, pub branch: Text, pub at: Moment, details: List<Detail> }
-pub Report is store.Row
-
-pub fn Report.new(reporter: Str, branch: Str, at: Moment, take details: List<Detail>) -> Report {
-  Report { reporter, branch, at, details }
-}
-
-pub fn Report.private_details(self) -> List<Detail> { @details }
-
-pub fn Report.stored_bytes(self) -> Int { @details.sum(detail => detail.stored_bytes()) }
-
-pub spec fn Report.has_detail(self, detail: Detail) -> Bool { @details.has(detail) }
-
-pub data ReportIndexes { reporter: Index<Text>, detail: Index<DetailKey> }
-
-pub ReportIndexes is store.Indexes<Text, Report> {
-  fn add_keys(edit self, _id: Text, report: Report) {
-    claim every key: DetailKey {
-      @detail.has(key)
-        == ((old @detail).has(key) or any detail in report.details { detail.key() == key })
-    }
-
-    claim every key: Text {
-      @reporter.has(key) == ((old @reporter).has(key) or key == report.reporter)
-    }
-
-    @reporter.add(report.reporter)
-    for detail in report.details { @detail.add(detail.key()) }
-  }
-}
-
-// A verdict is posted on the report that the analyst examined, and covers that report's campaign.
-// Its advice may quote a report, so other modules can only read that defanged.
-pub type Verdict {
-  pub report: Text,
-  pub finding: Finding,
-  advice: Text,
-  pub analyst: Text,
-  pub at: Moment,
-}
-
-pub Verdict is store.Row
-
-pub fn Verdict.new(
-  report: Str,
-  finding: Finding,
-  advice: Str,
-  analyst: Str,
-  at: Moment,
-) -> Verdict {
-  Verdict { report, finding, advice, analyst, at }
-}
-
-pub fn Verdict.shown_advice(self) -> Defanged { defang(@advice) }
-
-pub data VerdictIndexes { report: Index<Text> }
-
-pub VerdictIndexes is store.Indexes<Text, Verdict> {
-  fn add_keys(edit self, _id: Text, verdict: Verdict) { @report.add(verdict.report) }
-}
-
-// An analyst's word that a detail is harmless.
-pub data Mark { detail: Detail, analyst: Text, at: Moment }
-
-pub data MarkIndexes { detail: Index<DetailKey> }
-
-pub MarkIndexes is store.Indexes<Text, Mark> {
-  fn add_keys(edit self, _id: Text, mark: Mark) { @detail.add_unique(mark.detail.key()) }
-}
-
-pub data WithdrawalIndexes { id: Index<Text> }
-
-pub WithdrawalIndexes is store.Indexes<DetailKey, Text> {
-  fn add_keys(edit self, _detail: DetailKey, id: Text) { @id.add(id) }
-}
-
-pub data MemberIndexes { group: Index<Text> }
-
-pub MemberIndexes is store.Indexes<Text, Text> {
-  fn add_keys(edit self, _report: Text, group: Text) { @group.add(group) }
-}
-
-// Apart from `group`, these sort by a campaign's last report.
-pub data CampaignIndexes {
-  group: Index<Text>,
-  activity: Index<Text>,
-  status: Index<(Text, Text)>,
-  warning: Index<Text>,
-}
-
-pub CampaignIndexes is store.Indexes<Text, Campaign> {
-  fn add_keys(edit self, _id: Text, campaign: Campaign) {
-    claim every id: Text {
-      @group.has(id) == ((old @group).has(id) or any group in campaign.groups { group.id == id })
-    }
-
-    claim every key: Text {
-      @warning.has(key)
-        == ((old @warning).has(key)
-          or (key == campaign.last_report() and campaign.widespread_scams().size > 0))
-    }
-
-    for group in campaign.groups { @group.add_unique(group.id) }
-    @activity.add(campaign.last_report())
-    @status.add((campaign.status().name, campaign.last_report()))
-    if not campaign.widespread_scams().is_empty() { @warning.add(campaign.last_report()) }
-  }
 }
 
 // Only this module edits the tables, so that they stay in step.
@@ -257,183 +149,6 @@ pub fn Board.reports_in(self, groups: [Group]) -> List<Text> {
   }
 
   groups.flat_map(group => @members.all_with_key(it => it.group, group.id).keys())
-}
-
-// Who a list of details is for. Analysts may read any report, and other employees may not.
-pub type Audience = analysts | everyone
-
-data Tally {
-  last_report: Text = "",
-  last_reporter: Text = "",
-  reports: Int = 0,
-  has_second_reporter: Bool = false,
-}
-
-fn Tally.add(edit self, report: Str, reporter: Str) {
-  if @reports > 0 and report == @last_report { return }
-  if @reports > 0 and reporter != @last_reporter { @has_second_reporter = true }
-  @reports += 1
-  @last_report = report
-  @last_reporter = reporter
-}
-
-// Whether a report has this detail, or is linked by this site.
-spec fn Board.counts_for(self, report: Text, tie: Tie) -> Bool {
-  match tie {
-    :detail(detail) => @records().has_detail(report, detail)
-    :site(_) => if @has_sound_site_links() { @records().has_tie(report, tie, none) }
-  }
-}
-
-spec fn Board.is_reported_in(self, groups: [Group], tie: Tie, report: Text) -> Bool {
-  @is_in_any(report, groups) and @counts_for(report, tie)
-}
-
-pub spec fn Board.is_shared_in(self, groups: [Group], tie: Tie) -> Bool {
-  any one: Text {
-    any other: Text {
-      one != other and @is_reported_in(groups, tie, one) and @is_reported_in(groups, tie, other)
-    }
-  }
-}
-
-pub spec fn Board.has_two_reporters(self, tie: Tie) -> Bool {
-  any one: Text {
-    any other: Text {
-      @reports.row(one)?.reporter != @reports.row(other)?.reporter
-        and @counts_for(one, tie)
-        and @counts_for(other, tie)
-    }
-  }
-}
-
-spec fn Board.bears_out(self, tally: Tally, groups: [Group], tie: Tie) -> Bool {
-  (if tally.reports > 0 {
-    @is_reported_in(groups, tie, tally.last_report)
-      and @reports.row(tally.last_report)?.reporter == tally.last_reporter
-  })
-    and (tally.reports <= 1 or @is_shared_in(groups, tie))
-    and (not tally.has_second_reporter or @has_two_reporters(tie))
-}
-
-spec fn Board.are_reporters_in(self, groups: [Group], reporters: Map<Text, Text>) -> Bool {
-  every id, reporter in reporters {
-    @is_in_any(id, groups) and @reports.row(id)?.reporter == reporter
-  }
-}
-
-spec fn Board.may_list(self, groups: [Group], audience: Audience, tie: Tie) -> Bool {
-  @is_shared_in(groups, tie)
-    and (if tie is :detail(detail) { not @records().is_harmless(detail) })
-    and (audience == :analysts or @has_two_reporters(tie))
-}
-
-const max_shared_details = 100
-const bytes_per_tally = 100  // roughly, without its detail
-
-// The commonest details and sites that link these groups' reports, in order, with how many have
-// each.
-//
-// A large campaign's details wouldn't all fit in a request's memory. So once the running tallies
-// take `max_bytes`, each further detail is counted from the index in one go, which is slower.
-pub fn Board.shared_details(
-  self,
-  groups: [Group],
-  audience: Audience,
-  max_bytes: Int = 64_000_000,
-) -> List<(Tie, Int)> {
-  claim every (tie, _) in result { @may_list(groups, audience, tie) }
-
-  reporters = Map.of(@reports_in(groups), id => (copy id, @reporter_of(id)))
-  var listed = List<(Tie, Int)>(), tallies = Map<Detail, Tally>(), bytes = 0
-  for id, reporter in reporters {
-    for found in @report(id).details {
-      invariant every detail, tally in tallies { @bears_out(tally, groups, :detail(detail)) }
-      invariant every (tie, _) in listed { @may_list(groups, audience, tie) }
-
-      if edit tallies.get(found) is some(tally) {
-        tally.add(id, reporter)
-      } else if bytes < max_bytes {
-        if @reports.count_by(it => it.detail, found.key()) == 1 { continue }
-        tallies.get_or_insert(found, Tally {}).add(id, reporter)
-        bytes += found.stored_bytes() + bytes_per_tally
-      } else if @tally_if_first(id, found, reporters, proof_only(groups)) is some(tally) {
-        @offer(edit listed, :detail(found), tally, audience)
-      }
-    }
-  }
-
-  for found, tally in tallies { @offer(edit listed, :detail(found), tally, audience) }
-  for site, tally in @tally_sites(reporters, proof_only(groups)) {
-    @offer(edit listed, :site(site), tally, audience)
-  }
-
-  listed
-}
-
-// Counts the reports in `reporters` that each site links.
-fn Board.tally_sites(
-  self,
-  reporters: Map<Text, Text>,
-  groups: ProofOnly<List<Group>>,
-) -> Map<Site, Tally> {
-  proved require @are_reporters_in(groups, reporters)
-  claim every site, tally in result { @bears_out(tally, groups, :site(site)) }
-
-  var tallies = Map<Site, Tally>()
-  for id, reporter in reporters {
-    for site in @sites_linking(id) { tallies.get_or_insert(site, Tally {}).add(id, reporter) }
-  }
-
-  tallies
-}
-
-fn Board.reporter_of(self, report: Str) -> Text {
-  @reports.read(report, it => it.reporter) else panic("reports are never removed")
-}
-
-// Counts the reports in `reporters` that have the detail. So that each detail is counted once, it
-// returns none unless `report` is the first of them.
-fn Board.tally_if_first(
-  self,
-  report: Str,
-  detail: Detail,
-  reporters: Map<Text, Text>,
-  groups: ProofOnly<List<Group>>,
-) -> Tally? {
-  proved require @are_reporters_in(groups, reporters)
-  claim if result is some(counted) { @bears_out(counted, groups, :detail(detail)) }
-
-  var tally = Tally {}
-  for row in @reports.all_with_key(it => it.detail, detail.key()) {
-    invariant @bears_out(tally, groups, :detail(detail))
-
-    id = row.key()
-    reporter = reporters.get(id) else continue
-    if id < report { return none }
-    tally.add(id, reporter)
-  }
-
-  tally
-}
-
-// Puts the tie in its place in the list, if it's common enough and the audience may see it.
-fn Board.offer(self, edit listed: List<(Tie, Int)>, tie: Tie, tally: Tally, audience: Audience) {
-  claim every (other, _) in listed {
-    (any (had, _) in old listed { had == other })
-      or (other == tie
-        and tally.reports > 1
-        and (if tie is :detail(detail) { not @records().is_harmless(detail) })
-        and (audience == :analysts or tally.has_second_reporter))
-  }
-
-  if tally.reports < 2 or (audience == :everyone and not tally.has_second_reporter) { return }
-  rank = (-tally.reports, tie.key())
-  at = listed.partition_point(((other, reports)) => (-reports, other.key()) < rank)
-  if at == max_shared_details or listed.get(at)?.0 == tie { return }
-  if tie is :detail(detail) and @is_harmless(detail) { return }
-  listed.insert(at, (tie, tally.reports))
-  listed.truncate(max_shared_details)
 }
 
 // Whether this report's campaign has reports whose verdicts were opposite on the board `was`.
