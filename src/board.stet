@@ -7,6 +7,8 @@
 // The parts in board/ are code that runs, with its claims.
 part board/rows            // the saved types
 part board/ties            // what links reports
+part board/events          // finding a campaign's history
+part board/replay          // joining and splitting campaigns
 part board/sites           // rules for whole sites
 part board/suggestions     // the sites that might need a rule
 part board/shared_details  // what a campaign or a warning lists
@@ -316,382 +318,4 @@ pub fn Board.replay_campaign_of(edit self, report: Str) {
 
   proof if @is_valid() { valid_outside_any_campaigns(self, [report]) }
   @rebuild_campaigns_of([Text(report)])
-}
-
-pub type Action =
-  | filed
-  | judged
-  | relinked(Detail)  // Its mark was withdrawn.
-  | linked(Site)      // It got a `link` rule.
-  // A `harmless` rule was withdrawn. That has an event for each campaign of several reports that it
-  // leaves with a freed address, which names the oldest report there that has one.
-  | freed(Text)
-
-pub data Event { id: Text, action: Action }
-
-// Only the events of one withdrawal share an id.
-pub fn Event.order(self) -> (Text, Text) {
-  (@id, if @action is :freed(report) { report } else { "" })
-}
-
-fn Board.rebuild_campaigns_of(edit self, affected: [Text]) {
-  spec was = old self
-  spec is_ready = was.has_sound_groups() and was.is_valid_outside_campaigns_of(affected)
-  claim @has_records_of(was)
-  claim if is_ready { @is_valid() }
-
-  groups = @take_campaigns(affected)
-  reports = @reports_in(groups)
-  prove if is_ready {
-    was.lists_campaigns_of(affected, reports) and was.is_valid_except(reports)
-  }
-
-  for at, id in reports {
-    invariant every other: Text {
-      @members.row(other) == if reports[..at].has(other) { none } else { was.members.row(other) }
-    }
-
-    @members.remove(id)
-  }
-
-  (events, freed) = @history_of(reports)
-  proof if is_ready { clearing_starts_replay(was, self, affected, groups, reports) }
-  prove if is_ready { covers(was.records(), :only(reports), events) }
-
-  for at, event in events {
-    // These reports are as the events so far leave them, and all the others are as they were.
-    invariant @has_records_of(was), if is_ready { @has_replayed(was, reports, events[..at]) }
-
-    spec before = self
-    @apply(event, freed)
-    proof if is_ready {
-      applying_continues_replay(was, before, self, reports, events, at)
-    }
-  }
-
-  proof if is_ready { replay_ends_valid(was, self, reports, events) }
-}
-
-// All that has happened to these reports, in order.
-fn Board.history_of(self, reports: [Text]) -> (List<Event>, Freed) {
-  spec records = @records()
-  spec is_ready = @has_sound_records() and records.is_closed(:only(reports), none)
-  claim if is_ready {
-    covers(records, :only(reports), result.0) and are_freed(records, result.1)
-  }
-
-  var candidates = Set.of(reports.flat_map(report => @events_about(report))).keys()
-  candidates.sort_by(event => event.order())
-  (events, freed) = @first_of_each_campaign(candidates)
-  proof if is_ready {
-    prove every event in candidates { is_candidate(records, event) and is_recorded(records, event) }
-    prove every j in 0..candidates.size {
-      every i in 0..j { candidates[i] != candidates[j] }
-    }
-
-    prove lists_all_about(records, reports, candidates)
-    all_about_are_candidates(records, reports, candidates)
-    history_covers_its_reports(records, reports, candidates, events)
-  }
-
-  (events, freed)
-}
-
-// The reports that each `freed` event joins, by the event's order. Finding them is most of a
-// withdrawal's work, so they're kept until the event is applied.
-type Freed = Map<(Text, Text), List<Text>>
-
-// Of the `freed` events, keeps only the first for each campaign that their withdrawal makes.
-fn Board.first_of_each_campaign(self, candidates: [Event]) -> (List<Event>, Freed) {
-  spec records = @records()
-  spec is_ready = @has_sound_site_links() and are_candidates(records, candidates)
-  claim if is_ready {
-    keeps_events(records, candidates, result.0) and are_freed(records, result.1)
-  }
-
-  claim every event in result.0 { candidates.has(event) }
-
-  var kept = List<Event>(), joined = Set<(Text, Text)>(), freed: Freed = Map()
-  for at, event in candidates {
-    invariant if is_ready { keeps_events(records, candidates[..at], kept) }
-    invariant if is_ready { follows_candidates(records, candidates[..at], joined) }
-    invariant if is_ready { are_freed(records, freed) }
-
-    if event.action is :freed(report) {
-      proof if is_ready {
-        joined_are_not_first(records, candidates, at, joined, report)
-      }
-
-      if joined.has(event.order()) { continue }
-      connected = @reports_connected_to(report, event.id)
-      if connected.all(other => other == report) { continue }
-      joined.extend(connected.map(other => (copy event.id, copy other)))
-      freed[event.order()] = connected
-    }
-
-    kept.push(event)
-  }
-
-  (kept, freed)
-}
-
-fn Board.events_about(self, report: Str) -> List<Event> {
-  claim if are_consistent(@records()) {
-    every event: Event { result.has(event) == is_about(@records(), event, report) }
-  }
-
-  verdicts = @verdicts.all_with_key(it => it.report, report).keys()
-  links = @report(report).details.flat_map(detail => @events_linking(report, detail))
-
-  judgments = verdicts.map(id => Event { id, action: :judged })
-  spec (judged, linking) = (judgments, links)
-  events = [Event { id: report, action: :filed }] + judgments + links
-
-  // Without these steps, the proof needs a long search.
-  proof if are_consistent(@records()) {
-    prove every event in linking { is_about(@records(), event, report) }
-    prove every event: Event {
-      if is_about(@records(), event, report) { events.has(event) }
-    } by {
-      match event.action {
-        :filed => prove events[0] == event
-        :judged => prove verdicts.has(event.id) and judged.has(event)
-        else => prove linking.has(event)
-      }
-    }
-  }
-
-  events
-}
-
-// The withdrawals and rules with which a report's detail began to link.
-fn Board.events_linking(self, report: Str, detail: Detail) -> List<Event> {
-  claim if are_consistent(@records()) {
-    every event: Event {
-      result.has(event) == is_linking(@records(), event, report, detail)
-    }
-  }
-
-  ties = @ties_through(detail)
-  proof if are_consistent(@records()) { linking_is_listed(@records(), report, detail, ties) }
-  ties.filter_map(((tie, id)) => @event_at(id, report, detail, tie))
-}
-
-// The event with this id, at which the report's detail began to give the tie.
-fn Board.event_at(self, id: Str, report: Str, detail: Detail, tie: Tie) -> Event? {
-  spec records = @records()
-  claim if are_consistent(records) and records.begins(detail, tie, id) {
-    every event: Event {
-      (result == event)
-        == (event.id == id
-          and is_linking(records, event, report, detail)
-          and is_started_by(tie, detail, event.action))
-    }
-  }
-
-  prove if records.site_rules.row(id) is some(rule) {
-    is_recorded(records, Event { id, action: :linked(rule.site) })
-  }
-
-  match tie {
-    :detail(_) if @withdrawals.get(detail.key()) == id => Event { id, action: :relinked(detail) }
-    :detail(_) if report < id => Event { id, action: :freed(report) }
-    :site(site) if @site_rules.has(id) => Event { id, action: :linked(site) }
-    else => none
-  }
-}
-
-// Applies the events that join campaigns at this id. `was` is the board before they were written
-// down.
-fn Board.apply_new(
-  edit self,
-  id: Str,
-  events: [Event],
-  was: ProofOnly<Board>,
-  freed: Freed = Map(),
-) {
-  proved require if was.is_valid() {
-    @has_recorded(was, id, events) and are_freed(@records(), freed)
-  }
-
-  proved require every event in events { event.action != :judged }
-  claim @has_records_of(old self)
-  claim if was.is_valid() {
-    @is_valid() and @holds_back_opposites(was) and @clears_the_same_reports(was)
-  }
-
-  proof if was.is_valid() { recording_leaves_the_past(was, self, id, events) }
-  for at, event in events {
-    // The board follows the history up to this event.
-    invariant if was.is_valid() { @is_valid_before(events, at) }
-    invariant if was.is_valid() { @has_spread_safely(was, events, at) }
-
-    spec before = self
-    @apply(event, freed)
-    proof if was.is_valid() {
-      applying_moves_on(before, self, events, at)
-      applying_spreads_safely(was, before, self, events, at)
-    }
-  }
-
-  proof if was.is_valid() { applying_all_is_valid(self, events) }
-}
-
-fn Board.apply(edit self, event: Event, freed: Freed = Map()) {
-  claim @has_records_of(old self)
-  claim if are_freed((old self).records(), freed) { @has_applied(old self, event) }
-
-  match event.action {
-    :filed => @place(event.id)
-    :judged => @apply_verdict(event.id)
-    :relinked(detail) => @relink(event.id, detail)
-    :linked(site) => @join_reports(@reports_with(:site(site), event.id), proof_only(event))
-    :freed(_) => {
-      reports = freed.get(event.order()) else panic("they're found along with the event")
-      @join_reports(reports, proof_only(event))
-    }
-  }
-}
-
-fn Board.relink(edit self, id: Str, detail: Detail) {
-  claim @has_applied(old self, Event { id, action: :relinked(detail) })
-
-  spec (records, event) = (@records(), Event { id, action: :relinked(detail) })
-  holders = @reports_with_detail(detail, id)
-  ties: List<Tie> = if holders.is_empty() { [] } else { @ties_by(detail, id) }
-  reports = ties.flat_map(tie => @reports_with(tie, id))
-  proof if @is_ready_for(event) {
-    prove if holders.size > 0 { records.has_tie(holders[0], :detail(detail), id) }
-    prove every tie in ties { records.ties(detail, tie, id) }
-    prove every report in reports {
-      any tie in ties { records.has_tie(report, tie, id) }
-    }
-
-    prove every tie in ties {
-      every report: Text {
-        if records.has_tie(report, tie, id) { reports.has(report) }
-      }
-    }
-  }
-
-  @join_reports(reports, proof_only(event))
-}
-
-// `reports` are those that the event involves.
-fn Board.join_reports(edit self, reports: [Text], event: ProofOnly<Event>) {
-  proved require event.action != :judged and event.action != :filed
-  spec was = old self
-  spec are_involved = every report: Text {
-    reports.has(report) == was.records().involves(event, report)
-  }
-
-  claim @has_records_of(was)
-  claim if are_involved { @has_applied(was, event) }
-
-  spec gathering = Gathering { reports, newcomer: none, ruling: none }
-  prove if @is_ready_for(event) and are_involved { @is_gathering_for(gathering, event) }
-  if not reports.is_empty() { @gather(reports) }
-}
-
-fn Board.apply_verdict(edit self, id: Str) {
-  claim @has_applied(old self, Event { id, action: :judged })
-
-  verdict = @verdict(id)
-  ruling = Ruling { verdict: id, finding: verdict.finding }
-  @gather([verdict.report], ruling: ruling)
-}
-
-// Puts a report in a campaign with the earlier ones that share a tie with it.
-fn Board.place(edit self, id: Str) {
-  spec event = Event { id, action: :filed }
-  claim @has_applied(old self, event)
-
-  report = @report(id)
-  ties = @ties_at(report.details, id)
-  firsts = ties.filter_map(tie => @first_report_with(tie))
-  matches = firsts.filter(first => first != id)
-  proof if @is_ready_for(event) {
-    prove every tie: Tie { ties.has(tie) == @records().has_tie(id, tie, id) }
-    prove every first in firsts {
-      any tie in ties { is_first_with(@records(), first, tie, id) }
-    }
-
-    prove every tie in ties {
-      any first in firsts { is_first_with(@records(), first, tie, id) }
-    }
-
-    firsts_stand_for_the_rest(self, id, firsts, matches)
-  }
-
-  @gather(matches, newcomer: Group.of_report(id, report.branch))
-}
-
-// Makes one campaign of these reports' campaigns and any new report. If there's a `ruling`,
-// everyone in it gets that.
-fn Board.gather(edit self, reports: [Text], take newcomer: Group? = none, ruling: Ruling? = none) {
-  spec was = old self
-  spec is_ready =
-    was.has_sound_groups() and (if (old newcomer) is some(group) { was.is_newcomer(group) })
-  spec gathering = Gathering { reports, newcomer: (old newcomer)?.id, ruling }
-  claim @has_records_of(was)
-  claim if is_ready { @has_sound_groups() }
-  claim if is_ready { @has_gathered(was, gathering) }
-
-  var groups = @take_campaigns(reports)
-  proof if is_ready { taking_leaves_the_rest(was, self, reports, groups) }
-  if take newcomer is some(group) {
-    @members.insert(group.id, group.id)
-    groups.push(group)
-  }
-
-  spec taken = self
-  prove if is_ready { @has_sound_groups_with(groups) }
-  prove if is_ready { @has_set_aside(was, gathering, groups) }
-  campaign = if ruling is some(given) { settle(groups, given) } else { join(groups) }
-  prove if is_ready { passes_rulings_on(groups, campaign, ruling) }
-  prove if is_ready { merges_unless_kept_apart(groups, campaign, ruling) }
-  spec saved = campaign
-  @regroup(groups, campaign)
-  proof if is_ready {
-    saving_keeps_groups_sound(taken, self, groups, saved.id(), saved)
-    saving_ends_the_gathering(was, taken, self, gathering, groups, saved.id(), saved)
-  }
-}
-
-// Removes these reports' campaigns, and returns their groups.
-fn Board.take_campaigns(edit self, reports: [Text]) -> List<Group> {
-  spec was = old self
-  claim @has_records_of(was) and identical(@members, was.members)
-  claim if was.has_sound_groups() { @has_taken(was, reports, result) }
-
-  var groups = List<Group>()
-  for at, report in reports {
-    invariant if was.has_sound_groups() { @has_taken(was, reports[..at], groups) }
-
-    // If there's none, it was taken for an earlier report in the list.
-    (id, campaign) = @campaigns.find(it => it.group, @group_id(report)) else continue
-    @campaigns.remove(id)
-    groups.extend(campaign.groups)
-  }
-
-  groups
-}
-
-// Saves a campaign that was made of these groups, and moves the reports of each that it merged.
-fn Board.regroup(edit self, groups: [Group], take campaign: Campaign) {
-  spec was = old self
-  claim @has_records_of(was) and @has_saved(was, groups, campaign.id(), campaign)
-
-  remaining = Set.of(campaign.groups.map(group => group.id))
-  merged = campaign.groups[campaign.groups.size - 1].id
-  moving = @reports_in(groups.filter(group => not remaining.has(group.id)))
-  for at, report in moving {
-    invariant every id: Text {
-      @members.row(id) == if moving[..at].has(id) { some(merged) } else { was.members.row(id) }
-    }
-
-    @members.put(report, merged)
-  }
-
-  @campaigns.insert(campaign.id(), campaign)
 }
