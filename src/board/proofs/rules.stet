@@ -1,5 +1,5 @@
 // The rules in NOTES.md that compare several reports or several boards. Each is about any valid
-// board, and board.stet's claims say that its methods keep it valid.
+// board, and the claims in board/changes.stet and board/sites.stet say that it stays valid.
 part of board
 
 pub proof fn new_board_is_valid() {
