@@ -56,7 +56,14 @@ spec fn is_under(host: [u8], name: [u8]) -> Bool {
   0 < at < host.size and host[at - 1] == '.' and host[at..] == name
 }
 
-pub fn Detail.has_long_host(self) -> Bool { @host() is some(host) and host.size > 32 }
+// A host this short is on at most 16 sites, and usually two or three, so it's cheap to try them
+// all. For a longer one, `Board.sites_over` first searches two indexes for the longest site that
+// matters. The limit only affects speed, and any other would give the same answers.
+const max_short_host_bytes = 32
+
+pub fn Detail.has_long_host(self) -> Bool {
+  @host() is some(host) and host.size > max_short_host_bytes
+}
 
 // The sites that cover this detail, leaving out those whose names have over `max_bytes`.
 pub fn Detail.sites(self, max_bytes: Int) -> List<Site> {

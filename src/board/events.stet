@@ -22,7 +22,7 @@ fn Board.history_of(self, reports: [Text]) -> (List<Event>, Freed) {
   spec records = @records()
   spec is_ready = @has_sound_records() and records.is_closed(:only(reports), none)
   claim if is_ready {
-    covers(records, :only(reports), result.0) and are_freed(records, result.1)
+    is_history_of(records, :only(reports), result.0) and are_freed(records, result.1)
   }
 
   var candidates = Set.of(reports.flat_map(report => @events_about(report))).keys()
@@ -36,15 +36,18 @@ fn Board.history_of(self, reports: [Text]) -> (List<Event>, Freed) {
 
     prove lists_all_about(records, reports, candidates)
     all_about_are_candidates(records, reports, candidates)
-    history_covers_its_reports(records, reports, candidates, events)
+    kept_events_are_the_history(records, reports, candidates, events)
   }
 
   (events, freed)
 }
 
-// The reports that each `freed` event joins, by the event's order. Finding them is most of a
+// A report, as of the withdrawal of a `harmless` rule. Both are ids.
+data FreedKey { withdrawal: Text, report: Text }
+
+// The reports that each `freed` event joins, by the one that it names. Finding them is most of a
 // withdrawal's work, so they're kept until the event is applied.
-type Freed = Map<(Text, Text), List<Text>>
+type Freed = Map<FreedKey, List<Text>>
 
 // Of the `freed` events, keeps only the first for each campaign that their withdrawal makes.
 fn Board.first_of_each_campaign(self, candidates: [Event]) -> (List<Event>, Freed) {
@@ -56,7 +59,7 @@ fn Board.first_of_each_campaign(self, candidates: [Event]) -> (List<Event>, Free
 
   claim every event in result.0 { candidates.has(event) }
 
-  var kept = List<Event>(), joined = Set<(Text, Text)>(), freed: Freed = Map()
+  var kept = List<Event>(), joined = Set<FreedKey>(), freed: Freed = Map()
   for at, event in candidates {
     invariant if is_ready { keeps_events(records, candidates[..at], kept) }
     invariant if is_ready { follows_candidates(records, candidates[..at], joined) }
@@ -67,11 +70,12 @@ fn Board.first_of_each_campaign(self, candidates: [Event]) -> (List<Event>, Free
         joined_are_not_first(records, candidates, at, joined, report)
       }
 
-      if joined.has(event.order()) { continue }
+      key = FreedKey { withdrawal: event.id, report }
+      if joined.has(key) { continue }
       connected = @reports_connected_to(report, event.id)
       if connected.all(other => other == report) { continue }
-      joined.extend(connected.map(other => (copy event.id, copy other)))
-      freed[event.order()] = connected
+      joined.extend(connected.map(other => FreedKey { withdrawal: event.id, report: other }))
+      freed[key] = connected
     }
 
     kept.push(event)

@@ -23,7 +23,7 @@ fn Board.rebuild_campaigns_of(edit self, affected: [Text]) {
 
   (events, freed) = @history_of(reports)
   proof if is_ready { clearing_starts_replay(was, self, affected, groups, reports) }
-  prove if is_ready { covers(was.records(), :only(reports), events) }
+  prove if is_ready { is_history_of(was.records(), :only(reports), events) }
 
   for at, event in events {
     // These reports are as the events so far leave them, and all the others are as they were.
@@ -84,8 +84,9 @@ fn Board.apply(edit self, event: Event, freed: Freed = Map()) {
     :judged => @apply_verdict(event.id)
     :relinked(detail) => @relink(event.id, detail)
     :linked(site) => @join_reports(@reports_with(:site(site), event.id), proof_only(event))
-    :freed(_) => {
-      reports = freed.get(event.order()) else panic("they're found along with the event")
+    :freed(report) => {
+      key = FreedKey { withdrawal: event.id, report }
+      reports = freed.get(key) else panic("they're found along with the event")
       @join_reports(reports, proof_only(event))
     }
   }

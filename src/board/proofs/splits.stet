@@ -233,18 +233,18 @@ spec fn keeps_events(records: Records, candidates: [Event], kept: [Event]) -> Bo
 
 // Whether each list has just the reports that were connected to its event's, at that withdrawal.
 spec fn are_freed(records: Records, freed: Freed) -> Bool {
-  every order, reports in freed {
+  every key, reports in freed {
     every report: Text {
-      reports.has(report) == records.are_connected(order.1, report, order.0)
+      reports.has(report) == records.are_connected(key.report, report, key.withdrawal)
     }
   }
 }
 
 // Whether `joined` has the reports that come after one of these candidates in its campaign.
-spec fn follows_candidates(records: Records, done: [Event], joined: Set<(Text, Text)>) -> Bool {
+spec fn follows_candidates(records: Records, done: [Event], joined: Set<FreedKey>) -> Bool {
   every id: Text {
     every report: Text {
-      (if joined.has((id, report)) {
+      (if joined.has(FreedKey { withdrawal: id, report }) {
         any event in done {
           event.id == id
             and event.action is :freed(first)
@@ -256,7 +256,7 @@ spec fn follows_candidates(records: Records, done: [Event], joined: Set<(Text, T
               and event.action is :freed(first)
               and first < report
               and records.are_connected(first, report, id) {
-            joined.has((id, report))
+            joined.has(FreedKey { withdrawal: id, report })
           }
         }
     }
@@ -267,7 +267,7 @@ proof fn joined_are_not_first(
   records: Records,
   events: [Event],
   at: Size,
-  joined: Set<(Text, Text)>,
+  joined: Set<FreedKey>,
   report: Text,
 ) {
   spec id = events[at].id
@@ -275,8 +275,10 @@ proof fn joined_are_not_first(
   require at < events.size, events[at].action == :freed(report)
   require are_candidates(records, events), follows_candidates(records, events[..at], joined)
 
-  claim joined.has((id, report)) == not records.is_first_freed(id, report)
-  claim if joined.has((id, report)) { follows_candidates(records, events[..at + 1], joined) }
+  claim joined.has(FreedKey { withdrawal: id, report }) == not records.is_first_freed(id, report)
+  claim if joined.has(FreedKey { withdrawal: id, report }) {
+    follows_candidates(records, events[..at + 1], joined)
+  }
 
   prove every earlier in events[..at] {
     if earlier.id == id
@@ -299,7 +301,7 @@ proof fn joined_are_not_first(
 
 // Whether `events` is in order, and has all that involves the scope and nothing that involves
 // others.
-spec fn covers(records: Records, scope: Scope, events: [Event]) -> Bool {
+spec fn is_history_of(records: Records, scope: Scope, events: [Event]) -> Bool {
   are_in_order(events)
     and (every event in events { records.has_event(event) })
     and every event: Event {
@@ -371,7 +373,7 @@ proof fn event_is_about_its_reports(records: Records, event: Event, involved: Te
   }
 }
 
-proof fn history_covers_its_reports(
+proof fn kept_events_are_the_history(
   records: Records,
   reports: [Text],
   candidates: [Event],
@@ -379,7 +381,7 @@ proof fn history_covers_its_reports(
 ) {
   require records.is_closed(:only(reports), none), lists_all_about(records, reports, candidates)
   require keeps_events(records, candidates, events)
-  claim covers(records, :only(reports), events)
+  claim is_history_of(records, :only(reports), events)
 
   prove every event: Event {
     every report: Text {
@@ -431,7 +433,7 @@ proof fn applying_continues_replay(
   spec records = start.records()
 
   require at < events.size, start.has_sound_records(), was.has_records_of(start)
-  require records.is_closed(:only(reports), none), covers(records, :only(reports), events)
+  require records.is_closed(:only(reports), none), is_history_of(records, :only(reports), events)
   require was.has_replayed(start, reports, events[..at]), now.has_applied(was, events[at])
 
   claim now.has_replayed(start, reports, events[..at + 1])
@@ -470,7 +472,7 @@ spec fn merged(events: [Event], added: [Event]) -> [Event] {
 proof fn replay_ends_valid(was: Board, now: Board, reports: [Text], events: [Event]) {
   spec records = was.records()
 
-  require was.is_valid_except(reports), covers(records, :only(reports), events)
+  require was.is_valid_except(reports), is_history_of(records, :only(reports), events)
   require now.has_records_of(was), now.has_replayed(was, reports, events)
 
   claim now.is_valid()
