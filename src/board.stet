@@ -36,8 +36,8 @@ import ./history {
   alike_have_same_event, alike_have_same_ties, alike_histories_end_alike, are_in_order,
   closed_stays_closed_earlier, connected_stay_in_scope, connections_are_shared,
   event_stays_in_scope, link_extends_chain, some_event_links, campaigns_stay_in_scope, Chain,
-  chain_connects, connected_are_closed, History, involved_stay_together, later_reports_are_absent,
-  legitimate_never_spreads, Link, Records, Scope, tie_begins,
+  chain_connects, connected_are_closed, History, involved_stay_together, is_by,
+  later_reports_are_absent, legitimate_never_spreads, Link, Records, Scope, tie_begins,
 }
 
 // Only this module edits the tables, so that they stay in step.

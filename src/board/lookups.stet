@@ -48,7 +48,7 @@ pub fn Board.matching_reports(self, detail: Detail, asker: Asker) -> List<Text> 
   claim if @records().is_harmless(detail) { result.size == 0 }
   claim if @has_sound_site_links() { @lists_matches(result, detail, asker) }
 
-  ties = @current_ties(detail)
+  ties = @ties_by(detail, until: none)
   var matching = Set<Text>()
   for at, tie in ties {
     invariant if @has_sound_site_links() {
@@ -64,19 +64,6 @@ pub fn Board.matching_reports(self, detail: Detail, asker: Asker) -> List<Text> 
   matching.keys()
 }
 
-fn Board.current_ties(self, detail: Detail) -> List<Tie> {
-  claim every tie: Tie { result.has(tie) == @records().ties(detail, tie, none) }
-
-  ties = @ties_through(detail).map(((tie, _)) => tie)
-  prove every tie: Tie {
-    if @records().ties(detail, tie, none) { ties.has(tie) }
-  } by {
-    tie_begins(@records(), detail, tie, none)
-  }
-
-  ties
-}
-
 // Like `detail_named`, but its choice doesn't give away a saved detail that's private.
 pub fn Board.detail_asked_about(self, kind: Kind, typed: Str, asker: Asker) -> Detail? {
   named = try @detail_named(kind, typed)
@@ -90,27 +77,12 @@ fn Board.known_reports_with(self, tie: Tie, asker: Asker) -> List<Text> {
     }
   }
 
-  reports = @all_reports_with(tie)
+  reports = @reports_with(tie, until: none)
   first = @reporter_of(reports.first() else return [])
   is_known = asker.audience == :analysts
     or first == asker.id
     or reports.any(report => @reporter_of(report) != first)
   if is_known { reports } else { [] }
-}
-
-fn Board.all_reports_with(self, tie: Tie) -> List<Text> {
-  claim if @has_sound_site_links() {
-    every report: Text { result.has(report) == @counts_for(report, tie) }
-  }
-
-  match tie {
-    :detail(detail) => @reports.all_with_key(it => it.detail, detail.key()).keys()
-    :site(site) => {
-      links = @site_links.all().under(site.key()).keys()
-      proof if @has_sound_site_links() { all_links_give_their_reports(self, site, links) }
-      links.map(link => link.2)
-    }
-  }
 }
 
 // The newest scam verdict that one of these reports has, and that the asker may be given.

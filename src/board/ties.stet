@@ -90,42 +90,62 @@ fn Board.ties_at(self, details: [Detail], id: Str) -> List<Tie> {
   details.flat_map(detail => @ties_by(detail, id))
 }
 
-fn Board.ties_by(self, detail: Detail, id: Str) -> List<Tie> {
-  claim every tie: Tie { result.has(tie) == @records().ties(detail, tie, id) }
+// In these searches, `until` is the id of the last event that counts, or none if they all do.
+fn Board.ties_by(self, detail: Detail, until: Str?) -> List<Tie> {
+  claim every tie: Tie { result.has(tie) == @records().ties(detail, tie, until) }
 
-  @ties_through(detail).filter(((_, since)) => since <= id).map(((tie, _)) => tie)
+  ties =
+    @ties_through(detail).filter(((_, since)) => has_happened(since, until)).map(((tie, _)) => tie)
+  prove every tie: Tie {
+    if @records().ties(detail, tie, until) { ties.has(tie) }
+  } by {
+    tie_begins(@records(), detail, tie, until)
+  }
+
+  ties
 }
 
-// The reports with a tie that links as of this event.
-fn Board.reports_with(self, tie: Tie, id: Str) -> List<Text> {
-  spec is_linking = if tie is :detail(detail) { @records().links_at(detail, id) }
+fn has_happened(id: Str, until: Str?) -> Bool {
+  last = until else return true
+  id <= last
+}
+
+// For a detail, it's up to the caller to know that it links by then.
+fn Board.reports_with(self, tie: Tie, until: Str?) -> List<Text> {
+  spec is_linking = if tie is :detail(detail) { @records().links_at(detail, until) }
   claim if @has_sound_site_links() and is_linking {
-    every report: Text { result.has(report) == @records().has_tie(report, tie, id) }
+    every report: Text { result.has(report) == @records().has_tie(report, tie, until) }
+  }
+
+  claim if @has_sound_site_links() and until is none {
+    every report: Text { result.has(report) == @counts_for(report, tie) }
   }
 
   match tie {
-    :detail(detail) => @reports_with_detail(detail, id)
-    :site(site) => @reports_linked_by(site, id)
+    :detail(detail) => @reports_with_detail(detail, until)
+    :site(site) => @reports_linked_by(site, until)
   }
 }
 
-fn Board.reports_with_detail(self, detail: Detail, id: Str) -> List<Text> {
+fn Board.reports_with_detail(self, detail: Detail, until: Str?) -> List<Text> {
   claim every report: Text {
-    result.has(report) == (report <= id and @records().has_detail(report, detail))
+    result.has(report) == (is_by(report, until) and @records().has_detail(report, detail))
   }
 
-  @reports.all_with_key(it => it.detail, detail.key()).through(id).keys()
+  holders = @reports.all_with_key(it => it.detail, detail.key())
+  if until is some(last) { holders.through(last).keys() } else { holders.keys() }
 }
 
-fn Board.reports_linked_by(self, site: Site, id: Str) -> List<Text> {
+fn Board.reports_linked_by(self, site: Site, until: Str?) -> List<Text> {
   claim if @has_sound_site_links() {
     every report: Text {
-      result.has(report) == @records().has_tie(report, :site(site), id)
+      result.has(report) == @records().has_tie(report, :site(site), until)
     }
   }
 
-  links = @site_links.all().under(site.key()).keys().filter(link => link.1 <= id)
-  proof if @has_sound_site_links() { links_give_their_reports(self, site, id, links) }
+  var links = @site_links.all().under(site.key()).keys()
+  links.retain(link => has_happened(link.1, until))
+  proof if @has_sound_site_links() { links_give_their_reports(self, site, until, links) }
   links.map(link => link.2)
 }
 

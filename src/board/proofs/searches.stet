@@ -49,83 +49,61 @@ proof fn ties_are_listed(
   claim lists_ties(records, detail, ties)
 }
 
-proof fn all_links_give_their_reports(board: Board, site: Site, links: [SiteLink]) {
+proof fn links_give_their_reports(board: Board, site: Site, until: Text?, links: [SiteLink]) {
   spec records = board.records()
 
   require board.has_sound_site_links()
   require every link in links {
-    board.site_links.row(link) is not none and link.0 == site.key()
+    board.site_links.row(link) is not none and link.0 == site.key() and is_by(link.1, until)
   }
 
   require every link: SiteLink {
-    if board.site_links.row(link) is not none and link.0 == site.key() { links.has(link) }
+    if board.site_links.row(link) is not none and link.0 == site.key() and is_by(link.1, until) {
+      links.has(link)
+    }
   }
 
   claim every report: Text {
-    records.has_tie(report, :site(site), none) == any link in links { link.2 == report }
+    records.has_tie(report, :site(site), until) == any link in links { link.2 == report }
   }
 
-  prove every link in links { records.has_tie(link.2, :site(site), none) }
+  prove every link in links { records.has_tie(link.2, :site(site), until) } by {
+    prove board.site_links.row(link) == site
+    prove records.has_tie(link.2, :site(site), link.1)
+  }
 
   prove every report: Text {
-    every detail: Detail {
-      if records.has_detail(report, detail) and records.ties(detail, :site(site), none) {
-        any link in links { link.2 == report }
-      }
+    if records.has_tie(report, :site(site), until) {
+      any link in links { link.2 == report }
     }
   } by {
-    tie_begins(records, detail, :site(site), none)
+    tie_is_had_at_some_id(records, report, :site(site), until)
     prove lists_sites_of(board.site_links, records, report)
-    prove every id: Text {
-      if records.ties(detail, :site(site), id) {
-        if id < report {
-          records.has_tie(report, :site(site), report)
-        } else {
-          records.has_tie(report, :site(site), id)
-        }
-      }
-    }
-
     prove every since: Text {
-      if board.site_links.row((site.key(), since, report)) == site {
+      if is_by(since, until) and board.site_links.row((site.key(), since, report)) == site {
         links.has((site.key(), since, report))
       }
     }
   }
 }
 
-proof fn links_give_their_reports(board: Board, site: Site, id: Text, links: [SiteLink]) {
-  spec records = board.records()
+proof fn tie_is_had_at_some_id(records: Records, report: Text, tie: Tie, until: Text?) {
+  require records.has_tie(report, tie, until)
+  claim any id: Text { is_by(id, until) and records.has_tie(report, tie, id) }
 
-  require board.has_sound_site_links()
-  require every link in links {
-    board.site_links.row(link) is not none and link.0 == site.key() and link.1 <= id
-  }
-
-  require every link: SiteLink {
-    if board.site_links.row(link) is not none and link.0 == site.key() and link.1 <= id {
-      links.has(link)
-    }
-  }
-
-  claim every report: Text {
-    records.has_tie(report, :site(site), id) == any link in links { link.2 == report }
-  }
-
-  prove every link in links { records.has_tie(link.2, :site(site), id) } by {
-    prove board.site_links.row(link) == site
-    prove records.has_tie(link.2, :site(site), link.1)
-  }
-
-  prove every report: Text {
-    if records.has_tie(report, :site(site), id) {
-      any link in links { link.2 == report }
+  prove every detail: Detail {
+    if records.has_detail(report, detail) and records.ties(detail, tie, until) {
+      any id: Text { is_by(id, until) and records.has_tie(report, tie, id) }
     }
   } by {
-    prove lists_sites_of(board.site_links, records, report)
-    prove every since: Text {
-      if since <= id and board.site_links.row((site.key(), since, report)) == site {
-        links.has((site.key(), since, report))
+    tie_begins(records, detail, tie, until)
+    prove every id: Text {
+      if records.ties(detail, tie, id) {
+        if id < report {
+          records.has_tie(report, tie, report)
+        } else {
+          records.has_tie(report, tie, id)
+        }
       }
     }
   }
