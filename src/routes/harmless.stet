@@ -9,6 +9,7 @@ import /src/defang { defang, Defanged }
 import /src/details { Detail, Kind }
 import /src/state { database }
 import ./paging { Listing, listing, Wanted }
+import ./typed_details { one_detail, TypedDetail }
 
 pub fn add_routes(edit router: http.Router<Text>) {
   router.read("GET /harmless", list)
@@ -32,13 +33,6 @@ fn list(_: Analyst, request: Request, wanted: Wanted) -> Listing<MarkView> {
   database.read(request, state => {
     listing(state.board.marks.all().page(wanted.from, wanted.limit, (id, mark) => view(id, mark)))
   })
-}
-
-pub type Typed = Text where it.size <= 10_000
-pub data TypedDetail is Json { kind: Kind, value: Typed }
-
-pub fn one_detail(take named: Detail?) -> Detail {
-  error.check_field("value", named, "must be one detail of this kind")
 }
 
 fn add(analyst: Analyst, request: Request, new: TypedDetail) -> Response {

@@ -6,7 +6,7 @@ import /src/access
 import /src/board { Asker, Board }
 import /src/details { Detail }
 import /src/state { database }
-import ./harmless { one_detail, TypedDetail }
+import ./typed_details { one_detail, TypedDetail }
 import ./views { detail_view, DetailView, verdict_view, VerdictView }
 
 // It's a POST so that the detail stays out of URLs and logs, but a `read`, so it can't save.
