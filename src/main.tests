@@ -71,7 +71,8 @@ test "the first admin can leave head-office, but can't reset their own password"
 test "a report is shown defanged, with its details, to its reporter and to analysts"
     with scenarios {
   with_server(() => {
-    (ann, bo, ida) = (hire("ann"), hire("bo"), hire("ida", role: "analyst"))
+    (ann, _, _, _, ida) = hire_team()
+    colleague = hire("eve", "elm")
     filed = ann.post("/reports", `{"message":"Pay at https://Evil.com/a","sender":"a@evil.com"}`)
     expect filed.status() == 201 and filed.text_at("branch") == "elm"
     expect filed.text_at("message") == "Pay at https[:]//Evil[.]com/a"
@@ -83,7 +84,7 @@ test "a report is shown defanged, with its details, to its reporter and to analy
 
     path = "/reports/{filed.text_at("id")}"
     expect ann.get(path).body == filed.body and ida.get(path).body == filed.body
-    expect bo.get(path).status() == 404 and bo.get("/reports").int_at("items.size") == 0
+    expect colleague.get(path).status() == 404 and count_of(colleague, "/reports") == 0
   })
 }
 
@@ -111,7 +112,7 @@ test "a message that's blank or over a limit is refused" with scenarios {
 
 test "a sender has at most 1,000 bytes" with scenarios {
   with_server(() => {
-    (ann, _, _, _, _) = hire_team()
+    ann = hire("ann")
     for (size, status) in [(1_000, 201), (1_001, 400)] {
       pasted = json.object().put("message", "Hello").put("sender", "a".repeat(size))
       expect ann.post("/reports", pasted.finish()).status() == status
@@ -121,7 +122,7 @@ test "a sender has at most 1,000 bytes" with scenarios {
 
 test "a page's limit is from 1 to 200" with scenarios {
   with_server(() => {
-    (ann, _, _, _, _) = hire_team()
+    ann = hire("ann")
     for (limit, status) in [(0, 400), (1, 200), (200, 200), (201, 400)] {
       expect ann.get("/reports?limit={limit}").status() == status
     }
@@ -142,17 +143,17 @@ test "advice has at most 10,000 bytes, and isn't blank" with scenarios {
 
 test "reports that share a detail, however it's spelled, join through a chain" with scenarios {
   with_server(() => {
-    (ann, bo, ida) = (hire("ann"), hire("bo", "oak"), hire("ida", role: "analyst"))
+    (ann, bob, _, _, ida) = hire_team()
     call = report(ann, "Call (800) 555-0100")
-    link = report(bo, "Open https://www.evil.com/pay?victim=1")
-    _ = report(bo, "Call 888-555-0199")
-    expect ida.get("/campaigns").int_at("items.size") == 3
+    link = report(bob, "Open https://www.evil.com/pay?victim=1")
+    _ = report(bob, "Call 888-555-0199")
+    expect count_of(ida, "/campaigns") == 3
 
     both = try_report(ann, "Call +18005550100 or open EVIL.com/pay")
     expect both.text_at("campaign.id") == call and both.int_at("campaign.reports") == 3
-    expect bo.get("/reports/{link}").json_at("campaign.branches") == `["elm","oak"]`
+    expect bob.get("/reports/{link}").json_at("campaign.branches") == `["elm","oak"]`
     expect ida.get("/campaigns?status=unreviewed").text_at("items.0.id") == call
-    expect ida.get("/campaigns").int_at("items.size") == 2
+    expect count_of(ida, "/campaigns") == 2
 
     shown = ida.get("/campaigns/{link}")
     expect shown.text_at("campaign.id") == call and shown.int_at("shared_details.size") == 2
@@ -166,12 +167,12 @@ test "reports that share a detail, however it's spelled, join through a chain" w
 test "a verdict reaches everyone in the campaign, including those who report it later"
     with scenarios {
   with_server(() => {
-    (ann, bo, ida) = (hire("ann"), hire("bo", "oak"), hire("ida", role: "analyst"))
+    (ann, bob, _, _, ida) = hire_team()
     (examined, linked, other) =
-      (report(ann, "evil.com"), report(bo, "evil.com"), report(bo, "other.com"))
+      (report(ann, "evil.com"), report(bob, "evil.com"), report(bob, "other.com"))
     _ = judge(ida, examined, "scam")
-    expect findings(bo, [linked, other]) == ["scam", "none"]
-    expect try_report(bo, "evil.com").text_at("verdict.advice") == "About evil[.]com: scam"
+    expect findings(bob, [linked, other]) == ["scam", "none"]
+    expect try_report(bob, "evil.com").text_at("verdict.advice") == "About evil[.]com: scam"
     expect try_judge(ida, "missing", "scam").status() == 404
   })
 }
@@ -181,7 +182,7 @@ const phish = `{"sender":"MyCU","message":"Locked! Go to https://mycu-help.top/f
 
 test "a phish that shares a real notice's sender waits for an analyst" with scenarios {
   with_server(() => {
-    (ann, bob, ida) = (hire("ann"), hire("bob"), hire("ida", role: "analyst"))
+    (ann, bob, _, _, ida) = hire_team()
     good = ann.post("/reports", notice).text_at("id")
     cleared = judge(ida, good, "legitimate")
     filed = bob.post("/reports", phish)
@@ -199,28 +200,28 @@ test "a phish that shares a real notice's sender waits for an analyst" with scen
 
 test "a join doesn't clear an earlier report, but a scam verdict reaches it" with scenarios {
   with_server(() => {
-    (ann, bob, ida) = (hire("ann"), hire("bob"), hire("ida", role: "analyst"))
+    (ann, bob, cat, dan, ida) = hire_team()
     bad = report(bob, "Go to mycu-help.top/fix")
     good = ann.post("/reports", notice).text_at("id")
     cleared = judge(ida, good, "legitimate")
-    reports = [bad, good, report(hire("cat"), "mycu.org or mycu-help.top/fix")]
+    reports = [bad, good, report(cat, "mycu.org or mycu-help.top/fix")]
     expect listed(ida, "unreviewed") == [(bad, 3)]
     expect verdict_ids(ida, reports) == ["none", cleared, "none"]
 
     condemned = judge(ida, bad, "scam", overrules: [cleared])
     expect verdict_ids(ida, reports) == [condemned, condemned, condemned]
-    expect try_report(hire("dan"), "See mycu.org").text_at("verdict.id") == condemned
+    expect try_report(dan, "See mycu.org").text_at("verdict.id") == condemned
   })
 }
 
 test "when legitimate campaigns join, each report keeps its own verdict" with scenarios {
   with_server(() => {
-    (ann, bob, ida) = (hire("ann"), hire("bob"), hire("ida", role: "analyst"))
+    (ann, bob, cat, _, ida) = hire_team()
     site = ann.post("/reports", notice).text_at("id")
     first = judge(ida, site, "legitimate")
     call = report(bob, "Call 800-555-0100")
     second = judge(ida, call, "legitimate")
-    reports = [site, call, report(hire("cat"), "mycu.org or 800-555-0100")]
+    reports = [site, call, report(cat, "mycu.org or 800-555-0100")]
     expect listed(ida, "unreviewed") == [(site, 3)]
     expect verdict_ids(ida, reports) == [first, second, "none"]
     expect standing(ida, site) == [(first, 1), (second, 1)]
@@ -233,7 +234,7 @@ test "when legitimate campaigns join, each report keeps its own verdict" with sc
 
 test "withdrawing a mark doesn't carry a legitimate verdict further" with scenarios {
   with_server(() => {
-    (ann, bob, ida) = (hire("ann"), hire("bob"), hire("ida", role: "analyst"))
+    (ann, bob, _, _, ida) = hire_team()
     mark = mark_harmless(ida, "sender", "MyCU").text_at("id")
     good = ann.post("/reports", notice).text_at("id")
     bad = bob.post("/reports", phish).text_at("id")
@@ -280,7 +281,7 @@ test "a verdict and a mark each name the analyst who made them" with scenarios {
 
 test "opposite verdicts wait for an analyst, and neither spreads meanwhile" with scenarios {
   with_server(() => {
-    (ann, ida) = (hire("ann"), hire("ida", role: "analyst"))
+    (ann, _, _, _, ida) = hire_team()
     (bad, good) = (report(ann, "evil.com"), report(ann, "survey.com"))
     _ = judge(ida, bad, "scam")
     cleared = judge(ida, good, "legitimate")
@@ -292,7 +293,7 @@ test "opposite verdicts wait for an analyst, and neither spreads meanwhile" with
     expect try_judge(ida, bad, "scam").text_at("error") == "opposite_verdict"
     _ = judge(ida, bad, "scam", overrules: [cleared])
     expect findings(ann, reports) == ["scam", "scam", "scam", "scam"]
-    expect ida.get("/campaigns?status=disputed").int_at("items.size") == 0
+    expect count_of(ida, "/campaigns?status=disputed") == 0
   })
 }
 
@@ -310,24 +311,23 @@ test "of two analysts who post opposite verdicts at once, one is refused" with s
 
 test "every branch is warned once a confirmed scam has reached three" with scenarios {
   with_server(() => {
-    (ann, bo, cy) = (hire("ann", "elm"), hire("bo", "oak"), hire("cy", "pine"))
-    (far_away, ida) = (hire("di", "yew"), hire("ida", role: "analyst"))
-    for teller in [ann, bo, cy] { _ = report(teller, "unreviewed.com") }
-    for teller in [ann, bo, cy] { _ = judge(ida, report(teller, "survey.com"), "legitimate") }
+    (ann, bob, cat, dan, ida) = hire_team()
+    for teller in [ann, bob, cat] { _ = report(teller, "unreviewed.com") }
+    for teller in [ann, bob, cat] { _ = judge(ida, report(teller, "survey.com"), "legitimate") }
     _ = judge(ida, report(ann, "Mrs Smith, 212-555-0123, go to evil.com"), "scam")
-    for teller in [ann, bo, bo] { _ = report(teller, "evil.com") }
-    expect far_away.get("/warnings").int_at("items.size") == 0
+    for teller in [ann, bob, bob] { _ = report(teller, "evil.com") }
+    expect count_of(dan, "/warnings") == 0
 
-    _ = report(cy, "evil.com")
-    warned = far_away.get("/warnings")
+    _ = report(cat, "evil.com")
+    warned = dan.get("/warnings")
     expect warned.int_at("items.size") == 1 and not warned.contains("Smith")
     expect warned.json_at("items.0.branches") == `["elm","oak","pine"]`
     expect warned.json_at("items.0.shared_details")
       == `[{"kind":"web","value":"evil[.]com","reports":5}]`
 
     // A dispute neither takes the warning down nor widens it.
-    _ = report(far_away, "evil.com survey.com")
-    disputed = far_away.get("/warnings")
+    _ = report(dan, "evil.com survey.com")
+    disputed = dan.get("/warnings")
     expect disputed.json_at("items.0.is_disputed") == "true"
     expect disputed.json_at("items.0.branches") == `["elm","oak","pine"]`
   })
@@ -382,14 +382,14 @@ fn warnings_in(reply: scenarios.Reply) -> List<(Text, Int)> {
 
 test "a message that one teller pastes twice doesn't put its member in a warning" with scenarios {
   with_server(() => {
-    (ann, bo, ida) = (hire("ann", "elm"), hire("bo", "oak"), hire("ida", "pine", "analyst"))
+    (_, bob, cat, _, ida) = hire_team()
     for _ in 0..2 {
-      _ = report(ann, "From: Mrs Smith\nI'm on 212-555-0123. Is evil.com real?")
+      _ = report(cat, "From: Mrs Smith\nI'm on 212-555-0123. Is evil.com real?")
     }
 
-    id = report(bo, "evil.com")
+    id = report(bob, "evil.com")
     _ = judge(ida, report(ida, "evil.com"), "scam")
-    expect bo.get("/warnings").json_at("items.0.shared_details")
+    expect bob.get("/warnings").json_at("items.0.shared_details")
       == `[{"kind":"web","value":"evil[.]com","reports":4}]`
 
     // An analyst still sees all that links the reports.
@@ -399,21 +399,21 @@ test "a message that one teller pastes twice doesn't put its member in a warning
 
 test "a harmless detail takes back the verdict and the warning that it spread" with scenarios {
   with_server(() => {
-    (ann, bo, ida) = (hire("ann", "elm"), hire("bo", "oak"), hire("ida", "pine", "analyst"))
-    reports = [report(ann, "mycu.org"), report(bo, "evil.com mycu.org"), report(ida, "evil.com")]
+    (_, bob, cat, _, ida) = hire_team()
+    reports = [report(cat, "mycu.org"), report(bob, "evil.com mycu.org"), report(ida, "evil.com")]
     _ = judge(ida, reports[1], "scam")
-    expect ann.get("/warnings").int_at("items.size") == 1
+    expect count_of(cat, "/warnings") == 1
 
     expect mark_harmless(ida, "web", "https://www.MyCU[.]org/").status() == 201
     expect findings(ida, reports) == ["none", "scam", "scam"]
-    expect ann.get("/warnings").int_at("items.size") == 0
-    later = try_report(ann, "mycu.org")
+    expect count_of(cat, "/warnings") == 0
+    later = try_report(cat, "mycu.org")
     expect later.int_at("campaign.reports") == 1
       and later.json_at("details.0.is_harmless") == "true"
 
     expect mark_harmless(ida, "web", "mycu.org").status() == 200
     expect mark_harmless(ida, "phone", "mycu.org").status() == 400
-    expect ida.get("/harmless").int_at("items.size") == 1
+    expect count_of(ida, "/harmless") == 1
   })
 }
 
@@ -427,12 +427,12 @@ test "a split ends a dispute, and withdrawing the mark starts it again" with sce
 
     expect ida.delete("/harmless/{mark}").status() == 204
     expect ida.delete("/harmless/{mark}").status() == 404
-    expect ida.get("/campaigns?status=disputed").int_at("items.size") == 1
+    expect count_of(ida, "/campaigns?status=disputed") == 1
 
     // Even a verdict that was overruled comes back, since only the link let that happen.
     if each(false, true) { _ = judge(ida, reports[0], "scam", overrules: [cleared]) }
     _ = mark_harmless(ida, "sender", "MyCU")
-    expect ida.get("/campaigns?status=disputed").int_at("items.size") == 0
+    expect count_of(ida, "/campaigns?status=disputed") == 0
     expect findings(ida, reports) == ["scam", "legitimate"]
   })
 }
@@ -784,7 +784,7 @@ test "in a dispute, a lookup gives a verdict only to those who have it" with sce
 
 test "a lookup that races a mark never calls a harmless detail a scam" with scenarios {
   with_server(() => {
-    (ann, ida) = (hire("ann"), hire("ida", role: "analyst"))
+    (ann, _, _, _, ida) = hire_team()
     _ = judge(ida, report(ann, "mycu.org"), "scam")
     before = look_up(ann, "web", "mycu.org").body
     replies = simulate(only: [], () => tasks.map_index(3, i => match i {
@@ -912,7 +912,7 @@ test "different videos, forms and shared files are different addresses" with sce
 
 test "a link with a comma is two details in a report, so it can't be looked up" with scenarios {
   with_server(() => {
-    (ann, _, _, _, _) = hire_team()
+    ann = hire("ann")
     link = "https://evil.com/a?x=1,two.com"
     expect details_in(try_report(ann, link)) == ["evil.com/a", "two.com"]
     expect look_up(ann, "web", link).status() == 400
@@ -939,10 +939,9 @@ test "a phone's label for a caller joins nothing" with scenarios {
 
 test "no reply has a reported address in a form that can be clicked" with scenarios {
   with_server(() => {
-    ida = hire("ida", role: "analyst")
+    (ann, bob, cat, _, ida) = hire_team()
     pasted = `{"message":"https://evil.com/a https://evil.com/b","sender":"evil.com"}`
-    var replies =
-      ["elm", "oak", "pine"].map(branch => hire(branch, branch).post("/reports", pasted))
+    var replies = [ann, bob, cat].map(teller => teller.post("/reports", pasted))
     id = report(ida, "https://evil.com/a")
     replies.extend([try_judge(ida, id, "scam"), mark_harmless(ida, "web", "https://evil.com/b")])
     for path in [
@@ -1004,7 +1003,8 @@ const bodies_with_links: List<Text> = [
 test "no route shows a link that it's sent or has stored, even in a refusal" with scenarios {
   set_time_limit(120s)
   with_server(() => {
-    tellers = ["elm", "oak", "pine"].map(branch => hire(branch, branch))
+    (ann, bob, cat, _, _) = hire_team()
+    tellers = [ann, bob, cat]
     ids = tellers.map(teller => teller.post("/reports", bodies_with_links[0]).text_at("id"))
     boss = log_in("boss")
     _ = judge(boss, ids[0], "scam")
@@ -1124,16 +1124,16 @@ test "other reporters can't tell what a detail is, if only one teller has pasted
     with scenarios {
   set_time_limit(120s)
   two_worlds.run(with_server, worlds => {
-    (ann, bo, cy) = (hire("ann", "elm"), hire("bo", "oak"), hire("cy", "pine"))
-    _ = judge(log_in("boss"), report(bo, "evil.com"), "scam")
+    (ann, bob, cat, _, _) = hire_team()
+    _ = judge(log_in("boss"), report(bob, "evil.com"), "scam")
     _ = worlds.secretly_either(
       owner: ann,
-      outsiders: [bo, cy, anonymous()],
+      outsiders: [bob, cat, anonymous()],
       () => paste_twice(ann, "From: Mrs Smith\nevil.com smith.org 212-555-0123 (212) 555-0123"),
       () => paste_twice(ann, "evil.com"),
     )
-    _ = report(cy, "evil.com")
-    expect bo.get("/warnings").int_at("items.0.reports") == 4
+    _ = report(cat, "evil.com")
+    expect bob.get("/warnings").int_at("items.0.reports") == 4
     worlds.also_get(["/warnings?limit=1", "/reports?limit=1"])
   })
 }

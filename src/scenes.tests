@@ -116,7 +116,8 @@ pub fn withdraw_rule(analyst: TestClient, id: Str) {
   expect analyst.delete("/sites/{id}").status() == 204
 }
 
-// Ann, Bob, Cat and Dan, who work at four branches, and an analyst.
+// Ann, Bob, Cat and Dan, who work at four branches, and Ida, an analyst at Ann's. A scene that
+// needs just one employee, or a second analyst, calls `hire`.
 pub fn hire_team() -> (TestClient, TestClient, TestClient, TestClient, TestClient) {
   (
     hire("ann", "elm"),
