@@ -1,252 +1,16 @@
 // These tests run the real server on a simulated network, disk and clock.
-import json
 import tasks
 import server/access_test { Customer }
 import server/request_search
 import server/scenarios { TestClient, anonymous }
 import server/two_worlds
-import ./scenes {
-  add_employee, findings, first_admin, hire, judge, listed, log_in, mark_harmless, report, standing,
-  suggested, try_judge, try_log_in, try_report, verdict_ids, count_of, hire_team, make_rule,
-  try_rule, withdraw_rule, look_up, looked_up, details_in,
+import ./scenes/steps {
+  count_of, findings, first_admin, hire, hire_team, judge, listed, log_in, look_up, looked_up,
+  make_rule, mark_harmless, paste_twice, report, suggested, try_judge, try_log_in, try_report,
+  try_rule, verdict_ids, withdraw_rule,
 }
 
-fn with_server(scene: fn()) { scenarios.run(main, settings: first_admin, scene) }
-
-test "an admin adds employees, and nobody else does" with scenarios {
-  with_server(() => {
-    boss = log_in("boss")
-    added = add_employee(boss, "ida", "elm", "analyst")
-    expect added.text_at("role") == "analyst" and added.text_at("branch") == "elm"
-    expect add_employee(boss, "ida", "oak", "reporter").status() == 409
-    expect add_employee(boss, "bo", "Elm St", "reporter").status() == 400
-    expect add_employee(log_in("ida"), "bo", "elm", "reporter").status() == 403
-  })
-}
-
-test "an admin moves, promotes and shuts out others, but can't shut out themselves" with scenarios {
-  with_server(() => {
-    (boss, ann) = (log_in("boss"), hire("ann"))
-    path = "/employees/{ann.get("/me").text_at("id")}"
-    expect boss.patch(path, `{"branch":"oak","role":"admin"}`).status() == 200
-    expect ann.get("/employees").text_at("items.1.branch") == "oak"
-
-    expect ann.patch(path, `{"disabled":true}`).status() == 403
-    expect ann.patch(path, `{"role":"reporter"}`).status() == 403
-    expect boss.patch(path, `{"disabled":true}`).status() == 200
-    expect ann.get("/me").status() == 401
-    expect boss.patch(path, `{"disabled":false}`).status() == 200
-    expect log_in("ann").get("/me").status() == 200
-    expect boss.patch("/employees/nobody", `{"branch":"oak"}`).status() == 404
-  })
-}
-
-test "a password is changed by its owner, or reset by an admin" with scenarios {
-  with_server(() => {
-    ann = hire("ann")
-    path = "/employees/{ann.get("/me").text_at("id")}/password"
-    change = `{"old_password":"ann password","password":"her own secret"}`
-    expect ann.put("/me/password", change).status() == 200
-    expect try_log_in("ann", "ann password").status() == 401
-    expect try_log_in("ann", "her own secret").status() == 200
-
-    expect log_in("boss").put(path, `{"password":"a fresh start"}`).status() == 204
-    expect try_log_in("ann", "a fresh start").status() == 200
-  })
-}
-
-test "the first admin can leave head-office, but can't reset their own password" with scenarios {
-  with_server(() => {
-    boss = log_in("boss")
-    own = boss.get("/me")
-    expect own.text_at("branch") == "head-office"
-
-    path = "/employees/{own.text_at("id")}"
-    expect boss.put("{path}/password", `{"password":"a fresh start"}`).status() == 403
-    expect try_log_in("boss", "boss password").status() == 200
-    expect boss.patch(path, `{"branch":"oak"}`).status() == 200
-  })
-}
-
-test "a report is shown defanged, with its details, to its reporter and to analysts"
-    with scenarios {
-  with_server(() => {
-    (ann, _, _, _, ida) = hire_team()
-    colleague = hire("eve", "elm")
-    filed = ann.post("/reports", `{"message":"Pay at https://Evil.com/a","sender":"a@evil.com"}`)
-    expect filed.status() == 201 and filed.text_at("branch") == "elm"
-    expect filed.text_at("message") == "Pay at https[:]//Evil[.]com/a"
-    expect filed.text_at("sender") == "a@evil[.]com"
-    expect filed.int_at("details.size") == 2
-    expect filed.json_at("details.0")
-      == `{"kind":"sender","value":"a@evil[.]com","is_harmless":false}`
-    expect filed.json_at("details.1") == `{"kind":"web","value":"evil[.]com/a","is_harmless":false}`
-
-    path = "/reports/{filed.text_at("id")}"
-    expect ann.get(path).body == filed.body and ida.get(path).body == filed.body
-    expect colleague.get(path).status() == 404 and count_of(colleague, "/reports") == 0
-  })
-}
-
-test "my reports come in pages, newest first" with scenarios {
-  with_server(() => {
-    ann = hire("ann")
-    for message in ["one", "two", "three"] { _ = report(ann, message) }
-    first = ann.get("/reports?limit=2")
-    second = ann.get("/reports?limit=2&from={first.text_at("next")}")
-    expect first.text_at("items.0.message") == "three"
-    expect second.text_at("items.0.message") == "one" and second.json_at("next") == "null"
-  })
-}
-
-test "a message that's blank or over a limit is refused" with scenarios {
-  with_server(() => {
-    ann = hire("ann")
-    expect try_report(ann, " \n").status() == 400
-    expect try_report(ann, "a".repeat(100_001)).status() == 400
-    links = List.filled_by(501, i => "evil.com/{i}")
-    expect try_report(ann, links.join(" ")).status() == 422
-    expect try_report(ann, links[1..].join(" ")).status() == 201
-  })
-}
-
-test "a sender has at most 1,000 bytes" with scenarios {
-  with_server(() => {
-    ann = hire("ann")
-    for (size, status) in [(1_000, 201), (1_001, 400)] {
-      pasted = json.object().put("message", "Hello").put("sender", "a".repeat(size))
-      expect ann.post("/reports", pasted.finish()).status() == status
-    }
-  })
-}
-
-test "a page's limit is from 1 to 200" with scenarios {
-  with_server(() => {
-    ann = hire("ann")
-    for (limit, status) in [(0, 400), (1, 200), (200, 200), (201, 400)] {
-      expect ann.get("/reports?limit={limit}").status() == status
-    }
-  })
-}
-
-test "advice has at most 10,000 bytes, and isn't blank" with scenarios {
-  with_server(() => {
-    (ann, _, _, _, ida) = hire_team()
-    path = "/reports/{report(ann, "evil.com")}/verdicts"
-    statuses = ["a".repeat(10_000), "a".repeat(10_001), " "].map(advice => {
-      ida.post(path, json.object().put("finding", "scam").put("advice", advice).finish()).status()
-    })
-
-    expect statuses == [201, 400, 400]
-  })
-}
-
-test "reports that share a detail, however it's spelled, join through a chain" with scenarios {
-  with_server(() => {
-    (ann, bob, _, _, ida) = hire_team()
-    call = report(ann, "Call (800) 555-0100")
-    link = report(bob, "Open https://www.evil.com/pay?victim=1")
-    _ = report(bob, "Call 888-555-0199")
-    expect count_of(ida, "/campaigns") == 3
-
-    both = try_report(ann, "Call +18005550100 or open EVIL.com/pay")
-    expect both.text_at("campaign.id") == call and both.int_at("campaign.reports") == 3
-    expect bob.get("/reports/{link}").json_at("campaign.branches") == `["elm","oak"]`
-    expect ida.get("/campaigns?status=unreviewed").text_at("items.0.id") == call
-    expect count_of(ida, "/campaigns") == 2
-
-    shown = ida.get("/campaigns/{link}")
-    expect shown.text_at("campaign.id") == call and shown.int_at("shared_details.size") == 2
-    first = ida.get("/campaigns/{call}/reports?limit=2")
-    second = ida.get("/campaigns/{call}/reports?limit=2&from={first.text_at("next")}")
-    expect first.text_at("items.1.id") == link
-    expect second.text_at("items.0.id") == both.text_at("id") and second.json_at("next") == "null"
-  })
-}
-
-test "a verdict reaches everyone in the campaign, including those who report it later"
-    with scenarios {
-  with_server(() => {
-    (ann, bob, _, _, ida) = hire_team()
-    (examined, linked, other) =
-      (report(ann, "evil.com"), report(bob, "evil.com"), report(bob, "other.com"))
-    _ = judge(ida, examined, "scam")
-    expect findings(bob, [linked, other]) == ["scam", "none"]
-    expect try_report(bob, "evil.com").text_at("verdict.advice") == "About evil[.]com: scam"
-    expect try_judge(ida, "missing", "scam").status() == 404
-  })
-}
-
-const notice = `{"sender":"MyCU","message":"Your statement is ready at https://mycu.org"}`
-const phish = `{"sender":"MyCU","message":"Locked! Go to https://mycu-help.top/fix"}`
-
-test "a phish that shares a real notice's sender waits for an analyst" with scenarios {
-  with_server(() => {
-    (ann, bob, _, _, ida) = hire_team()
-    good = ann.post("/reports", notice).text_at("id")
-    cleared = judge(ida, good, "legitimate")
-    filed = bob.post("/reports", phish)
-    bad = filed.text_at("id")
-    expect filed.json_at("verdict") == "null" and verdict_ids(ann, [good]) == [cleared]
-    expect listed(ida, "unreviewed") == [(good, 2)] and listed(ida, "legitimate").is_empty()
-    expect standing(ida, bad) == [(cleared, 1)]
-    expect try_judge(ida, bad, "scam").status() == 409
-
-    _ = mark_harmless(ida, "sender", "MyCU")
-    expect listed(ida, "legitimate") == [(good, 1)] and standing(ida, good) == [(cleared, 1)]
-    expect listed(ida, "unreviewed") == [(bad, 1)] and standing(ida, bad).is_empty()
-  })
-}
-
-test "a join doesn't clear an earlier report, but a scam verdict reaches it" with scenarios {
-  with_server(() => {
-    (ann, bob, cat, dan, ida) = hire_team()
-    bad = report(bob, "Go to mycu-help.top/fix")
-    good = ann.post("/reports", notice).text_at("id")
-    cleared = judge(ida, good, "legitimate")
-    reports = [bad, good, report(cat, "mycu.org or mycu-help.top/fix")]
-    expect listed(ida, "unreviewed") == [(bad, 3)]
-    expect verdict_ids(ida, reports) == ["none", cleared, "none"]
-
-    condemned = judge(ida, bad, "scam", overrules: [cleared])
-    expect verdict_ids(ida, reports) == [condemned, condemned, condemned]
-    expect try_report(dan, "See mycu.org").text_at("verdict.id") == condemned
-  })
-}
-
-test "when legitimate campaigns join, each report keeps its own verdict" with scenarios {
-  with_server(() => {
-    (ann, bob, cat, _, ida) = hire_team()
-    site = ann.post("/reports", notice).text_at("id")
-    first = judge(ida, site, "legitimate")
-    call = report(bob, "Call 800-555-0100")
-    second = judge(ida, call, "legitimate")
-    reports = [site, call, report(cat, "mycu.org or 800-555-0100")]
-    expect listed(ida, "unreviewed") == [(site, 3)]
-    expect verdict_ids(ida, reports) == [first, second, "none"]
-    expect standing(ida, site) == [(first, 1), (second, 1)]
-
-    third = judge(ida, reports[2], "legitimate")
-    expect verdict_ids(ida, reports) == [third, third, third]
-    expect listed(ida, "legitimate") == [(site, 3)]
-  })
-}
-
-test "withdrawing a mark doesn't carry a legitimate verdict further" with scenarios {
-  with_server(() => {
-    (ann, bob, _, _, ida) = hire_team()
-    mark = mark_harmless(ida, "sender", "MyCU").text_at("id")
-    good = ann.post("/reports", notice).text_at("id")
-    bad = bob.post("/reports", phish).text_at("id")
-    cleared = judge(ida, good, "legitimate")
-    status = each("unreviewed", "disputed")
-    had = if status == "disputed" { judge(ida, bad, "scam") } else { "none" }
-
-    expect ida.delete("/harmless/{mark}").status() == 204
-    expect listed(ida, status) == [(good, 2)]
-    expect verdict_ids(ida, [good, bad]) == [cleared, had]
-  })
-}
+pub fn with_server(scene: fn()) { scenarios.run(main, settings: first_admin, scene) }
 
 // The data folder of a build in which legitimate verdicts spread. The notice was called legitimate,
 // and then the phish was filed and got that verdict.
@@ -267,36 +31,6 @@ test "a saved report that inherited a legitimate verdict returns to the queue" w
   })
 }
 
-test "a verdict and a mark each name the analyst who made them" with scenarios {
-  with_server(() => {
-    (ida, joe) = (hire("ida", role: "analyst"), hire("joe", role: "analyst"))
-    id = report(joe, "evil.com mycu.org")
-    _ = judge(ida, id, "scam")
-    _ = mark_harmless(ida, "web", "mycu.org")
-    author = ida.get("/me").text_at("id")
-    expect joe.get("/campaigns/{id}").text_at("standing.0.analyst") == author
-    expect joe.get("/harmless").text_at("items.0.analyst") == author
-  })
-}
-
-test "opposite verdicts wait for an analyst, and neither spreads meanwhile" with scenarios {
-  with_server(() => {
-    (ann, _, _, _, ida) = hire_team()
-    (bad, good) = (report(ann, "evil.com"), report(ann, "survey.com"))
-    _ = judge(ida, bad, "scam")
-    cleared = judge(ida, good, "legitimate")
-    reports = [bad, good, report(ann, "evil.com survey.com"), report(ann, "survey.com")]
-    expect findings(ann, reports) == ["scam", "legitimate", "none", "none"]
-    expect ida.get("/campaigns?status=disputed").text_at("items.0.id") == bad
-    expect ida.get("/campaigns/{bad}").text_at("standing.1.verdict.id") == cleared
-
-    expect try_judge(ida, bad, "scam").text_at("error") == "opposite_verdict"
-    _ = judge(ida, bad, "scam", overrules: [cleared])
-    expect findings(ann, reports) == ["scam", "scam", "scam", "scam"]
-    expect count_of(ida, "/campaigns?status=disputed") == 0
-  })
-}
-
 test "of two analysts who post opposite verdicts at once, one is refused" with scenarios {
   with_server(() => {
     analysts = [hire("ida", role: "analyst"), hire("joe", role: "analyst")]
@@ -306,77 +40,6 @@ test "of two analysts who post opposite verdicts at once, one is refused" with s
       () => tasks.map_index(2, i => try_judge(analysts[i], id, opposites[i]).status()),
     )
     expect statuses.sorted() == [201, 409]
-  })
-}
-
-test "every branch is warned once a confirmed scam has reached three" with scenarios {
-  with_server(() => {
-    (ann, bob, cat, dan, ida) = hire_team()
-    for teller in [ann, bob, cat] { _ = report(teller, "unreviewed.com") }
-    for teller in [ann, bob, cat] { _ = judge(ida, report(teller, "survey.com"), "legitimate") }
-    _ = judge(ida, report(ann, "Mrs Smith, 212-555-0123, go to evil.com"), "scam")
-    for teller in [ann, bob, bob] { _ = report(teller, "evil.com") }
-    expect count_of(dan, "/warnings") == 0
-
-    _ = report(cat, "evil.com")
-    warned = dan.get("/warnings")
-    expect warned.int_at("items.size") == 1 and not warned.contains("Smith")
-    expect warned.json_at("items.0.branches") == `["elm","oak","pine"]`
-    expect warned.json_at("items.0.shared_details")
-      == `[{"kind":"web","value":"evil[.]com","reports":5}]`
-
-    // A dispute neither takes the warning down nor widens it.
-    _ = report(dan, "evil.com survey.com")
-    disputed = dan.get("/warnings")
-    expect disputed.json_at("items.0.is_disputed") == "true"
-    expect disputed.json_at("items.0.branches") == `["elm","oak","pine"]`
-  })
-}
-
-test "a report counts for the branch where its reporter worked when they filed it" with scenarios {
-  with_server(() => {
-    (ann, _, _, dan, ida) = hire_team()
-    path = "/employees/{ann.get("/me").text_at("id")}"
-    var last = try_report(ann, "evil.com/a")
-    for branch in ["oak", "pine"] {
-      scenarios.wait(1m)
-      expect log_in("boss").patch(path, json.object().put("branch", branch).finish()).status()
-        == 200
-      last = try_report(ann, "evil.com/a")
-    }
-
-    _ = judge(ida, last.text_at("id"), "scam")
-    warned = dan.get("/warnings")
-    expect warned.int_at("items.size") == 1 and warned.int_at("items.0.reports") == 3
-    expect warned.json_at("items.0.branches") == `["elm","oak","pine"]`
-    expect warned.json_at("items.0.shared_details") == "[]"
-    expect warned.text_at("items.0.last_reported_at") == last.text_at("reported_at")
-  })
-}
-
-test "the scam that was reported last comes first, and a dispute's warnings share a page"
-    with scenarios {
-  with_server(() => {
-    (ann, bob, cat, dan, ida) = hire_team()
-    first = judge(ida, [ann, bob, cat].map(teller => report(teller, "one.com"))[0], "scam")
-    second = judge(ida, [ann, bob, cat].map(teller => report(teller, "two.com"))[0], "scam")
-    expect warnings_in(dan.get("/warnings")) == [(second, 3), (first, 3)]
-
-    _ = report(dan, "one.com")
-    expect warnings_in(dan.get("/warnings")) == [(first, 4), (second, 3)]
-
-    _ = judge(ida, report(dan, "mycu.org"), "legitimate")
-    _ = report(dan, "one.com two.com mycu.org")
-    page = dan.get("/warnings?limit=1")
-    expect warnings_in(page) == [(first, 4), (second, 3)] and page.json_at("next") == "null"
-    for i in 0..2 { expect page.json_at("items.{i}.is_disputed") == "true" }
-  })
-}
-
-// Each warning's verdict, and how many reports have it.
-fn warnings_in(reply: scenarios.Reply) -> List<(Text, Int)> {
-  List.filled_by(reply.int_at("items.size"), i => {
-    (reply.text_at("items.{i}.verdict.id"), reply.int_at("items.{i}.reports"))
   })
 }
 
@@ -394,62 +57,6 @@ test "a message that one teller pastes twice doesn't put its member in a warning
 
     // An analyst still sees all that links the reports.
     expect ida.get("/campaigns/{id}").int_at("shared_details.size") == 3
-  })
-}
-
-test "a harmless detail takes back the verdict and the warning that it spread" with scenarios {
-  with_server(() => {
-    (_, bob, cat, _, ida) = hire_team()
-    reports = [report(cat, "mycu.org"), report(bob, "evil.com mycu.org"), report(ida, "evil.com")]
-    _ = judge(ida, reports[1], "scam")
-    expect count_of(cat, "/warnings") == 1
-
-    expect mark_harmless(ida, "web", "https://www.MyCU[.]org/").status() == 201
-    expect findings(ida, reports) == ["none", "scam", "scam"]
-    expect count_of(cat, "/warnings") == 0
-    later = try_report(cat, "mycu.org")
-    expect later.int_at("campaign.reports") == 1
-      and later.json_at("details.0.is_harmless") == "true"
-
-    expect mark_harmless(ida, "web", "mycu.org").status() == 200
-    expect mark_harmless(ida, "phone", "mycu.org").status() == 400
-    expect count_of(ida, "/harmless") == 1
-  })
-}
-
-test "a split ends a dispute, and withdrawing the mark starts it again" with scenarios {
-  with_server(() => {
-    ida = hire("ida", role: "analyst")
-    mark = mark_harmless(ida, "sender", "MyCU").text_at("id")
-    reports = [report(ida, "From: MyCU\nevil.com"), report(ida, "From: MyCU\nsurvey.com")]
-    _ = judge(ida, reports[0], "scam")
-    cleared = judge(ida, reports[1], "legitimate")
-
-    expect ida.delete("/harmless/{mark}").status() == 204
-    expect ida.delete("/harmless/{mark}").status() == 404
-    expect count_of(ida, "/campaigns?status=disputed") == 1
-
-    // Even a verdict that was overruled comes back, since only the link let that happen.
-    if each(false, true) { _ = judge(ida, reports[0], "scam", overrules: [cleared]) }
-    _ = mark_harmless(ida, "sender", "MyCU")
-    expect count_of(ida, "/campaigns?status=disputed") == 0
-    expect findings(ida, reports) == ["scam", "legitimate"]
-  })
-}
-
-test "withdrawing a mark doesn't bring back an overruling" with scenarios {
-  with_server(() => {
-    (ann, bob, cat, dan, ida) = hire_team()
-    reports = [ann, bob, cat].map(teller => report(teller, "sale.com"))
-    cleared = judge(ida, reports[0], "legitimate")
-    condemned = judge(ida, reports[1], "scam", overrules: [cleared])
-    expect count_of(dan, "/warnings") == 1
-
-    mark = mark_harmless(ida, "web", "sale.com").text_at("id")
-    expect ida.delete("/harmless/{mark}").status() == 204
-    expect count_of(ida, "/campaigns") == 1 and listed(ida, "disputed") == [(reports[0], 3)]
-    expect count_of(dan, "/warnings") == 0
-    expect verdict_ids(ida, reports) == [cleared, condemned, "none"]
   })
 }
 
@@ -840,103 +447,6 @@ test "a lookup doesn't tell other reporters what just one teller has pasted" wit
   })
 }
 
-const links_with_decoys: List<Text> = [
-  "https://mycu.org\u{2215}login@evil.com/a",
-  "https://mycu.org\u{ff0f}login@evil.com/a",
-  "https://mycu.org\u{ff1f}x@evil.com/a",
-  "https://mycu.org|x@evil.com/a",
-  "https://www.google.com/url?q=https://evil.com/a#&url=https://mycu.org",
-]
-
-test "a scam's link gets its verdict, even with a harmless site as a decoy" with scenarios {
-  with_server(() => {
-    (ann, bob, cat, dan, ida) = hire_team()
-    _ = make_rule(ida, "mycu.org", "harmless")
-    _ = report(ann, "evil.com/a")
-    scam = judge(ida, report(bob, "evil.com/a"), "scam")
-    for at, link in links_with_decoys {
-      filed = try_report(cat, link)
-      expect details_in(filed) == ["evil.com/a"] and filed.text_at("verdict.id") == scam
-      expect filed.json_at("details.0.is_harmless") == "false"
-      expect looked_up(dan, "web", link) == (3 + at, scam) and count_of(dan, "/warnings") == 1
-    }
-  })
-}
-
-test "links that Proofpoint or Facebook rewrote count as their targets" with scenarios {
-  with_server(() => {
-    (ann, bob, cat, dan, ida) = hire_team()
-    proofpoint = "https://urldefense.proofpoint.com/v2/url"
-    links: List<Text> = [
-      "{proofpoint}?u=https-3A__my-2Devil.com_a&d=DwMFaQ",
-      "https://urldefense.com/v3/__https://my-evil.com/a__;!!abc$",
-      "https://l.facebook.com/l.php?u=https%3A%2F%2Fmy-evil.com%2Fa&h=AT0",
-    ]
-
-    filed = [try_report(ann, links[0]), try_report(bob, links[1]), try_report(cat, links[2])]
-    for reply in filed { expect details_in(reply) == ["my-evil.com/a"] }
-    scam = judge(ida, filed[0].text_at("id"), "scam")
-    expect count_of(dan, "/warnings") == 1
-    for link in links { expect looked_up(dan, "web", link) == (3, scam) }
-
-    innocent = "{proofpoint}?u=https-3A__irs.gov&d=DwMFaQ"
-    expect look_up(dan, "web", innocent).text_at("detail.value") == "irs[.]gov"
-    expect looked_up(dan, "web", innocent) == (0, "none")
-    expect details_in(try_report(dan, "{proofpoint}?d=DwMFaQ")).is_empty()
-  })
-}
-
-test "different videos, forms and shared files are different addresses" with scenarios {
-  with_server(() => {
-    (ann, bob, cat, dan, ida) = hire_team()
-    first = try_report(ann, "https://www.youtube.com/watch?v=AbC&t=5")
-    second = try_report(bob, "youtube.com/watch?feature=share&v=AbC#x")
-    for reply in [first, second] { expect details_in(reply) == ["youtube.com/watch?v=AbC"] }
-    scam = judge(ida, first.text_at("id"), "scam")
-    other = try_report(cat, "youtube.com/watch?v=abc")
-    expect other.int_at("campaign.reports") == 1 and other.json_at("verdict") == "null"
-
-    shown = first.text_at("details.0.value")
-    expect looked_up(dan, "web", shown) == (2, scam)
-    _ = make_rule(ida, "youtube.com", "harmless")
-    expect look_up(dan, "web", shown).json_at("detail.is_harmless") == "true"
-
-    for page in ["forms.office.com/Pages/ResponsePage.aspx", "drive.google.com/open"] {
-      _ = report(ann, "{page}?id=A1")
-      expect try_report(bob, "{page}?id=B2").int_at("campaign.reports") == 1
-    }
-
-    expect details_in(try_report(ann, "evil.com/watch?v=1&id=2")) == ["evil.com/watch"]
-  })
-}
-
-test "a link with a comma is two details in a report, so it can't be looked up" with scenarios {
-  with_server(() => {
-    ann = hire("ann")
-    link = "https://evil.com/a?x=1,two.com"
-    expect details_in(try_report(ann, link)) == ["evil.com/a", "two.com"]
-    expect look_up(ann, "web", link).status() == 400
-  })
-}
-
-test "a phone's label for a caller joins nothing" with scenarios {
-  with_server(() => {
-    (ann, bob, cat, dan, ida) = hire_team()
-    filed = [
-      ann.post("/reports", `{"message":"Hello","sender":"Scam Likely"}`),
-      bob.post("/reports", `{"message":"Hello","sender":"SCAM LIKELY"}`),
-      cat.post("/reports", `{"message":"Hello","sender":"Scam Likely (800) 555-0100"}`),
-    ]
-
-    expect filed.map(details_in) == [[], [], ["+18005550100"]]
-    ids = filed.map(reply => reply.text_at("id"))
-    _ = judge(ida, ids[0], "scam")
-    expect findings(ida, ids) == ["scam", "none", "none"]
-    expect count_of(ida, "/campaigns") == 3 and count_of(dan, "/warnings") == 0
-    expect look_up(dan, "sender", "Spam Risk").status() == 400
-  })
-}
-
 test "no reply has a reported address in a form that can be clicked" with scenarios {
   with_server(() => {
     (ann, bob, cat, _, ida) = hire_team()
@@ -1136,11 +646,6 @@ test "other reporters can't tell what a detail is, if only one teller has pasted
     expect bob.get("/warnings").int_at("items.0.reports") == 4
     worlds.also_get(["/warnings?limit=1", "/reports?limit=1"])
   })
-}
-
-fn paste_twice(reporter: TestClient, message: Str) -> scenarios.Reply {
-  _ = report(reporter, message)
-  try_report(reporter, message)
 }
 
 // The searches below treat each reporter as a customer, whose data other reporters mustn't reach.

@@ -1,4 +1,4 @@
-// Steps that the tests of the running server share.
+// Steps that the scenes share. A scene runs the real server on a simulated network, disk and clock.
 import json
 import server/scenarios { Reply, TestClient, anonymous, as_user }
 
@@ -30,6 +30,11 @@ pub fn try_report(reporter: TestClient, message: Str) -> Reply {
 // Returns the new report's id.
 pub fn report(reporter: TestClient, message: Str) -> Text {
   try_report(reporter, message).text_at("id")
+}
+
+pub fn paste_twice(reporter: TestClient, message: Str) -> scenarios.Reply {
+  _ = report(reporter, message)
+  try_report(reporter, message)
 }
 
 // The values of the details in a report's reply, without their defanging.
