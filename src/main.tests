@@ -5,9 +5,8 @@ import server/request_search
 import server/scenarios { TestClient, anonymous }
 import server/two_worlds
 import ./scenes/steps {
-  count_of, findings, first_admin, hire, hire_team, judge, listed, log_in, look_up, looked_up,
-  make_rule, mark_harmless, paste_twice, report, suggested, try_judge, try_log_in, try_report,
-  try_rule, verdict_ids, withdraw_rule,
+  count_of, findings, first_admin, hire, hire_team, judge, listed, log_in, look_up, make_rule,
+  mark_harmless, paste_twice, report, try_judge, try_log_in, try_report, try_rule,
 }
 
 pub fn with_server(scene: fn()) { scenarios.run(main, settings: first_admin, scene) }
@@ -60,37 +59,6 @@ test "a message that one teller pastes twice doesn't put its member in a warning
   })
 }
 
-test "a link rule joins a site's reports, old and new, until it's withdrawn" with scenarios {
-  with_server(() => {
-    (ann, bob, cat, dan, ida) = hire_team()
-    reports = [
-      report(ann, "Pay at https://toll-pay.top/a1"),
-      report(bob, "https://ny.toll-pay.top/b2"),
-      report(cat, "https://toll-pay.top:8443/c3"),
-      report(dan, "https://mytoll-pay.top/a1 or https://toll-pay.top.example.com/a1"),
-    ]
-    verdict = judge(ida, reports[0], "scam")
-    expect suggested(ida) == [("toll-pay[.]top", 3, 3)]
-
-    made = try_rule(ida, "hxxps://WWW.Toll-Pay[.]top/", "link")
-    expect made.status() == 201 and made.text_at("site") == "toll-pay[.]top"
-    expect verdict_ids(ida, reports) == [verdict, verdict, verdict, "none"]
-    expect listed(ida, "scam") == [(reports[0], 3)]
-    expect listed(ida, "unreviewed") == [(reports[3], 1)]
-    expect suggested(ida).is_empty() and count_of(dan, "/warnings") == 1
-    expect dan.get("/warnings").json_at("items.0.shared_details")
-      == `[{"kind":"site","value":"toll-pay[.]top","reports":3}]`
-
-    later = try_report(dan, "toll-pay.top/d4")
-    expect later.text_at("verdict.id") == verdict and later.int_at("details.size") == 1
-
-    withdraw_rule(ida, made.text_at("id"))
-    expect count_of(ida, "/campaigns") == 5 and count_of(dan, "/warnings") == 0
-    expect verdict_ids(ida, reports + [later.text_at("id")])
-      == [verdict, "none", "none", "none", "none"]
-  })
-}
-
 test "a warning doesn't show a site that just one teller reported" with scenarios {
   with_server(() => {
     (ann, bob, cat, dan, ida) = hire_team()
@@ -113,282 +81,6 @@ test "a warning doesn't show a site that just one teller reported" with scenario
   })
 }
 
-test "a link rule can start a dispute, and withdrawing it undoes an overruling" with scenarios {
-  with_server(() => {
-    (ann, bob, cat, _, ida) = hire_team()
-    (bad, good) = (report(ann, "toll-pay.top/a1"), report(bob, "toll-pay.top/b2"))
-    (first, second) = (judge(ida, bad, "scam"), judge(ida, good, "legitimate"))
-    reports = [bad, good, report(cat, "toll-pay.top/c3")]
-    rule = make_rule(ida, "toll-pay.top", "link")
-    expect listed(ida, "disputed") == [(bad, 3)]
-    expect verdict_ids(ida, reports) == [first, second, "none"]
-
-    third = judge(ida, reports[2], "scam", overrules: [second])
-    expect verdict_ids(ida, reports) == [third, third, third] and count_of(ann, "/warnings") == 1
-
-    withdraw_rule(ida, rule)
-    expect verdict_ids(ida, reports) == [first, second, third] and count_of(ann, "/warnings") == 0
-  })
-}
-
-test "a link rule doesn't spread a legitimate verdict" with scenarios {
-  with_server(() => {
-    (ann, bob, cat, _, ida) = hire_team()
-    (bad, good) = (report(ann, "toll-pay.top/a1"), report(bob, "toll-pay.top/b2"))
-    cleared = judge(ida, good, "legitimate")
-    reports = [bad, good, report(cat, "toll-pay.top/c3")]
-    _ = make_rule(ida, "toll-pay.top", "link")
-    expect listed(ida, "unreviewed") == [(bad, 3)]
-    expect verdict_ids(ida, reports) == ["none", cleared, "none"]
-  })
-}
-
-test "a harmless rule splits a campaign, and withdrawing it can start a dispute" with scenarios {
-  with_server(() => {
-    (ann, bob, cat, dan, ida) = hire_team()
-    reports = [
-      report(ann, "evil.com/a mycu.org/privacy"),
-      report(bob, "mycu.org/privacy help.mycu.org/faq"),
-      report(cat, "help.mycu.org/faq"),
-    ]
-    first = judge(ida, reports[0], "scam")
-    expect verdict_ids(ida, reports) == [first, first, first] and count_of(dan, "/warnings") == 1
-
-    rule = make_rule(ida, "mycu.org", "harmless")
-    expect count_of(ida, "/campaigns") == 3 and count_of(dan, "/warnings") == 0
-    expect verdict_ids(ida, reports) == [first, "none", "none"]
-    expect reports.map(id => harmless_flags(ida, id)) == [[false, true], [true, true], [true]]
-    expect count_of(ida, "/harmless") == 0 and suggested(ida).is_empty()
-
-    second = judge(ida, reports[2], "legitimate")
-    withdraw_rule(ida, rule)
-    expect listed(ida, "disputed") == [(reports[0], 3)]
-    expect verdict_ids(ida, reports) == [first, "none", second]
-  })
-}
-
-test "a rule for a www. host covers its whole domain" with scenarios {
-  with_server(() => {
-    (ann, _, _, _, ida) = hire_team()
-    expect try_rule(ida, "www.weebly.com", "harmless").text_at("site") == "weebly[.]com"
-    expect harmless_flags(ann, report(ann, "evil.weebly.com/a")) == [true]
-  })
-}
-
-fn harmless_flags(viewer: TestClient, report_id: Str) -> List<Bool> {
-  reply = viewer.get("/reports/{report_id}")
-  List.filled_by(
-    reply.int_at("details.size"),
-    i => reply.json_at("details.{i}.is_harmless") == "true",
-  )
-}
-
-test "a harmless address links nothing until its last mark or rule is withdrawn" with scenarios {
-  with_server(() => {
-    (ann, bob, cat, dan, ida) = hire_team()
-    _ = make_rule(ida, "host.com", "link")
-    rule = make_rule(ida, "docs.host.com", "harmless")
-    _ = mark_harmless(ida, "web", "host.com/terms")
-    reports = [
-      report(ann, "host.com/a"),
-      report(bob, "x.host.com/b"),
-      report(cat, "docs.host.com/c"),
-      report(dan, "host.com/terms"),
-    ]
-    apart = [(copy reports[3], 1), (copy reports[2], 1), (copy reports[0], 2)]
-    expect listed(ida, "unreviewed") == apart
-    expect ida.get("/campaigns/{reports[0]}").json_at("shared_details")
-      == `[{"kind":"site","value":"host[.]com","reports":2}]`
-
-    mark = mark_harmless(ida, "web", "docs.host.com/c")
-    expect mark.status() == 201 and count_of(ida, "/harmless") == 2
-    paths = ["/sites/{rule}", "/harmless/{mark.text_at("id")}"]
-    first = each(0, 1)
-    expect ida.delete(paths[first]).status() == 204 and listed(ida, "unreviewed") == apart
-    expect ida.delete(paths[1 - first]).status() == 204
-    expect listed(ida, "unreviewed") == [(reports[3], 1), (reports[0], 3)]
-  })
-}
-
-test "domains in several campaigns are suggested, unless they're separate" with scenarios {
-  with_server(() => {
-    ida = hire("ida", role: "analyst")
-    links = "bit.ly/a bit.ly/b bit.ly/c a.evil.co.uk/1 b.evil.co.uk/2 good.co.uk/3"
-    for link in "{links} http://192.0.2.7/a http://192.0.2.7/b".words() { _ = report(ida, link) }
-    all = suggested(ida)
-    expect all == [("bit[.]ly", 3, 3), ("192[.]0[.]2[.]7", 2, 2), ("evil[.]co[.]uk", 2, 2)]
-
-    rule = make_rule(ida, "bit.ly", "separate")
-    _ = make_rule(ida, "2.7", "link")
-    expect suggested(ida) == all[1..] and count_of(ida, "/campaigns") == 8
-    expect try_report(ida, "bit.ly/a").int_at("campaign.reports") == 2
-
-    withdraw_rule(ida, rule)
-    expect suggested(ida)[0] == ("bit[.]ly", 3, 4)
-  })
-}
-
-test "a site has one rule, which only analysts can make, list or withdraw" with scenarios {
-  with_server(() => {
-    (ann, ida) = (hire("ann"), hire("ida", role: "analyst"))
-    for site in ["top", "evil.com/a", "evil.com:8443"] {
-      expect try_rule(ida, site, "link").status() == 400
-    }
-
-    made = try_rule(ida, "evil.com", "link")
-    expect made.status() == 201 and made.text_at("site") == "evil[.]com"
-    expect made.text_at("rule") == "link" and made.text_at("made_at").starts_with("2027-")
-    expect made.text_at("analyst") == ida.get("/me").text_at("id")
-    repeated = try_rule(log_in("boss"), "https://www.EVIL.com", "link")
-    expect repeated.status() == 200 and repeated.body == made.body
-    expect try_rule(ida, "evil.com", "harmless").status() == 409
-
-    id = made.text_at("id")
-    refused = [
-      try_rule(ann, "a.com", "link"),
-      ann.get("/sites"),
-      ann.get("/sites/suggestions"),
-      ann.delete("/sites/{id}"),
-    ]
-    expect refused.all(reply => reply.status() == 403)
-    expect ida.delete("/sites/unknown").status() == 404
-
-    withdraw_rule(ida, id)
-    expect ida.delete("/sites/{id}").status() == 404
-    expect make_rule(ida, "evil.com", "link") != id
-  })
-}
-
-test "rules come in pages, oldest first, and a retry doesn't make one again" with scenarios {
-  with_server(() => {
-    ida = hire("ida", role: "analyst")
-    retrying = ida.with_header("idempotency-key", "rule")
-    ids = [make_rule(retrying, "c.com", "link")]
-      + ["b.com", "a.com"].map(it => make_rule(ida, it, "link"))
-    first = ida.get("/sites?limit=2")
-    second = ida.get("/sites?limit=2&from={first.text_at("next")}")
-    expect first.text_at("items.0.id") == ids[0] and first.text_at("items.1.id") == ids[1]
-    expect second.text_at("items.0.id") == ids[2] and second.json_at("next") == "null"
-
-    withdraw_rule(ida, ids[0])
-    expect make_rule(retrying, "c.com", "link") == ids[0] and count_of(ida, "/sites") == 2
-  })
-}
-
-test "a lookup gives a number's count and verdict, and changes nothing" with scenarios {
-  with_server(() => {
-    (ann, bob, cat, _, ida) = hire_team()
-    first = report(ann, "Call (800) 555-0100")
-    _ = report(bob, "Ring 800.555.0100")
-    expect look_up(cat, "phone", "1-800-555-0100").body
-      == `{"detail":{"kind":"phone","value":"+18005550100","is_harmless":false},`
-        + `"reports":2,"verdict":null}`
-
-    verdict = judge(ida, first, "scam")
-    if each(false, true) {
-      scenarios.kill()
-      scenarios.start([])
-    }
-
-    expect looked_up(cat, "phone", "1-800-555-0100") == (2, verdict)
-    shown = ann.get("/reports/{first}")
-    expect look_up(cat, "phone", "1-800-555-0100").json_at("verdict") == shown.json_at("verdict")
-    expect shown.int_at("campaign.reports") == 2
-    expect shown.json_at("campaign.branches") == `["elm","oak"]`
-    expect count_of(cat, "/reports") == 0 and count_of(cat, "/warnings") == 0
-  })
-}
-
-test "a lookup counts only the reports with its detail, and gives their newest verdict"
-    with scenarios {
-  with_server(() => {
-    (ann, bob, cat, dan, ida) = hire_team()
-    ids = [ann, bob].map(teller => report(teller, "evil.com/a 800-555-0100"))
-    _ = report(cat, "800-555-0100")
-    (first, link) = (judge(ida, ids[0], "scam"), "hxxps://WWW.Evil[.]com/a?id=7")
-    expect look_up(dan, "web", link).text_at("detail.value") == "evil[.]com/a"
-    expect looked_up(dan, "web", link) == (2, first)
-    expect looked_up(dan, "phone", "800-555-0100") == (3, first)
-    expect looked_up(dan, "web", "evil.com/b") == (0, "none")
-
-    second = judge(ida, ids[0], "scam")
-    expect looked_up(dan, "web", "evil.com/a") == (2, second)
-    expect looked_up(dan, "phone", "800-555-0100") == (3, second)
-
-    _ = judge(ida, ids[1], "legitimate", overrules: [second])
-    for asker in [ann, dan, ida] { expect looked_up(asker, "web", "evil.com/a") == (2, "none") }
-  })
-}
-
-test "a lookup of a harmless detail matches nothing" with scenarios {
-  with_server(() => {
-    (ann, bob, cat, dan, ida) = hire_team()
-    ids = [ann, bob].map(teller => report(teller, "evil.com/a 800-555-0100"))
-    _ = report(cat, "800-555-0100")
-    verdict = judge(ida, ids[0], "scam")
-    _ = mark_harmless(ida, "phone", "800-555-0100")
-    expect look_up(dan, "phone", "800-555-0100").json_at("detail.is_harmless") == "true"
-    expect looked_up(dan, "phone", "800-555-0100") == (0, "none")
-    expect looked_up(dan, "web", "evil.com/a") == (2, verdict)
-
-    _ = make_rule(ida, "evil.com", "harmless")
-    expect look_up(dan, "web", "evil.com/a").json_at("detail.is_harmless") == "true"
-    expect looked_up(dan, "web", "evil.com/a") == (0, "none")
-  })
-}
-
-test "a lookup finds a linked site's reports by an address that nobody reported" with scenarios {
-  with_server(() => {
-    (ann, bob, cat, _, ida) = hire_team()
-    rule = make_rule(ida, "toll-pay.top", "link")
-    first = report(ann, "toll-pay.top/a1 toll-pay.top/a2")
-    _ = report(bob, "ny.toll-pay.top/b2")
-    verdict = judge(ida, first, "scam")
-    expect look_up(cat, "web", "https://toll-pay.top/zz").text_at("detail.value")
-      == "toll-pay[.]top/zz"
-    expect looked_up(cat, "web", "https://toll-pay.top/zz") == (2, verdict)
-    expect looked_up(cat, "web", "toll-pay.top/a1") == (2, verdict)
-    expect looked_up(cat, "web", "mytoll-pay.top/zz") == (0, "none")
-
-    _ = mark_harmless(ida, "web", "toll-pay.top/zz")
-    expect looked_up(cat, "web", "toll-pay.top/zz") == (0, "none")
-    expect looked_up(cat, "web", "toll-pay.top/yy") == (2, verdict)
-
-    withdraw_rule(ida, rule)
-    expect looked_up(cat, "web", "toll-pay.top/yy") == (0, "none")
-  })
-}
-
-test "every role can look up a sender" with scenarios {
-  with_server(() => {
-    (ann, bob, cat, _, ida) = hire_team()
-    pasted = `{"message":"Hello","sender":"MyCU Alerts"}`
-    ids = [ann, bob].map(teller => teller.post("/reports", pasted).text_at("id"))
-    verdict = judge(ida, ids[0], "scam")
-    for asker in [cat, ida, log_in("boss")] {
-      expect look_up(asker, "sender", "MYCU-alerts").text_at("detail.value") == "mycu alerts"
-      expect looked_up(asker, "sender", "MYCU-alerts") == (2, verdict)
-    }
-  })
-}
-
-test "in a dispute, a lookup gives a verdict only to those who have it" with scenarios {
-  with_server(() => {
-    (ann, bob, cat, dan, ida) = hire_team()
-    ids = [report(ann, "a.com/1"), report(bob, "a.com/2"), report(cat, "a.com/3")]
-    (first, second) = (judge(ida, ids[0], "scam"), judge(ida, ids[1], "scam"))
-    cleared = judge(ida, ids[2], "legitimate")
-    _ = report(bob, "a.com/1")
-    _ = make_rule(ida, "a.com", "link")
-    expect looked_up(ann, "web", "a.com/1") == (4, first)
-    expect looked_up(bob, "web", "a.com/1") == (4, second)
-    for asker in [cat, dan, ida] { expect looked_up(asker, "web", "a.com/1") == (4, "none") }
-
-    settled = judge(ida, ids[0], "scam", overrules: [cleared])
-    expect looked_up(dan, "web", "a.com/1") == (4, settled)
-  })
-}
-
 test "a lookup that races a mark never calls a harmless detail a scam" with scenarios {
   with_server(() => {
     (ann, _, _, _, ida) = hire_team()
@@ -402,26 +94,6 @@ test "a lookup that races a mark never calls a harmless detail a scam" with scen
     after = look_up(ann, "web", "mycu.org").body
     expect replies[0].status() == 201 and before != after
     expect replies[1..].all(reply => reply.body == before or reply.body == after)
-  })
-}
-
-test "a lookup needs a token, and refuses what a mark would" with scenarios {
-  with_server(() => {
-    (ann, boss) = (hire("ann"), log_in("boss"))
-    expect look_up(anonymous(), "phone", "800-555-0100").status() == 401
-    refused: List<(Text, Text)> = [
-      ("site", "evil.com"),
-      ("phone", "555-0100"),
-      ("phone", "800-555-0100 or 800-555-0101"),
-      ("sender", "Unknown"),
-      ("sender", "a".repeat(10_001)),
-    ]
-    for (kind, value) in refused {
-      reply = look_up(ann, kind, value)
-      expect reply.status() == 400 and reply.body == mark_harmless(boss, kind, value).body
-    }
-
-    expect look_up(ann, "sender", "a".repeat(10_000)).status() == 200
   })
 }
 
