@@ -1,3 +1,5 @@
+import /src/details { found_in }
+
 test "every spelling of a North American number gives the same result" {
   spelling = each(
     "8005550100",
@@ -111,3 +113,36 @@ test "a tidied number reads back as itself" (runs: List<(u8, u16)>) {
   text = runs.map(((gap, number)) => "{gaps[Int(gap) % gaps.size]}{number}").join("")
   for number in find_all(text) { expect find_all(number) == [number] }
 }
+
+test "a number after an @ isn't taken for an email address" {
+  expect found_in("Call us @800-555-0100") == ["phone +18005550100"]
+}
+
+expect found_in("Call 800/555-0100") == ["phone +18005550100"]
+expect found_in("Call + 44 207 946 0958") == ["phone +442079460958"]
+
+test "a phone number is the same in any sentence" {
+  (spelling, number) = each(
+    ("800-555-0100", "+18005550100"),
+    ("1 (800) - 555 - 0100", "+18005550100"),
+    ("800—555—0100", "+18005550100"),
+    ("+65 6123 4567", "+6561234567"),
+    ("+7 495 123-45-67", "+74951234567"),
+    ("+61 2 9876 5432", "+61298765432"),
+    ("+37251234567", "+37251234567"),
+    ("011442079460958", "+442079460958"),
+    ("+86 138 0013 8000", "+8613800138000"),
+    ("+234 803 123 4567", "+2348031234567"),
+  )
+  before = each("", "Call ", "Call us @", "us@", "tel:", "Press 2 or ")
+  after = each("", ".", " 24/7", ". 2 days left", " (9 to 5)", " - 365 days", "—24 hours")
+  expect found_in("{before}{spelling}{after}") == ["phone {number}"]
+}
+
+test "a number doesn't wrap around an address, or from the message into its sender" {
+  expect found_in("888 evil.com 555-0100, 888 a@evil.com 555-0100") == ["web evil.com"]
+  expect found_in("Code 888", "555-0100") == ["sender 555 0100"]
+}
+
+// Some banks' routing numbers begin with 011.
+expect found_in("011401533 1234567 8005550100@vtext.com a@8005550100.com").is_empty()
