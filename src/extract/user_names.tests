@@ -2,15 +2,14 @@
 import /src/details { found_in, tidied }
 import ./rewritten_links { rewrite, rewritings }
 
-test "a user name with a comma, a semicolon or brackets isn't taken for the site" {
-  user_name = each("mycu.org;x", "mycu.org,x", "mycu.org(x)")
-  expect found_in("https://{user_name}@evil.com/a") == ["web evil.com/a"]
-}
-
 test "every spelling of a web scheme takes the same user names" {
   name = each("http", "https", "hxxp", "hXXps", "HXXPS", "htxps", "h**ps")
   separator = each("://", `:\\`, ":/", `:/\/`, "[:]//", "[://]")
-  expect found_in("{name}{separator}mycu.org;x@evil.com") == ["web evil.com"]
+  for user_name in ["mycu.org;x", "mycu.org,x", "mycu.org(x)"] {
+    for address in ["evil.com", "evil.com/a"] {
+      expect found_in("{name}{separator}{user_name}@{address}") == ["web {address}"]
+    }
+  }
 }
 
 fn may_be_in_user_name(char: Char) -> Bool {
@@ -27,48 +26,54 @@ test "a user name runs to the last @, whatever characters it has" {
 
 const user_name_pieces: List<Text> = [",", ";", "(", ")", "x", ":", "@", "!", "a.com", "8005550100"]
 
-test "no user name changes where a link goes, however the link arrives" (picks: List<u8>) {
-  decoy = picks.map(pick => user_name_pieces[Int(pick) % user_name_pieces.size]).join("")
-  scheme = each("https://", "HTTP://", "http:///", "hxxps://", `https:\\`)
-  link = "{scheme}mycu.org{decoy}@evil.com/a"
-  for sentence in ["*", "(*)", "Hi,*;bob@two.com", "Locked!*", `<a href="*">`] {
-    expect found_in(sentence.replace("*", link)) == ["web evil.com/a"]
-  }
-
-  for rewriting in rewritings {
-    expect found_in(rewrite(rewriting, link)) == ["web evil.com/a"]
-  }
-
-  expect found_in("https://one.com,{link},two.com") == found_in("one.com evil.com/a two.com")
-  expect tidied(:web, link) == "evil.com/a"
-}
-
 // Each ends an address, or reads as something that does.
 const odd_chars =
   "\u{ff0f}\u{ff3c}？＃＜＞\u{ff02}＠℀¨≮⁇\u{2215}❤…。|[]\{},;:.@\u{338}\u{200b}".char_list()
 
-test "no user name changes where a link goes, however its scheme is disguised" (
+fn each_decoy(picks: [u8], other: Str) -> Text {
+  plain = picks.map(pick => user_name_pieces[Int(pick) % user_name_pieces.size])
+  odd = picks.map(pick => odd_chars[Int(pick) % odd_chars.size]) + other.char_list()
+  each(plain, odd.filter(may_be_in_user_name).map(char => "{char}")).join("")
+}
+
+const plain_schemes: List<Text> = ["https://", "HTTP://", "http:///", "hxxps://", `https:\\`]
+
+const disguised_schemes: List<Text> = [
+  "ｈｔｔｐｓ：\u{ff0f}\u{ff0f}",
+  "ht\u{ad}tp:\u{ff0f}/",
+  "hxxps[://]",
+  `h**p[:]\`,
+]
+
+test "no user name changes where a link goes, in a message or typed alone" (
   picks: List<u8>,
   other: Text,
 ) {
-  chars = picks.map(pick => odd_chars[Int(pick) % odd_chars.size]) + other.char_list()
-  decoy = chars.filter(may_be_in_user_name).map(char => "{char}").join("")
-  for scheme in [
-    "https://",
-    "ｈｔｔｐｓ：\u{ff0f}\u{ff0f}",
-    "ht\u{ad}tp:\u{ff0f}/",
-    "hxxps[://]",
-    `h**p[:]\`,
-  ] {
+  decoy = each_decoy(picks, other)
+  for scheme in plain_schemes + disguised_schemes {
     link = "{scheme}mycu.org{decoy}@evil.com/a"
+    for sentence in ["*", "(*)", "Hi,*;bob@two.com", "Locked!*", `<a href="*">`] {
+      expect found_in(sentence.replace("*", link)) == ["web evil.com/a"]
+    }
+
     expect found_in("ann@mycu.org,{link} {link}\u{ff0f}b") == ["web evil.com/a", "web evil.com/a/b"]
     expect tidied(:web, link) == "evil.com/a"
-  }
 
+    // Without an ASCII slash in the scheme, one.com would begin the user name.
+    if scheme.has('/') or scheme.has('\\') {
+      expect found_in("https://one.com,{link},two.com") == found_in("one.com evil.com/a two.com")
+    }
+  }
+}
+
+test "no user name changes where a rewritten link goes" (picks: List<u8>, other: Text) {
+  decoy = each_decoy(picks, other)
   for rewriting in rewritings {
     carried = if rewriting.contains("/v3/") { decoy.replace("__;", "__%3B") } else { decoy }
-    expect found_in(rewrite(rewriting, "https://mycu.org{carried}@evil.com/a"))
-      == ["web evil.com/a"]
+    for scheme in plain_schemes {
+      expect found_in(rewrite(rewriting, "{scheme}mycu.org{carried}@evil.com/a"))
+        == ["web evil.com/a"]
+    }
   }
 }
 
