@@ -16,39 +16,28 @@ type Step =
 
 const detail_count = 7
 
-fn random_history(seed: Int) -> List<Step> {
-  var rng = random.new(seed), history = List<Step>(), reports = List<Int>()
-  for at in 0..40 {
-    roll = rng.below(10)
-    if roll < 3 and rng.choice(reports) is some(report) {
-      history.push(:judge(report, if rng.below(3) == 0 { :legitimate } else { :scam }))
-    } else if roll == 3 {
-      marked = rng.below(3)
-      history.push(if rng.below(2) == 0 { :mark(marked) } else { :withdraw(marked) })
-    } else {
-      found = List.filled_by(rng.below(3), _ => rng.below(detail_count))
-      history.push(:file(rng.below(4), Set.of(found).keys()))
-      reports.push(at)
-    }
-  }
-
-  history
+// `verdicts` and `rules` are out of ten steps. One more is about a mark, and the rest are reports.
+// With rules there are more details, so that a rule often joins reports that nothing else does.
+table Mix    | verdicts: Int | rules: Int | legitimate_one_in: Int | details: Int     | min_found: Int {
+  plain      | 3             | 0          | 3                      | detail_count     | 0
+  with_rules | 2             | 3          | 2                      | 2 * detail_count | 1
 }
 
-// This has more details, so that a rule often joins reports that nothing else does.
-fn random_history_with_rules(seed: Int) -> List<Step> {
+fn random_history(seed: Int, mix: Mix) -> List<Step> {
   var rng = random.new(seed), history = List<Step>(), reports = List<Int>()
   for at in 0..40 {
     (roll, site, marked) = (rng.below(10), rng.below(3), rng.below(3))
-    if roll < 2 and rng.choice(reports) is some(report) {
-      history.push(:judge(report, if rng.below(2) == 0 { :legitimate } else { :scam }))
-    } else if roll == 2 {
+    if roll < mix.verdicts and rng.choice(reports) is some(report) {
+      is_legitimate = rng.below(mix.legitimate_one_in) == 0
+      history.push(:judge(report, if is_legitimate { :legitimate } else { :scam }))
+    } else if roll == mix.verdicts {
       history.push(if rng.below(2) == 0 { :mark(marked) } else { :withdraw(marked) })
-    } else if roll < 6 {
+    } else if mix.rules > 0 and roll <= mix.verdicts + mix.rules {
       effect = Effect.all[rng.below(Effect.all.size)]
       history.push(if rng.below(3) > 0 { :rule(site, effect) } else { :withdraw_rule(site) })
     } else {
-      found = List.filled_by(1 + rng.below(2), _ => rng.below(2 * detail_count))
+      count = mix.min_found + rng.below(3 - mix.min_found)
+      found = List.filled_by(count, _ => rng.below(mix.details))
       history.push(:file(rng.below(4), Set.of(found).keys()))
       reports.push(at)
     }
@@ -57,9 +46,7 @@ fn random_history_with_rules(seed: Int) -> List<Step> {
   history
 }
 
-fn each_history(seed: Int) -> List<Step> {
-  if each(false, true) { random_history_with_rules(seed) } else { random_history(seed) }
-}
+fn each_history(seed: Int) -> List<Step> { random_history(seed, each(Mix.all)) }
 
 // Details are on these in turn. The first is a subdomain of the second.
 const hosts: List<Text> = ["x.a.com", "a.com", "b.com", "c.com"]
@@ -291,7 +278,7 @@ test "marking a detail harmless gives the board on which no report ever had it" 
 }
 
 test "withdrawing a link rule gives the board on which it was never made" (seed: Int) {
-  history = random_history_with_rules(seed)
+  history = random_history(seed, :with_rules)
   for site, (made, effect) in settings_after_each(history)[history.size - 1].rules {
     if effect != :link { continue }
     var without = copy history
@@ -305,7 +292,7 @@ test "withdrawing a link rule gives the board on which it was never made" (seed:
 }
 
 test "a harmless rule gives the board on which no report had an address on its site" (seed: Int) {
-  (history, site) = (random_history_with_rules(seed), seed.floor_mod(3))
+  (history, site) = (random_history(seed, :with_rules), seed.floor_mod(3))
   without = history.map(step => match step {
     :file(branch, found) =>
       Step.file(branch, found.filter(detail => not model_covers(site, detail)))
@@ -345,7 +332,7 @@ fn Board.spread_verdicts(edit self) {
 }
 
 test "a board on which legitimate verdicts spread is brought up to date" (seed: Int) {
-  (history, saved_steps) = (random_history(seed), each(10, 20, 30, 40))
+  (history, saved_steps) = (random_history(seed, :plain), each(10, 20, 30, 40))
   var board = Board()
   for at in 0..saved_steps {
     board.take_step(at, history[at])
@@ -443,7 +430,7 @@ test "listing shared details takes little memory, however often each was reporte
 }
 
 test "suggestions agree with a plain count, however little memory they get" (seed: Int) {
-  history = random_history_with_rules(seed)
+  history = random_history(seed, :with_rules)
   (board, settings) = (board_after(history), settings_after_each(history)[history.size - 1])
   filed = history.filter_map(step => if step is :file(_, found) { found } else { none })
   outcomes = model_outcomes(history)
