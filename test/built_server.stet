@@ -23,6 +23,8 @@ pub fn start() -> exec.Child {
   server
 }
 
+pub fn kill(server: exec.Child) { _ = exec.stop(server, :kill, 0s) }
+
 data Session is Json { token: Text }
 
 pub fn log_in(name: Str) -> web.Client {
@@ -38,6 +40,37 @@ pub fn hire(boss: web.Client, name: Str) -> web.Client {
   account = json.object().put("name", name).put("password", password).put("role", "reporter")
   _ = boss.post_json<json.Tree>("/employees", account.put("branch", name).finish())
   log_in(name)
+}
+
+pub data Saved is Json { id: Text }
+
+pub fn report_body(message: Str) -> Text { json.object().put("message", message).finish() }
+
+// Returns the new report's id.
+pub fn report(api: web.Client, message: Str) -> Text {
+  api.post_json<Saved>("/reports", report_body(message)).id
+}
+
+// Returns the new verdict.
+pub fn judge_as_scam(api: web.Client, report_id: Str) -> Saved {
+  api.post_json<Saved>("/reports/{report_id}/verdicts", `{"finding":"scam","advice":"Delete it."}`)
+}
+
+pub fn mark_harmless(api: web.Client, address: Str) {
+  _ = api.post_json<Saved>(
+    "/harmless",
+    json.object().put("kind", "web").put("value", address).finish(),
+  )
+}
+
+// Returns the new rule's id.
+pub fn make_rule(api: web.Client, site: Str, rule: Str) -> Text {
+  body = json.object().put("site", site).put("rule", rule).finish()
+  quickly(() => api.post_json<Saved>("/sites", body)).id
+}
+
+pub fn withdraw_rule(api: web.Client, id: Str) {
+  _ = quickly(() => api.request("/sites/{id}", web.Request { method: "DELETE" }))
 }
 
 pub fn quickly<T: Owned, E>(request: fn() -> T fails E) -> T fails E {

@@ -1,11 +1,10 @@
-// Runs the built server, with real sockets and files, on the longest message and a large campaign.
+// Splits a large campaign on the built server, and checks that the split and the longest message
+// outlast a kill.
 import exec
 import json { Json }
 import tasks
-import web
-import ./built_server { log_in, start }
+import ./built_server { judge_as_scam, kill, log_in, mark_harmless, report, report_body, start }
 
-data Saved is Json { id: Text }
 data Campaign { status: Text, reports: Int }
 data Report is Json { id: Text, message: Text, campaign: Campaign }
 
@@ -13,14 +12,10 @@ const longest_message = 100_000
 const campaign_size = 5_000
 const scam_count = 10
 
-fn report(api: web.Client, message: Str) -> Report {
-  api.post_json<Report>("/reports", json.object().put("message", message).finish())
-}
-
 fn main() {
   var server = start()
   api = log_in("boss")
-  longest = report(api, "a.".repeat(longest_message / 2))
+  longest = api.post_json<Report>("/reports", report_body("a.".repeat(longest_message / 2)))
 
   // Several scams all quote the credit union's own site, and an analyst examines one of them.
   examined = report(api, "mycu.org evil0.com")
@@ -28,21 +23,18 @@ fn main() {
     for _ in 0..campaign_size / scam_count { _ = report(api, "mycu.org evil{scam}.com") }
   })
 
-  _ = api.post_json<Saved>(
-    "/reports/{examined.id}/verdicts",
-    `{"finding":"scam","advice":"Delete it."}`,
-  )
-  joined = api.get_json<Report>("/reports/{examined.id}").campaign
+  _ = judge_as_scam(api, examined)
+  joined = api.get_json<Report>("/reports/{examined}").campaign
   if joined.reports != campaign_size + 1 { panic("the reports weren't joined") }
-  _ = api.post_json<Saved>("/harmless", `{"kind":"web","value":"mycu.org"}`)
+  mark_harmless(api, "mycu.org")
 
-  _ = exec.stop(server, :kill, 0s)
+  kill(server)
   server = start()
   if api.get_json<Report>("/reports/{longest.id}") != longest {
     panic("the longest report is lost")
   }
 
-  split = api.get_json<Report>("/reports/{examined.id}").campaign
+  split = api.get_json<Report>("/reports/{examined}").campaign
   if split.status != "scam" or split.reports != campaign_size / scam_count + 1 {
     panic("the split or the verdict is lost")
   }
