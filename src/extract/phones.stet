@@ -1,4 +1,5 @@
 // Finding phone numbers in text, and writing each in one form, as in +18005550100.
+import ./separators { separator_in }
 
 const min_international_digits = 8
 const max_international_digits = 15
@@ -30,9 +31,9 @@ pub fn separate(text: Str) -> Separated {
   var numbers = List<Text>(), other_text = "", at = 0
   while at < runs.size {
     other_text.add(runs[at].gap)
-    if number_at(runs, at) is some((number, runs_used)) {
-      numbers.push(number)
-      at += runs_used
+    if number_at(runs, at) is some(number) {
+      at += number.runs_used
+      numbers.push(number.tidied)
     } else {
       other_text.add(runs[at].digits)
       at += 1
@@ -56,36 +57,22 @@ fn digit_runs(text: Str) -> (List<Run>, Str) {
   (runs, rest)
 }
 
-// Whether only a separator, such as "-" or ") ", parts this run from the one before. A slash only
-// counts after an area code, since it also parts dates, and one number from the next.
-fn Run.continues_number(self, follows_area_code: Bool) -> Bool {
-  @gap.size <= 4 and @gap.char_list().all(char => {
-    char is ' ' | '-' | '—' | '.' | '(' | ')' or (char == '/' and follows_area_code)
-  })
-}
-
-// A North American number may also have tabs and bullets, or wrap onto an indented line.
-fn Run.continues_loosely(self, follows_area_code: Bool) -> Bool {
-  (line, next_line) = @gap.cut('\n')
-  unwrapped = if next_line is some(next) { "{line.trim_end()} {next.trim_start()}" } else { line }
-  gap = unwrapped.replace("\t", " ").replace("•", ".")
-  Run { gap, digits: @digits }.continues_number(follows_area_code)
-}
-
 fn Run.follows_plus(self) -> Bool { @gap.trim_end_chars(" ").ends_with("+") }
 
-// Reads the number that begins at this run, and says how many runs it takes up.
-fn number_at(runs: [Run], at: Int) -> (Text, Int)? {
+// It's loose if any of its separators is.
+type Number { tidied: Text, runs_used: Int, is_loose: Bool }
+
+fn number_at(runs: [Run], at: Int) -> Number? {
   if begins_amount(runs[at..]) { return none }
-  if read_number(runs[at..]) is some(found) { return found }
+  number = try read_number(runs[at..])
+  if not number.is_loose { return number }
 
   // Loose separators also part one number from the next, so this one mustn't overlap another.
-  (number, runs_used) = try read_number(runs[at..], is_loose: true)
-  for inner in at + 1..at + runs_used {
-    if read_number(runs[inner..]) is not none { return none }
+  for inner in at + 1..at + number.runs_used {
+    if read_number(runs[inner..]) is some(other) and not other.is_loose { return none }
   }
 
-  if follows_foreign_code(runs, at) { none } else { (number, runs_used) }
+  if follows_foreign_code(runs, at) { none } else { number }
 }
 
 // as in +2500.00, but not +44.20.7946.0958
@@ -102,10 +89,10 @@ fn follows_foreign_code(runs: [Run], at: Int) -> Bool {
     and code.follows_plus()
     and code.digits.size <= 3
     and code.digits[0] >= '2'
-    and runs[at].continues_loosely(follows_area_code: false)
+    and separator_in(runs[at].gap, follows_area_code: false) is not none
 }
 
-fn read_number(runs: [Run], is_loose: Bool = false) -> (Text, Int)? {
+fn read_number(runs: [Run]) -> Number? {
   first = try runs.first()
 
   // as in INV8005550100
@@ -115,49 +102,50 @@ fn read_number(runs: [Run], is_loose: Bool = false) -> (Text, Int)? {
   is_international = first.gap.ends_with("+")
     or (first.digits.strip_prefix("011") is some(rest)
       and (rest == "" or rest.size >= unbroken_digits))
-  if is_international and not first.digits.starts_with("1") {
-    read_international(runs)
-  } else if first.follows_plus() {
-    read_north_american(runs, is_loose) else read_after_spaced_plus(runs)
-  } else {
-    read_north_american(runs, is_loose)
+  if is_international and not first.digits.starts_with("1") { return read_international(runs) }
+  if not first.follows_plus() { return read_north_american(runs) }
+
+  match read_north_american(runs) {
+    some(number) if not number.is_loose => number
+    loose_or_none => read_after_spaced_plus(runs) else loose_or_none
   }
 }
 
 // With a space after it, a plus may just mean "and", as before a date or an amount. So the number
 // has to be a long one, and either unbroken or first broken after its country code.
-fn read_after_spaced_plus(runs: [Run]) -> (Text, Int)? {
-  (number, runs_used) = try read_international(runs)
-  is_long = number.trim_prefix("+").size >= unbroken_digits
-  if is_long and (runs_used == 1 or runs[0].digits.size <= 3) { (number, runs_used) } else { none }
+fn read_after_spaced_plus(runs: [Run]) -> Number? {
+  number = try read_international(runs)
+  is_long = number.tidied.trim_prefix("+").size >= unbroken_digits
+  if is_long and (number.runs_used == 1 or runs[0].digits.size <= 3) { number } else { none }
 }
 
 // Ten digits, which may follow a 1. They may be split only after the area code and the exchange,
 // which leaves out dates, card numbers and the like.
-fn read_north_american(runs: [Run], is_loose: Bool) -> (Text, Int)? {
-  var digits = "", line_breaks = 0
+fn read_north_american(runs: [Run]) -> Number? {
+  var digits = "", line_breaks = 0, is_loose = false
   for at, run in runs {
-    follows_area_code = digits.size == 3
-    if at > 0 and not run.continues_number(follows_area_code) {
+    if at > 0 and (try separator_in(run.gap, follows_area_code: digits.size == 3)) == :loose {
+      is_loose = true
       line_breaks += run.gap.count("\n")
-      if not is_loose or line_breaks > 1 or not run.continues_loosely(follows_area_code) {
-        return none
-      }
+      if line_breaks > 1 { return none }
     }
 
     digits.add(if at == 0 { run.digits.trim_prefix("1") } else { run.digits })
-    if digits.size == 10 and digits[0] >= '2' { return ("+1{digits}", at + 1) }
+    if digits.size == 10 and digits[0] >= '2' {
+      return Number { tidied: "+1{digits}", runs_used: at + 1, is_loose }
+    }
+
     if digits.size is not 0 | 3 | 6 { return none }
   }
 
   none
 }
 
-fn read_international(runs: [Run]) -> (Text, Int)? {
+fn read_international(runs: [Run]) -> Number? {
   var digits = "", runs_used = 0
   for at, run in runs {
     follows_area_code = 3 <= digits.size <= 6 and not runs[1..at].any(it => it.gap.has('/'))
-    if at > 0 and not run.continues_number(follows_area_code) { break }
+    if at > 0 and separator_in(run.gap, follows_area_code) != :usual { break }
     if digits.size >= usual_length(digits) and (run.gap.has(' ') or run.gap.contains("—")) { break }
     added = if at == 0 { run.digits.trim_prefix("011") } else { run.digits }
     if digits.size + added.size > max_international_digits { break }
@@ -167,5 +155,5 @@ fn read_international(runs: [Run]) -> (Text, Int)? {
   }
 
   if digits.size < min_international_digits or digits[0] < '2' { return none }
-  ("+{digits}", runs_used)
+  Number { tidied: "+{digits}", runs_used, is_loose: false }
 }

@@ -80,13 +80,13 @@ expect find_all("888\n555\n0100").is_empty() and find_all("Call (888)\n\n555-010
 expect find_all("Prize +250000.00").is_empty() and find_all("+2500.00 2027").is_empty()
 expect find_all("+44.20.7946.0958, +44.2079460958") == ["+442079460958", "+442079460958"]
 
-const separators: List<Text> = [
+const some_gaps: List<Text> = [
   "", " ", "-", ") ", "\t", "•", " • ", "\n", "\r\n", ") - \r\n", " \n     ", "•\n", "\n\n",
   "\n \r\n",
 ]
 
 test "a North American number may have any separators, and one line break in all" {
-  spelling = "888{each(separators)}555{each(separators)}0100"
+  spelling = "888{each(some_gaps)}555{each(some_gaps)}0100"
   expected: List<Text> = if spelling.count("\n") <= 1 { ["+18885550100"] } else { [] }
   for before in ["", "Call (", "+1 ", "1•", "Press 1\n"] {
     expect find_all("{before}{spelling}\n24 hours") == expected
