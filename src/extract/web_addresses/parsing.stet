@@ -49,9 +49,15 @@ fn Address.raw_field(self, name: Str) -> Str? {
   none
 }
 
-// The field as a web server would read it, with its escapes decoded and a plus taken for a space.
-fn Address.decoded_field(self, name: Str) -> Text? {
-  url.find_param(@query().split('&').map(escape_user_name).join("&"), name)
+// A field as a web server would read it, with its escapes decoded and a plus taken for a space. The
+// names are tried in order.
+fn Address.decoded_field(self, names: [Str]) -> Text? {
+  query = @query().split('&').map(escape_user_name).join("&")
+  for name in names {
+    if url.find_param(query, name) is some(value) { return value }
+  }
+
+  none
 }
 
 // If a field holds a link, a plus in its user name has to stay, or the link would end at a decoy.

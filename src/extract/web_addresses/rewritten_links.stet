@@ -29,8 +29,8 @@ fn unwrapped(word: Str) -> Text {
 fn target_of(word: Str) -> Text? {
   address = try parse(word)
   target = try match try address.rewriter() {
-    :outlook | :gmail => address.decoded_field("url") else address.decoded_field("q")
-    :facebook => address.decoded_field("u")
+    :outlook | :gmail => address.decoded_field(["url", "q"])
+    :facebook => address.decoded_field(["u"])
     :proofpoint_v2 => address.raw_field("u")?.replace("-", "%").replace("_", "/").percent_decode()
     :proofpoint_v3 => v3_target(address.rest)
   }

@@ -32,7 +32,11 @@ fn word_end(text: Str, start: Int) -> Int {
 fn next_break(text: Str, start: Int) -> Int {
   var at = start
   while text.bytes.decode_char(at) is some((char, size)) and not ends_word(char) {
-    at = unbroken_host_end(text, at) else v3_target_end(text, at) else (at + size)
+    at = match char {
+      ':' if unbroken_host_end(text, at) is some(end) => end
+      '/' if v3_target_end(text, at) is some(end) => end
+      else => at + size
+    }
   }
 
   at
