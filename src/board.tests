@@ -1,4 +1,5 @@
-// These tests run generated histories on the board, and on a slow model of the rules in NOTES.md.
+// These tests run generated histories on the board, and on a slow model of the rules in NOTES.md
+// and README.md.
 import random
 import tasks
 import ./campaign { Status }
