@@ -68,7 +68,6 @@ proof fn links_give_their_reports(board: Board, site: Site, until: Text?, links:
   }
 
   prove every link in links { records.has_tie(link.2, :site(site), until) } by {
-    prove board.site_links.row(link) == site
     prove records.has_tie(link.2, :site(site), link.1)
   }
 
@@ -78,12 +77,6 @@ proof fn links_give_their_reports(board: Board, site: Site, until: Text?, links:
     }
   } by {
     tie_is_had_at_some_id(records, report, :site(site), until)
-    prove lists_sites_of(board.site_links, records, report)
-    prove every since: Text {
-      if is_by(since, until) and board.site_links.row((site.key(), since, report)) == site {
-        links.has((site.key(), since, report))
-      }
-    }
   }
 }
 
@@ -97,15 +90,6 @@ proof fn tie_is_had_at_some_id(records: Records, report: Text, tie: Tie, until: 
     }
   } by {
     tie_begins(records, detail, tie, until)
-    prove every id: Text {
-      if records.ties(detail, tie, id) {
-        if id < report {
-          records.has_tie(report, tie, report)
-        } else {
-          records.has_tie(report, tie, id)
-        }
-      }
-    }
   }
 }
 
