@@ -1,10 +1,11 @@
-// Requests that arrive at the same time.
+// Requests that arrive at the same time. These scenes hire only whom they need, since a simulation
+// tries fewer orders of a longer run.
 import tasks
 import server/scenarios
 import /src/main { with_server }
 import ./steps {
-  count_of, findings, hire, hire_team, judge, listed, look_up, make_rule, mark_harmless, report,
-  try_judge, try_report, try_rule,
+  count_of, findings, hire, judge, listed, look_up, make_rule, mark_harmless, report, try_judge,
+  try_report, try_rule,
 }
 
 test "of two analysts who post opposite verdicts at once, one is refused" with scenarios {
@@ -21,7 +22,7 @@ test "of two analysts who post opposite verdicts at once, one is refused" with s
 
 test "a lookup that races a mark never calls a harmless detail a scam" with scenarios {
   with_server(() => {
-    (ann, _, _, _, ida) = hire_team()
+    (ann, ida) = (hire("ann"), hire("ida", role: "analyst"))
     _ = judge(ida, report(ann, "mycu.org"), "scam")
     before = look_up(ann, "web", "mycu.org").body
     replies = simulate(only: [], () => tasks.map_index(3, i => match i {
